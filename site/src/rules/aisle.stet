@@ -1,0 +1,108 @@
+// The aisle is a line of straight legs from the door to the front. Lengths are in millimeters.
+import json { Json }
+import ./vector { Segment, Vector }
+
+pub const shortest_leg = 1000
+pub const longest_aisle = 200_000
+pub const most_points = 12
+
+// Two stretches of the aisle have to be this far apart for people to pass on them.
+const passing_room = 900.0
+
+// This is the cosine of a turn of a little over 120 degrees.
+const sharpest_turn = -0.51
+
+pub type Coordinate = Int where -1_000_000 <= it <= 1_000_000
+pub type AisleLength = Int where shortest_leg <= it <= longest_aisle
+
+pub data Point is Json { x: Coordinate, y: Coordinate }
+
+pub fn Point.vector(self) -> Vector { Vector { x: F64(@x), y: F64(@y) } }
+
+// The point that's nearest to a position, on a grid whose lines are `step` apart.
+pub fn Point.near(position: Vector, step: F64 = 1.0) -> Point {
+  Point { x: snapped(position.x, step), y: snapped(position.y, step) }
+}
+
+fn snapped(value: F64, step: F64) -> Coordinate {
+  ((value / step).round() * step).round().to_int_clamped(-1_000_000, 1_000_000)
+}
+
+// Spacing is measured along the aisle, which only keeps people apart if it never meets itself. So
+// such shapes are refused.
+pub table Fault | message: Str {
+  too_few       | "An aisle needs a door and a front."
+  too_many      | "An aisle can have up to ten corners."
+  cramped       | "That would leave a stretch too short to walk."
+  too_long      | "An aisle can be up to 200 m (656 ft) long."
+  too_sharp     | "That corner would be too sharp for a train to follow."
+  meets_itself  | "The aisle would run into itself there."
+}
+
+// The first point is the door, and the last is the front.
+pub type Aisle { pub readonly points: List<Point> } where fault_in(points) is none
+
+pub Aisle is Json
+
+pub fn Aisle.through(points: [Point]) -> Aisle fails Fault {
+  if fault_in(points) is some(fault) { fail fault }
+  Aisle { points }
+}
+
+pub fn fault_in(points: [Point]) -> Fault? {
+  if points.size < 2 { return :too_few }
+  if points.size > most_points { return :too_many }
+  legs = legs_between(points)
+  if legs.any(leg => length_of(leg) < shortest_leg) { return :cramped }
+  if legs.sum(length_of) > longest_aisle { return :too_long }
+  for later in 1..legs.size {
+    leg = legs[later]
+    if legs[later - 1].direction().dot(leg.direction()) < sharpest_turn { return :too_sharp }
+    if legs[..later - 1].any(other => other.clearance(leg) < passing_room) { return :meets_itself }
+  }
+
+  none
+}
+
+pub fn legs_between(points: [Point]) -> List<Segment> {
+  var legs = List<Segment>()
+  for end in 1..points.size {
+    legs.push(Segment { from: points[end - 1].vector(), to: points[end].vector() })
+  }
+
+  legs
+}
+
+pub fn length_of(leg: Segment) -> Int { leg.length().round().to_int_clamped(0, 10_000_000) }
+
+pub fn Aisle.legs(self) -> List<Segment> { legs_between(@points) }
+
+// How far it is from the door to the front, going around every corner.
+pub fn Aisle.length(self) -> AisleLength { @legs().sum(length_of) }
+
+pub fn Aisle.with_point_moved(self, index: Int, to: Point) -> Aisle fails Fault {
+  var points = copy @points
+  points[index] = to
+  Aisle.through(points)
+}
+
+// The new corner is in the middle of the leg, ready to be dragged aside.
+pub fn Aisle.with_corner_in(self, leg: Int) -> Aisle fails Fault {
+  var points = copy @points
+  points.insert(leg + 1, Point.near(points[leg].vector().plus(points[leg + 1].vector()).times(0.5)))
+  Aisle.through(points)
+}
+
+pub fn Aisle.without_point(self, index: Int) -> Aisle fails Fault {
+  var points = copy @points
+  _ = points.remove(index)
+  Aisle.through(points)
+}
+
+// The rest of the aisle moves with the leg's end, so that the other legs keep their lengths.
+pub fn Aisle.with_leg_length(self, leg: Int, length: Int) -> Aisle fails Fault {
+  stretched = @legs()[leg]
+  shift = stretched.direction().times(F64(length) - stretched.length())
+  moved = @points[leg + 1..].map(point => Point.near(point.vector().plus(shift)))
+  Aisle.through(@points[..=leg] + moved)
+}

@@ -1,0 +1,44 @@
+fn in_meters(pairs: [(Int, Int)]) -> List<Point> {
+  pairs.map(((x, y)) => Point { x: x * 1000, y: y * 1000 })
+}
+
+fn aisle(pairs: [(Int, Int)]) -> Aisle { Aisle.through(in_meters(pairs)) }
+
+test "the length goes around the corners" {
+  expect aisle([(0, 0), (3, 4)]).length() == 5000
+  expect aisle([(0, 4), (0, 0), (3, 0)]).length() == 7000
+}
+
+test "a shape that nobody could process down is refused" {
+  expect aisle([(0, 0)]) fails Fault.too_few
+  expect aisle([(0, 0), (0, 0)]) fails Fault.cramped
+  expect aisle([(0, 0), (201, 0)]) fails Fault.too_long
+  expect aisle([(0, 0), (10, 0), (0, 1)]) fails Fault.too_sharp
+  expect aisle([(0, 0), (10, 0), (10, 5), (5, 5), (5, -5)]) fails Fault.meets_itself
+  expect aisle([(0, 0), (10, 0), (10, 5), (5, 5), (5, 0)]) fails Fault.meets_itself
+  expect aisle(List.filled_by(13, i => (i, 0))) fails Fault.too_many
+}
+
+test "the longest aisle, and a U with room to pass, are accepted" {
+  expect aisle([(0, 0), (200, 0)]).length() == 200_000
+  expect aisle([(0, 0), (10, 0), (10, 1), (0, 1)]).length() == 21_000
+}
+
+test "a corner can be added, moved and removed" {
+  straight = aisle([(0, 0), (8, 0)])
+  bent = straight.with_corner_in(0).with_point_moved(1, Point { x: 4000, y: 3000 })
+  expect straight.with_corner_in(0).points == in_meters([(0, 0), (4, 0), (8, 0)])
+  expect bent.length() == 10_000
+  expect bent.without_point(1) == straight
+  expect straight.without_point(0) fails Fault.too_few
+}
+
+test "stretching one leg leaves the others as they were" {
+  stretched = aisle([(0, 4), (0, 0), (3, 0)]).with_leg_length(0, 6000)
+  expect stretched.points == in_meters([(0, 4), (0, -2), (3, -2)])
+}
+
+test "a saved aisle with a fault can't be read" {
+  expect json.try_decode<Aisle>(`{"points":[{"x":0,"y":0},{"x":5000,"y":0}]}`) is not none
+  expect json.try_decode<Aisle>(`{"points":[{"x":0,"y":0},{"x":0,"y":0}]}`) is none
+}
