@@ -1,0 +1,55 @@
+// How long one person has to wait after another, so as never to bunch up behind them.
+import ./walk { Walk, feet_at, is_settled, never_goes_back, settles_on_time, tail_at }
+
+// The rule of spacing, `now` ticks after the leader has started. From when the follower steps
+// through the door until the leader has settled, the follower is a whole gap behind the end of the
+// leader's train.
+pub spec fn has_room(leader: Walk, follower: Walk, delay: Int, now: Int) -> Bool {
+  now < delay
+    or is_settled(leader, now)
+    or feet_at(follower, now - delay) + follower.gap <= tail_at(leader, now)
+}
+
+// A follower who starts `delay` ticks after the leader has room for the whole of the walk.
+pub spec fn is_safe_delay(leader: Walk, follower: Walk, delay: Int) -> Bool {
+  delay >= 1 and every now in 1..leader.settles() { has_room(leader, follower, delay, now) }
+}
+
+// The shortest safe delay. It plays the leader's walk through, and holds the follower back by
+// another tick whenever they'd be too close.
+pub fn headway(leader: Walk, follower: Walk) -> Int {
+  claim is_safe_delay(leader, follower, result)
+  claim not is_safe_delay(leader, follower, result - 1)
+
+  var delay = 1
+  for now in 1..leader.settles() {
+    invariant delay >= 1 and not is_safe_delay(leader, follower, delay - 1)
+    invariant every past in 1..now { has_room(leader, follower, delay, past) }
+
+    room = leader.tail(now) - follower.gap
+    while now >= delay and follower.feet(now - delay) > room {
+      invariant delay >= 1 and not is_safe_delay(leader, follower, delay - 1)
+      invariant every past in 1..now { has_room(leader, follower, delay, past) }
+
+      proof settles_on_time(leader, now)
+      prove not has_room(leader, follower, delay, now)
+      prove every past in 1..now { has_room(leader, follower, delay + 1, past) } by {
+        never_goes_back(follower, past - delay - 1, past - delay)
+      }
+
+      delay += 1
+    }
+  }
+
+  delay
+}
+
+// Any delay that's at least as long as a safe one leaves room at every moment.
+pub proof fn waiting_is_safe(leader: Walk, follower: Walk, safe: Int, delay: Int, now: Int) {
+  require is_safe_delay(leader, follower, safe) and delay >= safe
+  claim has_room(leader, follower, delay, now)
+
+  settles_on_time(leader, now)
+  never_goes_back(follower, now - delay, now - safe)
+  prove has_room(leader, follower, safe, now)
+}
