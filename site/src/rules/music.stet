@@ -1,0 +1,136 @@
+// The music is a list of passages, each made of phrases. The only way to change its length is to
+// play a passage more or fewer times. Lengths are in ticks.
+import json { Json }
+
+pub const most_passages = 16
+pub const most_phrases = 32
+pub const most_plays = 6
+
+// The planner tries every arrangement at each change, so this keeps the page quick.
+pub const most_arrangements = 5000
+
+pub type PhraseLength = Int where 5 <= it <= 6000
+pub type Phrases = List<PhraseLength> where 1 <= it.size <= most_phrases
+pub type Plays = Int where 0 <= it <= most_plays
+
+// A passage can be cut if `fewest` is 0, and repeated if `most` is over 1.
+pub data Passage is Json { name: Text, phrases: Phrases, fewest: Plays = 1, most: Plays = 1 }
+  where fewest <= most and most >= 1
+
+pub type Music = List<Passage>
+  where 1 <= it.size <= most_passages and not has_too_many_arrangements(it)
+
+pub fn has_too_many_arrangements(passages: [Passage]) -> Bool {
+  var count = 1
+  for passage in passages {
+    count *= passage.most - passage.fewest + 1
+    if count > most_arrangements { return true }
+  }
+
+  false
+}
+
+pub fn Passage.length(self) -> Int { @phrases.sum() }
+
+// An arrangement says how many times each passage is played.
+pub type Arrangement = List<Plays>
+
+pub spec fn is_allowed(passages: [Passage], plays: [Plays]) -> Bool {
+  plays.size == passages.size
+    and every at in 0..plays.size { passages[at].fewest <= plays[at] <= passages[at].most }
+}
+
+pub fn arrangements(passages: [Passage]) -> List<Arrangement> {
+  claim every plays in result { is_allowed(passages, plays) }
+  claim every plays: Arrangement {
+    if is_allowed(passages, plays) { result.has(plays) }
+  }
+
+  last = passages.last() else return [[]]
+  earlier = passages[..passages.size - 1]
+  openings = arrangements(earlier)
+  found = extended(openings, last)
+  prove every plays: Arrangement {
+    if is_allowed(passages, plays) { found.has(plays) }
+  } by {
+    if is_allowed(passages, plays) {
+      opening: Arrangement = plays[..earlier.size]
+      prove is_allowed(earlier, opening) and openings.has(opening)
+      prove plays == opening + [plays[earlier.size]]
+    }
+  }
+
+  found
+}
+
+// Each opening, followed by each number of plays that the next passage allows.
+fn extended(openings: [Arrangement], next: Passage) -> List<Arrangement> {
+  claim every opening in openings {
+    every count in next.fewest..=next.most { result.has(opening + [count]) }
+  }
+
+  var found = List<Arrangement>()
+  for at, opening in openings {
+    invariant every done in openings[..at] {
+      every count in next.fewest..=next.most { found.has(done + [count]) }
+    }
+
+    for plays in next.fewest..=next.most {
+      invariant every done in openings[..at] {
+        every count in next.fewest..=next.most { found.has(done + [count]) }
+      }
+
+      invariant every count in next.fewest..plays { found.has(opening + [count]) }
+
+      found.push(opening + [plays])
+    }
+  }
+
+  found
+}
+
+pub fn longest_arrangement(passages: [Passage]) -> Arrangement {
+  claim is_allowed(passages, result)
+
+  passages.map(passage => passage.most)
+}
+
+pub spec fn whole_passages(passages: [Passage], plays: [Plays]) -> Int {
+  range_list(0, passages.size).sum(at => plays[at] * passages[at].phrases.sum())
+}
+
+pub fn running_time(passages: [Passage], plays: [Plays]) -> Int {
+  require plays.size == passages.size
+  claim result == whole_passages(passages, plays)
+
+  var total = 0
+  for at, passage in passages { total += plays[at] * passage.length() }
+  total
+}
+
+// How many repeats and cuts there are, compared with playing every passage once.
+pub fn change_count(plays: [Plays]) -> Int { plays.sum(count => (Int(count) - 1).abs()) }
+
+// One phrase as it's heard. `passage` is an index, and `round` and `number` count from 1.
+pub data Phrase { passage: Int, round: Int, number: Int, start: Int, length: Int }
+
+pub fn perform(passages: [Passage], plays: [Plays]) -> List<Phrase> {
+  require plays.size == passages.size
+
+  var heard = List<Phrase>(), start = 0
+  for at, passage in passages {
+    for round in 1..=plays[at] {
+      for index, length in passage.phrases {
+        heard.push(Phrase { passage: at, round, number: index + 1, start, length })
+        start += length
+      }
+    }
+  }
+
+  heard
+}
+
+// The phrase that's sounding, which is none before the music begins and once it has ended.
+pub fn phrase_at(heard: [Phrase], now: Int) -> Phrase? {
+  heard.first_where(phrase => phrase.start <= now < phrase.start + phrase.length)
+}
