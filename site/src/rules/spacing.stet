@@ -53,3 +53,12 @@ pub proof fn waiting_is_safe(leader: Walk, follower: Walk, safe: Int, delay: Int
   never_goes_back(follower, now - delay, now - safe)
   prove has_room(leader, follower, safe, now)
 }
+
+pub proof fn longer_is_safe(leader: Walk, follower: Walk, safe: Int, delay: Int) {
+  require is_safe_delay(leader, follower, safe) and delay >= safe
+  claim is_safe_delay(leader, follower, delay)
+
+  prove every now in 1..leader.settles() { has_room(leader, follower, delay, now) } by {
+    waiting_is_safe(leader, follower, safe, delay, now)
+  }
+}

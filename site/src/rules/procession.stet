@@ -1,0 +1,110 @@
+// Start times for everyone, worked out backward from the moment when the last walker has to arrive.
+import ./spacing { headway, is_safe_delay, longer_is_safe, waiting_is_safe }
+import ./walk { Walk, feet_at, is_settled, tail_at }
+
+// Everyone's walk, in the agreed order. `headways[later][earlier]` is the wait between two of them.
+// Every pair has one, since a long train may still be on the floor when the next walker has
+// settled.
+pub type Procession { pub readonly walks: List<Walk>, headways: List<List<Int>> }
+  claim @walks.size >= 1 and @headways.size == @walks.size
+  claim every later, row in @headways {
+    row.size == later
+      and every earlier, delay in row { is_safe_delay(@walks[earlier], @walks[later], delay) }
+  }
+
+pub fn Procession.new(walks: [Walk]) -> Procession {
+  require walks.size >= 1
+  claim result.walks == walks
+
+  headways =
+    List.filled_by(walks.size, later => walks[..later].map(it => headway(it, walks[later])))
+  Procession { walks, headways }
+}
+
+// Nobody bunches up behind anyone who's ahead of them in the order, at any moment.
+pub spec fn is_well_spaced(walks: [Walk], starts: [Int]) -> Bool {
+  starts.size == walks.size and every later in 0..walks.size {
+    every earlier in 0..later {
+      is_safe_delay(walks[earlier], walks[later], starts[later] - starts[earlier])
+    }
+  }
+}
+
+// The last walker starts so as to reach the front at `ending`. Each of the others starts as late as
+// they safely can, or else at the last of the `marks` before that, if there is one.
+pub fn Procession.starts(self, ending: Int, marks: [Int]) -> List<Int> {
+  claim is_well_spaced(@walks, result)
+  claim result[@walks.size - 1] + @walks[@walks.size - 1].reaches_front() == ending
+
+  last = @walks.size - 1
+  var starts = List.filled(@walks.size, ending - @walks[last].reaches_front())
+  for at in reverse 0..last {
+    invariant starts.size == @walks.size and starts[last] + @walks[last].reaches_front() == ending
+    invariant every later in 0..starts.size {
+      every earlier in at + 1..later {
+        starts[earlier] + @headways[later][earlier] <= starts[later]
+      }
+    }
+
+    latest = @latest_start(at, starts)
+    starts[at] = marks.last_where(mark => mark <= latest) else latest
+  }
+
+  prove every later in 0..starts.size {
+    every earlier in 0..later {
+      is_safe_delay(@walks[earlier], @walks[later], starts[later] - starts[earlier])
+    }
+  } by {
+    delay = starts[later] - starts[earlier]
+    longer_is_safe(@walks[earlier], @walks[later], @headways[later][earlier], delay)
+  }
+
+  starts
+}
+
+// The latest that one walker can start without holding up any of those behind.
+fn Procession.latest_start(self, earlier: Size, starts: [Int]) -> Int {
+  require earlier < @walks.size and starts.size == @walks.size
+  claim every later in earlier + 1..starts.size {
+    result + @headways[later][earlier] <= starts[later]
+  }
+
+  var latest = Int.max_value()
+  for later in earlier + 1..starts.size {
+    latest = min(latest, starts[later] - @headways[later][earlier])
+  }
+
+  latest
+}
+
+// What good spacing means for any two people at any moment, in their own terms.
+pub proof fn nobody_comes_to_grief(
+  walks: [Walk],
+  starts: [Int],
+  earlier: Size,
+  later: Size,
+  now: Int,
+) {
+  require is_well_spaced(walks, starts) and earlier < later < walks.size
+
+  spec (leader, follower) = (walks[earlier], walks[later])
+  spec (ahead, behind) = (now - starts[earlier], now - starts[later])
+
+  // They come through the door in the agreed order.
+  claim starts[earlier] < starts[later]
+
+  // The follower keeps their gap from the end of the train, so never treads on it or overtakes.
+  claim if behind >= 0 and not is_settled(leader, ahead) {
+    feet_at(follower, behind) + follower.gap <= tail_at(leader, ahead) <= feet_at(leader, ahead)
+  }
+
+  // The front is clear, of the leader and of their train, by the time the follower gets there.
+  claim if feet_at(follower, behind) >= follower.aisle
+      and leader.aisle == follower.aisle
+      and leader.aside > 0 {
+    tail_at(leader, ahead) > leader.aisle
+  }
+
+  delay = starts[later] - starts[earlier]
+  waiting_is_safe(leader, follower, delay, delay, ahead)
+}
