@@ -1,0 +1,118 @@
+// Picks the repeats and the start times. Times are in ticks from the music's first note.
+import ./music { Arrangement, Music, Passage, Phrase, Plays, is_allowed, whole_passages }
+import ./procession { Procession, is_well_spaced }
+import ./walk { Walk }
+
+// The music that's wanted before anyone enters.
+pub type LeadIn = Int where 0 <= it <= 1200
+
+// Whether those ahead of the last walker wait for a phrase to begin, or are counted in mid-phrase.
+pub type Entries = on_phrases | counted
+
+// Only this file can make a Plan, so whatever is drawn or printed from one keeps these rules.
+pub type Plan {
+  pub readonly walks: List<Walk>,
+  pub readonly starts: List<Int>,
+  pub readonly passages: List<Passage>,
+  pub readonly plays: Arrangement,
+  pub readonly phrases: List<Phrase>,
+  pub readonly ending: Int,
+  pub readonly lead_in: LeadIn,
+  pub readonly entries: Entries,
+}
+  claim @walks.size >= 1 and is_well_spaced(@walks, @starts)
+  claim is_allowed(@passages, @plays) and @ending == whole_passages(@passages, @plays)
+
+  // The last walker reaches the front just as the music ends.
+  claim @starts[@walks.size - 1] + @walks[@walks.size - 1].reaches_front() == @ending
+
+// The music that's over when the lead-in and the procession have had theirs. It's heard before the
+// first entry, and is negative if the music is too short.
+pub fn Plan.leftover(self) -> Int {
+  claim @lead_in + result + (@ending - @starts[0]) == whole_passages(@passages, @plays)
+
+  @starts[0] - @lead_in
+}
+
+// Takes the shortest arrangement that has time for everyone. If there isn't one with entries on
+// phrases, people are counted in. If there's still none, it takes all the music that there is.
+pub fn plan(walks: [Walk], passages: Music, lead_in: LeadIn, preferred: Entries) -> Plan {
+  require walks.size >= 1
+  claim result.walks == walks and result.passages == passages and result.lead_in == lead_in
+
+  party = Procession(walks)
+  if preferred == :on_phrases
+      and shortest_fit(party, passages, lead_in, :on_phrases) is some(plays) {
+    return lay_out(party, passages, plays, lead_in, :on_phrases)
+  }
+
+  plays = shortest_fit(party, passages, lead_in, :counted) else music.longest_arrangement(passages)
+  lay_out(party, passages, plays, lead_in, :counted)
+}
+
+// Of two that are equally long, the one that's closer to the music as written wins.
+fn shortest_fit(
+  party: Procession,
+  passages: [Passage],
+  lead_in: LeadIn,
+  entries: Entries,
+) -> Arrangement? {
+  claim if result is some(best) {
+    is_allowed(passages, best) and fits(party, passages, best, lead_in, entries)
+  }
+
+  claim every plays: Arrangement {
+    if is_allowed(passages, plays) and fits(party, passages, plays, lead_in, entries) {
+      result is some(best) and whole_passages(passages, best) <= whole_passages(passages, plays)
+    }
+  }
+
+  music.arrangements(passages)
+    .filter(plays => fits(party, passages, plays, lead_in, entries))
+    .min_by(plays => (music.running_time(passages, plays), music.change_count(plays)))
+}
+
+fn fits(
+  party: Procession,
+  passages: [Passage],
+  plays: [Plays],
+  lead_in: LeadIn,
+  entries: Entries,
+) -> Bool {
+  starts_for(party, passages, plays, entries)[0] >= lead_in
+}
+
+fn starts_for(
+  party: Procession,
+  passages: [Passage],
+  plays: [Plays],
+  entries: Entries,
+) -> List<Int> {
+  marks: List<Int> = match entries {
+    :on_phrases => music.perform(passages, plays).map(phrase => phrase.start)
+    :counted => []
+  }
+
+  party.starts(music.running_time(passages, plays), marks)
+}
+
+fn lay_out(
+  party: Procession,
+  passages: [Passage],
+  plays: [Plays],
+  lead_in: LeadIn,
+  entries: Entries,
+) -> Plan {
+  proved require is_allowed(passages, plays)
+
+  Plan {
+    walks: party.walks,
+    starts: starts_for(party, passages, plays, entries),
+    passages,
+    plays,
+    phrases: music.perform(passages, plays),
+    ending: music.running_time(passages, plays),
+    lead_in,
+    entries,
+  }
+}

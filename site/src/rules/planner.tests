@@ -1,0 +1,132 @@
+// Each takes 20 s to reach the front, and can follow another like them by 4 s.
+const plain = Walk { aisle: 10_000, aside: 4000, pace: 50, train: 0, pause: 0, gap: 2000 }
+
+const piece: Music = [
+  Passage { name: "Opening", phrases: [50] },
+  Passage { name: "Theme", phrases: [60, 60], most: 3 },
+  Passage { name: "Bridge", phrases: [70], fewest: 0 },
+]
+
+test "a passage is repeated to make time, and one is cut if it isn't needed" {
+  planned = plan([plain, plain], piece, 30, :counted)
+  expect planned.plays == [1, 2, 0]
+  expect (planned.ending, planned.starts, planned.leftover()) == (290, [50, 90], 20)
+}
+
+test "music that's exactly long enough has nothing left over" {
+  planned = plan([plain, plain], piece, 0, :counted)
+  expect (planned.plays, planned.starts, planned.leftover()) == ([1, 1, 1], [0, 40], 0)
+  expect plan([plain, plain], piece, 1, :counted).plays == [1, 2, 0]
+}
+
+test "waiting for phrases can take more music" {
+  party = [plain, plain, plain]
+  expect plan(party, piece, 10, :counted).plays == [1, 2, 0]
+  planned = plan(party, piece, 10, :on_phrases)
+  expect (planned.plays, planned.starts) == ([1, 2, 1], [50, 110, 160])
+  expect planned.entries == :on_phrases
+}
+
+test "people are counted in if there's no time for them to wait for phrases" {
+  planned = plan(List.filled(8, plain), piece, 0, :on_phrases)
+  expect (planned.entries, planned.plays, planned.leftover()) == (:counted, [1, 3, 1], 0)
+}
+
+test "music that's too short is all played, and the first people start before it" {
+  planned = plan(List.filled(10, plain), piece, 20, :on_phrases)
+  expect (planned.plays, planned.starts[0], planned.leftover()) == ([1, 3, 1], -80, -100)
+}
+
+test "of two arrangements as long as each other, the one with fewer changes wins" {
+  twins: Music = [
+    Passage { name: "A", phrases: [100], fewest: 0, most: 2 },
+    Passage { name: "B", phrases: [100], fewest: 0, most: 2 },
+  ]
+  expect plan([plain], twins, 0, :counted).plays == [1, 1]
+}
+
+type Few = Int where 0 <= it <= 3
+data Guest { pace: Few, train: Few, pause: Few, gap: Few, aside: Few }
+data Part { first: Few, second: Few, can_cut: Bool, repeats: Few }
+
+fn Guest.walk(self) -> Walk {
+  Walk {
+    aisle: 6100,
+    aside: 900 + 700 * @aside,
+    pace: 45 + 31 * @pace,
+    train: 900 * @train,
+    pause: 17 * @pause,
+    gap: 500 + 800 * @gap,
+  }
+}
+
+fn Part.passage(self) -> Passage {
+  Passage {
+    name: "",
+    phrases: [20 + 13 * @first, 20 + 29 * @second],
+    fewest: if @can_cut { 0 } else { 1 },
+    most: 1 + @repeats,
+  }
+}
+
+// Acts the procession out a step at a time, with none of the planner's arithmetic. It gives the end
+// of the train at each tick until that's at the place, or else the feet.
+fn act_out(walk: Walk, is_tail: Bool) -> List<Int> {
+  var trail = List<Int>(), at = 0, paused = 0
+  behind = if is_tail { Int(walk.train) } else { 0 }
+  while at - behind < walk.aisle + walk.aside {
+    trail.push(at - behind)
+    if at < walk.aisle {
+      at = min(at + walk.pace, walk.aisle)
+    } else if paused < walk.pause {
+      paused += 1
+    } else {
+      at += walk.pace
+    }
+  }
+
+  trail
+}
+
+fn is_crowded(leader: Walk, follower: Walk, delay: Int) -> Bool {
+  feet = act_out(follower, false)
+  for now, tail in act_out(leader, true) {
+    if now < delay { continue }
+    if (feet.get(now - delay) else follower.place()) + follower.gap > tail { return true }
+  }
+
+  false
+}
+
+test "a plan holds up when it's acted out" (
+  guests: [Guest; 4],
+  parts: [Part; 3],
+  lead_in: Few,
+  preferred: Entries,
+) {
+  walks = guests.map(guest => guest.walk())
+  planned = plan(walks, parts.map(part => part.passage()), 40 * lead_in, preferred)
+  starts = planned.starts
+  expect act_out(walks[3], false).find(6100) == planned.ending - starts[3]
+  for at in 0..3 {
+    expect every later in at + 1..4 {
+      not is_crowded(walks[at], walks[later], starts[later] - starts[at])
+    }
+
+    // Nobody is sent in any earlier than they have to be.
+    next_chance = match planned.entries {
+      :counted => starts[at] + 1
+      :on_phrases => {
+        phrase = planned.phrases.first_where(it => it.start == starts[at]) else panic("mid-phrase")
+        phrase.start + phrase.length
+      }
+    }
+
+    expect any later in at + 1..4 {
+      next_chance >= starts[later]
+        or is_crowded(walks[at], walks[later], starts[later] - next_chance)
+    }
+  }
+
+  if planned.leftover() < 0 { expect planned.plays == planned.passages.map(it => it.most) }
+}
