@@ -1,0 +1,55 @@
+// The weddings that someone can start from.
+import ./aisle { Aisle, Point }
+import ./music { Passage }
+import ./party { Party, Walker }
+import ./wedding { Wedding }
+
+pub type Shape = straight | side_door | garden_path
+
+pub fn Shape.aisle(self) -> Aisle {
+  corners: List<(Int, Int)> = match self {
+    :straight => [(0, 0), (15_000, 0)]
+    :side_door => [(0, 3500), (0, 0), (15_000, 0)]
+    :garden_path => [(0, 4000), (4000, 4000), (8000, 1000), (11_000, 0), (19_000, 0)]
+  }
+
+  Aisle.through(corners.map(((x, y)) => Point { x, y })) catch _ { panic("a shape has a fault") }
+}
+
+// A bride with a long train, and six attendants ahead of her.
+pub fn example() -> Wedding {
+  Wedding {
+    title: "Eleanor & Sam",
+    piece: "Canon in D",
+    aisle: Shape.side_door.aisle(),
+    party: Party([
+      Walker { id: 0, name: "Priya", role: "Bridesmaid", pace: 65 },
+      Walker { id: 1, name: "Jonah", role: "Bridesman", pace: 70, side: :right },
+      Walker { id: 2, name: "Clara", role: "Bridesmaid", pace: 65, train: 400 },
+      Walker { id: 3, name: "Maya", role: "Maid of honor", train: 900, pause: 30, side: :right },
+      Walker { id: 4, name: "Theo", role: "Ring bearer", pace: 75, pause: 10, side: :right },
+      Walker { id: 5, name: "Wren", role: "Flower girl", pace: 55, pause: 30 },
+      Walker { id: 6, name: "Eleanor", role: "Bride", pace: 50, train: 3200 },
+    ]),
+    music: [
+      Passage { name: "Opening bass", phrases: [80] },
+      Passage { name: "First theme", phrases: [80, 80], most: 3 },
+      Passage { name: "Interlude", phrases: [80], fewest: 0 },
+      Passage { name: "Famous variation", phrases: [80, 80, 80], most: 2 },
+      Passage { name: "Cadence", phrases: [80, 60] },
+    ],
+  }
+}
+
+pub fn blank() -> Wedding {
+  Wedding {
+    title: "",
+    piece: "",
+    aisle: Shape.straight.aisle(),
+    party: Party([Walker { id: 0, name: "", role: "Bride", pace: 50 }]),
+    music: [Passage { name: "Theme", phrases: [80, 80], most: 4 }],
+  }
+}
+
+expect Shape.all.map(shape => shape.aisle().length()) == [15_000, 18_500, 20_162]
+expect blank().plan().leftover() >= 0

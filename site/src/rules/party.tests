@@ -1,0 +1,48 @@
+fn party(sides: [Side]) -> Party {
+  Party(List.filled_by(sides.size, id => Walker { id, name: "", side: sides[id] }))
+}
+
+test "each side fills from its far end, and the last walker stays at the front" {
+  walks = party([:left, :right, :left, :left, :left]).walks(9000, 2000)
+  expect walks.map(walk => walk.aside) == [3000, 1400, 2200, 1400, 0]
+}
+
+test "waiting for a clear aisle makes the gap as long as the aisle" {
+  var two = party([:left, :left])
+  two.update(Walker { id: 1, name: "", waits_for_clear_aisle: true })
+  expect two.walks(9000, 2000).map(walk => walk.gap) == [2000, 9000]
+  expect two.walks(1000, 2000).map(walk => walk.gap) == [2000, 2000]
+}
+
+test "a new attendant goes ahead of the last walker, on the emptier side" {
+  var three = party([:left, :left, :right])
+  three.remove(0)
+  expect three.add() == 0
+  expect three.order() == [1, 0, 2]
+  expect three.walkers[1].side == :right
+}
+
+test "a party has from 1 to 30 people" {
+  var alone = party([:left]), full = party(List.filled(30, Side.left))
+  alone.remove(0)
+  expect alone.order() == [0]
+  expect full.add() is none
+  expect full.walks(9000, 2000)[0].aside == 23_800
+}
+
+test "an order that's out of date loses nobody" {
+  var three = party([:left, :left, :left])
+  three.agree_order([2, 0, 1])
+  expect three.order() == [2, 0, 1]
+  three.agree_order([1, 7, 2])
+  expect three.order() == [0, 1, 2]
+}
+
+test "someone with no name is called by their role or their place in the order" {
+  named = Party([
+    Walker { id: 5, name: " Ada ", role: "Sister" },
+    Walker { id: 6, name: " ", role: "Sister" },
+    Walker { id: 7, name: "" },
+  ])
+  expect [0, 1, 2].map(at => named.name(at)) == ["Ada", "Sister", "Walker 3"]
+}

@@ -1,0 +1,74 @@
+// How lengths, paces and times are written, and how they're read from a field.
+import ./walk { ticks_per_second }
+
+pub type Units = metric | imperial
+
+// `size` is one of these in what the rules count: millimeters, millimeters a tick, or ticks.
+pub table Unit      | symbol: Str | size: F64 | places: Int {
+  meters            | "m"         | 1000.0    | 2
+  feet              | "ft"        | 304.8     | 1
+  meters_per_second | "m/s"       | 100.0     | 2
+  feet_per_second   | "ft/s"      | 30.48     | 1
+  seconds           | "s"         | 10.0      | 1
+}
+
+pub fn Units.length(self) -> Unit {
+  if self == :metric { :meters } else { :feet }
+}
+
+pub fn Units.pace(self) -> Unit {
+  if self == :metric { :meters_per_second } else { :feet_per_second }
+}
+
+// The number alone, with no zeros after its last decimal.
+pub fn Unit.number(self, amount: Int) -> Text {
+  "{(F64(amount) / @size).round_to(@places).without_exponent()}"
+}
+
+pub fn Unit.show(self, amount: Int) -> Text { "{@number(amount)} {@symbol}" }
+
+// This always has one decimal, for a figure that changes as people watch.
+pub fn Unit.show_roughly(self, amount: Int) -> Text {
+  "{(F64(amount) / @size).to_fixed(1)} {@symbol}"
+}
+
+// Gives none for anything but a number from `least` to `most`. A comma can be the decimal mark.
+pub fn Unit.read(self, text: Str, least: Int, most: Int) -> Int? {
+  claim if result is some(amount) { least <= amount <= most }
+
+  // A limit is shown rounded, and has to be accepted as it's shown.
+  typed = (text.trim().strip_suffix(@symbol) else text).trim().replace(",", ".")
+  if least > most { return none }
+  if typed == @number(least) { return least }
+  if typed == @number(most) { return most }
+  amount = try ((try typed.to_float()) * @size).round().to_int()
+  if least <= amount <= most { amount } else { none }
+}
+
+pub fn seconds(ticks: Int) -> Text { Unit.seconds.show(ticks) }
+
+// A time on the music's clock, such as 1:04.5. It's negative before the first note.
+pub fn clock(ticks: Int) -> Text {
+  whole = ticks.abs() / ticks_per_second
+  sign = if ticks < 0 { "−" } else { "" }
+  "{sign}{whole / 60}:{(whole % 60).zero_pad(2)}.{ticks.abs() % ticks_per_second}"
+}
+
+expect [0, 645, 6000, -7].map(clock) == ["0:00.0", "1:04.5", "10:00.0", "−0:00.7"]
+expect [0, 30, 45, 1000].map(seconds) == ["0 s", "3 s", "4.5 s", "100 s"]
+expect (Unit.meters.show(3048), Unit.feet.show(3048)) == ("3.05 m", "10 ft")
+expect Unit.meters.show_roughly(3000) == "3.0 m"
+
+test "a field takes what a person would type, and nothing out of range" {
+  expect ["2.5", " 2,5 ", "2.5 m", "2.50"].all(text => Unit.meters.read(text, 0, 9000) == 2500)
+  expect ["", "long", "-1", "9.01", "1e99", "NaN"].all(
+    text => Unit.meters.read(text, 0, 9000) is none
+  )
+  expect Unit.feet.read("10", 0, 9000) == 3048
+}
+
+test "a limit is accepted as it's shown" (unit: Unit, least: u8, span: u16) {
+  most = Int(least) + span
+  expect unit.read(unit.number(least), least, most) is not none
+  expect unit.read(unit.number(most), least, most) is not none
+}
