@@ -77,6 +77,8 @@ pub fn length_of(leg: Segment) -> Int { leg.length().round().to_int_clamped(0, 1
 
 pub fn Aisle.legs(self) -> List<Segment> { legs_between(@points) }
 
+pub fn Aisle.last_leg(self) -> Segment { @legs()[@points.size - 2] }
+
 // How far it is from the door to the front, going around every corner.
 pub fn Aisle.length(self) -> AisleLength { @legs().sum(length_of) }
 

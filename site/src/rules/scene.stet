@@ -1,0 +1,82 @@
+// Where everyone is at one moment. `now` is in ticks, and may fall between two of them.
+import ./planner { Plan }
+import ./walk { Walk }
+
+// The room between people who are lined up outside the door.
+const queue_spacing = 900.0
+
+pub table Stage | label: Str {
+  waiting       | "waiting"
+  walking       | "walking"
+  pausing       | "pausing at the front"
+  turning_aside | "turning aside"
+  in_place      | "in place"
+  arrived       | "at the front"
+}
+
+// `feet` and `tail` are millimeters along the route. `room` runs from the feet to the end of the
+// train ahead, and is none unless both people are under way.
+pub data Figure { stage: Stage, feet: F64, tail: F64, room: F64? = none }
+
+pub fn figures(plan: Plan, now: F64) -> List<Figure> {
+  var found = List<Figure>()
+  for at, walk in plan.walks {
+    elapsed = now - F64(plan.starts[at])
+    ahead = found.last()
+    var figure = if elapsed < 0.0 {
+      in_line(walk, elapsed, ahead)
+    } else {
+      under_way(walk, elapsed)
+    }
+
+    if ahead is some(leader) and elapsed >= 0.0 and leader.tail < F64(plan.walks[at - 1].place()) {
+      figure.room = leader.tail - figure.feet
+    }
+
+    found.push(figure)
+  }
+
+  found
+}
+
+// People shuffle up as the line moves, and take their last step so as to cross the door on time.
+fn in_line(walk: Walk, elapsed: F64, ahead: Figure?) -> Figure {
+  stepping_up = max(F64(walk.pace) * elapsed, -queue_spacing)
+  feet = if ahead is some(leader) {
+    min(stepping_up, leader.tail - min(queue_spacing, F64(walk.gap)))
+  } else {
+    stepping_up
+  }
+
+  Figure { stage: :waiting, feet, tail: feet - F64(walk.train) }
+}
+
+fn under_way(walk: Walk, elapsed: F64) -> Figure {
+  // Whoever stays at the front leaves their train spread out behind them.
+  time = if walk.aside == 0 { min(elapsed, F64(walk.reaches_front())) } else { elapsed }
+  tick = time.floor().to_int_clamped(0, 1_000_000_000)
+  part = time - F64(tick)
+  Figure {
+    stage: stage_at(walk, tick),
+    feet: between(walk.feet(tick), walk.feet(tick + 1), part),
+    tail: between(walk.tail(tick), walk.tail(tick + 1), part),
+  }
+}
+
+fn between(from: Int, to: Int, part: F64) -> F64 { F64(from) + F64(to - from) * part }
+
+fn stage_at(walk: Walk, tick: Int) -> Stage {
+  if tick < walk.reaches_front() { return :walking }
+  if walk.aside == 0 { return :arrived }
+  if tick < walk.leaves_front() { return :pausing }
+  if tick < walk.reaches_place() { :turning_aside } else { :in_place }
+}
+
+// The stretch of time in which anything happens, in ticks.
+pub data Span { from: Int, to: Int }
+
+pub fn span_of(plan: Plan) -> Span {
+  var to = plan.ending
+  for at in 0..plan.walks.size - 1 { to = max(to, plan.starts[at] + plan.walks[at].settles()) }
+  Span { from: min(0, plan.starts[0]), to }
+}
