@@ -51,6 +51,7 @@ pub fn Party.name(self, at: Int) -> Text {
 }
 
 // A new attendant goes just ahead of the last walker, on the side that has fewer people.
+// allow(slow-guard): a party has at most 30 people.
 pub fn Party.add(edit self) -> Id? {
   claim if result is none { self == old self }
   claim if result is some(id) {
@@ -63,7 +64,6 @@ pub fn Party.add(edit self) -> Id? {
   on_left = attendants.count(walker => walker.side == :left)
   side: Side = if on_left * 2 > attendants.size { :right } else { :left }
 
-  // allow(slow-guard): a party has at most 30 people.
   @walkers.insert(attendants.size, Walker { id, name: "", side })
   id
 }

@@ -1,0 +1,78 @@
+// The plan in a few sentences, and whatever is wrong with it.
+import ./planner { Plan }
+import ./shapes
+import ./units { seconds }
+import ./vector { Segment }
+import ./wedding { Wedding }
+
+pub fn passage_name(plan: Plan, at: Int) -> Text {
+  name = plan.passages[at].name.trim()
+  if name.is_empty() { "Passage {at + 1}" } else { name }
+}
+
+pub fn times(count: Int) -> Text {
+  match count {
+    1 => "once"
+    2 => "twice"
+    else => "{count} times"
+  }
+}
+
+pub fn arrangement(plan: Plan) -> Text {
+  var changes = List<Text>()
+  for at, count in plan.plays {
+    if count == 0 { changes.push("Leave out {passage_name(plan, at)}.") }
+    if count > 1 {
+      changes.push("Play {passage_name(plan, at)} {times(count)}.")
+    }
+  }
+
+  if changes.is_empty() { "Play the music as written." } else { changes.join(" ") }
+}
+
+pub fn leftover(plan: Plan) -> Text {
+  spare = plan.leftover()
+  if spare < 0 { return "The music is {seconds(-spare)} too short." }
+  if spare == 0 { return "No music is left over." }
+  "{seconds(spare)} of music is left over, and is heard before the first entry."
+}
+
+pub fn cautions(wedding: Wedding, plan: Plan) -> List<Text> {
+  var found = List<Text>()
+  if plan.leftover() < 0 {
+    found.push(shortfall(wedding, plan))
+  } else if plan.entries != wedding.entries {
+    found.push(
+      "There isn’t enough music for everyone to wait for a phrase, so they’re counted in. Allow another repeat to change that."
+    )
+  }
+
+  if places_block_aisle(wedding) {
+    found.push(
+      "The row of places at the front runs into the aisle. Move the front, or send people to the other side."
+    )
+  }
+
+  found
+}
+
+fn shortfall(wedding: Wedding, plan: Plan) -> Text {
+  (first, start) = (wedding.party.name(0), plan.starts[0])
+  result = if start < 0 {
+    "{first} has to enter {seconds(-start)} before the music begins"
+  } else {
+    "{first} has to enter after only {seconds(start)} of it"
+  }
+
+  "Even with all the music that’s allowed, {result}. Allow more repeats, quicken a pace or narrow the gap."
+}
+
+// Spacing is measured along the route, so it can't see a row that's laid across an earlier leg.
+fn places_block_aisle(wedding: Wedding) -> Bool {
+  legs = wedding.aisle.legs()
+  front = wedding.aisle.last_leg().to
+  shapes.places(wedding)[..wedding.party.walkers.size - 1].any(place => {
+    row = Segment { from: front, to: place }
+    legs[..legs.size - 1].any(leg => leg.clearance(row) < 700.0)
+  })
+}

@@ -1,0 +1,39 @@
+import ./aisle { Aisle, Point }
+import ./examples
+import ./music { Passage }
+
+// The bride walks alone, and takes 30 s.
+fn with_music(passages: List<Passage>) -> Wedding {
+  Wedding { ..examples.blank(), music: passages, lead_in: 50 }
+}
+
+test "repeats and cuts are spelled out" {
+  plan = with_music([
+    Passage { name: " ", phrases: [180], most: 2 },
+    Passage { name: "Coda", phrases: [400], fewest: 0 },
+  ]).plan()
+  expect arrangement(plan) == "Play Passage 1 twice. Leave out Coda."
+  expect leftover(plan) == "1 s of music is left over, and is heard before the first entry."
+}
+
+test "a perfect fit has nothing to report" {
+  wedding = with_music([Passage { name: "Air", phrases: [350] }])
+  expect arrangement(wedding.plan()) == "Play the music as written."
+  expect leftover(wedding.plan()) == "No music is left over."
+  expect cautions(wedding, wedding.plan()).is_empty()
+}
+
+test "music that's too short says what gives way" {
+  tight = with_music([Passage { name: "Air", phrases: [320] }])
+  expect leftover(tight.plan()) == "The music is 3 s too short."
+  expect cautions(tight, tight.plan())[0].contains("Bride has to enter after only 2 s of it.")
+  tiny = with_music([Passage { name: "Air", phrases: [255] }])
+  expect cautions(tiny, tiny.plan())[0].contains("enter 4.5 s before the music begins.")
+}
+
+test "a row of places across the aisle is pointed out" {
+  corners = [(0, 2000), (9000, 2000), (9000, 0), (3000, 0)]
+  doubled_back = Aisle.through(corners.map(((x, y)) => Point { x, y }))
+  expect places_block_aisle(Wedding { ..examples.example(), aisle: doubled_back })
+  expect not places_block_aisle(examples.example())
+}

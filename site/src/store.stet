@@ -1,0 +1,5 @@
+// The wedding that's open, and its plan.
+import ./rules/examples
+
+pub var wedding = examples.example()
+pub live plan = @wedding.plan()
