@@ -54,6 +54,18 @@ h1, h2, h3 { font-family: var(--font-heading); font-weight: 600; letter-spacing:
 
 .floor svg[viewBox]:not(button *) { display: block; width: 100%; height: 100% }
 
+.rehearsal {
+  display: grid;
+  flex: none;
+  grid-template-columns: minmax(0, 1fr);
+  gap: 0.5rem;
+  padding: 0.75rem;
+  border: 1px solid var(--border);
+  border-radius: 12px;
+  background: var(--card);
+}
+
 @media screen and (min-width: 60rem) {
+  .stage { overflow-y: auto }
   .app { display: grid; grid-template-rows: auto minmax(0, 1fr); height: 100dvh }
 }

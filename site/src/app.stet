@@ -1,6 +1,8 @@
 import icons { Icon }
-import ./store
+import ./playhead
 import ./views/floor { Floor }
+import ./views/timeline { Timeline }
+import ./views/transport { Transport }
 import ./views/verdict { Verdict }
 
 view Page() {
@@ -10,7 +12,11 @@ view Page() {
     </header>
     <main class="stage">
       <Verdict/>
-      <Floor now={F64(store.plan.starts[store.plan.starts.size - 1] + 100)}/>
+      <Floor now={playhead.now}/>
+      <section class="rehearsal" aria-label="Timeline">
+        <Transport/>
+        <Timeline/>
+      </section>
     </main>
   </div>
 }

@@ -80,3 +80,16 @@ pub fn span_of(plan: Plan) -> Span {
   for at in 0..plan.walks.size - 1 { to = max(to, plan.starts[at] + plan.walks[at].settles()) }
   Span { from: min(0, plan.starts[0]), to }
 }
+
+// How much of the span a length of time takes up.
+pub fn Span.percent(self, length: F64) -> F64 { (100.0 * length / F64(@to - @from)).round_to(3) }
+
+// Round times at which to label the span, with no more than about eight of them.
+pub fn Span.round_times(self) -> List<Int> {
+  length = @to - @from
+  step =
+    [50, 100, 150, 300, 600].first_where(it => it * 8 >= length) else length.ceil_div(4800) * 600
+  var times = List<Int>()
+  for count in @from.ceil_div(step)..=@to.floor_div(step) { times.push(count * step) }
+  times
+}

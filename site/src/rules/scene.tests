@@ -45,3 +45,6 @@ test "the span covers an early start, and someone who's still moving when the mu
   expect span_of(early) == Span { from: -40, to: 310 }
   expect span_of(two_walkers()) == Span { from: 0, to: 400 }
 }
+
+expect Span { from: -120, to: 610 }.round_times() == [-100, 0, 100, 200, 300, 400, 500, 600]
+expect Span { from: 0, to: 9000 }.round_times().size == 8

@@ -1,4 +1,5 @@
 // The plan in a few sentences, and whatever is wrong with it.
+import ./music { Phrase }
 import ./planner { Plan }
 import ./shapes
 import ./units { seconds }
@@ -16,6 +17,27 @@ pub fn times(count: Int) -> Text {
     2 => "twice"
     else => "{count} times"
   }
+}
+
+// A passage's name, and which time through it is if it's repeated.
+pub fn round_name(plan: Plan, phrase: Phrase) -> Text {
+  name = passage_name(plan, phrase.passage)
+  if plan.plays[phrase.passage] == 1 { return name }
+  "{name} ({["1st", "2nd", "3rd", "4th", "5th", "6th"][phrase.round - 1]} time)"
+}
+
+pub fn phrase_name(plan: Plan, phrase: Phrase) -> Text {
+  name = round_name(plan, phrase)
+  if plan.passages[phrase.passage].phrases.size == 1 {
+    name
+  } else {
+    "{name}, phrase {phrase.number}"
+  }
+}
+
+pub fn sounding(plan: Plan, now: Int) -> Text {
+  if music.phrase_at(plan.phrases, now) is some(phrase) { return phrase_name(plan, phrase) }
+  if now < 0 { "Before the music" } else { "The music has ended" }
 }
 
 pub fn arrangement(plan: Plan) -> Text {

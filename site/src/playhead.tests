@@ -1,0 +1,83 @@
+import test_tabs { css, open_tab, role, wait }
+
+with test_tabs
+
+const scrubber = "Scrub through the procession"
+
+test "scrubbing shows people entering, pausing and turning aside" {
+  // Priya starts at 8 s, takes 28.5 s, pauses for 2 s, and has 3 m to go to her left.
+  tab = open_tab("/")
+  tab.type(scrubber, "79")
+  expect tab.texts(css(".names small")) == List.filled(7, "waiting")
+  tab.type(scrubber, "370")
+  expect tab.texts(css(".names small"))[..5]
+    == ["pausing at the front", "walking", "walking", "walking", "waiting"]
+  expect tab.texts(css(".sounding")) == ["First theme (2nd time), phrase 2"]
+  tab.type(scrubber, "405")
+  expect tab.texts(css(".names small"))[0] == "turning aside"
+  expect tab.attribute(css("g:nth-child(1 of .person) .body"), "cy") == "-1300"
+}
+
+test "the gaps on the floor are measured to the end of each train" {
+  // At 34 s, the first four have walked 16.9, 12.6, 6.5 and 1.2 m, and the third has 0.4 m of
+  // train.
+  tab = open_tab("/")
+  tab.type(scrubber, "340")
+  expect tab.texts(css(".room text")) == ["4.3 m", "6.1 m", "4.9 m"]
+  expect tab.attribute(css(".room:nth-last-child(1 of .room) polyline"), "points")
+    == "0,2300 0,0 2600,0"
+}
+
+test "the bride is still walking a moment before the last note, and arrives on it" {
+  tab = open_tab("/")
+  tab.type(scrubber, "1019")
+  expect tab.texts(css(".names small"))[6] == "walking"
+  tab.type(scrubber, "1020")
+  expect tab.texts(css(".names small"))[6] == "at the front"
+  expect tab.texts(css(".sounding")) == ["The music has ended"]
+  expect tab.attribute(css(".finale .seam"), "points") == "11800,0 15000,0"
+}
+
+test "the lanes show each start, and the passages as they're played" {
+  tab = open_tab("/")
+  expect tab.texts(css(".lane .walking"))
+    == ["0:08.0", "0:16.0", "0:24.0", "0:32.0", "0:48.0", "0:56.0", "1:05.0"]
+  expect tab.texts(css(".lane .passage")) == [
+    "Opening bass", "First theme", "↻ First theme", "↻ First theme", "Interlude",
+    "Famous variation", "Cadence",
+  ]
+
+  // The bride walks from 65 s to 102 s, which is the end of the timeline.
+  expect tab.attribute(css(".lane:nth-last-child(1 of .lane) .walking"), "style")
+    == "left: 63.725%; width: 36.275%;"
+  expect tab.attribute(css(".lane .leftover"), "style") == "left: 4.902%; width: 2.941%;"
+}
+
+test "playing starts at the beginning, keeps time, and stops at the end" {
+  tab = open_tab("/")
+  tab.set_frame_rate(10)
+  tab.click("Play")
+  wait(5150ms)
+  tab.click("Pause")
+  wait(5s)
+  expect tab.texts(role(:timer)) == ["0:05.1"]
+  tab.click("Speed: 1×")
+  tab.click("Speed: 2×")
+  tab.click("Play")
+  wait(24s)
+  expect tab.is_visible("Pause")
+  wait(1s)
+  expect tab.texts(role(:timer)) == ["1:42.0"]
+  tab.click("Play")
+  expect tab.texts(role(:timer)) == ["0:00.0"]
+}
+
+test "scrubbing takes over from playing" {
+  tab = open_tab("/")
+  tab.click("Play")
+  tab.type(scrubber, "300")
+  wait(1s)
+  expect tab.texts(role(:timer)) == ["0:30.0"] and tab.is_visible("Play")
+  tab.click("Back to the start")
+  expect tab.texts(role(:timer)) == ["0:00.0"]
+}

@@ -1,0 +1,107 @@
+// The music along the top, and a lane for each person. A slider lies over it all, for scrubbing.
+import ../playhead
+import ../rules/scene
+import ../rules/summary
+import ../rules/units { clock }
+import ../store
+import ./colors { hue_of }
+
+pub view Timeline() {
+  live span = playhead.span
+  live stages = scene.figures(store.plan, F64(playhead.tick)).map(figure => figure.stage)
+
+  <div class="timeline">
+    <ol class="names">
+      for at, stage in @stages key at {
+        <li style.--hue={hue_of(store.wedding.party, at)}>
+          <b>{store.wedding.party.name(at)}</b>
+          <small>{stage.label}</small>
+        </li>
+      }
+    </ol>
+    <div class="lanes">
+      <Ruler/>
+      <MusicLane/>
+      for at, _ in store.plan.walks key at { <WalkLane at={at}/> }
+      <div class="ending" style.left="{@span.percent(F64(store.plan.ending - @span.from))}%"></div>
+      <div class="playhead" style.left="{@span.percent(playhead.now - F64(@span.from))}%"></div>
+      <input
+        type="range"
+        aria-label="Scrub through the procession"
+        aria-valuetext={clock(playhead.tick)}
+        min={@span.from}
+        max={@span.to}
+        value={playhead.tick}
+        on.input={playhead.go_to(value)}
+      />
+    </div>
+  </div>
+}
+
+view Ruler() {
+  <div class="lane ruler">
+    for time in playhead.span.round_times() {
+      <Bar from={time} to={time}>{clock(time).cut('.').0}</Bar>
+    }
+  </div>
+}
+
+view MusicLane() {
+  live plan = store.plan
+
+  <div class="lane music">
+    for at, phrase in @plan.phrases key at {
+      if phrase.number == 1 {
+        end = phrase.start + @plan.passages[phrase.passage].length()
+        <Bar class="passage" class.repeat={phrase.round > 1} from={phrase.start} to={end}>
+          if phrase.round > 1 { "↻ " }
+          {summary.passage_name(@plan, phrase.passage)}
+        </Bar>
+      }
+      <Bar class="phrase" from={phrase.start} to={phrase.start}>""</Bar>
+    }
+  </div>
+}
+
+view WalkLane(at: Int) {
+  live plan = store.plan
+
+  walk = @plan.walks.get(at) else return
+  start = @plan.starts[at]
+
+  <div class="lane person" style.--hue={hue_of(store.wedding.party, at)}>
+    if at == 0 and @plan.leftover() > 0 {
+      <Bar class="leftover" from={@plan.lead_in} to={start}>""</Bar>
+    }
+    <Bar class="walking" from={start} to={start + walk.reaches_front()}>{clock(start)}</Bar>
+    if walk.aside > 0 {
+      <Bar class="pausing" from={start + walk.reaches_front()} to={start + walk.leaves_front()}>
+        ""
+      </Bar>
+      <Bar class="turning" from={start + walk.leaves_front()} to={start + walk.reaches_place()}>
+        ""
+      </Bar>
+    }
+  </div>
+}
+
+view Bar(from: Int, to: Int, children: view(), ...div) {
+  live span = playhead.span
+
+  <div
+    style.left="{@span.percent(F64(from - @span.from))}%"
+    style.width="{@span.percent(F64(to - from))}%"
+    ...
+  >
+    children()
+  </div>
+}
+
+pub view Legend() {
+  <p class="legend" style.--hue="250">
+    <span><i class="walking"></i>"walking"</span>
+    <span><i class="pausing"></i>"pausing"</span>
+    <span><i class="turning"></i>"turning aside"</span>
+    <span><i class="leftover"></i>"left over"</span>
+  </p>
+}

@@ -1,0 +1,35 @@
+import icons { Icon }
+import ../playhead
+import ../rules/summary
+import ../rules/units { clock }
+import ../store
+import ./timeline { Legend }
+
+pub view Transport() {
+  <div class="transport">
+    <button class="primary play" on.click={playhead.play_or_pause()}>
+      if playhead.is_playing {
+        <Icon name={icons.pause}/>"Pause"
+      } else {
+        <Icon name={icons.play}/>"Play"
+      }
+    </button>
+    <button
+      class="ghost icon"
+      aria-label="Back to the start"
+      on.click={playhead.go_to(playhead.span.from)}
+    >
+      <Icon name={icons.skip_back}/>
+    </button>
+    <button
+      class="ghost small"
+      aria-label="Speed: {playhead.speed}×"
+      on.click={playhead.change_speed()}
+    >
+      "{playhead.speed}×"
+    </button>
+    <span class="clock" role="timer">{clock(playhead.tick)}</span>
+    <span class="sounding">{summary.sounding(store.plan, playhead.tick)}</span>
+    <Legend/>
+  </div>
+}
