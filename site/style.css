@@ -39,6 +39,28 @@ h1, h2, h3 { font-family: var(--font-heading); font-weight: 600; letter-spacing:
   font-style: italic;
 }
 
+/* The editors are beside the stage on a wide screen, and under it on a narrow one. */
+.workspace { display: grid; grid-template-columns: minmax(0, 1fr) }
+.sidebar { padding: 0.5rem 1rem 1.5rem; border-top: 1px solid var(--border); background: var(--card) }
+.editor { display: grid; grid-template-columns: minmax(0, 1fr); gap: 0.9rem; padding-top: 0.9rem }
+.hint { margin: 0; color: var(--muted-foreground); font-size: 0.85rem }
+
+/* A list of people or passages, where one entry at a time opens into a form. */
+.entries { margin: 0; padding: 0; border: 1px solid var(--border); border-radius: 10px; outline: 0; list-style: none }
+.entries > li { margin: 0 }
+.entries > li + li { border-top: 1px solid var(--border) }
+.entry-heading { display: flex; align-items: center; gap: 0.6rem; width: 100%; min-height: 3.1rem; padding: 0.35rem 0.65rem; text-align: left }
+.entry-heading .title { display: grid; flex: 1; min-width: 0 }
+.entry-heading .title > * { overflow: hidden; text-overflow: ellipsis; white-space: nowrap }
+.entry-heading small { color: var(--muted-foreground); font-size: 0.78rem; line-height: 1.25 }
+.entry-heading .facts { text-align: right; white-space: nowrap }
+.entry-heading svg { flex: none; color: var(--muted-foreground) }
+.entry-heading[aria-expanded="true"] svg { rotate: 180deg }
+.entry-form { display: grid; grid-template-columns: repeat(2, minmax(0, 1fr)); align-items: start; gap: 0.7rem; padding: 0.3rem 0.65rem 0.75rem }
+.entry-form .whole { grid-column: 1 / -1 }
+.entry-form .remove { grid-column: 1 / -1; justify-self: start; color: var(--destructive) }
+.token { display: grid; flex: none; place-items: center; width: 1.6rem; height: 1.6rem; border-radius: 50%; background: var(--strong); color: #fff; font-size: 0.8rem; font-weight: 600 }
+
 .stage { display: flex; flex-direction: column; gap: 0.75rem; min-width: 0; padding: 1rem 1.25rem }
 .stage > .alert { margin: 0 }
 
@@ -67,5 +89,7 @@ h1, h2, h3 { font-family: var(--font-heading); font-weight: 600; letter-spacing:
 
 @media screen and (min-width: 60rem) {
   .stage { overflow-y: auto }
-  .app { display: grid; grid-template-rows: auto minmax(0, 1fr); height: 100dvh }
+  .app { display: flex; flex-direction: column; height: 100dvh }
+  .workspace { flex: 1; grid-template-columns: 22rem minmax(0, 1fr); min-height: 0 }
+  .sidebar { order: -1; overflow-y: auto; border-top: 0; border-right: 1px solid var(--border) }
 }

@@ -1,5 +1,34 @@
-// The wedding that's open, and its plan.
+// The wedding that's open, and its plan. Every change is saved at once, and can be undone.
+import storage
+import extra/undo
 import ./rules/examples
+import ./rules/wedding { Wedding }
 
-pub var wedding = examples.example()
+var history = undo.History<Wedding>.new(200)
+
+// Undoing past another tab's change would erase it.
+live saved = storage.slot("wedding", examples.example(), on.outside_change: @history.clear())
+
+pub live wedding = @saved.value
 pub live plan = @wedding.plan()
+pub live is_unreadable = @saved.is_unreadable
+pub live can_undo = @history.can_undo()
+pub live can_redo = @history.can_redo()
+
+pub fn change(make_change: fn(edit Wedding)) {
+  var next = copy @wedding
+  make_change(edit next)
+  if next == @wedding { return }
+  @history.record(@wedding)
+  @saved.set(next)
+}
+
+pub fn undo_change() {
+  var next = copy @wedding
+  if @history.undo(edit next) { @saved.set(next) }
+}
+
+pub fn redo_change() {
+  var next = copy @wedding
+  if @history.redo(edit next) { @saved.set(next) }
+}

@@ -6,10 +6,15 @@ import ./aisle { AisleLength, longest_aisle }
 
 pub const ticks_per_second = 10
 
+pub const slowest = 20
+pub const quickest = 200
+pub const longest_train = 10_000
+pub const longest_pause = 1200
+
 // A pace is in millimeters a tick, which is the same as centimeters a second.
-pub type Pace = Int where 20 <= it <= 200
-pub type Train = Int where 0 <= it <= 10_000
-pub type Pause = Int where 0 <= it <= 1200
+pub type Pace = Int where slowest <= it <= quickest
+pub type Train = Int where 0 <= it <= longest_train
+pub type Pause = Int where 0 <= it <= longest_pause
 pub type Gap = Int where 500 <= it <= longest_aisle
 pub type Aside = Int where 0 <= it <= 50_000
 

@@ -1,0 +1,52 @@
+import test_tabs { open_tab, role }
+import ./helpers { enter, example_figures, figures }
+
+with test_tabs
+
+const gap = "Gap between people"
+
+test "a change is still there after a reload" {
+  tab = open_tab("/")
+  enter(tab, gap, "4")
+  changed = figures(tab)
+  tab.reload()
+  expect tab.value(gap) == "4" and figures(tab) == changed and changed != example_figures
+}
+
+test "changes are undone and redone one at a time" {
+  tab = open_tab("/")
+  enter(tab, gap, "4")
+  enter(tab, gap, "4.0")
+  enter(tab, gap, "5")
+  tab.click("Undo")
+  expect tab.value(gap) == "4"
+  tab.click("Undo")
+  expect figures(tab) == example_figures and tab.is_disabled("Undo")
+  tab.click("Redo")
+  tab.reload()
+  expect tab.value(gap) == "4"
+}
+
+test "two tabs share the plan, and neither can undo the other's work" {
+  (first, second) = (open_tab("/"), open_tab("/"))
+  enter(first, gap, "4")
+  second.click("Add a person")
+  expect second.value(gap) == "4"
+  expect first.is_visible("Edit Walker 7") and first.is_disabled("Undo")
+}
+
+test "a damaged save is reported" {
+  tab = open_tab("/")
+  enter(tab, gap, "4")
+  damaged = (tab.stored(:local, "wedding") else "").replace(`"pace":65`, `"pace":0`)
+  tab.store(:local, "wedding", damaged)
+  tab.reload()
+  expect tab.has_text(role(:alert), "couldn’t be read") and figures(tab) == example_figures
+}
+
+test "the page can still be used when nothing can be saved" {
+  tab = open_tab("/")
+  tab.set_storage_full(true)
+  enter(tab, gap, "4")
+  expect tab.value(gap) == "4" and figures(tab) != example_figures
+}

@@ -1,0 +1,50 @@
+import ../rules/units { Unit }
+
+// A measurement. What's typed is taken when the person leaves the field or presses Enter. If it
+// can't be used, the field goes back to what it had, and says why.
+pub view AmountField(
+  label: Str,
+  amount: Int,
+  unit: Unit,
+  least: Int,
+  most: Int,
+  hint: Str = "",
+  on.set: Int,
+) {
+  var is_refused = false
+
+  task forget_refusal {
+    restart on amount, unit
+
+    @is_refused = false
+  }
+
+  fn take_entry(typed: Str) {
+    entered = unit.read(typed, least, most)
+    @is_refused = entered is none
+    if entered is some(new_amount) { on.set(new_amount) }
+  }
+
+  <label>
+    {label}
+    <span class="input">
+      <input
+        inputmode="decimal"
+        aria-label={label}
+        aria-invalid={@is_refused}
+        value={unit.number(amount)}
+        on.change={take_entry(value)}
+      />
+      {unit.symbol}
+    </span>
+    if @is_refused {
+      <small class="danger" role="alert">"Enter {unit.number(least)} to {unit.show(most)}."</small>
+    } else if not hint.is_empty() {
+      <small>{hint}</small>
+    }
+  </label>
+}
+
+pub view TextField(label: Str, text: Str, on.set: Text, ...input) {
+  <label>{label}<input maxlength="60" value={text} on.change={on.set(value.trim())} .../></label>
+}
