@@ -35,7 +35,7 @@ pub view AmountField(
         value={unit.number(amount)}
         on.change={take_entry(value)}
       />
-      {unit.symbol}
+      <span>{unit.symbol}</span>
     </span>
     if @is_refused {
       <small class="danger" role="alert">"Enter {unit.number(least)} to {unit.show(most)}."</small>

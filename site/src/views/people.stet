@@ -7,6 +7,7 @@ import ../rules/wedding { least_gap, most_gap }
 import ../store
 import ./colors { hue_of }
 import ./fields { AmountField, TextField }
+import ./order_dialog { OrderDialog }
 
 pub view People() {
   var open: Id? = none
@@ -37,6 +38,7 @@ pub view People() {
     <button disabled={@walkers.size == most_walkers} on.click={add_person()}>
       <Icon name={icons.plus}/>"Add a person"
     </button>
+    <ChangeOrder/>
   </div>
   <AmountField
     label="Gap between people"
@@ -47,6 +49,30 @@ pub view People() {
     hint="The least room behind each person, from the end of their train."
     on.set={store.change(it => it.gap = value)}
   />
+}
+
+// This is the only way to change the order, so that a stray drag can't.
+view ChangeOrder() {
+  var is_open = false
+  live people = store.wedding.party
+
+  <button class="ghost" disabled={@people.walkers.size == 1} on.click={@is_open = true}>
+    <Icon name={icons.arrow_up_down}/>"Change the order"
+  </button>
+  if @is_open {
+    <OrderDialog
+      key={@people.order()}
+      title="The walking order"
+      hint="Drag people into order. The last one is timed to the end of the music."
+      accept="Agree this order"
+      names={List.filled_by(@people.walkers.size, at => @people.name(at))}
+      on.accept={
+        ids = value.map(at => @people.walkers[at].id)
+        store.change(it => it.party.agree_order(ids))
+      }
+      on.close={@is_open = false}
+    />
+  }
 }
 
 view Heading(at: Int, walker: Walker, is_open: Bool, on.toggle) {

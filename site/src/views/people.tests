@@ -1,4 +1,4 @@
-import test_tabs { css, open_tab, role }
+import test_tabs { BrowserTab, css, open_tab, role }
 import ../helpers { enter, example_figures, example_order, figures, order, starts }
 
 with test_tabs
@@ -101,4 +101,38 @@ test "a gap that the music has no time for is reported" {
   expect tab.is_visible("Too short by")
   expect tab.has_text(role(:alert), "Priya has to enter")
   expect figures(tab)[1..3] == ["1:29.0", "2:06.0"]
+}
+
+test "two fields that are changed one after the other are both kept" {
+  tab = open_tab("/")
+  tab.click("Edit Jonah")
+  tab.type("Name", "Jo")
+  tab.click("Waits until the aisle is clear")
+  expect order(tab)[1] == "Jo" and tab.is_checked("Waits until the aisle is clear")
+}
+
+fn move_first_down(tab: BrowserTab) {
+  tab.click("Change the order")
+  tab.focus(css("dialog li:first-child button"))
+  for key in ["space", "down", "space"] { tab.press(key) }
+}
+
+test "the order changes only when a new one is agreed" {
+  tab = open_tab("/")
+  move_first_down(tab)
+  expect order(tab) == example_order
+  tab.click("Cancel")
+  expect order(tab) == example_order
+  move_first_down(tab)
+  tab.click("Agree this order")
+  expect order(tab) == ["Jonah", "Priya", "Clara", "Maya", "Theo", "Wren", "Eleanor"]
+}
+
+test "the order starts over if another tab removes someone meanwhile" {
+  (first, second) = (open_tab("/"), open_tab("/"))
+  move_first_down(first)
+  second.click("Edit Clara")
+  second.click("Remove this person")
+  first.click("Agree this order")
+  expect order(first) == ["Priya", "Jonah", "Maya", "Theo", "Wren", "Eleanor"]
 }
