@@ -5,11 +5,13 @@ import json { Json }
 pub const most_passages = 16
 pub const most_phrases = 32
 pub const most_plays = 6
+pub const shortest_phrase = 5
+pub const longest_phrase = 6000
 
 // The planner tries every arrangement at each change, so this keeps the page quick.
 pub const most_arrangements = 5000
 
-pub type PhraseLength = Int where 5 <= it <= 6000
+pub type PhraseLength = Int where shortest_phrase <= it <= longest_phrase
 pub type Phrases = List<PhraseLength> where 1 <= it.size <= most_phrases
 pub type Plays = Int where 0 <= it <= most_plays
 

@@ -3,8 +3,10 @@ import ./music { Arrangement, Music, Passage, Phrase, Plays, is_allowed, whole_p
 import ./procession { Procession, is_well_spaced }
 import ./walk { Walk }
 
+pub const longest_lead_in = 1200
+
 // The music that's wanted before anyone enters.
-pub type LeadIn = Int where 0 <= it <= 1200
+pub type LeadIn = Int where 0 <= it <= longest_lead_in
 
 // Whether those ahead of the last walker wait for a phrase to begin, or are counted in mid-phrase.
 pub type Entries = on_phrases | counted

@@ -1,5 +1,5 @@
 // The plan in a few sentences, and whatever is wrong with it.
-import ./music { Phrase }
+import ./music { Passage, Phrase }
 import ./planner { Plan }
 import ./shapes
 import ./units { seconds }
@@ -17,6 +17,11 @@ pub fn times(count: Int) -> Text {
     2 => "twice"
     else => "{count} times"
   }
+}
+
+pub fn allowance(passage: Passage) -> Text {
+  if passage.fewest == passage.most { return "always {times(passage.most)}" }
+  if passage.most == 1 { "optional" } else { "{passage.fewest} to {passage.most} times" }
 }
 
 // A passage's name, and which time through it is if it's repeated.

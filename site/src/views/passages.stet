@@ -1,0 +1,201 @@
+// The music's passages, with a form for the one that's open.
+import icons { Icon }
+import widgets/toasts
+import ../rules/music { Music, Passage, Plays, most_passages, most_phrases, most_plays }
+import ../rules/phrase_list
+import ../rules/planner { longest_lead_in }
+import ../rules/summary { times }
+import ../rules/units { seconds }
+import ../store
+import ./fields { AmountField, TextField }
+import ./order_dialog { OrderDialog }
+
+var open: Int? = none
+
+fn set_passages(passages: List<Passage>) {
+  if Music.of(passages) is some(marked) { return store.change(it => it.music = marked) }
+  toasts.show(
+    "That’s too many ways to play it. Allow fewer repeats of another passage first.",
+    kind: :warning,
+  )
+}
+
+fn add_passage() {
+  set_passages(store.wedding.music + [Passage { name: "", phrases: [80, 80] }])
+  @open = store.wedding.music.size - 1
+  Window.focus("passage-name")
+}
+
+fn remove_passage(at: Int) {
+  @open = none
+  set_passages(store.wedding.music[..at] + store.wedding.music[at + 1..])
+}
+
+pub view Passages() {
+  live passages = store.wedding.music
+
+  <TextField
+    label="The piece"
+    text={store.wedding.piece}
+    on.set={store.change(it => it.piece = value)}
+  />
+  <p class="hint">
+    "Mark which passages may be repeated or left out. The plan takes the shortest version that has time for everyone."
+  </p>
+  <ol class="entries" tabindex="-1">
+    for at, passage in @passages key at {
+      <li>
+        <Heading at={at} passage={passage}/>
+        if @open == at { <PassageForm at={at} passage={passage}/> }
+      </li>
+    }
+  </ol>
+  <div class="row">
+    <button disabled={@passages.size == most_passages} on.click={add_passage()}>
+      <Icon name={icons.plus}/>"Add a passage"
+    </button>
+    <Reorder/>
+  </div>
+  <Timing/>
+}
+
+view Heading(at: Int, passage: Passage) {
+  count = store.plan.plays.get(at) else return
+  name = summary.passage_name(store.plan, at)
+
+  <button
+    class="plain entry-heading"
+    aria-label="Edit {name}"
+    aria-expanded={@open == at}
+    on.click={@open = if @open == at { none } else { at }}
+  >
+    <span class="title">
+      <b>{name}</b>
+      <small>
+        "{passage.phrases.size.with_noun("phrase", "phrases")}, {seconds(passage.length())} · {summary.allowance(passage)}"
+      </small>
+    </span>
+    <span class="badge" class.primary={count > 1} class.warning={count == 0}>
+      if count == 0 { "left out" } else { "×{count}" }
+    </span>
+    <Icon name={icons.chevron_down}/>
+  </button>
+}
+
+view PassageForm(at: Int, passage: Passage) {
+  var is_refused = false
+
+  fn update(changed: Passage) {
+    var passages: List<Passage> = copy store.wedding.music
+    passages[at] = changed
+    set_passages(passages)
+  }
+
+  fn set_phrases(typed: Str) {
+    entered = phrase_list.read(typed)
+    @is_refused = entered is none
+    if entered is some(phrases) { update(Passage { ..passage, phrases }) }
+  }
+
+  <div class="entry-form">
+    <div class="whole">
+      <TextField
+        id="passage-name"
+        label="Name"
+        text={passage.name}
+        on.set={update(Passage { ..passage, name: value })}
+      />
+    </div>
+    <label class="whole">
+      "Phrase lengths"
+      <input
+        aria-label="Phrase lengths"
+        aria-invalid={@is_refused}
+        value={phrase_list.write(passage.phrases)}
+        on.change={set_phrases(value)}
+      />
+      if @is_refused {
+        <small class="danger" role="alert">
+          "Enter up to {most_phrases} lengths, each from 0.5 to 600 seconds."
+        </small>
+      } else {
+        <small>"In seconds, such as 8, 8, 6.5"</small>
+      }
+    </label>
+    <PlaysField
+      label="Play at least"
+      count={passage.fewest}
+      least={0}
+      on.set={update(Passage { ..passage, fewest: value, most: max(passage.most, value) })}
+    />
+    <PlaysField
+      label="Play at most"
+      count={passage.most}
+      least={1}
+      on.set={update(Passage { ..passage, most: value, fewest: min(passage.fewest, value) })}
+    />
+    if store.wedding.music.size > 1 {
+      <button class="ghost small remove" on.click={remove_passage(at)}>
+        <Icon name={icons.trash_2}/>"Remove this passage"
+      </button>
+    }
+  </div>
+}
+
+view PlaysField(label: Str, count: Plays, least: Int, on.set: Plays) {
+  <label>
+    {label}
+    <select value={count} on.change={on.set(value)}>
+      for choice in least..=most_plays {
+        <option value={choice}>
+          if choice == 0 { "can be left out" } else { {times(choice)} }
+        </option>
+      }
+    </select>
+  </label>
+}
+
+view Reorder() {
+  var is_open = false
+  live passages = store.wedding.music
+
+  <button class="ghost" disabled={@passages.size == 1} on.click={@is_open = true}>
+    <Icon name={icons.arrow_up_down}/>"Reorder"
+  </button>
+  if @is_open {
+    names = List.filled_by(@passages.size, at => summary.passage_name(store.plan, at))
+    <OrderDialog
+      key={names}
+      title="The passages"
+      hint="Drag them into the order in which they’re written."
+      accept="Keep this order"
+      names={names}
+      on.accept={
+        @open = none
+        set_passages(value.map(at => @passages[at]))
+      }
+      on.close={@is_open = false}
+    />
+  }
+}
+
+view Timing() {
+  <AmountField
+    label="Music before anyone enters"
+    amount={store.wedding.lead_in}
+    unit={:seconds}
+    least={0}
+    most={longest_lead_in}
+    hint="Any leftover seconds are added to this."
+    on.set={store.change(it => it.lead_in = value)}
+  />
+  <label>
+    <input
+      type="checkbox"
+      role="switch"
+      checked={store.wedding.entries == :on_phrases}
+      on.change={store.change(it => it.entries = if checked { :on_phrases } else { :counted })}
+    />
+    "Attendants enter as a phrase begins"
+  </label>
+}

@@ -1,0 +1,95 @@
+import test_tabs { BrowserTab, css, open_tab, role }
+import ../helpers { enter, example_figures, figures, starts }
+
+with test_tabs
+
+fn open_music() -> BrowserTab {
+  tab = open_tab("/")
+  tab.click("Music")
+  tab
+}
+
+fn plays(tab: BrowserTab) -> List<Text> { tab.texts(css(".entries .badge")) }
+
+test "each passage shows what's allowed, and how often it's played" {
+  tab = open_music()
+  expect plays(tab) == ["×1", "×3", "×1", "×1", "×1"]
+  expect tab.texts(css(".entries small"))[..3]
+    == ["1 phrase, 8 s · always once", "2 phrases, 16 s · 1 to 3 times", "1 phrase, 8 s · optional"]
+}
+
+test "when one repeat is taken away, the time is found in another" {
+  // 102 s are needed, and 8 + 2 × 16 + 2 × 24 + 14 is 102.
+  tab = open_music()
+  tab.click("Edit First theme")
+  tab.type("Play at most", "twice")
+  expect plays(tab) == ["×1", "×2", "left out", "×2", "×1"]
+  expect figures(tab) == example_figures
+}
+
+test "the least and the most never cross" {
+  tab = open_music()
+  tab.click("Edit Interlude")
+  tab.type("Play at least", "3 times")
+  expect tab.is_visible("1 phrase, 8 s · always 3 times")
+  tab.type("Play at most", "twice")
+  expect tab.is_visible("1 phrase, 8 s · always twice")
+}
+
+test "a longer last phrase moves the bride's start by as much" {
+  tab = open_music()
+  tab.click("Edit Cadence")
+  enter(tab, "Phrase lengths", "8, 8.5")
+  expect figures(tab) == ["0:08.0", "1:07.5", "1:44.5", "3 s"]
+  enter(tab, "Phrase lengths", "8, soon")
+  expect tab.has_text(role(:alert), "each from 0.5 to 600 seconds")
+  expect tab.value("Phrase lengths") == "8, 8.5"
+}
+
+test "the lead-in comes out of what's left over, until more music is needed" {
+  tab = open_music()
+  enter(tab, "Music before anyone enters", "8")
+  expect figures(tab) == ["0:08.0", "1:05.0", "1:42.0", "0 s"]
+  enter(tab, "Music before anyone enters", "8.1")
+  expect figures(tab) == ["0:16.0", "1:13.0", "1:50.0", "7.9 s"]
+}
+
+test "counting people in takes less music" {
+  // Wren leaves the front after 36.7 s, and Eleanor comes within 2.5 m of it after 32 s.
+  tab = open_music()
+  tab.click("Attendants enter as a phrase begins")
+  expect figures(tab)[1..3] == ["0:49.0", "1:26.0"]
+  expect starts(tab)[5] == "0:44.3"
+}
+
+test "a passage is added, named and removed" {
+  tab = open_music()
+  tab.click("Add a passage")
+  expect tab.is_focused("Name")
+  enter(tab, "Name", "Coda")
+  expect tab.texts(css(".lane .passage")).last() == "Coda"
+  expect plays(tab) == ["×1", "×2", "×1", "×1", "×1", "×1"]
+  tab.click("Remove this passage")
+  expect plays(tab) == ["×1", "×3", "×1", "×1", "×1"]
+}
+
+test "passages are put in another order" {
+  tab = open_music()
+  tab.click("Reorder")
+  tab.focus(css("dialog li:first-child button"))
+  for key in ["space", "down", "space"] { tab.press(key) }
+  tab.click("Keep this order")
+  expect tab.texts(css(".entries b"))[..3] == ["First theme", "Opening bass", "Interlude"]
+}
+
+test "too many choices are refused, with a reason" {
+  // The example has 12 arrangements, and each passage here multiplies that by 6.
+  tab = open_music()
+  for _ in 0..4 {
+    tab.click("Add a passage")
+    tab.type("Play at most", "6 times")
+  }
+
+  expect tab.has_text(css(".toast"), "too many ways to play it")
+  expect tab.value("Play at most") == "1"
+}
