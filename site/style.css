@@ -76,6 +76,13 @@ h1, h2, h3 { font-family: var(--font-heading); font-weight: 600; letter-spacing:
 
 .floor svg[viewBox]:not(button *) { display: block; width: 100%; height: 100% }
 
+.floor:has(.drafting) { display: grid; grid-template-rows: minmax(0, 1fr) auto; height: 24rem; outline: 0 }
+.drafting { touch-action: none; user-select: none }
+
+/* Its height doesn't depend on its words, so that the drawing stays still under the pointer. */
+.floor-bar { display: flex; align-items: center; gap: 0.5rem; height: 3.5rem; padding: 0 0.75rem; border-top: 1px solid var(--border); background: var(--card) }
+.floor-bar p { flex: 1; margin: 0; font-size: 0.85rem; line-height: 1.25 }
+
 .rehearsal {
   display: grid;
   flex: none;

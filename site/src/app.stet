@@ -5,8 +5,10 @@ import ./playhead
 import ./store
 import ./views/floor { Floor }
 import ./views/masthead { Masthead }
+import ./views/measurements { Measurements }
 import ./views/passages { Passages }
 import ./views/people { People }
+import ./views/reshaper { Reshaper }
 import ./views/timeline { Timeline }
 import ./views/transport { Transport }
 import ./views/verdict { Verdict }
@@ -14,9 +16,16 @@ import ./views/verdict { Verdict }
 table Editor | label: Str {
   people     | "People"
   music      | "Music"
+  aisle      | "Aisle"
 }
 
 var editor = Editor.people
+
+// The aisle's editor takes the rehearsal's place.
+fn open_editor(chosen: Editor) {
+  @editor = chosen
+  if chosen == :aisle { playhead.pause() }
+}
 
 view Page() {
   <div class="app">
@@ -36,14 +45,18 @@ view Workspace() {
         </p>
       }
       <Verdict/>
-      <Floor now={playhead.now}/>
-      <section class="rehearsal" aria-label="Timeline">
-        <Transport/>
-        <Timeline/>
-      </section>
+      if @editor == :aisle { <Reshaper/> } else { <Rehearsal/> }
     </div>
     <Sidebar/>
   </main>
+}
+
+view Rehearsal() {
+  <Floor now={playhead.now}/>
+  <section class="rehearsal" aria-label="Timeline">
+    <Transport/>
+    <Timeline/>
+  </section>
 }
 
 view Sidebar() {
@@ -53,7 +66,7 @@ view Sidebar() {
       aria-label="What to edit"
       items={Editor.all}
       selected={@editor}
-      on.select={@editor = value}
+      on.select={open_editor(value)}
     >
       view label(tab) { {tab.label} }
     </tabs.Tabs>
@@ -61,6 +74,7 @@ view Sidebar() {
       match @editor {
         :people => <People/>
         :music => <Passages/>
+        :aisle => <Measurements/>
       }
     </tabs.Panel>
   </div>

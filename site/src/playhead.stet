@@ -21,6 +21,8 @@ pub fn go_to(time: Int) {
   @chosen = F64(time)
 }
 
+pub fn pause() { @is_playing = false }
+
 pub fn play_or_pause() {
   if not @is_playing and (@chosen is none or @tick >= @span.to) { @chosen = F64(@span.from) }
   @is_playing = not @is_playing

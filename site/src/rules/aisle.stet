@@ -28,6 +28,16 @@ fn snapped(value: F64, step: F64) -> Coordinate {
   ((value / step).round() * step).round().to_int_clamped(-1_000_000, 1_000_000)
 }
 
+// Like `Point.near`, but lines up with one of the guides if it's close, so that corners come out
+// square even where they're off the grid.
+pub fn snap(position: Vector, step: F64, guides: [Point]) -> Point {
+  on_grid = Point.near(position, step)
+  Point {
+    x: guides.last_where(it => (F64(it.x) - position.x).abs() < step * 0.6)?.x else on_grid.x,
+    y: guides.last_where(it => (F64(it.y) - position.y).abs() < step * 0.6)?.y else on_grid.y,
+  }
+}
+
 // Spacing is measured along the aisle, which only keeps people apart if it never meets itself. So
 // such shapes are refused.
 pub table Fault | message: Str {
@@ -78,6 +88,11 @@ pub fn length_of(leg: Segment) -> Int { leg.length().round().to_int_clamped(0, 1
 pub fn Aisle.legs(self) -> List<Segment> { legs_between(@points) }
 
 pub fn Aisle.last_leg(self) -> Segment { @legs()[@points.size - 2] }
+
+pub fn Aisle.point_name(self, index: Int) -> Text {
+  if index == 0 { return "Door" }
+  if index == @points.size - 1 { "Front" } else { "Corner {index}" }
+}
 
 // How far it is from the door to the front, going around every corner.
 pub fn Aisle.length(self) -> AisleLength { @legs().sum(length_of) }

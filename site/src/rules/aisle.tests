@@ -42,3 +42,8 @@ test "a saved aisle with a fault can't be read" {
   expect json.try_decode<Aisle>(`{"points":[{"x":0,"y":0},{"x":5000,"y":0}]}`) is not none
   expect json.try_decode<Aisle>(`{"points":[{"x":0,"y":0},{"x":0,"y":0}]}`) is none
 }
+
+test "a point lines up with a guide that's near, and otherwise with the grid" {
+  guides = [Point { x: 1111, y: 9000 }]
+  expect snap(Vector { x: 1200.0, y: 2130.0 }, 250.0, guides) == Point { x: 1111, y: 2250 }
+}

@@ -4,7 +4,11 @@ import ./music { Passage }
 import ./party { Party, Walker }
 import ./wedding { Wedding }
 
-pub type Shape = straight | side_door | garden_path
+pub table Shape | label: Str {
+  straight      | "Straight"
+  side_door     | "Side door"
+  garden_path   | "Garden path"
+}
 
 pub fn Shape.aisle(self) -> Aisle {
   corners: List<(Int, Int)> = match self {

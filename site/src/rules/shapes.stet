@@ -39,6 +39,9 @@ pub fn frame_for(wedding: Wedding, margin: F64) -> Frame {
   Frame.around(aisle.points.map(point => point.vector()) + places(wedding) + seats + beyond, margin)
 }
 
+// Millimeters to a pixel, when the frame is fitted into a box of this size.
+pub fn Frame.scale(self, width: F64, height: F64) -> F64 { max(@width / width, @height / height) }
+
 // A size for lettering that looks the same however much of the floor is in view.
 pub fn Frame.em(self) -> F64 { max(@width, @height * 2.2) / 62.0 }
 

@@ -16,6 +16,11 @@ pub fn Units.length(self) -> Unit {
   if self == :metric { :meters } else { :feet }
 }
 
+// What a point snaps to on the floor plan, which is a quarter of a meter or a foot.
+pub fn Units.grid_step(self) -> F64 {
+  if self == :metric { 250.0 } else { Unit.feet.size }
+}
+
 pub fn Units.pace(self) -> Unit {
   if self == :metric { :meters_per_second } else { :feet_per_second }
 }

@@ -13,7 +13,7 @@ import ./order_dialog { OrderDialog }
 var open: Int? = none
 
 fn set_passages(passages: List<Passage>) {
-  if Music.of(passages) is some(marked) { return store.change(it => it.music = marked) }
+  if Music.of(copy passages) is some(marked) { return store.change(it => it.music = marked) }
   toasts.show(
     "That’s too many ways to play it. Allow fewer repeats of another passage first.",
     kind: :warning,
