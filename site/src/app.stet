@@ -3,12 +3,12 @@ import widgets/toasts
 import widgets/tooltips
 import ./playhead
 import ./store
+import ./views/drawing_board { DrawingBoard }
 import ./views/floor { Floor }
 import ./views/masthead { Masthead }
 import ./views/measurements { Measurements }
 import ./views/passages { Passages }
 import ./views/people { People }
-import ./views/reshaper { Reshaper }
 import ./views/timeline { Timeline }
 import ./views/transport { Transport }
 import ./views/verdict { Verdict }
@@ -45,7 +45,7 @@ view Workspace() {
         </p>
       }
       <Verdict/>
-      if @editor == :aisle { <Reshaper/> } else { <Rehearsal/> }
+      if @editor == :aisle { <DrawingBoard/> } else { <Rehearsal/> }
     </div>
     <Sidebar/>
   </main>

@@ -42,6 +42,12 @@ pub fn frame_for(wedding: Wedding, margin: F64) -> Frame {
 // Millimeters to a pixel, when the frame is fitted into a box of this size.
 pub fn Frame.scale(self, width: F64, height: F64) -> F64 { max(@width / width, @height / height) }
 
+// What's at a pixel of such a box, in which the frame is centered.
+pub fn Frame.position_at(self, x: F64, y: F64, width: F64, height: F64) -> Vector {
+  middle = Vector { x: @left + @width / 2.0, y: @top + @height / 2.0 }
+  middle.plus(Vector { x: x - width / 2.0, y: y - height / 2.0 }.times(@scale(width, height)))
+}
+
 // A size for lettering that looks the same however much of the floor is in view.
 pub fn Frame.em(self) -> F64 { max(@width, @height * 2.2) / 62.0 }
 

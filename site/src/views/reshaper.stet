@@ -18,7 +18,8 @@ data Drag {
   fault: Fault? = none,
 }
 
-pub view Reshaper() {
+// Its children go in the bar under the drawing.
+pub view Reshaper(children: view()) {
   var drag: Drag? = none
 
   live shown = @drag?.aisle else store.wedding.aisle
@@ -118,10 +119,9 @@ pub view Reshaper() {
       if @drag?.fault is some(fault) {
         <p class="danger" role="alert">{fault.message}</p>
       } else {
-        <p>
-          "Drag the door, the front or a corner, or use the arrow keys. Drag a + to bend the aisle."
-        </p>
+        <p>"Drag the door, the front or a corner. Drag a + to add a bend."</p>
       }
+      children()
     </div>
   </div>
 }

@@ -1,0 +1,55 @@
+import test_tabs { BrowserTab, css, open_tab, role }
+
+with test_tabs
+
+fn start_drawing() -> BrowserTab {
+  tab = open_tab("/")
+  tab.click("Aisle")
+  tab.click("Draw a new aisle")
+  tab
+}
+
+// The places are in meters.
+fn click_at(tab: BrowserTab, places: [(F64, F64)]) {
+  for (x, y) in places {
+    tab.point_at(css(".drafting"), x * 1000.0, y * 1000.0)
+    tab.pointer_down()
+    tab.pointer_up()
+  }
+}
+
+test "an aisle is drawn from the door to the front, with square corners" {
+  tab = start_drawing()
+  click_at(tab, [(4.0, 12.0)])
+  expect tab.is_disabled("Finish")
+  click_at(tab, [(4.1, 6.0), (20.0, 5.9)])
+  tab.click("Finish")
+  expect tab.attribute(css(".runner"), "points") == "4000,12000 4000,6000 20000,6000"
+  expect tab.texts(css(".total b")) == ["22 m"]
+}
+
+test "clicking the last point again finishes the aisle, once there is one" {
+  tab = start_drawing()
+  click_at(tab, [(4.0, 6.0), (4.0, 6.0), (14.0, 6.0), (14.0, 6.0)])
+  expect tab.value("Door to front") == "10"
+}
+
+test "a point that would cross the aisle is refused, and one can be taken back" {
+  tab = start_drawing()
+  click_at(tab, [(4.0, 6.0), (14.0, 6.0), (14.0, 10.0), (9.0, 10.0), (9.0, 2.0)])
+  expect tab.texts(role(:alert)) == ["The aisle would run into itself there."]
+  tab.click("Back")
+  tab.click("Finish")
+  expect tab.texts(css(".total b")) == ["14 m"]
+}
+
+test "a drawing that's abandoned leaves the old aisle" {
+  tab = start_drawing()
+  click_at(tab, [(4.0, 6.0), (14.0, 6.0)])
+  tab.press("escape")
+  tab.click("Draw a new aisle")
+  click_at(tab, [(4.0, 6.0), (14.0, 6.0)])
+  tab.click("People")
+  tab.click("Aisle")
+  expect tab.is_visible("Draw a new aisle") and tab.texts(css(".total b")) == ["18.5 m"]
+}
