@@ -94,9 +94,21 @@ h1, h2, h3 { font-family: var(--font-heading); font-weight: 600; letter-spacing:
   background: var(--card);
 }
 
+.print-bar { display: flex; align-items: end; justify-content: space-between; gap: 1rem }
+
+@media screen {
+  .printout { display: none; grid-template-columns: minmax(0, 1fr); gap: 1.5rem; width: min(100%, 58rem); margin-inline: auto; padding: 1.5rem 1rem 3rem }
+  .showing-cues .printout { display: grid }
+}
+
+@media print {
+  html, body { background: none }
+  .masthead, .workspace, .print-bar { display: none }
+}
+
 @media screen and (min-width: 60rem) {
   .stage { overflow-y: auto }
-  .app { display: flex; flex-direction: column; height: 100dvh }
+  .app:not(.showing-cues) { display: flex; flex-direction: column; height: 100dvh }
   .workspace { flex: 1; grid-template-columns: 22rem minmax(0, 1fr); min-height: 0 }
   .sidebar { order: -1; overflow-y: auto; border-top: 0; border-right: 1px solid var(--border) }
 }

@@ -1,9 +1,12 @@
+import icons { Icon }
 import widgets/tabs
 import widgets/toasts
 import widgets/tooltips
 import ./playhead
 import ./store
+import ./views/cue_sheets { CueSheets }
 import ./views/drawing_board { DrawingBoard }
+import ./views/fields { TextField }
 import ./views/floor { Floor }
 import ./views/masthead { Masthead }
 import ./views/measurements { Measurements }
@@ -20,6 +23,7 @@ table Editor | label: Str {
 }
 
 var editor = Editor.people
+var is_showing_cues = false
 
 // The aisle's editor takes the rehearsal's place.
 fn open_editor(chosen: Editor) {
@@ -28,11 +32,47 @@ fn open_editor(chosen: Editor) {
 }
 
 view Page() {
-  <div class="app">
-    <Masthead/>
-    <Workspace/>
+  // The cue sheets are always drawn, so that they're what is printed from either screen.
+  <div class="app" class.showing-cues={@is_showing_cues}>
+    <Masthead><ScreenButtons/></Masthead>
+    if not @is_showing_cues { <Workspace/> }
+    <Printout/>
     <toasts.ToastList/>
     <tooltips.Tooltips/>
+  </div>
+}
+
+view ScreenButtons() {
+  <button
+    class.primary={not @is_showing_cues}
+    on.click={
+      playhead.pause()
+      @is_showing_cues = not @is_showing_cues
+    }
+  >
+    if @is_showing_cues {
+      <Icon name={icons.arrow_left}/>"Back to the plan"
+    } else {
+      <Icon name={icons.scroll_text}/>"Cue sheets"
+    }
+  </button>
+}
+
+view Printout() {
+  <div class="printout" role="main">
+    if @is_showing_cues {
+      <div class="print-bar">
+        <TextField
+          label="Whose wedding"
+          text={store.wedding.title}
+          on.set={store.change(it => it.title = value)}
+        />
+        <button class="primary" on.click={Window.print()}>
+          <Icon name={icons.printer}/>"Print both sheets"
+        </button>
+      </div>
+    }
+    <CueSheets/>
   </div>
 }
 

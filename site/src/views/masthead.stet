@@ -1,7 +1,7 @@
 import icons { Icon }
 import ../store
 
-pub view Masthead() {
+pub view Masthead(children: view()) {
   <header class="masthead">
     <h1><Icon name={icons.flower}/>"Down the Aisle"</h1>
     <button
@@ -22,5 +22,6 @@ pub view Masthead() {
     >
       <Icon name={icons.redo_2}/>
     </button>
+    children()
   </header>
 }

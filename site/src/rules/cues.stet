@@ -1,0 +1,110 @@
+// The words on the two cue sheets.
+import fields
+import ./music { Phrase }
+import ./planner { Plan }
+import ./summary { passage_name, phrase_name, round_name }
+import ./units { clock, seconds }
+import ./wedding { Wedding }
+
+// `ahead` is a check by eye, in case the musician is quicker or slower than the marks say.
+pub data DoorCue {
+  number: Int,
+  time: Text,
+  who: Text,
+  role: Text,
+  listen_for: Text,
+  send: Text,
+  ahead: Text,
+}
+
+pub DoorCue is fields.Fields
+
+pub data MusicCue { time: Text, play: Text, length: Text, entering: Text, then: Text }
+
+pub MusicCue is fields.Fields
+
+pub fn for_the_door(wedding: Wedding, plan: Plan) -> List<DoorCue> {
+  List.filled_by(plan.starts.size, at => {
+    phrase = music.phrase_at(plan.phrases, plan.starts[at])
+    (who, role) = (wedding.party.name(at), wedding.party.walkers[at].role.trim())
+    DoorCue {
+      number: at + 1,
+      time: clock(plan.starts[at]),
+      who,
+      role: if role == who { "" } else { role },
+      listen_for: phrase.map(it => phrase_name(plan, it)) else "No music yet",
+      send: when_to_send(wedding, plan, at, phrase),
+      ahead: who_is_ahead(wedding, plan, at),
+    }
+  })
+}
+
+fn when_to_send(wedding: Wedding, plan: Plan, at: Int, phrase: Phrase?) -> Text {
+  start = plan.starts[at]
+  if phrase is some(heard) {
+    return if heard.start == start {
+      "As it begins"
+    } else {
+      "{seconds(start - heard.start)} after it begins"
+    }
+  }
+
+  if at == 0 { return "{seconds(-start)} before the first note" }
+  "{seconds(start - plan.starts[at - 1])} after {wedding.party.name(at - 1)}"
+}
+
+fn who_is_ahead(wedding: Wedding, plan: Plan, at: Int) -> Text {
+  if at == 0 { return "The aisle is empty" }
+  (name, leader) = (wedding.party.name(at - 1), plan.walks[at - 1])
+  feet = leader.feet(plan.starts[at] - plan.starts[at - 1])
+  if feet > leader.aisle { return "{name} has turned aside" }
+  if feet == leader.aisle { return "{name} is at the front" }
+  "{name} is {wedding.units.length().show_roughly(feet)} along"
+}
+
+// How the musician knows when to begin, and the repeats and cuts in brief.
+pub fn opening(wedding: Wedding, plan: Plan) -> Text {
+  (first, start) = (wedding.party.name(0), plan.starts[0])
+  timing = if start < 0 {
+    "Begin {seconds(-start)} after {first} enters."
+  } else if start == 0 {
+    "Begin as {first} enters."
+  } else {
+    "Begin when the door is ready, and {first} enters after {seconds(start)}."
+  }
+
+  "{timing} {summary.arrangement(plan)}"
+}
+
+// There's a cue for each time through each passage.
+pub fn for_the_musician(wedding: Wedding, plan: Plan) -> List<MusicCue> {
+  rounds = plan.phrases.filter(phrase => phrase.number == 1)
+  List.filled_by(rounds.size, at => {
+    round = rounds[at]
+    length = plan.passages[round.passage].length()
+    MusicCue {
+      time: clock(round.start),
+      play: round_name(plan, round),
+      length: seconds(length),
+      entering: entering(wedding, plan, round.start, round.start + length),
+      then: match rounds.get(at + 1) {
+        some(next) => moving_on(plan, round.passage, next.passage)
+        none => "End at {clock(plan.ending)}, as {wedding.party.name(plan.starts.size - 1)} reaches the front"
+      },
+    }
+  })
+}
+
+fn entering(wedding: Wedding, plan: Plan, from: Int, to: Int) -> Text {
+  var found = List<Text>()
+  for at, start in plan.starts {
+    if from <= start < to { found.push("{wedding.party.name(at)} at {clock(start)}") }
+  }
+
+  found.join(", ")
+}
+
+fn moving_on(plan: Plan, from: Int, to: Int) -> Text {
+  if to == from { return "Repeat" }
+  if to == from + 1 { "Go on" } else { "Cut to {passage_name(plan, to)}" }
+}

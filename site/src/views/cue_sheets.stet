@@ -1,0 +1,84 @@
+// One sheet for the person at the door, and one for the musician.
+import extra/data_table
+import ../rules/cues
+import ../rules/summary
+import ../rules/units { clock }
+import ../store
+
+// A table that isn't paged draws only the rows in view. No sheet has more rows than this.
+const one_page = data_table.Query { page_size: 100 }
+
+// No column can be sorted, since the cues only make sense in order.
+fn column(field: Str, label: Str) -> data_table.Column {
+  data_table.column(field, label, sortable: false, cell_class: "wrap")
+}
+
+fn time_column(field: Str, label: Str) -> data_table.Column {
+  data_table.column(field, label, sortable: false, width: 84)
+}
+
+pub view CueSheets() {
+  <Sheet title="At the door"><DoorCues/></Sheet>
+  <Sheet title="For the musician"><MusicCues/></Sheet>
+}
+
+view Sheet(title: Str, children: view()) {
+  live heading = [store.wedding.title, store.wedding.piece].filter(it => not it.is_blank())
+
+  <article class="sheet" aria-label={title}>
+    <header>
+      <p>{@heading.join(" · ")}</p>
+      <h2>{title}</h2>
+    </header>
+    for caution in summary.cautions(store.wedding, store.plan) {
+      <p class="alert warning">{caution}</p>
+    }
+    children()
+    <footer>"Times are from the first note. {summary.leftover(store.plan)}"</footer>
+  </article>
+}
+
+view DoorCues() {
+  live columns = [
+    column("who", "Who"), time_column("time", "Time"), column("listen_for", "Listen for"),
+    column("send", "Send them"), column("ahead", "You should see"),
+  ]
+  live rows = cues.for_the_door(store.wedding, store.plan)
+  live table = data_table.table(@rows, cue => "{cue.number}", @columns, query: one_page)
+  live gap = store.wedding.units.length().show(store.wedding.gap)
+
+  <p>
+    "Send people in this order, and never swap them. If someone is slow, hold the next until there’s {@gap} behind the end of their train."
+  </p>
+  <data_table.Table table={@table} label="Cues for the door" class="door-cues">
+    view cell(cue, field) {
+      if field == "who" {
+        <span class="who"><b>"{cue.number}. {cue.who}"</b>" "<small>{cue.role}</small></span>
+      } else {
+        "{@table.cell_text(cue, field)}"
+      }
+    }
+  </data_table.Table>
+}
+
+view MusicCues() {
+  live columns = [
+    column("play", "Play"), time_column("time", "From"), time_column("length", "Takes"),
+    column("entering", "Entering"), column("then", "Then"),
+  ]
+  live rows = cues.for_the_musician(store.wedding, store.plan)
+  live table = data_table.table(@rows, cue => cue.time, @columns, query: one_page)
+
+  <p>
+    "{cues.opening(store.wedding, store.plan)} Keep to the tempo, so that it lasts {clock(store.plan.ending)}."
+  </p>
+  <data_table.Table table={@table} label="Cues for the musician" class="music-cues">
+    view cell(cue, field) {
+      if field == "play" or (field == "then" and cue.then != "Go on") {
+        <b>{@table.cell_text(cue, field)}</b>
+      } else {
+        "{@table.cell_text(cue, field)}"
+      }
+    }
+  </data_table.Table>
+}

@@ -1,0 +1,68 @@
+import test_tabs { BrowserTab, css, open_tab }
+import ../helpers { enter }
+
+with test_tabs
+
+fn rows(tab: BrowserTab, cells: Str) -> List<Text> {
+  tab.texts(css(cells)).chunks(5).map(row => row.join(" | "))
+}
+
+test "the door's sheet has a cue for each person, in order" {
+  tab = open_tab("/")
+  tab.click("Cue sheets")
+  expect rows(tab, ".door-cues td") == [
+    "1. Priya Bridesmaid | 0:08.0 | First theme (1st time), phrase 1 | As it begins | The aisle is empty",
+    "2. Jonah Bridesman | 0:16.0 | First theme (1st time), phrase 2 | As it begins | Priya is 5.2 m along",
+    "3. Clara Bridesmaid | 0:24.0 | First theme (2nd time), phrase 1 | As it begins | Jonah is 5.6 m along",
+    "4. Maya Maid of honor | 0:32.0 | First theme (2nd time), phrase 2 | As it begins | Clara is 5.2 m along",
+    "5. Theo Ring bearer | 0:48.0 | First theme (3rd time), phrase 2 | As it begins | Maya is 9.6 m along",
+    "6. Wren Flower girl | 0:56.0 | Interlude | As it begins | Theo is 6.0 m along",
+    "7. Eleanor Bride | 1:05.0 | Famous variation, phrase 1 | 1 s after it begins | Wren is 5.0 m along",
+  ]
+}
+
+test "the musician's sheet has each time through each passage" {
+  tab = open_tab("/")
+  tab.click("Cue sheets")
+  expect rows(tab, ".music-cues td") == [
+    "Opening bass | 0:00.0 | 8 s |  | Go on",
+    "First theme (1st time) | 0:08.0 | 16 s | Priya at 0:08.0, Jonah at 0:16.0 | Repeat",
+    "First theme (2nd time) | 0:24.0 | 16 s | Clara at 0:24.0, Maya at 0:32.0 | Repeat",
+    "First theme (3rd time) | 0:40.0 | 16 s | Theo at 0:48.0 | Go on",
+    "Interlude | 0:56.0 | 8 s | Wren at 0:56.0 | Go on",
+    "Famous variation | 1:04.0 | 24 s | Eleanor at 1:05.0 | Go on",
+    "Cadence | 1:28.0 | 14 s |  | End at 1:42.0, as Eleanor reaches the front",
+  ]
+}
+
+test "both sheets have the title and the leftover seconds" {
+  tab = open_tab("/")
+  tab.click("Cue sheets")
+  enter(tab, "Whose wedding", "Ana & Luz")
+  expect tab.texts(css(".sheet header p")) == List.filled(2, "Ana & Luz · Canon in D")
+  expect tab.texts(css(".sheet footer")).count(it => it.contains(" 3 s of music is left over")) == 2
+}
+
+test "printing from the plan gives the cue sheets, up to date, and nothing else" {
+  tab = open_tab("/")
+  enter(tab, "Gap between people", "15")
+  expect tab.is_visible("Back to the start") and not tab.is_visible("At the door")
+  tab.set_printing(true)
+  expect tab.is_visible("At the door") and not tab.is_visible("Back to the start")
+  expect tab.texts(css(".sheet .alert")).count(it => it.contains("before the music begins")) == 2
+}
+
+test "the largest party is printed in full" {
+  tab = open_tab("/")
+  for _ in 0..23 { tab.click("Add a person") }
+  expect tab.is_disabled("Add a person")
+  tab.set_printing(true)
+  expect tab.count(css(".door-cues .who")) == 30
+}
+
+test "the sheets fit the width of a page" {
+  tab = open_tab("/")
+  tab.resize(680, 1000)
+  tab.set_printing(true)
+  expect not tab.overflows_horizontally(css("html"))
+}
