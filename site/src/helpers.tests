@@ -1,4 +1,31 @@
-import test_tabs { BrowserTab, css }
+import json
+import test_tabs { BrowserTab, css, open_tab }
+import ./rules/examples
+import ./rules/music { Passage }
+import ./rules/party { Party, Walker }
+import ./rules/wedding { Wedding }
+
+// Opens the page with this wedding saved in the browser.
+pub fn open_with(saved: Wedding) -> BrowserTab {
+  tab = open_tab("/")
+  tab.store(:local, "wedding", json.encode(saved))
+  tab.reload()
+  tab
+}
+
+// As many people as there can be, and as many times through a passage.
+pub fn grand_wedding() -> Wedding {
+  Wedding {
+    ..examples.example(),
+    party: Party(List.filled_by(30, id => Walker {
+      id,
+      name: "",
+      train: 100 * id,
+      side: if id % 2 == 0 { :left } else { :right },
+    })),
+    music: List.filled(16, Passage { name: "", phrases: [20, 20], fewest: 6, most: 6 }),
+  }
+}
 
 // Types in a field and presses Enter, which is when the page takes what's there.
 pub fn enter(tab: BrowserTab, field: Str, text: Str) {
@@ -15,3 +42,17 @@ pub fn order(tab: BrowserTab) -> List<Text> { tab.texts(css(".names b")) }
 
 pub const example_figures: List<Text> = ["0:08.0", "1:05.0", "1:42.0", "3 s"]
 pub const example_order: List<Text> = ["Priya", "Jonah", "Clara", "Maya", "Theo", "Wren", "Eleanor"]
+
+// A sound file with a second of silence, and then a buzz.
+pub fn wav(buzz_seconds: Int) -> List<u8> {
+  rate = 8000
+  samples =
+    List.filled(rate, u8(128)) + List.filled_by(rate * buzz_seconds, at => u8(100 + at % 56))
+  var bytes = concat(["RIFF"])
+  bytes.put_le32(u32(36 + samples.size))
+  bytes.extend("WAVEfmt ")
+  for word in [16, 0x1_0001, rate, rate, 0x8_0001] { bytes.put_le32(u32(word)) }
+  bytes.extend("data")
+  bytes.put_le32(u32(samples.size))
+  bytes + samples
+}

@@ -1,5 +1,7 @@
 // The moment of the procession that's on show, and playing it through.
 import ./rules/scene
+import ./rules/soundtrack
+import ./speaker
 import ./store
 
 // This is none until someone scrubs or plays.
@@ -7,6 +9,7 @@ var chosen: F64? = none
 
 pub var is_playing = false
 pub var speed = 1
+pub var is_muted = false
 
 pub live span = scene.span_of(store.plan)
 pub live now = (@chosen else @best_view).clamp(F64(@span.from), F64(@span.to))
@@ -28,6 +31,8 @@ pub fn play_or_pause() {
   @is_playing = not @is_playing
 }
 
+pub fn toggle_sound() { @is_muted = not @is_muted }
+
 pub fn change_speed() {
   @speed = if @speed == 4 { 1 } else { @speed * 2 }
 }
@@ -44,4 +49,17 @@ task play {
   }
 
   @is_playing = false
+}
+
+// A recording is only played at its own speed. The bells are heard either way.
+task accompany {
+  restart on @is_playing, @is_muted, @speed, store.plan, speaker.recording?.name
+
+  if not @is_playing or @is_muted { return speaker.stop() }
+  bells = soundtrack.bells(store.plan, @tick)
+  if speaker.recording is not none and @speed == 1 {
+    speaker.play(bells, soundtrack.splices(store.plan, @tick), @now)
+  } else {
+    speaker.play(bells + soundtrack.phrase_notes(store.plan, @tick), [], @now, speed: @speed)
+  }
 }

@@ -1,5 +1,5 @@
 import test_tabs { BrowserTab, css, open_tab }
-import ../helpers { enter }
+import ../helpers { enter, grand_wedding, open_with }
 
 with test_tabs
 
@@ -52,12 +52,12 @@ test "printing from the plan gives the cue sheets, up to date, and nothing else"
   expect tab.texts(css(".sheet .alert")).count(it => it.contains("before the music begins")) == 2
 }
 
-test "the largest party is printed in full" {
-  tab = open_tab("/")
-  for _ in 0..23 { tab.click("Add a person") }
+test "the largest party and the longest music are printed in full" {
+  tab = open_with(grand_wedding())
   expect tab.is_disabled("Add a person")
   tab.set_printing(true)
   expect tab.count(css(".door-cues .who")) == 30
+  expect tab.count(css(".music-cues tbody tr")) == 96
 }
 
 test "the sheets fit the width of a page" {

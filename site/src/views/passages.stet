@@ -9,6 +9,7 @@ import ../rules/units { seconds }
 import ../store
 import ./fields { AmountField, TextField }
 import ./order_dialog { OrderDialog }
+import ./recording { RecordingPicker }
 
 var open: Int? = none
 
@@ -39,6 +40,7 @@ pub view Passages() {
     text={store.wedding.piece}
     on.set={store.change(it => it.piece = value)}
   />
+  <div class="row"><RecordingPicker/></div>
   <p class="hint">
     "Mark which passages may be repeated or left out. The plan takes the shortest version that has time for everyone."
   </p>

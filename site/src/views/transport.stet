@@ -28,6 +28,15 @@ pub view Transport() {
     >
       "{playhead.speed}×"
     </button>
+    <button
+      class="ghost icon"
+      aria-label="Sound"
+      aria-pressed={not playhead.is_muted}
+      data-tip="A bell for each entry, and the music"
+      on.click={playhead.toggle_sound()}
+    >
+      <Icon name={if playhead.is_muted { icons.volume_x } else { icons.volume_2 }}/>
+    </button>
     <span class="clock" role="timer">{clock(playhead.tick)}</span>
     <span class="sounding">{summary.sounding(store.plan, playhead.tick)}</span>
     <Legend/>

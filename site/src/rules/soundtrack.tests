@@ -1,0 +1,33 @@
+import ./examples
+import ./music { Passage }
+import ./wedding { Wedding }
+
+// The bride needs 35 s, so this is the opening, the theme twice, and the close.
+fn arranged() -> Plan {
+  Wedding {
+    ..examples.blank(),
+    music: [
+      Passage { name: "Opening", phrases: [50] },
+      Passage { name: "Theme", phrases: [60, 70], most: 2 },
+      Passage { name: "Cut", phrases: [900], fewest: 0 },
+      Passage { name: "Close", phrases: [40] },
+    ],
+  }.plan()
+}
+
+test "the recording goes back for a repeat, and jumps over a cut" {
+  expect splices(arranged(), -20).map(it => (it.at, it.offset, it.length))
+    == [(0, 0, 50), (50, 50, 130), (180, 50, 130), (310, 1080, 40)]
+}
+
+test "playing from the middle picks up partway through a passage" {
+  expect splices(arranged(), 200).map(it => (it.at, it.offset, it.length))
+    == [(200, 70, 110), (310, 1080, 40)]
+  expect splices(arranged(), 350).is_empty()
+}
+
+test "only the chimes that are still to come are heard" {
+  expect bells(arranged(), 50).map(it => it.at) == [50]
+  expect bells(arranged(), 51).is_empty()
+  expect phrase_notes(arranged(), 110).map(it => it.at) == [110, 180, 240, 310]
+}

@@ -1,0 +1,79 @@
+// The page's sound, and the recording that someone has chosen. A recording never leaves the tab.
+import browser
+import ./rules/soundtrack { Chime, Splice }
+
+// `silence` is the seconds before its first note, and `length` is the ticks from there to its end.
+pub data Recording { name: Text, sound: AudioBuffer, silence: F64, length: Int }
+
+pub var recording: Recording? = none
+
+// A browser allows sound only after a click or a key press, so this is made when it's first needed.
+var audio: AudioContext? = none
+
+// Everything that has been scheduled plays through this, so unplugging it stops them all.
+var output: GainNode? = none
+
+fn context() -> AudioContext? {
+  if @audio is none and window.supports("AudioContext") { @audio = AudioContext() }
+  @audio
+}
+
+// Returns false if the browser can't play the file.
+pub fn load(file: File) -> Bool {
+  decoder = OfflineAudioContext(2, 1, 44_100)
+  sound = await decoder.decode_audio_data(await file.array_buffer()) catch _ { return false }
+  silence = leading_silence(sound)
+  length = ((sound.duration - silence) * 10.0).round().to_int_clamped()
+  @recording = Recording { name: Files.name(file), sound, silence, length }
+  true
+}
+
+fn leading_silence(sound: AudioBuffer) -> F64 {
+  opening = Float32Array((sound.sample_rate * 15.0).to_int_clamped())
+  sound.copy_from_channel(opening, 0)
+  first_sound = opening.list().find_where(sample => F64(sample).abs() > 0.01) else 0
+  F64(first_sound) / sound.sample_rate
+}
+
+pub fn forget_recording() { @recording = none }
+
+pub fn stop() {
+  if @output.take() is some(plugged_in) { plugged_in.disconnect() }
+}
+
+// Replaces whatever is playing. `now` is the time on the music's clock, in ticks.
+pub fn play(chimes: [Chime], splices: [Splice], now: F64, speed: Int = 1) {
+  stop()
+  player = context() else return
+  out = GainNode(player)
+  out.connect(player.destination)
+  @output = out
+  began = player.current_time
+  for chime in chimes {
+    ring(player, out, chime.hertz, began + seconds_until(chime.at, now, speed))
+  }
+
+  source = @recording else return
+  for splice in splices {
+    piece = AudioBufferSourceNode(player, buffer: source.sound)
+    piece.connect(out)
+    at = began + seconds_until(splice.at, now, speed)
+    piece.start(at, source.silence + F64(splice.offset) / 10.0, F64(splice.length) / 10.0)
+  }
+}
+
+fn seconds_until(tick: Int, now: F64, speed: Int) -> F64 {
+  max(F64(tick) - now, 0.0) / 10.0 / F64(speed)
+}
+
+fn ring(player: AudioContext, out: GainNode, hertz: F64, at: F64) {
+  tone = OscillatorNode(player, frequency: hertz, type: :triangle)
+  volume = GainNode(player, gain: 0.0)
+  volume.gain.set_value_at_time(0.0, at)
+  volume.gain.linear_ramp_to_value_at_time(0.15, at + 0.01)
+  volume.gain.exponential_ramp_to_value_at_time(0.001, at + 2.0)
+  tone.connect(volume)
+  volume.connect(out)
+  tone.start(at)
+  tone.stop(at + 2.0)
+}

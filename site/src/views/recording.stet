@@ -1,0 +1,36 @@
+// Choosing a recording, so as to hear the repeats and cuts in the rehearsal.
+import icons { Icon }
+import uploads
+import widgets/toasts
+import ../rules/units { clock }
+import ../speaker
+import ../store
+
+action choose(file: File) {
+  restart if running
+
+  if not await speaker.load(file) {
+    toasts.show("That file couldn’t be played as sound.", kind: :error)
+  }
+}
+
+pub view RecordingPicker() {
+  live marked = store.wedding.music.sum(passage => passage.length())
+
+  if speaker.recording is some(recording) {
+    <p class="hint recording">
+      <b>{recording.name}</b>
+      " lasts {clock(recording.length)}, and your marks cover {clock(@marked)} from its first note. Play the rehearsal to hear it with the repeats and cuts. It’s kept until you close or reload the page. "
+      <button class="link" on.click={speaker.forget_recording()}>"Remove the recording"</button>
+    </p>
+  } else {
+    <uploads.FileButton
+      accept="audio/*"
+      multiple={false}
+      disabled={choose.running}
+      on.files={for file in value { choose(file) }}
+    >
+      <Icon name={icons.file_music}/>"Use a recording"
+    </uploads.FileButton>
+  }
+}
