@@ -8,6 +8,7 @@ import ../rules/summary { times }
 import ../rules/units { seconds }
 import ../store
 import ./fields { AmountField, TextField }
+import ./mark_by_ear { MarkByEar }
 import ./order_dialog { OrderDialog }
 import ./recording { RecordingPicker }
 
@@ -40,7 +41,7 @@ pub view Passages() {
     text={store.wedding.piece}
     on.set={store.change(it => it.piece = value)}
   />
-  <div class="row"><RecordingPicker/></div>
+  <div class="row"><MarkByEar/><RecordingPicker/></div>
   <p class="hint">
     "Mark which passages may be repeated or left out. The plan takes the shortest version that has time for everyone."
   </p>

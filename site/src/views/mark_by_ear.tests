@@ -1,0 +1,42 @@
+import test_tabs { BrowserTab, css, open_tab, role, wait }
+import ../helpers { example_figures, figures }
+
+with test_tabs
+
+fn start_tapping() -> BrowserTab {
+  tab = open_tab("/")
+  for control in ["Music", "Mark by ear", "Start"] { tab.click(control) }
+  tab
+}
+
+test "tapping along replaces the passages" {
+  tab = start_tapping()
+  wait(8s)
+  tab.press("space")
+  wait(7500ms)
+  tab.double_click("Next passage")
+  wait(4s)
+  tab.click("Last note")
+  expect tab.texts(css(".marks li")) == ["8 s, 7.5 s", "4 s"]
+  tab.click("Use these marks")
+  expect tab.texts(css(".entries small"))
+    == ["2 phrases, 15.5 s · always once", "1 phrase, 4 s · always once"]
+  expect figures(tab)[2] == "0:19.5"
+}
+
+test "starting over forgets the taps, and canceling keeps the old music" {
+  tab = start_tapping()
+  wait(3s)
+  for control in ["Next phrase", "Start over", "Start"] { tab.click(control) }
+  wait(2s)
+  tab.click("Last note")
+  expect tab.texts(css(".marks li")) == ["2 s"]
+  tab.click("Cancel")
+  expect figures(tab) == example_figures
+}
+
+test "stopping at once leaves nothing to use" {
+  tab = start_tapping()
+  tab.click("Last note")
+  expect tab.is_disabled("Use these marks") and tab.has_text(role(:alert), "half a second")
+}
