@@ -39,6 +39,9 @@ h1, h2, h3 { font-family: var(--font-heading); font-weight: 600; letter-spacing:
   font-style: italic;
 }
 
+.plan-menu { --popover-width: 13rem; padding: 0.35rem }
+.plan-menu button { justify-content: start; width: 100% }
+
 /* The editors are beside the stage on a wide screen, and under it on a narrow one. */
 .workspace { display: grid; grid-template-columns: minmax(0, 1fr) }
 .sidebar { padding: 0.5rem 1rem 1.5rem; border-top: 1px solid var(--border); background: var(--card) }

@@ -1,4 +1,6 @@
 import icons { Icon }
+import widgets/dialog
+import widgets/shortcuts
 import widgets/tabs
 import widgets/toasts
 import widgets/tooltips
@@ -22,6 +24,14 @@ table Editor | label: Str {
   aisle      | "Aisle"
 }
 
+type Action = undo | redo
+
+const commands = [
+  shortcuts.Command { id: Action.undo, label: "Undo", keys: "mod+z" },
+  shortcuts.Command { id: Action.redo, label: "Redo", keys: "mod+shift+z" },
+]
+
+var listener = shortcuts.Listener()
 var editor = Editor.people
 var is_showing_cues = false
 
@@ -31,12 +41,21 @@ fn open_editor(chosen: Editor) {
   if chosen == :aisle { playhead.pause() }
 }
 
+fn press(event: KeyEvent) {
+  command = @listener.press(event, commands) else return
+  match command {
+    :undo => store.undo_change()
+    :redo => store.redo_change()
+  }
+}
+
 view Page() {
   // The cue sheets are always drawn, so that they're what is printed from either screen.
-  <div class="app" class.showing-cues={@is_showing_cues}>
+  <div class="app" class.showing-cues={@is_showing_cues} on.keydown={press(event)}>
     <Masthead><ScreenButtons/></Masthead>
     if not @is_showing_cues { <Workspace/> }
     <Printout/>
+    <dialog.ConfirmDialog/>
     <toasts.ToastList/>
     <tooltips.Tooltips/>
   </div>

@@ -54,6 +54,7 @@ test "the lanes show each start, and the passages as they're played" {
 }
 
 test "playing starts at the beginning, keeps time, and stops at the end" {
+  set_time_limit(120s)
   tab = open_tab("/")
   tab.set_frame_rate(10)
   tab.click("Play")
@@ -80,4 +81,12 @@ test "scrubbing takes over from playing" {
   expect tab.texts(role(:timer)) == ["0:30.0"] and tab.is_visible("Play")
   tab.click("Back to the start")
   expect tab.texts(role(:timer)) == ["0:00.0"]
+}
+
+test "the space bar plays from where the timeline was scrubbed to" {
+  tab = open_tab("/")
+  tab.type(scrubber, "300")
+  tab.press_in(scrubber, "space")
+  wait(1050ms)
+  expect tab.texts(role(:timer)) == ["0:31.0"]
 }

@@ -50,3 +50,12 @@ test "the page can still be used when nothing can be saved" {
   enter(tab, gap, "4")
   expect tab.value(gap) == "4" and figures(tab) != example_figures
 }
+
+test "the keys undo and redo" {
+  tab = open_tab("/")
+  tab.click("Add a person")
+  tab.press_in("Play", "ctrl+z")
+  expect not tab.is_visible("Edit Walker 7")
+  tab.press("ctrl+shift+z")
+  expect tab.is_visible("Edit Walker 7")
+}

@@ -1,5 +1,6 @@
 import icons { Icon }
 import ../store
+import ./plan_menu { PlanMenu }
 
 pub view Masthead(children: view()) {
   <header class="masthead">
@@ -22,6 +23,7 @@ pub view Masthead(children: view()) {
     >
       <Icon name={icons.redo_2}/>
     </button>
+    <PlanMenu/>
     children()
   </header>
 }

@@ -33,6 +33,7 @@ pub view Timeline() {
         max={@span.to}
         value={playhead.tick}
         on.input={playhead.go_to(value)}
+        on.keydown.space.prevent={playhead.play_or_pause()}
       />
     </div>
   </div>
