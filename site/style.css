@@ -7,6 +7,7 @@
   --radius: 8px;
   --paper: light-dark(#fbf7f2, #1a1617);
   --stone: light-dark(#f1e9de, #241f20);
+  --runner: light-dark(#f3dfe0, #43333a);
   --gold: light-dark(#a67c2e, #dcb96a);
 }
 
@@ -21,7 +22,6 @@ h1, h2, h3 { font-family: var(--font-heading); font-weight: 600; letter-spacing:
 
 .masthead {
   display: flex;
-  flex-wrap: wrap;
   align-items: center;
   gap: 0.5rem;
   padding: 0.6rem 1.25rem;
@@ -33,13 +33,17 @@ h1, h2, h3 { font-family: var(--font-heading); font-weight: 600; letter-spacing:
   display: flex;
   align-items: center;
   gap: 0.5rem;
-  margin: 0 auto 0 0;
+  margin: 0;
   color: var(--primary-text);
   font-size: 1.45rem;
   font-style: italic;
+  white-space: nowrap;
 }
 
-.plan-menu { --popover-width: 13rem; padding: 0.35rem }
+.subtitle { flex: 1; margin: 0.2rem 0 0 0.75rem; overflow: hidden; color: var(--muted-foreground); text-overflow: ellipsis; white-space: nowrap }
+.masthead > button { flex: none }
+
+.plan-menu { --popover-width: 13rem }
 .plan-menu button { justify-content: start; width: 100% }
 
 /* The editors are beside the stage on a wide screen, and under it on a narrow one. */
@@ -110,8 +114,20 @@ h1, h2, h3 { font-family: var(--font-heading); font-weight: 600; letter-spacing:
 }
 
 @media screen and (min-width: 60rem) {
+  .sidebar [role="tablist"] { position: sticky; top: -0.5rem; z-index: 1; background: var(--card) }
   .stage { overflow-y: auto }
+  .timeline { max-height: 36dvh; overflow-y: auto }
   .app:not(.showing-cues) { display: flex; flex-direction: column; height: 100dvh }
   .workspace { flex: 1; grid-template-columns: 22rem minmax(0, 1fr); min-height: 0 }
   .sidebar { order: -1; overflow-y: auto; border-top: 0; border-right: 1px solid var(--border) }
+}
+
+@media screen and (max-width: 40rem) {
+  .masthead { gap: 0.1rem; padding-inline: 0.75rem }
+  .masthead h1 { margin-right: auto; font-size: 1.1rem }
+  .masthead h1 svg, .masthead .ghost:not(.icon) svg, .subtitle { display: none }
+  .masthead > button { padding-inline: 0.5rem }
+  .stage { padding-inline: 0.75rem }
+  .floor-bar { flex-wrap: wrap; align-content: center; justify-content: end; height: 5.5rem }
+  .floor-bar p { flex-basis: 100% }
 }

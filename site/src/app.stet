@@ -70,9 +70,9 @@ view ScreenButtons() {
     }
   >
     if @is_showing_cues {
-      <Icon name={icons.arrow_left}/>"Back to the plan"
+      <Icon name={icons.arrow_left}/>"Back"
     } else {
-      <Icon name={icons.scroll_text}/>"Cue sheets"
+      <span class="wide-only"><Icon name={icons.scroll_text}/></span>"Cue sheets"
     }
   </button>
 }

@@ -15,3 +15,17 @@ test "the bride's train bends around the corner" {
   tab = open_tab("/")
   expect tab.attribute(css(".finale .seam"), "points") == "0,1700 0,0 1500,0"
 }
+
+test "each screen fits a phone" {
+  tab = open_tab("/")
+  tab.resize(360, 740)
+  for control in [
+    "Edit Eleanor", "Music", "Edit Bridge", "Aisle", "Draw a new aisle", "Cue sheets",
+  ] {
+    tab.click(control)
+    expect not tab.overflows_horizontally(css("html"))
+  }
+
+  tab.click("Back")
+  expect tab.is_visible("Eleanor reaches the front on the last note")
+}

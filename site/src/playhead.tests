@@ -43,7 +43,7 @@ test "the lanes show each start, and the passages as they're played" {
   expect tab.texts(css(".lane .walking"))
     == ["0:08.0", "0:16.0", "0:24.0", "0:32.0", "0:48.0", "0:56.0", "1:05.0"]
   expect tab.texts(css(".lane .passage")) == [
-    "Opening bass", "First theme", "↻ First theme", "↻ First theme", "Interlude",
+    "Intro", "First theme", "↻ First theme", "↻ First theme", "Bridge",
     "Famous variation", "Cadence",
   ]
 

@@ -36,9 +36,9 @@ pub fn example() -> Wedding {
       Walker { id: 6, name: "Eleanor", role: "Bride", pace: 50, train: 3200 },
     ]),
     music: [
-      Passage { name: "Opening bass", phrases: [80] },
+      Passage { name: "Intro", phrases: [80] },
       Passage { name: "First theme", phrases: [80, 80], most: 3 },
-      Passage { name: "Interlude", phrases: [80], fewest: 0 },
+      Passage { name: "Bridge", phrases: [80], fewest: 0 },
       Passage { name: "Famous variation", phrases: [80, 80, 80], most: 2 },
       Passage { name: "Cadence", phrases: [80, 60] },
     ],

@@ -16,7 +16,7 @@ test "the door's sheet has a cue for each person, in order" {
     "3. Clara Bridesmaid | 0:24.0 | First theme (2nd time), phrase 1 | As it begins | Jonah is 5.6 m along",
     "4. Maya Maid of honor | 0:32.0 | First theme (2nd time), phrase 2 | As it begins | Clara is 5.2 m along",
     "5. Theo Ring bearer | 0:48.0 | First theme (3rd time), phrase 2 | As it begins | Maya is 9.6 m along",
-    "6. Wren Flower girl | 0:56.0 | Interlude | As it begins | Theo is 6.0 m along",
+    "6. Wren Flower girl | 0:56.0 | Bridge | As it begins | Theo is 6.0 m along",
     "7. Eleanor Bride | 1:05.0 | Famous variation, phrase 1 | 1 s after it begins | Wren is 5.0 m along",
   ]
 }
@@ -25,11 +25,11 @@ test "the musician's sheet has each time through each passage" {
   tab = open_tab("/")
   tab.click("Cue sheets")
   expect rows(tab, ".music-cues td") == [
-    "Opening bass | 0:00.0 | 8 s |  | Go on",
+    "Intro | 0:00.0 | 8 s |  | Go on",
     "First theme (1st time) | 0:08.0 | 16 s | Priya at 0:08.0, Jonah at 0:16.0 | Repeat",
     "First theme (2nd time) | 0:24.0 | 16 s | Clara at 0:24.0, Maya at 0:32.0 | Repeat",
     "First theme (3rd time) | 0:40.0 | 16 s | Theo at 0:48.0 | Go on",
-    "Interlude | 0:56.0 | 8 s | Wren at 0:56.0 | Go on",
+    "Bridge | 0:56.0 | 8 s | Wren at 0:56.0 | Go on",
     "Famous variation | 1:04.0 | 24 s | Eleanor at 1:05.0 | Go on",
     "Cadence | 1:28.0 | 14 s |  | End at 1:42.0, as Eleanor reaches the front",
   ]

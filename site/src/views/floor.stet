@@ -27,7 +27,7 @@ pub view Floor(now: F64) {
         for at, figure in @figures key at {
           if figure.room is some(room) and figure.stage is :walking | :arrived {
             // A gap that reaches past the front turns aside with the person who's ahead.
-            <Room route={@routes[at - 1]} from={figure.feet} length={room} em={@frame.em()}/>
+            <Room route={@routes[at - 1]} from={figure.feet} length={room}/>
           }
         }
         for at, figure in @figures key at {
@@ -39,9 +39,8 @@ pub view Floor(now: F64) {
 }
 
 // A tape measure from someone's feet to the end of the train ahead.
-view Room(route: Route, from: F64, length: F64, em: F64) {
-  middle = from + length / 2.0
-  label = route.position(middle).plus(route.heading(middle).turned_right().times(800.0 + em * 0.7))
+view Room(route: Route, from: F64, length: F64) {
+  label = route.position(from + length / 2.0)
 
   <g class="room">
     <polyline points={points_text(route.stretch(from, from + length))}/>

@@ -3,4 +3,4 @@
 .stopwatch { margin: 0; font-size: 2rem; font-variant-numeric: tabular-nums; text-align: center }
 
 /* The list has one height, so that the buttons stay under the finger as it grows. */
-.marks { height: 7rem; margin: 0; padding: 0.5rem 0.5rem 0.5rem 2.2rem; overflow-y: auto; border-radius: var(--radius); background: var(--muted) }
+.marks { height: 7rem; margin: 0; padding: 0.5rem 0.75rem; list-style: none; overflow-y: auto; border-radius: var(--radius); background: var(--muted) }

@@ -146,6 +146,8 @@ view Marks(taps: Taps) {
   live passages = taps.finished + if taps.current.is_empty() { [] } else { [taps.current] }
 
   <ol class="marks" follow={taps.finished.size}>
-    for at, phrases in @passages key at { <li>{phrases.map(seconds).join(", ")}</li> }
+    for at, phrases in @passages key at {
+      <li>"Passage {at + 1}: {phrases.map(seconds).join(", ")}"</li>
+    }
   </ol>
 }

@@ -17,7 +17,7 @@ test "tapping along replaces the passages" {
   tab.double_click("Next passage")
   wait(4s)
   tab.click("Last note")
-  expect tab.texts(css(".marks li")) == ["8 s, 7.5 s", "4 s"]
+  expect tab.texts(css(".marks li")) == ["Passage 1: 8 s, 7.5 s", "Passage 2: 4 s"]
   tab.click("Use these marks")
   expect tab.texts(css(".entries small"))
     == ["2 phrases, 15.5 s · always once", "1 phrase, 4 s · always once"]
@@ -30,7 +30,7 @@ test "starting over forgets the taps, and canceling keeps the old music" {
   for control in ["Next phrase", "Start over", "Start"] { tab.click(control) }
   wait(2s)
   tab.click("Last note")
-  expect tab.texts(css(".marks li")) == ["2 s"]
+  expect tab.texts(css(".marks li")) == ["Passage 1: 2 s"]
   tab.click("Cancel")
   expect figures(tab) == example_figures
 }

@@ -1,10 +1,18 @@
 import icons { Icon }
+import ../rules/examples
 import ../store
 import ./plan_menu { PlanMenu }
 
 pub view Masthead(children: view()) {
   <header class="masthead">
     <h1><Icon name={icons.flower}/>"Down the Aisle"</h1>
+    <p class="subtitle">
+      if store.wedding == examples.example() {
+        "Time a procession to its music. This is an example, so change anything."
+      } else {
+        {store.wedding.title}
+      }
+    </p>
     <button
       class="ghost icon"
       aria-label="Undo"

@@ -29,7 +29,7 @@ test "when one repeat is taken away, the time is found in another" {
 
 test "the least and the most never cross" {
   tab = open_music()
-  tab.click("Edit Interlude")
+  tab.click("Edit Bridge")
   tab.type("Play at least", "3 times")
   expect tab.is_visible("1 phrase, 8 s · always 3 times")
   tab.type("Play at most", "twice")
@@ -79,7 +79,7 @@ test "passages are put in another order" {
   tab.focus(css("dialog li:first-child button"))
   for key in ["space", "down", "space"] { tab.press(key) }
   tab.click("Keep this order")
-  expect tab.texts(css(".entries b"))[..3] == ["First theme", "Opening bass", "Interlude"]
+  expect tab.texts(css(".entries b"))[..3] == ["First theme", "Intro", "Bridge"]
 }
 
 test "too many choices are refused, with a reason" {

@@ -5,3 +5,7 @@
 .handle:hover .reach, .handle:focus-visible .reach { fill: color-mix(in srgb, var(--ring) 30%, transparent) }
 .new-corner .knob { fill: var(--card); stroke: var(--primary-text); stroke-width: 0.08em }
 .new-corner text { fill: var(--primary-text) }
+
+@media (max-width: 40rem) {
+  .handle > * { scale: 1.8 }
+}

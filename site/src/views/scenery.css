@@ -5,7 +5,7 @@ polyline, path { fill: none; stroke-linecap: round; stroke-linejoin: round }
 .garland { stroke: light-dark(#9db38b, #55694b); stroke-width: 330 }
 .blossoms { stroke: light-dark(#f6dbe0, #c79aa6); stroke-width: 190; stroke-dasharray: 0 290 }
 .runner-edge { stroke: light-dark(#d9b9bd, #5c4349); stroke-width: 1500; stroke-linecap: butt }
-.runner { stroke: light-dark(#f3dfe0, #43333a); stroke-width: 1380; stroke-linecap: butt }
+.runner { stroke: var(--runner); stroke-width: 1380; stroke-linecap: butt }
 .front { fill: light-dark(#f8ecec, #4c3a41); stroke: var(--gold); stroke-width: 40 }
 .wall { stroke: light-dark(#a8957d, #7b6c60); stroke-width: 200; stroke-linecap: butt }
 .door { stroke: light-dark(#a8957d, #7b6c60); stroke-width: 80 }

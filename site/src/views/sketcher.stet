@@ -63,7 +63,7 @@ pub view Sketcher(on.close) {
         <p>"Click each corner, and then the front."</p>
       }
       <button class="ghost small" disabled={@points.is_empty()} on.click={take_back()}>
-        "Back"
+        "Take back"
       </button>
       <button class="small" on.click={on.close()}>"Cancel"</button>
       <button class="primary small" disabled={@points.size < 2} on.click={finish()}>

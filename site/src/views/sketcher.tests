@@ -38,7 +38,7 @@ test "a point that would cross the aisle is refused, and one can be taken back" 
   tab = start_drawing()
   click_at(tab, [(4.0, 6.0), (14.0, 6.0), (14.0, 10.0), (9.0, 10.0), (9.0, 2.0)])
   expect tab.texts(role(:alert)) == ["The aisle would run into itself there."]
-  tab.click("Back")
+  tab.click("Take back")
   tab.click("Finish")
   expect tab.texts(css(".total b")) == ["14 m"]
 }

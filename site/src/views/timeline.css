@@ -38,7 +38,7 @@
 .music > .phrase { top: calc(var(--ruler) + var(--music) - 9px); bottom: 0; border-left: 1px solid light-dark(#dccfb4, #4d4433) }
 
 .walking { overflow: hidden; border-radius: 4px 0 0 4px; background: var(--strong); color: #fff; font-size: 0.7rem; line-height: calc(var(--lane) - 4px); text-indent: 0.35rem }
-.pausing { background: radial-gradient(var(--strong) 1px, transparent 1.4px) 0 0 / 4px 4px, var(--soft) }
+.pausing { background: radial-gradient(light-dark(var(--strong), #fffa) 1px, transparent 1.4px) 0 0 / 4px 4px, var(--soft) }
 .turning { border-radius: 0 4px 4px 0; background: var(--soft) }
 .leftover { background: repeating-linear-gradient(-45deg, var(--gold) 0 1.5px, transparent 1.5px 5px) }
 
@@ -50,7 +50,7 @@
 input { position: absolute; inset: 0; width: 100%; height: 100%; margin: 0; padding: 0; opacity: 0; appearance: none; cursor: ew-resize; touch-action: pan-y }
 input::-webkit-slider-thumb { width: 1px; border: 0; appearance: none }
 input::-moz-range-thumb { width: 1px; border: 0 }
-.lanes:has(input:focus-visible) { border-radius: 4px; outline: 2px solid var(--ring); outline-offset: 3px }
+.lanes:has(input:focus-visible) .playhead::before { outline: 2px solid var(--ring); outline-offset: 2px }
 
 .legend { display: flex; flex-wrap: wrap; gap: 0 0.8rem; margin: 0; color: var(--muted-foreground); font-size: 0.75rem }
 .legend span { display: flex; align-items: center; gap: 0.3rem }
@@ -58,5 +58,6 @@ input::-moz-range-thumb { width: 1px; border: 0 }
 
 @media (max-width: 40rem) {
   .timeline { grid-template-columns: 4.5rem minmax(0, 1fr); gap: 0.4rem }
+  .music > .passage { font-size: 0.7rem; text-indent: 0.2rem; text-overflow: clip }
   .names small, .ruler > div:nth-child(even) { display: none }
 }
