@@ -29,3 +29,10 @@ test "each screen fits a phone" {
   tab.click("Back")
   expect tab.is_visible("Eleanor reaches the front on the last note")
 }
+
+test "no run of clicks and typing breaks the page" {
+  set_time_limit(120s)
+  tab = open_tab("/")
+  tab.set_frame_rate(2)
+  tab.run_random_steps(120)
+}

@@ -42,6 +42,14 @@ pub fn plan(walks: [Walk], passages: Music, lead_in: LeadIn, preferred: Entries)
   require walks.size >= 1
   claim result.walks == walks and result.passages == passages and result.lead_in == lead_in
 
+  // No arrangement that has time for everyone is passed over for one that's longer or too short.
+  claim every plays: Arrangement {
+    if is_allowed(passages, plays)
+        and fits(Procession(walks), passages, plays, lead_in, result.entries) {
+      result.starts[0] >= lead_in and result.ending <= whole_passages(passages, plays)
+    }
+  }
+
   party = Procession(walks)
   if preferred == :on_phrases
       and shortest_fit(party, passages, lead_in, :on_phrases) is some(plays) {

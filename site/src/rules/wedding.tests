@@ -1,0 +1,68 @@
+import ./cues
+import ./examples { Shape }
+import ./music { Passage, PhraseLength }
+import ./party { Side, Walker }
+import ./route { Route }
+import ./scene
+import ./shapes
+import ./walk { Pace, Pause, Train }
+
+data Guest { pace: Pace, train: Train, pause: Pause, side: Side, waits: Bool }
+data Part { length: PhraseLength, can_cut: Bool, can_repeat: Bool }
+type AnyGap = Int where least_gap <= it <= most_gap
+
+fn wedding_of(shape: Shape, guests: [Guest], parts: [Part], gap: AnyGap) -> Wedding {
+  walkers = List.filled_by(guests.size, id => {
+    Guest { pace, train, pause, side, waits } = guests[id]
+    Walker { id, name: "", pace, train, pause, side, waits_for_clear_aisle: waits }
+  })
+
+  music = parts.map(part => Passage {
+    name: "",
+    phrases: [part.length, 80],
+    fewest: if part.can_cut { 0 } else { 1 },
+    most: if part.can_repeat { 3 } else { 1 },
+  })
+
+  Wedding { title: "", piece: "", aisle: shape.aisle(), party: Party(walkers), music, gap }
+}
+
+// This goes by where people are drawn, and so checks the route and the places as well as the times.
+test "on the floor, nobody is ever on top of anyone else or their train" (
+  shape: Shape,
+  guests: [Guest; 4],
+  parts: [Part; 2],
+  gap: AnyGap,
+) {
+  wedding = wedding_of(shape, guests, parts, gap)
+  plan = wedding.plan()
+  span = scene.span_of(plan)
+  routes = guests.map(guest => Route(wedding.aisle, guest.side))
+  for step in 0..=150 {
+    figures = scene.figures(plan, F64(span.from) + F64((span.to - span.from) * step) / 150.0)
+    for later, follower in figures {
+      feet = routes[later].position(follower.feet)
+      for earlier, leader in figures[..later] {
+        for part in routes[earlier].stretch(leader.tail, leader.feet) {
+          // Half a meter around a right angle is 0.35 m in a straight line.
+          expect part.minus(feet).length() > 350.0
+        }
+      }
+    }
+  }
+}
+
+test "any wedding reads back from its file, and has a cue for each person" (
+  shape: Shape,
+  guests: [Guest; 3],
+  parts: [Part; 3],
+  gap: AnyGap,
+) {
+  wedding = wedding_of(shape, guests, parts, gap)
+  plan = wedding.plan()
+  expect json.try_decode<Wedding>(json.encode(wedding)) == wedding
+  expect cues.for_the_door(wedding, plan).map(cue => cue.who)
+    == ["Walker 1", "Walker 2", "Walker 3"]
+  expect cues.for_the_musician(wedding, plan).size == plan.plays.sum(count => Int(count))
+  expect shapes.frame_for(wedding, 0.0).em() > 0.0
+}
