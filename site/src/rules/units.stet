@@ -16,6 +16,11 @@ pub fn Units.length(self) -> Unit {
   if self == :metric { :meters } else { :feet }
 }
 
+// The side of a square on the graph paper, which is a meter or a yard.
+pub fn Units.square(self) -> F64 {
+  if self == :metric { 1000.0 } else { 3.0 * Unit.feet.size }
+}
+
 // What a point snaps to on the floor plan, which is a quarter of a meter or a foot.
 pub fn Units.grid_step(self) -> F64 {
   if self == :metric { 250.0 } else { Unit.feet.size }

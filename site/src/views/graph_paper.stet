@@ -1,11 +1,12 @@
 // What helps someone to judge distances while they draw.
 import ../rules/aisle { Point, legs_between, length_of }
 import ../rules/shapes { Frame }
+import ../rules/vector { Vector }
 import ../store
 
-// Each square is a meter or a yard. The paper runs on past the frame, to fill any shape of window.
+// The paper runs on past the frame, to fill any shape of window.
 pub view GraphPaper(frame: Frame) {
-  square = if store.wedding.units == :metric { 1000.0 } else { 914.4 }
+  square = store.wedding.units.square()
   extra = 3.0 * max(frame.width, frame.height)
 
   <pattern id="squares" width={square} height={square} patternUnits="userSpaceOnUse">
@@ -31,4 +32,12 @@ pub view LegLabels(points: List<Point>, em: F64) {
       {store.wedding.units.length().show(length_of(leg))}
     </text>
   }
+}
+
+pub table arrow_direction(key: Str) -> Vector? {
+  "ArrowLeft"  => Vector { x: -1.0, y: 0.0 }
+  "ArrowRight" => Vector { x: 1.0, y: 0.0 }
+  "ArrowUp"    => Vector { x: 0.0, y: -1.0 }
+  "ArrowDown"  => Vector { x: 0.0, y: 1.0 }
+  else         => none
 }

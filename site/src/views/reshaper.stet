@@ -3,7 +3,7 @@ import ../rules/aisle { Aisle, Fault, Point }
 import ../rules/shapes { Frame }
 import ../rules/vector { Vector }
 import ../store
-import ./graph_paper { GraphPaper, LegLabels }
+import ./graph_paper { GraphPaper, LegLabels, arrow_direction }
 import ./measurements { reshape }
 import ./scenery { Scenery }
 
@@ -127,17 +127,10 @@ pub view Reshaper(children: view()) {
 }
 
 fn press(event: KeyEvent, index: Int) {
-  (x, y) = match event.key {
-    "ArrowLeft" => (-1.0, 0.0)
-    "ArrowRight" => (1.0, 0.0)
-    "ArrowUp" => (0.0, -1.0)
-    "ArrowDown" => (0.0, 1.0)
-    "Delete" | "Backspace" => return reshape(it => it.without_point(index))
-    else => return
-  }
-
+  if event.key is "Delete" | "Backspace" { return reshape(it => it.without_point(index)) }
+  direction = arrow_direction(event.key) else return
   event.prevent_default()
-  nudge = Vector { x, y }.times(store.wedding.units.grid_step())
+  nudge = direction.times(store.wedding.units.grid_step())
   reshape(it => it.with_point_moved(index, Point.near(it.points[index].vector().plus(nudge))))
 }
 

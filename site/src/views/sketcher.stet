@@ -2,9 +2,10 @@
 import ../rules/aisle { Aisle, Fault, Point, fault_in }
 import ../rules/shapes { Frame, points_text }
 import ../store
-import ./graph_paper { GraphPaper, LegLabels }
+import ./graph_paper { GraphPaper, LegLabels, arrow_direction }
 
 const sheet = Frame { left: 0.0, top: 0.0, width: 28_000.0, height: 16_000.0 }
+const pen_start = Point { x: 4000, y: 8000 }
 
 // The old aisle stays until the new one is finished.
 pub view Sketcher(on.close) {
@@ -26,6 +27,18 @@ pub view Sketcher(on.close) {
     if @refusal is none { @points.push(point) }
   }
 
+  fn press(event: KeyEvent) {
+    pen = @hovered else @points.last() else pen_start
+    if event.key == "Enter" {
+      place(pen)
+    } else {
+      direction = arrow_direction(event.key) else return
+      @hovered = Point.near(pen.vector().plus(direction.times(store.wedding.units.square())))
+    }
+
+    event.prevent_default()
+  }
+
   fn take_back() {
     _ = @points.pop()
     @refusal = none
@@ -37,12 +50,15 @@ pub view Sketcher(on.close) {
     on.close()
   }
 
-  <div class="floor" tabindex="-1" autofocus on.keydown.escape={on.close()}>
+  <div class="floor" on.keydown.escape={on.close()}>
     <svg
       class="drafting"
       viewBox="0 0 {sheet.width} {sheet.height}"
-      role="img"
-      aria-label="A blank floor"
+      role="button"
+      tabindex="0"
+      autofocus
+      aria-label="A blank floor. The arrow keys move the pen, and Enter places a point."
+      on.keydown={press(event)}
       font-size={sheet.em()}
       on.pointermove={@hovered = point_under(event)}
       on.pointerleave={@hovered = none}

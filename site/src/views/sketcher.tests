@@ -53,3 +53,12 @@ test "a drawing that's abandoned leaves the old aisle" {
   tab.click("Aisle")
   expect tab.is_visible("Draw a new aisle") and tab.texts(css(".total b")) == ["18.5 m"]
 }
+
+test "an aisle can be drawn with the keys alone" {
+  tab = start_drawing()
+  for key in ["enter", "up", "up", "enter", "right", "right", "right", "enter", "enter"] {
+    tab.press(key)
+  }
+
+  expect tab.attribute(css(".runner"), "points") == "4000,8000 4000,6000 7000,6000"
+}
