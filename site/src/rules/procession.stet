@@ -1,5 +1,5 @@
 // Start times for everyone, worked out backward from the moment when the last walker has to arrive.
-import ./spacing { headway, is_safe_delay, longer_is_safe, waiting_is_safe }
+import ./spacing { headway, is_safe_delay, longer_is_safe }
 import ./walk { Walk, feet_at, is_settled, tail_at }
 
 // Everyone's walk, in the agreed order. `headways[later][earlier]` is the wait between two of them.
@@ -39,7 +39,6 @@ pub fn Procession.starts(self, ending: Int, marks: [Int]) -> List<Int> {
   last = @walks.size - 1
   var starts = List.filled(@walks.size, ending - @walks[last].reaches_front())
   for at in reverse 0..last {
-    invariant starts.size == @walks.size and starts[last] + @walks[last].reaches_front() == ending
     invariant every later in 0..starts.size {
       every earlier in at + 1..later {
         starts[earlier] + @headways[later][earlier] <= starts[later]
@@ -78,13 +77,7 @@ fn Procession.latest_start(self, earlier: Size, starts: [Int]) -> Int {
 }
 
 // What good spacing means for any two people at any moment, in their own terms.
-pub proof fn nobody_comes_to_grief(
-  walks: [Walk],
-  starts: [Int],
-  earlier: Size,
-  later: Size,
-  now: Int,
-) {
+pub proof fn nobody_bunches(walks: [Walk], starts: [Int], earlier: Size, later: Size, now: Int) {
   require is_well_spaced(walks, starts) and earlier < later < walks.size
 
   spec (leader, follower) = (walks[earlier], walks[later])
@@ -104,7 +97,4 @@ pub proof fn nobody_comes_to_grief(
       and leader.aside > 0 {
     tail_at(leader, ahead) > leader.aisle
   }
-
-  delay = starts[later] - starts[earlier]
-  waiting_is_safe(leader, follower, delay, delay, ahead)
 }

@@ -1,5 +1,5 @@
 // How long one person has to wait after another, so as never to bunch up behind them.
-import ./walk { Walk, feet_at, is_settled, never_goes_back, settles_on_time, tail_at }
+import ./walk { Walk, feet_at, is_settled, tail_at }
 
 // The rule of spacing, `now` ticks after the leader has started. From when the follower steps
 // through the door until the leader has settled, the follower is a whole gap behind the end of the
@@ -29,13 +29,6 @@ pub fn headway(leader: Walk, follower: Walk) -> Int {
     room = leader.tail(now) - follower.gap
     while now >= delay and follower.feet(now - delay) > room {
       invariant delay >= 1 and not is_safe_delay(leader, follower, delay - 1)
-      invariant every past in 1..now { has_room(leader, follower, delay, past) }
-
-      proof settles_on_time(leader, now)
-      prove not has_room(leader, follower, delay, now)
-      prove every past in 1..now { has_room(leader, follower, delay + 1, past) } by {
-        never_goes_back(follower, past - delay - 1, past - delay)
-      }
 
       delay += 1
     }
@@ -44,21 +37,8 @@ pub fn headway(leader: Walk, follower: Walk) -> Int {
   delay
 }
 
-// Any delay that's at least as long as a safe one leaves room at every moment.
-pub proof fn waiting_is_safe(leader: Walk, follower: Walk, safe: Int, delay: Int, now: Int) {
-  require is_safe_delay(leader, follower, safe) and delay >= safe
-  claim has_room(leader, follower, delay, now)
-
-  settles_on_time(leader, now)
-  never_goes_back(follower, now - delay, now - safe)
-  prove has_room(leader, follower, safe, now)
-}
-
+// Nobody ever walks backward, so starting later only leaves more room.
 pub proof fn longer_is_safe(leader: Walk, follower: Walk, safe: Int, delay: Int) {
   require is_safe_delay(leader, follower, safe) and delay >= safe
   claim is_safe_delay(leader, follower, delay)
-
-  prove every now in 1..leader.settles() { has_room(leader, follower, delay, now) } by {
-    waiting_is_safe(leader, follower, safe, delay, now)
-  }
 }

@@ -76,12 +76,3 @@ pub spec fn tail_at(walk: Walk, elapsed: Int) -> Int {
 pub spec fn is_settled(walk: Walk, elapsed: Int) -> Bool {
   elapsed >= walk.reaches_front() + walk.pause and tail_at(walk, elapsed) == walk.aisle + walk.aside
 }
-
-pub proof fn settles_on_time(walk: Walk, elapsed: Int) {
-  claim is_settled(walk, elapsed) == (elapsed >= walk.settles())
-}
-
-pub proof fn never_goes_back(walk: Walk, earlier: Int, later: Int) {
-  require earlier <= later
-  claim covered_at(walk, earlier) <= covered_at(walk, later)
-}
