@@ -14,6 +14,17 @@ test "the bride's train bends around the corner" {
   // Ten seconds in, she's 5 m from the door and 1.5 m past the corner, with 3.2 m of train.
   tab = open_tab("/")
   expect tab.attribute(css(".finale .seam"), "points") == "0,1700 0,0 1500,0"
+
+  // The two sides of its outline meet at its end.
+  expect (tab.attribute(css(".finale .train"), "points") else "").contains(" 0,1700 0,1700 ")
+}
+
+test "a gap that reaches past the front follows the person who has turned aside" {
+  // Wren is 10.45 m from the door, and Theo left the front for his right 1.3 s ago.
+  tab = open_tab("/")
+  expect tab.attribute(css("g:nth-child(1 of .room) polyline"), "points")
+    == "6950,0 15000,0 15000,975"
+  expect tab.texts(css(".room text")) == ["9.0 m", "5.5 m"]
 }
 
 test "each screen fits a phone" {

@@ -1,4 +1,8 @@
 import test_tabs { css, open_tab, role, wait }
+import ./helpers { figures, open_with }
+import ./rules/examples
+import ./rules/music { Passage }
+import ./rules/wedding { Wedding }
 
 with test_tabs
 
@@ -51,6 +55,24 @@ test "the lanes show each start, and the passages as they're played" {
   expect tab.attribute(css(".lane:nth-last-child(1 of .lane) .walking"), "style")
     == "left: 63.725%; width: 36.275%;"
   expect tab.attribute(css(".lane .leftover"), "style") == "left: 4.902%; width: 2.941%;"
+
+  // Priya pauses from 36.5 s to 38.5 s, and is in her place at 43.2 s.
+  expect tab.attribute(css(".lane:nth-child(3) .pausing"), "style")
+    == "left: 35.784%; width: 1.961%;"
+  expect tab.attribute(css(".lane:nth-child(3) .turning"), "style")
+    == "left: 37.745%; width: 4.608%;"
+}
+
+test "the timeline begins before music that's too short" {
+  // The bride takes 30 s, and there should be 5 s of music before she starts.
+  tab = open_with(Wedding { ..examples.blank(), music: [Passage { name: "Air", phrases: [255] }] })
+  expect figures(tab) == ["−0:04.5", "−0:04.5", "0:25.5", "9.5 s"]
+  expect tab.attribute(css(".lane .passage"), "style") == "left: 15%; width: 85%;"
+  expect tab.attribute(css(".ending"), "style") == "left: 100%;"
+  tab.type(scrubber, "-15")
+  expect tab.attribute(css(".playhead"), "style") == "left: 10%;"
+  expect tab.texts(css(".sounding")) == ["Before the music"]
+  expect tab.attribute(css(".finale .body"), "cx") == "1500"
 }
 
 test "playing starts at the beginning, keeps time, and stops at the end" {

@@ -35,6 +35,15 @@ test "the musician's sheet has each time through each passage" {
   ]
 }
 
+test "each sheet begins with its instructions" {
+  tab = open_tab("/")
+  tab.click("Cue sheets")
+  expect tab.texts(css(".sheet > p")) == [
+    "Send people in this order, and never swap them. If someone is slow, hold the next until there’s 2.5 m behind the end of their train.",
+    "Begin when the door is ready, and Priya enters after 8 s. Play First theme 3 times. Keep to the tempo, so that it lasts 1:42.0.",
+  ]
+}
+
 test "both sheets have the title and the leftover seconds" {
   tab = open_tab("/")
   tab.click("Cue sheets")

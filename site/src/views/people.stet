@@ -92,7 +92,7 @@ view Heading(at: Int, walker: Walker, is_open: Bool, on.toggle) {
     </span>
     <small class="facts">
       {units.pace().show(walker.pace)}
-      if walker.train > 0 { <br/>"{units.length().show(walker.train)} train" }
+      if walker.train > 0 { " "<br/>"{units.length().show(walker.train)} train" }
     </small>
     <Icon name={icons.chevron_down}/>
   </button>

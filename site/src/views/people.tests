@@ -3,6 +3,19 @@ import ../helpers { enter, example_figures, example_order, figures, order, start
 
 with test_tabs
 
+test "the list shows each person's pace and train" {
+  tab = open_tab("/")
+  expect tab.texts(css(".facts")) == [
+    "0.65 m/s",
+    "0.7 m/s",
+    "0.65 m/s 0.4 m train",
+    "0.6 m/s 0.9 m train",
+    "0.75 m/s",
+    "0.55 m/s",
+    "0.5 m/s 3.2 m train",
+  ]
+}
+
 test "a slower bride starts earlier, and still arrives on the last note" {
   // At 0.4 m/s, 18.5 m takes 46.3 s, so the music needs another 8 s.
   tab = open_tab("/")
