@@ -35,7 +35,7 @@ are in site/src/rules, and say nothing of a call that panics.
 | The last walker arrives as the music ends. | Their start and their walk add up to the length of the music. | planner |
 | Music changes only by whole passages. | Its length is a sum of whole passages, each played as often as its marks allow. | music, planner |
 | Leftover seconds are accounted for. | The lead-in, the leftover and the procession add up to the music. | planner |
-| No more music is played than is needed. | Of the arrangements that have time for everyone, with the kind of entries that the plan ends up using, it takes a shortest. | planner |
+| No more music is played than is needed. | Of the arrangements that have time for everyone, with the kind of entries that the plan ends up using, it takes a shortest. Whether one has time is judged by the planner's own start times, and it's only tested that those are as late as they can be. | planner |
 
 These are only tested:
 

@@ -77,14 +77,14 @@ view Person(at: Int, figure: Figure, route: Route, em: F64) {
   </g>
 }
 
-// A name is on the walker's left in the aisle, and behind the row once they've turned aside.
+// A name is on the walker's left in the aisle, and behind the row of places from the front on.
 view Name(at: Int, figure: Figure, route: Route, em: F64) {
-  outward = match figure.stage {
-    :turning_aside | :in_place => store.wedding.aisle.last_leg().direction()
-    else => route.heading(figure.feet).turned_right().times(-1.0)
+  (outward, reach) = if figure.stage == :walking {
+    (route.heading(figure.feet).turned_right().times(-1.0), 800.0)
+  } else {
+    (store.wedding.aisle.last_leg().direction(), 500.0)
   }
 
-  reach = if figure.stage is :turning_aside | :in_place { 500.0 } else { 800.0 }
   spot = route.position(figure.feet).plus(outward.times(reach + em * 0.7 * outward.y.abs()))
 
   <text
