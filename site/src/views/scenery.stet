@@ -14,8 +14,8 @@ pub view Scenery(aisle: Aisle) {
   }
   <Placed at={@last.to} facing={@last.direction()}>
     <path class="dais" d="M -1200 -3600 H 1300 Q 4300 0 1300 3600 H -1200 Z"/>
-    <path class="garland" d="M 1150 -750 Q 2000 0 1150 750"/>
-    <path class="blossoms" d="M 1150 -750 Q 2000 0 1150 750"/>
+    <path class="garland" d="M 1950 -800 Q 2750 0 1950 800"/>
+    <path class="blossoms" d="M 1950 -800 Q 2750 0 1950 800"/>
   </Placed>
   <polyline class="runner-edge" points={@line}/>
   <polyline class="runner" points={@line}/>
