@@ -5,6 +5,8 @@ import widgets/tabs
 import widgets/toasts
 import widgets/tooltips
 import ./playhead
+import ./rules/examples
+import ./rules/party { Party }
 import ./store
 import ./views/cue_sheets { CueSheets }
 import ./views/drawing_board { DrawingBoard }
@@ -13,10 +15,14 @@ import ./views/floor { Floor }
 import ./views/masthead { Masthead }
 import ./views/measurements { Measurements }
 import ./views/passages { Passages }
-import ./views/people { People }
+import ./views/people { ChangeOrder, People }
 import ./views/timeline { Timeline }
 import ./views/transport { Transport }
 import ./views/verdict { Verdict }
+
+// No control but "Change the order" reorders the party, or builds another to take its place.
+claim never uses Party.agree_order except [ChangeOrder]
+claim never uses Party.new except [examples.example, examples.blank]
 
 table Editor | label: Str {
   people     | "People"

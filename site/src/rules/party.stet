@@ -32,6 +32,8 @@ pub type Party { pub readonly walkers: List<Walker> }
 pub Party is Json
 
 fn has_distinct_ids(walkers: [Walker]) -> Bool {
+  claim result == walkers.all_distinct(walker => walker.id)
+
   Set.of(walkers.map(walker => walker.id)).size == walkers.size
 }
 
@@ -41,7 +43,11 @@ pub fn Party.new(walkers: [Walker]) -> Party {
   Party { walkers }
 }
 
-pub fn Party.order(self) -> List<Id> { @walkers.map(walker => walker.id) }
+pub fn Party.order(self) -> List<Id> {
+  claim result.size == @walkers.size and every at, id in result { id == @walkers[at].id }
+
+  @walkers.map(walker => walker.id)
+}
 
 // What to call someone in a cue, even if their name has been left blank.
 pub fn Party.name(self, at: Int) -> Text {
@@ -53,10 +59,12 @@ pub fn Party.name(self, at: Int) -> Text {
 // A new attendant goes just ahead of the last walker, on the side that has fewer people.
 // allow(slow-guard): a party has at most 30 people.
 pub fn Party.add(edit self) -> Id? {
+  claim (result is none) == (old @walkers.size == most_walkers)
   claim if result is none { self == old self }
   claim if result is some(id) {
     last = old @walkers.size - 1
     @order() == (old @order())[..last] + [id] + (old @order())[last..]
+      and @walkers.without(last) == old @walkers
   }
 
   id = try first_free_id(@order())
@@ -69,16 +77,23 @@ pub fn Party.add(edit self) -> Id? {
 }
 
 fn first_free_id(taken: [Id]) -> Id? {
+  claim if result is some(id) { not taken.has(id) } else { taken.size >= most_walkers }
+
   for id in 0..most_walkers {
     if not taken.has(id) { return id }
   }
 
+  proof pigeonhole(range_list(0, most_walkers), id => id, taken.map(id => Int(id)))
   none
 }
 
 // There's always someone left to walk.
 pub fn Party.remove(edit self, id: Id) {
-  claim @walkers == old @walkers or @walkers == (old @walkers).filter(walker => walker.id != id)
+  claim if old @walkers.size == 1 {
+    self == old self
+  } else {
+    @walkers == (old @walkers).filter(walker => walker.id != id)
+  }
 
   // allow(slow-guard): a party has at most 30 people.
   if @walkers.size > 1 { @walkers.retain(walker => walker.id != id) }
@@ -86,6 +101,9 @@ pub fn Party.remove(edit self, id: Id) {
 
 pub fn Party.update(edit self, changed: Walker) {
   claim @order() == old @order()
+  claim every at, walker in old @walkers {
+    @walkers[at] == if walker.id == changed.id { changed } else { walker }
+  }
 
   // allow(slow-guard): a party has at most 30 people.
   if @walkers.find_where(walker => walker.id == changed.id) is some(at) { @walkers[at] = changed }
@@ -94,9 +112,36 @@ pub fn Party.update(edit self, changed: Walker) {
 // Anyone who isn't named goes first, so a list that's out of date can't lose or repeat a person.
 pub fn Party.agree_order(edit self, order: [Id]) {
   claim is_permutation(@walkers, old @walkers)
+  claim if is_permutation(order, old @order()) { @order() == order }
+
+  // Whatever the list is, nobody who's named in it goes ahead of someone who's named before them.
+  claim every later, behind in @walkers {
+    every ahead in @walkers[..later] {
+      if order.find(ahead.id) is some(place) {
+        order.find(behind.id) is some(next) and place < next
+      }
+    }
+  }
 
   // allow(slow-guard): a party has at most 30 people.
   @walkers.sort_by(walker => order.find(walker.id) else -1)
+  prove if is_permutation(order, old @order()) { @walkers.map(walker => walker.id) == order } by {
+    permutation_map(@walkers, old @walkers, walker => walker.id)
+    prove (old @order()).all_distinct(id => id)
+    permutation_distinct(order, old @order(), id => id)
+    sorted_by_place(@walkers.map(walker => walker.id), order)
+  }
+}
+
+// There's only one way to put the ids of a list in the order of their places in it.
+proof fn sorted_by_place(ids: [Id], order: [Id]) {
+  require is_permutation(ids, order) and order.all_distinct(id => id)
+  require ids.sorted((a, b) => (order.find(a) else -1) < (order.find(b) else -1))
+  claim ids == order
+
+  prove every at, id in order { order.find(id) == at }
+
+  permutation_sorted(ids, order, (a, b) => (order.find(a) else -1) < (order.find(b) else -1))
 }
 
 // Each side fills from its far end, so that nobody has to squeeze past someone who's standing.

@@ -46,3 +46,41 @@ test "someone with no name is called by their role or their place in the order" 
   ])
   expect [0, 1, 2].map(at => named.name(at)) == ["Ada", "Sister", "Walker 3"]
 }
+
+type Seat = Int where 0 <= it <= 5
+type Step = add | remove(Seat) | rename(Seat) | move_to_front(Seat)
+
+test "the party follows a plain list of names through any changes" (steps: List<Step>) {
+  var people = Party([Walker { id: 3, name: "Bride" }]), names: List<Text> = ["Bride"]
+  for number, step in steps {
+    name = "Guest {number}"
+    match step {
+      :add => if people.add() is some(id) {
+        people.update(Walker { id, name })
+        names.insert(names.size - 1, name)
+      }
+      :remove(seat) => {
+        people.remove(people.walkers[seat % names.size].id)
+        if names.size > 1 { _ = names.remove(seat % names.size) }
+      }
+      :rename(seat) => {
+        people.update(Walker { ..people.walkers[seat % names.size], name })
+        names[seat % names.size] = name
+      }
+      :move_to_front(seat) => {
+        var ids = people.order()
+        ids.insert(0, ids.remove(seat % names.size))
+        people.agree_order(ids)
+        names.insert(0, names.remove(seat % names.size))
+      }
+    }
+
+    expect people.walkers.map(walker => walker.name) == names
+  }
+}
+
+test "a saved party in which two people share an id can't be read" {
+  saved = json.encode(party([:left, :right]))
+  expect json.try_decode<Party>(saved) is not none
+  expect json.try_decode<Party>(saved.replace(`"id":1`, `"id":0`)) is none
+}

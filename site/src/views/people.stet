@@ -52,7 +52,7 @@ pub view People() {
 }
 
 // This is the only way to change the order, so that a stray drag can't.
-view ChangeOrder() {
+pub view ChangeOrder() {
   var is_open = false
   live people = store.wedding.party
 
