@@ -24,6 +24,10 @@ pub data MusicCue { time: Text, play: Text, length: Text, entering: Text, then: 
 pub MusicCue is fields.Fields
 
 pub fn for_the_door(wedding: Wedding, plan: Plan) -> List<DoorCue> {
+  claim result.size == plan.starts.size and every at, cue in result {
+    (cue.number, cue.who, cue.time) == (at + 1, wedding.party.name(at), clock(plan.starts[at]))
+  }
+
   List.filled_by(plan.starts.size, at => {
     phrase = music.phrase_at(plan.phrases, plan.starts[at])
     (who, role) = (wedding.party.name(at), wedding.party.walkers[at].role.trim())
@@ -78,7 +82,11 @@ pub fn opening(wedding: Wedding, plan: Plan) -> Text {
 
 // There's a cue for each time through each passage.
 pub fn for_the_musician(wedding: Wedding, plan: Plan) -> List<MusicCue> {
-  rounds = plan.phrases.filter(phrase => phrase.number == 1)
+  claim result.size == plan.rounds().size and every at, round in plan.rounds() {
+    (result[at].play, result[at].time) == (round_name(plan, round), clock(round.start))
+  }
+
+  rounds = plan.rounds()
   List.filled_by(rounds.size, at => {
     round = rounds[at]
     length = plan.passages[round.passage].length()

@@ -1,5 +1,5 @@
 import ./examples
-import ./music { Passage }
+import ./music { Passage, PhraseLength }
 import ./party { Party, Walker }
 
 // The aisle is 15 m, and everyone takes 30 s over it. Each can follow the one before by 5 s.
@@ -42,4 +42,100 @@ test "someone who waits for a clear aisle sees that it's clear" {
   var wedding = trio([Passage { name: "Air", phrases: [900] }])
   wedding.party.update(Walker { id: 2, name: "Cy", waits_for_clear_aisle: true })
   expect for_the_door(wedding, wedding.plan())[2].ahead == "Bo has turned aside"
+}
+
+test "a fifth and a sixth time through are on both sheets" {
+  wedding = trio([Passage { name: "Round", phrases: [30, 20], fewest: 6, most: 6 }])
+  expect for_the_musician(wedding, wedding.plan())[3..].map(cue => [cue.play, cue.time, cue.then])
+    == [
+      ["Round (4th time)", "0:15.0", "Repeat"],
+      ["Round (5th time)", "0:20.0", "Repeat"],
+      ["Round (6th time)", "0:25.0", "End at 0:30.0, as Cy reaches the front"],
+    ]
+
+  // The music takes 150 s, so Cy sets off as the fifth time through has 5 s to go.
+  long = trio([Passage { name: "Round", phrases: [150, 100], fewest: 6, most: 6 }])
+  expect for_the_door(long, long.plan()).map(cue => [cue.listen_for, cue.send]) == [
+    ["Round (5th time), phrase 1", "As it begins"],
+    ["Round (5th time), phrase 2", "As it begins"],
+    ["Round (5th time), phrase 2", "5 s after it begins"],
+  ]
+}
+
+type Few = Int where 0 <= it <= 5
+data Part { first: Few, second: Few?, fewest: Few, extra: Few }
+
+const part_names: List<Text> = ["Air", "Ballad", "Canon"]
+
+fn Part.passage(self, name: Str) -> Passage {
+  var phrases: List<PhraseLength> = [11 + 17 * @first]
+  if @second is some(second) { phrases.push(20 + 9 * second) }
+  Passage { name, phrases, fewest: @fewest, most: min(max(@fewest, 1) + @extra, 6) }
+}
+
+fn ticks_in(words: Str) -> Int {
+  (whole, tenths) = words.cut(' ').0.cut('.')
+  10 * (whole.to_int() else panic("no time in {words}")) + ((tenths else "0").to_int() else 0)
+}
+
+// Plays from the marks and the words on the musician's sheet, and nothing else. It gives what each
+// phrase would be called at the door and when it begins, and then when the music ends.
+fn play_from(sheet: [MusicCue], passages: [Passage]) -> (Map<Text, Int>, Int) {
+  var begins = Map<Text, Int>(), now = 0, round = 0
+  var at = part_names.find_where(name => sheet[0].play.starts_with(name)) else panic("no passage")
+  for row, cue in sheet {
+    passage = passages[at]
+    called = if round == 0 and cue.then != "Repeat" {
+      passage.name
+    } else {
+      "{passage.name} ({["1st", "2nd", "3rd", "4th", "5th", "6th"][round]} time)"
+    }
+
+    expect (cue.play, cue.time) == (called, clock(now))
+    expect ticks_in(cue.length) == passage.phrases.sum()
+    for index, length in passage.phrases {
+      begins[if passage.phrases.size == 1 { called } else { "{called}, phrase {index + 1}" }] = now
+      now += length
+    }
+
+    expect cue.then.starts_with("End at {clock(now)},") == (row == sheet.size - 1)
+    round = if cue.then == "Repeat" { round + 1 } else { 0 }
+    if cue.then == "Go on" { at += 1 }
+    if cue.then.strip_prefix("Cut to ") is some(name) {
+      at = part_names.find_where(it => it == name) else panic("no passage")
+    }
+  }
+
+  (begins, now)
+}
+
+test "a musician and a doorkeeper who follow their sheets carry out the plan" (
+  parts: [Part; 3],
+  gap: Few,
+  entries: planner.Entries,
+) {
+  passages = List.filled_by(3, at => parts[at].passage(part_names[at]))
+  wedding = Wedding { ..trio(passages), gap: 500 + 2900 * gap, entries }
+  plan = wedding.plan()
+  (begins, ending) = play_from(for_the_musician(wedding, plan), passages)
+
+  var sent = List<Int>()
+  for at, cue in for_the_door(wedding, plan) {
+    sent.push(
+      if cue.send == "As it begins" {
+        begins.get(cue.listen_for) else panic("{cue.listen_for} is never heard")
+      } else if cue.send.ends_with(" after it begins") {
+        (begins.get(cue.listen_for) else panic("{cue.listen_for} is never heard"))
+          + ticks_in(cue.send)
+      } else if cue.send.ends_with(" before the first note") {
+        -ticks_in(cue.send)
+      } else {
+        expect cue.send.ends_with(" after {["Ann", "Bo"][at - 1]}")
+        sent[at - 1] + ticks_in(cue.send)
+      }
+    )
+  }
+
+  expect sent == plan.starts
+  expect ending == sent[2] + 300
 }

@@ -2,6 +2,8 @@
 // play a passage more or fewer times. Lengths are in ticks.
 import json { Json }
 
+part proofs/music
+
 pub const most_passages = 16
 pub const most_phrases = 32
 pub const most_plays = 6
@@ -116,14 +118,56 @@ pub fn change_count(plays: [Plays]) -> Int { plays.sum(count => (Int(count) - 1)
 // One phrase as it's heard. `passage` is an index, and `round` and `number` count from 1.
 pub data Phrase { passage: Int, round: Int, number: Int, start: Int, length: Int }
 
+// The music written out in full: each passage in its turn, as often as it's played, and every
+// phrase of it each time. An entry has a phrase's passage, round, number and length.
+pub spec fn score(passages: [Passage], plays: [Plays]) -> [(Int, Int, Int, Int)] {
+  range_list(0, passages.size).flat_map(at => rounds_of(passages[at].phrases, at, plays[at]))
+}
+
+pub spec fn rounds_of(lengths: [PhraseLength], passage: Int, count: Int) -> [(Int, Int, Int, Int)] {
+  range_list(0, count).flat_map(done => round_of(lengths, passage, done + 1))
+}
+
+pub spec fn round_of(lengths: [PhraseLength], passage: Int, round: Int) -> [(Int, Int, Int, Int)] {
+  range_list(0, lengths.size).map(at => (passage, round, at + 1, Int(lengths[at])))
+}
+
+pub spec fn written(heard: [Phrase]) -> [(Int, Int, Int, Int)] {
+  heard.map(it => (it.passage, it.round, it.number, it.length))
+}
+
+// Each phrase begins as the one before it ends, from the first note up to `ending`.
+pub spec fn is_unbroken(heard: [Phrase], ending: Int) -> Bool {
+  heard.sum(it => it.length) == ending and every at, phrase in heard {
+    phrase.length > 0 and phrase.start == heard[..at].sum(it => it.length)
+  }
+}
+
 pub fn perform(passages: [Passage], plays: [Plays]) -> List<Phrase> {
   require plays.size == passages.size
+  claim written(result) == score(passages, plays)
+  claim is_unbroken(result, whole_passages(passages, plays))
 
   var heard = List<Phrase>(), start = 0
   for at, passage in passages {
-    for round in 1..=plays[at] {
+    invariant written(heard)
+      == range_list(0, at).flat_map(it => rounds_of(passages[it].phrases, it, plays[it]))
+    invariant start == range_list(0, at).sum(it => plays[it] * passages[it].phrases.sum())
+    invariant is_unbroken(heard, start)
+
+    spec (before, begun) = (written(heard), start)
+    for done in 0..plays[at] {
+      invariant written(heard) == before + rounds_of(passage.phrases, at, done)
+      invariant start == begun + done * passage.phrases.sum()
+      invariant is_unbroken(heard, start)
+
+      spec (earlier, from) = (written(heard), start)
       for index, length in passage.phrases {
-        heard.push(Phrase { passage: at, round, number: index + 1, start, length })
+        invariant written(heard) == earlier + round_of(passage.phrases, at, done + 1)[..index]
+        invariant start == from + passage.phrases[..index].sum()
+        invariant is_unbroken(heard, start)
+
+        heard.push(Phrase { passage: at, round: done + 1, number: index + 1, start, length })
         start += length
       }
     }
@@ -132,7 +176,20 @@ pub fn perform(passages: [Passage], plays: [Plays]) -> List<Phrase> {
   heard
 }
 
+// The entry of the score that begins each time through each passage.
+pub spec fn first_phrases(passages: [Passage], plays: [Plays]) -> [(Int, Int, Int, Int)] {
+  range_list(0, passages.size).flat_map(
+    at => range_list(0, plays[at]).map(done => (at, done + 1, 1, Int(passages[at].phrases[0])))
+  )
+}
+
 // The phrase that's sounding, which is none before the music begins and once it has ended.
 pub fn phrase_at(heard: [Phrase], now: Int) -> Phrase? {
+  claim if result is some(phrase) {
+    heard.has(phrase) and phrase.start <= now < phrase.start + phrase.length
+  } else {
+    every phrase in heard { now < phrase.start or now >= phrase.start + phrase.length }
+  }
+
   heard.first_where(phrase => phrase.start <= now < phrase.start + phrase.length)
 }

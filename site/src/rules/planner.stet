@@ -25,6 +25,10 @@ pub type Plan {
   claim @walks.size >= 1 and is_well_spaced(@walks, @starts)
   claim is_allowed(@passages, @plays) and @ending == whole_passages(@passages, @plays)
 
+  // The phrases are just those of the repeats that were picked, and they run up to the ending.
+  claim music.written(@phrases) == music.score(@passages, @plays)
+  claim music.is_unbroken(@phrases, @ending)
+
   // The last walker reaches the front just as the music ends.
   claim @starts[@walks.size - 1] + @walks[@walks.size - 1].reaches_front() == @ending
 
@@ -34,6 +38,16 @@ pub fn Plan.leftover(self) -> Int {
   claim @lead_in + result + (@ending - @starts[0]) == whole_passages(@passages, @plays)
 
   @starts[0] - @lead_in
+}
+
+// The first phrase of each time through each passage.
+pub fn Plan.rounds(self) -> List<Phrase> {
+  claim every phrase in result { @phrases.has(phrase) }
+  claim music.written(result) == music.first_phrases(@passages, @plays)
+
+  found = @phrases.filter(phrase => phrase.number == 1)
+  proof music.first_phrases_are_numbered_one(@passages, @plays, @phrases)
+  found
 }
 
 // Takes the shortest arrangement that has time for everyone. If there isn't one with entries on
