@@ -95,8 +95,23 @@ fn extended(openings: [Arrangement], next: Passage) -> List<Arrangement> {
 
 pub fn longest_arrangement(passages: [Passage]) -> Arrangement {
   claim is_allowed(passages, result)
+    and every at, passage in passages { result[at] == passage.most }
+  claim every plays: Arrangement {
+    if is_allowed(passages, plays) {
+      whole_passages(passages, plays) <= whole_passages(passages, result)
+    }
+  }
 
-  passages.map(passage => passage.most)
+  longest: Arrangement = passages.map(passage => passage.most)
+  prove every plays: Arrangement {
+    if is_allowed(passages, plays) {
+      whole_passages(passages, plays) <= whole_passages(passages, longest)
+    }
+  } by {
+    if is_allowed(passages, plays) { more_plays_take_longer(passages, plays, longest) }
+  }
+
+  longest
 }
 
 pub spec fn whole_passages(passages: [Passage], plays: [Plays]) -> Int {
@@ -174,6 +189,30 @@ pub fn perform(passages: [Passage], plays: [Plays]) -> List<Phrase> {
   }
 
   heard
+}
+
+// Whether a phrase begins at this time, going by the marks alone.
+pub spec fn begins_phrase(passages: [Passage], plays: [Plays], time: Int) -> Bool {
+  entries = score(passages, plays)
+  any count in 0..entries.size { time == entries[..count].sum(entry => entry.3) }
+}
+
+pub fn phrase_starts(passages: [Passage], plays: [Plays]) -> List<Int> {
+  require plays.size == passages.size
+  claim every time in result { begins_phrase(passages, plays, time) }
+  claim every time: Int {
+    if begins_phrase(passages, plays, time) { result.has(time) }
+  }
+
+  claim every later in 0..result.size {
+    every earlier in 0..later { result[earlier] <= result[later] }
+  }
+
+  claim if result.is_empty() { whole_passages(passages, plays) == 0 } else { result[0] == 0 }
+
+  heard = perform(passages, plays)
+  proof starts_add_up(heard, whole_passages(passages, plays))
+  heard.map(phrase => phrase.start)
 }
 
 // The entry of the score that begins each time through each passage.

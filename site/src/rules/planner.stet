@@ -1,6 +1,6 @@
 // Picks the repeats and the start times. Times are in ticks from the music's first note.
 import ./music { Arrangement, Music, Passage, Phrase, Plays, is_allowed, whole_passages }
-import ./procession { Procession, is_well_spaced }
+import ./procession { Procession, is_in_time, is_well_spaced }
 import ./walk { Walk }
 
 pub const longest_lead_in = 1200
@@ -10,6 +10,21 @@ pub type LeadIn = Int where 0 <= it <= longest_lead_in
 
 // Whether those ahead of the last walker wait for a phrase to begin, or are counted in mid-phrase.
 pub type Entries = on_phrases | counted
+
+// One way that the procession could go, which needn't be one that the planner would think of. The
+// repeats are allowed, nobody bunches up, and the last walker is there by the last note.
+pub spec fn is_workable(
+  walks: [Walk],
+  passages: [Passage],
+  plays: [Plays],
+  entries: Entries,
+  starts: [Int],
+) -> Bool {
+  is_allowed(passages, plays)
+    and is_in_time(walks, starts, whole_passages(passages, plays))
+    and (entries == :counted
+      or every at in 0..walks.size - 1 { music.begins_phrase(passages, plays, starts[at]) })
+}
 
 // Only this file can make a Plan, so whatever is drawn or printed from one keeps these rules.
 pub type Plan {
@@ -32,6 +47,20 @@ pub type Plan {
   // The last walker reaches the front just as the music ends.
   claim @starts[@walks.size - 1] + @walks[@walks.size - 1].reaches_front() == @ending
 
+  // A plan that says so has each of the others enter just as one of its phrases begins.
+  claim if @entries == :on_phrases {
+    every at in 0..@walks.size - 1 {
+      any phrase in @phrases { phrase.start == @starts[at] }
+    }
+  }
+
+  // Nobody could safely enter any later, so no more of the music could be left over.
+  claim every other: List<Int> {
+    if is_workable(@walks, @passages, @plays, @entries, other) {
+      every at in 0..@walks.size { other[at] <= @starts[at] }
+    }
+  }
+
 // The music that's over when the lead-in and the procession have had theirs. It's heard before the
 // first entry, and is negative if the music is too short.
 pub fn Plan.leftover(self) -> Int {
@@ -50,19 +79,52 @@ pub fn Plan.rounds(self) -> List<Phrase> {
   found
 }
 
+// People are only counted in against what was asked if there's no way for them to wait for phrases.
+pub spec fn enters_as_asked(made: Plan, preferred: Entries) -> Bool {
+  made.entries == preferred
+    or (made.entries == :counted and every plays: Arrangement {
+      every starts: List<Int> {
+        if is_workable(made.walks, made.passages, plays, :on_phrases, starts) {
+          starts[0] < made.lead_in
+        }
+      }
+    })
+}
+
+// No way that has time for everyone is passed over for one that's longer or too short.
+pub spec fn takes_least_music(made: Plan) -> Bool {
+  every plays: Arrangement {
+    every starts: List<Int> {
+      if is_workable(made.walks, made.passages, plays, made.entries, starts)
+          and starts[0] >= made.lead_in {
+        made.starts[0] >= made.lead_in and made.ending <= whole_passages(made.passages, plays)
+      }
+    }
+  }
+}
+
+// If the music is too short, all that's allowed is played, and no safe starts would miss by less.
+pub spec fn is_short_only_if_forced(made: Plan) -> Bool {
+  if made.starts[0] >= made.lead_in { return true }
+  is_all_played = every at, passage in made.passages { made.plays[at] == passage.most }
+  is_all_played and every plays: Arrangement {
+    every starts: List<Int> {
+      if is_workable(made.walks, made.passages, plays, :counted, starts) {
+        starts[0] <= made.starts[0]
+      }
+    }
+  }
+}
+
 // Takes the shortest arrangement that has time for everyone. If there isn't one with entries on
 // phrases, people are counted in. If there's still none, it takes all the music that there is.
 pub fn plan(walks: [Walk], passages: Music, lead_in: LeadIn, preferred: Entries) -> Plan {
   require walks.size >= 1
   claim result.walks == walks and result.passages == passages and result.lead_in == lead_in
 
-  // No arrangement that has time for everyone is passed over for one that's longer or too short.
-  claim every plays: Arrangement {
-    if is_allowed(passages, plays)
-        and fits(Procession(walks), passages, plays, lead_in, result.entries) {
-      result.starts[0] >= lead_in and result.ending <= whole_passages(passages, plays)
-    }
-  }
+  claim enters_as_asked(result, preferred)
+  claim takes_least_music(result)
+  claim is_short_only_if_forced(result)
 
   party = Procession(walks)
   if preferred == :on_phrases
@@ -86,8 +148,10 @@ fn shortest_fit(
   }
 
   claim every plays: Arrangement {
-    if is_allowed(passages, plays) and fits(party, passages, plays, lead_in, entries) {
-      result is some(best) and whole_passages(passages, best) <= whole_passages(passages, plays)
+    every starts: List<Int> {
+      if is_workable(party.walks, passages, plays, entries, starts) and starts[0] >= lead_in {
+        result is some(best) and whole_passages(passages, best) <= whole_passages(passages, plays)
+      }
     }
   }
 
@@ -103,6 +167,12 @@ fn fits(
   lead_in: LeadIn,
   entries: Entries,
 ) -> Bool {
+  claim every starts: List<Int> {
+    if is_workable(party.walks, passages, plays, entries, starts) and starts[0] >= lead_in {
+      result
+    }
+  }
+
   starts_for(party, passages, plays, entries)[0] >= lead_in
 }
 
@@ -112,8 +182,18 @@ fn starts_for(
   plays: [Plays],
   entries: Entries,
 ) -> List<Int> {
+  claim if entries == :on_phrases and result[0] >= 0 {
+    every at in 0..result.size - 1 { music.begins_phrase(passages, plays, result[at]) }
+  }
+
+  claim every other: List<Int> {
+    if is_workable(party.walks, passages, plays, entries, other) {
+      every at in 0..result.size { other[at] <= result[at] }
+    }
+  }
+
   marks: List<Int> = match entries {
-    :on_phrases => music.perform(passages, plays).map(phrase => phrase.start)
+    :on_phrases => music.phrase_starts(passages, plays)
     :counted => []
   }
 
@@ -128,6 +208,7 @@ fn lay_out(
   entries: Entries,
 ) -> Plan {
   proved require is_allowed(passages, plays)
+  proved require entries == :counted or fits(party, passages, plays, lead_in, entries)
 
   Plan {
     walks: party.walks,

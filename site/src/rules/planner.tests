@@ -130,3 +130,18 @@ test "a plan holds up when it's acted out" (
 
   if planned.leftover() < 0 { expect planned.plays == planned.passages.map(it => it.most) }
 }
+
+test "music is too short by a tenth of a second only when that's what is missing" {
+  // Eight people take 48 s, which is all the music that there is.
+  party = List.filled(8, plain)
+  expect plan(party, piece, 0, :counted).leftover() == 0
+  short = plan(party, piece, 1, :counted)
+  expect (short.plays, short.starts[0], short.leftover()) == ([1, 3, 1], 0, -1)
+}
+
+test "music that can all be left out is still played" {
+  optional: Music = [Passage { name: "Air", phrases: [120], fewest: 0, most: 2 }]
+  for entries in Entries.all {
+    expect plan([plain, plain], optional, 0, entries).plays == [2]
+  }
+}

@@ -8,8 +8,10 @@ import ./walk { Walk, feet_at, is_settled, tail_at }
 pub type Procession { pub readonly walks: List<Walk>, headways: List<List<Int>> }
   claim @walks.size >= 1 and @headways.size == @walks.size
   claim every later, row in @headways {
-    row.size == later
-      and every earlier, delay in row { is_safe_delay(@walks[earlier], @walks[later], delay) }
+    row.size == later and every earlier, delay in row {
+      is_safe_delay(@walks[earlier], @walks[later], delay)
+        and not is_safe_delay(@walks[earlier], @walks[later], delay - 1)
+    }
   }
 
 pub fn Procession.new(walks: [Walk]) -> Procession {
@@ -30,22 +32,63 @@ pub spec fn is_well_spaced(walks: [Walk], starts: [Int]) -> Bool {
   }
 }
 
+// These starts are safe, and get the last walker to the front by `ending`.
+pub spec fn is_in_time(walks: [Walk], starts: [Int], ending: Int) -> Bool {
+  walks.size >= 1
+    and is_well_spaced(walks, starts)
+    and starts[walks.size - 1] + walks[walks.size - 1].reaches_front() <= ending
+}
+
+// All but the last walker start on one of the marks, if there are any.
+pub spec fn is_on_marks(starts: [Int], marks: [Int]) -> Bool {
+  marks.is_empty() or every at in 0..starts.size - 1 { marks.has(starts[at]) }
+}
+
 // The last walker starts so as to reach the front at `ending`. Each of the others starts as late as
 // they safely can, or else at the last of the `marks` before that, if there is one.
 pub fn Procession.starts(self, ending: Int, marks: [Int]) -> List<Int> {
+  proved require every later in 0..marks.size {
+    every earlier in 0..later { marks[earlier] <= marks[later] }
+  }
+
   claim is_well_spaced(@walks, result)
   claim result[@walks.size - 1] + @walks[@walks.size - 1].reaches_front() == ending
+  claim every at in 0..result.size - 1 {
+    marks.has(result[at]) or every mark in marks { result[at] < mark }
+  }
+
+  // Nobody could start any later, however the others' starts were chosen.
+  claim every other: List<Int> {
+    if is_in_time(@walks, other, ending) and is_on_marks(other, marks) {
+      every at in 0..result.size { other[at] <= result[at] }
+    }
+  }
 
   last = @walks.size - 1
   var starts = List.filled(@walks.size, ending - @walks[last].reaches_front())
   for at in reverse 0..last {
     invariant every later in 0..starts.size {
-      every earlier in at + 1..later {
-        starts[earlier] + @headways[later][earlier] <= starts[later]
+      every earlier in at..later { starts[earlier] + @headways[later][earlier] <= starts[later] }
+    }
+
+    invariant every done in at..last {
+      marks.has(starts[done]) or every mark in marks { starts[done] < mark }
+    }
+
+    invariant starts[last] + @walks[last].reaches_front() == ending
+    invariant every other: List<Int> {
+      if is_in_time(@walks, other, ending) and is_on_marks(other, marks) {
+        every done in at..starts.size { other[done] <= starts[done] }
       }
     }
 
     latest = @latest_start(at, starts)
+    prove every other: List<Int> {
+      if is_in_time(@walks, other, ending) and is_on_marks(other, marks) { other[at] <= latest }
+    } by {
+      if is_well_spaced(@walks, other) { headways_are_needed(self, other, at) }
+    }
+
     starts[at] = marks.last_where(mark => mark <= latest) else latest
   }
 
@@ -68,12 +111,28 @@ fn Procession.latest_start(self, earlier: Size, starts: [Int]) -> Int {
     result + @headways[later][earlier] <= starts[later]
   }
 
+  claim result == Int.max_value()
+    or any later in earlier + 1..starts.size { result + @headways[later][earlier] == starts[later] }
+
   var latest = Int.max_value()
   for later in earlier + 1..starts.size {
     latest = min(latest, starts[later] - @headways[later][earlier])
   }
 
   latest
+}
+
+// Any safe starts leave at least the headway between two people.
+proof fn headways_are_needed(party: Procession, starts: [Int], earlier: Size) {
+  require is_well_spaced(party.walks, starts)
+  claim every later in earlier + 1..starts.size {
+    starts[earlier] + party.headways[later][earlier] <= starts[later]
+  } by {
+    spec (delay, least) = (starts[later] - starts[earlier], party.headways[later][earlier])
+    if delay < least {
+      longer_is_safe(party.walks[earlier], party.walks[later], delay, least - 1)
+    }
+  }
 }
 
 // What good spacing means for any two people at any moment, in their own terms.

@@ -58,6 +58,8 @@ pub fn arrangement(plan: Plan) -> Text {
 }
 
 pub fn leftover(plan: Plan) -> Text {
+  claim result.ends_with("too short.") == (plan.starts[0] < plan.lead_in)
+
   spare = plan.leftover()
   if spare < 0 { return "The music is {seconds(-spare)} too short." }
   if spare == 0 { return "No music is left over." }
@@ -65,6 +67,9 @@ pub fn leftover(plan: Plan) -> Text {
 }
 
 pub fn cautions(wedding: Wedding, plan: Plan) -> List<Text> {
+  // A plan that isn't all that was asked for never goes without a word.
+  claim if plan.starts[0] < plan.lead_in or plan.entries != wedding.entries { result.size >= 1 }
+
   var found = List<Text>()
   if plan.leftover() < 0 {
     found.push(shortfall(wedding, plan))

@@ -25,6 +25,8 @@ pub data Wedding is Json {
 pub fn Wedding.plan(self) -> Plan {
   claim result.passages == @music and result.lead_in == @lead_in
   claim result.walks == @party.walks(@aisle.length(), @gap)
+  claim planner.enters_as_asked(result, @entries)
+  claim planner.takes_least_music(result) and planner.is_short_only_if_forced(result)
 
   planner.plan(@party.walks(@aisle.length(), @gap), @music, @lead_in, @entries)
 }
