@@ -146,10 +146,25 @@ proof fn sorted_by_place(ids: [Id], order: [Id]) {
 
 // Each side fills from its far end, so that nobody has to squeeze past someone who's standing.
 pub fn Party.aside(self, at: Size) -> Aside {
+  claim if at == @walkers.size - 1 { result == 0 } else { result >= nearest_place }
+
   last = @walkers.size - 1
   if at == last { return 0 }
   side = @walkers[at].side
   nearest_place + place_width * @walkers[at + 1..last].count(walker => walker.side == side)
+}
+
+// Whoever comes later to the same side stops short of those who are already standing there.
+pub proof fn nobody_squeezes_past(party: Party, earlier: Size, later: Size) {
+  require earlier < later < party.walkers.size
+  require party.walkers[earlier].side == party.walkers[later].side
+  claim party.aside(later) + 800 <= party.aside(earlier)
+
+  spec (last, side) = (party.walkers.size - 1, party.walkers[later].side)
+  if later < last {
+    prove party.walkers[earlier + 1..last]
+      == party.walkers[earlier + 1..later] + [party.walkers[later]] + party.walkers[later + 1..last]
+  }
 }
 
 pub fn Party.walks(self, aisle: AisleLength, gap: Gap) -> List<Walk> {
@@ -158,7 +173,8 @@ pub fn Party.walks(self, aisle: AisleLength, gap: Gap) -> List<Walk> {
     walk = result[at]
     (walk.pace, walk.train, walk.pause) == (walker.pace, walker.train, walker.pause)
       and walk.aisle == aisle
-      and walk.gap >= gap
+      and walk.gap == (if walker.waits_for_clear_aisle and aisle > gap { aisle } else { gap })
+      and walk.aside == @aside(at)
       and (walk.aside > 0) == (at < result.size - 1)
   }
 

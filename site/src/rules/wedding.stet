@@ -4,7 +4,9 @@ import ./aisle { Aisle }
 import ./music { Music, is_allowed }
 import ./party { Party }
 import ./planner { Entries, LeadIn, Plan }
+import ./procession { nobody_bunches }
 import ./units { Units }
+import ./walk { feet_at, is_settled, tail_at }
 
 pub const least_gap = 500
 pub const most_gap = 20_000
@@ -28,5 +30,59 @@ pub fn Wedding.plan(self) -> Plan {
   claim planner.enters_as_asked(result, @entries)
   claim planner.takes_least_music(result) and planner.is_short_only_if_forced(result)
 
-  planner.plan(@party.walks(@aisle.length(), @gap), @music, @lead_in, @entries)
+  // The last walker's last step down the whole of the aisle is taken on the last note.
+  spec last = @party.walkers.size - 1
+  claim {
+    (pace, time) = (@party.walkers[last].pace, result.ending - result.starts[last])
+    pace * (time - 1) < @aisle.length() <= pace * time
+  }
+
+  claim every later in 0..=last {
+    every earlier in 0..later {
+      every now: Int { are_kept_apart(self, result, earlier, later, now) }
+    }
+  }
+
+  made = planner.plan(@party.walks(@aisle.length(), @gap), @music, @lead_in, @entries)
+  prove every later in 0..=last {
+    every earlier in 0..later {
+      every now: Int { are_kept_apart(self, made, earlier, later, now) }
+    }
+  } by {
+    nobody_bunches(made.walks, made.starts, earlier, later, now)
+  }
+
+  made
+}
+
+// What a plan means for any two people at any moment, in terms of what was entered for them.
+pub spec fn are_kept_apart(
+  wedding: Wedding,
+  made: Plan,
+  earlier: Int,
+  later: Int,
+  now: Int,
+) -> Bool {
+  require 0 <= earlier < later < made.walks.size and made.walks.size == wedding.party.walkers.size
+
+  (leader, ahead) = (made.walks[earlier], now - made.starts[earlier])
+  (follower, behind) = (made.walks[later], now - made.starts[later])
+  train = wedding.party.walkers[earlier].train
+
+  // Until the leader is at their place, the whole train and the whole gap lie between the two.
+  is_behind_train = if behind >= 0 and feet_at(leader, ahead) < leader.aisle + leader.aside {
+    feet_at(follower, behind) + wedding.gap + train <= feet_at(leader, ahead)
+  }
+
+  // The gap is still kept while the train is being drawn in.
+  keeps_gap = if behind >= 0 and not is_settled(leader, ahead) {
+    feet_at(follower, behind) + wedding.gap <= tail_at(leader, ahead)
+  }
+
+  // Someone who waits for a clear aisle is never on it with anyone ahead, or with their train.
+  has_waited = if wedding.party.walkers[later].waits_for_clear_aisle and behind > 0 {
+    tail_at(leader, ahead) > leader.aisle
+  }
+
+  ahead > behind and is_behind_train and keeps_gap and has_waited
 }

@@ -66,3 +66,12 @@ test "any wedding reads back from its file, and has a cue for each person" (
   expect cues.for_the_musician(wedding, plan).size == plan.plays.sum(count => Int(count))
   expect shapes.frame_for(wedding, 0.0).em() > 0.0
 }
+
+test "someone who waits for a clear aisle waits for the last of the train ahead" {
+  // The first takes 30 s, pauses for 2 s, and has the 3 m of train off the aisle in another 6 s.
+  first = Guest { pace: 50, train: 3000, pause: 20, side: :left, waits: false }
+  second = Guest { ..first, train: 0, waits: true }
+  parts = [Part { length: 1000, can_cut: false, can_repeat: false }]
+  wedding = Wedding { ..wedding_of(:straight, [first, second], parts, 500), entries: :counted }
+  expect wedding.plan().starts == [400, 780]
+}
