@@ -19,6 +19,19 @@ pub data Point is Json { x: Coordinate, y: Coordinate }
 
 pub fn Point.vector(self) -> Vector { Vector { x: F64(@x), y: F64(@y) } }
 
+// The straight line to another point, to the nearest millimeter. It's worked out in whole numbers,
+// since all of the spacing rests on it.
+pub fn Point.distance_to(self, other: Point) -> Int {
+  // By Pythagoras, the true distance is within half a millimeter of the result.
+  spec square = (other.x - @x) * (other.x - @x) + (other.y - @y) * (other.y - @y)
+  claim 0 <= result <= 3_000_000 and 4 * square < (2 * result + 1) * (2 * result + 1)
+  claim result == 0 or (2 * result - 1) * (2 * result - 1) <= 4 * square
+  claim never panics
+
+  (x, y) = (other.x - @x, other.y - @y)
+  ((4 * (x * x + y * y)).isqrt() + 1) / 2
+}
+
 // The point that's nearest to a position, on a grid whose lines are `step` apart.
 pub fn Point.near(position: Vector, step: F64 = 1.0) -> Point {
   Point { x: snapped(position.x, step), y: snapped(position.y, step) }
@@ -60,11 +73,17 @@ pub fn Aisle.through(points: [Point]) -> Aisle fails Fault {
 }
 
 pub fn fault_in(points: [Point]) -> Fault? {
+  claim if result is none {
+    2 <= points.size <= most_points
+      and shortest_leg <= lengths_between(points).sum() <= longest_aisle
+  }
+
   if points.size < 2 { return :too_few }
   if points.size > most_points { return :too_many }
+  lengths = lengths_between(points)
+  if lengths.any(length => length < shortest_leg) { return :cramped }
+  if lengths.sum() > longest_aisle { return :too_long }
   legs = legs_between(points)
-  if legs.any(leg => length_of(leg) < shortest_leg) { return :cramped }
-  if legs.sum(length_of) > longest_aisle { return :too_long }
   for later in 1..legs.size {
     leg = legs[later]
     if legs[later - 1].direction().dot(leg.direction()) < sharpest_turn { return :too_sharp }
@@ -75,6 +94,11 @@ pub fn fault_in(points: [Point]) -> Fault? {
 }
 
 pub fn legs_between(points: [Point]) -> List<Segment> {
+  claim result.size == max(points.size - 1, 0)
+  claim every at, leg in result {
+    identical(leg.from, points[at].vector()) and identical(leg.to, points[at + 1].vector())
+  }
+
   var legs = List<Segment>()
   for end in 1..points.size {
     legs.push(Segment { from: points[end - 1].vector(), to: points[end].vector() })
@@ -83,7 +107,12 @@ pub fn legs_between(points: [Point]) -> List<Segment> {
   legs
 }
 
-pub fn length_of(leg: Segment) -> Int { leg.length().round().to_int_clamped(0, 10_000_000) }
+pub fn lengths_between(points: [Point]) -> List<Int> {
+  claim result.size == max(points.size - 1, 0)
+  claim every leg, length in result { length == points[leg].distance_to(points[leg + 1]) }
+
+  List.filled_by(max(points.size - 1, 0), leg => points[leg].distance_to(points[leg + 1]))
+}
 
 pub fn Aisle.legs(self) -> List<Segment> { legs_between(@points) }
 
@@ -95,7 +124,13 @@ pub fn Aisle.point_name(self, index: Int) -> Text {
 }
 
 // How far it is from the door to the front, going around every corner.
-pub fn Aisle.length(self) -> AisleLength { @legs().sum(length_of) }
+pub fn Aisle.length(self) -> AisleLength {
+  claim result
+    == range_list(0, @points.size - 1).sum(leg => @points[leg].distance_to(@points[leg + 1]))
+  claim never panics
+
+  lengths_between(@points).sum()
+}
 
 pub fn Aisle.with_point_moved(self, index: Int, to: Point) -> Aisle fails Fault {
   var points = copy @points

@@ -7,6 +7,21 @@ fn aisle(pairs: [(Int, Int)]) -> Aisle { Aisle.through(in_meters(pairs)) }
 test "the length goes around the corners" {
   expect aisle([(0, 0), (3, 4)]).length() == 5000
   expect aisle([(0, 4), (0, 0), (3, 0)]).length() == 7000
+  expect aisle([(0, 0), (3, 4), (15, 9), (15, 11), (7, 26)]).length() == 37_000
+}
+
+test "a distance is rounded to the nearest millimeter, even at the ends of the floor" {
+  door = Point { x: 0, y: 0 }
+  expect [(0, 0), (1, 1), (-2, 2), (2, -3), (1000, 31), (1000, 32)].map(
+    ((x, y)) => door.distance_to(Point { x, y })
+  ) == [0, 1, 3, 4, 1000, 1001]
+  expect Point { x: -1_000_000, y: 1_000_000 }.distance_to(Point { x: 1_000_000, y: -1_000_000 })
+    == 2_828_427
+}
+
+// Aisles were once measured this way, and those that were saved then must still be read.
+test "a distance is the same as it is in floating point" (from: Point, to: Point) {
+  expect F64(from.distance_to(to)) == to.vector().minus(from.vector()).length().round()
 }
 
 test "a shape that nobody could process down is refused" {

@@ -1,19 +1,35 @@
 // Turns a distance from the door into a position on the floor, going around the corners.
-import ./aisle { Aisle, length_of }
+import ./aisle { Aisle, lengths_between }
 import ./party { Side }
 import ./vector { Vector }
 
 // A straight piece of a route, which begins `from` millimeters past the door.
-data Leg { from: F64, start: Vector, direction: Vector }
+data Leg { from: Int, start: Vector, direction: Vector }
 
 // The aisle, and then the row of places to one side. Before the door it runs straight back.
 pub type Route { legs: List<Leg> }
 
 pub fn Route.new(aisle: Aisle, side: Side) -> Route {
-  var legs = List<Leg>(), from = 0.0
-  for leg in aisle.legs() {
+  // Each corner is as far along as the legs before it add up to, and the front is where the plan
+  // has it.
+  claim result.legs.size == aisle.points.size and every at, leg in result.legs {
+    leg.from == lengths_between(aisle.points)[..at].sum()
+      and identical(leg.start, aisle.points[at].vector())
+  }
+
+  claim result.legs[aisle.points.size - 1].from == aisle.length()
+
+  lengths = lengths_between(aisle.points)
+  var legs = List<Leg>(), from = 0
+  for at, leg in aisle.legs() {
+    invariant legs.size == at and from == lengths[..at].sum()
+    invariant every done, earlier in legs {
+      earlier.from == lengths[..done].sum()
+        and identical(earlier.start, aisle.points[done].vector())
+    }
+
     legs.push(Leg { from, start: leg.from, direction: leg.direction() })
-    from += F64(length_of(leg))
+    from += lengths[at]
   }
 
   last = aisle.last_leg()
@@ -23,8 +39,8 @@ pub fn Route.new(aisle: Aisle, side: Side) -> Route {
 }
 
 pub fn Route.position(self, distance: F64) -> Vector {
-  leg = @legs.last_where(it => it.from < distance) else @legs[0]
-  leg.start.plus(leg.direction.times(distance - leg.from))
+  leg = @legs.last_where(it => F64(it.from) < distance) else @legs[0]
+  leg.start.plus(leg.direction.times(distance - F64(leg.from)))
 }
 
 // Which way someone faces. It swings round gradually as they come through a corner.
@@ -34,7 +50,7 @@ pub fn Route.heading(self, distance: F64) -> Vector {
 
 // The line between two distances, with each corner that lies between them.
 pub fn Route.stretch(self, from: F64, to: F64) -> List<Vector> {
-  corners = @legs[1..].filter(leg => from < leg.from < to).map(leg => leg.start)
+  corners = @legs[1..].filter(leg => from < F64(leg.from) < to).map(leg => leg.start)
   [@position(from)] + corners + [@position(to)]
 }
 

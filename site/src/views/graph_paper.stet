@@ -1,5 +1,5 @@
 // What helps someone to judge distances while they draw.
-import ../rules/aisle { Point, legs_between, length_of }
+import ../rules/aisle { Point, legs_between }
 import ../rules/shapes { Frame }
 import ../rules/vector { Vector }
 import ../store
@@ -23,13 +23,14 @@ pub view GraphPaper(frame: Frame) {
 
 pub view LegLabels(points: List<Point>, em: F64) {
   for at, leg in legs_between(points) key at {
-    if length_of(leg) == 0 { continue }
+    length = points[at].distance_to(points[at + 1])
+    if length == 0 { continue }
     outward = leg.direction().turned_right().times(-1.0)
     spot = leg.from.plus(leg.to)
       .times(0.5)
       .plus(outward.times(750.0 + em * (0.8 + 1.4 * outward.x.abs())))
     <text class="leg-length" x={spot.x} y={spot.y}>
-      {store.wedding.units.length().show(length_of(leg))}
+      {store.wedding.units.length().show(length)}
     </text>
   }
 }

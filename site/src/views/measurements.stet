@@ -1,7 +1,7 @@
 // The aisle in numbers, for someone who has a tape measure.
 import icons { Icon }
 import widgets/toasts
-import ../rules/aisle { Aisle, Fault, length_of, longest_aisle, shortest_leg }
+import ../rules/aisle { Aisle, Fault, lengths_between, longest_aisle, shortest_leg }
 import ../rules/examples { Shape }
 import ../rules/units { Units }
 import ../store
@@ -21,11 +21,11 @@ pub view Measurements() {
   live unit = store.wedding.units.length()
 
   <p class="total">"From the door to the front: " <b>{@unit.show(@current.length())}</b></p>
-  for at, leg in @current.legs() key at {
+  for at, length in lengths_between(@current.points) key at {
     <div class="leg">
       <AmountField
         label="{@current.point_name(at)} to {@current.point_name(at + 1).lower_ascii()}"
-        amount={length_of(leg)}
+        amount={length}
         unit={@unit}
         least={shortest_leg}
         most={longest_aisle}
