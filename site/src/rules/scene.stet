@@ -1,6 +1,6 @@
 // Where everyone is at one moment. `now` is in ticks, and may fall between two of them.
 import ./planner { Plan }
-import ./walk { Walk }
+import ./walk { Walk, slowest }
 
 // The room between people who are lined up outside the door.
 const queue_spacing = 900.0
@@ -37,6 +37,12 @@ pub fn figures(plan: Plan, now: F64) -> List<Figure> {
   }
 
   found
+}
+
+// How far back from the door the line reaches before anyone has moved, with all of its trains.
+pub fn line_length(plan: Plan) -> F64 {
+  before_anyone_moves = F64(plan.starts[0]) - queue_spacing / F64(slowest)
+  0.0 - figures(plan, before_anyone_moves)[plan.walks.size - 1].tail
 }
 
 // People shuffle up as the line moves, and take their last step so as to cross the door on time.

@@ -1,10 +1,14 @@
 // The plan in a few sentences, and whatever is wrong with it.
 import ./music { Passage, Phrase }
 import ./planner { Plan }
+import ./scene
 import ./shapes
 import ./units { seconds }
 import ./vector { Segment }
 import ./wedding { Wedding }
+
+// Anything that's nearer than this to where people stand is in their way.
+const standing_room = 700.0
 
 pub fn passage_name(plan: Plan, at: Int) -> Text {
   name = plan.passages[at].name.trim()
@@ -85,6 +89,12 @@ pub fn cautions(wedding: Wedding, plan: Plan) -> List<Text> {
     )
   }
 
+  if line_is_crossed(wedding, plan) {
+    found.push(
+      "The line that waits outside the door runs into the aisle or the places at the front. Move the door, or have people wait to one side."
+    )
+  }
+
   found
 }
 
@@ -102,9 +112,20 @@ fn shortfall(wedding: Wedding, plan: Plan) -> Text {
 // Spacing is measured along the route, so it can't see a row that's laid across an earlier leg.
 fn places_block_aisle(wedding: Wedding) -> Bool {
   legs = wedding.aisle.legs()
+  rows(wedding).any(row => legs[..legs.size - 1].any(leg => leg.clearance(row) < standing_room))
+}
+
+// Nor can it see an aisle that curls back behind the door, where people wait with their trains.
+fn line_is_crossed(wedding: Wedding, plan: Plan) -> Bool {
+  legs = wedding.aisle.legs()
+  door = legs[0].from
+  line = Segment { from: door, to: door.minus(legs[0].direction().times(scene.line_length(plan))) }
+  (legs[1..] + rows(wedding)).any(stretch => stretch.clearance(line) < standing_room)
+}
+
+// The way from the front to each attendant's place.
+fn rows(wedding: Wedding) -> List<Segment> {
   front = wedding.aisle.last_leg().to
-  shapes.places(wedding)[..wedding.party.walkers.size - 1].any(place => {
-    row = Segment { from: front, to: place }
-    legs[..legs.size - 1].any(leg => leg.clearance(row) < 700.0)
-  })
+  places = shapes.places(wedding)[..wedding.party.walkers.size - 1]
+  places.map(place => Segment { from: front, to: place })
 }
