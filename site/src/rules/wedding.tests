@@ -5,6 +5,7 @@ import ./party { Side, Walker }
 import ./route { Route }
 import ./scene
 import ./shapes
+import ./summary
 import ./walk { Pace, Pause, Train }
 
 data Guest { pace: Pace, train: Train, pause: Pause, side: Side, waits: Bool }
@@ -74,4 +75,32 @@ test "someone who waits for a clear aisle waits for the last of the train ahead"
   parts = [Part { length: 1000, can_cut: false, can_repeat: false }]
   wedding = Wedding { ..wedding_of(:straight, [first, second], parts, 500), entries: :counted }
   expect wedding.plan().starts == [400, 780]
+}
+
+// The claims say nothing of a call that panics, and the largest numbers are the likeliest to.
+test "a wedding with everything at its limit is planned, and has its cues" {
+  set_time_limit(120s)
+  slowest = Guest { pace: 20, train: 10_000, pause: 1200, side: :left, waits: true }
+  passage = Passage { name: "", phrases: List.filled(32, 6000), fewest: 6, most: 6 }
+  wedding = Wedding {
+    ..wedding_of(
+      :straight,
+      List.filled(30, slowest),
+      [Part { length: 80, can_cut: false, can_repeat: false }],
+      most_gap,
+    ),
+    aisle: Aisle.through([
+      aisle.Point { x: 800_000, y: 1_000_000 },
+      aisle.Point { x: 1_000_000, y: 1_000_000 },
+    ]),
+    music: List.filled(15, passage) + [Passage { ..passage, fewest: 0 }],
+    lead_in: 1200,
+  }
+
+  // The last passage can be spared, and the bride takes 1,000 s over the 200 m.
+  plan = wedding.plan()
+  expect (plan.ending, plan.starts[29]) == (15 * 6 * 32 * 6000, plan.ending - 10_000)
+  expect cues.for_the_door(wedding, plan).size == 30
+  expect cues.for_the_musician(wedding, plan).size == 90
+  expect summary.cautions(wedding, plan).is_empty()
 }
