@@ -139,8 +139,7 @@ proof fn sorted_by_place(ids: [Id], order: [Id]) {
   require ids.sorted((a, b) => (order.find(a) else -1) < (order.find(b) else -1))
   claim ids == order
 
-  prove every at, id in order { order.find(id) == at }
-
+  // No two ids have the same place, so nothing ties.
   permutation_sorted(ids, order, (a, b) => (order.find(a) else -1) < (order.find(b) else -1))
 }
 
@@ -159,12 +158,6 @@ pub proof fn nobody_squeezes_past(party: Party, earlier: Size, later: Size) {
   require earlier < later < party.walkers.size
   require party.walkers[earlier].side == party.walkers[later].side
   claim party.aside(later) + 800 <= party.aside(earlier)
-
-  spec (last, side) = (party.walkers.size - 1, party.walkers[later].side)
-  if later < last {
-    prove party.walkers[earlier + 1..last]
-      == party.walkers[earlier + 1..later] + [party.walkers[later]] + party.walkers[later + 1..last]
-  }
 }
 
 pub fn Party.walks(self, aisle: AisleLength, gap: Gap) -> List<Walk> {

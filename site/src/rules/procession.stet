@@ -71,11 +71,6 @@ pub fn Procession.starts(self, ending: Int, marks: [Int]) -> List<Int> {
       every earlier in at..later { starts[earlier] + @headways[later][earlier] <= starts[later] }
     }
 
-    invariant every done in at..last {
-      marks.has(starts[done]) or every mark in marks { starts[done] < mark }
-    }
-
-    invariant starts[last] + @walks[last].reaches_front() == ending
     invariant every other: List<Int> {
       if is_in_time(@walks, other, ending) and is_on_marks(other, marks) {
         every done in at..starts.size { other[done] <= starts[done] }

@@ -23,6 +23,8 @@ pub fn Route.new(aisle: Aisle, side: Side) -> Route {
   var legs = List<Leg>(), from = 0
   for at, leg in aisle.legs() {
     invariant legs.size == at and from == lengths[..at].sum()
+
+    // The legs so far are as the claim has them.
     invariant every done, earlier in legs {
       earlier.from == lengths[..done].sum()
         and identical(earlier.start, aisle.points[done].vector())

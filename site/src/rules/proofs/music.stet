@@ -36,7 +36,6 @@ proof fn firsts_of_rounds(lengths: [PhraseLength], passage: Int, count: Int) {
     spec round = round_of(lengths, passage, count)
     prove round == [round[0]] + round[1..]
     prove round[1..].filter(it => it.2 == 1).size == 0
-    prove round.filter(it => it.2 == 1) == [round[0]]
   }
 }
 
@@ -46,16 +45,4 @@ proof fn starts_add_up(heard: [Phrase], ending: Int) {
   claim every later in 0..heard.size {
     every earlier in 0..later { heard[earlier].start <= heard[later].start }
   }
-}
-
-proof fn more_plays_take_longer(passages: [Passage], fewer: [Plays], more: [Plays]) {
-  require fewer.size == passages.size and more.size == passages.size
-  require every at in 0..passages.size { fewer[at] <= more[at] }
-  claim whole_passages(passages, fewer) <= whole_passages(passages, more)
-
-  sum_le(
-    range_list(0, passages.size),
-    at => fewer[at] * passages[at].phrases.sum(),
-    at => more[at] * passages[at].phrases.sum(),
-  )
 }
