@@ -139,3 +139,13 @@ test "a musician and a doorkeeper who follow their sheets carry out the plan" (
   expect sent == plan.starts
   expect ending == sent[2] + 300
 }
+
+test "the door is told where the person ahead really is" {
+  // A gap of 14.9 m sends each in 29.8 s after the last, and one of 15 m just as they arrive.
+  seen = [14_900, 15_000, 15_100].map(gap => {
+    wedding = Wedding { ..trio([Passage { name: "Air", phrases: [1500] }]), gap, entries: :counted }
+    for_the_door(wedding, wedding.plan())[1].ahead
+  })
+
+  expect seen == ["Ann is 14.9 m along", "Ann is at the front", "Ann has turned aside"]
+}

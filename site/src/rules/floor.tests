@@ -5,6 +5,7 @@ import ./party { Party, Side, Walker }
 import ./planner { Plan }
 import ./route { Route }
 import ./scene { Figure }
+import ./shapes
 import ./summary
 import ./vector { Segment, Vector }
 import ./walk { Pace, Pause, Train }
@@ -199,6 +200,20 @@ test "in a straight line, a corner takes no more from the gap than its angle has
         }
       }
     }
+  }
+}
+
+test "each person's place is marked where they end up" (
+  first: Stride,
+  turns: [Turn; 2],
+  guests: [Guest; 12],
+) {
+  wedding = wedding_on(draw_aisle(first, turns), guests, 500)
+  plan = wedding.plan()
+  places = shapes.places(wedding)
+  for at, figure in scene.figures(plan, F64(scene.span_of(plan).to)) {
+    expect apart(places[at], Tape(wedding.aisle, guests[at].side).spot(figure.feet)) < rounding
+    expect places[..at].all(other => apart(other, places[at]) > 799.0)
   }
 }
 

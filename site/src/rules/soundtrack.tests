@@ -31,3 +31,19 @@ test "only the chimes that are still to come are heard" {
   expect bells(arranged(), 51).is_empty()
   expect phrase_notes(arranged(), 110).map(it => it.at) == [110, 180, 240, 310]
 }
+
+test "the recording is heard in whole passages, as often as they're played" (parts: [Passage; 3]) {
+  plan = Wedding { ..examples.blank(), music: parts.map(part => part) }.plan()
+  var expected = List<Splice>(), at = 0, offset = 0
+  for index, part in parts {
+    length = part.phrases.sum()
+    for _ in 0..plan.plays[index] {
+      expected.push(Splice { at, offset, length })
+      at += length
+    }
+
+    offset += length
+  }
+
+  expect splices(plan, 0) == expected
+}

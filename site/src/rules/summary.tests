@@ -58,3 +58,21 @@ test "none of the stock shapes crosses anything" {
     expect not places_block_aisle(wedding) and not line_is_crossed(wedding, wedding.plan())
   }
 }
+
+test "every number of repeats is spelled out" {
+  words = [2, 3, 4, 5, 6].map(count => {
+    arrangement(
+      with_music([Passage { name: "Air", phrases: [350], fewest: count, most: count }]).plan()
+    )
+  })
+
+  expect words == ["twice", "3 times", "4 times", "5 times", "6 times"].map(it => "Play Air {it}.")
+}
+
+test "being counted in is pointed out only to someone who asked for phrases" {
+  // The only phrase begins before the lead-in is over, so nobody can wait for one.
+  asked = Wedding { ..examples.example(), music: [Passage { name: "Air", phrases: [3000] }] }
+  chosen = Wedding { ..asked, entries: :counted }
+  expect cautions(asked, asked.plan()).map(it => it.contains("so they’re counted in")) == [true]
+  expect cautions(chosen, chosen.plan()).is_empty()
+}
