@@ -25,25 +25,47 @@ The browser keeps one plan, and **Plan** saves it to a file or opens another. A 
 
 ## The rules that it keeps
 
-These are proved for every plan, in tenths of a second and in millimeters along the route. The claims
-are in site/src/rules, and say nothing of a call that panics.
+These are proved for every wedding, at each tenth of a second and in millimeters along the route. The
+claims are in site/src/rules. "Safe" starts are any that keep the rule of spacing, and not just those
+that the planner would think of.
 
 | Rule | What's proved | Where |
 |-|-|-|
-| The agreed order never changes. | People start in the order of the list. Adding, removing or editing a person leaves the others in order, and agreeing a new order loses nobody. | party, procession |
-| Spacing is from the end of a train. | From when they enter, everyone is at least the gap behind the end of every train ahead, until its wearer is in place with it drawn in. Nobody reaches the front while someone or their train is still on it. | spacing, procession |
-| The last walker arrives as the music ends. | Their start and their walk add up to the length of the music. | planner |
-| Music changes only by whole passages. | Its length is a sum of whole passages, each played as often as its marks allow. | music, planner |
-| Leftover seconds are accounted for. | The lead-in, the leftover and the procession add up to the music. | planner |
-| No more music is played than is needed. | Of the arrangements that have time for everyone, with the kind of entries that the plan ends up using, it takes a shortest. Whether one has time is judged by the planner's own start times, and it's only tested that those are as late as they can be. | planner |
+| The agreed order never changes. | People start in the order of the list. Agreeing an order stores just that order, and one that's out of date loses nobody. Adding, removing or editing a person does that and leaves the others as they were, unless it would leave nobody or over 30. | party, wedding |
+| Spacing is from the end of a train. | From when they enter, everyone is at least the gap that was entered behind the end of every train ahead, until its wearer is in place with it drawn in. Nobody reaches the front while someone or their train is still on it, and each place is at least 0.8 m nearer than those already taken on its side. | wedding, procession, party |
+| Corners count. | The aisle's length is the sum of all its legs, each right to the nearest millimeter. The route that's drawn has each corner and the front that far along. | aisle, route |
+| Someone can wait for a clear aisle. | By their first step, everyone ahead has left the aisle, and so has every train. | wedding |
+| The last walker arrives as the music ends. | At the pace that was entered, their last step down the aisle is on the last note. | wedding |
+| Music changes only by whole passages. | Each passage is played as often as its marks allow. The plan's phrases are just those plays, in full and in order, with no break from the first note to the ending. | music, planner |
+| Attendants enter as they were asked to. | If phrases were asked for, each attendant enters just as one begins, unless no allowed repeats and safe starts have time for that. Then they're counted in, and there's a warning. If phrases weren't asked for, they're counted in. | planner, wedding, summary |
+| No more music is played than is needed. | With the kind of entries that the plan uses, no shorter arrangement has safe starts that leave the lead-in. | planner |
+| Leftover seconds are accounted for. | The lead-in, the leftover and the procession add up to the music. With those repeats and that kind of entries, nobody could safely start later. | planner |
+| Music is called too short only if it is. | Then every passage is played as often as it may be, and no repeats and safe starts would miss by less. | planner, summary |
+| The sheets leave nothing out. | The door has a cue for each person, in order, with their name and their start. The musician has one for each time through each passage, with its name and its start. | cues, planner |
+
+Where the proofs stop:
+
+- Planning is proved to end, but not to be free of panics, and the claims say nothing of a call that
+  panics. A test plans a wedding with the longest aisle, walks and music, and the most people.
+- They measure along the route, and say nothing of the straight line between two people.
+- They don't cover how a name or a time is written, or what a view does with an answer.
+- The compiler checks that only "Change the order" agrees a new order, and that only the example and
+  the blank plan build a party from a list. That the dialog passes on the order that it shows is only
+  tested. Undo, another tab and opening a file replace the whole wedding, with its order.
+
+These are checked at run time, whenever one is made or read: that an aisle has no hairpin and doesn't
+meet itself, that no two people share an id, and that the party and the music are within their limits.
 
 These are only tested:
 
-- Measuring the aisle around its corners, turning distances into positions on the floor, and giving
-  out the places. One test checks random weddings for people who are drawn on top of each other.
-- That attendants enter on phrases, and no earlier than they have to, and that people are counted in
-  when there's no time for that. Random plans are acted out step by step by separate code.
-- The list of phrases as they're heard, and every word, figure and drawing on the page and the sheets.
+- Turning distances into positions on the floor. On random aisles with up to ten corners, people are
+  drawn where a separate tape puts them, and keep the gap along it.
+- The straight line between people, on random aisles with up to four corners, unless the page warns of
+  a crossing. Behind someone who's under way, it's the whole gap on one leg, and no less than the chord
+  around one corner. No two people or trains come within about half the gap or 0.7 m, whichever is less.
+- The rest of the sheets' words. A test follows them as the musician and the doorkeeper would, and
+  has to arrive at the plan's starts and ending.
+- The wording of the warnings, and every figure and drawing on the page.
 - Saving, undo, files, dragging and tapping.
 
 The tests cover which parts of a recording are scheduled, and that one loads and plays without an
@@ -53,8 +75,11 @@ error. Nothing checks what comes out of the speakers, or where a printer breaks 
 
 - **Around a corner, the gap is measured along the aisle,** as a tape on the floor would measure it.
   The straight line across the corner is shorter. An aisle is refused if it turns by more than about
-  120° or comes within 0.9 m of itself. If the row of places at the front runs into the aisle, the page
-  and the sheets warn of that.
+  120° or comes within 0.9 m of itself. If the row of places at the front runs into the aisle, or
+  either of those crosses the line that waits straight back from the door, the page and the sheets
+  warn of that.
+- **Someone who waits for a clear aisle** keeps a whole aisle's length behind those ahead until they're
+  in place. So if they're quicker, they may be held a little after the aisle has cleared.
 - **Whoever walks last** is timed to the last note and stays at the front, so that cue may be a count
   into a phrase. The others enter as a phrase begins, unless that's turned off.
 - **Leftover seconds** come before the first entry. If the music is too short even with every repeat,
@@ -68,9 +93,9 @@ error. Nothing checks what comes out of the speakers, or where a printer breaks 
 
 ## The code
 
-site/src/rules has no vars or views. Read it in this order: walk, spacing, procession, music, planner.
-store.stet has the saved wedding, playhead.stet the moment on show, and speaker.stet the sound.
-site/src/views draws them.
+site/src/rules has no vars or views. Read it in this order: walk, spacing, procession, music, planner,
+wedding. store.stet has the saved wedding, playhead.stet the moment on show, and speaker.stet the
+sound. site/src/views draws them.
 
 It uses Stet's look, data_table, sortable, zoomable, undo, uploads, icons, dialog, toasts, tabs, menus,
 tooltips and shortcuts. It leaves these where they might have fitted:
