@@ -77,6 +77,23 @@ test "someone who waits for a clear aisle waits for the last of the train ahead"
   expect wedding.plan().starts == [400, 780]
 }
 
+test "someone who waits for a clear aisle isn't held once it's clear" {
+  // The first is off the aisle after 50 s. The second is three times as quick, but is still far
+  // from the front when the first is in place. The last needs 2.8 s for the gap, and 30 s to walk.
+  slow = Guest { pace: 30, train: 0, pause: 0, side: :left, waits: false }
+  quick = Guest { ..slow, pace: 90, waits: true }
+  last = Guest { ..slow, pace: 50 }
+  parts = [Part { length: 798, can_cut: false, can_repeat: false }]
+  wedding = Wedding {
+    ..wedding_of(:straight, [slow, quick, last], parts, 2500),
+    entries: :counted,
+    lead_in: 50,
+  }
+
+  expect wedding.plan().starts == [50, 550, 578]
+  expect summary.leftover(wedding.plan()) == "No music is left over."
+}
+
 // The claims say nothing of a call that panics, and the largest numbers are the likeliest to.
 test "a wedding with everything at its limit is planned, and has its cues" {
   set_time_limit(120s)
