@@ -76,3 +76,8 @@ pub spec fn tail_at(walk: Walk, elapsed: Int) -> Int {
 pub spec fn is_settled(walk: Walk, elapsed: Int) -> Bool {
   elapsed >= walk.reaches_front() + walk.pause and tail_at(walk, elapsed) == walk.aisle + walk.aside
 }
+
+// The pause is over, and the end of the train has come to the end of the aisle.
+pub spec fn has_left_aisle(walk: Walk, elapsed: Int) -> Bool {
+  elapsed >= walk.reaches_front() + walk.pause and tail_at(walk, elapsed) >= walk.aisle
+}

@@ -5,8 +5,9 @@ import ./music { Music, is_allowed }
 import ./party { Party }
 import ./planner { Entries, LeadIn, Plan }
 import ./procession { nobody_bunches }
+import ./spacing { is_safe_delay }
 import ./units { Units }
-import ./walk { feet_at, is_settled, tail_at }
+import ./walk { Walk, feet_at, has_left_aisle, is_settled, tail_at }
 
 pub const least_gap = 500
 pub const most_gap = 20_000
@@ -86,4 +87,38 @@ pub spec fn are_kept_apart(
   }
 
   ahead > behind and is_behind_train and keeps_gap and has_waited
+}
+
+// All that was entered asks of two people, if one starts `delay` ticks after the other.
+spec fn is_as_entered(
+  wedding: Wedding,
+  walks: [Walk],
+  earlier: Int,
+  later: Int,
+  delay: Int,
+) -> Bool {
+  require 0 <= earlier < later < walks.size and walks.size == wedding.party.walkers.size
+
+  (leader, follower) = (walks[earlier], walks[later])
+  has_waited = if wedding.party.walkers[later].waits_for_clear_aisle {
+    has_left_aisle(leader, delay)
+  }
+
+  delay >= 1 and has_waited and every now: Int {
+    now < delay
+      or is_settled(leader, now)
+      or feet_at(follower, now - delay) + wedding.gap <= tail_at(leader, now)
+  }
+}
+
+// The planner's claims are about "safe" starts. Those are just the ones that keep to what was
+// entered, so nobody is held back, and no music is called too short, by a rule that nobody asked
+// for.
+pub proof fn safe_is_as_entered(wedding: Wedding, earlier: Size, later: Size, delay: Int) {
+  require earlier < later < wedding.party.walkers.size
+
+  spec walks = wedding.party.walks(wedding.aisle.length(), wedding.gap)
+  spec is_safe = is_safe_delay(walks[earlier], walks[later], delay)
+  claim if is_safe { is_as_entered(wedding, walks, earlier, later, delay) }
+  claim if is_as_entered(wedding, walks, earlier, later, delay) { is_safe }
 }
