@@ -26,8 +26,8 @@ The browser keeps one plan, and **Plan** saves it to a file or opens another. A 
 ## The rules that it keeps
 
 These are proved for every wedding, at each tenth of a second and in millimeters along the route. The
-claims are in site/src/rules. "Safe" starts are any that keep the rule of spacing, and not just those
-that the planner would think of.
+claims are in site/src/rules. "Safe" starts are proved to be just those that keep the order, the gap and
+any wait for a clear aisle, as they were entered, whether or not the planner would think of them.
 
 | Rule | What's proved | Where |
 |-|-|-|
@@ -78,8 +78,8 @@ error. Nothing checks what comes out of the speakers, or where a printer breaks 
   120° or comes within 0.9 m of itself. If the row of places at the front runs into the aisle, or
   either of those crosses the line that waits straight back from the door, the page and the sheets
   warn of that.
-- **Someone who waits for a clear aisle** keeps a whole aisle's length behind those ahead until they're
-  in place. So if they're quicker, they may be held a little after the aisle has cleared.
+- **The aisle is clear** once everyone ahead has finished their pause and drawn their train off it.
+  Someone who waits for that still keeps the gap.
 - **Whoever walks last** is timed to the last note and stays at the front, so that cue may be a count
   into a phrase. The others enter as a phrase begins, unless that's turned off.
 - **Leftover seconds** come before the first entry. If the music is too short even with every repeat,

@@ -166,7 +166,8 @@ pub fn Party.walks(self, aisle: AisleLength, gap: Gap) -> List<Walk> {
     walk = result[at]
     (walk.pace, walk.train, walk.pause) == (walker.pace, walker.train, walker.pause)
       and walk.aisle == aisle
-      and walk.gap == (if walker.waits_for_clear_aisle and aisle > gap { aisle } else { gap })
+      and walk.gap == gap
+      and walk.waits_for_clear_aisle == walker.waits_for_clear_aisle
       and walk.aside == @aside(at)
       and (walk.aside > 0) == (at < result.size - 1)
   }
@@ -179,7 +180,8 @@ pub fn Party.walks(self, aisle: AisleLength, gap: Gap) -> List<Walk> {
       pace: walker.pace,
       train: walker.train,
       pause: walker.pause,
-      gap: if walker.waits_for_clear_aisle { max(aisle, gap) } else { gap },
+      gap,
+      waits_for_clear_aisle: walker.waits_for_clear_aisle,
     })
   }
 

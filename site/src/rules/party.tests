@@ -7,11 +7,11 @@ test "each side fills from its far end, and the last walker stays at the front" 
   expect walks.map(walk => walk.aside) == [3000, 1400, 2200, 1400, 0]
 }
 
-test "waiting for a clear aisle makes the gap as long as the aisle" {
+test "waiting for a clear aisle is passed on, and leaves the gap as it was entered" {
   var two = party([:left, :left])
   two.update(Walker { id: 1, name: "", waits_for_clear_aisle: true })
-  expect two.walks(9000, 2000).map(walk => walk.gap) == [2000, 9000]
-  expect two.walks(1000, 2000).map(walk => walk.gap) == [2000, 2000]
+  expect two.walks(9000, 2000).map(walk => (walk.gap, walk.waits_for_clear_aisle))
+    == [(2000, false), (2000, true)]
 }
 
 test "a new attendant goes ahead of the last walker, on the emptier side" {

@@ -145,6 +145,11 @@ pub proof fn nobody_bunches(walks: [Walk], starts: [Int], earlier: Size, later: 
     feet_at(follower, behind) + follower.gap <= tail_at(leader, ahead) <= feet_at(leader, ahead)
   }
 
+  // Someone who waits for a clear aisle is never on it with the leader, or with their train.
+  claim if follower.waits_for_clear_aisle and behind > 0 and leader.aside > 0 {
+    tail_at(leader, ahead) > leader.aisle
+  }
+
   // The front is clear, of the leader and of their train, by the time the follower gets there.
   claim if feet_at(follower, behind) >= follower.aisle
       and leader.aisle == follower.aisle

@@ -1,5 +1,5 @@
 // How long one person has to wait after another, so as never to bunch up behind them.
-import ./walk { Walk, feet_at, is_settled, tail_at }
+import ./walk { Walk, feet_at, has_left_aisle, is_settled, tail_at }
 
 // The rule of spacing, `now` ticks after the leader has started. From when the follower steps
 // through the door until the leader has settled, the follower is a whole gap behind the end of the
@@ -10,9 +10,13 @@ pub spec fn has_room(leader: Walk, follower: Walk, delay: Int, now: Int) -> Bool
     or feet_at(follower, now - delay) + follower.gap <= tail_at(leader, now)
 }
 
-// A follower who starts `delay` ticks after the leader has room for the whole of the walk.
+// A follower who starts `delay` ticks after the leader has room for the whole of the walk, and
+// finds the aisle clear if they're to wait for that.
 pub spec fn is_safe_delay(leader: Walk, follower: Walk, delay: Int) -> Bool {
-  delay >= 1 and every now in 1..leader.settles() { has_room(leader, follower, delay, now) }
+  has_waited = if follower.waits_for_clear_aisle { has_left_aisle(leader, delay) }
+  delay >= 1
+    and has_waited
+    and every now in 1..leader.settles() { has_room(leader, follower, delay, now) }
 }
 
 // The shortest safe delay. It plays the leader's walk through, and holds the follower back by
@@ -21,14 +25,16 @@ pub fn headway(leader: Walk, follower: Walk) -> Int {
   claim is_safe_delay(leader, follower, result)
   claim not is_safe_delay(leader, follower, result - 1)
 
-  var delay = 1
+  var delay = if follower.waits_for_clear_aisle { leader.clears_aisle() } else { 1 }
   for now in 1..leader.settles() {
     invariant delay >= 1 and not is_safe_delay(leader, follower, delay - 1)
+    invariant if follower.waits_for_clear_aisle { has_left_aisle(leader, delay) }
     invariant every past in 1..now { has_room(leader, follower, delay, past) }
 
     room = leader.tail(now) - follower.gap
     while now >= delay and follower.feet(now - delay) > room {
       invariant delay >= 1 and not is_safe_delay(leader, follower, delay - 1)
+      invariant if follower.waits_for_clear_aisle { has_left_aisle(leader, delay) }
 
       delay += 1
     }

@@ -23,3 +23,10 @@ test "a slower follower only waits for the gap to open at the door" {
 test "nobody waits for someone who has settled, however wide the gap" {
   expect headway(plain, Walk { ..plain, gap: 50_000 }) == plain.settles()
 }
+
+test "someone who waits for a clear aisle keeps the gap too" {
+  // The leader is off the aisle after 20 s. A gap of 12 m takes another 4 s to open.
+  waiter = Walk { ..plain, waits_for_clear_aisle: true }
+  expect headway(plain, waiter) == 200
+  expect headway(plain, Walk { ..waiter, gap: 12_000 }) == 240
+}

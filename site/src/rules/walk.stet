@@ -19,9 +19,17 @@ pub type Gap = Int where 500 <= it <= longest_aisle
 pub type Aside = Int where 0 <= it <= 50_000
 
 // `aside` is how far their place is from the front, and `gap` is the room that they leave ahead.
-pub data Walk { aisle: AisleLength, aside: Aside, pace: Pace, train: Train, pause: Pause, gap: Gap }
+pub data Walk {
+  aisle: AisleLength,
+  aside: Aside,
+  pace: Pace,
+  train: Train,
+  pause: Pause,
+  gap: Gap,
+  waits_for_clear_aisle: Bool = false,
+}
 
-// This and the next three count ticks from when the walker steps through the door.
+// This and the next four count ticks from when the walker steps through the door.
 pub fn Walk.reaches_front(self) -> Int {
   claim @pace * (result - 1) < @aisle <= @pace * result
 
@@ -29,6 +37,12 @@ pub fn Walk.reaches_front(self) -> Int {
 }
 
 pub fn Walk.leaves_front(self) -> Int { @reaches_front() + @pause }
+
+pub fn Walk.clears_aisle(self) -> Int {
+  claim every elapsed: Int { has_left_aisle(self, elapsed) == (elapsed >= result) }
+
+  @leaves_front() + @train.ceil_div(@pace)
+}
 
 pub fn Walk.reaches_place(self) -> Int { @leaves_front() + @aside.ceil_div(@pace) }
 
