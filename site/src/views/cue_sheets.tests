@@ -75,3 +75,13 @@ test "the sheets fit the width of a page" {
   tab.set_printing(true)
   expect not tab.overflows_horizontally(css("html"))
 }
+
+test "the door is told to hold someone who waits for a clear aisle" {
+  tab = open_tab("/")
+  for control in ["Edit Eleanor", "Waits until the aisle is clear", "Cue sheets"] {
+    tab.click(control)
+  }
+
+  expect tab.texts(css(".door-cues td")).last()
+    == "No one and no train in the aisle. Wait for that."
+}
