@@ -23,9 +23,17 @@ pub data MusicCue { time: Text, play: Text, length: Text, entering: Text, then: 
 
 pub MusicCue is fields.Fields
 
+// The sheet's advice is to hold people for the gap, which isn't enough for everyone.
+const wait_for_clear_aisle = "No one and no train in the aisle. Wait for that."
+
 pub fn for_the_door(wedding: Wedding, plan: Plan) -> List<DoorCue> {
   claim result.size == plan.starts.size and every at, cue in result {
     (cue.number, cue.who, cue.time) == (at + 1, wedding.party.name(at), clock(plan.starts[at]))
+  }
+
+  // The door is told of each wait for a clear aisle. The first walker has nobody to wait for.
+  claim every at in 1..result.size {
+    if wedding.party.walkers[at].waits_for_clear_aisle { result[at].ahead == wait_for_clear_aisle }
   }
 
   List.filled_by(plan.starts.size, at => {
