@@ -41,7 +41,7 @@ any wait for a clear aisle, as they were entered, whether or not the planner wou
 | No more music is played than is needed. | With the kind of entries that the plan uses, no shorter arrangement has safe starts that leave the lead-in. | planner |
 | Leftover seconds are accounted for. | The lead-in, the leftover and the procession add up to the music. With those repeats and that kind of entries, nobody could safely start later. | planner |
 | Music is called too short only if it is. | Then every passage is played as often as it may be, and no repeats and safe starts would miss by less. | planner, summary |
-| The sheets leave nothing out. | The door has a cue for each person, in order, with their name and their start. The musician has one for each time through each passage, with its name and its start. | cues, planner |
+| The sheets leave nothing out. | The door has a cue for each person, in order, with their name, their start and any wait for a clear aisle. The musician has one for each time through each passage, with its name and its start. | cues, planner |
 
 Where the proofs stop:
 

@@ -67,6 +67,7 @@ fn when_to_send(wedding: Wedding, plan: Plan, at: Int, phrase: Phrase?) -> Text 
 
 fn who_is_ahead(wedding: Wedding, plan: Plan, at: Int) -> Text {
   if at == 0 { return "The aisle is empty" }
+  if wedding.party.walkers[at].waits_for_clear_aisle { return wait_for_clear_aisle }
   (name, leader) = (wedding.party.name(at - 1), plan.walks[at - 1])
   feet = leader.feet(plan.starts[at] - plan.starts[at - 1])
   if feet > leader.aisle { return "{name} has turned aside" }

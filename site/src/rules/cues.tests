@@ -41,7 +41,8 @@ test "the musician is told of cuts at the start, in the middle and at the end" {
 test "someone who waits for a clear aisle sees that it's clear" {
   var wedding = trio([Passage { name: "Air", phrases: [900] }])
   wedding.party.update(Walker { id: 2, name: "Cy", waits_for_clear_aisle: true })
-  expect for_the_door(wedding, wedding.plan())[2].ahead == "Bo has turned aside"
+  expect for_the_door(wedding, wedding.plan())[2].ahead
+    == "No one and no train in the aisle. Wait for that."
 }
 
 test "a fifth and a sixth time through are on both sheets" {
