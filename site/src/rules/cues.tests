@@ -150,3 +150,25 @@ test "the door is told where the person ahead really is" {
 
   expect seen == ["Ann is 14.9 m along", "Ann is at the front", "Ann has turned aside"]
 }
+
+test "passages that share a name are told apart on both sheets" {
+  verse = Passage { name: "Verse", phrases: [50, 50] }
+  wedding = trio([
+    verse,
+    Passage { name: "Chorus", phrases: [900], fewest: 0 },
+    Passage { ..verse, name: "verse ", phrases: [300] },
+  ])
+  expect for_the_musician(wedding, wedding.plan()).map(cue => [cue.play, cue.then])[0]
+    == ["Verse #1", "Cut to verse #2"]
+  expect for_the_door(wedding, wedding.plan()).map(cue => cue.listen_for)
+    == ["Verse #1, phrase 1", "Verse #1, phrase 2", "verse #2"]
+}
+
+test "people who share a name, or have only a role, are told apart on both sheets" {
+  var wedding = trio([Passage { name: "Air", phrases: [320] }])
+  wedding.party.update(Walker { ..wedding.party.walkers[0], name: "", role: "Bridesmaid" })
+  wedding.party.update(Walker { ..wedding.party.walkers[1], name: "", role: "Bridesmaid" })
+  expect opening(wedding, wedding.plan()).starts_with("Begin 8 s after Bridesmaid #1 enters.")
+  expect for_the_door(wedding, wedding.plan()).map(cue => cue.who)
+    == ["Bridesmaid #1", "Bridesmaid #2", "Cy"]
+}
