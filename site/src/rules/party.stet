@@ -1,5 +1,6 @@
 // The people who walk, in the order that they've agreed. Only `agree_order` changes that order.
 import json { Json }
+import unicode
 import ./aisle { AisleLength }
 import ./walk { Aside, Gap, Pace, Pause, Train, Walk }
 
@@ -54,6 +55,11 @@ pub fn Party.name(self, at: Int) -> Text {
   walker = @walkers[at]
   if not walker.name.is_blank() { return walker.name.trim() }
   if walker.role.is_blank() { "Walker {at + 1}" } else { walker.role.trim() }
+}
+
+pub proof fn no_two_people_are_called_alike(party: Party, earlier: Size, later: Size) {
+  require earlier < later < party.walkers.size
+  claim unicode.name_key(party.name(earlier)) != unicode.name_key(party.name(later))
 }
 
 // A new attendant goes just ahead of the last walker, on the side that has fewer people.

@@ -1,4 +1,5 @@
 // The plan in a few sentences, and whatever is wrong with it.
+import unicode
 import ./music { Passage, Phrase }
 import ./planner { Plan }
 import ./scene
@@ -13,6 +14,11 @@ const standing_room = 700.0
 pub fn passage_name(plan: Plan, at: Int) -> Text {
   name = plan.passages[at].name.trim()
   if name.is_empty() { "Passage {at + 1}" } else { name }
+}
+
+pub proof fn no_two_passages_are_called_alike(plan: Plan, earlier: Size, later: Size) {
+  require earlier < later < plan.passages.size
+  claim unicode.name_key(passage_name(plan, earlier)) != unicode.name_key(passage_name(plan, later))
 }
 
 pub fn times(count: Int) -> Text {
