@@ -42,13 +42,15 @@ any wait for a clear aisle, as they were entered, whether or not the planner wou
 | Leftover seconds are accounted for. | The lead-in, the leftover and the procession add up to the music. With those repeats and that kind of entries, nobody could safely start later. | planner |
 | Music is called too short only if it is. | Then every passage is played as often as it may be, and no repeats and safe starts would miss by less. | planner, summary |
 | The sheets leave nothing out. | The door has a cue for each person, in order, with their name, their start and any wait for a clear aisle. The musician has one for each time through each passage, with its name and its start. | cues, planner |
+| A name means one person or one passage. | No two people, and no two passages, are called the same, even in different capitals. A name that's shared is numbered, as in "Verse #2". | names, party, summary |
 
 Where the proofs stop:
 
 - Planning is proved to end, but not to be free of panics, and the claims say nothing of a call that
   panics. A test plans a wedding with the longest aisle, walks and music, and the most people.
 - They measure along the route, and say nothing of the straight line between two people.
-- They don't cover how a name or a time is written, or what a view does with an answer.
+- They don't cover how a name or a time is written, or what a view does with an answer. A passage
+  that's named like a cue, such as "Theme (2nd time)", can still be mistaken for that cue.
 - The compiler checks that only "Change the order" agrees a new order, and that only the example and
   the blank plan build a party from a list. That the dialog passes on the order that it shows is only
   tested. Undo, another tab and opening a file replace the whole wedding, with its order.

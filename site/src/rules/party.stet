@@ -2,6 +2,7 @@
 import json { Json }
 import unicode
 import ./aisle { AisleLength }
+import ./names { told_apart }
 import ./walk { Aside, Gap, Pace, Pause, Train, Walk }
 
 pub const most_walkers = 30
@@ -50,8 +51,12 @@ pub fn Party.order(self) -> List<Id> {
   @walkers.map(walker => walker.id)
 }
 
-// What to call someone in a cue, even if their name has been left blank.
+// What to call someone in a cue, even if their name has been left blank or is someone else's too.
 pub fn Party.name(self, at: Int) -> Text {
+  told_apart(List.filled_by(@walkers.size, index => @own_name(index)))[at]
+}
+
+fn Party.own_name(self, at: Int) -> Text {
   walker = @walkers[at]
   if not walker.name.is_blank() { return walker.name.trim() }
   if walker.role.is_blank() { "Walker {at + 1}" } else { walker.role.trim() }
@@ -59,7 +64,9 @@ pub fn Party.name(self, at: Int) -> Text {
 
 pub proof fn no_two_people_are_called_alike(party: Party, earlier: Size, later: Size) {
   require earlier < later < party.walkers.size
-  claim unicode.name_key(party.name(earlier)) != unicode.name_key(party.name(later))
+  claim if party.name(earlier) returns first {
+    if party.name(later) returns second { unicode.name_key(first) != unicode.name_key(second) }
+  }
 }
 
 // A new attendant goes just ahead of the last walker, on the side that has fewer people.

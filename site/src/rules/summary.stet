@@ -1,6 +1,7 @@
 // The plan in a few sentences, and whatever is wrong with it.
 import unicode
 import ./music { Passage, Phrase }
+import ./names { told_apart }
 import ./planner { Plan }
 import ./scene
 import ./shapes
@@ -12,13 +13,21 @@ import ./wedding { Wedding }
 const standing_room = 700.0
 
 pub fn passage_name(plan: Plan, at: Int) -> Text {
+  told_apart(List.filled_by(plan.passages.size, index => own_name(plan, index)))[at]
+}
+
+fn own_name(plan: Plan, at: Int) -> Text {
   name = plan.passages[at].name.trim()
   if name.is_empty() { "Passage {at + 1}" } else { name }
 }
 
 pub proof fn no_two_passages_are_called_alike(plan: Plan, earlier: Size, later: Size) {
   require earlier < later < plan.passages.size
-  claim unicode.name_key(passage_name(plan, earlier)) != unicode.name_key(passage_name(plan, later))
+  claim if passage_name(plan, earlier) returns first {
+    if passage_name(plan, later) returns second {
+      unicode.name_key(first) != unicode.name_key(second)
+    }
+  }
 }
 
 pub fn times(count: Int) -> Text {
