@@ -62,3 +62,13 @@ test "an aisle can be drawn with the keys alone" {
 
   expect tab.attribute(css(".runner"), "points") == "4000,8000 4000,6000 7000,6000"
 }
+
+test "undoing a point doesn't undo what was done before the drawing" {
+  tab = open_tab("/")
+  for control in ["Add a person", "Aisle", "Draw a new aisle"] { tab.click(control) }
+  for key in ["enter", "right", "right", "enter", "up", "enter", "ctrl+z"] { tab.press(key) }
+  for control in ["Finish", "People"] { tab.click(control) }
+  expect tab.is_visible("Edit Walker 7")
+  tab.click("Aisle")
+  expect tab.attribute(css(".runner"), "points") == "4000,8000 6000,8000"
+}
