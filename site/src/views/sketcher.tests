@@ -72,3 +72,36 @@ test "undoing a point doesn't undo what was done before the drawing" {
   tab.click("Aisle")
   expect tab.attribute(css(".runner"), "points") == "4000,8000 6000,8000"
 }
+
+type Step = place | take_back | undo_key | undo_button | redo_key | redo_button
+
+test "nothing that's done to a drawing changes the plan, or what can be undone afterward" (
+  steps: [Step; 8],
+) {
+  tab = open_tab("/")
+  for control in ["Add a person", "Add a person", "Undo"] { tab.click(control) }
+  saved = tab.stored(:local, "wedding")
+  for control in ["Aisle", "Draw a new aisle"] { tab.click(control) }
+
+  var placed = 0
+  for step in steps {
+    match step {
+      :place => for key in ["right", "enter"] { tab.press_in(css(".drafting"), key) }
+      :take_back => if tab.is_enabled("Take back") { tab.click("Take back") }
+      :undo_key => tab.press("ctrl+z")
+      :undo_button => if tab.is_enabled("Undo") { tab.click("Undo") }
+      :redo_key => tab.press("ctrl+shift+z")
+      :redo_button => if tab.is_enabled("Redo") { tab.click("Redo") }
+    }
+
+    if step == :place { placed += 1 }
+    if step is :take_back | :undo_key | :undo_button { placed = max(placed - 1, 0) }
+    expect tab.stored(:local, "wedding") == saved
+    expect (tab.attribute(css(".drawn"), "points") else "").words().list().size == placed
+  }
+
+  for control in ["People", "Redo"] { tab.click(control) }
+  expect tab.is_visible("Edit Walker 8")
+  for control in ["Undo", "Undo"] { tab.click(control) }
+  expect not tab.is_visible("Edit Walker 7")
+}
