@@ -14,7 +14,7 @@ server. It's written in Stet, whose pages are experimental, and has only been tr
 It opens on an example. Change that, or choose **Plan**, and then **Start a new plan**.
 
 1. **Aisle.** Draw it from the door to the front, drag its corners, or type its measurements, in
-   meters or feet.
+   meters or feet. While you draw, Undo takes back a point.
 2. **People.** Give each a pace, a train, a pause at the front and a side to turn to.
 3. **Music.** Type the lengths of the phrases or tap them in by ear, and say which passages may be
    repeated or left out. If you choose a recording, the rehearsal plays it with those repeats and cuts.
@@ -96,8 +96,8 @@ error. Nothing checks what comes out of the speakers, or where a printer breaks 
 ## The code
 
 site/src/rules has no vars or views. Read it in this order: walk, spacing, procession, music, planner,
-wedding. store.stet has the saved wedding, playhead.stet the moment on show, and speaker.stet the
-sound. site/src/views draws them.
+wedding. store.stet has the saved wedding, sketch.stet an aisle that's being drawn, playhead.stet the
+moment on show, and speaker.stet the sound. site/src/views draws them.
 
 It uses Stet's look, data_table, sortable, zoomable, undo, uploads, icons, dialog, toasts, tabs, menus,
 tooltips and shortcuts. It leaves these where they might have fitted:

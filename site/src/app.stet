@@ -7,7 +7,9 @@ import widgets/tooltips
 import ./playhead
 import ./rules/examples
 import ./rules/party { Party }
+import ./sketch
 import ./store
+import ./undoing
 import ./views/cue_sheets { CueSheets }
 import ./views/drawing_board { DrawingBoard }
 import ./views/fields { TextField }
@@ -44,14 +46,14 @@ var is_showing_cues = false
 // The aisle's editor takes the rehearsal's place.
 fn open_editor(chosen: Editor) {
   @editor = chosen
-  if chosen == :aisle { playhead.pause() }
+  if chosen == :aisle { playhead.pause() } else { sketch.close() }
 }
 
 fn press(event: KeyEvent) {
   command = @listener.press(event, commands) else return
   match command {
-    :undo => store.undo_change()
-    :redo => store.redo_change()
+    :undo => undoing.undo()
+    :redo => undoing.redo()
   }
 }
 
@@ -72,6 +74,7 @@ view ScreenButtons() {
     class.primary={not @is_showing_cues}
     on.click={
       playhead.pause()
+      sketch.close()
       @is_showing_cues = not @is_showing_cues
     }
   >

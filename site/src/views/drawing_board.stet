@@ -1,16 +1,15 @@
 // What takes the floor plan's place while the aisle is being edited.
 import icons { Icon }
+import ../sketch
 import ./reshaper { Reshaper }
 import ./sketcher { Sketcher }
 
 pub view DrawingBoard() {
-  var is_sketching = false
-
-  if @is_sketching {
-    <Sketcher on.close={@is_sketching = false}/>
+  if sketch.is_open {
+    <Sketcher/>
   } else {
     <Reshaper>
-      <button class="primary small" on.click={@is_sketching = true}>
+      <button class="primary small" on.click={sketch.begin()}>
         <Icon name={icons.pencil}/>"Draw a new aisle"
       </button>
     </Reshaper>

@@ -1,6 +1,7 @@
 import icons { Icon }
 import ../rules/examples
 import ../store
+import ../undoing
 import ./plan_menu { PlanMenu }
 
 pub view Masthead(children: view()) {
@@ -17,8 +18,8 @@ pub view Masthead(children: view()) {
       class="ghost icon"
       aria-label="Undo"
       data-tip="Undo"
-      disabled={not store.can_undo}
-      on.click={store.undo_change()}
+      disabled={not undoing.can_undo}
+      on.click={undoing.undo()}
     >
       <Icon name={icons.undo_2}/>
     </button>
@@ -26,8 +27,8 @@ pub view Masthead(children: view()) {
       class="ghost icon"
       aria-label="Redo"
       data-tip="Redo"
-      disabled={not store.can_redo}
-      on.click={store.redo_change()}
+      disabled={not undoing.can_redo}
+      on.click={undoing.redo()}
     >
       <Icon name={icons.redo_2}/>
     </button>

@@ -1,6 +1,7 @@
 // A blank floor, on which a new aisle is drawn a point at a time.
-import ../rules/aisle { Aisle, Fault, Point, fault_in }
+import ../rules/aisle { Aisle, Point }
 import ../rules/shapes { Frame, points_text }
+import ../sketch
 import ../store
 import ./graph_paper { GraphPaper, LegLabels, arrow_direction }
 
@@ -8,27 +9,23 @@ const sheet = Frame { left: 0.0, top: 0.0, width: 28_000.0, height: 16_000.0 }
 const pen_start = Point { x: 4000, y: 8000 }
 
 // The old aisle stays until the new one is finished.
-pub view Sketcher(on.close) {
-  var points = List<Point>()
+pub view Sketcher() {
   var hovered: Point? = none
-  var refusal: Fault? = none
 
-  live preview = if @hovered is some(next) { @points + [next] } else { @points }
+  live preview = if @hovered is some(next) { sketch.points + [next] } else { sketch.points }
 
   fn point_under(event: PointerEvent) -> Point {
     position = sheet.position_at(event.x, event.y, event.width, event.height)
-    aisle.snap(position, store.wedding.units.grid_step(), @points)
+    aisle.snap(position, store.wedding.units.grid_step(), sketch.points)
   }
 
   // A second click on the last point, as in a double click, finishes the aisle.
   fn place(point: Point) {
-    if @points.last() == point { return finish() }
-    @refusal = if @points.is_empty() { none } else { fault_in(@points + [point]) }
-    if @refusal is none { @points.push(point) }
+    if sketch.points.last() == point { finish() } else { sketch.place(point) }
   }
 
   fn press(event: KeyEvent) {
-    pen = @hovered else @points.last() else pen_start
+    pen = @hovered else sketch.points.last() else pen_start
     if event.key == "Enter" {
       place(pen)
     } else {
@@ -39,18 +36,13 @@ pub view Sketcher(on.close) {
     event.prevent_default()
   }
 
-  fn take_back() {
-    _ = @points.pop()
-    @refusal = none
-  }
-
   fn finish() {
-    drawn = Aisle.through(@points) catch _ { return }
+    drawn = Aisle.through(sketch.points) catch _ { return }
     store.change(it => it.aisle = drawn)
-    on.close()
+    sketch.close()
   }
 
-  <div class="floor" on.keydown.escape={on.close()}>
+  <div class="floor" on.keydown.escape={sketch.close()}>
     <svg
       class="drafting"
       viewBox="0 0 {sheet.width} {sheet.height}"
@@ -66,23 +58,23 @@ pub view Sketcher(on.close) {
     >
       <GraphPaper frame={sheet}/>
       <polyline class="preview" points={points_text(@preview.map(point => point.vector()))}/>
-      <polyline class="drawn" points={points_text(@points.map(point => point.vector()))}/>
+      <polyline class="drawn" points={points_text(sketch.points.map(point => point.vector()))}/>
       for at, point in @preview key at { <circle cx={point.x} cy={point.y} r="200"/> }
       <LegLabels points={@preview} em={sheet.em()}/>
     </svg>
     <div class="floor-bar">
-      if @refusal is some(fault) {
+      if sketch.refusal is some(fault) {
         <p class="danger" role="alert">{fault.message}</p>
-      } else if @points.is_empty() {
+      } else if sketch.points.is_empty() {
         <p>"Click where the door is."</p>
       } else {
         <p>"Click each corner, and then the front."</p>
       }
-      <button class="ghost small" disabled={@points.is_empty()} on.click={take_back()}>
+      <button class="ghost small" disabled={sketch.points.is_empty()} on.click={sketch.take_back()}>
         "Take back"
       </button>
-      <button class="small" on.click={on.close()}>"Cancel"</button>
-      <button class="primary small" disabled={@points.size < 2} on.click={finish()}>
+      <button class="small" on.click={sketch.close()}>"Cancel"</button>
+      <button class="primary small" disabled={sketch.points.size < 2} on.click={finish()}>
         "Finish"
       </button>
     </div>

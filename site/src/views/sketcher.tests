@@ -1,3 +1,4 @@
+import random
 import test_tabs { BrowserTab, css, open_tab, role }
 
 with test_tabs
@@ -75,9 +76,10 @@ test "undoing a point doesn't undo what was done before the drawing" {
 
 type Step = place | take_back | undo_key | undo_button | redo_key | redo_button
 
-test "nothing that's done to a drawing changes the plan, or what can be undone afterward" (
-  steps: [Step; 8],
-) {
+test "nothing that's done to a drawing changes the plan, or what can be undone afterward" {
+  var chance = random.new(each(1, 2, 3))
+  choices = List.filled(2, Step.place) + Step.all
+  steps = List.filled_by(24, _ => choices[chance.below(choices.size)])
   tab = open_tab("/")
   for control in ["Add a person", "Add a person", "Undo"] { tab.click(control) }
   saved = tab.stored(:local, "wedding")
