@@ -1,4 +1,4 @@
-import test_tabs { open_tab, role }
+import test_tabs { css, open_tab, role }
 import ./helpers { enter, example_figures, figures }
 
 with test_tabs
@@ -58,4 +58,19 @@ test "the keys undo and redo" {
   expect not tab.is_visible("Edit Walker 7")
   tab.press("ctrl+shift+z")
   expect tab.is_visible("Edit Walker 7")
+}
+
+test "a name that's still being typed is there after a reload" {
+  tab = open_tab("/")
+  tab.click("Add a person")
+  tab.type("Name", "Ines")
+  tab.reload()
+  expect tab.is_visible("Edit Ines")
+}
+
+test "a gap that's still being typed is the one that's printed" {
+  tab = open_tab("/")
+  tab.type(gap, "4")
+  tab.fire_event(css("body"), "beforeprint")
+  expect figures(tab) != example_figures
 }
