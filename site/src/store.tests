@@ -74,3 +74,32 @@ test "a gap that's still being typed is the one that's printed" {
   tab.fire_event(css("body"), "beforeprint")
   expect figures(tab) != example_figures
 }
+
+test "whatever field is being typed in, leaving the page saves what Enter would have" {
+  (screen, form, field) = each(
+    ("People", "Edit Maya", "Name"),
+    ("People", "Edit Maya", "Role"),
+    ("People", "Edit Maya", "Pace"),
+    ("People", "Edit Maya", "Train"),
+    ("People", "Edit Maya", "Pause at the front"),
+    ("People", "People", gap),
+    ("Music", "Music", "The piece"),
+    ("Music", "Music", "Music before anyone enters"),
+    ("Music", "Edit Bridge", "Name"),
+    ("Music", "Edit Bridge", "Phrase lengths"),
+    ("Aisle", "Aisle", "Door to corner 1"),
+    ("People", "Cue sheets", "Whose wedding"),
+  )
+
+  (entered, left) = (open_tab("/"), open_tab("/", browser: "phone"))
+  for tab in [entered, left] {
+    tab.click(screen)
+    tab.click(form)
+    tab.type(field, "1.5")
+  }
+
+  entered.press("enter")
+  left.reload()
+  expect left.stored(:local, "wedding") is not none
+  expect left.stored(:local, "wedding") == entered.stored(:local, "wedding")
+}
