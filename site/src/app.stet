@@ -1,3 +1,4 @@
+import browser
 import icons { Icon }
 import widgets/dialog
 import widgets/shortcuts
@@ -56,6 +57,14 @@ fn press(event: KeyEvent) {
     :redo => undoing.redo()
   }
 }
+
+// A field is taken when it's left, and someone can reload, close or print without leaving it.
+task take_unfinished_typing {
+  window.on_beforeunload(_ => leave_field())
+  window.on_beforeprint(_ => leave_field())
+}
+
+fn leave_field() { document.active_element?.as<HTMLInputElement>()?.blur() }
 
 view Page() {
   // The cue sheets are always drawn, so that they're what is printed from either screen.
