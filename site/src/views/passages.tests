@@ -93,3 +93,10 @@ test "too many choices are refused, with a reason" {
   expect tab.has_text(css(".toast"), "too many ways to play it")
   expect tab.value("Play at most") == "1"
 }
+
+test "one slip in a list of phrases doesn't wipe out the list" {
+  tab = open_music()
+  tab.click("Edit Cadence")
+  enter(tab, "Phrase lengths", "7.5, 8.2, 7.9, 8.1; 6.4, 9")
+  expect tab.value("Phrase lengths") == "7.5, 8.2, 7.9, 8.1; 6.4, 9"
+}
