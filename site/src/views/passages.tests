@@ -100,3 +100,26 @@ test "one slip in a list of phrases doesn't wipe out the list" {
   enter(tab, "Phrase lengths", "7.5, 8.2, 7.9, 8.1; 6.4, 9")
   expect tab.value("Phrase lengths") == "7.5, 8.2, 7.9, 8.1; 6.4, 9"
 }
+
+test "a list that's refused for any reason stays to be mended, and isn't planned with" {
+  typed = each("8, soon", "8, 0.4", "8, 601", "8, -1", "", "1 ".repeat(33))
+  tab = open_music()
+  tab.click("Edit Cadence")
+  enter(tab, "Phrase lengths", "8, 8.5")
+  planned = figures(tab)
+  enter(tab, "Phrase lengths", typed)
+  enter(tab, "Name", "Coda")
+  expect tab.value("Phrase lengths") == typed and figures(tab) == planned
+  expect tab.has_text(role(:alert), "the plan has 8, 8.5.")
+
+  // It goes once it's mended, or the phrases change in some other way.
+  if each(true, false) {
+    enter(tab, "Phrase lengths", "8,8.5")
+    expect tab.value("Phrase lengths") == "8, 8.5"
+  } else {
+    for _ in 0..2 { tab.click("Undo") }
+    expect tab.value("Phrase lengths") == "8, 6"
+  }
+
+  expect tab.count(role(:alert)) == 0
+}
