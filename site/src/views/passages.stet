@@ -86,7 +86,15 @@ view Heading(at: Int, passage: Passage) {
 }
 
 view PassageForm(at: Int, passage: Passage) {
-  var is_refused = false
+  // A list that can't be used stays in its field to be mended, since it may be a long one.
+  var refused: Text? = none
+  live in_use = phrase_list.write(passage.phrases)
+
+  task forget_refusal {
+    restart on @in_use
+
+    @refused = none
+  }
 
   fn update(changed: Passage) {
     var passages: List<Passage> = copy store.wedding.music
@@ -96,7 +104,7 @@ view PassageForm(at: Int, passage: Passage) {
 
   fn set_phrases(typed: Str) {
     entered = phrase_list.read(typed)
-    @is_refused = entered is none
+    @refused = if entered is none { copy typed } else { none }
     if entered is some(phrases) { update(Passage { ..passage, phrases }) }
   }
 
@@ -113,13 +121,13 @@ view PassageForm(at: Int, passage: Passage) {
       "Phrase lengths"
       <input
         aria-label="Phrase lengths"
-        aria-invalid={@is_refused}
-        value={phrase_list.write(passage.phrases)}
+        aria-invalid={@refused is not none}
+        value={@refused else @in_use}
         on.change={set_phrases(value)}
       />
-      if @is_refused {
+      if @refused is not none {
         <small class="danger" role="alert">
-          "Enter up to {most_phrases} lengths, each from 0.5 to 600 seconds."
+          "Enter up to {most_phrases} lengths, each from 0.5 to 600 seconds. Until then, the plan has {@in_use}."
         </small>
       } else {
         <small>"In seconds, such as 8, 8, 6.5"</small>

@@ -43,7 +43,7 @@ test "a longer last phrase moves the bride's start by as much" {
   expect figures(tab) == ["0:08.0", "1:07.5", "1:44.5", "3 s"]
   enter(tab, "Phrase lengths", "8, soon")
   expect tab.has_text(role(:alert), "each from 0.5 to 600 seconds")
-  expect tab.value("Phrase lengths") == "8, 8.5"
+  expect figures(tab) == ["0:08.0", "1:07.5", "1:44.5", "3 s"]
 }
 
 test "the lead-in comes out of what's left over, until more music is needed" {
