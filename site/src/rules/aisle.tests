@@ -62,3 +62,7 @@ test "a point lines up with a guide that's near, and otherwise with the grid" {
   guides = [Point { x: 1111, y: 9000 }]
   expect snap(Vector { x: 1200.0, y: 2130.0 }, 250.0, guides) == Point { x: 1111, y: 2250 }
 }
+
+test "a slanting leg can be given the least length" {
+  expect aisle([(0, 0), (5, 2)]).with_leg_length(0, 1000).length() == 1000
+}
