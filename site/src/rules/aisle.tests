@@ -66,3 +66,27 @@ test "a point lines up with a guide that's near, and otherwise with the grid" {
 test "a slanting leg can be given the least length" {
   expect aisle([(0, 0), (5, 2)]).with_leg_length(0, 1000).length() == 1000
 }
+
+type Offset = Int where -20_000 <= it <= 20_000
+type Rise = Int where 1000 <= it <= 20_000
+
+test "on any slant, a leg gets just the length that's asked for, and the other keeps its own" (
+  across: [Offset; 2],
+  down: [Rise; 2],
+  wanted: AisleLength,
+) {
+  corner = Point { x: across[0], y: down[0] }
+
+  // The second leg is steep enough that the corner is never too sharp.
+  front = Point { x: across[0] + across[1].clamp(-down[1], down[1]) / 2, y: down[0] + down[1] }
+  before = Aisle.through([Point { x: 0, y: 0 }, corner, front])
+  for leg in 0..2 {
+    var lengths = lengths_between(before.points)
+    lengths[leg] = wanted
+    if lengths.sum() > longest_aisle {
+      expect before.with_leg_length(leg, wanted) fails Fault.too_long
+    } else {
+      expect lengths_between(before.with_leg_length(leg, wanted).points) == lengths
+    }
+  }
+}
