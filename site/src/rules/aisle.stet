@@ -153,8 +153,20 @@ pub fn Aisle.without_point(self, index: Int) -> Aisle fails Fault {
 
 // The rest of the aisle moves with the leg's end, so that the other legs keep their lengths.
 pub fn Aisle.with_leg_length(self, leg: Int, length: Int) -> Aisle fails Fault {
-  stretched = @legs()[leg]
-  shift = stretched.direction().times(F64(length) - stretched.length())
+  (from, stretched) = (@points[leg], @legs()[leg])
+  exact = stretched.from.plus(stretched.direction().times(F64(length)))
+
+  // The nearest whole millimeters can be one out, but one of the four points around never is.
+  around = [(0.0, 0.0), (0.0, 1.0), (1.0, 0.0), (1.0, 1.0)].map(((x, y)) => Point.near(Vector {
+    x: exact.x.floor() + x,
+    y: exact.y.floor() + y,
+  }))
+
+  end = around.min_by(
+    it => ((from.distance_to(it) - length).abs(), it.vector().minus(exact).length())
+  ) else panic("there are four")
+
+  shift = end.vector().minus(stretched.to)
   moved = @points[leg + 1..].map(point => Point.near(point.vector().plus(shift)))
   Aisle.through(@points[..=leg] + moved)
 }
