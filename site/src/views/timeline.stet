@@ -10,7 +10,8 @@ pub view Timeline() {
   live span = playhead.span
   live stages = scene.figures(store.plan, F64(playhead.tick)).map(figure => figure.stage)
 
-  <div class="timeline">
+  // It takes the focus so that the keys can scroll it, since the slider keeps them for scrubbing.
+  <div class="timeline" role="group" aria-label="Lanes" tabindex="0">
     <ol class="names">
       for at, stage in @stages key at {
         <li style.--hue={hue_of(store.wedding.party, at)}>
