@@ -46,8 +46,9 @@ any wait for a clear aisle, as they were entered, whether or not the planner wou
 
 Where the proofs stop:
 
-- Planning is proved to end, but not to be free of panics, and the claims say nothing of a call that
-  panics. A test plans a wedding with the longest aisle, walks and music, and the most people.
+- Planning is proved to end, and not to panic, given stack for a recursion 17 calls deep. The sheets
+  and the drawings aren't, and their claims say nothing of a call that panics. A test makes the cues
+  for a wedding with the longest aisle, walks and music, and the most people.
 - They measure along the route, and say nothing of the straight line between two people.
 - They don't cover how a name or a time is written, or what a view does with an answer. A passage
   that's named like a cue, such as "Theme (2nd time)", can still be mistaken for that cue.

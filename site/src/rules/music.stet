@@ -34,7 +34,11 @@ pub fn has_too_many_arrangements(passages: [Passage]) -> Bool {
   false
 }
 
-pub fn Passage.length(self) -> Int { @phrases.sum() }
+pub fn Passage.length(self) -> Int {
+  claim result == @phrases.sum() and 0 <= result <= most_phrases * longest_phrase
+
+  @phrases.sum()
+}
 
 // An arrangement says how many times each passage is played.
 pub type Arrangement = List<Plays>
@@ -111,7 +115,7 @@ pub spec fn whole_passages(passages: [Passage], plays: [Plays]) -> Int {
 
 pub fn running_time(passages: [Passage], plays: [Plays]) -> Int {
   require plays.size == passages.size
-  claim result == whole_passages(passages, plays)
+  claim result == whole_passages(passages, plays) and result >= 0
 
   var total = 0
   for at, passage in passages { total += plays[at] * passage.length() }

@@ -1,5 +1,8 @@
 // Picks the repeats and the start times. Times are in ticks from the music's first note.
-import ./music { Arrangement, Music, Passage, Phrase, Plays, is_allowed, whole_passages }
+import ./music {
+  Arrangement, Music, Passage, Phrase, Plays, is_allowed, most_passages, whole_passages,
+}
+import ./party { most_walkers }
 import ./procession { Procession, is_in_time, is_well_spaced }
 import ./walk { Walk }
 
@@ -119,7 +122,7 @@ pub spec fn is_short_only_if_forced(made: Plan) -> Bool {
 // Takes the shortest arrangement that has time for everyone. If there isn't one with entries on
 // phrases, people are counted in. If there's still none, it takes all the music that there is.
 pub fn plan(walks: [Walk], passages: Music, lead_in: LeadIn, preferred: Entries) -> Plan {
-  require walks.size >= 1
+  require 1 <= walks.size <= most_walkers
   claim result.walks == walks and result.passages == passages and result.lead_in == lead_in
 
   claim enters_as_asked(result, preferred)
@@ -143,6 +146,7 @@ fn shortest_fit(
   lead_in: LeadIn,
   entries: Entries,
 ) -> Arrangement? {
+  require passages.size <= most_passages
   claim if result is some(best) {
     is_allowed(passages, best) and fits(party, passages, best, lead_in, entries)
   }
@@ -167,6 +171,7 @@ fn fits(
   lead_in: LeadIn,
   entries: Entries,
 ) -> Bool {
+  require plays.size == passages.size <= most_passages
   claim every starts: List<Int> {
     if is_workable(party.walks, passages, plays, entries, starts) and starts[0] >= lead_in {
       result
@@ -182,6 +187,7 @@ fn starts_for(
   plays: [Plays],
   entries: Entries,
 ) -> List<Int> {
+  require plays.size == passages.size <= most_passages
   claim if entries == :on_phrases and result[0] >= 0 {
     every at in 0..result.size - 1 { music.begins_phrase(passages, plays, result[at]) }
   }
@@ -207,7 +213,7 @@ fn lay_out(
   lead_in: LeadIn,
   entries: Entries,
 ) -> Plan {
-  proved require is_allowed(passages, plays)
+  proved require is_allowed(passages, plays) and passages.size <= most_passages
   proved require entries == :counted or fits(party, passages, plays, lead_in, entries)
 
   Plan {

@@ -1,21 +1,26 @@
 // Start times for everyone, worked out backward from the moment when the last walker has to arrive.
+import ./party { most_walkers }
 import ./spacing { headway, is_safe_delay, longer_is_safe }
 import ./walk { Walk, feet_at, is_settled, tail_at }
+
+// Nobody takes longer than this to settle, so nobody has to wait longer for them.
+const longest_headway = 15_000
 
 // Everyone's walk, in the agreed order. `headways[later][earlier]` is the wait between two of them.
 // Every pair has one, since a long train may still be on the floor when the next walker has
 // settled.
 pub type Procession { pub readonly walks: List<Walk>, headways: List<List<Int>> }
-  claim @walks.size >= 1 and @headways.size == @walks.size
+  claim 1 <= @walks.size <= most_walkers and @headways.size == @walks.size
   claim every later, row in @headways {
     row.size == later and every earlier, delay in row {
-      is_safe_delay(@walks[earlier], @walks[later], delay)
+      delay <= longest_headway
+        and is_safe_delay(@walks[earlier], @walks[later], delay)
         and not is_safe_delay(@walks[earlier], @walks[later], delay - 1)
     }
   }
 
 pub fn Procession.new(walks: [Walk]) -> Procession {
-  require walks.size >= 1
+  require 1 <= walks.size <= most_walkers
   claim result.walks == walks
 
   headways =
@@ -47,10 +52,13 @@ pub spec fn is_on_marks(starts: [Int], marks: [Int]) -> Bool {
 // The last walker starts so as to reach the front at `ending`. Each of the others starts as late as
 // they safely can, or else at the last of the `marks` before that, if there is one.
 pub fn Procession.starts(self, ending: Int, marks: [Int]) -> List<Int> {
+  proved require every mark in marks { mark >= 0 }
   proved require every later in 0..marks.size {
     every earlier in 0..later { marks[earlier] <= marks[later] }
   }
 
+  require ending >= 0
+  claim never panics
   claim is_well_spaced(@walks, result)
   claim result[@walks.size - 1] + @walks[@walks.size - 1].reaches_front() == ending
   claim every at in 0..result.size - 1 {
@@ -67,6 +75,7 @@ pub fn Procession.starts(self, ending: Int, marks: [Int]) -> List<Int> {
   last = @walks.size - 1
   var starts = List.filled(@walks.size, ending - @walks[last].reaches_front())
   for at in reverse 0..last {
+    invariant every start in starts { start >= (at - starts.size) * longest_headway }
     invariant every later in 0..starts.size {
       every earlier in at..later { starts[earlier] + @headways[later][earlier] <= starts[later] }
     }

@@ -24,6 +24,7 @@ pub spec fn is_safe_delay(leader: Walk, follower: Walk, delay: Int) -> Bool {
 pub fn headway(leader: Walk, follower: Walk) -> Int {
   claim is_safe_delay(leader, follower, result)
   claim not is_safe_delay(leader, follower, result - 1)
+  claim result <= leader.settles()
 
   var delay = if follower.waits_for_clear_aisle { leader.clears_aisle() } else { 1 }
   for now in 1..leader.settles() {

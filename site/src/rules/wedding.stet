@@ -27,6 +27,10 @@ pub data Wedding is Json {
 // The plan has a walk and a start for each person, in the agreed order.
 pub fn Wedding.plan(self) -> Plan {
   claim terminates
+
+  // The only recursion goes one call deeper for each passage.
+  claim never panics except ["deep recursion"]
+
   claim result.passages == @music and result.lead_in == @lead_in
   claim result.walks == @party.walks(@aisle.length(), @gap)
   claim planner.enters_as_asked(result, @entries)

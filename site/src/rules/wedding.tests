@@ -94,7 +94,7 @@ test "someone who waits for a clear aisle isn't held once it's clear" {
   expect summary.leftover(wedding.plan()) == "No music is left over."
 }
 
-// The claims say nothing of a call that panics, and the largest numbers are the likeliest to.
+// The cues aren't proved free of panics, and the largest numbers are the likeliest to cause one.
 test "a wedding with everything at its limit is planned, and has its cues" {
   set_time_limit(120s)
   slowest = Guest { pace: 20, train: 10_000, pause: 1200, side: :left, waits: true }
