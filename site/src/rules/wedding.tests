@@ -121,3 +121,34 @@ test "a wedding with everything at its limit is planned, and has its cues" {
   expect cues.for_the_musician(wedding, plan).size == 90
   expect summary.cautions(wedding, plan).is_empty()
 }
+
+// A file as the page saves it, with every part of the format.
+const saved_file = concat([
+  `{"title":"Ana & Luz","piece":"Air","aisle":{"points":[{"x":0,"y":3000},{"x":0,"y":0},`,
+  `{"x":9000,"y":0}]},"party":{"walkers":[{"id":1,"name":"Bo","role":"Page","pace":60,"train":0,`,
+  `"pause":20,"side":"right","waits_for_clear_aisle":false},{"id":0,"name":"Ana","role":"Bride",`,
+  `"pace":50,"train":3200,"pause":0,"side":"left","waits_for_clear_aisle":true}]},"music":[`,
+  `{"name":"Theme","phrases":[80,95],"fewest":1,"most":4}],"gap":2500,"lead_in":50,`,
+  `"entries":"counted","units":"imperial"}`,
+])
+
+test "a saved file opens with all that's in it" {
+  // Bo takes 20 s and pauses for 2 s, and then Ana takes 24 s, which needs the theme three times.
+  wedding = json.decode<Wedding>(saved_file)
+  expect (wedding.plan().starts, wedding.plan().ending) == ([65, 285], 525)
+  expect json.encode(wedding).bytes == saved_file
+}
+
+test "a damaged file is refused, or else has a plan, its sheets and a floor" {
+  for at in 0..saved_file.size {
+    for instead in ["", "0", "9", "99999", "-"] {
+      damaged = concat([saved_file[..at], instead, saved_file[at + 1..]])
+      wedding = json.try_decode<Wedding>(damaged.utf8_lossy()) else continue
+      plan = wedding.plan()
+      expect cues.for_the_door(wedding, plan).size == 2
+      expect cues.for_the_musician(wedding, plan).size >= 1
+      expect summary.cautions(wedding, plan).is_empty() == (plan.leftover() >= 0)
+      expect shapes.frame_for(wedding, 0.0).em() > 0.0
+    }
+  }
+}
