@@ -9,6 +9,25 @@ server. It's written in Stet, whose pages are experimental, and has only been tr
     stet test           # runs the tests, some of them in Chromium
     stet release        # writes the site to site/dist
 
+## Questions for the owner
+
+The brief doesn't settle these. Each says what the page does today.
+
+1. **Is the gap at a corner a tape's length, or a straight line?** It's along the aisle. So a gap of
+   2.5 m can be 1.8 m across a right angle, 1.2 m across the sharpest corner, and 0.9 m between the
+   two sides of a U, with no warning. Keeping it in a straight line would take more music.
+2. **Should people be kept clear of a crossing?** If the row of places, or the line outside the door,
+   lies across the aisle, the page and the sheets warn of it, but the plan still walks people through
+   each other. Refusing such aisles would stop some saved plans from opening.
+3. **Does the gap apply between people who turn opposite ways?** It does, as if both turned the same
+   way, until the first is in place. That can hold a quick walker back, and counts toward "too short".
+4. **Should a recording follow its passages?** It's cut up by the marks in their present order. So
+   after a passage is removed or moved, the rehearsal plays the wrong stretches. The sheets aren't
+   affected, and "can be left out" cuts a passage properly.
+5. **Should unfinished drawings and taps be kept?** A drawing is dropped on going to another screen,
+   and both are dropped on Escape or a reload, without asking.
+6. **Is "6,5" one phrase or two?** It's two, though a comma is a decimal mark in every other field.
+
 ## Using it
 
 It opens on an example. Change that, or choose **Plan**, and then **Start a new plan**.
@@ -22,6 +41,7 @@ It opens on an example. Change that, or choose **Plan**, and then **Start a new 
 5. **Cue sheets** prints one sheet for the person at the door, and one for the musician.
 
 The browser keeps one plan, and **Plan** saves it to a file or opens another. A recording isn't saved.
+A field is taken on Enter, or when you leave it, leave the page or print.
 
 ## The rules that it keeps
 
@@ -34,7 +54,7 @@ any wait for a clear aisle, as they were entered, whether or not the planner wou
 | The agreed order never changes. | People start in the order of the list. Agreeing an order stores just that order, and one that's out of date loses nobody. Adding, removing or editing a person does that and leaves the others as they were, unless it would leave nobody or over 30. | party, wedding |
 | Spacing is from the end of a train. | From when they enter, everyone is at least the gap that was entered behind the end of every train ahead, until its wearer is in place with it drawn in. Nobody reaches the front while someone or their train is still on it, and each place is at least 0.8 m nearer than those already taken on its side. | wedding, procession, party |
 | Corners count. | The aisle's length is the sum of all its legs, each right to the nearest millimeter. The route that's drawn has each corner and the front that far along. | aisle, route |
-| Someone can wait for a clear aisle. | By their first step, everyone ahead has left the aisle, and so has every train. | wedding |
+| Someone can wait for a clear aisle. | By their first step, everyone ahead has left the aisle, and so has every train. That holds them back no longer than it has to. | wedding |
 | The last walker arrives as the music ends. | At the pace that was entered, their last step down the aisle is on the last note. | wedding |
 | Music changes only by whole passages. | Each passage is played as often as its marks allow. The plan's phrases are just those plays, in full and in order, with no break from the first note to the ending. | music, planner |
 | Attendants enter as they were asked to. | If phrases were asked for, each attendant enters just as one begins, unless no allowed repeats and safe starts have time for that. Then they're counted in, and there's a warning. If phrases weren't asked for, they're counted in. | planner, wedding, summary |
@@ -69,6 +89,7 @@ These are only tested:
 - The rest of the sheets' words. A test follows them as the musician and the doorkeeper would, and
   has to arrive at the plan's starts and ending.
 - The wording of the warnings, and every figure and drawing on the page.
+- Turning what's typed into millimeters and tenths of a second. "As entered" above means after that.
 - Saving, undo, files, dragging and tapping.
 
 The tests cover which parts of a recording are scheduled, and that one loads and plays without an
