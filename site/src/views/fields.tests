@@ -1,5 +1,5 @@
-import test_tabs { open_tab }
-import ../helpers { order }
+import test_tabs { css, open_tab }
+import ../helpers { enter, order }
 
 with test_tabs
 
@@ -11,4 +11,27 @@ test "a click that leaves a mistyped field still lands on its button" {
   tab.pointer_down()
   tab.pointer_up()
   expect order(tab)[0] == "Jonah"
+}
+
+test "no field moves the editor's controls, whether it refuses an entry or takes one" {
+  set_time_limit(120s)
+  tab = open_tab("/")
+  tab.resize(1280, 1400)
+  for (screen, form, fields) in [
+    ("People", "Edit Priya", ["Pace", "Train", "Pause at the front", "Gap between people"][..]),
+    ("Music", "Edit Bridge", ["Phrase lengths", "Music before anyone enters"][..]),
+    ("Aisle", "Aisle", ["Door to corner 1"][..]),
+  ] {
+    tab.click(screen)
+    tab.click(form)
+    controls = css(".editor :is(button, input, select)")
+    before = tab.bounding_boxes(controls)
+    for field in fields {
+      for typed in ["soon", "1.5"] {
+        enter(tab, field, typed)
+        expect tab.count(css(".editor [role=alert]")) == if typed == "soon" { 1 } else { 0 }
+        expect tab.bounding_boxes(controls) == before
+      }
+    }
+  }
 }
