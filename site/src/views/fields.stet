@@ -37,12 +37,25 @@ pub view AmountField(
       />
       <span>{unit.symbol}</span>
     </span>
-    if @is_refused {
-      <small class="danger" role="alert">"Enter {unit.number(least)} to {unit.show(most)}."</small>
-    } else if not hint.is_empty() {
-      <small>{hint}</small>
-    }
+    <Note
+      hint={hint}
+      refusal="Enter {unit.number(least)} to {unit.show(most)}."
+      is_refused={@is_refused}
+    />
   </label>
+}
+
+// What's under a field. It always has room for both texts, since a field is often left by pressing
+// a button, which mustn't move before it's released.
+pub view Note(hint: Str, refusal: Str, is_refused: Bool) {
+  <small class="field-note">
+    <span class.unseen={is_refused}>{hint}</span>
+    if is_refused {
+      <span class="danger" role="alert">{refusal}</span>
+    } else {
+      <span class="unseen">{refusal}</span>
+    }
+  </small>
 }
 
 pub view TextField(label: Str, text: Str, on.set: Text, ...input) {

@@ -7,7 +7,7 @@ import ../rules/planner { longest_lead_in }
 import ../rules/summary { times }
 import ../rules/units { seconds }
 import ../store
-import ./fields { AmountField, TextField }
+import ./fields { AmountField, Note, TextField }
 import ./mark_by_ear { MarkByEar }
 import ./order_dialog { OrderDialog }
 import ./recording { RecordingPicker }
@@ -125,13 +125,11 @@ view PassageForm(at: Int, passage: Passage) {
         value={@refused else @in_use}
         on.change={set_phrases(value)}
       />
-      if @refused is not none {
-        <small class="danger" role="alert">
-          "Enter up to {most_phrases} lengths, each from 0.5 to 600 seconds. Until then, the plan has {@in_use}."
-        </small>
-      } else {
-        <small>"In seconds, such as 8, 8, 6.5"</small>
-      }
+      <Note
+        hint="In seconds, such as 8, 8, 6.5"
+        refusal="Not used yet. Enter up to {most_phrases} lengths, each from 0.5 to 600 seconds."
+        is_refused={@refused is not none}
+      />
     </label>
     <PlaysField
       label="Play at least"

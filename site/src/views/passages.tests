@@ -110,7 +110,7 @@ test "a list that's refused for any reason stays to be mended, and isn't planned
   enter(tab, "Phrase lengths", typed)
   enter(tab, "Name", "Coda")
   expect tab.value("Phrase lengths") == typed and figures(tab) == planned
-  expect tab.has_text(role(:alert), "the plan has 8, 8.5.")
+  expect tab.has_text(role(:alert), "Not used yet.")
 
   // It goes once it's mended, or the phrases change in some other way.
   if each(true, false) {
