@@ -62,7 +62,7 @@ any wait for a clear aisle, as they were entered, whether or not the planner wou
 | Leftover seconds are accounted for. | The lead-in, the leftover and the procession add up to the music. With those repeats and that kind of entries, nobody could safely start later. | planner |
 | Music is called too short only if it is. | Then every passage is played as often as it may be, and no repeats and safe starts would miss by less. | planner, summary |
 | The sheets leave nothing out. | The door has a cue for each person, in order, with their name, their start and any wait for a clear aisle. The musician has one for each time through each passage, with its name and its start. | cues, planner |
-| A name means one person or one passage. | No two people, and no two passages, are called the same, even in different capitals. A name that's shared is numbered, as in "Verse #2". | names, party, summary |
+| A name means one person or one passage. | No two people, and no two passages, are called the same, even in different capitals. | names, party, summary |
 
 Where the proofs stop:
 
@@ -93,7 +93,7 @@ These are only tested:
 - Saving, undo, files, dragging and tapping.
 
 The tests cover which parts of a recording are scheduled, and that one loads and plays without an
-error. Nothing checks what comes out of the speakers, or where a printer breaks the pages.
+error. No test checks what comes out of the speakers, or where a printer breaks the pages.
 
 ## Where the brief was silent
 
@@ -110,6 +110,7 @@ error. Nothing checks what comes out of the speakers, or where a printer breaks 
   the last walker still arrives on time, the first ones start early, and the page says by how much.
 - **Everyone keeps a steady pace,** and stops only for their pause. Each side fills from its far end,
   and people draw their trains in when they reach their places. Enter a couple as one person.
+- **A name that's shared** by two people or two passages is numbered in their order, as in "Verse #2".
 - **The order** changes only in "Change the order". A new person goes just ahead of the last.
 - **The limits** are 30 people, an aisle of 200 m with ten corners, and 16 passages of 32 phrases. A
   passage can be played up to six times, and the marks may allow up to 5,000 arrangements. With all of
