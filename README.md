@@ -17,7 +17,7 @@ The brief doesn't settle these. Each says what the page does today.
    2.5 m can be 1.8 m across a right angle, 1.2 m across the sharpest corner, and 0.9 m between the
    two sides of a U, with no warning. Keeping it in a straight line would take more music.
 2. **Should people be kept clear of a crossing?** If the row of places, or the line outside the door,
-   lies across the aisle, the page and the sheets warn of it, but the plan still walks people through
+   lies across the aisle, the page and the sheets warn of it, but the plan can still walk people into
    each other. Refusing such aisles would stop some saved plans from opening.
 3. **Does the gap apply between people who turn opposite ways?** It does, as if both turned the same
    way, until the first is in place. That can hold a quick walker back, and counts toward "too short".

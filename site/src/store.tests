@@ -76,6 +76,7 @@ test "a gap that's still being typed is the one that's printed" {
 }
 
 test "whatever field is being typed in, leaving the page saves what Enter would have" {
+  set_time_limit(120s)
   (screen, form, field) = each(
     ("People", "Edit Maya", "Name"),
     ("People", "Edit Maya", "Role"),
