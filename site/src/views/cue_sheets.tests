@@ -85,3 +85,11 @@ test "the door is told to hold someone who waits for a clear aisle" {
   expect tab.texts(css(".door-cues td")).last()
     == "No one and no train in the aisle. Wait for that."
 }
+
+test "the door is told to hold a quick walker until they can't catch up" {
+  // Maya's train is 2.5 m from the door after 5.7 s, but Theo is quicker, and she pauses for 3 s.
+  tab = open_tab("/")
+  tab.click("Cue sheets")
+  expect not tab.has_text(css(".sheet[aria-label='At the door']"), "2.5 m")
+  expect tab.texts(css(".door-cues tbody tr:nth-child(5) td")).has("14.8 s after Maya")
+}
