@@ -3,7 +3,7 @@ import ./music {
   Arrangement, Music, Passage, Phrase, Plays, is_allowed, most_passages, whole_passages,
 }
 import ./party { most_walkers }
-import ./procession { Procession, is_in_time, is_well_spaced }
+import ./procession { Procession, are_safe_waits, is_in_time, is_well_spaced, keeps_to }
 import ./walk { Walk }
 
 pub const longest_lead_in = 1200
@@ -33,6 +33,7 @@ pub spec fn is_workable(
 pub type Plan {
   pub readonly walks: List<Walk>,
   pub readonly starts: List<Int>,
+  pub readonly least_waits: List<Int>,
   pub readonly passages: List<Passage>,
   pub readonly plays: Arrangement,
   pub readonly phrases: List<Phrase>,
@@ -63,6 +64,9 @@ pub type Plan {
       every at in 0..@walks.size { other[at] <= @starts[at] }
     }
   }
+
+  // The least waits are safe when people are late, and hold nobody back when they're on time.
+  claim are_safe_waits(@walks, @least_waits) and keeps_to(@least_waits, @starts)
 
 // The music that's over when the lead-in and the procession have had theirs. It's heard before the
 // first entry, and is negative if the music is too short.
@@ -216,9 +220,11 @@ fn lay_out(
   proved require is_allowed(passages, plays) and passages.size <= most_passages
   proved require entries == :counted or fits(party, passages, plays, lead_in, entries)
 
+  starts = starts_for(party, passages, plays, entries)
   Plan {
     walks: party.walks,
-    starts: starts_for(party, passages, plays, entries),
+    starts,
+    least_waits: party.least_waits(starts),
     passages,
     plays,
     phrases: music.perform(passages, plays),

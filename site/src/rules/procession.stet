@@ -126,6 +126,29 @@ fn Procession.latest_start(self, earlier: Size, starts: [Int]) -> Int {
   latest
 }
 
+// Each person goes in no sooner than their wait after the one just ahead, and may be much later.
+pub spec fn keeps_to(waits: [Int], sent: [Int]) -> Bool {
+  sent.size == waits.size and every at in 1..sent.size { sent[at - 1] + waits[at] <= sent[at] }
+}
+
+// Nobody bunches up so long as these waits are kept, however late anyone goes in.
+pub spec fn are_safe_waits(walks: [Walk], waits: [Int]) -> Bool {
+  every sent: List<Int> {
+    if keeps_to(waits, sent) { is_well_spaced(walks, sent) }
+  }
+}
+
+// What the door is told to leave between people. The first has nobody to wait for.
+pub fn Procession.least_waits(self, starts: [Int]) -> List<Int> {
+  proved require is_well_spaced(@walks, starts)
+  claim are_safe_waits(@walks, result) and keeps_to(result, starts)
+
+  List.filled_by(starts.size, at => {
+    if at == 0 { return 0 }
+    (@walks[at - 1].train + @walks[at].gap).ceil_div(@walks[at - 1].pace)
+  })
+}
+
 // Any safe starts leave at least the headway between two people.
 proof fn headways_are_needed(party: Procession, starts: [Int], earlier: Size) {
   require is_well_spaced(party.walks, starts)

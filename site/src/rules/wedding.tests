@@ -53,6 +53,47 @@ test "on the floor, nobody is ever on top of anyone else or their train" (
   }
 }
 
+// Watches every tick of a procession in which people go in at these times.
+fn goes_well(wedding: Wedding, sent: [Int]) -> Bool {
+  walks = wedding.party.walks(wedding.aisle.length(), wedding.gap)
+  for later, follower in walks {
+    for earlier, leader in walks[..later] {
+      delay = sent[later] - sent[earlier]
+      is_clear = delay >= leader.leaves_front() and leader.tail(delay) >= leader.aisle
+      if delay <= 0 or (follower.waits_for_clear_aisle and not is_clear) { return false }
+      for now in delay..leader.settles() {
+        if leader.tail(now) - follower.feet(now - delay) < wedding.gap { return false }
+      }
+    }
+  }
+
+  true
+}
+
+// The doorkeeper goes by the plan, but never sooner than the waits, and some people aren't ready.
+fn send_in(plan: Plan, lateness: [Int]) -> List<Int> {
+  var sent = List<Int>()
+  for at, start in plan.starts {
+    ready = start + lateness[at]
+    sent.push(if at == 0 { ready } else { max(ready, sent[at - 1] + plan.least_waits[at]) })
+  }
+
+  sent
+}
+
+test "the least waits keep everyone apart whoever is late, and hold back nobody who's on time" (
+  shape: Shape,
+  guests: [Guest; 5],
+  parts: [Part; 2],
+  gap: AnyGap,
+  lateness: [u16; 5],
+) {
+  wedding = wedding_of(shape, guests, parts, gap)
+  plan = wedding.plan()
+  expect goes_well(wedding, send_in(plan, lateness.map(ticks => Int(ticks))))
+  expect send_in(plan, [0; 5]) == plan.starts
+}
+
 test "any wedding reads back from its file, and has a cue for each person" (
   shape: Shape,
   guests: [Guest; 3],
