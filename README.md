@@ -106,6 +106,9 @@ error. No test checks what comes out of the speakers, or where a printer breaks 
   Someone who waits for that still keeps the gap.
 - **Whoever walks last** is timed to the last note and stays at the front, so that cue may be a count
   into a phrase. The others enter as a phrase begins, unless that's turned off.
+- **If someone goes in late,** the door goes by the music, but never sooner than each person's least
+  wait, which counts from when the person just ahead really went in. Nothing is promised of someone
+  who walks at another pace. For a slow walker, the sheet says to wait for "You should see" as well.
 - **Leftover seconds** come before the first entry. If the music is too short even with every repeat,
   the last walker still arrives on time, the first ones start early, and the page says by how much.
 - **Everyone keeps a steady pace,** and stops only for their pause. Each side fills from its far end,

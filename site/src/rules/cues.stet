@@ -14,6 +14,7 @@ pub data DoorCue {
   role: Text,
   listen_for: Text,
   send: Text,
+  least_wait: Text,
   ahead: Text,
 }
 
@@ -23,12 +24,16 @@ pub data MusicCue { time: Text, play: Text, length: Text, entering: Text, then: 
 
 pub MusicCue is fields.Fields
 
-// The sheet's advice is to hold people for the gap, which isn't enough for everyone.
+// The least wait only clears the aisle if those ahead walk as was entered.
 const wait_for_clear_aisle = "No one and no train in the aisle. Wait for that."
 
 pub fn for_the_door(wedding: Wedding, plan: Plan) -> List<DoorCue> {
   claim result.size == plan.starts.size and every at, cue in result {
     (cue.number, cue.who, cue.time) == (at + 1, wedding.party.name(at), clock(plan.starts[at]))
+  }
+
+  claim result[0].least_wait == "" and every at in 1..result.size {
+    result[at].least_wait == "{seconds(plan.least_waits[at])} after {result[at - 1].who}"
   }
 
   // The door is told of each wait for a clear aisle. The first walker has nobody to wait for.
@@ -46,6 +51,7 @@ pub fn for_the_door(wedding: Wedding, plan: Plan) -> List<DoorCue> {
       role: if role == who { "" } else { role },
       listen_for: phrase.map(it => phrase_name(plan, it)) else "No music yet",
       send: when_to_send(wedding, plan, at, phrase),
+      least_wait: if at == 0 { "" } else { after_leader(wedding, at, plan.least_waits[at]) },
       ahead: who_is_ahead(wedding, plan, at),
     }
   })
@@ -62,7 +68,11 @@ fn when_to_send(wedding: Wedding, plan: Plan, at: Int, phrase: Phrase?) -> Text 
   }
 
   if at == 0 { return "{seconds(-start)} before the first note" }
-  "{seconds(start - plan.starts[at - 1])} after {wedding.party.name(at - 1)}"
+  after_leader(wedding, at, start - plan.starts[at - 1])
+}
+
+fn after_leader(wedding: Wedding, at: Int, ticks: Int) -> Text {
+  "{seconds(ticks)} after {wedding.party.name(at - 1)}"
 }
 
 fn who_is_ahead(wedding: Wedding, plan: Plan, at: Int) -> Text {

@@ -138,6 +138,8 @@ test "a musician and a doorkeeper who follow their sheets carry out the plan" (
   }
 
   expect sent == plan.starts
+  expect for_the_door(wedding, plan)[1..].map(cue => ticks_in(cue.least_wait))
+    == plan.least_waits[1..]
   expect ending == sent[2] + 300
 }
 

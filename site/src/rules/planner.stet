@@ -3,7 +3,9 @@ import ./music {
   Arrangement, Music, Passage, Phrase, Plays, is_allowed, most_passages, whole_passages,
 }
 import ./party { most_walkers }
-import ./procession { Procession, are_safe_waits, is_in_time, is_well_spaced, keeps_to }
+import ./procession {
+  Procession, are_all_needed, are_safe_waits, is_in_time, is_well_spaced, keeps_to,
+}
 import ./walk { Walk }
 
 pub const longest_lead_in = 1200
@@ -67,6 +69,7 @@ pub type Plan {
 
   // The least waits are safe when people are late, and hold nobody back when they're on time.
   claim are_safe_waits(@walks, @least_waits) and keeps_to(@least_waits, @starts)
+  claim are_all_needed(@walks, @least_waits)
 
 // The music that's over when the lead-in and the procession have had theirs. It's heard before the
 // first entry, and is negative if the music is too short.

@@ -138,15 +138,42 @@ pub spec fn are_safe_waits(walks: [Walk], waits: [Int]) -> Bool {
   }
 }
 
-// What the door is told to leave between people. The first has nobody to wait for.
+// None of these waits would still be safe if it were a tick shorter.
+pub spec fn are_all_needed(walks: [Walk], waits: [Int]) -> Bool {
+  every at in 1..waits.size {
+    not are_safe_waits(walks, waits[..at] + [waits[at] - 1] + waits[at + 1..])
+  }
+}
+
+// How long each person has to wait after the one just ahead, who may have been late. The first has
+// nobody to wait for.
+//
+// The headway between those two isn't always enough, since someone further ahead may be slower. So
+// this begins with the planned starts, and closes up each space in turn as far as is safe.
 pub fn Procession.least_waits(self, starts: [Int]) -> List<Int> {
   proved require is_well_spaced(@walks, starts)
   claim are_safe_waits(@walks, result) and keeps_to(result, starts)
+  claim are_all_needed(@walks, result)
 
-  List.filled_by(starts.size, at => {
-    if at == 0 { return 0 }
-    (@walks[at - 1].train + @walks[at].gap).ceil_div(@walks[at - 1].pace)
-  })
+  var closed_up: List<Int> = copy starts
+  for at in 1..starts.size {
+    spare = @time_to_spare(at, closed_up)
+    for later in at..starts.size { closed_up[later] -= spare }
+  }
+
+  List.filled_by(starts.size, at => if at == 0 { 0 } else { closed_up[at] - closed_up[at - 1] })
+}
+
+// How much sooner one walker and all of those behind could start, if those ahead didn't.
+fn Procession.time_to_spare(self, at: Size, starts: [Int]) -> Int {
+  var spare = Int.max_value()
+  for later in at..starts.size {
+    for earlier in 0..at {
+      spare = min(spare, starts[later] - starts[earlier] - @headways[later][earlier])
+    }
+  }
+
+  spare
 }
 
 // Any safe starts leave at least the headway between two people.

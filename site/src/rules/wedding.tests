@@ -94,6 +94,46 @@ test "the least waits keep everyone apart whoever is late, and hold back nobody 
   expect send_in(plan, [0; 5]) == plan.starts
 }
 
+test "no least wait could be a tenth of a second shorter" (
+  shape: Shape,
+  guests: [Guest; 5],
+  parts: [Part; 2],
+  gap: AnyGap,
+) {
+  wedding = wedding_of(shape, guests, parts, gap)
+  waits = wedding.plan().least_waits
+  sent = List.filled_by(5, at => waits[..=at].sum())
+  expect goes_well(wedding, sent)
+  for hurried in 1..5 {
+    hasty = List.filled_by(5, at => if at < hurried { sent[at] } else { sent[at] - 1 })
+    expect not goes_well(wedding, hasty)
+  }
+}
+
+test "when Maya is 5 s late, Theo is held, and those behind him go on time" {
+  wedding = examples.example()
+  sent = send_in(wedding.plan(), [0, 0, 0, 50, 0, 0, 0])
+  expect sent == [80, 160, 240, 370, 518, 560, 650]
+  expect goes_well(wedding, sent)
+}
+
+test "a least wait allows for someone quick who's further behind" {
+  // Bo alone would need only 22 s, but Cy would then come too close to Ann.
+  ann = Guest { pace: 30, train: 0, pause: 50, side: :right, waits: false }
+  bo = Guest { ..ann, pace: 50, pause: 0 }
+  guests = [ann, bo, Guest { ..bo, pace: 200, side: :left }, Guest { ..bo, side: :left }, bo]
+  wedding = Wedding {
+    ..wedding_of(:straight, guests, [Part { length: 80, can_cut: false, can_repeat: false }], 500),
+    aisle: Aisle.through([aisle.Point { x: 0, y: 0 }, aisle.Point { x: 10_000, y: 0 }]),
+    music: [Passage { name: "", phrases: [1200] }],
+    entries: :counted,
+  }
+
+  plan = wedding.plan()
+  expect plan.least_waits == [0, 226, 173, 3, 10]
+  expect spacing.headway(plan.walks[0], plan.walks[1]) == 220
+}
+
 test "any wedding reads back from its file, and has a cue for each person" (
   shape: Shape,
   guests: [Guest; 3],

@@ -40,15 +40,18 @@ view Sheet(title: Str, children: view()) {
 
 view DoorCues() {
   live columns = [
-    column("who", "Who"), time_column("time", "Time"), column("listen_for", "Listen for"),
-    column("send", "Send them"), column("ahead", "You should see"),
+    column("who", "Who"),
+    time_column("time", "Time"),
+    column("listen_for", "Listen for"),
+    column("send", "Send them"),
+    column("least_wait", "Never sooner than"),
+    column("ahead", "You should see"),
   ]
   live rows = cues.for_the_door(store.wedding, store.plan)
   live table = data_table.table(@rows, cue => "{cue.number}", @columns, query: one_page)
-  live gap = store.wedding.units.length().show(store.wedding.gap)
 
   <p>
-    "Send people in this order, and never swap them. If someone is slow, hold the next until there’s {@gap} behind the end of their train."
+    "Send people in this order, and never swap them. Go by the music, but never sooner than the wait that’s given, counted from when the person just ahead really went in. If someone walks slowly, also wait for what’s under “You should see”."
   </p>
   <data_table.Table table={@table} label="Cues for the door" class="door-cues">
     view cell(cue, field) {

@@ -3,28 +3,33 @@ import ../helpers { enter, grand_wedding, open_with }
 
 with test_tabs
 
-fn rows(tab: BrowserTab, cells: Str) -> List<Text> {
-  tab.texts(css(cells)).chunks(5).map(row => row.join(" | "))
+fn rows(tab: BrowserTab, table: Str) -> List<Text> {
+  tab.texts(css("{table} td")).chunks(tab.count(css("{table} th"))).map(row => row.join(" | "))
+}
+
+fn door_column(tab: BrowserTab, heading: Str) -> List<Text> {
+  at = tab.texts(css(".door-cues th")).find(heading) else panic("no column is headed {heading}")
+  tab.texts(css(".door-cues td:nth-child({at + 1})"))
 }
 
 test "the door's sheet has a cue for each person, in order" {
   tab = open_tab("/")
   tab.click("Cue sheets")
-  expect rows(tab, ".door-cues td") == [
-    "1. Priya Bridesmaid | 0:08.0 | First theme (1st time), phrase 1 | As it begins | The aisle is empty",
-    "2. Jonah Bridesman | 0:16.0 | First theme (1st time), phrase 2 | As it begins | Priya is 5.2 m along",
-    "3. Clara Bridesmaid | 0:24.0 | First theme (2nd time), phrase 1 | As it begins | Jonah is 5.6 m along",
-    "4. Maya Maid of honor | 0:32.0 | First theme (2nd time), phrase 2 | As it begins | Clara is 5.2 m along",
-    "5. Theo Ring bearer | 0:48.0 | First theme (3rd time), phrase 2 | As it begins | Maya is 9.6 m along",
-    "6. Wren Flower girl | 0:56.0 | Bridge | As it begins | Theo is 6.0 m along",
-    "7. Eleanor Bride | 1:05.0 | Famous variation, phrase 1 | 1 s after it begins | Wren is 5.0 m along",
+  expect rows(tab, ".door-cues") == [
+    "1. Priya Bridesmaid | 0:08.0 | First theme (1st time), phrase 1 | As it begins |  | The aisle is empty",
+    "2. Jonah Bridesman | 0:16.0 | First theme (1st time), phrase 2 | As it begins | 8 s after Priya | Priya is 5.2 m along",
+    "3. Clara Bridesmaid | 0:24.0 | First theme (2nd time), phrase 1 | As it begins | 3.9 s after Jonah | Jonah is 5.6 m along",
+    "4. Maya Maid of honor | 0:32.0 | First theme (2nd time), phrase 2 | As it begins | 4.5 s after Clara | Clara is 5.2 m along",
+    "5. Theo Ring bearer | 0:48.0 | First theme (3rd time), phrase 2 | As it begins | 14.8 s after Maya | Maya is 9.6 m along",
+    "6. Wren Flower girl | 0:56.0 | Bridge | As it begins | 3.4 s after Theo | Theo is 6.0 m along",
+    "7. Eleanor Bride | 1:05.0 | Famous variation, phrase 1 | 1 s after it begins | 4.7 s after Wren | Wren is 5.0 m along",
   ]
 }
 
 test "the musician's sheet has each time through each passage" {
   tab = open_tab("/")
   tab.click("Cue sheets")
-  expect rows(tab, ".music-cues td") == [
+  expect rows(tab, ".music-cues") == [
     "Intro | 0:00.0 | 8 s |  | Go on",
     "First theme (1st time) | 0:08.0 | 16 s | Priya at 0:08.0, Jonah at 0:16.0 | Repeat",
     "First theme (2nd time) | 0:24.0 | 16 s | Clara at 0:24.0, Maya at 0:32.0 | Repeat",
@@ -39,7 +44,7 @@ test "each sheet begins with its instructions" {
   tab = open_tab("/")
   tab.click("Cue sheets")
   expect tab.texts(css(".sheet > p")) == [
-    "Send people in this order, and never swap them. If someone is slow, hold the next until there’s 2.5 m behind the end of their train.",
+    "Send people in this order, and never swap them. Go by the music, but never sooner than the wait that’s given, counted from when the person just ahead really went in. If someone walks slowly, also wait for what’s under “You should see”.",
     "Begin when the door is ready, and Priya enters after 8 s. Play First theme 3 times. Keep to the tempo, so that it lasts 1:42.0.",
   ]
 }
@@ -76,6 +81,25 @@ test "the sheets fit the width of a page" {
   expect not tab.overflows_horizontally(css("html"))
 }
 
+test "each of the example's sheets fits on one page" {
+  // Letter paper, which is shorter than A4, has 864 pixels between margins of an inch.
+  tab = open_tab("/")
+  tab.resize(680, 1000)
+  tab.set_printing(true)
+  expect tab.bounding_boxes(css(".sheet")).count(sheet => sheet.height <= 864.0) == 2
+}
+
+test "every cue for the door is on its sheet, on a phone or a tablet" {
+  tab = open_tab("/")
+  tab.click("Cue sheets")
+  for width in [320, 360, 720, 770, 820] {
+    tab.resize(width, 800)
+    sheet = tab.bounding_boxes(css(".sheet"))[0]
+    cells = tab.bounding_boxes(css(".door-cues td"))
+    expect cells.size >= 41 and cells.all(cell => cell.x + cell.width <= sheet.x + sheet.width)
+  }
+}
+
 test "the door is told to hold someone who waits for a clear aisle" {
   tab = open_tab("/")
   for control in ["Edit Eleanor", "Waits until the aisle is clear", "Cue sheets"] {
@@ -84,6 +108,10 @@ test "the door is told to hold someone who waits for a clear aisle" {
 
   expect tab.texts(css(".door-cues td")).last()
     == "No one and no train in the aisle. Wait for that."
+  expect door_column(tab, "Never sooner than") == [
+    "", "8 s after Priya", "3.9 s after Jonah", "4.5 s after Clara", "14.8 s after Maya",
+    "3.4 s after Theo", "36.7 s after Wren",
+  ]
 }
 
 test "the door is told to hold a quick walker until they can't catch up" {
