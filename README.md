@@ -55,13 +55,14 @@ any wait for a clear aisle, as they were entered, whether or not the planner wou
 | Spacing is from the end of a train. | From when they enter, everyone is at least the gap that was entered behind the end of every train ahead, until its wearer is in place with it drawn in. Nobody reaches the front while someone or their train is still on it, and each place is at least 0.8 m nearer than those already taken on its side. | wedding, procession, party |
 | Corners count. | The aisle's length is the sum of all its legs, each right to the nearest millimeter. The route that's drawn has each corner and the front that far along. | aisle, route |
 | Someone can wait for a clear aisle. | By their first step, everyone ahead has left the aisle, and so has every train. That holds them back no longer than it has to. | wedding |
+| Going in late is safe. | If everyone waits at least their least wait and walks as entered, the order, the gap behind everyone ahead and any wait for a clear aisle are kept, however late anyone goes in. No wait is longer than the time between those two in the plan, and none would be safe if it were a tenth of a second shorter. | procession, planner, wedding |
 | The last walker arrives as the music ends. | At the pace that was entered, their last step down the aisle is on the last note. | wedding |
 | Music changes only by whole passages. | Each passage is played as often as its marks allow. The plan's phrases are just those plays, in full and in order, with no break from the first note to the ending. | music, planner |
 | Attendants enter as they were asked to. | If phrases were asked for, each attendant enters just as one begins, unless no allowed repeats and safe starts have time for that. Then they're counted in, and there's a warning. If phrases weren't asked for, they're counted in. | planner, wedding, summary |
 | No more music is played than is needed. | With the kind of entries that the plan uses, no shorter arrangement has safe starts that leave the lead-in. | planner |
 | Leftover seconds are accounted for. | The lead-in, the leftover and the procession add up to the music. With those repeats and that kind of entries, nobody could safely start later. | planner |
 | Music is called too short only if it is. | Then every passage is played as often as it may be, and no repeats and safe starts would miss by less. | planner, summary |
-| The sheets leave nothing out. | The door has a cue for each person, in order, with their name, their start and any wait for a clear aisle. The musician has one for each time through each passage, with its name and its start. | cues, planner |
+| The sheets leave nothing out. | The door has a cue for each person, in order, with their name, their start, their least wait and any wait for a clear aisle. The musician has one for each time through each passage, with its name and its start. | cues, planner |
 | A name means one person or one passage. | No two people, and no two passages, are called the same, even in different capitals. | names, party, summary |
 
 Where the proofs stop:

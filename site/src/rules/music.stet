@@ -116,6 +116,7 @@ pub spec fn whole_passages(passages: [Passage], plays: [Plays]) -> Int {
 pub fn running_time(passages: [Passage], plays: [Plays]) -> Int {
   require plays.size == passages.size
   claim result == whole_passages(passages, plays) and result >= 0
+  claim result <= passages.size * most_plays * most_phrases * longest_phrase
 
   var total = 0
   for at, passage in passages { total += plays[at] * passage.length() }

@@ -3,6 +3,8 @@ import ./party { most_walkers }
 import ./spacing { headway, is_safe_delay, longer_is_safe }
 import ./walk { Walk, feet_at, is_settled, tail_at }
 
+part proofs/procession
+
 // Nobody takes longer than this to settle, so nobody has to wait longer for them.
 const longest_headway = 15_000
 
@@ -61,6 +63,7 @@ pub fn Procession.starts(self, ending: Int, marks: [Int]) -> List<Int> {
   claim never panics
   claim is_well_spaced(@walks, result)
   claim result[@walks.size - 1] + @walks[@walks.size - 1].reaches_front() == ending
+  claim result[0] >= -most_walkers * longest_headway
   claim every at in 0..result.size - 1 {
     marks.has(result[at]) or every mark in marks { result[at] < mark }
   }
@@ -152,21 +155,47 @@ pub spec fn are_all_needed(walks: [Walk], waits: [Int]) -> Bool {
 // this begins with the planned starts, and closes up each space in turn as far as is safe.
 pub fn Procession.least_waits(self, starts: [Int]) -> List<Int> {
   proved require is_well_spaced(@walks, starts)
+  require starts[starts.size - 1] - starts[0] <= Int.max_value()
+  claim never panics
   claim are_safe_waits(@walks, result) and keeps_to(result, starts)
   claim are_all_needed(@walks, result)
 
+  proof spacing_is_headways(self, starts)
   var closed_up: List<Int> = copy starts
   for at in 1..starts.size {
+    invariant leaves_headways(self, closed_up) and closed_up[0] == starts[0]
+    invariant every index in 0..starts.size { closed_up[index] <= starts[index] }
+    invariant every next in 1..starts.size {
+      closed_up[next] - closed_up[next - 1] <= starts[next] - starts[next - 1]
+    }
+
+    invariant every done in 1..at { is_tight(self, closed_up, done) }
+
     spare = @time_to_spare(at, closed_up)
-    for later in at..starts.size { closed_up[later] -= spare }
+    closed_up = closed_up[..at] + closed_up[at..].map(start => start - spare)
   }
 
-  List.filled_by(starts.size, at => if at == 0 { 0 } else { closed_up[at] - closed_up[at - 1] })
+  waits =
+    List.filled_by(starts.size, at => if at == 0 { 0 } else { closed_up[at] - closed_up[at - 1] })
+  proof spaces_are_safe(self, closed_up, waits)
+  proof tight_spaces_are_needed(self, closed_up, waits)
+  waits
 }
 
 // How much sooner one walker and all of those behind could start, if those ahead didn't.
 fn Procession.time_to_spare(self, at: Size, starts: [Int]) -> Int {
-  var spare = Int.max_value()
+  proved require 1 <= at < starts.size and leaves_headways(self, starts)
+  proved require starts[starts.size - 1] - starts[0] <= Int.max_value()
+  claim never panics
+  claim result >= 0 and every later in at..starts.size {
+    every earlier in 0..at { result <= slack(self, starts, earlier, later) }
+  }
+
+  claim any later in at..starts.size {
+    any earlier in 0..at { result == slack(self, starts, earlier, later) }
+  }
+
+  var spare = starts[at] - starts[0] - @headways[at][0]
   for later in at..starts.size {
     for earlier in 0..at {
       spare = min(spare, starts[later] - starts[earlier] - @headways[later][earlier])

@@ -4,7 +4,7 @@ import ./aisle { Aisle }
 import ./music { Music, is_allowed }
 import ./party { Party }
 import ./planner { Entries, LeadIn, Plan }
-import ./procession { nobody_bunches }
+import ./procession { keeps_to, nobody_bunches }
 import ./spacing { is_safe_delay }
 import ./units { Units }
 import ./walk { Walk, feet_at, has_left_aisle, is_settled, tail_at }
@@ -45,14 +45,18 @@ pub fn Wedding.plan(self) -> Plan {
 
   claim every later in 0..=last {
     every earlier in 0..later {
-      every now: Int { are_kept_apart(self, result, earlier, later, now) }
+      every now: Int {
+        are_kept_apart(self, result.walks, result.starts, earlier, later, now)
+      }
     }
   }
 
   made = planner.plan(@party.walks(@aisle.length(), @gap), @music, @lead_in, @entries)
   prove every later in 0..=last {
     every earlier in 0..later {
-      every now: Int { are_kept_apart(self, made, earlier, later, now) }
+      every now: Int {
+        are_kept_apart(self, made.walks, made.starts, earlier, later, now)
+      }
     }
   } by {
     nobody_bunches(made.walks, made.starts, earlier, later, now)
@@ -61,18 +65,37 @@ pub fn Wedding.plan(self) -> Plan {
   made
 }
 
-// What a plan means for any two people at any moment, in terms of what was entered for them.
-pub spec fn are_kept_apart(
+// However late anyone goes in, a doorkeeper who keeps to the least waits keeps to all that was
+// entered.
+pub proof fn late_people_are_kept_apart(
   wedding: Wedding,
   made: Plan,
+  sent: List<Int>,
+  earlier: Size,
+  later: Size,
+  now: Int,
+) {
+  require made.walks == wedding.party.walks(wedding.aisle.length(), wedding.gap)
+  require keeps_to(made.least_waits, sent) and earlier < later < wedding.party.walkers.size
+  claim are_kept_apart(wedding, made.walks, sent, earlier, later, now)
+
+  nobody_bunches(made.walks, sent, earlier, later, now)
+}
+
+// What good starts mean for any two people at any moment, in terms of what was entered for them.
+pub spec fn are_kept_apart(
+  wedding: Wedding,
+  walks: [Walk],
+  starts: [Int],
   earlier: Int,
   later: Int,
   now: Int,
 ) -> Bool {
-  require 0 <= earlier < later < made.walks.size and made.walks.size == wedding.party.walkers.size
+  require 0 <= earlier < later < walks.size and walks.size == wedding.party.walkers.size
+  require starts.size == walks.size
 
-  (leader, ahead) = (made.walks[earlier], now - made.starts[earlier])
-  (follower, behind) = (made.walks[later], now - made.starts[later])
+  (leader, ahead) = (walks[earlier], now - starts[earlier])
+  (follower, behind) = (walks[later], now - starts[later])
   train = wedding.party.walkers[earlier].train
 
   // Until the leader is at their place, the whole train and the whole gap lie between the two.
