@@ -164,7 +164,6 @@ pub fn Procession.least_waits(self, starts: [Int]) -> List<Int> {
   var closed_up: List<Int> = copy starts
   for at in 1..starts.size {
     invariant leaves_headways(self, closed_up) and closed_up[0] == starts[0]
-    invariant every index in 0..starts.size { closed_up[index] <= starts[index] }
     invariant every next in 1..starts.size {
       closed_up[next] - closed_up[next - 1] <= starts[next] - starts[next - 1]
     }

@@ -42,12 +42,14 @@ proof fn spacing_is_headways(party: Procession, starts: [Int]) {
       if delay >= least {
         longer_is_safe(leader, follower, least, delay)
       } else if is_safe_delay(leader, follower, delay) {
+        // If this were safe, then so would a tick less than the headway be.
         longer_is_safe(leader, follower, delay, least - 1)
       }
     }
   }
 }
 
+// If each person keeps their wait, no two are closer than in the starts that the waits came from.
 proof fn waits_add_up(waits: [Int], starts: [Int], sent: [Int], earlier: Size, later: Size) {
   require are_spaces(waits, starts) and keeps_to(waits, sent) and earlier <= later < sent.size
   claim sent[later] - sent[earlier] >= starts[later] - starts[earlier]
@@ -74,6 +76,7 @@ proof fn spaces_are_safe(party: Procession, starts: [Int], waits: [Int]) {
   }
 }
 
+// Sending in everyone from one place on a tick sooner shows that the wait there is needed.
 proof fn tight_spaces_are_needed(party: Procession, starts: [Int], waits: [Int]) {
   require leaves_headways(party, starts) and are_spaces(waits, starts)
   require every at in 1..starts.size { is_tight(party, starts, at) }
@@ -85,8 +88,9 @@ proof fn tight_spaces_are_needed(party: Procession, starts: [Int], waits: [Int])
   } by {
     spec hasty = starts[..at] + starts[at..].map(start => start - 1)
     prove every start in hasty { Int.min_value() <= start <= Int.max_value() }
-    spacing_is_headways(party, hasty)
     prove keeps_to(waits[..at] + [waits[at] - 1] + waits[at + 1..], hasty)
-    prove not is_well_spaced(party.walks, hasty)
+
+    // The two who had no time to spare are now a tick too close.
+    prove not is_well_spaced(party.walks, hasty) by { spacing_is_headways(party, hasty) }
   }
 }
