@@ -1,5 +1,9 @@
+import json
 import test_tabs { BrowserTab, becomes_true, css, open_tab, role, wait }
 import ../helpers { wav }
+import ../rules/examples
+import ../rules/soundtrack
+import ../rules/wedding { Wedding }
 
 with test_tabs
 
@@ -57,4 +61,53 @@ test "with a recording, removing the first passage asks first" {
   expect passage_names(tab) == example_passages[1..]
   tab.click("Undo")
   expect passage_names(tab) == example_passages and tab.is_disabled("Undo")
+}
+
+// Where in the recording the rehearsal finds each passage that it plays.
+fn stretches(wedding: Wedding) -> Map<Text, Int> {
+  plan = wedding.plan()
+  var found = Map<Text, Int>()
+  for at, splice in soundtrack.splices(plan, 0) {
+    found[wedding.music[plan.rounds()[at].passage].name] = splice.offset
+  }
+
+  found
+}
+
+type Edit = remove | move_down | allow_cut | add_another
+
+// Makes the edit, says yes to whatever is asked, and returns whether there was a warning.
+fn carry_out(tab: BrowserTab, change: Edit, at: Int) -> Bool {
+  tab.click("Edit {example_passages[at]}")
+  match change {
+    :remove => tab.click("Remove this passage")
+    :allow_cut => tab.type("Play at least", "can be left out")
+    :add_another => tab.click("Add a passage")
+    :move_down => {
+      tab.click("Reorder")
+      tab.focus(css("dialog li:nth-child({at + 1}) button"))
+      for key in ["space", "down", "space"] { tab.press(key) }
+    }
+  }
+
+  was_warned = is_warning(tab)
+  if tab.count(css("dialog")) > 0 {
+    tab.click(if change == :remove { "Remove" } else { "Keep this order" })
+  }
+
+  was_warned
+}
+
+test "there's a warning for just those edits that give a passage another stretch of the recording" {
+  set_time_limit(120s)
+  change = each(Edit.remove, :move_down, :allow_cut, :add_another)
+  tab = open_with_recording()
+  before = stretches(examples.example())
+  for at in 0..if change == :move_down { 4 } else { 5 } {
+    was_warned = carry_out(tab, change, at)
+    saved = tab.stored(:local, "wedding") else json.encode(examples.example())
+    after = stretches(json.decode<Wedding>(saved))
+    expect was_warned == after.any((name, offset) => (before.get(name) else offset) != offset)
+    if tab.is_enabled("Undo") { tab.click("Undo") }
+  }
 }
