@@ -21,12 +21,9 @@ The brief doesn't settle these. Each says what the page does today.
    each other. Refusing such aisles would stop some saved plans from opening.
 3. **Does the gap apply between people who turn opposite ways?** It does, as if both turned the same
    way, until the first is in place. That can hold a quick walker back, and counts toward "too short".
-4. **Should a recording follow its passages?** It's cut up by the marks in their present order. So
-   after a passage is removed or moved, the rehearsal plays the wrong stretches. The sheets aren't
-   affected, and "can be left out" cuts a passage properly.
-5. **Should unfinished drawings and taps be kept?** A drawing is dropped on going to another screen,
+4. **Should unfinished drawings and taps be kept?** A drawing is dropped on going to another screen,
    and both are dropped on Escape or a reload, without asking.
-6. **Is "6,5" one phrase or two?** It's two, though a comma is a decimal mark in every other field.
+5. **Is "6,5" one phrase or two?** It's two, though a comma is a decimal mark in every other field.
 
 ## Using it
 
@@ -115,6 +112,11 @@ error. No test checks what comes out of the speakers, or where a printer breaks 
 - **Everyone keeps a steady pace,** and stops only for their pause. Each side fills from its far end,
   and people draw their trains in when they reach their places. Enter a couple as one person.
 - **A name that's shared** by two people or two passages is numbered in their order, as in "Verse #2".
+- **The marks describe a recording in their order,** from its first note. So once a passage is removed
+  or moved, the later ones no longer line up with it, and the rehearsal plays the wrong stretches. The
+  sheets aren't affected, and "can be left out" is the way to allow a cut. While a recording is in use,
+  the page asks before it removes any passage but the last, and "Reorder" gives the same warning. If
+  the passages change while it's asking, none is removed.
 - **The order** changes only in "Change the order". A new person goes just ahead of the last.
 - **The limits** are 30 people, an aisle of 200 m with ten corners, and 16 passages of 32 phrases. A
   passage can be played up to six times, and the marks may allow up to 5,000 arrangements. With all of

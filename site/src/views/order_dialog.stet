@@ -8,6 +8,7 @@ pub view OrderDialog(
   hint: Str,
   accept: Str,
   names: List<Text>,
+  warning: Str = "",
   on.accept: List<Int>,
   on.close,
 ) {
@@ -17,6 +18,7 @@ pub view OrderDialog(
     <div class="stack">
       <h2>{title}</h2>
       <p class="hint">{hint}</p>
+      if not warning.is_empty() { <p class="alert warning">{warning}</p> }
       <Sortable
         items={@order}
         id={at => at}

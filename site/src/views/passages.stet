@@ -1,16 +1,21 @@
 // The music's passages, with a form for the one that's open.
 import icons { Icon }
+import widgets/dialog
 import widgets/toasts
 import ../rules/music { Music, Passage, Plays, most_passages, most_phrases, most_plays }
 import ../rules/phrase_list
 import ../rules/planner { longest_lead_in }
 import ../rules/summary { times }
 import ../rules/units { seconds }
+import ../speaker
 import ../store
 import ./fields { AmountField, Note, TextField }
 import ./mark_by_ear { MarkByEar }
 import ./order_dialog { OrderDialog }
 import ./recording { RecordingPicker }
+
+// The marks describe the recording in their order, from its first note.
+const recording_warning = "If you remove or move a passage, the later passages will no longer line up with the recording. To allow a cut, set “Play at least” to “can be left out” instead."
 
 var open: Int? = none
 
@@ -28,9 +33,29 @@ fn add_passage() {
   Window.focus("passage-name")
 }
 
-fn remove_passage(at: Int) {
+action remove_passage(at: Int) {
+  skip if running
+
+  passages = copy store.wedding.music
+  if speaker.recording is not none and at < passages.size - 1 {
+    question = "Remove {summary.passage_name(store.plan, at)}?"
+    is_agreed = await dialog.confirm(
+      question,
+      detail: recording_warning,
+      accept: "Remove",
+      is_destructive: true,
+    )
+    if not is_agreed { return }
+
+    // Undo or another tab may have changed the passages while the question was open.
+    if store.wedding.music != passages {
+      toasts.show("The passages have changed, so none was removed.", kind: :warning)
+      return
+    }
+  }
+
   @open = none
-  set_passages(store.wedding.music[..at] + store.wedding.music[at + 1..])
+  set_passages(passages[..at] + passages[at + 1..])
 }
 
 pub view Passages() {
@@ -177,6 +202,7 @@ view Reorder() {
       key={names}
       title="The passages"
       hint="Drag them into the order in which they’re written."
+      warning={if speaker.recording is none { "" } else { recording_warning }}
       accept="Keep this order"
       names={names}
       on.accept={

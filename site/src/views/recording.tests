@@ -63,6 +63,35 @@ test "with a recording, removing the first passage asks first" {
   expect passage_names(tab) == example_passages and tab.is_disabled("Undo")
 }
 
+test "the last passage goes with no question, and so does any if there's no recording" {
+  tab = open_with_recording()
+  for control in ["Edit Cadence", "Remove this passage"] { tab.click(control) }
+  expect tab.count(css("dialog")) == 0 and passage_names(tab) == example_passages[..4]
+  for control in ["Remove the recording", "Edit Intro", "Remove this passage"] {
+    tab.click(control)
+  }
+
+  expect tab.count(css("dialog")) == 0 and passage_names(tab) == example_passages[1..4]
+}
+
+test "reordering is warned of only with a recording" {
+  tab = open_with_recording()
+  tab.click("Reorder")
+  expect is_warning(tab)
+  for control in ["Cancel", "Remove the recording", "Reorder"] { tab.click(control) }
+  expect tab.is_visible("Keep this order") and not is_warning(tab)
+}
+
+test "a yes removes nothing if another tab has changed the passages meanwhile" {
+  tab = open_with_recording()
+  for control in ["Edit Intro", "Remove this passage"] { tab.click(control) }
+  example = examples.example()
+  tab.store(:local, "wedding", json.encode(Wedding { ..example, music: example.music[2..] }))
+  tab.click("Remove")
+  expect passage_names(tab) == example_passages[2..]
+  expect tab.has_text(css(".toast"), "none was removed")
+}
+
 // Where in the recording the rehearsal finds each passage that it plays.
 fn stretches(wedding: Wedding) -> Map<Text, Int> {
   plan = wedding.plan()
