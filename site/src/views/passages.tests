@@ -123,3 +123,13 @@ test "a list that's refused for any reason stays to be mended, and isn't planned
 
   expect tab.count(role(:alert)) == 0
 }
+
+test "a decimal comma in a list of phrases is refused, with the two ways to write it" {
+  typed = each("7,5 7,5", "6,5", "8, 6,5", "6,5, 8")
+  tab = open_music()
+  tab.click("Edit Cadence")
+  enter(tab, "Phrase lengths", typed)
+  expect tab.value("Phrase lengths") == typed
+  expect figures(tab) == example_figures and tab.is_disabled("Undo")
+  expect tab.has_text(role(:alert), "“7.5”") and tab.has_text(role(:alert), "“7, 5”")
+}
