@@ -21,3 +21,10 @@ expect read("8, 8,6.5  4") == some([80, 80, 65, 40])
 expect ["", " , ", "8, x", "8 0", "601", "1 ".repeat(33)].all(text => read(text) is none)
 
 test "what's written reads back" (phrases: Phrases) { expect read(write(phrases)) == phrases }
+
+test "lengths that are written with decimal commas are never taken for others" (phrases: Phrases) {
+  lengths = phrases.map(length => Unit.seconds.number(length).replace(".", ","))
+  for between in [" ", ", ", "  ", " , "] {
+    if read(lengths.join(between)) is some(taken) { expect taken == phrases }
+  }
+}
