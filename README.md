@@ -23,7 +23,6 @@ The brief doesn't settle these. Each says what the page does today.
    way, until the first is in place. That can hold a quick walker back, and counts toward "too short".
 4. **Should unfinished drawings and taps be kept?** A drawing is dropped on going to another screen,
    and both are dropped on Escape or a reload, without asking.
-5. **Is "6,5" one phrase or two?** It's two, though a comma is a decimal mark in every other field.
 
 ## Using it
 
@@ -117,6 +116,9 @@ error. No test checks what comes out of the speakers, or where a printer breaks 
   sheets aren't affected, and "can be left out" is the way to allow a cut. While a recording is in use,
   the page asks before it removes any passage but the last, and "Reorder" gives the same warning. If
   the passages change while it's asking, none is removed.
+- **A comma separates phrases,** though it's a decimal mark in every other field. So a list is refused
+  if something between its spaces is two whole numbers joined by one comma, as in "7,5" or "6,5, 8".
+  Write "7.5" or "7, 5". "8,8,8" is three phrases.
 - **The order** changes only in "Change the order". A new person goes just ahead of the last.
 - **The limits** are 30 people, an aisle of 200 m with ten corners, and 16 passages of 32 phrases. A
   passage can be played up to six times, and the marks may allow up to 5,000 arrangements. With all of

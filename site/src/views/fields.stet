@@ -45,9 +45,10 @@ pub view AmountField(
   </label>
 }
 
-// What's under a field. It always has room for both texts, since a field is often left by pressing
-// a button, which mustn't move before it's released.
-pub view Note(hint: Str, refusal: Str, is_refused: Bool) {
+// What's under a field. It always has room for each of its texts, since a field is often left by
+// pressing a button, which mustn't move before it's released. If `refusal` varies, `room_for` lists
+// all that it can be.
+pub view Note(hint: Str, refusal: Str, is_refused: Bool, room_for: List<Text> = []) {
   <small class="field-note">
     <span class.unseen={is_refused}>{hint}</span>
     if is_refused {
@@ -55,6 +56,7 @@ pub view Note(hint: Str, refusal: Str, is_refused: Bool) {
     } else {
       <span class="unseen">{refusal}</span>
     }
+    for text in room_for { <span class="unseen">{text}</span> }
   </small>
 }
 

@@ -17,6 +17,12 @@ import ./recording { RecordingPicker }
 // The marks describe the recording in their order, from its first note.
 const recording_warning = "If you remove or move a passage, the later passages will no longer line up with the recording. To allow a cut, set “Play at least” to “can be left out” instead."
 
+const list_refusal =
+  "Not used yet. Enter up to {most_phrases} lengths, each from 0.5 to 600 seconds."
+
+const comma_refusal =
+  "Not used yet. In place of “7,5”, write “7.5” for one phrase, or “7, 5” for two."
+
 var open: Int? = none
 
 fn set_passages(passages: List<Passage>) {
@@ -152,7 +158,10 @@ view PassageForm(at: Int, passage: Passage) {
       />
       <Note
         hint="In seconds, such as 8, 8, 6.5"
-        refusal="Not used yet. Enter up to {most_phrases} lengths, each from 0.5 to 600 seconds."
+        refusal={
+          if phrase_list.has_unclear_comma(@refused else "") { comma_refusal } else { list_refusal }
+        }
+        room_for={[list_refusal, comma_refusal]}
         is_refused={@refused is not none}
       />
     </label>

@@ -102,7 +102,7 @@ test "one slip in a list of phrases doesn't wipe out the list" {
 }
 
 test "a list that's refused for any reason stays to be mended, and isn't planned with" {
-  typed = each("8, soon", "8, 0.4", "8, 601", "8, -1", "", "1 ".repeat(33))
+  typed = each("8, soon", "8, 0.4", "8, 601", "8, -1", "", "1 ".repeat(33), "7,5 7,5")
   tab = open_music()
   tab.click("Edit Cadence")
   enter(tab, "Phrase lengths", "8, 8.5")
