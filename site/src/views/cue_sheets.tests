@@ -1,5 +1,7 @@
 import test_tabs { BrowserTab, css, open_tab }
 import ../helpers { enter, grand_wedding, open_with }
+import ../rules/examples
+import ../rules/wedding { Wedding }
 
 with test_tabs
 
@@ -120,4 +122,18 @@ test "the door is told to hold a quick walker until they can't catch up" {
   tab.click("Cue sheets")
   expect not tab.has_text(css(".sheet[aria-label='At the door']"), "2.5 m")
   expect tab.texts(css(".door-cues tbody tr:nth-child(5) td")).has("14.8 s after Maya")
+}
+
+test "a plan in feet has its sheets in feet" {
+  tab = open_with(Wedding { ..examples.example(), units: :imperial })
+  tab.click("Cue sheets")
+  expect door_column(tab, "You should see") == [
+    "The aisle is empty",
+    "Priya is 17.1 ft along",
+    "Jonah is 18.4 ft along",
+    "Clara is 17.1 ft along",
+    "Maya is 31.5 ft along",
+    "Theo is 19.7 ft along",
+    "Wren is 16.2 ft along",
+  ]
 }
