@@ -36,11 +36,13 @@ test "no field moves the editor's controls, whether it refuses an entry or takes
   }
 }
 
-test "neither message about a list of phrases moves the controls, at any width" {
+test "neither message about a list of phrases moves the controls" {
   set_time_limit(120s)
   tab = open_tab("/")
   for control in ["Music", "Edit Bridge"] { tab.click(control) }
-  for width in [320, 480, 510, 540] {
+
+  // At about 460 pixels, one of them fits on a line and the other doesn't.
+  for width in [320, 440, 460, 480, 540] {
     tab.resize(width, 2400)
     before = tab.bounding_box("Remove this passage")
     for typed in ["soon", "7,5", "8"] {
