@@ -9,21 +9,6 @@ server. It's written in Stet, whose pages are experimental, and has only been tr
     stet test           # runs the tests, some of them in Chromium
     stet release        # writes the site to site/dist
 
-## Questions for the owner
-
-The brief doesn't settle these. Each says what the page does today.
-
-1. **Is the gap at a corner a tape's length, or a straight line?** It's along the aisle. So a gap of
-   2.5 m can be 1.8 m across a right angle, 1.2 m across the sharpest corner, and 0.9 m between the
-   two sides of a U, with no warning. Keeping it in a straight line would take more music.
-2. **Should people be kept clear of a crossing?** If the row of places, or the line outside the door,
-   lies across the aisle, the page and the sheets warn of it, but the plan can still walk people into
-   each other. Refusing such aisles would stop some saved plans from opening.
-3. **Does the gap apply between people who turn opposite ways?** It does, as if both turned the same
-   way, until the first is in place. That can hold a quick walker back, and counts toward "too short".
-4. **Should unfinished drawings and taps be kept?** A drawing is dropped on going to another screen,
-   and both are dropped on Escape or a reload, without asking.
-
 ## Using it
 
 It opens on an example. Change that, or choose **Plan**, and then **Start a new plan**.
@@ -87,18 +72,24 @@ These are only tested:
   has to arrive at the plan's starts and ending.
 - The wording of the warnings, and every figure and drawing on the page.
 - Turning what's typed into millimeters and tenths of a second. "As entered" above means after that.
+- Asking or warning before a recording stops lining up with its passages.
 - Saving, undo, files, dragging and tapping.
 
 The tests cover which parts of a recording are scheduled, and that one loads and plays without an
-error. No test checks what comes out of the speakers, or where a printer breaks the pages.
+error. They measure that each of the example's sheets fits a page. No test checks what comes out of the
+speakers, or where a printer breaks the pages.
 
 ## Where the brief was silent
 
 - **Around a corner, the gap is measured along the aisle,** as a tape on the floor would measure it.
-  The straight line across the corner is shorter. An aisle is refused if it turns by more than about
-  120° or comes within 0.9 m of itself. If the row of places at the front runs into the aisle, or
-  either of those crosses the line that waits straight back from the door, the page and the sheets
-  warn of that.
+  So a gap of 2.5 m can be 1.8 m across a right angle, 1.2 m across the sharpest corner, and 0.9 m
+  between the two sides of a U, with no warning. An aisle is refused if it turns by more than about
+  120° or comes within 0.9 m of itself.
+- **A crossing is only warned of.** If the row of places at the front runs into the aisle, or either of
+  those crosses the line that waits straight back from the door, the page and the sheets say so. The
+  plan can still walk people into each other there.
+- **The gap applies between people who turn opposite ways,** as if both turned the same way, until the
+  first is in place. That can hold a quick walker back, and counts toward "too short".
 - **The aisle is clear** once everyone ahead has finished their pause and drawn their train off it.
   Someone who waits for that still keeps the gap.
 - **Whoever walks last** is timed to the last note and stays at the front, so that cue may be a count
@@ -119,6 +110,8 @@ error. No test checks what comes out of the speakers, or where a printer breaks 
 - **A comma separates phrases,** though it's a decimal mark in every other field. So a list is refused
   if something between its spaces is two whole numbers joined by one comma, as in "7,5" or "6,5, 8".
   Write "7.5" or "7, 5". "8,8,8" is three phrases.
+- **Unfinished drawings and taps are dropped** without asking, on Escape or a reload. A drawing is
+  also dropped on going to another screen.
 - **The order** changes only in "Change the order". A new person goes just ahead of the last.
 - **The limits** are 30 people, an aisle of 200 m with ten corners, and 16 passages of 32 phrases. A
   passage can be played up to six times, and the marks may allow up to 5,000 arrangements. With all of
