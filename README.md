@@ -18,11 +18,35 @@ It opens on an example. Change that, or choose **Plan**, and then **Start a new 
 2. **People.** Give each a pace, a train, a pause at the front and a side to turn to.
 3. **Music.** Type the lengths of the phrases or tap them in by ear, and say which passages may be
    repeated or left out. If you choose a recording, the rehearsal plays it with those repeats and cuts.
+   "The last walker has their own music" adds a break and a second piece, which is edited in the same way.
 4. **Scrub or play** the timeline to watch everyone enter, pause and turn aside.
 5. **Cue sheets** prints one sheet for the person at the door, and one for the musician.
 
 The browser keeps one plan, and **Plan** saves it to a file or opens another. A recording isn't saved.
 A field is taken on Enter, or when you leave it, leave the page or print.
+
+## When the last walker has their own music
+
+It's off in the example and in older plans. The piece belongs to whoever walks last, who's "she" here.
+
+- **The first piece** is for everyone else. They're all in place by its last note, with their trains
+  drawn in, and each enters as late as that allows. If it's too short, the first ones start early. With
+  nobody ahead of her, it's the shortest arrangement that covers its lead-in.
+- **The break** is from 0 to 120 s, and is silent. Neither she nor her piece begins until it's over. If
+  people are late, both sheets say that it begins only once everyone is in place.
+- **Her piece** is the shortest arrangement that has time for her lead-in and her walk, and she reaches
+  the front on its last note. If it's too short, it's all played and she enters sooner into it. If it's
+  shorter than her walk, she enters as the break ends, and it begins late enough to end as she arrives.
+- **Leftover seconds** are shown for each piece: those between its lead-in and its first entry, and
+  those of the first piece that play on once everyone is in place. A piece that's too short is named in
+  a warning, and the other's leftover never makes up for it.
+- **The least waits** also keep her out until everyone ahead is in place. They don't include the break.
+- **One clock** runs from the first piece's first note. Each piece has its own recording, its own
+  warnings about that, and its own limits on passages and arrangements.
+- **Turning it off** removes her piece and the break, and Undo brings them back. Turning it on again
+  starts a new piece. Her recording is kept meanwhile, and isn't played.
+- **Names.** A piece with no name is "Piece 1" or "Piece 2", and two with the same name are numbered.
+  Passages are told apart across both pieces, and the numbers of unnamed ones run on from the first.
 
 ## The rules that it keeps
 
