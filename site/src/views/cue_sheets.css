@@ -5,6 +5,7 @@ header p { margin: 0; color: var(--primary-text); font-family: var(--font-headin
 h2 { margin: 0; font-size: 2rem }
 footer, .who small { color: var(--muted-foreground); font-size: 0.8rem }
 .who { display: grid; min-width: 6rem }
+.unbroken { white-space: nowrap }
 
 @media screen {
   .sheet { padding: clamp(1rem, 4vw, 2.5rem); border: 1px solid var(--border); border-radius: 4px; background: var(--card); box-shadow: 0 2px 12px #0000000f }

@@ -57,11 +57,24 @@ view DoorCues() {
     view cell(cue, field) {
       if field == "who" {
         <span class="who"><b>"{cue.number}. {cue.who}"</b>" "<small>{cue.role}</small></span>
+      } else if field == "listen_for" {
+        <ListenFor words={cue.listen_for}/>
       } else {
         "{@table.cell_text(cue, field)}"
       }
     }
   </data_table.Table>
+}
+
+// A line never breaks between "phrase" and its number.
+view ListenFor(words: Str) {
+  (start, last_word) = words.cut_last(' ')
+
+  if start.strip_suffix(", phrase") is some(passage) and last_word is some(number) {
+    <span>"{passage}, "<span class="unbroken">"phrase {number}"</span></span>
+  } else {
+    {words}
+  }
 }
 
 view MusicCues() {

@@ -137,3 +137,20 @@ test "a plan in feet has its sheets in feet" {
     "Wren is 16.2 ft along",
   ]
 }
+
+test "no line at the door breaks between a phrase and its number" {
+  set_time_limit(120s)
+  tab = open_tab("/")
+  tab.click("Cue sheets")
+  expect tab.texts(css(".door-cues .unbroken")) == [1, 2, 1, 2, 2, 1].map(it => "phrase {it}")
+  for (width, is_printing) in [
+    (320, false), (390, false), (770, false), (820, false), (1280, false), (624, true), (680, true),
+    (740, true),
+  ] {
+    tab.resize(width, 1000)
+    tab.set_printing(is_printing)
+
+    // Two lines are over 30 pixels high.
+    expect tab.bounding_boxes(css(".door-cues .unbroken")).count(it => it.height <= 21.0) == 6
+  }
+}
