@@ -26,16 +26,18 @@
 .music > .passage {
   top: var(--ruler);
   height: calc(var(--music) - 4px);
-  overflow: hidden;
   border-right: 2px solid var(--card);
   border-radius: 5px;
   background: light-dark(#efe2c6, #4a3f28);
   line-height: calc(var(--music) - 4px);
-  text-indent: 0.4rem;
-  text-overflow: ellipsis;
+  container-type: inline-size;
 }
 .music > .repeat { background: light-dark(#f7efdc, #383122); font-style: italic }
 .music > .phrase { top: calc(var(--ruler) + var(--music) - 9px); bottom: 0; border-left: 1px solid light-dark(#dccfb4, #4d4433) }
+
+/* A name is shortened by whole letters, and left off a bar that has no room for one and the dots. */
+.name { display: block; overflow: hidden; text-indent: 0.4rem; text-overflow: ellipsis }
+@container (width < 2.5em) { .name { visibility: hidden } }
 
 .walking { overflow: hidden; border-radius: 4px 0 0 4px; background: var(--strong); color: #fff; font-size: 0.7rem; line-height: calc(var(--lane) - 4px); text-indent: 0.35rem }
 .pausing { background: radial-gradient(light-dark(var(--strong), #fffa) 1px, transparent 1.4px) 0 0 / 4px 4px, var(--soft) }
@@ -57,7 +59,11 @@ input::-moz-range-thumb { width: 1px; border: 0 }
 .legend i { width: 0.9rem; height: 0.7rem; border-radius: 2px }
 
 @media (max-width: 40rem) {
-  .timeline { grid-template-columns: 4.5rem minmax(0, 1fr); gap: 0.4rem }
-  .music > .passage { font-size: 0.7rem; text-indent: 0.2rem; text-overflow: clip }
+  .timeline { --music: 6.2rem; grid-template-columns: 4.5rem minmax(0, 1fr); gap: 0.4rem }
   .names small, .ruler > div:nth-child(even) { display: none }
+
+  /* The passages are too narrow to write across, so their names run down them. */
+  .music > .passage { display: flex; justify-content: center; border-right-width: 1px; font-size: 0.7rem; line-height: 1.1 }
+  .passage .name { flex: none; visibility: visible; writing-mode: vertical-rl; text-indent: 0.25rem }
+  @container (width < 1em) { .passage .name { visibility: hidden } }
 }

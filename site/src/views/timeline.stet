@@ -56,8 +56,10 @@ view MusicLane() {
       if phrase.number == 1 {
         end = phrase.start + @plan.passages[phrase.passage].length()
         <Bar class="passage" class.repeat={phrase.round > 1} from={phrase.start} to={end}>
-          if phrase.round > 1 { "↻ " }
-          {summary.passage_name(@plan, phrase.passage)}
+          <span class="name">
+            if phrase.round > 1 { "↻ " }
+            {summary.passage_name(@plan, phrase.passage)}
+          </span>
         </Bar>
       }
       <Bar class="phrase" from={phrase.start} to={phrase.start}>""</Bar>
