@@ -4,7 +4,7 @@ import ./music {
 }
 import ./party { most_walkers }
 import ./procession {
-  Procession, are_all_needed, are_safe_waits, is_in_time, is_well_spaced, keeps_to,
+  Procession, are_all_needed, are_in_place, are_safe_waits, is_in_time, is_well_spaced, keeps_to,
 }
 import ./walk { Walk }
 
@@ -17,7 +17,7 @@ pub type LeadIn = Int where 0 <= it <= longest_lead_in
 pub type Entries = on_phrases | counted
 
 // One way that the procession could go, which needn't be one that the planner would think of. The
-// repeats are allowed, nobody bunches up, and the last walker is there by the last note.
+// repeats are allowed, nobody bunches up, and the last walker has their share of the piece.
 pub spec fn is_workable(
   walks: [Walk],
   passages: [Passage],
@@ -50,8 +50,8 @@ pub type Plan {
   claim music.written(@phrases) == music.score(@passages, @plays)
   claim music.is_unbroken(@phrases, @ending)
 
-  // The last walker reaches the front just as the music ends.
-  claim @starts[@walks.size - 1] + @walks[@walks.size - 1].reaches_front() == @ending
+  // The last walker reaches the front just as the music ends, unless they wait for the next piece.
+  claim @starts[@walks.size - 1] + @walks[@walks.size - 1].share_of_piece() == @ending
 
   // A plan that says so has each of the others enter just as one of its phrases begins.
   claim if @entries == :on_phrases {
@@ -77,6 +77,25 @@ pub fn Plan.leftover(self) -> Int {
   claim @lead_in + result + (@ending - @starts[0]) == whole_passages(@passages, @plays)
 
   @starts[0] - @lead_in
+}
+
+// The rest of what's left over, which plays on once everyone is in place. There's none unless the
+// last walker waits for the next piece, and has someone ahead.
+pub fn Plan.plays_on(self) -> Int {
+  spec ahead = @walks.size - 1
+  claim if ahead == 0 or not @walks[ahead].waits_for_next_piece {
+    result == 0
+  } else {
+    result >= 0 and every now: Int {
+      are_in_place(@walks[..ahead], @starts, now) == (now >= @ending - result)
+    }
+  }
+
+  last = @walks.size - 1
+  if last == 0 or not @walks[last].waits_for_next_piece { return 0 }
+  var in_place = @starts[0] + @walks[0].settles()
+  for at in 1..last { in_place = max(in_place, @starts[at] + @walks[at].settles()) }
+  @ending - in_place
 }
 
 // The first phrase of each time through each passage.

@@ -98,6 +98,12 @@ fn is_crowded(leader: Walk, follower: Walk, delay: Int) -> Bool {
   false
 }
 
+fn next_chance_after(planned: Plan, start: Int) -> Int {
+  if planned.entries == :counted { return start + 1 }
+  phrase = planned.phrases.first_where(it => it.start == start) else panic("mid-phrase")
+  phrase.start + phrase.length
+}
+
 test "a plan holds up when it's acted out" (
   guests: [Guest; 4],
   parts: [Part; 3],
@@ -114,14 +120,7 @@ test "a plan holds up when it's acted out" (
     }
 
     // Nobody is sent in any earlier than they have to be.
-    next_chance = match planned.entries {
-      :counted => starts[at] + 1
-      :on_phrases => {
-        phrase = planned.phrases.first_where(it => it.start == starts[at]) else panic("mid-phrase")
-        phrase.start + phrase.length
-      }
-    }
-
+    next_chance = next_chance_after(planned, starts[at])
     expect any later in at + 1..4 {
       next_chance >= starts[later]
         or is_crowded(walks[at], walks[later], starts[later] - next_chance)
@@ -143,5 +142,52 @@ test "music that can all be left out is still played" {
   optional: Music = [Passage { name: "Air", phrases: [120], fewest: 0, most: 2 }]
   for entries in Entries.all {
     expect plan([plain, plain], optional, 0, entries).plays == [2]
+  }
+}
+
+const awaiting = Walk { ..plain, aside: 0, waits_for_next_piece: true }
+
+test "those ahead of someone who waits for the next piece are in place by the last note" {
+  // Each is in place 28 s after they enter.
+  counted = plan([plain, plain, awaiting], piece, 30, :counted)
+  expect (counted.plays, counted.ending, counted.starts[..2]) == ([1, 2, 1], 360, [40, 80])
+  expect (counted.leftover(), counted.plays_on(), counted.least_waits) == (10, 0, [0, 40, 280])
+
+  phrased = plan([plain, plain, awaiting], piece, 30, :on_phrases)
+  expect (phrased.plays, phrased.ending, phrased.starts[..2]) == ([1, 3, 0], 410, [50, 110])
+  expect (phrased.leftover(), phrased.plays_on()) == (20, 20)
+}
+
+test "with nobody ahead of someone who waits, a piece only has to cover its lead-in" {
+  lengths = [170, 171, 481].map(lead_in => {
+    planned = plan([awaiting], piece, lead_in, :on_phrases)
+    (planned.ending, planned.leftover(), planned.plays_on())
+  })
+
+  expect lengths == [(170, 0, 0), (240, 69, 0), (480, -1, 0)]
+}
+
+test "a plan for those ahead of someone who waits holds up when it's acted out" (
+  guests: [Guest; 3],
+  parts: [Part; 3],
+  lead_in: Few,
+  preferred: Entries,
+) {
+  walks = guests.map(guest => guest.walk())
+  planned = plan(walks + [awaiting], parts.map(part => part.passage()), 40 * lead_in, preferred)
+  starts = planned.starts
+  in_place = List.filled_by(3, at => starts[at] + act_out(walks[at], true).size)
+  expect planned.plays_on() >= 0 and in_place.max() == planned.ending - planned.plays_on()
+  for at in 0..3 {
+    expect every later in at + 1..3 {
+      not is_crowded(walks[at], walks[later], starts[later] - starts[at])
+    }
+
+    // Anyone who went in at their next chance would miss the last note, or be in someone's way.
+    next_chance = next_chance_after(planned, starts[at])
+    expect in_place[at] + next_chance - starts[at] > planned.ending or any later in at + 1..3 {
+      next_chance >= starts[later]
+        or is_crowded(walks[at], walks[later], starts[later] - next_chance)
+    }
   }
 }

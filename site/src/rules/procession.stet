@@ -39,11 +39,16 @@ pub spec fn is_well_spaced(walks: [Walk], starts: [Int]) -> Bool {
   }
 }
 
-// These starts are safe, and get the last walker to the front by `ending`.
+// These starts are safe, and leave the last walker their share of a piece that ends at `ending`.
 pub spec fn is_in_time(walks: [Walk], starts: [Int], ending: Int) -> Bool {
   walks.size >= 1
     and is_well_spaced(walks, starts)
-    and starts[walks.size - 1] + walks[walks.size - 1].reaches_front() <= ending
+    and starts[walks.size - 1] + walks[walks.size - 1].share_of_piece() <= ending
+}
+
+// All of these people are at their places, with their trains drawn in.
+pub spec fn are_in_place(walks: [Walk], starts: [Int], now: Int) -> Bool {
+  walks.size <= starts.size and every at, walk in walks { is_settled(walk, now - starts[at]) }
 }
 
 // All but the last walker start on one of the marks, if there are any.
@@ -51,7 +56,7 @@ pub spec fn is_on_marks(starts: [Int], marks: [Int]) -> Bool {
   marks.is_empty() or every at in 0..starts.size - 1 { marks.has(starts[at]) }
 }
 
-// The last walker starts so as to reach the front at `ending`. Each of the others starts as late as
+// The last walker's share of the piece runs up to `ending`. Each of the others starts as late as
 // they safely can, or else at the last of the `marks` before that, if there is one.
 pub fn Procession.starts(self, ending: Int, marks: [Int]) -> List<Int> {
   proved require every mark in marks { mark >= 0 }
@@ -62,7 +67,7 @@ pub fn Procession.starts(self, ending: Int, marks: [Int]) -> List<Int> {
   require ending >= 0
   claim never panics
   claim is_well_spaced(@walks, result)
-  claim result[@walks.size - 1] + @walks[@walks.size - 1].reaches_front() == ending
+  claim result[@walks.size - 1] + @walks[@walks.size - 1].share_of_piece() == ending
   claim result[0] >= -most_walkers * longest_headway
   claim every at in 0..result.size - 1 {
     marks.has(result[at]) or every mark in marks { result[at] < mark }
@@ -76,7 +81,7 @@ pub fn Procession.starts(self, ending: Int, marks: [Int]) -> List<Int> {
   }
 
   last = @walks.size - 1
-  var starts = List.filled(@walks.size, ending - @walks[last].reaches_front())
+  var starts = List.filled(@walks.size, ending - @walks[last].share_of_piece())
   for at in reverse 0..last {
     invariant every start in starts { start >= (at - starts.size) * longest_headway }
     invariant every later in 0..starts.size {

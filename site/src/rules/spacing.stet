@@ -11,11 +11,13 @@ pub spec fn has_room(leader: Walk, follower: Walk, delay: Int, now: Int) -> Bool
 }
 
 // A follower who starts `delay` ticks after the leader has room for the whole of the walk, and
-// finds the aisle clear if they're to wait for that.
+// finds the aisle clear, or the leader in place, if they're to wait for that.
 pub spec fn is_safe_delay(leader: Walk, follower: Walk, delay: Int) -> Bool {
   has_waited = if follower.waits_for_clear_aisle { has_left_aisle(leader, delay) }
+  finds_in_place = if follower.waits_for_next_piece { is_settled(leader, delay) }
   delay >= 1
     and has_waited
+    and finds_in_place
     and every now in 1..leader.settles() { has_room(leader, follower, delay, now) }
 }
 
@@ -26,6 +28,7 @@ pub fn headway(leader: Walk, follower: Walk) -> Int {
   claim not is_safe_delay(leader, follower, result - 1)
   claim result <= leader.settles()
 
+  if follower.waits_for_next_piece { return leader.settles() }
   var delay = if follower.waits_for_clear_aisle { leader.clears_aisle() } else { 1 }
   for now in 1..leader.settles() {
     invariant delay >= 1 and not is_safe_delay(leader, follower, delay - 1)

@@ -19,6 +19,7 @@ pub type Gap = Int where 500 <= it <= longest_aisle
 pub type Aside = Int where 0 <= it <= 50_000
 
 // `aside` is how far their place is from the front, and `gap` is the room that they leave ahead.
+// A last walker who has their own music waits for the next piece, and for everyone to be in place.
 pub data Walk {
   aisle: AisleLength,
   aside: Aside,
@@ -27,6 +28,7 @@ pub data Walk {
   pause: Pause,
   gap: Gap,
   waits_for_clear_aisle: Bool = false,
+  waits_for_next_piece: Bool = false,
 }
 
 // This and the next four count ticks from when the walker steps through the door.
@@ -47,7 +49,17 @@ pub fn Walk.clears_aisle(self) -> Int {
 pub fn Walk.reaches_place(self) -> Int { @leaves_front() + @aside.ceil_div(@pace) }
 
 // Someone who has reached their place draws their train in after them, at their own pace.
-pub fn Walk.settles(self) -> Int { @leaves_front() + (@aside + @train).ceil_div(@pace) }
+pub fn Walk.settles(self) -> Int {
+  claim every elapsed: Int { is_settled(self, elapsed) == (elapsed >= result) }
+
+  @leaves_front() + (@aside + @train).ceil_div(@pace)
+}
+
+// How much of the end of a piece the last walker takes. One who waits for the next takes none, and
+// is timed as if she started on the last note, since the way has to be clear for her by then.
+pub fn Walk.share_of_piece(self) -> Int {
+  if @waits_for_next_piece { 0 } else { @reaches_front() }
+}
 
 pub fn Walk.place(self) -> Int { @aisle + @aside }
 
