@@ -1,7 +1,7 @@
 // The words on the two cue sheets.
 import fields
 import ./music { Phrase }
-import ./planner { Plan }
+import ./plan { Plan }
 import ./summary { passage_name, phrase_name, round_name }
 import ./units { clock, seconds }
 import ./wedding { Wedding }
@@ -42,7 +42,7 @@ pub fn for_the_door(wedding: Wedding, plan: Plan) -> List<DoorCue> {
   }
 
   List.filled_by(plan.starts.size, at => {
-    phrase = music.phrase_at(plan.phrases, plan.starts[at])
+    phrase = music.phrase_at(plan.pieces[0].phrases, plan.starts[at])
     (who, role) = (wedding.party.name(at), wedding.party.walkers[at].role.trim())
     DoorCue {
       number: at + 1,
@@ -101,14 +101,14 @@ pub fn opening(wedding: Wedding, plan: Plan) -> Text {
 
 // There's a cue for each time through each passage.
 pub fn for_the_musician(wedding: Wedding, plan: Plan) -> List<MusicCue> {
-  claim result.size == plan.rounds().size and every at, round in plan.rounds() {
+  claim result.size == plan.pieces[0].rounds().size and every at, round in plan.pieces[0].rounds() {
     (result[at].play, result[at].time) == (round_name(plan, round), clock(round.start))
   }
 
-  rounds = plan.rounds()
+  rounds = plan.pieces[0].rounds()
   List.filled_by(rounds.size, at => {
     round = rounds[at]
-    length = plan.passages[round.passage].length()
+    length = plan.pieces[0].passages[round.passage].length()
     MusicCue {
       time: clock(round.start),
       play: round_name(plan, round),

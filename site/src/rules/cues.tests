@@ -1,6 +1,7 @@
 import ./examples
 import ./music { Passage, PhraseLength }
 import ./party { Party, Walker }
+import ./planner
 
 // The aisle is 15 m, and everyone takes 30 s over it. Each can follow the one before by 5 s.
 fn trio(passages: List<Passage>) -> Wedding {

@@ -56,4 +56,4 @@ pub fn blank() -> Wedding {
 }
 
 expect Shape.all.map(shape => shape.aisle().length()) == [15_000, 18_500, 20_162]
-expect blank().plan().leftover() >= 0
+expect blank().plan().pieces[0].leftover() >= 0

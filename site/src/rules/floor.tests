@@ -2,7 +2,7 @@
 import ./aisle { Aisle, Point }
 import ./music { Passage }
 import ./party { Party, Side, Walker }
-import ./planner { Plan }
+import ./plan { Plan }
 import ./route { Route }
 import ./scene { Figure }
 import ./shapes

@@ -1,4 +1,4 @@
-// Picks the repeats and the start times. Times are in ticks from the music's first note.
+// Picks one piece's repeats and start times. Times are in ticks from that piece's first note.
 import ./music {
   Arrangement, Music, Passage, Phrase, Plays, is_allowed, most_passages, whole_passages,
 }
@@ -31,8 +31,8 @@ pub spec fn is_workable(
       or every at in 0..walks.size - 1 { music.begins_phrase(passages, plays, starts[at]) })
 }
 
-// Only this file can make a Plan, so whatever is drawn or printed from one keeps these rules.
-pub type Plan {
+// Only this file can make a PiecePlan, so every piece of a plan keeps these rules.
+pub type PiecePlan {
   pub readonly walks: List<Walk>,
   pub readonly starts: List<Int>,
   pub readonly least_waits: List<Int>,
@@ -73,7 +73,7 @@ pub type Plan {
 
 // The music that's over when the lead-in and the procession have had theirs. It's heard before the
 // first entry, and is negative if the music is too short.
-pub fn Plan.leftover(self) -> Int {
+pub fn PiecePlan.leftover(self) -> Int {
   claim @lead_in + result + (@ending - @starts[0]) == whole_passages(@passages, @plays)
 
   @starts[0] - @lead_in
@@ -81,7 +81,7 @@ pub fn Plan.leftover(self) -> Int {
 
 // The rest of what's left over, which plays on once everyone is in place. There's none unless the
 // last walker waits for the next piece, and has someone ahead.
-pub fn Plan.plays_on(self) -> Int {
+pub fn PiecePlan.plays_on(self) -> Int {
   spec ahead = @walks.size - 1
   claim if ahead == 0 or not @walks[ahead].waits_for_next_piece {
     result == 0
@@ -99,7 +99,7 @@ pub fn Plan.plays_on(self) -> Int {
 }
 
 // The first phrase of each time through each passage.
-pub fn Plan.rounds(self) -> List<Phrase> {
+pub fn PiecePlan.rounds(self) -> List<Phrase> {
   claim every phrase in result { @phrases.has(phrase) }
   claim music.written(result) == music.first_phrases(@passages, @plays)
 
@@ -109,7 +109,7 @@ pub fn Plan.rounds(self) -> List<Phrase> {
 }
 
 // People are only counted in against what was asked if there's no way for them to wait for phrases.
-pub spec fn enters_as_asked(made: Plan, preferred: Entries) -> Bool {
+pub spec fn enters_as_asked(made: PiecePlan, preferred: Entries) -> Bool {
   made.entries == preferred
     or (made.entries == :counted and every plays: Arrangement {
       every starts: List<Int> {
@@ -121,7 +121,7 @@ pub spec fn enters_as_asked(made: Plan, preferred: Entries) -> Bool {
 }
 
 // No way that has time for everyone is passed over for one that's longer or too short.
-pub spec fn takes_least_music(made: Plan) -> Bool {
+pub spec fn takes_least_music(made: PiecePlan) -> Bool {
   every plays: Arrangement {
     every starts: List<Int> {
       if is_workable(made.walks, made.passages, plays, made.entries, starts)
@@ -133,7 +133,7 @@ pub spec fn takes_least_music(made: Plan) -> Bool {
 }
 
 // If the music is too short, all that's allowed is played, and no safe starts would miss by less.
-pub spec fn is_short_only_if_forced(made: Plan) -> Bool {
+pub spec fn is_short_only_if_forced(made: PiecePlan) -> Bool {
   if made.starts[0] >= made.lead_in { return true }
   is_all_played = every at, passage in made.passages { made.plays[at] == passage.most }
   is_all_played and every plays: Arrangement {
@@ -147,7 +147,7 @@ pub spec fn is_short_only_if_forced(made: Plan) -> Bool {
 
 // Takes the shortest arrangement that has time for everyone. If there isn't one with entries on
 // phrases, people are counted in. If there's still none, it takes all the music that there is.
-pub fn plan(walks: [Walk], passages: Music, lead_in: LeadIn, preferred: Entries) -> Plan {
+pub fn plan(walks: [Walk], passages: Music, lead_in: LeadIn, preferred: Entries) -> PiecePlan {
   require 1 <= walks.size <= most_walkers
   claim result.walks == walks and result.passages == passages and result.lead_in == lead_in
 
@@ -238,12 +238,12 @@ fn lay_out(
   plays: [Plays],
   lead_in: LeadIn,
   entries: Entries,
-) -> Plan {
+) -> PiecePlan {
   proved require is_allowed(passages, plays) and passages.size <= most_passages
   proved require entries == :counted or fits(party, passages, plays, lead_in, entries)
 
   starts = starts_for(party, passages, plays, entries)
-  Plan {
+  PiecePlan {
     walks: party.walks,
     starts,
     least_waits: party.least_waits(starts),

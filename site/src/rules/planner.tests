@@ -98,7 +98,7 @@ fn is_crowded(leader: Walk, follower: Walk, delay: Int) -> Bool {
   false
 }
 
-fn next_chance_after(planned: Plan, start: Int) -> Int {
+fn next_chance_after(planned: PiecePlan, start: Int) -> Int {
   if planned.entries == :counted { return start + 1 }
   phrase = planned.phrases.first_where(it => it.start == start) else panic("mid-phrase")
   phrase.start + phrase.length

@@ -1,5 +1,5 @@
 // Where everyone is at one moment. `now` is in ticks, and may fall between two of them.
-import ./planner { Plan }
+import ./plan { Plan }
 import ./walk { Walk, slowest }
 
 // The room between people who are lined up outside the door.

@@ -6,7 +6,7 @@ const bride = Walk { ..attendant, aside: 0, train: 3000 }
 
 // The attendant starts at 11 s and the bride at 20 s, and the music ends at 40 s.
 fn two_walkers() -> Plan {
-  planner.plan([attendant, bride], [Passage { name: "", phrases: [400] }], 0, :counted)
+  Plan(planner.plan([attendant, bride], [Passage { name: "", phrases: [400] }], 0, :counted))
 }
 
 test "people wait in line, with room for their trains" {
@@ -42,7 +42,7 @@ test "the bride stays at the front, with her train down the aisle" {
 test "the span covers an early start, and someone who's still moving when the music ends" {
   far = Walk { ..attendant, aside: 5000 }
   early = planner.plan([far, bride], [Passage { name: "", phrases: [250] }], 0, :counted)
-  expect span_of(early) == Span { from: -40, to: 310 }
+  expect span_of(Plan(early)) == Span { from: -40, to: 310 }
   expect span_of(two_walkers()) == Span { from: 0, to: 400 }
 }
 

@@ -1,5 +1,5 @@
 // What's heard when the rehearsal is played from some moment on. Times are in ticks.
-import ./planner { Plan }
+import ./plan { Plan }
 
 // A piece of the recording, which begins `offset` after its first note, and is played at `at`.
 pub data Splice { at: Int, offset: Int, length: Int }
@@ -7,10 +7,10 @@ pub data Splice { at: Int, offset: Int, length: Int }
 // The recording is taken to have each passage once, in the order in which they're marked.
 pub fn splices(plan: Plan, from: Int) -> List<Splice> {
   var found = List<Splice>()
-  for round in plan.phrases {
+  for round in plan.pieces[0].phrases {
     if round.number != 1 { continue }
-    length = plan.passages[round.passage].length()
-    offset = plan.passages[..round.passage].sum(passage => passage.length())
+    length = plan.pieces[0].passages[round.passage].length()
+    offset = plan.pieces[0].passages[..round.passage].sum(passage => passage.length())
     missed = max(from - round.start, 0)
     if missed < length {
       found.push(Splice {
@@ -34,8 +34,8 @@ pub fn bells(plan: Plan, from: Int) -> List<Chime> {
 // With no recording, a low note stands in for each phrase. They go around Pachelbel's bass line.
 pub fn phrase_notes(plan: Plan, from: Int) -> List<Chime> {
   ground = [293.7, 220.0, 246.9, 185.0, 196.0, 146.8, 196.0, 220.0]
-  notes = List.filled_by(plan.phrases.size, at => Chime {
-    at: plan.phrases[at].start,
+  notes = List.filled_by(plan.pieces[0].phrases.size, at => Chime {
+    at: plan.pieces[0].phrases[at].start,
     hertz: ground[at % 8],
   })
 

@@ -37,7 +37,7 @@ test "the recording is heard in whole passages, as often as they're played" (par
   var expected = List<Splice>(), at = 0, offset = 0
   for index, part in parts {
     length = part.phrases.sum()
-    for _ in 0..plan.plays[index] {
+    for _ in 0..plan.pieces[0].plays[index] {
       expected.push(Splice { at, offset, length })
       at += length
     }

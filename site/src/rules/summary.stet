@@ -2,7 +2,7 @@
 import unicode
 import ./music { Passage, Phrase }
 import ./names { told_apart }
-import ./planner { Plan }
+import ./plan { Plan }
 import ./scene
 import ./shapes
 import ./units { seconds }
@@ -13,16 +13,16 @@ import ./wedding { Wedding }
 const standing_room = 700.0
 
 pub fn passage_name(plan: Plan, at: Int) -> Text {
-  told_apart(List.filled_by(plan.passages.size, index => own_name(plan, index)))[at]
+  told_apart(List.filled_by(plan.pieces[0].passages.size, index => own_name(plan, index)))[at]
 }
 
 fn own_name(plan: Plan, at: Int) -> Text {
-  name = plan.passages[at].name.trim()
+  name = plan.pieces[0].passages[at].name.trim()
   if name.is_empty() { "Passage {at + 1}" } else { name }
 }
 
 pub proof fn no_two_passages_are_called_alike(plan: Plan, earlier: Size, later: Size) {
-  require earlier < later < plan.passages.size
+  require earlier < later < plan.pieces[0].passages.size
   claim if passage_name(plan, earlier) returns first {
     if passage_name(plan, later) returns second {
       unicode.name_key(first) != unicode.name_key(second)
@@ -46,13 +46,13 @@ pub fn allowance(passage: Passage) -> Text {
 // A passage's name, and which time through it is if it's repeated.
 pub fn round_name(plan: Plan, phrase: Phrase) -> Text {
   name = passage_name(plan, phrase.passage)
-  if plan.plays[phrase.passage] == 1 { return name }
+  if plan.pieces[0].plays[phrase.passage] == 1 { return name }
   "{name} ({["1st", "2nd", "3rd", "4th", "5th", "6th"][phrase.round - 1]} time)"
 }
 
 pub fn phrase_name(plan: Plan, phrase: Phrase) -> Text {
   name = round_name(plan, phrase)
-  if plan.passages[phrase.passage].phrases.size == 1 {
+  if plan.pieces[0].passages[phrase.passage].phrases.size == 1 {
     name
   } else {
     "{name}, phrase {phrase.number}"
@@ -60,13 +60,16 @@ pub fn phrase_name(plan: Plan, phrase: Phrase) -> Text {
 }
 
 pub fn sounding(plan: Plan, now: Int) -> Text {
-  if music.phrase_at(plan.phrases, now) is some(phrase) { return phrase_name(plan, phrase) }
+  if music.phrase_at(plan.pieces[0].phrases, now) is some(phrase) {
+    return phrase_name(plan, phrase)
+  }
+
   if now < 0 { "Before the music" } else { "The music has ended" }
 }
 
 pub fn arrangement(plan: Plan) -> Text {
   var changes = List<Text>()
-  for at, count in plan.plays {
+  for at, count in plan.pieces[0].plays {
     if count == 0 { changes.push("Leave out {passage_name(plan, at)}.") }
     if count > 1 {
       changes.push("Play {passage_name(plan, at)} {times(count)}.")
@@ -77,9 +80,9 @@ pub fn arrangement(plan: Plan) -> Text {
 }
 
 pub fn leftover(plan: Plan) -> Text {
-  claim result.ends_with("too short.") == (plan.starts[0] < plan.lead_in)
+  claim result.ends_with("too short.") == (plan.starts[0] < plan.pieces[0].lead_in)
 
-  spare = plan.leftover()
+  spare = plan.pieces[0].leftover()
   if spare < 0 { return "The music is {seconds(-spare)} too short." }
   if spare == 0 { return "No music is left over." }
   "{seconds(spare)} of music is left over, and is heard before the first entry."
@@ -87,12 +90,14 @@ pub fn leftover(plan: Plan) -> Text {
 
 pub fn cautions(wedding: Wedding, plan: Plan) -> List<Text> {
   // A plan that isn't all that was asked for never goes without a word.
-  claim if plan.starts[0] < plan.lead_in or plan.entries != wedding.entries { result.size >= 1 }
+  claim if plan.starts[0] < plan.pieces[0].lead_in or plan.pieces[0].entries != wedding.entries {
+    result.size >= 1
+  }
 
   var found = List<Text>()
-  if plan.leftover() < 0 {
+  if plan.pieces[0].leftover() < 0 {
     found.push(shortfall(wedding, plan))
-  } else if plan.entries != wedding.entries {
+  } else if plan.pieces[0].entries != wedding.entries {
     found.push(
       "There isn’t enough music for everyone to wait for a phrase, so they’re counted in. Allow another repeat to change that."
     )

@@ -3,7 +3,8 @@ import json { Json }
 import ./aisle { Aisle }
 import ./music { Music, is_allowed }
 import ./party { Party }
-import ./planner { Entries, LeadIn, Plan }
+import ./plan { Plan }
+import ./planner { Entries, LeadIn }
 import ./procession { keeps_to, nobody_bunches }
 import ./spacing { is_safe_delay }
 import ./units { Units }
@@ -31,10 +32,12 @@ pub fn Wedding.plan(self) -> Plan {
   // The only recursion goes one call deeper for each passage.
   claim never panics except ["deep recursion"]
 
-  claim result.passages == @music and result.lead_in == @lead_in
+  claim result.pieces[0].passages == @music and result.pieces[0].lead_in == @lead_in
   claim result.walks == @party.walks(@aisle.length(), @gap)
-  claim planner.enters_as_asked(result, @entries)
-  claim planner.takes_least_music(result) and planner.is_short_only_if_forced(result)
+  claim planner.enters_as_asked(result.pieces[0], @entries)
+  claim every piece in result.pieces {
+    planner.takes_least_music(piece) and planner.is_short_only_if_forced(piece)
+  }
 
   // The last walker's last step down the whole of the aisle is taken on the last note.
   spec last = @party.walkers.size - 1
@@ -51,7 +54,7 @@ pub fn Wedding.plan(self) -> Plan {
     }
   }
 
-  made = planner.plan(@party.walks(@aisle.length(), @gap), @music, @lead_in, @entries)
+  made = Plan(planner.plan(@party.walks(@aisle.length(), @gap), @music, @lead_in, @entries))
   prove every later in 0..=last {
     every earlier in 0..later {
       every now: Int {

@@ -145,7 +145,7 @@ test "any wedding reads back from its file, and has a cue for each person" (
   expect json.try_decode<Wedding>(json.encode(wedding)) == wedding
   expect cues.for_the_door(wedding, plan).map(cue => cue.who)
     == ["Walker 1", "Walker 2", "Walker 3"]
-  expect cues.for_the_musician(wedding, plan).size == plan.plays.sum(count => Int(count))
+  expect cues.for_the_musician(wedding, plan).size == plan.pieces[0].plays.sum(count => Int(count))
   expect shapes.frame_for(wedding, 0.0).em() > 0.0
 }
 
@@ -228,7 +228,7 @@ test "a damaged file is refused, or else has a plan, its sheets and a floor" {
       plan = wedding.plan()
       expect cues.for_the_door(wedding, plan).size == 2
       expect cues.for_the_musician(wedding, plan).size >= 1
-      expect summary.cautions(wedding, plan).is_empty() == (plan.leftover() >= 0)
+      expect summary.cautions(wedding, plan).is_empty() == (plan.pieces[0].leftover() >= 0)
       expect shapes.frame_for(wedding, 0.0).em() > 0.0
     }
   }

@@ -94,7 +94,7 @@ pub view Passages() {
 }
 
 view Heading(at: Int, passage: Passage) {
-  count = store.plan.plays.get(at) else return
+  count = store.plan.pieces[0].plays.get(at) else return
   name = summary.passage_name(store.plan, at)
 
   <button

@@ -97,7 +97,7 @@ fn stretches(wedding: Wedding) -> Map<Text, Int> {
   plan = wedding.plan()
   var found = Map<Text, Int>()
   for at, splice in soundtrack.splices(plan, 0) {
-    found[wedding.music[plan.rounds()[at].passage].name] = splice.offset
+    found[wedding.music[plan.pieces[0].rounds()[at].passage].name] = splice.offset
   }
 
   found

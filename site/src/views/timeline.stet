@@ -52,9 +52,9 @@ view MusicLane() {
   live plan = store.plan
 
   <div class="lane music">
-    for at, phrase in @plan.phrases key at {
+    for at, phrase in @plan.pieces[0].phrases key at {
       if phrase.number == 1 {
-        end = phrase.start + @plan.passages[phrase.passage].length()
+        end = phrase.start + @plan.pieces[0].passages[phrase.passage].length()
         <Bar class="passage" class.repeat={phrase.round > 1} from={phrase.start} to={end}>
           <span class="name">
             if phrase.round > 1 { "↻ " }
@@ -74,8 +74,8 @@ view WalkLane(at: Int) {
   start = @plan.starts[at]
 
   <div class="lane person" style.--hue={hue_of(store.wedding.party, at)}>
-    if at == 0 and @plan.leftover() > 0 {
-      <Bar class="leftover" from={@plan.lead_in} to={start}>""</Bar>
+    if at == 0 and @plan.pieces[0].leftover() > 0 {
+      <Bar class="leftover" from={@plan.pieces[0].lead_in} to={start}>""</Bar>
     }
     <Bar class="walking" from={start} to={start + walk.reaches_front()}>{clock(start)}</Bar>
     if walk.aside > 0 {

@@ -7,7 +7,7 @@ import ../store
 pub view Verdict() {
   live plan = store.plan
   live last = @plan.walks.size - 1
-  live spare = @plan.leftover()
+  live spare = @plan.pieces[0].leftover()
 
   <section class="verdict" aria-label="The plan">
     <div class="words">
