@@ -1,9 +1,9 @@
 import json
 import test_tabs { BrowserTab, css, open_tab }
 import ./rules/examples
-import ./rules/music { Passage }
+import ./rules/music { Music, Passage, PhraseLength }
 import ./rules/party { Party, Walker }
-import ./rules/wedding { Wedding }
+import ./rules/wedding { OwnMusic, Piece, Wedding }
 
 // Opens the page with this wedding saved in the browser.
 pub fn open_with(saved: Wedding) -> BrowserTab {
@@ -12,6 +12,26 @@ pub fn open_with(saved: Wedding) -> BrowserTab {
   tab.reload()
   tab
 }
+
+pub fn chorus() -> Piece {
+  Piece {
+    name: "Bridal Chorus",
+    music: [
+      Passage { name: "Fanfare", phrases: [60] },
+      Passage { name: "Verse", phrases: [100, 100], most: 3 },
+      Passage { name: "Middle", phrases: [120], fewest: 0 },
+      Passage { name: "Ending", phrases: [90] },
+    ],
+  }
+}
+
+// The example, with the Chorus for the bride, or with other passages under its name.
+pub fn with_chorus(music: Music? = none) -> Wedding {
+  piece = Piece { ..chorus(), music: music else chorus().music }
+  Wedding { ..examples.example(), own_music: OwnMusic { piece } }
+}
+
+pub fn one_phrase(length: PhraseLength) -> Music { [Passage { name: "Air", phrases: [length] }] }
 
 // As many people as there can be, and as many times through a passage.
 pub fn grand_wedding() -> Wedding {

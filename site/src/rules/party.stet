@@ -173,7 +173,7 @@ pub proof fn nobody_squeezes_past(party: Party, earlier: Size, later: Size) {
   claim party.aside(later) + 800 <= party.aside(earlier)
 }
 
-pub fn Party.walks(self, aisle: AisleLength, gap: Gap) -> List<Walk> {
+pub fn Party.walks(self, aisle: AisleLength, gap: Gap, has_own_music: Bool) -> List<Walk> {
   claim result.size == @walkers.size
   claim every at, walker in @walkers {
     walk = result[at]
@@ -181,6 +181,7 @@ pub fn Party.walks(self, aisle: AisleLength, gap: Gap) -> List<Walk> {
       and walk.aisle == aisle
       and walk.gap == gap
       and walk.waits_for_clear_aisle == walker.waits_for_clear_aisle
+      and walk.waits_for_next_piece == (has_own_music and at == result.size - 1)
       and walk.aside == @aside(at)
       and (walk.aside > 0) == (at < result.size - 1)
   }
@@ -195,6 +196,7 @@ pub fn Party.walks(self, aisle: AisleLength, gap: Gap) -> List<Walk> {
       pause: walker.pause,
       gap,
       waits_for_clear_aisle: walker.waits_for_clear_aisle,
+      waits_for_next_piece: has_own_music and at == @walkers.size - 1,
     })
   }
 

@@ -3,14 +3,14 @@ fn party(sides: [Side]) -> Party {
 }
 
 test "each side fills from its far end, and the last walker stays at the front" {
-  walks = party([:left, :right, :left, :left, :left]).walks(9000, 2000)
+  walks = party([:left, :right, :left, :left, :left]).walks(9000, 2000, false)
   expect walks.map(walk => walk.aside) == [3000, 1400, 2200, 1400, 0]
 }
 
 test "waiting for a clear aisle is passed on, and leaves the gap as it was entered" {
   var two = party([:left, :left])
   two.update(Walker { id: 1, name: "", waits_for_clear_aisle: true })
-  expect two.walks(9000, 2000).map(walk => (walk.gap, walk.waits_for_clear_aisle))
+  expect two.walks(9000, 2000, false).map(walk => (walk.gap, walk.waits_for_clear_aisle))
     == [(2000, false), (2000, true)]
 }
 
@@ -27,7 +27,7 @@ test "a party has from 1 to 30 people" {
   alone.remove(0)
   expect alone.order() == [0]
   expect full.add() is none
-  expect full.walks(9000, 2000)[0].aside == 23_800
+  expect full.walks(9000, 2000, false)[0].aside == 23_800
 }
 
 test "an order that's out of date loses nobody" {

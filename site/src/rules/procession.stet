@@ -242,6 +242,9 @@ pub proof fn nobody_bunches(walks: [Walk], starts: [Int], earlier: Size, later: 
     tail_at(leader, ahead) > leader.aisle
   }
 
+  // Someone who waits for the next piece finds the leader in place, with their train drawn in.
+  claim if follower.waits_for_next_piece and behind >= 0 { is_settled(leader, ahead) }
+
   // The front is clear, of the leader and of their train, by the time the follower gets there.
   claim if feet_at(follower, behind) >= follower.aisle
       and leader.aisle == follower.aisle

@@ -61,6 +61,9 @@ pub fn Walk.share_of_piece(self) -> Int {
   if @waits_for_next_piece { 0 } else { @reaches_front() }
 }
 
+// The same walk, as it's timed to a piece of the walker's own.
+pub fn Walk.alone(self) -> Walk { Walk { ..self, waits_for_next_piece: false } }
+
 pub fn Walk.place(self) -> Int { @aisle + @aside }
 
 // Where the walker's feet are. It's negative until they step through the door.

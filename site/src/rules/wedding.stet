@@ -3,7 +3,7 @@ import json { Json }
 import ./aisle { Aisle }
 import ./music { Music, is_allowed }
 import ./party { Party }
-import ./plan { Plan }
+import ./plan { BreakLength, Plan }
 import ./planner { Entries, LeadIn }
 import ./procession { keeps_to, nobody_bunches }
 import ./spacing { is_safe_delay }
@@ -13,6 +13,12 @@ import ./walk { Walk, feet_at, has_left_aisle, is_settled, tail_at }
 pub const least_gap = 500
 pub const most_gap = 20_000
 
+pub data Piece is Json { name: Text, music: Music, lead_in: LeadIn = 50 }
+
+// It belongs to whoever walks last, and follows the first piece after a break.
+pub data OwnMusic is Json { piece: Piece, break_length: BreakLength = 50 }
+
+// `piece`, `music` and `lead_in` are those of the first piece.
 pub data Wedding is Json {
   title: Text,
   piece: Text,
@@ -23,6 +29,16 @@ pub data Wedding is Json {
   lead_in: LeadIn = 50,
   entries: Entries = :on_phrases,
   units: Units = :metric,
+  own_music: OwnMusic? = none,
+}
+
+pub fn Wedding.pieces(self) -> List<Piece> {
+  first = Piece { name: @piece, music: @music, lead_in: @lead_in }
+  if @own_music is some(own) { [first, own.piece] } else { [first] }
+}
+
+pub fn Wedding.walks(self) -> List<Walk> {
+  @party.walks(@aisle.length(), @gap, @own_music is not none)
 }
 
 // The plan has a walk and a start for each person, in the agreed order.
@@ -33,7 +49,17 @@ pub fn Wedding.plan(self) -> Plan {
   claim never panics except ["deep recursion"]
 
   claim result.pieces[0].passages == @music and result.pieces[0].lead_in == @lead_in
-  claim result.walks == @party.walks(@aisle.length(), @gap)
+  claim result.walks == @walks()
+  claim if @own_music is some(own) {
+    result.pieces.size == 2
+      and result.break_length == own.break_length
+      and result.pieces[1].passages == own.piece.music
+      and result.pieces[1].lead_in == own.piece.lead_in
+      and result.pieces[1].walks == [result.walks[result.walks.size - 1].alone()]
+  } else {
+    result.pieces.size == 1
+  }
+
   claim planner.enters_as_asked(result.pieces[0], @entries)
   claim every piece in result.pieces {
     planner.takes_least_music(piece) and planner.is_short_only_if_forced(piece)
@@ -54,7 +80,18 @@ pub fn Wedding.plan(self) -> Plan {
     }
   }
 
-  made = Plan(planner.plan(@party.walks(@aisle.length(), @gap), @music, @lead_in, @entries))
+  first = planner.plan(@walks(), @music, @lead_in, @entries)
+  made = if @own_music is some(own) {
+    alone = [first.walks[first.walks.size - 1].alone()]
+    Plan.joined(
+      first,
+      own.break_length,
+      planner.plan(alone, own.piece.music, own.piece.lead_in, :counted),
+    )
+  } else {
+    Plan(first)
+  }
+
   prove every later in 0..=last {
     every earlier in 0..later {
       every now: Int {
@@ -78,7 +115,7 @@ pub proof fn late_people_are_kept_apart(
   later: Size,
   now: Int,
 ) {
-  require made.walks == wedding.party.walks(wedding.aisle.length(), wedding.gap)
+  require made.walks == wedding.walks()
   require keeps_to(made.least_waits, sent) and earlier < later < wedding.party.walkers.size
   claim are_kept_apart(wedding, made.walks, sent, earlier, later, now)
 
@@ -116,7 +153,12 @@ pub spec fn are_kept_apart(
     tail_at(leader, ahead) > leader.aisle
   }
 
-  ahead > behind and is_behind_train and keeps_gap and has_waited
+  // With her own music, the last walker isn't through the door until everyone ahead is in place.
+  finds_in_place = if wedding.own_music is not none and later == walks.size - 1 and behind >= 0 {
+    is_settled(leader, ahead)
+  }
+
+  ahead > behind and is_behind_train and keeps_gap and has_waited and finds_in_place
 }
 
 // All that was entered asks of two people, if one starts `delay` ticks after the other.
@@ -134,7 +176,11 @@ spec fn is_as_entered(
     has_left_aisle(leader, delay)
   }
 
-  delay >= 1 and has_waited and every now: Int {
+  finds_in_place = if wedding.own_music is not none and later == walks.size - 1 {
+    is_settled(leader, delay)
+  }
+
+  delay >= 1 and has_waited and finds_in_place and every now: Int {
     now < delay
       or is_settled(leader, now)
       or feet_at(follower, now - delay) + wedding.gap <= tail_at(leader, now)
@@ -147,7 +193,7 @@ spec fn is_as_entered(
 pub proof fn safe_is_as_entered(wedding: Wedding, earlier: Size, later: Size, delay: Int) {
   require earlier < later < wedding.party.walkers.size
 
-  spec walks = wedding.party.walks(wedding.aisle.length(), wedding.gap)
+  spec walks = wedding.walks()
   spec is_safe = is_safe_delay(walks[earlier], walks[later], delay)
   claim if is_safe { is_as_entered(wedding, walks, earlier, later, delay) }
   claim if is_as_entered(wedding, walks, earlier, later, delay) { is_safe }

@@ -12,19 +12,29 @@ data Guest { pace: Pace, train: Train, pause: Pause, side: Side, waits: Bool }
 data Part { length: PhraseLength, can_cut: Bool, can_repeat: Bool }
 type AnyGap = Int where least_gap <= it <= most_gap
 
+fn Part.passage(self) -> Passage {
+  Passage {
+    name: "",
+    phrases: [@length, 80],
+    fewest: if @can_cut { 0 } else { 1 },
+    most: if @can_repeat { 3 } else { 1 },
+  }
+}
+
+data Own { parts: [Part; 2], lead_in: LeadIn, break_length: BreakLength }
+
+fn Own.added_to(self, wedding: Wedding) -> Wedding {
+  piece = Piece { name: "", music: @parts.map(part => part.passage()), lead_in: @lead_in }
+  Wedding { ..wedding, own_music: OwnMusic { piece, break_length: @break_length } }
+}
+
 fn wedding_of(shape: Shape, guests: [Guest], parts: [Part], gap: AnyGap) -> Wedding {
   walkers = List.filled_by(guests.size, id => {
     Guest { pace, train, pause, side, waits } = guests[id]
     Walker { id, name: "", pace, train, pause, side, waits_for_clear_aisle: waits }
   })
 
-  music = parts.map(part => Passage {
-    name: "",
-    phrases: [part.length, 80],
-    fewest: if part.can_cut { 0 } else { 1 },
-    most: if part.can_repeat { 3 } else { 1 },
-  })
-
+  music = parts.map(part => part.passage())
   Wedding { title: "", piece: "", aisle: shape.aisle(), party: Party(walkers), music, gap }
 }
 
@@ -55,12 +65,14 @@ test "on the floor, nobody is ever on top of anyone else or their train" (
 
 // Watches every tick of a procession in which people go in at these times.
 fn goes_well(wedding: Wedding, sent: [Int]) -> Bool {
-  walks = wedding.party.walks(wedding.aisle.length(), wedding.gap)
+  walks = wedding.walks()
   for later, follower in walks {
     for earlier, leader in walks[..later] {
       delay = sent[later] - sent[earlier]
       is_clear = delay >= leader.leaves_front() and leader.tail(delay) >= leader.aisle
       if delay <= 0 or (follower.waits_for_clear_aisle and not is_clear) { return false }
+      has_own_music = wedding.own_music is not none and later == walks.size - 1
+      if has_own_music and leader.tail(delay) < leader.place() { return false }
       for now in delay..leader.settles() {
         if leader.tail(now) - follower.feet(now - delay) < wedding.gap { return false }
       }
@@ -87,8 +99,10 @@ test "the least waits keep everyone apart whoever is late, and hold back nobody 
   parts: [Part; 2],
   gap: AnyGap,
   lateness: [u16; 5],
+  own: Own,
 ) {
-  wedding = wedding_of(shape, guests, parts, gap)
+  wedding =
+    each(wedding_of(shape, guests, parts, gap), own.added_to(wedding_of(shape, guests, parts, gap)))
   plan = wedding.plan()
   expect goes_well(wedding, send_in(plan, lateness.map(ticks => Int(ticks))))
   expect send_in(plan, [0; 5]) == plan.starts
@@ -99,8 +113,10 @@ test "no least wait could be a tenth of a second shorter" (
   guests: [Guest; 5],
   parts: [Part; 2],
   gap: AnyGap,
+  own: Own,
 ) {
-  wedding = wedding_of(shape, guests, parts, gap)
+  wedding =
+    each(wedding_of(shape, guests, parts, gap), own.added_to(wedding_of(shape, guests, parts, gap)))
   waits = wedding.plan().least_waits
   sent = List.filled_by(5, at => waits[..=at].sum())
   expect goes_well(wedding, sent)
@@ -218,6 +234,19 @@ test "a saved file opens with all that's in it" {
   wedding = json.decode<Wedding>(saved_file)
   expect (wedding.plan().starts, wedding.plan().ending) == ([65, 285], 525)
   expect json.encode(wedding).bytes == saved_file
+}
+
+const saved_with_own_music = concat([
+  saved_file[..saved_file.size - 1],
+  `,"own_music":{"piece":{"name":"March","music":[{"name":"Verse","phrases":[100],"fewest":1,`,
+  `"most":3}],"lead_in":20},"break_length":70}}`,
+])
+
+test "a saved file opens with the last walker's own music" {
+  // Bo is in place after 24.4 s, and the theme twice is 35 s. Ana's 24 s need three verses.
+  wedding = json.decode<Wedding>(saved_with_own_music)
+  expect (wedding.plan().starts, wedding.plan().ending) == ([106, 480], 720)
+  expect json.encode(wedding).bytes == saved_with_own_music
 }
 
 test "a damaged file is refused, or else has a plan, its sheets and a floor" {
