@@ -49,7 +49,7 @@ pub fn for_the_door(wedding: Wedding, plan: Plan) -> List<DoorCue> {
       time: clock(plan.starts[at]),
       who,
       role: if role == who { "" } else { role },
-      listen_for: phrase.map(it => phrase_name(plan, it)) else "No music yet",
+      listen_for: phrase.map(it => phrase_name(plan, 0, it)) else "No music yet",
       send: when_to_send(wedding, plan, at, phrase),
       least_wait: if at == 0 { "" } else { after_leader(wedding, at, plan.least_waits[at]) },
       ahead: who_is_ahead(wedding, plan, at),
@@ -96,13 +96,13 @@ pub fn opening(wedding: Wedding, plan: Plan) -> Text {
     "Begin when the door is ready, and {first} enters after {seconds(start)}."
   }
 
-  "{timing} {summary.arrangement(plan)}"
+  "{timing} {summary.arrangement(plan, 0)}"
 }
 
 // There's a cue for each time through each passage.
 pub fn for_the_musician(wedding: Wedding, plan: Plan) -> List<MusicCue> {
   claim result.size == plan.pieces[0].rounds().size and every at, round in plan.pieces[0].rounds() {
-    (result[at].play, result[at].time) == (round_name(plan, round), clock(round.start))
+    (result[at].play, result[at].time) == (round_name(plan, 0, round), clock(round.start))
   }
 
   rounds = plan.pieces[0].rounds()
@@ -111,7 +111,7 @@ pub fn for_the_musician(wedding: Wedding, plan: Plan) -> List<MusicCue> {
     length = plan.pieces[0].passages[round.passage].length()
     MusicCue {
       time: clock(round.start),
-      play: round_name(plan, round),
+      play: round_name(plan, 0, round),
       length: seconds(length),
       entering: entering(wedding, plan, round.start, round.start + length),
       then: match rounds.get(at + 1) {
@@ -133,5 +133,5 @@ fn entering(wedding: Wedding, plan: Plan, from: Int, to: Int) -> Text {
 
 fn moving_on(plan: Plan, from: Int, to: Int) -> Text {
   if to == from { return "Repeat" }
-  if to == from + 1 { "Go on" } else { "Cut to {passage_name(plan, to)}" }
+  if to == from + 1 { "Go on" } else { "Cut to {passage_name(plan, 0, to)}" }
 }

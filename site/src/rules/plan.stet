@@ -85,3 +85,11 @@ pub fn Plan.piece_for(self, walker: Int) -> Int {
 }
 
 pub fn Plan.last_note(self, piece: Int) -> Int { @first_notes[piece] + @pieces[piece].ending }
+
+pub fn Plan.break_ends(self) -> Int { @last_note(0) + @break_length }
+
+// Nobody enters to the first piece if the only walker has her own.
+pub fn Plan.first_to_enter(self, piece: Int) -> Int? {
+  if piece == 1 { return @walks.size - 1 }
+  if @piece_for(0) == 0 { 0 } else { none }
+}

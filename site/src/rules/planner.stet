@@ -79,6 +79,8 @@ pub fn PiecePlan.leftover(self) -> Int {
   @starts[0] - @lead_in
 }
 
+pub spec fn PiecePlan.is_too_short(self) -> Bool { @starts[0] < @lead_in }
+
 // The rest of what's left over, which plays on once everyone is in place. There's none unless the
 // last walker waits for the next piece, and has someone ahead.
 pub fn PiecePlan.plays_on(self) -> Int {

@@ -12,19 +12,42 @@ import ./wedding { Wedding }
 // Anything that's nearer than this to where people stand is in their way.
 const standing_room = 700.0
 
-pub fn passage_name(plan: Plan, at: Int) -> Text {
-  told_apart(List.filled_by(plan.pieces[0].passages.size, index => own_name(plan, index)))[at]
+pub fn piece_name(wedding: Wedding, piece: Int) -> Text {
+  pieces = wedding.pieces()
+  told_apart(List.filled_by(pieces.size, at => own_name(pieces[at].name, "Piece {at + 1}")))[piece]
 }
 
-fn own_name(plan: Plan, at: Int) -> Text {
-  name = plan.pieces[0].passages[at].name.trim()
-  if name.is_empty() { "Passage {at + 1}" } else { name }
+// Passages are numbered, and told apart, across both pieces.
+pub fn passage_name(plan: Plan, piece: Int, at: Int) -> Text {
+  passage_names(plan)[passages_before(plan, piece) + at]
 }
 
-pub proof fn no_two_passages_are_called_alike(plan: Plan, earlier: Size, later: Size) {
-  require earlier < later < plan.pieces[0].passages.size
-  claim if passage_name(plan, earlier) returns first {
-    if passage_name(plan, later) returns second {
+fn passage_names(plan: Plan) -> List<Text> {
+  names = plan.pieces.flat_map(piece => piece.passages.map(passage => passage.name))
+  told_apart(List.filled_by(names.size, at => own_name(names[at], "Passage {at + 1}")))
+}
+
+pub fn passages_before(plan: Plan, piece: Int) -> Int {
+  if piece == 0 { 0 } else { plan.pieces[0].passages.size }
+}
+
+fn own_name(typed: Str, if_blank: Str) -> Text {
+  name = typed.trim()
+  if name.is_empty() { if_blank } else { name }
+}
+
+pub proof fn no_two_passages_are_called_alike(
+  plan: Plan,
+  piece: Size,
+  at: Size,
+  other_piece: Size,
+  other: Size,
+) {
+  require piece < plan.pieces.size and at < plan.pieces[piece].passages.size
+  require other_piece < plan.pieces.size and other < plan.pieces[other_piece].passages.size
+  require piece != other_piece or at != other
+  claim if passage_name(plan, piece, at) returns first {
+    if passage_name(plan, other_piece, other) returns second {
       unicode.name_key(first) != unicode.name_key(second)
     }
   }
@@ -44,63 +67,85 @@ pub fn allowance(passage: Passage) -> Text {
 }
 
 // A passage's name, and which time through it is if it's repeated.
-pub fn round_name(plan: Plan, phrase: Phrase) -> Text {
-  name = passage_name(plan, phrase.passage)
-  if plan.pieces[0].plays[phrase.passage] == 1 { return name }
+pub fn round_name(plan: Plan, piece: Int, phrase: Phrase) -> Text {
+  name = passage_name(plan, piece, phrase.passage)
+  if plan.pieces[piece].plays[phrase.passage] == 1 { return name }
   "{name} ({["1st", "2nd", "3rd", "4th", "5th", "6th"][phrase.round - 1]} time)"
 }
 
-pub fn phrase_name(plan: Plan, phrase: Phrase) -> Text {
-  name = round_name(plan, phrase)
-  if plan.pieces[0].passages[phrase.passage].phrases.size == 1 {
+pub fn phrase_name(plan: Plan, piece: Int, phrase: Phrase) -> Text {
+  name = round_name(plan, piece, phrase)
+  if plan.pieces[piece].passages[phrase.passage].phrases.size == 1 {
     name
   } else {
     "{name}, phrase {phrase.number}"
   }
 }
 
-pub fn sounding(plan: Plan, now: Int) -> Text {
-  if music.phrase_at(plan.pieces[0].phrases, now) is some(phrase) {
-    return phrase_name(plan, phrase)
+pub fn sounding(wedding: Wedding, plan: Plan, now: Int) -> Text {
+  for piece, played in plan.pieces {
+    if music.phrase_at(played.phrases, now - plan.first_notes[piece]) is some(phrase) {
+      return phrase_name(plan, piece, phrase)
+    }
   }
 
-  if now < 0 { "Before the music" } else { "The music has ended" }
+  if now < 0 { return "Before the music" }
+  if now >= plan.ending { return "The music has ended" }
+  if now < plan.break_ends() { "The break" } else { "Before {piece_name(wedding, 1)}" }
 }
 
-pub fn arrangement(plan: Plan) -> Text {
+pub fn arrangement(plan: Plan, piece: Int) -> Text {
   var changes = List<Text>()
-  for at, count in plan.pieces[0].plays {
-    if count == 0 { changes.push("Leave out {passage_name(plan, at)}.") }
+  for at, count in plan.pieces[piece].plays {
+    if count == 0 { changes.push("Leave out {passage_name(plan, piece, at)}.") }
     if count > 1 {
-      changes.push("Play {passage_name(plan, at)} {times(count)}.")
+      changes.push("Play {passage_name(plan, piece, at)} {times(count)}.")
     }
   }
 
   if changes.is_empty() { "Play the music as written." } else { changes.join(" ") }
 }
 
-pub fn leftover(plan: Plan) -> Text {
-  claim result.ends_with("too short.") == (plan.starts[0] < plan.pieces[0].lead_in)
+pub fn leftover(wedding: Wedding, plan: Plan, piece: Int) -> Text {
+  claim result.ends_with("too short.") == plan.pieces[piece].is_too_short()
 
-  spare = plan.pieces[0].leftover()
-  if spare < 0 { return "The music is {seconds(-spare)} too short." }
-  if spare == 0 { return "No music is left over." }
-  "{seconds(spare)} of music is left over, and is heard before the first entry."
+  played = plan.pieces[piece]
+  spare = played.leftover()
+  if not plan.has_own_music() {
+    if spare < 0 { return "The music is {seconds(-spare)} too short." }
+    if spare == 0 { return "No music is left over." }
+    return "{seconds(spare)} of music is left over, and is heard before the first entry."
+  }
+
+  name = piece_name(wedding, piece)
+  if spare < 0 { return "{name} is {seconds(-spare)} too short." }
+  has_spare = "{name} has {seconds(spare)} left over"
+  if plan.first_to_enter(piece) is none { return "{has_spare} after its lead-in." }
+  if piece == 1 {
+    return "{has_spare} before {wedding.party.name(plan.walks.size - 1)} enters."
+  }
+
+  "{has_spare} before the first entry, and {seconds(played.plays_on())} after everyone is in place."
 }
 
 pub fn cautions(wedding: Wedding, plan: Plan) -> List<Text> {
   // A plan that isn't all that was asked for never goes without a word.
-  claim if plan.starts[0] < plan.pieces[0].lead_in or plan.pieces[0].entries != wedding.entries {
-    result.size >= 1
+  claim if plan.pieces[0].entries != wedding.entries { result.size >= 1 }
+  claim every piece, played in plan.pieces {
+    if played.is_too_short() { result.has(shortfall(wedding, plan, piece)) }
   }
 
   var found = List<Text>()
   if plan.pieces[0].leftover() < 0 {
-    found.push(shortfall(wedding, plan))
+    found.push(shortfall(wedding, plan, 0))
   } else if plan.pieces[0].entries != wedding.entries {
     found.push(
       "There isn’t enough music for everyone to wait for a phrase, so they’re counted in. Allow another repeat to change that."
     )
+  }
+
+  if plan.has_own_music() and plan.pieces[1].leftover() < 0 {
+    found.push(shortfall(wedding, plan, 1))
   }
 
   if places_block_aisle(wedding) {
@@ -118,15 +163,24 @@ pub fn cautions(wedding: Wedding, plan: Plan) -> List<Text> {
   found
 }
 
-fn shortfall(wedding: Wedding, plan: Plan) -> Text {
-  (first, start) = (wedding.party.name(0), plan.starts[0])
-  result = if start < 0 {
+fn shortfall(wedding: Wedding, plan: Plan, piece: Int) -> Text {
+  // With two pieces, it begins by saying which is too short, and by how much.
+  named = if plan.has_own_music() { "{leftover(wedding, plan, piece)} " } else { "" }
+  "{named}Even with all the music that’s allowed, {what_gives_way(wedding, plan, piece)}"
+}
+
+fn what_gives_way(wedding: Wedding, plan: Plan, piece: Int) -> Text {
+  walker = plan.first_to_enter(piece)
+    else return "it ends before its lead-in is over. Allow more repeats or shorten the lead-in."
+  (first, start) = (wedding.party.name(walker), plan.pieces[piece].starts[0])
+  entry = if start < 0 {
     "{first} has to enter {seconds(-start)} before the music begins"
   } else {
     "{first} has to enter after only {seconds(start)} of it"
   }
 
-  "Even with all the music that’s allowed, {result}. Allow more repeats, quicken a pace or narrow the gap."
+  if piece == 1 { return "{entry}. Allow more repeats or quicken the pace." }
+  "{entry}. Allow more repeats, quicken a pace or narrow the gap."
 }
 
 // Spacing is measured along the route, so it can't see a row that's laid across an earlier leg.

@@ -1,3 +1,4 @@
+import ../helpers { one_phrase, with_chorus }
 import ./aisle { Aisle, Point }
 import ./examples
 import ./music { Passage }
@@ -8,24 +9,26 @@ fn with_music(passages: List<Passage>) -> Wedding {
 }
 
 test "repeats and cuts are spelled out" {
-  plan = with_music([
+  wedding = with_music([
     Passage { name: " ", phrases: [180], most: 2 },
     Passage { name: "Coda", phrases: [400], fewest: 0 },
-  ]).plan()
-  expect arrangement(plan) == "Play Passage 1 twice. Leave out Coda."
-  expect leftover(plan) == "1 s of music is left over, and is heard before the first entry."
+  ])
+  plan = wedding.plan()
+  expect arrangement(plan, 0) == "Play Passage 1 twice. Leave out Coda."
+  expect leftover(wedding, plan, 0)
+    == "1 s of music is left over, and is heard before the first entry."
 }
 
 test "a perfect fit has nothing to report" {
   wedding = with_music([Passage { name: "Air", phrases: [350] }])
-  expect arrangement(wedding.plan()) == "Play the music as written."
-  expect leftover(wedding.plan()) == "No music is left over."
+  expect arrangement(wedding.plan(), 0) == "Play the music as written."
+  expect leftover(wedding, wedding.plan(), 0) == "No music is left over."
   expect cautions(wedding, wedding.plan()).is_empty()
 }
 
 test "music that's too short says what gives way" {
   tight = with_music([Passage { name: "Air", phrases: [320] }])
-  expect leftover(tight.plan()) == "The music is 3 s too short."
+  expect leftover(tight, tight.plan(), 0) == "The music is 3 s too short."
   expect cautions(tight, tight.plan())[0].contains("Bride has to enter after only 2 s of it.")
   tiny = with_music([Passage { name: "Air", phrases: [255] }])
   expect cautions(tiny, tiny.plan())[0].contains("enter 4.5 s before the music begins.")
@@ -62,7 +65,8 @@ test "none of the stock shapes crosses anything" {
 test "every number of repeats is spelled out" {
   words = [2, 3, 4, 5, 6].map(count => {
     arrangement(
-      with_music([Passage { name: "Air", phrases: [350], fewest: count, most: count }]).plan()
+      with_music([Passage { name: "Air", phrases: [350], fewest: count, most: count }]).plan(),
+      0,
     )
   })
 
@@ -75,4 +79,85 @@ test "being counted in is pointed out only to someone who asked for phrases" {
   chosen = Wedding { ..asked, entries: :counted }
   expect cautions(asked, asked.plan()).map(it => it.contains("so they’re counted in")) == [true]
   expect cautions(chosen, chosen.plan()).is_empty()
+}
+
+fn leftovers(wedding: Wedding) -> List<Text> {
+  [0, 1].map(it => leftover(wedding, wedding.plan(), it))
+}
+
+const canon_leftover =
+  "Canon in D has 3 s left over before the first entry, and 6.7 s after everyone is in place."
+
+const chorus_leftover = "Bridal Chorus has 5 s left over before Eleanor enters."
+
+test "each piece has its own leftover" {
+  expect leftovers(with_chorus()) == [canon_leftover, chorus_leftover]
+  expect cautions(with_chorus(), with_chorus().plan()).is_empty()
+}
+
+test "her piece is named if it's too short, whatever the first has left over" {
+  (tight, tiny) = (with_chorus(music: one_phrase(400)), with_chorus(music: one_phrase(300)))
+  expect leftovers(tight) == [canon_leftover, "Bridal Chorus is 2 s too short."]
+  expect leftovers(tiny) == [canon_leftover, "Bridal Chorus is 12 s too short."]
+  expect cautions(tight, tight.plan()) + cautions(tiny, tiny.plan()) == [
+    "Bridal Chorus is 2 s too short. Even with all the music that’s allowed, Eleanor has to enter after only 3 s of it. Allow more repeats or quicken the pace.",
+    "Bridal Chorus is 12 s too short. Even with all the music that’s allowed, Eleanor has to enter 7 s before the music begins. Allow more repeats or quicken the pace.",
+  ]
+}
+
+test "the first piece is named if it's too short, whatever hers has left over" {
+  wedding = Wedding { ..with_chorus(), music: one_phrase(600) }
+  expect leftovers(wedding) == ["Canon in D is 18.9 s too short.", chorus_leftover]
+  expect cautions(wedding, wedding.plan()) == [
+    "Canon in D is 18.9 s too short. Even with all the music that’s allowed, Priya has to enter 13.9 s before the music begins. Allow more repeats, quicken a pace or narrow the gap.",
+  ]
+}
+
+test "a warning about one piece doesn't hide one about the other" {
+  warnings = [600, 3000].map(length => {
+    wedding = Wedding { ..with_chorus(music: one_phrase(400)), music: one_phrase(length) }
+    cautions(wedding, wedding.plan()).map(it => copy it.first_bytes(18))
+  })
+
+  expect warnings
+    == [["Canon in D is 18.9", "Bridal Chorus is 2"], ["There isn’t enou", "Bridal Chorus is 2"]]
+}
+
+test "with nobody ahead of her, the first piece is measured against its lead-in" {
+  var wedding = with_chorus()
+  for id in 0..6 { wedding.party.remove(id) }
+  expect leftovers(wedding) == ["Canon in D has 57 s left over after its lead-in.", chorus_leftover]
+  expect cautions(wedding, wedding.plan()).is_empty()
+  wedding.music = one_phrase(30)
+  expect cautions(wedding, wedding.plan()) == [
+    "Canon in D is 2 s too short. Even with all the music that’s allowed, it ends before its lead-in is over. Allow more repeats or shorten the lead-in.",
+  ]
+}
+
+test "passages are told apart across the pieces, and so are the pieces" {
+  intro = Passage { name: "Intro", phrases: [60] }
+  var wedding = with_chorus(music: some([intro, Passage { ..intro, name: "" }]))
+  plan = wedding.plan()
+  expect [(0, 0), (0, 1), (1, 0), (1, 1)].map(((piece, at)) => passage_name(plan, piece, at))
+    == ["Intro #1", "First theme", "Intro #2", "Passage 7"]
+  wedding.piece = "bridal chorus"
+  expect [0, 1].map(it => piece_name(wedding, it)) == ["bridal chorus #1", "Bridal Chorus #2"]
+  wedding.piece = " "
+  expect [0, 1].map(it => piece_name(wedding, it)) == ["Piece 1", "Bridal Chorus"]
+}
+
+test "what's sounding goes through both pieces and the silence between them" {
+  wedding = with_chorus(music: one_phrase(300))
+  plan = wedding.plan()
+  expect [1019, 1020, 1069, 1070, 1139, 1140, 1439, 1440].map(now => sounding(wedding, plan, now))
+    == [
+      "Cadence, phrase 2",
+      "The break",
+      "The break",
+      "Before Bridal Chorus",
+      "Before Bridal Chorus",
+      "Air",
+      "Air",
+      "The music has ended",
+    ]
 }

@@ -188,7 +188,7 @@ test "someone who waits for a clear aisle isn't held once it's clear" {
   }
 
   expect wedding.plan().starts == [50, 550, 578]
-  expect summary.leftover(wedding.plan()) == "No music is left over."
+  expect summary.leftover(wedding, wedding.plan(), 0) == "No music is left over."
 }
 
 // The cues aren't proved free of panics, and the largest numbers are the likeliest to cause one.

@@ -24,6 +24,7 @@ pub view CueSheets() {
 
 view Sheet(title: Str, children: view()) {
   live heading = [store.wedding.title, store.wedding.piece].filter(it => not it.is_blank())
+  live leftovers = List.filled_by(store.plan.pieces.size, piece => summary.leftover(store.wedding, store.plan, piece))
 
   <article class="sheet" aria-label={title}>
     <header>
@@ -34,7 +35,7 @@ view Sheet(title: Str, children: view()) {
       <p class="alert warning">{caution}</p>
     }
     children()
-    <footer>"Times are from the first note. {summary.leftover(store.plan)}"</footer>
+    <footer>"Times are from the first note. {@leftovers.join(" ")}"</footer>
   </article>
 }
 

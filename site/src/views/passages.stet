@@ -44,7 +44,7 @@ action remove_passage(at: Int) {
 
   passages = copy store.wedding.music
   if speaker.recording is not none and at < passages.size - 1 {
-    question = "Remove {summary.passage_name(store.plan, at)}?"
+    question = "Remove {summary.passage_name(store.plan, 0, at)}?"
     is_agreed = await dialog.confirm(
       question,
       detail: recording_warning,
@@ -95,7 +95,7 @@ pub view Passages() {
 
 view Heading(at: Int, passage: Passage) {
   count = store.plan.pieces[0].plays.get(at) else return
-  name = summary.passage_name(store.plan, at)
+  name = summary.passage_name(store.plan, 0, at)
 
   <button
     class="plain entry-heading"
@@ -206,7 +206,7 @@ view Reorder() {
     <Icon name={icons.arrow_up_down}/>"Reorder"
   </button>
   if @is_open {
-    names = List.filled_by(@passages.size, at => summary.passage_name(store.plan, at))
+    names = List.filled_by(@passages.size, at => summary.passage_name(store.plan, 0, at))
     <OrderDialog
       key={names}
       title="The passages"

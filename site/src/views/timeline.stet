@@ -58,7 +58,7 @@ view MusicLane() {
         <Bar class="passage" class.repeat={phrase.round > 1} from={phrase.start} to={end}>
           <span class="name">
             if phrase.round > 1 { "↻ " }
-            {summary.passage_name(@plan, phrase.passage)}
+            {summary.passage_name(@plan, 0, phrase.passage)}
           </span>
         </Bar>
       }

@@ -1,5 +1,6 @@
 // The answer, above everything else.
 import icons { Icon }
+import ../rules/planner { PiecePlan }
 import ../rules/summary
 import ../rules/units { clock, seconds }
 import ../store
@@ -7,26 +8,85 @@ import ../store
 pub view Verdict() {
   live plan = store.plan
   live last = @plan.walks.size - 1
-  live spare = @plan.pieces[0].leftover()
 
   <section class="verdict" aria-label="The plan">
     <div class="words">
       <h2>"{store.wedding.party.name(@last)} reaches the front on the last note"</h2>
-      <p role="status">"{summary.arrangement(@plan)} {summary.leftover(@plan)}"</p>
+      if not @plan.has_own_music() { <Words piece={0}/> }
     </div>
-    <dl>
-      <div><dt>"First entry"</dt><dd>{clock(@plan.starts[0])}</dd></div>
-      <div><dt>"Last entry"</dt><dd>{clock(@plan.starts[@last])}</dd></div>
-      <div><dt>"Music ends"</dt><dd>{clock(@plan.ending)}</dd></div>
-      <div class.short={@spare < 0}>
-        <dt>
-          if @spare < 0 { "Too short by" } else { "Left over" }
-        </dt>
-        <dd>{seconds(@spare.abs())}</dd>
-      </div>
-    </dl>
+    if @plan.has_own_music() {
+      <FirstPiece/>
+      <OwnPiece/>
+    } else {
+      <dl>
+        <Time label="First entry" time={@plan.starts[0]}/>
+        <Time label="Last entry" time={@plan.starts[@last]}/>
+        <Time label="Music ends" time={@plan.ending}/>
+        <Leftover played={@plan.pieces[0]}/>
+      </dl>
+    }
   </section>
   for caution in summary.cautions(store.wedding, @plan) {
     <p class="alert warning" role="alert"><Icon name={icons.triangle_alert}/>{caution}</p>
   }
+}
+
+view FirstPiece() {
+  live played = store.plan.pieces[0]
+
+  <div class="piece">
+    <div class="words"><Words piece={0}/></div>
+    <dl>
+      if store.plan.first_to_enter(0) is not none {
+        <Time label="First entry" time={@played.starts[0]}/>
+        <Time label="All in place" time={@played.ending - @played.plays_on()}/>
+      }
+      <Time label="Ends" time={@played.ending}/>
+      <Leftover played={@played}/>
+    </dl>
+  </div>
+}
+
+view OwnPiece() {
+  live plan = store.plan
+
+  played = @plan.pieces.get(1) else return
+
+  <div class="piece">
+    <div class="words"><Words piece={1}/></div>
+    <dl>
+      <Time label="Begins" time={@plan.first_notes[1]}/>
+      <Time label="Last entry" time={@plan.starts[@plan.walks.size - 1]}/>
+      <Time label="Ends" time={@plan.ending}/>
+      <Leftover played={played}/>
+    </dl>
+  </div>
+}
+
+// With two pieces the leftover comes first, since it says which piece this is.
+view Words(piece: Int) {
+  live repeats = summary.arrangement(store.plan, piece)
+  live leftover = summary.leftover(store.wedding, store.plan, piece)
+
+  <p role="status">
+    if store.plan.has_own_music() { "{@leftover} {@repeats}" } else { "{@repeats} {@leftover}" }
+  </p>
+}
+
+view Time(label: Str, time: Int) {
+  <div><dt>{label}</dt><dd>{clock(time)}</dd></div>
+}
+
+view Leftover(played: PiecePlan) {
+  live spare = played.leftover()
+
+  <div class.short={@spare < 0}>
+    <dt>
+      if @spare < 0 { "Too short by" } else { "Left over" }
+    </dt>
+    <dd>
+      {seconds(@spare.abs())}
+      if played.plays_on() > 0 { " + {seconds(played.plays_on())}" }
+    </dd>
+  </div>
 }
