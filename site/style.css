@@ -114,6 +114,9 @@ h1, h2, h3 { font-family: var(--font-heading); font-weight: 600; letter-spacing:
 @media print {
   html, body { background: none }
   .masthead, .workspace, .print-bar { display: none }
+
+  /* Closer rows leave room for a second piece on the musician's page. */
+  .two-pieces .music-cues :is(tr, td) { height: 1.8rem }
 }
 
 @media screen and (min-width: 60rem) {

@@ -2,7 +2,7 @@
 import fields
 import ./music { Phrase }
 import ./plan { Plan }
-import ./summary { passage_name, phrase_name, round_name }
+import ./summary { passage_name, phrase_name, piece_name, round_name }
 import ./units { clock, seconds }
 import ./wedding { Wedding }
 
@@ -26,6 +26,7 @@ pub MusicCue is fields.Fields
 
 // The least wait only clears the aisle if those ahead walk as was entered.
 const wait_for_clear_aisle = "No one and no train in the aisle. Wait for that."
+const wait_for_everyone = "Everyone is in place. Wait for that."
 
 pub fn for_the_door(wedding: Wedding, plan: Plan) -> List<DoorCue> {
   claim result.size == plan.starts.size and every at, cue in result {
@@ -36,20 +37,26 @@ pub fn for_the_door(wedding: Wedding, plan: Plan) -> List<DoorCue> {
     result[at].least_wait == "{seconds(plan.least_waits[at])} after {result[at - 1].who}"
   }
 
-  // The door is told of each wait for a clear aisle. The first walker has nobody to wait for.
+  // The door is told of each wait for a clear aisle. The first walker has nobody to wait for, and
+  // one with her own music waits for more than that.
   claim every at in 1..result.size {
-    if wedding.party.walkers[at].waits_for_clear_aisle { result[at].ahead == wait_for_clear_aisle }
+    if wedding.party.walkers[at].waits_for_clear_aisle and plan.piece_for(at) == 0 {
+      result[at].ahead == wait_for_clear_aisle
+    }
   }
 
+  claim if plan.has_own_music() { result[result.size - 1].ahead == wait_for_everyone }
+
   List.filled_by(plan.starts.size, at => {
-    phrase = music.phrase_at(plan.pieces[0].phrases, plan.starts[at])
+    piece = plan.piece_for(at)
+    phrase = music.phrase_at(plan.pieces[piece].phrases, plan.starts[at] - plan.first_notes[piece])
     (who, role) = (wedding.party.name(at), wedding.party.walkers[at].role.trim())
     DoorCue {
       number: at + 1,
       time: clock(plan.starts[at]),
       who,
       role: if role == who { "" } else { role },
-      listen_for: phrase.map(it => phrase_name(plan, 0, it)) else "No music yet",
+      listen_for: what_is_heard(wedding, plan, piece, phrase),
       send: when_to_send(wedding, plan, at, phrase),
       least_wait: if at == 0 { "" } else { after_leader(wedding, at, plan.least_waits[at]) },
       ahead: who_is_ahead(wedding, plan, at),
@@ -57,8 +64,16 @@ pub fn for_the_door(wedding: Wedding, plan: Plan) -> List<DoorCue> {
   })
 }
 
+fn what_is_heard(wedding: Wedding, plan: Plan, piece: Int, phrase: Phrase?) -> Text {
+  heard = phrase.map(it => phrase_name(plan, piece, it))
+  if piece == 0 { return heard else "No music yet" }
+  name = piece_name(wedding, piece)
+  heard.map(it => "{name}: {it}") else "The silence before {name}"
+}
+
 fn when_to_send(wedding: Wedding, plan: Plan, at: Int, phrase: Phrase?) -> Text {
-  start = plan.starts[at]
+  piece = plan.piece_for(at)
+  start = plan.starts[at] - plan.first_notes[piece]
   if phrase is some(heard) {
     return if heard.start == start {
       "As it begins"
@@ -67,8 +82,19 @@ fn when_to_send(wedding: Wedding, plan: Plan, at: Int, phrase: Phrase?) -> Text 
     }
   }
 
+  if piece == 1 {
+    return after_first_piece(wedding, plan, plan.starts[at] - plan.last_note(0))
+  }
+
   if at == 0 { return "{seconds(-start)} before the first note" }
   after_leader(wedding, at, start - plan.starts[at - 1])
+}
+
+fn after_first_piece(wedding: Wedding, plan: Plan, ticks: Int) -> Text {
+  // With nobody ahead and no lead-in, all of it may be left out, and then there's no end to hear.
+  if plan.last_note(0) == 0 { return "When the musician is ready" }
+  name = piece_name(wedding, 0)
+  if ticks == 0 { "As {name} ends" } else { "{seconds(ticks)} after {name} ends" }
 }
 
 fn after_leader(wedding: Wedding, at: Int, ticks: Int) -> Text {
@@ -76,6 +102,7 @@ fn after_leader(wedding: Wedding, at: Int, ticks: Int) -> Text {
 }
 
 fn who_is_ahead(wedding: Wedding, plan: Plan, at: Int) -> Text {
+  if plan.piece_for(at) == 1 { return wait_for_everyone }
   if at == 0 { return "The aisle is empty" }
   if wedding.party.walkers[at].waits_for_clear_aisle { return wait_for_clear_aisle }
   (name, leader) = (wedding.party.name(at - 1), plan.walks[at - 1])
@@ -85,41 +112,57 @@ fn who_is_ahead(wedding: Wedding, plan: Plan, at: Int) -> Text {
   "{name} is {wedding.units.length().show_roughly(feet)} along"
 }
 
-// How the musician knows when to begin, and the repeats and cuts in brief.
-pub fn opening(wedding: Wedding, plan: Plan) -> Text {
-  (first, start) = (wedding.party.name(0), plan.starts[0])
-  timing = if start < 0 {
-    "Begin {seconds(-start)} after {first} enters."
-  } else if start == 0 {
-    "Begin as {first} enters."
-  } else {
-    "Begin when the door is ready, and {first} enters after {seconds(start)}."
-  }
-
-  "{timing} {summary.arrangement(plan, 0)}"
+pub fn about_the_break(wedding: Wedding, plan: Plan) -> Text {
+  (first, own) = (piece_name(wedding, 0), piece_name(wedding, 1))
+  "{first} ends at {clock(plan.last_note(0))}, and there’s a break of {seconds(plan.break_length)} before {own}."
 }
 
-// There's a cue for each time through each passage.
-pub fn for_the_musician(wedding: Wedding, plan: Plan) -> List<MusicCue> {
-  claim result.size == plan.pieces[0].rounds().size and every at, round in plan.pieces[0].rounds() {
-    (result[at].play, result[at].time) == (round_name(plan, 0, round), clock(round.start))
-  }
+// How the musician knows when to begin a piece, and its repeats and cuts in brief.
+pub fn opening(wedding: Wedding, plan: Plan, piece: Int) -> Text {
+  "{when_to_begin(wedding, plan, piece)} {summary.arrangement(plan, piece)}"
+}
 
-  rounds = plan.pieces[0].rounds()
+fn when_to_begin(wedding: Wedding, plan: Plan, piece: Int) -> Text {
+  walker = plan.first_to_enter(piece)
+    else return "Begin when the door is ready. Nobody enters to this piece."
+  (first, start) = (wedding.party.name(walker), plan.pieces[piece].starts[0])
+  begin = if piece == 0 { "Begin" } else { "Begin at {clock(plan.first_notes[piece])}," }
+  if start < 0 { return "{begin} {seconds(-start)} after {first} enters." }
+  if start == 0 { return "{begin} as {first} enters." }
+  signal = if piece == 0 { "when the door is ready" } else { "as the break ends" }
+  "{begin} {signal}, and {first} enters after {seconds(start)}."
+}
+
+// There's a cue for each time through each passage of the piece.
+pub fn for_the_musician(wedding: Wedding, plan: Plan, piece: Int) -> List<MusicCue> {
+  claim result.size == plan.pieces[piece].rounds().size
+    and every at, round in plan.pieces[piece].rounds() {
+      (result[at].play, result[at].time)
+        == (round_name(plan, piece, round), clock(plan.first_notes[piece] + round.start))
+    }
+
+  rounds = plan.pieces[piece].rounds()
   List.filled_by(rounds.size, at => {
     round = rounds[at]
-    length = plan.pieces[0].passages[round.passage].length()
+    start = plan.first_notes[piece] + round.start
+    length = plan.pieces[piece].passages[round.passage].length()
     MusicCue {
-      time: clock(round.start),
-      play: round_name(plan, 0, round),
+      time: clock(start),
+      play: round_name(plan, piece, round),
       length: seconds(length),
-      entering: entering(wedding, plan, round.start, round.start + length),
+      entering: entering(wedding, plan, start, start + length),
       then: match rounds.get(at + 1) {
-        some(next) => moving_on(plan, round.passage, next.passage)
-        none => "End at {clock(plan.ending)}, as {wedding.party.name(plan.starts.size - 1)} reaches the front"
+        some(next) => moving_on(plan, piece, round.passage, next.passage)
+        none => closing(wedding, plan, piece)
       },
     }
   })
+}
+
+fn closing(wedding: Wedding, plan: Plan, piece: Int) -> Text {
+  end = "End at {clock(plan.last_note(piece))}"
+  if piece < plan.pieces.size - 1 { return "{end}, for the break" }
+  "{end}, as {wedding.party.name(plan.starts.size - 1)} reaches the front"
 }
 
 fn entering(wedding: Wedding, plan: Plan, from: Int, to: Int) -> Text {
@@ -131,7 +174,7 @@ fn entering(wedding: Wedding, plan: Plan, from: Int, to: Int) -> Text {
   found.join(", ")
 }
 
-fn moving_on(plan: Plan, from: Int, to: Int) -> Text {
+fn moving_on(plan: Plan, piece: Int, from: Int, to: Int) -> Text {
   if to == from { return "Repeat" }
-  if to == from + 1 { "Go on" } else { "Cut to {passage_name(plan, 0, to)}" }
+  if to == from + 1 { "Go on" } else { "Cut to {passage_name(plan, piece, to)}" }
 }

@@ -1,7 +1,9 @@
+import ../helpers { one_phrase, with_chorus }
 import ./examples
 import ./music { Passage, PhraseLength }
 import ./party { Party, Walker }
 import ./planner
+import ./wedding { OwnMusic, Piece }
 
 // The aisle is 15 m, and everyone takes 30 s over it. Each can follow the one before by 5 s.
 fn trio(passages: List<Passage>) -> Wedding {
@@ -17,7 +19,7 @@ test "people who enter before the music are counted from each other" {
     ["−0:03.0", "No music yet", "5 s after Ann"],
     ["0:02.0", "Air, phrase 1", "2 s after it begins"],
   ]
-  expect opening(wedding, wedding.plan())
+  expect opening(wedding, wedding.plan(), 0)
     == "Begin 8 s after Ann enters. Play the music as written."
 }
 
@@ -30,9 +32,9 @@ test "the musician is told of cuts at the start, in the middle and at the end" {
     Passage { name: "Hymn", phrases: [300] },
     Passage { ..spare, name: "Coda" },
   ])
-  expect opening(wedding, wedding.plan())
+  expect opening(wedding, wedding.plan(), 0)
     == "Begin as Ann enters. Leave out Intro. Leave out Spare. Leave out Coda."
-  expect for_the_musician(wedding, wedding.plan()).map(cue => [cue.play, cue.entering, cue.then])
+  expect for_the_musician(wedding, wedding.plan(), 0).map(cue => [cue.play, cue.entering, cue.then])
     == [
       ["Air", "Ann at 0:00.0, Bo at 0:05.0", "Cut to Hymn"],
       ["Hymn", "Cy at 0:10.0", "End at 0:40.0, as Cy reaches the front"],
@@ -48,7 +50,8 @@ test "someone who waits for a clear aisle sees that it's clear" {
 
 test "a fifth and a sixth time through are on both sheets" {
   wedding = trio([Passage { name: "Round", phrases: [30, 20], fewest: 6, most: 6 }])
-  expect for_the_musician(wedding, wedding.plan())[3..].map(cue => [cue.play, cue.time, cue.then])
+  expect for_the_musician(wedding, wedding.plan(), 0)[3..]
+      .map(cue => [cue.play, cue.time, cue.then])
     == [
       ["Round (4th time)", "0:15.0", "Repeat"],
       ["Round (5th time)", "0:20.0", "Repeat"],
@@ -67,7 +70,7 @@ test "a fifth and a sixth time through are on both sheets" {
 type Few = Int where 0 <= it <= 5
 data Part { first: Few, second: Few?, fewest: Few, extra: Few }
 
-const part_names: List<Text> = ["Air", "Ballad", "Canon"]
+const part_names: List<Text> = ["Air", "Ballad", "Canon", "Dance", "Elegy", "Fugue"]
 
 fn Part.passage(self, name: Str) -> Passage {
   var phrases: List<PhraseLength> = [11 + 17 * @first]
@@ -82,9 +85,9 @@ fn ticks_in(words: Str) -> Int {
 
 // Plays from the marks and the words on the musician's sheet, and nothing else. It gives what each
 // phrase would be called at the door and when it begins, and then when the music ends.
-fn play_from(sheet: [MusicCue], passages: [Passage]) -> (Map<Text, Int>, Int) {
-  var begins = Map<Text, Int>(), now = 0, round = 0
-  var at = part_names.find_where(name => sheet[0].play.starts_with(name)) else panic("no passage")
+fn play_from(sheet: [MusicCue], passages: [Passage], first_note: Int = 0) -> (Map<Text, Int>, Int) {
+  var begins = Map<Text, Int>(), now = first_note, round = 0
+  var at = passages.find_where(it => sheet[0].play.starts_with(it.name)) else panic("no passage")
   for row, cue in sheet {
     passage = passages[at]
     called = if round == 0 and cue.then != "Repeat" {
@@ -104,7 +107,7 @@ fn play_from(sheet: [MusicCue], passages: [Passage]) -> (Map<Text, Int>, Int) {
     round = if cue.then == "Repeat" { round + 1 } else { 0 }
     if cue.then == "Go on" { at += 1 }
     if cue.then.strip_prefix("Cut to ") is some(name) {
-      at = part_names.find_where(it => it == name) else panic("no passage")
+      at = passages.find_where(it => it.name == name) else panic("no passage")
     }
   }
 
@@ -119,7 +122,7 @@ test "a musician and a doorkeeper who follow their sheets carry out the plan" (
   passages = List.filled_by(3, at => parts[at].passage(part_names[at]))
   wedding = Wedding { ..trio(passages), gap: 500 + 2900 * gap, entries }
   plan = wedding.plan()
-  (begins, ending) = play_from(for_the_musician(wedding, plan), passages)
+  (begins, ending) = play_from(for_the_musician(wedding, plan, 0), passages)
 
   var sent = List<Int>()
   for at, cue in for_the_door(wedding, plan) {
@@ -161,7 +164,7 @@ test "passages that share a name are told apart on both sheets" {
     Passage { name: "Chorus", phrases: [900], fewest: 0 },
     Passage { ..verse, name: "verse ", phrases: [300] },
   ])
-  expect for_the_musician(wedding, wedding.plan()).map(cue => [cue.play, cue.then])[0]
+  expect for_the_musician(wedding, wedding.plan(), 0).map(cue => [cue.play, cue.then])[0]
     == ["Verse #1", "Cut to verse #2"]
   expect for_the_door(wedding, wedding.plan()).map(cue => cue.listen_for)
     == ["Verse #1, phrase 1", "Verse #1, phrase 2", "verse #2"]
@@ -171,7 +174,76 @@ test "people who share a name, or have only a role, are told apart on both sheet
   var wedding = trio([Passage { name: "Air", phrases: [320] }])
   wedding.party.update(Walker { ..wedding.party.walkers[0], name: "", role: "Bridesmaid" })
   wedding.party.update(Walker { ..wedding.party.walkers[1], name: "", role: "Bridesmaid" })
-  expect opening(wedding, wedding.plan()).starts_with("Begin 8 s after Bridesmaid #1 enters.")
+  expect opening(wedding, wedding.plan(), 0).starts_with("Begin 8 s after Bridesmaid #1 enters.")
   expect for_the_door(wedding, wedding.plan()).map(cue => cue.who)
     == ["Bridesmaid #1", "Bridesmaid #2", "Cy"]
+}
+
+test "if she enters in silence, her cue counts from the end of the first piece" {
+  var wedding = with_chorus(music: one_phrase(300))
+  cue = for_the_door(wedding, wedding.plan())[6]
+  expect [cue.time, cue.listen_for, cue.send]
+    == ["1:47.0", "The silence before Bridal Chorus", "5 s after Canon in D ends"]
+  expect opening(wedding, wedding.plan(), 1)
+    == "Begin at 1:54.0, 7 s after Eleanor enters. Play the music as written."
+  expect for_the_musician(wedding, wedding.plan(), 1).map(it => [it.time, it.entering, it.then])
+    == [["1:54.0", "", "End at 2:24.0, as Eleanor reaches the front"]]
+  if edit wedding.own_music is some(own) { own.break_length = 0 }
+  expect for_the_door(wedding, wedding.plan())[6].send == "As Canon in D ends"
+}
+
+test "a piece that's just as long as her walk begins as she enters" {
+  wedding = with_chorus(music: one_phrase(370))
+  cue = for_the_door(wedding, wedding.plan())[6]
+  expect [cue.listen_for, cue.send] == ["Bridal Chorus: Air", "As it begins"]
+  expect opening(wedding, wedding.plan(), 1).starts_with("Begin at 1:47.0, as Eleanor enters.")
+}
+
+test "with her own music, she waits for everyone, and not only for a clear aisle" {
+  var wedding = with_chorus()
+  wedding.party.update(Walker { ..wedding.party.walkers[6], waits_for_clear_aisle: true })
+  cue = for_the_door(wedding, wedding.plan())[6]
+  expect [cue.least_wait, cue.ahead]
+    == ["39.3 s after Wren", "Everyone is in place. Wait for that."]
+}
+
+test "with nobody ahead of her, nobody enters to the first piece" {
+  var wedding = with_chorus()
+  for id in 0..6 { wedding.party.remove(id) }
+  expect opening(wedding, wedding.plan(), 0)
+    == "Begin when the door is ready. Nobody enters to this piece. Leave out Bridge."
+  expect for_the_musician(wedding, wedding.plan(), 0).all(cue => cue.entering == "")
+}
+
+test "a musician and a doorkeeper who follow their sheets bring her in to her own piece" (
+  parts: [Part; 6],
+  pause: Few,
+  entries: planner.Entries,
+) {
+  passages = List.filled_by(6, at => parts[at].passage(part_names[at]))
+  own = OwnMusic { piece: Piece { name: "March", music: passages[3..] }, break_length: 17 * pause }
+  wedding = Wedding { ..trio(passages[..3]), piece: "Suite", entries, own_music: own }
+  plan = wedding.plan()
+  (_, first_ends) = play_from(for_the_musician(wedding, plan, 0), passages)
+  (_, break_words) = about_the_break(wedding, plan).cut_text("a break of ")
+  break_ends = first_ends + ticks_in(break_words else panic("no break"))
+
+  cue = for_the_door(wedding, plan)[2]
+  count = if cue.send.starts_with("As ") { 0 } else { ticks_in(cue.send) }
+  words = opening(wedding, plan, 1)
+  signal = words.cut_text(", ").1 else panic("no signal")
+  first_note = if cue.send.ends_with(" Suite ends") {
+    first_ends + count + ticks_in(signal)
+  } else {
+    break_ends
+  }
+
+  (begins, ending) = play_from(for_the_musician(wedding, plan, 1), passages, first_note: first_note)
+  sent = count + match cue.listen_for.strip_prefix("March: ") {
+    some(phrase) => begins.get(phrase) else panic("{phrase} is never heard")
+    none => first_ends
+  }
+
+  expect words.starts_with("Begin at {clock(first_note)},")
+  expect sent == plan.starts[2] and sent >= break_ends and ending == sent + 300
 }

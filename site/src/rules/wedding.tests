@@ -161,7 +161,8 @@ test "any wedding reads back from its file, and has a cue for each person" (
   expect json.try_decode<Wedding>(json.encode(wedding)) == wedding
   expect cues.for_the_door(wedding, plan).map(cue => cue.who)
     == ["Walker 1", "Walker 2", "Walker 3"]
-  expect cues.for_the_musician(wedding, plan).size == plan.pieces[0].plays.sum(count => Int(count))
+  expect cues.for_the_musician(wedding, plan, 0).size
+    == plan.pieces[0].plays.sum(count => Int(count))
   expect shapes.frame_for(wedding, 0.0).em() > 0.0
 }
 
@@ -215,8 +216,16 @@ test "a wedding with everything at its limit is planned, and has its cues" {
   plan = wedding.plan()
   expect (plan.ending, plan.starts[29]) == (15 * 6 * 32 * 6000, plan.ending - 10_000)
   expect cues.for_the_door(wedding, plan).size == 30
-  expect cues.for_the_musician(wedding, plan).size == 90
+  expect cues.for_the_musician(wedding, plan, 0).size == 90
   expect summary.cautions(wedding, plan).is_empty()
+
+  piece = Piece { name: "", music: wedding.music, lead_in: 1200 }
+  doubled = Wedding { ..wedding, own_music: OwnMusic { piece, break_length: 1200 } }
+  longest = doubled.plan()
+  expect (longest.ending, longest.starts[29]) == (2 * plan.ending + 1200, longest.ending - 10_000)
+  expect cues.for_the_door(doubled, longest).size == 30
+  expect [0, 1].map(it => cues.for_the_musician(doubled, longest, it).size) == [90, 90]
+  expect summary.cautions(doubled, longest).is_empty()
 }
 
 // A file as the page saves it, with every part of the format.
@@ -250,14 +259,18 @@ test "a saved file opens with the last walker's own music" {
 }
 
 test "a damaged file is refused, or else has a plan, its sheets and a floor" {
-  for at in 0..saved_file.size {
+  file = each(saved_file, saved_with_own_music)
+  for at in 0..file.size {
     for instead in ["", "0", "9", "99999", "-"] {
-      damaged = concat([saved_file[..at], instead, saved_file[at + 1..]])
+      damaged = concat([file[..at], instead, file[at + 1..]])
       wedding = json.try_decode<Wedding>(damaged.utf8_lossy()) else continue
       plan = wedding.plan()
       expect cues.for_the_door(wedding, plan).size == 2
-      expect cues.for_the_musician(wedding, plan).size >= 1
-      expect summary.cautions(wedding, plan).is_empty() == (plan.pieces[0].leftover() >= 0)
+      expect every piece in 0..plan.pieces.size {
+        cues.for_the_musician(wedding, plan, piece).size >= 1
+      }
+
+      expect summary.cautions(wedding, plan).is_empty() == plan.pieces.all(it => it.leftover() >= 0)
       expect shapes.frame_for(wedding, 0.0).em() > 0.0
     }
   }

@@ -19,14 +19,26 @@ fn time_column(field: Str, label: Str) -> data_table.Column {
 
 pub view CueSheets() {
   <Sheet title="At the door"><DoorCues/></Sheet>
-  <Sheet title="For the musician"><MusicCues/></Sheet>
+  <Sheet title="For the musician">
+    <MusicCues piece={0}/>
+    if store.plan.has_own_music() {
+      <Break>"If people are late, begin the break only once everyone is in place."</Break>
+      <MusicCues piece={1}/>
+    }
+  </Sheet>
 }
 
 view Sheet(title: Str, children: view()) {
-  live heading = [store.wedding.title, store.wedding.piece].filter(it => not it.is_blank())
-  live leftovers = List.filled_by(store.plan.pieces.size, piece => summary.leftover(store.wedding, store.plan, piece))
+  live heading = ([store.wedding.title] + store.wedding.pieces().map(piece => piece.name)).filter(
+    it => not it.is_blank()
+  )
+  live leftovers = List.filled_by(
+    store.plan.pieces.size,
+    piece => summary.leftover(store.wedding, store.plan, piece),
+  )
+  live zero = if store.plan.has_own_music() { "first piece’s first note" } else { "first note" }
 
-  <article class="sheet" aria-label={title}>
+  <article class="sheet" class.two-pieces={store.plan.has_own_music()} aria-label={title}>
     <header>
       <p>{@heading.join(" · ")}</p>
       <h2>{title}</h2>
@@ -35,8 +47,12 @@ view Sheet(title: Str, children: view()) {
       <p class="alert warning">{caution}</p>
     }
     children()
-    <footer>"Times are from the first note. {@leftovers.join(" ")}"</footer>
+    <footer>"Times are from the {@zero}. {@leftovers.join(" ")}"</footer>
   </article>
+}
+
+view Break(children: view()) {
+  <p class="break">"{cues.about_the_break(store.wedding, store.plan)} "children()</p>
 }
 
 view DoorCues() {
@@ -65,6 +81,11 @@ view DoorCues() {
       }
     }
   </data_table.Table>
+  if store.plan.has_own_music() {
+    <Break>
+      "If people are late, the break begins only once everyone is in place. Never send {store.wedding.party.name(@rows.size - 1)} until it’s over."
+    </Break>
+  }
 }
 
 // A line never breaks between "phrase" and its number.
@@ -78,18 +99,25 @@ view ListenFor(words: Str) {
   }
 }
 
-view MusicCues() {
+view MusicCues(piece: Int) {
   live columns = [
     column("play", "Play"), time_column("time", "From"), time_column("length", "Takes"),
     column("entering", "Entering"), column("then", "Then"),
   ]
-  live rows = cues.for_the_musician(store.wedding, store.plan)
+  live rows = cues.for_the_musician(store.wedding, store.plan, piece)
   live table = data_table.table(@rows, cue => cue.time, @columns, query: one_page)
+  live name = summary.piece_name(store.wedding, piece)
+  live label = if store.plan.has_own_music() { "Cues for {@name}" } else { "Cues for the musician" }
 
+  if store.plan.has_own_music() { <h3>{@name}</h3> }
+  if @rows.is_empty() {
+    <p>"None of it is played."</p>
+    return
+  }
   <p>
-    "{cues.opening(store.wedding, store.plan)} Keep to the tempo, so that it lasts {clock(store.plan.ending)}."
+    "{cues.opening(store.wedding, store.plan, piece)} Keep to the tempo, so that it lasts {clock(store.plan.pieces[piece].ending)}."
   </p>
-  <data_table.Table table={@table} label="Cues for the musician" class="music-cues">
+  <data_table.Table table={@table} label={@label} class="music-cues">
     view cell(cue, field) {
       if field == "play" or (field == "then" and cue.then != "Go on") {
         <b>{@table.cell_text(cue, field)}</b>

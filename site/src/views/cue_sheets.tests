@@ -1,5 +1,5 @@
 import test_tabs { BrowserTab, css, open_tab }
-import ../helpers { enter, grand_wedding, open_with }
+import ../helpers { enter, grand_wedding, one_phrase, open_with, with_chorus }
 import ../rules/examples
 import ../rules/wedding { Wedding }
 
@@ -77,7 +77,7 @@ test "the largest party and the longest music are printed in full" {
 }
 
 test "the sheets fit the width of a page" {
-  tab = open_tab("/")
+  tab = open_with(each(examples.example(), with_chorus()))
   tab.resize(680, 1000)
   tab.set_printing(true)
   expect not tab.overflows_horizontally(css("html"))
@@ -85,20 +85,21 @@ test "the sheets fit the width of a page" {
 
 test "each of the example's sheets fits on one page" {
   // Letter paper, which is shorter than A4, has 864 pixels between margins of an inch.
-  tab = open_tab("/")
+  tab = open_with(each(examples.example(), with_chorus()))
   tab.resize(680, 1000)
   tab.set_printing(true)
   expect tab.bounding_boxes(css(".sheet")).count(sheet => sheet.height <= 864.0) == 2
 }
 
-test "every cue for the door is on its sheet, on a phone or a tablet" {
-  tab = open_tab("/")
+test "every cue is on its sheet, on a phone or a tablet" {
+  tab = open_with(each(examples.example(), with_chorus()))
   tab.click("Cue sheets")
   for width in [320, 360, 720, 770, 820] {
     tab.resize(width, 800)
     sheet = tab.bounding_boxes(css(".sheet"))[0]
-    cells = tab.bounding_boxes(css(".door-cues td"))
-    expect cells.size >= 41 and cells.all(cell => cell.x + cell.width <= sheet.x + sheet.width)
+    expect tab.bounding_boxes(css(".door-cues td")).size >= 41
+    expect tab.bounding_boxes(css(".sheet td"))
+      .all(cell => cell.x + cell.width <= sheet.x + sheet.width)
   }
 }
 
@@ -153,4 +154,64 @@ test "no line at the door breaks between a phrase and its number" {
     // Two lines are over 30 pixels high.
     expect tab.bounding_boxes(css(".door-cues .unbroken")).count(it => it.height <= 21.0) == 6
   }
+}
+
+fn open_sheets(wedding: Wedding) -> BrowserTab {
+  tab = open_with(wedding)
+  tab.click("Cue sheets")
+  tab
+}
+
+test "her row at the door names her piece, and the other rows are as without it" {
+  (tab, without) = (open_sheets(with_chorus()), open_tab("/", browser: "phone"))
+  without.click("Cue sheets")
+  expect rows(tab, ".door-cues")
+    == rows(without, ".door-cues")[..6] + [
+      "7. Eleanor Bride | 1:57.0 | Bridal Chorus: Verse, phrase 1 | 4 s after it begins | 39.3 s after Wren | Everyone is in place. Wait for that.",
+    ]
+  expect tab.texts(css(".sheet[aria-label='At the door'] .break")) == [
+    "Canon in D ends at 1:42.0, and there’s a break of 5 s before Bridal Chorus. If people are late, the break begins only once everyone is in place. Never send Eleanor until it’s over.",
+  ]
+}
+
+test "the musician gets each piece by name, and the break between them" {
+  tab = open_sheets(with_chorus())
+  expect tab.texts(css(".sheet[aria-label='For the musician'] > :is(h3, p)")) == [
+    "Canon in D",
+    "Begin when the door is ready, and Priya enters after 8 s. Play First theme 3 times. Keep to the tempo, so that it lasts 1:42.0.",
+    "Canon in D ends at 1:42.0, and there’s a break of 5 s before Bridal Chorus. If people are late, begin the break only once everyone is in place.",
+    "Bridal Chorus",
+    "Begin at 1:47.0, as the break ends, and Eleanor enters after 10 s. Play the music as written. Keep to the tempo, so that it lasts 0:47.0.",
+  ]
+  expect tab.texts(css(".music-cues td")).chunks(5).map(row => row.join(" | "))[5..] == [
+    "Famous variation | 1:04.0 | 24 s |  | Go on",
+    "Cadence | 1:28.0 | 14 s |  | End at 1:42.0, for the break",
+    "Fanfare | 1:47.0 | 6 s |  | Go on",
+    "Verse | 1:53.0 | 20 s | Eleanor at 1:57.0 | Go on",
+    "Middle | 2:13.0 | 12 s |  | Go on",
+    "Ending | 2:25.0 | 9 s |  | End at 2:34.0, as Eleanor reaches the front",
+  ]
+}
+
+test "both sheets have each piece's leftover, or a warning that it's too short" {
+  tab = open_sheets(with_chorus())
+  expect tab.texts(css(".sheet header p"))
+    == List.filled(2, "Eleanor & Sam · Canon in D · Bridal Chorus")
+  expect tab.texts(css(".sheet footer")) == List.filled(
+    2,
+    "Times are from the first piece’s first note. Canon in D has 3 s left over before the first entry, and 6.7 s after everyone is in place. Bridal Chorus has 5 s left over before Eleanor enters.",
+  )
+  short = open_sheets(with_chorus(music: one_phrase(400)))
+  expect short.texts(css(".sheet .alert"))
+      .count(it => it.starts_with("Bridal Chorus is 2 s too short."))
+    == 2
+}
+
+test "a first piece that's all left out has no cues" {
+  var wedding = Wedding { ..with_chorus(music: one_phrase(300)), lead_in: 0 }
+  wedding.music = [wedding.music[2]]
+  for id in 0..6 { wedding.party.remove(id) }
+  tab = open_sheets(wedding)
+  expect tab.is_visible("None of it is played.") and tab.count(css(".music-cues")) == 1
+  expect door_column(tab, "Send them") == ["When the musician is ready"]
 }
