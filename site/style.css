@@ -122,6 +122,7 @@ h1, h2, h3 { font-family: var(--font-heading); font-weight: 600; letter-spacing:
 @media screen and (min-width: 60rem) {
   .sidebar [role="tablist"] { position: sticky; top: -0.5rem; z-index: 1; background: var(--card) }
   .stage { overflow-y: auto }
+  .stage:has(.two-pieces) .floor { height: 14rem }
   .timeline { max-height: 36dvh; overflow-y: auto }
   .app:not(.showing-cues) { display: flex; flex-direction: column; height: 100dvh }
   .workspace { flex: 1; grid-template-columns: 22rem minmax(0, 1fr); min-height: 0 }

@@ -1,5 +1,5 @@
-import test_tabs { css, open_tab, role, wait }
-import ./helpers { figures, open_with }
+import test_tabs { BrowserTab, css, open_tab, role, wait }
+import ./helpers { figures, one_phrase, open_with, with_chorus }
 import ./rules/examples
 import ./rules/music { Passage }
 import ./rules/wedding { Wedding }
@@ -111,4 +111,56 @@ test "the space bar plays from where the timeline was scrubbed to" {
   tab.press_in(scrubber, "space")
   wait(1050ms)
   expect tab.texts(role(:timer)) == ["0:31.0"]
+}
+
+// Where each of these begins and ends on a timeline that's 154 s long, in ticks.
+fn stretches(tab: BrowserTab, bars: Str) -> List<(Int, Int)> {
+  lanes = tab.bounding_box(css(".lanes"))
+  tab.bounding_boxes(css(bars)).map(bar => {
+    ends = [bar.x, bar.x + bar.width].map(
+      x => (1540.0 * (x - lanes.x) / lanes.width).round().to_int_clamped()
+    )
+    (ends[0], ends[1])
+  })
+}
+
+test "the timeline shows both pieces, the break and all that's left over" {
+  tab = open_with(with_chorus())
+  expect tab.texts(css(".lane .piece")) == ["Canon in D", "Bridal Chorus"]
+  expect tab.texts(css(".lane .passage"))[6..]
+    == ["Cadence", "Fanfare", "Verse", "Middle", "Ending"]
+  expect stretches(tab, ".lane :is(.piece, .break)") == [(0, 1020), (1020, 1070), (1070, 1540)]
+  expect stretches(tab, ".lane .passage")[7..]
+    == [(1070, 1130), (1130, 1330), (1330, 1450), (1450, 1540)]
+  expect stretches(tab, ".lane .leftover") == [(50, 80), (953, 1020), (1120, 1170)]
+  expect stretches(tab, ".lane .walking")[6] == (1170, 1540)
+}
+
+test "scrubbing goes through the first piece, the break and hers" {
+  tab = open_with(with_chorus())
+  seen = [1019, 1045, 1169, 1170, 1540].map(now => {
+    tab.type(scrubber, "{now}")
+    expect tab.texts(css(".names small"))[..6] == List.filled(6, "in place")
+    tab.texts(css(".clock, .sounding, .names li:last-child small")).join(" | ")
+  })
+
+  expect seen == [
+    "1:41.9 | Cadence, phrase 2 | waiting",
+    "1:44.5 | The break | waiting",
+    "1:56.9 | Verse, phrase 1 | waiting",
+    "1:57.0 | Verse, phrase 1 | walking",
+    "2:34.0 | The music has ended | at the front",
+  ]
+}
+
+test "playing goes on through the break, to the end of her piece" {
+  set_time_limit(120s)
+  tab = open_with(with_chorus(music: one_phrase(300)))
+  tab.set_frame_rate(10)
+  tab.type(scrubber, "1010")
+  tab.click("Play")
+  wait(3s)
+  expect tab.texts(css(".sounding")) == ["The break"]
+  wait(41s)
+  expect tab.texts(role(:timer)) == ["2:24.0"] and tab.is_visible("Play")
 }

@@ -78,13 +78,32 @@ fn stage_at(walk: Walk, tick: Int) -> Stage {
   if tick < walk.reaches_place() { :turning_aside } else { :in_place }
 }
 
-// The stretch of time in which anything happens, in ticks.
+// A stretch of time, in ticks.
 pub data Span { from: Int, to: Int }
 
+// The stretch in which anything happens.
 pub fn span_of(plan: Plan) -> Span {
   var to = plan.ending
   for at in 0..plan.walks.size - 1 { to = max(to, plan.starts[at] + plan.walks[at].settles()) }
   Span { from: min(0, plan.starts[0]), to }
+}
+
+// The leftover music that's drawn in one person's lane. What comes before a piece's first entry is
+// in the lane of whoever makes it, and what plays on is in the last attendant's.
+pub fn leftovers_beside(plan: Plan, at: Int) -> List<Span> {
+  var found = List<Span>()
+  for piece, played in plan.pieces {
+    if at == (plan.first_to_enter(piece) else 0) {
+      from = plan.first_notes[piece] + played.lead_in
+      found.push(Span { from, to: from + played.leftover() })
+    }
+  }
+
+  if at == plan.walks.size - 2 {
+    found.push(Span { from: plan.last_note(0) - plan.pieces[0].plays_on(), to: plan.last_note(0) })
+  }
+
+  found.filter(stretch => stretch.from < stretch.to)
 }
 
 // How much of the span a length of time takes up.

@@ -1,3 +1,4 @@
+import ../helpers { one_phrase, with_chorus }
 import ./music { Passage }
 import ./planner
 
@@ -48,3 +49,12 @@ test "the span covers an early start, and someone who's still moving when the mu
 
 expect Span { from: -120, to: 610 }.round_times() == [-100, 0, 100, 200, 300, 400, 500, 600]
 expect Span { from: 0, to: 9000 }.round_times().size == 8
+
+test "with nobody ahead of her, both pieces' leftovers are in her lane, and a shortfall isn't" {
+  var wedding = with_chorus()
+  for id in 0..6 { wedding.party.remove(id) }
+  expect leftovers_beside(wedding.plan(), 0)
+    == [Span { from: 50, to: 620 }, Span { from: 720, to: 770 }]
+  wedding.music = one_phrase(30)
+  expect leftovers_beside(wedding.plan(), 0) == [Span { from: 130, to: 180 }]
+}

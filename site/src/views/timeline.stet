@@ -11,7 +11,13 @@ pub view Timeline() {
   live stages = scene.figures(store.plan, F64(playhead.tick)).map(figure => figure.stage)
 
   // It takes the focus so that the keys can scroll it, since the slider keeps them for scrubbing.
-  <div class="timeline" role="group" aria-label="Lanes" tabindex="0">
+  <div
+    class="timeline"
+    class.two-pieces={store.plan.has_own_music()}
+    role="group"
+    aria-label="Lanes"
+    tabindex="0"
+  >
     <ol class="names">
       for at, stage in @stages key at {
         <li style.--hue={hue_of(store.wedding.party, at)}>
@@ -24,7 +30,12 @@ pub view Timeline() {
       <Ruler/>
       <MusicLane/>
       for at, _ in store.plan.walks key at { <WalkLane at={at}/> }
-      <div class="ending" style.left="{@span.percent(F64(store.plan.ending - @span.from))}%"></div>
+      for piece, _ in store.plan.pieces key piece {
+        <div
+          class="ending"
+          style.left="{@span.percent(F64(store.plan.last_note(piece) - @span.from))}%"
+        ></div>
+      }
       <div class="playhead" style.left="{@span.percent(playhead.now - F64(@span.from))}%"></div>
       <input
         type="range"
@@ -52,19 +63,40 @@ view MusicLane() {
   live plan = store.plan
 
   <div class="lane music">
-    for at, phrase in @plan.pieces[0].phrases key at {
-      if phrase.number == 1 {
-        end = phrase.start + @plan.pieces[0].passages[phrase.passage].length()
-        <Bar class="passage" class.repeat={phrase.round > 1} from={phrase.start} to={end}>
-          <span class="name">
-            if phrase.round > 1 { "↻ " }
-            {summary.passage_name(@plan, 0, phrase.passage)}
-          </span>
-        </Bar>
-      }
-      <Bar class="phrase" from={phrase.start} to={phrase.start}>""</Bar>
+    <PieceBars piece={0}/>
+    if @plan.has_own_music() {
+      <Bar class="break" from={@plan.last_note(0)} to={@plan.break_ends()}>
+        <span class="name">"Break"</span>
+      </Bar>
+      <PieceBars piece={1}/>
     }
   </div>
+}
+
+view PieceBars(piece: Int) {
+  live plan = store.plan
+
+  played = @plan.pieces.get(piece) else return
+  first_note = @plan.first_notes[piece]
+
+  if @plan.has_own_music() {
+    <Bar class="piece" from={first_note} to={@plan.last_note(piece)}>
+      <span class="name">{summary.piece_name(store.wedding, piece)}</span>
+    </Bar>
+  }
+  for at, phrase in played.phrases key at {
+    start = first_note + phrase.start
+    if phrase.number == 1 {
+      end = start + played.passages[phrase.passage].length()
+      <Bar class="passage" class.repeat={phrase.round > 1} from={start} to={end}>
+        <span class="name">
+          if phrase.round > 1 { "↻ " }
+          {summary.passage_name(@plan, piece, phrase.passage)}
+        </span>
+      </Bar>
+    }
+    <Bar class="phrase" from={start} to={start}>""</Bar>
+  }
 }
 
 view WalkLane(at: Int) {
@@ -74,8 +106,8 @@ view WalkLane(at: Int) {
   start = @plan.starts[at]
 
   <div class="lane person" style.--hue={hue_of(store.wedding.party, at)}>
-    if at == 0 and @plan.pieces[0].leftover() > 0 {
-      <Bar class="leftover" from={@plan.pieces[0].lead_in} to={start}>""</Bar>
+    for stretch in scene.leftovers_beside(@plan, at) key stretch.from {
+      <Bar class="leftover" from={stretch.from} to={stretch.to}>""</Bar>
     }
     <Bar class="walking" from={start} to={start + walk.reaches_front()}>{clock(start)}</Bar>
     if walk.aside > 0 {
@@ -107,5 +139,6 @@ pub view Legend() {
     <span><i class="pausing"></i>"pausing"</span>
     <span><i class="turning"></i>"turning aside"</span>
     <span><i class="leftover"></i>"left over"</span>
+    if store.plan.has_own_music() { <span><i class="break"></i>"break"</span> }
   </p>
 }
