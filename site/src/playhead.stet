@@ -53,13 +53,14 @@ task play {
 
 // A recording is only played at its own speed. The bells are heard either way.
 task accompany {
-  restart on @is_playing, @is_muted, @speed, store.plan, speaker.recording?.name
+  restart on @is_playing,
+    @is_muted,
+    @speed,
+    store.plan,
+    speaker.recordings.map((piece, recording) => (piece, recording.name))
 
   if not @is_playing or @is_muted { return speaker.stop() }
-  bells = soundtrack.bells(store.plan, @tick)
-  if speaker.recording is not none and @speed == 1 {
-    speaker.play(bells, soundtrack.splices(store.plan, @tick), @now)
-  } else {
-    speaker.play(bells + soundtrack.phrase_notes(store.plan, @tick), [], @now, speed: @speed)
-  }
+  recorded: List<Int> = if @speed == 1 { speaker.recordings.keys() } else { [] }
+  (chimes, splices) = soundtrack.sounds(store.plan, recorded, @tick)
+  speaker.play(chimes, splices, @now, speed: @speed)
 }

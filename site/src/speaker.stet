@@ -1,11 +1,12 @@
-// The page's sound, and the recording that someone has chosen. A recording never leaves the tab.
+// The page's sound, and the recordings that someone has chosen. A recording never leaves the tab.
 import browser
 import ./rules/soundtrack { Chime, Splice }
 
 // `silence` is the seconds before its first note, and `length` is the ticks from there to its end.
 pub data Recording { name: Text, sound: AudioBuffer, silence: F64, length: Int }
 
-pub var recording: Recording? = none
+// Each is kept under the number of its piece.
+pub var recordings = Map<Int, Recording>()
 
 // A browser allows sound only after a click or a key press, so this is made when it's first needed.
 var audio: AudioContext? = none
@@ -19,12 +20,12 @@ fn context() -> AudioContext? {
 }
 
 // Returns false if the browser can't play the file.
-pub fn load(file: File) -> Bool {
+pub fn load(piece: Int, file: File) -> Bool {
   decoder = OfflineAudioContext(2, 1, 44_100)
   sound = await decoder.decode_audio_data(await file.array_buffer()) catch _ { return false }
   silence = leading_silence(sound)
   length = ((sound.duration - silence) * 10.0).round().to_int_clamped()
-  @recording = Recording { name: Files.name(file), sound, silence, length }
+  @recordings[piece] = Recording { name: Files.name(file), sound, silence, length }
   true
 }
 
@@ -35,7 +36,9 @@ fn leading_silence(sound: AudioBuffer) -> F64 {
   F64(first_sound) / sound.sample_rate
 }
 
-pub fn forget_recording() { @recording = none }
+pub fn forget_recording(piece: Int) { _ = @recordings.swap_remove(piece) }
+
+pub fn forget_recordings() { @recordings = Map() }
 
 pub fn stop() {
   if @output.take() is some(plugged_in) { plugged_in.disconnect() }
@@ -53,12 +56,12 @@ pub fn play(chimes: [Chime], splices: [Splice], now: F64, speed: Int = 1) {
     ring(player, out, chime.hertz, began + seconds_until(chime.at, now, speed))
   }
 
-  source = @recording else return
   for splice in splices {
-    piece = AudioBufferSourceNode(player, buffer: source.sound)
-    piece.connect(out)
+    source = @recordings.get(splice.piece) else panic("only a piece with a recording is spliced")
+    stretch = AudioBufferSourceNode(player, buffer: source.sound)
+    stretch.connect(out)
     at = began + seconds_until(splice.at, now, speed)
-    piece.start(at, source.silence + F64(splice.offset) / 10.0, F64(splice.length) / 10.0)
+    stretch.start(at, source.silence + F64(splice.offset) / 10.0, F64(splice.length) / 10.0)
   }
 }
 

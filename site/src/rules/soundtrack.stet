@@ -1,20 +1,24 @@
 // What's heard when the rehearsal is played from some moment on. Times are in ticks.
 import ./plan { Plan }
 
-// A piece of the recording, which begins `offset` after its first note, and is played at `at`.
-pub data Splice { at: Int, offset: Int, length: Int }
+// A stretch of one piece's recording, which begins `offset` after its first note, and is played at
+// `at`.
+pub data Splice { piece: Int, at: Int, offset: Int, length: Int }
 
 // The recording is taken to have each passage once, in the order in which they're marked.
-pub fn splices(plan: Plan, from: Int) -> List<Splice> {
+pub fn splices(plan: Plan, piece: Int, from: Int) -> List<Splice> {
+  played = plan.pieces[piece]
   var found = List<Splice>()
-  for round in plan.pieces[0].phrases {
+  for round in played.phrases {
     if round.number != 1 { continue }
-    length = plan.pieces[0].passages[round.passage].length()
-    offset = plan.pieces[0].passages[..round.passage].sum(passage => passage.length())
-    missed = max(from - round.start, 0)
+    start = plan.first_notes[piece] + round.start
+    length = played.passages[round.passage].length()
+    offset = played.passages[..round.passage].sum(passage => passage.length())
+    missed = max(from - start, 0)
     if missed < length {
       found.push(Splice {
-        at: round.start + missed,
+        piece,
+        at: start + missed,
         offset: offset + missed,
         length: length - missed,
       })
@@ -32,12 +36,28 @@ pub fn bells(plan: Plan, from: Int) -> List<Chime> {
 }
 
 // With no recording, a low note stands in for each phrase. They go around Pachelbel's bass line.
-pub fn phrase_notes(plan: Plan, from: Int) -> List<Chime> {
+pub fn phrase_notes(plan: Plan, piece: Int, from: Int) -> List<Chime> {
   ground = [293.7, 220.0, 246.9, 185.0, 196.0, 146.8, 196.0, 220.0]
-  notes = List.filled_by(plan.pieces[0].phrases.size, at => Chime {
-    at: plan.pieces[0].phrases[at].start,
+  phrases = plan.pieces[piece].phrases
+  notes = List.filled_by(phrases.size, at => Chime {
+    at: plan.first_notes[piece] + phrases[at].start,
     hertz: ground[at % 8],
   })
 
   notes.filter(note => note.at >= from)
+}
+
+// Each piece is heard from its recording, if it's one of those that are `recorded`, or else as
+// notes.
+pub fn sounds(plan: Plan, recorded: [Int], from: Int) -> (List<Chime>, List<Splice>) {
+  var chimes = bells(plan, from), stretches = List<Splice>()
+  for piece in 0..plan.pieces.size {
+    if recorded.has(piece) {
+      stretches += splices(plan, piece, from)
+    } else {
+      chimes += phrase_notes(plan, piece, from)
+    }
+  }
+
+  (chimes, stretches)
 }

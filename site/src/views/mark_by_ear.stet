@@ -41,8 +41,8 @@ view TapDialog(on.close) {
   fn start() {
     @taps = Taps()
     @step = :listening(Clock.monotonic())
-    if speaker.recording is some(recording) {
-      speaker.play([], [Splice { at: 0, offset: 0, length: recording.length }], 0.0)
+    if speaker.recordings.get(0) is some(recording) {
+      speaker.play([], [Splice { piece: 0, at: 0, offset: 0, length: recording.length }], 0.0)
     }
   }
 
@@ -65,7 +65,7 @@ view TapDialog(on.close) {
       match @step {
         :ready => {
           <p class="hint">
-            if speaker.recording is not none {
+            if speaker.recordings.has(0) {
               "Start plays your recording. "
             } else {
               "Play the piece once through, without repeats, and press Start on its first note. "

@@ -43,7 +43,7 @@ action remove_passage(at: Int) {
   skip if running
 
   passages = copy store.wedding.music
-  if speaker.recording is not none and at < passages.size - 1 {
+  if speaker.recordings.has(0) and at < passages.size - 1 {
     question = "Remove {summary.passage_name(store.plan, 0, at)}?"
     is_agreed = await dialog.confirm(
       question,
@@ -72,7 +72,7 @@ pub view Passages() {
     text={store.wedding.piece}
     on.set={store.change(it => it.piece = value)}
   />
-  <div class="row"><MarkByEar/><RecordingPicker/></div>
+  <div class="row"><MarkByEar/><RecordingPicker piece={0} passages={@passages}/></div>
   <p class="hint">
     "Mark which passages may be repeated or left out. The plan takes the shortest version that has time for everyone."
   </p>
@@ -211,7 +211,7 @@ view Reorder() {
       key={names}
       title="The passages"
       hint="Drag them into the order in which they’re written."
-      warning={if speaker.recording is none { "" } else { recording_warning }}
+      warning={if speaker.recordings.has(0) { recording_warning } else { "" }}
       accept="Keep this order"
       names={names}
       on.accept={

@@ -53,7 +53,7 @@ action start_from(next: Wedding) {
   }
 
   playhead.pause()
-  speaker.forget_recording()
+  speaker.forget_recordings()
   store.change(it => it = next)
 }
 

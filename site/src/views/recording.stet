@@ -2,33 +2,35 @@
 import icons { Icon }
 import uploads
 import widgets/toasts
+import ../rules/music { Passage }
 import ../rules/units { clock }
 import ../speaker
-import ../store
 
-action choose(file: File) {
+action choose(piece: Int, file: File) {
   restart if running
 
-  if not await speaker.load(file) {
+  if not await speaker.load(piece, file) {
     toasts.show("That file couldn’t be played as sound.", kind: :error)
   }
 }
 
-pub view RecordingPicker() {
-  live marked = store.wedding.music.sum(passage => passage.length())
+pub view RecordingPicker(piece: Int, passages: List<Passage>) {
+  live marked = passages.sum(passage => passage.length())
 
-  if speaker.recording is some(recording) {
+  if speaker.recordings.get(piece) is some(recording) {
     <p class="hint recording">
       <b>{recording.name}</b>
       " lasts {clock(recording.length)}, and your marks cover {clock(@marked)} from its first note. Play the rehearsal to hear it with the repeats and cuts. It’s kept until you close or reload the page. "
-      <button class="link" on.click={speaker.forget_recording()}>"Remove the recording"</button>
+      <button class="link" on.click={speaker.forget_recording(piece)}>
+        "Remove the recording"
+      </button>
     </p>
   } else {
     <uploads.FileButton
       accept="audio/*"
       multiple={false}
       disabled={choose.running}
-      on.files={for file in value { choose(file) }}
+      on.files={for file in value { choose(piece, file) }}
     >
       <Icon name={icons.file_music}/>"Use a recording"
     </uploads.FileButton>

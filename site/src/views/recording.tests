@@ -96,7 +96,7 @@ test "a yes removes nothing if another tab has changed the passages meanwhile" {
 fn stretches(wedding: Wedding) -> Map<Text, Int> {
   plan = wedding.plan()
   var found = Map<Text, Int>()
-  for at, splice in soundtrack.splices(plan, 0) {
+  for at, splice in soundtrack.splices(plan, 0, 0) {
     found[wedding.music[plan.pieces[0].rounds()[at].passage].name] = splice.offset
   }
 
