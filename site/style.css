@@ -49,7 +49,9 @@ h1, h2, h3 { font-family: var(--font-heading); font-weight: 600; letter-spacing:
 /* The editors are beside the stage on a wide screen, and under it on a narrow one. */
 .workspace { display: grid; grid-template-columns: minmax(0, 1fr) }
 .sidebar { padding: 0.5rem 1rem 1.5rem; border-top: 1px solid var(--border); background: var(--card) }
-.editor { display: grid; grid-template-columns: minmax(0, 1fr); gap: 0.9rem; padding-top: 0.9rem }
+.editor, .piece-editor { display: grid; grid-template-columns: minmax(0, 1fr); gap: 0.9rem }
+.editor { padding-top: 0.9rem }
+.piece-editor ~ .piece-editor { padding-top: 0.9rem; border-top: 1px solid var(--border) }
 .hint { margin: 0; color: var(--muted-foreground); font-size: 0.85rem }
 
 /* A list of people or passages, where one entry at a time opens into a form. */

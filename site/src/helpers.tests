@@ -1,5 +1,5 @@
 import json
-import test_tabs { BrowserTab, css, open_tab }
+import test_tabs { BrowserTab, css, in_row, open_tab }
 import ./rules/examples
 import ./rules/music { Music, Passage, PhraseLength }
 import ./rules/party { Party, Walker }
@@ -53,6 +53,9 @@ pub fn enter(tab: BrowserTab, field: Str, text: Str) {
   tab.press_in(field, "enter")
 }
 
+// One of the controls that each piece has, in the last walker's.
+pub fn hers(control: Str) -> Text { in_row("Their piece", control) }
+
 // The first entry, the last entry, the end of the music, and what's left over or missing.
 pub fn figures(tab: BrowserTab) -> List<Text> { tab.texts(css(".verdict dd")) }
 
@@ -61,6 +64,7 @@ pub fn starts(tab: BrowserTab) -> List<Text> { tab.texts(css(".lane .walking")) 
 pub fn order(tab: BrowserTab) -> List<Text> { tab.texts(css(".names b")) }
 
 pub const example_figures: List<Text> = ["0:08.0", "1:05.0", "1:42.0", "3 s"]
+pub const chorus_figures: List<Text> = ["0:08.0", "1:35.3", "1:42.0", "3 s + 6.7 s", "1:47.0", "1:57.0", "2:34.0", "5 s"]
 pub const example_order: List<Text> = ["Priya", "Jonah", "Clara", "Maya", "Theo", "Wren", "Eleanor"]
 
 // A sound file with a second of silence, and then a buzz.

@@ -2,7 +2,7 @@
 import storage
 import extra/undo
 import ./rules/examples
-import ./rules/wedding { Wedding }
+import ./rules/wedding { Piece, Wedding }
 
 var history = undo.History<Wedding>.new(200)
 
@@ -10,6 +10,7 @@ var history = undo.History<Wedding>.new(200)
 live saved = storage.slot("wedding", examples.example(), on.outside_change: @history.clear())
 
 pub live wedding = @saved.value
+pub live pieces = @wedding.pieces()
 pub live plan = @wedding.plan()
 pub live is_unreadable = @saved.is_unreadable
 pub live can_undo = @history.can_undo()
@@ -21,6 +22,13 @@ pub fn change(make_change: fn(edit Wedding)) {
   if next == @wedding { return }
   @history.record(@wedding)
   @saved.set(next)
+}
+
+// A field in the last walker's piece may be left just as her music is turned off.
+pub fn change_piece(piece: Int, make_change: fn(edit Piece)) {
+  var next = copy (@pieces.get(piece) else return)
+  make_change(edit next)
+  change(it => it.set_piece(piece, next))
 }
 
 pub fn undo_change() {

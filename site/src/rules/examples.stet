@@ -2,7 +2,7 @@
 import ./aisle { Aisle, Point }
 import ./music { Passage }
 import ./party { Party, Walker }
-import ./wedding { Wedding }
+import ./wedding { OwnMusic, Piece, Wedding }
 
 pub table Shape | label: Str {
   straight      | "Straight"
@@ -53,6 +53,11 @@ pub fn blank() -> Wedding {
     party: Party([Walker { id: 0, name: "", role: "Bride", pace: 50 }]),
     music: [Passage { name: "Theme", phrases: [80, 80], most: 4 }],
   }
+}
+
+// What the last walker's own music is when it's first turned on.
+pub fn new_own_music() -> OwnMusic {
+  OwnMusic { piece: Piece { name: "", music: [Passage { name: "", phrases: [80, 80], most: 4 }] } }
 }
 
 expect Shape.all.map(shape => shape.aisle().length()) == [15_000, 18_500, 20_162]

@@ -37,6 +37,18 @@ pub fn Wedding.pieces(self) -> List<Piece> {
   if @own_music is some(own) { [first, own.piece] } else { [first] }
 }
 
+pub fn Wedding.set_piece(edit self, at: Size, changed: Piece) {
+  require at < @pieces().size
+  claim @pieces().size == old @pieces().size
+  claim every index, piece in old @pieces() { @pieces()[index] == if index == at { changed } else { piece } }
+
+  if at == 0 {
+    (@piece, @music, @lead_in) = (changed.name, changed.music, changed.lead_in)
+  } else if edit @own_music is some(own) {
+    own.piece = changed
+  }
+}
+
 pub fn Wedding.walks(self) -> List<Walk> {
   @party.walks(@aisle.length(), @gap, @own_music is not none)
 }

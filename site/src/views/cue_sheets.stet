@@ -29,7 +29,7 @@ pub view CueSheets() {
 }
 
 view Sheet(title: Str, children: view()) {
-  live heading = ([store.wedding.title] + store.wedding.pieces().map(piece => piece.name)).filter(
+  live heading = ([store.wedding.title] + store.pieces.map(piece => piece.name)).filter(
     it => not it.is_blank()
   )
   live leftovers = List.filled_by(

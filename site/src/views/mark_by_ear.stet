@@ -4,6 +4,7 @@ import widgets/dialog
 import ../playhead
 import ../rules/music { most_passages, most_phrases }
 import ../rules/soundtrack { Splice }
+import ../rules/summary
 import ../rules/tapping { Taps }
 import ../rules/units { clock, seconds }
 import ../speaker
@@ -11,7 +12,7 @@ import ../store
 
 type Step = ready | listening(since: MonotonicTime) | done
 
-pub view MarkByEar() {
+pub view MarkByEar(piece: Int) {
   var is_open = false
 
   <button
@@ -24,6 +25,7 @@ pub view MarkByEar() {
   </button>
   if @is_open {
     <TapDialog
+      piece={piece}
       on.close={
         speaker.stop()
         @is_open = false
@@ -34,15 +36,15 @@ pub view MarkByEar() {
 
 fn ticks_since(start: MonotonicTime) -> Int { ((Clock.monotonic() - start).ms() + 50) / 100 }
 
-view TapDialog(on.close) {
+view TapDialog(piece: Int, on.close) {
   var step = Step.ready
   var taps = Taps()
 
   fn start() {
     @taps = Taps()
     @step = :listening(Clock.monotonic())
-    if speaker.recordings.get(0) is some(recording) {
-      speaker.play([], [Splice { piece: 0, at: 0, offset: 0, length: recording.length }], 0.0)
+    if speaker.recordings.get(piece) is some(recording) {
+      speaker.play([], [Splice { piece, at: 0, offset: 0, length: recording.length }], 0.0)
     }
   }
 
@@ -54,7 +56,7 @@ view TapDialog(on.close) {
 
   fn use_marks() {
     marked = @taps.music() else return
-    store.change(it => it.music = marked)
+    store.change_piece(piece, it => it.music = marked)
     on.close()
   }
 
@@ -65,7 +67,7 @@ view TapDialog(on.close) {
       match @step {
         :ready => {
           <p class="hint">
-            if speaker.recordings.has(0) {
+            if speaker.recordings.has(piece) {
               "Start plays your recording. "
             } else {
               "Play the piece once through, without repeats, and press Start on its first note. "
@@ -105,7 +107,7 @@ view TapDialog(on.close) {
           </p>
         }
       }
-      if @step != :ready { <Marks taps={@taps}/> }
+      if @step != :ready { <Marks taps={@taps} first_number={summary.passages_before(store.plan, piece) + 1}/> }
       <div class="row">
         if @step != :ready {
           <button
@@ -142,12 +144,12 @@ view Stopwatch(since: MonotonicTime) {
   <p class="stopwatch">{clock(@elapsed)}</p>
 }
 
-view Marks(taps: Taps) {
+view Marks(taps: Taps, first_number: Int) {
   live passages = taps.finished + if taps.current.is_empty() { [] } else { [taps.current] }
 
   <ol class="marks" follow={taps.finished.size}>
     for at, phrases in @passages key at {
-      <li>"Passage {at + 1}: {phrases.map(seconds).join(", ")}"</li>
+      <li>"Passage {first_number + at}: {phrases.map(seconds).join(", ")}"</li>
     }
   </ol>
 }

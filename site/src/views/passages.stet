@@ -1,9 +1,11 @@
-// The music's passages, with a form for the one that's open.
+// Each piece's passages, with a form for the one that's open.
 import icons { Icon }
 import widgets/dialog
 import widgets/toasts
+import ../rules/examples
 import ../rules/music { Music, Passage, Plays, most_passages, most_phrases, most_plays }
 import ../rules/phrase_list
+import ../rules/plan { longest_break }
 import ../rules/planner { longest_lead_in }
 import ../rules/summary { times }
 import ../rules/units { seconds }
@@ -23,28 +25,32 @@ const list_refusal =
 const comma_refusal =
   "Not used yet. In place of “7,5”, write “7.5” for one phrase, or “7, 5” for two."
 
-var open: Int? = none
+// A piece, and one of its passages.
+var open: (Int, Int)? = none
 
-fn set_passages(passages: List<Passage>) {
-  if Music.of(copy passages) is some(marked) { return store.change(it => it.music = marked) }
+fn set_passages(piece: Int, passages: List<Passage>) {
+  if Music.of(copy passages) is some(marked) {
+    return store.change_piece(piece, it => it.music = marked)
+  }
+
   toasts.show(
     "That’s too many ways to play it. Allow fewer repeats of another passage first.",
     kind: :warning,
   )
 }
 
-fn add_passage() {
-  set_passages(store.wedding.music + [Passage { name: "", phrases: [80, 80] }])
-  @open = store.wedding.music.size - 1
+fn add_passage(piece: Int) {
+  set_passages(piece, store.pieces[piece].music + [Passage { name: "", phrases: [80, 80] }])
+  @open = (piece, store.pieces[piece].music.size - 1)
   Window.focus("passage-name")
 }
 
-action remove_passage(at: Int) {
+action remove_passage(piece: Int, at: Int) {
   skip if running
 
-  passages = copy store.wedding.music
-  if speaker.recordings.has(0) and at < passages.size - 1 {
-    question = "Remove {summary.passage_name(store.plan, 0, at)}?"
+  passages = copy store.pieces[piece].music
+  if speaker.recordings.has(piece) and at < passages.size - 1 {
+    question = "Remove {summary.passage_name(store.plan, piece, at)}?"
     is_agreed = await dialog.confirm(
       question,
       detail: recording_warning,
@@ -54,54 +60,103 @@ action remove_passage(at: Int) {
     if not is_agreed { return }
 
     // Undo or another tab may have changed the passages while the question was open.
-    if store.wedding.music != passages {
+    if store.pieces.get(piece)?.music != passages {
       toasts.show("The passages have changed, so none was removed.", kind: :warning)
       return
     }
   }
 
   @open = none
-  set_passages(passages[..at] + passages[at + 1..])
+  set_passages(piece, passages[..at] + passages[at + 1..])
 }
 
 pub view Passages() {
-  live passages = store.wedding.music
-
-  <TextField
-    label="The piece"
-    text={store.wedding.piece}
-    on.set={store.change(it => it.piece = value)}
-  />
-  <div class="row"><MarkByEar/><RecordingPicker piece={0} passages={@passages}/></div>
-  <p class="hint">
+  <PieceEditor piece={0} name_label="The piece" lead_in_label="Music before anyone enters">
     "Mark which passages may be repeated or left out. The plan takes the shortest version that has time for everyone."
-  </p>
-  <ol class="entries" tabindex="-1">
-    for at, passage in @passages key at {
-      <li>
-        <Heading at={at} passage={passage}/>
-        if @open == at { <PassageForm at={at} passage={passage}/> }
-      </li>
-    }
-  </ol>
-  <div class="row">
-    <button disabled={@passages.size == most_passages} on.click={add_passage()}>
-      <Icon name={icons.plus}/>"Add a passage"
-    </button>
-    <Reorder/>
-  </div>
-  <Timing/>
+  </PieceEditor>
+  <Switch
+    label="Attendants enter as a phrase begins"
+    is_on={store.wedding.entries == :on_phrases}
+    on.set={store.change(it => it.entries = if value { :on_phrases } else { :counted })}
+  />
+  <Switch
+    label="The last walker has their own music"
+    is_on={store.wedding.own_music is not none}
+    on.set={store.change(it => it.own_music = if value { examples.new_own_music() } else { none })}
+  />
+  if store.wedding.own_music is some(own) {
+    <AmountField
+      label="Break between the pieces"
+      amount={own.break_length}
+      unit={:seconds}
+      least={0}
+      most={longest_break}
+      hint="Silence, once everyone ahead is in place."
+      on.set={store.change(it => if edit it.own_music is some(changed) {
+        changed.break_length = value
+      })}
+    />
+    <PieceEditor piece={1} name_label="Their piece" lead_in_label="Music before they enter">
+      "The plan takes the shortest version that has time for {store.wedding.party.name(store.plan.walks.size - 1)}, who reaches the front on its last note."
+    </PieceEditor>
+  }
 }
 
-view Heading(at: Int, passage: Passage) {
-  count = store.plan.pieces[0].plays.get(at) else return
-  name = summary.passage_name(store.plan, 0, at)
+view PieceEditor(piece: Int, name_label: Str, lead_in_label: Str, children: view()) {
+  entered = store.pieces.get(piece) else return
+
+  <div class="piece-editor" role="group" aria-label={summary.piece_name(store.wedding, piece)}>
+    <TextField
+      label={name_label}
+      text={entered.name}
+      on.set={store.change_piece(piece, it => it.name = value)}
+    />
+    <div class="row">
+      <MarkByEar piece={piece}/><RecordingPicker piece={piece} passages={entered.music}/>
+    </div>
+    <p class="hint">children()</p>
+    <ol class="entries" tabindex="-1">
+      for at, passage in entered.music key at {
+        <li>
+          <Heading piece={piece} at={at} passage={passage}/>
+          if @open == (piece, at) {
+            <PassageForm
+              piece={piece}
+              at={at}
+              passage={passage}
+              is_alone={entered.music.size == 1}
+            />
+          }
+        </li>
+      }
+    </ol>
+    <div class="row">
+      <button disabled={entered.music.size == most_passages} on.click={add_passage(piece)}>
+        <Icon name={icons.plus}/>"Add a passage"
+      </button>
+      <Reorder piece={piece} passages={entered.music}/>
+    </div>
+    <AmountField
+      label={lead_in_label}
+      amount={entered.lead_in}
+      unit={:seconds}
+      least={0}
+      most={longest_lead_in}
+      hint="Any leftover seconds are added to this."
+      on.set={store.change_piece(piece, it => it.lead_in = value)}
+    />
+  </div>
+}
+
+view Heading(piece: Int, at: Int, passage: Passage) {
+  count = store.plan.pieces.get(piece)?.plays.get(at) else return
+  name = summary.passage_name(store.plan, piece, at)
 
   <button
     class="plain entry-heading"
     aria-label="Edit {name}"
-    aria-expanded={@open == at}
-    on.click={@open = if @open == at { none } else { at }}
+    aria-expanded={@open == (piece, at)}
+    on.click={@open = if @open == (piece, at) { none } else { (piece, at) }}
   >
     <span class="title">
       <b>{name}</b>
@@ -116,7 +171,7 @@ view Heading(at: Int, passage: Passage) {
   </button>
 }
 
-view PassageForm(at: Int, passage: Passage) {
+view PassageForm(piece: Int, at: Int, passage: Passage, is_alone: Bool) {
   // A list that can't be used stays in its field to be mended, since it may be a long one.
   var refused: Text? = none
   live in_use = phrase_list.write(passage.phrases)
@@ -128,9 +183,9 @@ view PassageForm(at: Int, passage: Passage) {
   }
 
   fn update(changed: Passage) {
-    var passages: List<Passage> = copy store.wedding.music
+    var passages: List<Passage> = copy (store.pieces.get(piece) else return).music
     passages[at] = changed
-    set_passages(passages)
+    set_passages(piece, passages)
   }
 
   fn set_phrases(typed: Str) {
@@ -177,8 +232,8 @@ view PassageForm(at: Int, passage: Passage) {
       least={1}
       on.set={update(Passage { ..passage, most: value, fewest: min(passage.fewest, value) })}
     />
-    if store.wedding.music.size > 1 {
-      <button class="ghost small remove" on.click={remove_passage(at)}>
+    if not is_alone {
+      <button class="ghost small remove" on.click={remove_passage(piece, at)}>
         <Icon name={icons.trash_2}/>"Remove this passage"
       </button>
     }
@@ -198,48 +253,32 @@ view PlaysField(label: Str, count: Plays, least: Int, on.set: Plays) {
   </label>
 }
 
-view Reorder() {
+view Reorder(piece: Int, passages: List<Passage>) {
   var is_open = false
-  live passages = store.wedding.music
 
-  <button class="ghost" disabled={@passages.size == 1} on.click={@is_open = true}>
+  <button class="ghost" disabled={passages.size == 1} on.click={@is_open = true}>
     <Icon name={icons.arrow_up_down}/>"Reorder"
   </button>
   if @is_open {
-    names = List.filled_by(@passages.size, at => summary.passage_name(store.plan, 0, at))
+    names = List.filled_by(passages.size, at => summary.passage_name(store.plan, piece, at))
     <OrderDialog
       key={names}
       title="The passages"
       hint="Drag them into the order in which they’re written."
-      warning={if speaker.recordings.has(0) { recording_warning } else { "" }}
+      warning={if speaker.recordings.has(piece) { recording_warning } else { "" }}
       accept="Keep this order"
       names={names}
       on.accept={
         @open = none
-        set_passages(value.map(at => @passages[at]))
+        set_passages(piece, value.map(at => passages[at]))
       }
       on.close={@is_open = false}
     />
   }
 }
 
-view Timing() {
-  <AmountField
-    label="Music before anyone enters"
-    amount={store.wedding.lead_in}
-    unit={:seconds}
-    least={0}
-    most={longest_lead_in}
-    hint="Any leftover seconds are added to this."
-    on.set={store.change(it => it.lead_in = value)}
-  />
+view Switch(label: Str, is_on: Bool, on.set: Bool) {
   <label>
-    <input
-      type="checkbox"
-      role="switch"
-      checked={store.wedding.entries == :on_phrases}
-      on.change={store.change(it => it.entries = if checked { :on_phrases } else { :counted })}
-    />
-    "Attendants enter as a phrase begins"
+    <input type="checkbox" role="switch" checked={is_on} on.change={on.set(checked)}/>{label}
   </label>
 }

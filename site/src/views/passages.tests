@@ -1,5 +1,10 @@
-import test_tabs { BrowserTab, css, open_tab, role }
-import ../helpers { enter, example_figures, figures, starts }
+import json
+import test_tabs { BrowserTab, css, in_row, open_tab, role }
+import ../helpers {
+  chorus_figures, enter, example_figures, figures, grand_wedding, hers, open_with, starts,
+  with_chorus,
+}
+import ../rules/examples
 
 with test_tabs
 
@@ -132,4 +137,110 @@ test "a decimal comma in a list of phrases is refused, with the two ways to writ
   expect tab.value("Phrase lengths") == typed
   expect figures(tab) == example_figures and tab.is_disabled("Undo")
   expect tab.has_text(role(:alert), "“7.5”") and tab.has_text(role(:alert), "“7, 5”")
+}
+
+const own_music = "The last walker has their own music"
+
+fn open_chorus() -> BrowserTab {
+  tab = open_with(with_chorus())
+  tab.click("Music")
+  tab
+}
+
+test "her own music is turned on, and entered as the first piece is" {
+  tab = open_music()
+  expect not tab.is_checked(own_music) and not tab.is_visible("Their piece")
+  tab.click(own_music)
+  expect ["Break between the pieces", "Music before they enter"].map(it => tab.value(it))
+    == ["5", "5"]
+  enter(tab, "Their piece", "Bridal Chorus")
+  tab.click("Edit Passage 6")
+  for at, (name, phrases, least, most) in [
+    ("Fanfare", "6", "once", "once"),
+    ("Verse", "10, 10", "once", "3 times"),
+    ("Middle", "12", "can be left out", "once"),
+    ("Ending", "9", "once", "once"),
+  ] {
+    if at > 0 { tab.click(hers("Add a passage")) }
+    enter(tab, "Name", name)
+    enter(tab, "Phrase lengths", phrases)
+    tab.type("Play at least", least)
+    tab.type("Play at most", most)
+  }
+
+  expect figures(tab) == chorus_figures
+  expect plays(tab) == ["×1", "×3", "×1", "×1", "×1", "×1", "×1", "×1", "×1"]
+  expect tab.stored(:local, "wedding") == json.encode(with_chorus())
+}
+
+test "the break and her lead-in move only her piece" {
+  tab = open_chorus()
+  enter(tab, "Break between the pieces", "120")
+  enter(tab, "Music before they enter", "12")
+  expect figures(tab) == chorus_figures[..4] + ["3:42.0", "4:00.0", "4:37.0", "6 s"]
+  enter(tab, "Break between the pieces", "120.1")
+  expect tab.has_text(role(:alert), "Enter 0 to 120 s.")
+  enter(tab, "Break between the pieces", "0")
+  expect figures(tab)[4] == "1:42.0"
+  for _ in 0..3 { tab.click("Undo") }
+  expect figures(tab) == chorus_figures
+}
+
+test "turning her music off gives the plan without it, and Undo brings it back for good" {
+  tab = open_chorus()
+  tab.click("Edit Middle")
+  tab.click(own_music)
+  expect figures(tab) == example_figures and plays(tab).size == 5
+  tab.click("Undo")
+  expect figures(tab) == chorus_figures and tab.is_checked(own_music)
+  tab.reload()
+  tab.click("Music")
+  expect figures(tab) == chorus_figures and tab.value("Their piece") == "Bridal Chorus"
+}
+
+test "another tab can turn her music off while one of her fields is being typed in" {
+  tab = open_chorus()
+  tab.click("Edit Middle")
+  tab.type(each("Name", "Their piece", "Break between the pieces"), "7")
+  tab.store(:local, "wedding", json.encode(examples.example()))
+  tab.click("People")
+  expect figures(tab) == example_figures and tab.is_disabled("Undo")
+}
+
+test "a passage that's named like one in the other piece is numbered in both" {
+  tab = open_chorus()
+  tab.click("Edit Fanfare")
+  enter(tab, "Name", "Intro")
+  expect tab.texts(css(".entries b")) == [
+    "Intro #1", "First theme", "Bridge", "Famous variation", "Cadence", "Intro #2", "Verse",
+    "Middle", "Ending",
+  ]
+  tab.click("Cue sheets")
+  expect tab.texts(css(".music-cues tr:first-child td:first-child")) == ["Intro #1", "Intro #2"]
+}
+
+test "her passages are put in another order, and the first piece's stay" {
+  tab = open_chorus()
+  tab.click(hers("Reorder"))
+  tab.focus(css("dialog li:first-child button"))
+  for key in ["space", "down", "space"] { tab.press(key) }
+  tab.click("Keep this order")
+  expect tab.texts(css(".entries b"))[..7]
+    == ["Intro", "First theme", "Bridge", "Famous variation", "Cadence", "Verse", "Fanfare"]
+}
+
+test "the limits on passages and arrangements are each piece's own" {
+  // The Chorus has 6 arrangements, and each passage here multiplies that by 6. The example has 12.
+  tab = open_chorus()
+  for added in 1..=4 {
+    tab.click(hers("Add a passage"))
+    tab.type("Play at most", "6 times")
+    expect tab.value("Play at most") == if added < 4 { "6" } else { "1" }
+  }
+
+  expect tab.has_text(css(".toast"), "too many ways to play it")
+  full = open_with(with_chorus(music: grand_wedding().music))
+  full.click("Music")
+  expect full.is_disabled(hers("Add a passage"))
+    and full.is_enabled(in_row("The piece", "Add a passage"))
 }
