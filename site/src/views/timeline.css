@@ -30,7 +30,6 @@
   border-radius: 5px;
   background: light-dark(#efe2c6, #4a3f28);
   line-height: calc(var(--music) - 4px);
-  container-type: inline-size;
 }
 .music > .repeat { background: light-dark(#f7efdc, #383122); font-style: italic }
 .music > .phrase { top: calc(var(--ruler) + var(--music) - 9px); bottom: 0; border-left: 1px solid light-dark(#dccfb4, #4d4433) }
@@ -38,15 +37,14 @@
 /* With two pieces, their names have a row under the times, and the break runs down every lane. */
 .two-pieces { --ruler: 2.3rem }
 .two-pieces .passage { font-size: 0.72rem }
-.music > .piece { top: 1.1rem; height: 1.2rem; font-weight: 600; line-height: 1.2rem; container-type: inline-size }
-.music > .break { display: flex; justify-content: center; top: var(--ruler); bottom: 0; font-size: 0.7rem; line-height: 1.1; container-type: inline-size }
+.two-pieces .walking { text-overflow: ellipsis }
+.music > .piece { top: 1.1rem; height: 1.2rem; font-weight: 600; line-height: 1.2rem }
+.music > .break { display: flex; justify-content: center; top: var(--ruler); bottom: 0; font-size: 0.7rem; line-height: 1.1 }
 .break { background: light-dark(#e4e1de, #3a3637) }
 
-/* A name is shortened by whole letters, and left off a bar that has no room for one and the dots. */
-.name { display: block; overflow: hidden; text-indent: 0.3em; text-overflow: ellipsis }
-@container (width < 2em) { .name { visibility: hidden } }
-.break .name { flex: none; visibility: visible; writing-mode: vertical-rl }
-@container (width < 1em) { .break .name { visibility: hidden } }
+/* A name is shortened by whole letters. If its bar has no room for one, it gets no width at all. */
+.name { --least: 2em; display: block; max-width: calc((100% - var(--least)) * 9999); overflow: hidden; text-indent: 0.3em; text-overflow: ellipsis }
+.break .name { --least: 1em; flex: none; writing-mode: vertical-rl }
 
 .walking { overflow: hidden; border-radius: 4px 0 0 4px; background: var(--strong); color: #fff; font-size: 0.7rem; line-height: calc(var(--lane) - 4px); text-indent: 0.35rem }
 .pausing { background: radial-gradient(light-dark(var(--strong), #fffa) 1px, transparent 1.4px) 0 0 / 4px 4px, var(--soft) }
@@ -74,6 +72,5 @@ input::-moz-range-thumb { width: 1px; border: 0 }
 
   /* The passages are too narrow to write across, so their names run down them. */
   .music > .passage { display: flex; justify-content: center; border-right-width: 1px; font-size: 0.7rem; line-height: 1.1 }
-  .passage .name { flex: none; visibility: visible; writing-mode: vertical-rl }
-  @container (width < 1em) { .passage .name { visibility: hidden } }
+  .passage .name { --least: 1em; flex: none; writing-mode: vertical-rl }
 }

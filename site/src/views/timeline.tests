@@ -27,7 +27,7 @@ test "on a phone, each passage's name runs down its own bar, where there's room 
       expect bars[at].x <= name.x and name.x + name.width <= bars[at].x + bars[at].width
 
       // "Famous variation" is the longest, and takes 86 pixels.
-      expect name.height >= 90.0
+      expect name.height >= 90.0 and name.width >= 12.0
     }
   }
 }
@@ -36,6 +36,6 @@ test "a bar that's too narrow for a whole letter has no name" {
   tab = open_with(grand_wedding())
   for width in [390, 1280] {
     tab.resize(width, 800)
-    expect tab.count(css(".passage .name")) == 96 and not tab.is_visible(css(".passage .name"))
+    expect tab.bounding_boxes(css(".passage .name")).count(name => name.width == 0.0) == 96
   }
 }
