@@ -1,4 +1,6 @@
 import test_tabs { css, open_tab }
+import ./helpers { open_with, with_chorus }
+import ./rules/examples
 
 with test_tabs
 
@@ -28,7 +30,7 @@ test "a gap that reaches past the front follows the person who has turned aside"
 }
 
 test "each screen fits a phone" {
-  tab = open_tab("/")
+  tab = open_with(each(examples.example(), with_chorus()))
   tab.resize(360, 740)
   for control in [
     "Edit Eleanor", "Music", "Edit Bridge", "Aisle", "Draw a new aisle", "Cue sheets",
@@ -46,4 +48,12 @@ test "no run of clicks and typing breaks the page" {
   tab = open_tab("/")
   tab.set_frame_rate(2)
   tab.run_random_steps(120)
+}
+
+test "no run of clicks and typing breaks the page when there are two pieces" {
+  set_time_limit(120s)
+  tab = open_with(with_chorus())
+  tab.set_frame_rate(2)
+  tab.click("Music")
+  tab.run_random_steps(80)
 }

@@ -64,7 +64,11 @@ pub fn starts(tab: BrowserTab) -> List<Text> { tab.texts(css(".lane .walking")) 
 pub fn order(tab: BrowserTab) -> List<Text> { tab.texts(css(".names b")) }
 
 pub const example_figures: List<Text> = ["0:08.0", "1:05.0", "1:42.0", "3 s"]
-pub const chorus_figures: List<Text> = ["0:08.0", "1:35.3", "1:42.0", "3 s + 6.7 s", "1:47.0", "1:57.0", "2:34.0", "5 s"]
+
+pub const chorus_figures: List<Text> = [
+  "0:08.0", "1:35.3", "1:42.0", "3 s + 6.7 s", "1:47.0", "1:57.0", "2:34.0", "5 s",
+]
+
 pub const example_order: List<Text> = ["Priya", "Jonah", "Clara", "Maya", "Theo", "Wren", "Eleanor"]
 
 // A sound file with a second of silence, and then a buzz.

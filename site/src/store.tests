@@ -4,6 +4,7 @@ import ./helpers { enter, example_figures, figures }
 with test_tabs
 
 const gap = "Gap between people"
+const own_music = "The last walker has their own music"
 
 test "a change is still there after a reload" {
   tab = open_tab("/")
@@ -88,6 +89,9 @@ test "whatever field is being typed in, leaving the page saves what Enter would 
     ("Music", "Music", "Music before anyone enters"),
     ("Music", "Edit Bridge", "Name"),
     ("Music", "Edit Bridge", "Phrase lengths"),
+    ("Music", own_music, "Break between the pieces"),
+    ("Music", own_music, "Their piece"),
+    ("Music", own_music, "Music before they enter"),
     ("Aisle", "Aisle", "Door to corner 1"),
     ("People", "Cue sheets", "Whose wedding"),
   )

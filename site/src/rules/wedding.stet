@@ -40,7 +40,9 @@ pub fn Wedding.pieces(self) -> List<Piece> {
 pub fn Wedding.set_piece(edit self, at: Size, changed: Piece) {
   require at < @pieces().size
   claim @pieces().size == old @pieces().size
-  claim every index, piece in old @pieces() { @pieces()[index] == if index == at { changed } else { piece } }
+  claim every index, piece in old @pieces() {
+    @pieces()[index] == if index == at { changed } else { piece }
+  }
 
   if at == 0 {
     (@piece, @music, @lead_in) = (changed.name, changed.music, changed.lead_in)

@@ -29,9 +29,8 @@ pub view CueSheets() {
 }
 
 view Sheet(title: Str, children: view()) {
-  live heading = ([store.wedding.title] + store.pieces.map(piece => piece.name)).filter(
-    it => not it.is_blank()
-  )
+  live heading =
+    ([store.wedding.title] + store.pieces.map(piece => piece.name)).filter(it => not it.is_blank())
   live leftovers = List.filled_by(
     store.plan.pieces.size,
     piece => summary.leftover(store.wedding, store.plan, piece),

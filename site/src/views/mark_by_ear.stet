@@ -107,7 +107,9 @@ view TapDialog(piece: Int, on.close) {
           </p>
         }
       }
-      if @step != :ready { <Marks taps={@taps} first_number={summary.passages_before(store.plan, piece) + 1}/> }
+      if @step != :ready {
+        <Marks taps={@taps} first_number={summary.passages_before(store.plan, piece) + 1}/>
+      }
       <div class="row">
         if @step != :ready {
           <button

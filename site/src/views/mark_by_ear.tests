@@ -1,5 +1,5 @@
 import test_tabs { BrowserTab, css, open_tab, role, wait }
-import ../helpers { example_figures, figures }
+import ../helpers { chorus_figures, example_figures, figures, hers, open_with, with_chorus }
 
 with test_tabs
 
@@ -39,4 +39,15 @@ test "stopping at once leaves nothing to use" {
   tab = start_tapping()
   tab.click("Last note")
   expect tab.is_disabled("Use these marks") and tab.has_text(role(:alert), "half a second")
+}
+
+test "tapping along with her piece replaces its passages, and not the first's" {
+  tab = open_with(with_chorus())
+  for control in ["Music", hers("Mark by ear"), "Start"] { tab.click(control) }
+  wait(4s)
+  tab.click("Last note")
+  expect tab.texts(css(".marks li")) == ["Passage 6: 4 s"]
+  tab.click("Use these marks")
+  expect tab.texts(css(".entries b"))[4..] == ["Cadence", "Passage 6"]
+  expect figures(tab) == chorus_figures[..4] + ["2:20.0", "1:47.0", "2:24.0", "38 s"]
 }

@@ -1,5 +1,5 @@
 import test_tabs { BrowserTab, css, open_tab }
-import ../helpers { enter, example_order, figures, order }
+import ../helpers { chorus_figures, enter, example_order, figures, open_with, order, with_chorus }
 
 with test_tabs
 
@@ -51,4 +51,12 @@ test "a file that isn't a plan changes nothing" {
   tab = open_tab("/")
   open_text(tab, `{"title": "Shopping"}`)
   expect tab.has_text(css(".toast"), "isn’t a plan") and order(tab) == example_order
+}
+
+test "her own music is in a saved file" {
+  tab = open_with(with_chorus())
+  choose(tab, "Save to a file")
+  other = open_tab("/", browser: "phone")
+  open_text(other, tab.downloads()[0].text())
+  expect figures(other) == chorus_figures
 }

@@ -1,6 +1,6 @@
 import json
-import test_tabs { BrowserTab, becomes_true, css, open_tab, role, wait }
-import ../helpers { wav }
+import test_tabs { BrowserTab, becomes_true, css, in_row, open_tab, role, wait }
+import ../helpers { hers, open_with, wav, with_chorus }
 import ../rules/examples
 import ../rules/soundtrack
 import ../rules/wedding { Wedding }
@@ -139,4 +139,80 @@ test "there's a warning for just those edits that give a passage another stretch
     expect was_warned == after.any((name, offset) => (before.get(name) else offset) != offset)
     if tab.is_enabled("Undo") { tab.click("Undo") }
   }
+}
+
+// The example with the Chorus, and a recording for the piece that has this name.
+fn open_with_recording_of(piece: Str) -> BrowserTab {
+  tab = open_with(with_chorus())
+  tab.click("Music")
+  add_recording(tab, piece, 3)
+  tab
+}
+
+fn add_recording(tab: BrowserTab, piece: Str, seconds: Int) {
+  editor = ".piece-editor[aria-label='{piece}']"
+  tab.add_file("{piece}.wav", "audio/wav", wav(seconds))
+  tab.type(css("{editor} input[type=file]"), "{piece}.wav")
+  expect becomes_true(10s, () => tab.count(css("{editor} .recording")) == 1)
+}
+
+test "the warnings about a recording go by the piece that's being changed" {
+  set_time_limit(120s)
+  recorded = each("Canon in D", "Bridal Chorus")
+  tab = open_with_recording_of(recorded)
+  for (piece, field, passage) in [
+    ("Canon in D", "The piece", "Bridge"),
+    ("Bridal Chorus", "Their piece", "Fanfare"),
+  ] {
+    tab.click(in_row(field, "Reorder"))
+    expect is_warning(tab) == (piece == recorded)
+    for control in ["Cancel", "Edit {passage}", "Remove this passage"] { tab.click(control) }
+    expect is_warning(tab) == (piece == recorded)
+    if piece == recorded {
+      expect tab.is_visible("Remove {passage}?")
+      tab.click("Remove")
+    }
+  }
+
+  expect passage_names(tab)
+    == ["Intro", "First theme", "Famous variation", "Cadence", "Verse", "Middle", "Ending"]
+}
+
+test "a yes removes nothing if another tab has turned her music off meanwhile" {
+  tab = open_with_recording_of("Bridal Chorus")
+  for control in ["Edit Fanfare", "Remove this passage"] { tab.click(control) }
+  tab.store(:local, "wedding", json.encode(examples.example()))
+  tab.click("Remove")
+  expect passage_names(tab) == example_passages and tab.has_text(css(".toast"), "none was removed")
+}
+
+test "each piece has its own recording, and both are played" {
+  set_time_limit(120s)
+  tab = open_with_recording_of("Canon in D")
+  add_recording(tab, "Bridal Chorus", 2)
+  expect tab.texts(css(".recording")).map(it => it.cut_text(" from").0) == [
+    "Canon in D.wav lasts 0:03.0, and your marks cover 1:10.0",
+    "Bridal Chorus.wav lasts 0:02.0, and your marks cover 0:47.0",
+  ]
+  tab.click("Play")
+  wait(550ms)
+
+  // Hers outlasts turning her music off, and removing the other.
+  for control in ["The last walker has their own music", "Remove the recording", "Undo", "Pause"] {
+    tab.click(control)
+  }
+
+  expect tab.texts(role(:timer)) == ["0:00.5"]
+    and tab.texts(css(".recording b")) == ["Bridal Chorus.wav"]
+  tab.click(hers("Remove the recording"))
+  expect tab.count(css(".recording")) == 0
+}
+
+test "another plan doesn't get her recording" {
+  tab = open_with_recording_of("Bridal Chorus")
+  for control in ["Plan", "Load the example", "Replace", "The last walker has their own music"] {
+    tab.click(control)
+  }
+
+  expect tab.is_visible("Their piece") and tab.count(css(".recording")) == 0
 }
