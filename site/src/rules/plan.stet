@@ -25,6 +25,7 @@ pub type Plan {
   claim @pieces[0].walks == @walks
   claim every at in 0..@walks.size - 1 { @starts[at] == @pieces[0].starts[at] }
   claim @walks[@walks.size - 1].waits_for_next_piece == (@pieces.size == 2)
+  claim if @pieces.size == 2 { @pieces[1].walks == [@walks[@walks.size - 1].alone()] }
   claim if @pieces.size == 1 { @starts == @pieces[0].starts }
 
   // The last walker reaches the front just as the music ends.
@@ -63,6 +64,9 @@ pub fn Plan.new(only: PiecePlan) -> Plan {
 pub fn Plan.joined(first: PiecePlan, break_length: BreakLength, own: PiecePlan) -> Plan {
   proved require first.walks[first.walks.size - 1].waits_for_next_piece
   proved require own.walks == [first.walks[first.walks.size - 1].alone()]
+  claim never panics
+  claim result.walks == first.walks and result.pieces == [first, own]
+  claim result.break_length == break_length
 
   // A piece that's shorter than her walk begins after she has set off.
   first_note = first.ending + break_length + max(-own.starts[0], 0)

@@ -6,6 +6,7 @@ import ./party { most_walkers }
 import ./procession {
   Procession, are_all_needed, are_in_place, are_safe_waits, is_in_time, is_well_spaced, keeps_to,
 }
+import ./spacing { is_safe_delay, longer_is_safe }
 import ./walk { Walk }
 
 pub const longest_lead_in = 1200
@@ -45,6 +46,7 @@ pub type PiecePlan {
 }
   claim @walks.size >= 1 and is_well_spaced(@walks, @starts)
   claim is_allowed(@passages, @plays) and @ending == whole_passages(@passages, @plays)
+  claim 0 <= @ending <= most_passages * music.most_plays * music.most_phrases * music.longest_phrase
 
   // The phrases are just those of the repeats that were picked, and they run up to the ending.
   claim music.written(@phrases) == music.score(@passages, @plays)
@@ -52,6 +54,9 @@ pub type PiecePlan {
 
   // The last walker reaches the front just as the music ends, unless they wait for the next piece.
   claim @starts[@walks.size - 1] + @walks[@walks.size - 1].share_of_piece() == @ending
+
+  // Nobody waits for a phrase in a piece that's too short.
+  claim if @starts[0] < @lead_in { @entries == :counted }
 
   // A plan that says so has each of the others enter just as one of its phrases begins.
   claim if @entries == :on_phrases {
@@ -96,8 +101,35 @@ pub fn PiecePlan.plays_on(self) -> Int {
   last = @walks.size - 1
   if last == 0 or not @walks[last].waits_for_next_piece { return 0 }
   var in_place = @starts[0] + @walks[0].settles()
-  for at in 1..last { in_place = max(in_place, @starts[at] + @walks[at].settles()) }
+  for at in 1..last {
+    invariant every done in 0..at { @starts[done] + @walks[done].settles() <= in_place }
+    invariant any done in 0..at { @starts[done] + @walks[done].settles() == in_place }
+
+    in_place = max(in_place, @starts[at] + @walks[at].settles())
+  }
+
   @ending - in_place
+}
+
+// If any of it did play on, the last attendant could have been counted in that much later.
+pub proof fn nothing_plays_on_if_too_short(made: PiecePlan) {
+  claim if made.is_too_short() { made.plays_on() == 0 }
+
+  spec at = made.walks.size - 2
+  if made.is_too_short() and at >= 0 and made.walks[at + 1].waits_for_next_piece {
+    spec latest = made.ending - made.walks[at].settles()
+    spec other = made.starts[..at] + [latest, made.ending]
+    prove every start in other { Int.min_value() <= start <= Int.max_value() }
+    prove every earlier in 0..at {
+      is_safe_delay(made.walks[earlier], made.walks[at], latest - made.starts[earlier])
+    } by {
+      spec from = made.starts[earlier]
+      longer_is_safe(made.walks[earlier], made.walks[at], made.starts[at] - from, latest - from)
+    }
+
+    prove is_workable(made.walks, made.passages, made.plays, made.entries, other)
+    prove made.starts[at] == latest
+  }
 }
 
 // The first phrase of each time through each passage.

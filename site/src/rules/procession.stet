@@ -222,6 +222,19 @@ proof fn headways_are_needed(party: Procession, starts: [Int], earlier: Size) {
   }
 }
 
+// Timing the last walker as if she started on the last note asks no more and no less of the others
+// than that they don't bunch up, and are all in place by then.
+pub proof fn waiting_asks_only_that_all_are_in_place(
+  ahead: [Walk],
+  last: Walk,
+  starts: [Int],
+  ending: Int,
+) {
+  require last.waits_for_next_piece and starts.size == ahead.size
+  claim is_in_time(ahead + [last], starts + [ending], ending)
+    == (is_well_spaced(ahead, starts) and are_in_place(ahead, starts, ending))
+}
+
 // What good spacing means for any two people at any moment, in their own terms.
 pub proof fn nobody_bunches(walks: [Walk], starts: [Int], earlier: Size, later: Size, now: Int) {
   require is_well_spaced(walks, starts) and earlier < later < walks.size

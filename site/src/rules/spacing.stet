@@ -27,6 +27,7 @@ pub fn headway(leader: Walk, follower: Walk) -> Int {
   claim is_safe_delay(leader, follower, result)
   claim not is_safe_delay(leader, follower, result - 1)
   claim result <= leader.settles()
+  claim never panics
 
   if follower.waits_for_next_piece { return leader.settles() }
   var delay = if follower.waits_for_clear_aisle { leader.clears_aisle() } else { 1 }

@@ -3,6 +3,7 @@ import unicode
 import ./music { Passage, Phrase }
 import ./names { told_apart }
 import ./plan { Plan }
+import ./planner
 import ./scene
 import ./shapes
 import ./units { seconds }
@@ -109,6 +110,14 @@ pub fn arrangement(plan: Plan, piece: Int) -> Text {
 pub fn leftover(wedding: Wedding, plan: Plan, piece: Int) -> Text {
   claim result.ends_with("too short.") == plan.pieces[piece].is_too_short()
 
+  // With two pieces, the words name this one, and give all that's missing or left over in it.
+  claim if plan.has_own_music() {
+    (before, after) = (plan.pieces[piece].leftover(), plan.pieces[piece].plays_on())
+    result.starts_with(piece_name(wedding, piece))
+      and result.contains(seconds(before.abs()))
+      and (after == 0 or result.contains(seconds(after)))
+  }
+
   played = plan.pieces[piece]
   spare = played.leftover()
   if not plan.has_own_music() {
@@ -118,6 +127,7 @@ pub fn leftover(wedding: Wedding, plan: Plan, piece: Int) -> Text {
   }
 
   name = piece_name(wedding, piece)
+  proof planner.nothing_plays_on_if_too_short(played)
   if spare < 0 { return "{name} is {seconds(-spare)} too short." }
   has_spare = "{name} has {seconds(spare)} left over"
   if plan.first_to_enter(piece) is none { return "{has_spare} after its lead-in." }
@@ -165,6 +175,8 @@ pub fn cautions(wedding: Wedding, plan: Plan) -> List<Text> {
 
 fn shortfall(wedding: Wedding, plan: Plan, piece: Int) -> Text {
   // With two pieces, it begins by saying which is too short, and by how much.
+  claim if plan.has_own_music() { result.starts_with(leftover(wedding, plan, piece)) }
+
   named = if plan.has_own_music() { "{leftover(wedding, plan, piece)} " } else { "" }
   "{named}Even with all the music that’s allowed, {what_gives_way(wedding, plan, piece)}"
 }

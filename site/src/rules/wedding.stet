@@ -69,7 +69,6 @@ pub fn Wedding.plan(self) -> Plan {
       and result.break_length == own.break_length
       and result.pieces[1].passages == own.piece.music
       and result.pieces[1].lead_in == own.piece.lead_in
-      and result.pieces[1].walks == [result.walks[result.walks.size - 1].alone()]
   } else {
     result.pieces.size == 1
   }
