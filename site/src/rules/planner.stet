@@ -119,7 +119,6 @@ pub proof fn nothing_plays_on_if_too_short(made: PiecePlan) {
   if made.is_too_short() and at >= 0 and made.walks[at + 1].waits_for_next_piece {
     spec latest = made.ending - made.walks[at].settles()
     spec other = made.starts[..at] + [latest, made.ending]
-    prove every start in other { Int.min_value() <= start <= Int.max_value() }
     prove every earlier in 0..at {
       is_safe_delay(made.walks[earlier], made.walks[at], latest - made.starts[earlier])
     } by {
