@@ -53,7 +53,7 @@ pub fn play(chimes: [Chime], splices: [Splice], now: F64, speed: Int = 1) {
   @output = out
   began = player.current_time
   for chime in chimes {
-    ring(player, out, chime.hertz, began + seconds_until(chime.at, now, speed))
+    ring(player, out, chime, began + seconds_until(chime.at, now, speed))
   }
 
   for splice in splices {
@@ -69,14 +69,15 @@ fn seconds_until(tick: Int, now: F64, speed: Int) -> F64 {
   max(F64(tick) - now, 0.0) / 10.0 / F64(speed)
 }
 
-fn ring(player: AudioContext, out: GainNode, hertz: F64, at: F64) {
-  tone = OscillatorNode(player, frequency: hertz, type: :triangle)
+fn ring(player: AudioContext, out: GainNode, chime: Chime, at: F64) {
+  end = at + F64(chime.length) / 10.0
+  tone = OscillatorNode(player, frequency: chime.hertz, type: :triangle)
   volume = GainNode(player, gain: 0.0)
   volume.gain.set_value_at_time(0.0, at)
   volume.gain.linear_ramp_to_value_at_time(0.15, at + 0.01)
-  volume.gain.exponential_ramp_to_value_at_time(0.001, at + 2.0)
+  volume.gain.exponential_ramp_to_value_at_time(0.001, end)
   tone.connect(volume)
   volume.connect(out)
   tone.start(at)
-  tone.stop(at + 2.0)
+  tone.stop(end)
 }

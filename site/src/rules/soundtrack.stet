@@ -28,7 +28,9 @@ pub fn splices(plan: Plan, piece: Int, from: Int) -> List<Splice> {
   found
 }
 
-pub data Chime { at: Int, hertz: F64 }
+const ringing = 20
+
+pub data Chime { at: Int, hertz: F64, length: Int = ringing }
 
 // A high bell sends each person in.
 pub fn bells(plan: Plan, from: Int) -> List<Chime> {
@@ -39,9 +41,12 @@ pub fn bells(plan: Plan, from: Int) -> List<Chime> {
 pub fn phrase_notes(plan: Plan, piece: Int, from: Int) -> List<Chime> {
   ground = [293.7, 220.0, 246.9, 185.0, 196.0, 146.8, 196.0, 220.0]
   phrases = plan.pieces[piece].phrases
-  notes = List.filled_by(phrases.size, at => Chime {
-    at: plan.first_notes[piece] + phrases[at].start,
-    hertz: ground[at % 8],
+  notes = List.filled_by(phrases.size, at => {
+    start = plan.first_notes[piece] + phrases[at].start
+
+    // No note rings on into the break.
+    room = if piece < plan.pieces.size - 1 { plan.last_note(piece) - start } else { ringing }
+    Chime { at: start, hertz: ground[at % 8], length: min(ringing, room) }
   })
 
   notes.filter(note => note.at >= from)

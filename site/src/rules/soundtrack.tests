@@ -72,3 +72,8 @@ test "notes stand in for just the piece that has no recording" {
 test "her recording isn't heard while her music is off" {
   expect sounds(arranged(), [1], 0) == sounds(arranged(), [], 0)
 }
+
+test "the note for a short last phrase fades before the break" {
+  plan = Wedding { ..with_chorus(), music: [Passage { name: "", phrases: [900, 5] }] }.plan()
+  expect phrase_notes(plan, 0, 0).map(it => (it.at, it.length)) == [(0, 20), (900, 5)]
+}
