@@ -31,7 +31,7 @@ It's off in the example and in older plans. The piece belongs to whoever walks l
 
 - **The first piece** is for everyone else. They're all in place by its last note, with their trains
   drawn in, and each enters as late as that allows. If it's too short, the first ones start early. With
-  nobody ahead of her, it's the shortest arrangement that covers its lead-in.
+  nobody ahead of her, it's the shortest arrangement that covers its lead-in, which can be none of it.
 - **The break** is from 0 to 120 s, and is silent. Neither she nor her piece begins until it's over. If
   people are late, both sheets say that it begins only once everyone is in place.
 - **Her piece** is the shortest arrangement that has time for her lead-in and her walk, and she reaches
@@ -51,8 +51,9 @@ It's off in the example and in older plans. The piece belongs to whoever walks l
 ## The rules that it keeps
 
 These are proved for every wedding, at each tenth of a second and in millimeters along the route. The
-claims are in site/src/rules. "Safe" starts are proved to be just those that keep the order, the gap and
-any wait for a clear aisle, as they were entered, whether or not the planner would think of them.
+claims are in site/src/rules. "Safe" starts are proved to be just those that keep the order, the gap,
+any wait for a clear aisle and the last walker's wait for everyone if she has her own music, as they
+were entered, whether or not the planner would think of them. The rules about music hold for each piece.
 
 | Rule | What's proved | Where |
 |-|-|-|
@@ -60,21 +61,24 @@ any wait for a clear aisle, as they were entered, whether or not the planner wou
 | Spacing is from the end of a train. | From when they enter, everyone is at least the gap that was entered behind the end of every train ahead, until its wearer is in place with it drawn in. Nobody reaches the front while someone or their train is still on it, and each place is at least 0.8 m nearer than those already taken on its side. | wedding, procession, party |
 | Corners count. | The aisle's length is the sum of all its legs, each right to the nearest millimeter. The route that's drawn has each corner and the front that far along. | aisle, route |
 | Someone can wait for a clear aisle. | By their first step, everyone ahead has left the aisle, and so has every train. That holds them back no longer than it has to. | wedding |
-| Going in late is safe. | If everyone waits at least their least wait and walks as entered, the order, the gap behind everyone ahead and any wait for a clear aisle are kept, however late anyone goes in. No wait is longer than the time between those two in the plan, and none would be safe if it were a tenth of a second shorter. | procession, planner, wedding |
+| Going in late is safe. | If everyone waits at least their least wait and walks as entered, the order, the gap behind everyone ahead and any wait for a clear aisle are kept, however late anyone goes in. With her own music, the last walker also finds everyone in place. No wait is longer than the time between those two in the plan, and none would be safe if it were a tenth of a second shorter. | procession, planner, wedding |
+| Her own music waits for the others. | Everyone ahead is in place, with their train drawn in, by the first piece's last note. She or her piece begins just as the break that was entered ends, and neither of them sooner. | plan, procession, wedding |
 | The last walker arrives as the music ends. | At the pace that was entered, their last step down the aisle is on the last note. | wedding |
 | Music changes only by whole passages. | Each passage is played as often as its marks allow. The plan's phrases are just those plays, in full and in order, with no break from the first note to the ending. | music, planner |
 | Attendants enter as they were asked to. | If phrases were asked for, each attendant enters just as one begins, unless no allowed repeats and safe starts have time for that. Then they're counted in, and there's a warning. If phrases weren't asked for, they're counted in. | planner, wedding, summary |
 | No more music is played than is needed. | With the kind of entries that the plan uses, no shorter arrangement has safe starts that leave the lead-in. | planner |
-| Leftover seconds are accounted for. | The lead-in, the leftover and the procession add up to the music. With those repeats and that kind of entries, nobody could safely start later. | planner |
-| Music is called too short only if it is. | Then every passage is played as often as it may be, and no repeats and safe starts would miss by less. | planner, summary |
-| The sheets leave nothing out. | The door has a cue for each person, in order, with their name, their start, their least wait and any wait for a clear aisle. The musician has one for each time through each passage, with its name and its start. | cues, planner |
-| A name means one person or one passage. | No two people, and no two passages, are called the same, even in different capitals. | names, party, summary |
+| Leftover seconds are accounted for. | The lead-in, the leftover and the procession add up to the piece. With those repeats and that kind of entries, nobody could safely start later in it. What plays on in the first of two pieces counts from just when the last attendant to settle is in place. With two pieces, the sentence about each names it, and has all of its seconds that are left over or missing. | planner, summary |
+| Music is called too short only if it is. | Then every passage is played as often as it may be, and no repeats and safe starts would miss by less. It has a warning, which with two pieces begins with that piece's sentence. | planner, summary |
+| The sheets leave nothing out. | The door has a cue for each person, in order, with their name, their start, their least wait and any wait for a clear aisle or for everyone to be in place. The musician has one for each time through each passage, with its name and its start. | cues, planner |
+| A name means one person or one passage. | No two people, and no two passages, are called the same, even in different capitals or different pieces. | names, party, summary |
 
 Where the proofs stop:
 
 - Planning is proved to end, and not to panic, given stack for a recursion 17 calls deep. The sheets
   and the drawings aren't, and their claims say nothing of a call that panics. A test makes the cues
   for a wedding with the longest aisle, walks and music, and the most people.
+- The break is proved to be kept when people go in as planned. If they're late, the least waits only
+  keep her out until everyone is in place, and the break rests on the sheets' words.
 - They measure along the route, and say nothing of the straight line between two people.
 - They don't cover how a name or a time is written, or what a view does with an answer. A passage
   that's named like a cue, such as "Theme (2nd time)", can still be mistaken for that cue.
@@ -94,14 +98,15 @@ These are only tested:
   around one corner. No two people or trains come within about half the gap or 0.7 m, whichever is less.
 - The rest of the sheets' words. A test follows them as the musician and the doorkeeper would, and
   has to arrive at the plan's starts and ending.
+- Which of two equally long arrangements is taken.
 - The wording of the warnings, and every figure and drawing on the page.
 - Turning what's typed into millimeters and tenths of a second. "As entered" above means after that.
 - Asking or warning before a recording stops lining up with its passages.
 - Saving, undo, files, dragging and tapping.
 
-The tests cover which parts of a recording are scheduled, and that one loads and plays without an
-error. They measure that each of the example's sheets fits a page. No test checks what comes out of the
-speakers, or where a printer breaks the pages.
+The tests cover which parts of each recording are scheduled, that none is in the break, and that they
+load and play without an error. They measure that each of the example's sheets fits a page, with and
+without a second piece. No test checks what comes out of the speakers, or where a printer breaks the pages.
 
 ## Where the brief was silent
 
@@ -121,8 +126,9 @@ speakers, or where a printer breaks the pages.
 - **If someone goes in late,** the door goes by the music, but never sooner than each person's least
   wait, which counts from when the person just ahead really went in. Nothing is promised of someone
   who walks at another pace. For a slow walker, the sheet says to wait for "You should see" as well.
-- **Leftover seconds** come before the first entry. If the music is too short even with every repeat,
-  the last walker still arrives on time, the first ones start early, and the page says by how much.
+- **Leftover seconds** come before the first entry, if there's one piece. If it's too short even with
+  every repeat, the last walker still arrives on time, the first ones start early, and the page says by
+  how much.
 - **Everyone keeps a steady pace,** and stops only for their pause. Each side fills from its far end,
   and people draw their trains in when they reach their places. Enter a couple as one person.
 - **A name that's shared** by two people or two passages is numbered in their order, as in "Verse #2".
@@ -137,15 +143,17 @@ speakers, or where a printer breaks the pages.
 - **Unfinished drawings and taps are dropped** without asking, on Escape or a reload. A drawing is
   also dropped on going to another screen.
 - **The order** changes only in "Change the order". A new person goes just ahead of the last.
-- **The limits** are 30 people, an aisle of 200 m with ten corners, and 16 passages of 32 phrases. A
-  passage can be played up to six times, and the marks may allow up to 5,000 arrangements. With all of
-  those at their limits, a change took about half a second.
+- **The limits** are 30 people, an aisle of 200 m with ten corners, and in each piece 16 passages of
+  32 phrases. A passage can be played up to six times, and a piece's marks may allow up to 5,000
+  arrangements. With all of those at their limits, a change took under half a second.
+- **On the timeline,** a passage's name is shortened by whole letters, and left off if there's no room
+  for one. On a phone, the names run down their bars.
 
 ## The code
 
 site/src/rules has no vars or views. Read it in this order: walk, spacing, procession, music, planner,
-wedding. store.stet has the saved wedding, sketch.stet an aisle that's being drawn, playhead.stet the
-moment on show, and speaker.stet the sound. site/src/views draws them.
+plan, wedding. store.stet has the saved wedding, sketch.stet an aisle that's being drawn, playhead.stet
+the moment on show, and speaker.stet the sound. site/src/views draws them.
 
 It uses Stet's look, data_table, sortable, zoomable, undo, uploads, icons, dialog, toasts, tabs, menus,
 tooltips and shortcuts. It leaves these where they might have fitted:
