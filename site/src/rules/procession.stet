@@ -176,7 +176,16 @@ pub fn Procession.least_waits(self, starts: [Int]) -> List<Int> {
     invariant every done in 1..at { is_tight(self, closed_up, done) }
 
     spare = @time_to_spare(at, closed_up)
+    spec before = closed_up
     closed_up = closed_up[..at] + closed_up[at..].map(start => start - spare)
+
+    // Only the time between someone ahead of `at` and someone from there on has changed.
+    prove every later in 0..starts.size {
+      every earlier in 0..later {
+        slack(self, closed_up, earlier, later)
+          == slack(self, before, earlier, later) - if earlier < at <= later { spare } else { 0 }
+      }
+    }
   }
 
   waits =
