@@ -18,6 +18,7 @@ It opens on an example. Change that, or choose **Plan**, and then **Start a new 
 2. **People.** Give each a pace, a train, a pause at the front and a side to turn to.
 3. **Music.** Type the lengths of the phrases or tap them in by ear, and say which passages may be
    repeated or left out. If you choose a recording, the rehearsal plays it with those repeats and cuts.
+   "Begin at" starts a long piece partway through.
    "The last walker has their own music" adds a break and a second piece, which is edited in the same way.
 4. **Scrub or play** the timeline to watch everyone enter, pause and turn aside.
 5. **Cue sheets** prints one sheet for the person at the door, and one for the musician.
@@ -47,6 +48,25 @@ It's off in the example and in older plans. The piece belongs to whoever walks l
   starts a new piece. Her recording is kept meanwhile, and isn't played.
 - **Names.** A piece with no name is "Piece 1" or "Piece 2", and two with the same name are numbered.
   Passages are told apart across both pieces, and the numbers of unnamed ones run on from the first.
+
+## Beginning partway through
+
+Each piece has a "Begin at", which is a time in the piece as written, with every passage once. It's
+typed as "2:32", "2:32.0" or "152". It's 0:00 in the example, in older plans and if it's left empty.
+
+- **The passages before it are skipped,** however they're marked. They stay in the list, and aren't
+  played, cued or listed as cuts. The rest is planned as usual, and times still count from the first
+  note that's played. The rehearsal plays the recording from the same place.
+- **It has to be where a passage begins,** since music is only ever shortened by whole passages. A time
+  partway through one is refused, even at a phrase, and the page gives the times on either side of it.
+  To begin there, mark that passage as two. A time at or past the end is refused too.
+- **The summary and the musician's sheet say where the playing begins,** unless it's 0:00. That's the
+  first passage that's really played, so it's later than "Begin at" if the plan leaves that one out. If
+  the piece is too short, the warning also suggests beginning earlier.
+- **It stays with its passage** when phrases are changed, or passages are moved or removed. If that
+  passage is removed, it goes to the next, or else to the last. After "Mark by ear", which still plays
+  the recording from its first note, it goes to the nearest new passage. The page says so whenever one
+  of those changes its time, and one Undo takes back both.
 
 ## The rules that it keeps
 
@@ -148,6 +168,7 @@ without a second piece. No test checks what comes out of the speakers, or where 
   arrangements. With all of those at their limits, a change took under half a second.
 - **On the timeline,** a passage's name is shortened by whole letters, and left off if there's no room
   for one. On a phone, the names run down their bars.
+- **A figure stays on one line with its unit** in the summary, the warnings and the sheets' sentences.
 
 ## The code
 
