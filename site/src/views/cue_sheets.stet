@@ -4,6 +4,7 @@ import ../rules/cues
 import ../rules/summary
 import ../rules/units { clock }
 import ../store
+import ./prose { Prose }
 
 // A table that isn't paged draws only the rows in view. No sheet has more rows than this.
 const one_page = data_table.Query { page_size: 100 }
@@ -43,15 +44,15 @@ view Sheet(title: Str, children: view()) {
       <h2>{title}</h2>
     </header>
     for caution in summary.cautions(store.wedding, store.plan) {
-      <p class="alert warning">{caution}</p>
+      <p class="alert warning"><Prose words={caution}/></p>
     }
     children()
-    <footer>"Times are from the {@zero}. {@leftovers.join(" ")}"</footer>
+    <footer><Prose words="Times are from the {@zero}. {@leftovers.join(" ")}"/></footer>
   </article>
 }
 
 view Break(children: view()) {
-  <p class="break">"{cues.about_the_break(store.wedding, store.plan)} "children()</p>
+  <p class="break"><Prose words={cues.about_the_break(store.wedding, store.plan)}/>" "children()</p>
 }
 
 view DoorCues() {
@@ -114,7 +115,8 @@ view MusicCues(piece: Int) {
     return
   }
   <p>
-    "{cues.opening(store.wedding, store.plan, piece)} Keep to the tempo, so that it lasts {clock(store.plan.pieces[piece].ending)}."
+    <Prose words={cues.opening(store.wedding, store.plan, piece)}/>
+    " Keep to the tempo, so that it lasts {clock(store.plan.pieces[piece].ending)}."
   </p>
   <data_table.Table table={@table} label={@label} class="music-cues">
     view cell(cue, field) {

@@ -4,7 +4,7 @@ h2 { margin: 0; font-size: 1.4rem }
 .words p { margin: 0.15rem 0 0; color: var(--muted-foreground) }
 dl { display: flex; gap: 1.25rem; margin: 0 }
 dt { color: var(--muted-foreground); font-size: 0.78rem; white-space: nowrap }
-dd { margin: 0; color: var(--foreground); font-size: 1.15rem; font-weight: 600; font-variant-numeric: tabular-nums }
+dd { margin: 0; color: var(--foreground); font-size: 1.15rem; font-weight: 600; font-variant-numeric: tabular-nums; white-space: nowrap }
 .short dt, .short dd { color: var(--destructive) }
 
 /* With two pieces, each has a row, and their figures line up. */

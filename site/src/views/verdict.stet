@@ -4,6 +4,7 @@ import ../rules/planner { PiecePlan }
 import ../rules/summary
 import ../rules/units { clock, seconds }
 import ../store
+import ./prose { Prose }
 
 pub view Verdict() {
   live plan = store.plan
@@ -27,7 +28,9 @@ pub view Verdict() {
     }
   </section>
   for caution in summary.cautions(store.wedding, @plan) {
-    <p class="alert warning" role="alert"><Icon name={icons.triangle_alert}/>{caution}</p>
+    <p class="alert warning" role="alert">
+      <Icon name={icons.triangle_alert}/><Prose words={caution}/>
+    </p>
   }
 }
 
@@ -69,7 +72,11 @@ view Words(piece: Int) {
   live leftover = summary.leftover(store.wedding, store.plan, piece)
 
   <p role="status">
-    if store.plan.has_own_music() { "{@leftover} {@repeats}" } else { "{@repeats} {@leftover}" }
+    <Prose
+      words={
+        if store.plan.has_own_music() { "{@leftover} {@repeats}" } else { "{@repeats} {@leftover}" }
+      }
+    />
   </p>
 }
 

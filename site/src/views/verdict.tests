@@ -31,3 +31,16 @@ test "with nobody ahead of her, the first piece has no entry" {
   for id in 0..6 { wedding.party.remove(id) }
   expect figures(open_with(wedding)) == ["1:02.0", "57 s", "1:07.0", "1:17.0", "1:54.0", "5 s"]
 }
+
+test "no line of the summary breaks between a figure and its unit" {
+  set_time_limit(120s)
+  tab = open_with(with_chorus(music: one_phrase(300)))
+  expect tab.texts(css(".verdict .figure")) == ["3 s", "6.7 s", "3 times.", "12 s"]
+  expect tab.texts(css(".stage .alert .figure")) == ["12 s", "7 s"]
+  for width in 320..=430 by 10 {
+    tab.resize(width, 800)
+
+    // Two lines are over 30 pixels high.
+    expect tab.bounding_boxes(css(".stage .figure, .verdict dd")).all(it => it.height <= 30.0)
+  }
+}
