@@ -43,27 +43,38 @@ pub fn Passage.length(self) -> Int {
 // An arrangement says how many times each passage is played.
 pub type Arrangement = List<Plays>
 
-pub spec fn is_allowed(passages: [Passage], plays: [Plays]) -> Bool {
-  plays.size == passages.size
-    and every at in 0..plays.size { passages[at].fewest <= plays[at] <= passages[at].most }
+// The first `skipped` passages are never played, however they're marked.
+pub spec fn is_allowed(passages: [Passage], skipped: Int, plays: [Plays]) -> Bool {
+  plays.size == passages.size and every at in 0..plays.size {
+    if at < skipped {
+      plays[at] == 0
+    } else {
+      passages[at].fewest <= plays[at] <= passages[at].most
+    }
+  }
 }
 
-pub fn arrangements(passages: [Passage]) -> List<Arrangement> {
-  claim every plays in result { is_allowed(passages, plays) }
+pub fn arrangements(passages: [Passage], skipped: Int) -> List<Arrangement> {
+  claim every plays in result { is_allowed(passages, skipped, plays) }
   claim every plays: Arrangement {
-    if is_allowed(passages, plays) { result.has(plays) }
+    if is_allowed(passages, skipped, plays) { result.has(plays) }
   }
 
   last = passages.last() else return [[]]
   earlier = passages[..passages.size - 1]
-  openings = arrangements(earlier)
-  found = extended(openings, last)
+  openings = arrangements(earlier, skipped)
+  found = if earlier.size < skipped {
+    extended(openings, 0, 0)
+  } else {
+    extended(openings, last.fewest, last.most)
+  }
+
   prove every plays: Arrangement {
-    if is_allowed(passages, plays) { found.has(plays) }
+    if is_allowed(passages, skipped, plays) { found.has(plays) }
   } by {
-    if is_allowed(passages, plays) {
+    if is_allowed(passages, skipped, plays) {
       opening: Arrangement = plays[..earlier.size]
-      prove is_allowed(earlier, opening) and openings.has(opening)
+      prove is_allowed(earlier, skipped, opening) and openings.has(opening)
       prove plays == opening + [plays[earlier.size]]
     }
   }
@@ -72,23 +83,23 @@ pub fn arrangements(passages: [Passage]) -> List<Arrangement> {
 }
 
 // Each opening, followed by each number of plays that the next passage allows.
-fn extended(openings: [Arrangement], next: Passage) -> List<Arrangement> {
+fn extended(openings: [Arrangement], fewest: Plays, most: Plays) -> List<Arrangement> {
   claim every opening in openings {
-    every count in next.fewest..=next.most { result.has(opening + [count]) }
+    every count in fewest..=most { result.has(opening + [count]) }
   }
 
   var found = List<Arrangement>()
   for at, opening in openings {
     invariant every done in openings[..at] {
-      every count in next.fewest..=next.most { found.has(done + [count]) }
+      every count in fewest..=most { found.has(done + [count]) }
     }
 
-    for plays in next.fewest..=next.most {
+    for plays in fewest..=most {
       invariant every done in openings[..at] {
-        every count in next.fewest..=next.most { found.has(done + [count]) }
+        every count in fewest..=most { found.has(done + [count]) }
       }
 
-      invariant every count in next.fewest..plays { found.has(opening + [count]) }
+      invariant every count in fewest..plays { found.has(opening + [count]) }
 
       found.push(opening + [plays])
     }
@@ -97,16 +108,16 @@ fn extended(openings: [Arrangement], next: Passage) -> List<Arrangement> {
   found
 }
 
-pub fn longest_arrangement(passages: [Passage]) -> Arrangement {
-  claim is_allowed(passages, result)
-    and every at, passage in passages { result[at] == passage.most }
+pub fn longest_arrangement(passages: [Passage], skipped: Int) -> Arrangement {
+  claim is_allowed(passages, skipped, result)
+    and every at, passage in passages { at < skipped or result[at] == passage.most }
   claim every plays: Arrangement {
-    if is_allowed(passages, plays) {
+    if is_allowed(passages, skipped, plays) {
       whole_passages(passages, plays) <= whole_passages(passages, result)
     }
   }
 
-  passages.map(passage => passage.most)
+  List.filled_by(passages.size, at => if at < skipped { 0 } else { passages[at].most })
 }
 
 pub spec fn whole_passages(passages: [Passage], plays: [Plays]) -> Int {

@@ -4,8 +4,14 @@ const bridge = Passage { name: "Bridge", phrases: [55], fewest: 0 }
 const piece: List<Passage> = [opening, theme, bridge]
 
 test "the arrangements are every mix of the marked repeats and cuts" {
-  expect arrangements(piece) == [[1, 1, 0], [1, 1, 1], [1, 2, 0], [1, 2, 1], [1, 3, 0], [1, 3, 1]]
-  expect arrangements([opening]) == [[1]]
+  expect arrangements(piece, 0)
+    == [[1, 1, 0], [1, 1, 1], [1, 2, 0], [1, 2, 1], [1, 3, 0], [1, 3, 1]]
+  expect arrangements([opening], 0) == [[1]]
+}
+
+test "a skipped passage is in no arrangement, however it's marked" {
+  expect arrangements(piece, 2) == [[0, 0, 0], [0, 0, 1]]
+  expect [0, 1, 2].map(it => longest_arrangement(piece, it)) == [[1, 3, 1], [0, 3, 1], [0, 0, 1]]
 }
 
 test "a repeat is heard in full, and a cut not at all" {

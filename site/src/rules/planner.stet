@@ -22,11 +22,12 @@ pub type Entries = on_phrases | counted
 pub spec fn is_workable(
   walks: [Walk],
   passages: [Passage],
+  skipped: Size,
   plays: [Plays],
   entries: Entries,
   starts: [Int],
 ) -> Bool {
-  is_allowed(passages, plays)
+  is_allowed(passages, skipped, plays)
     and is_in_time(walks, starts, whole_passages(passages, plays))
     and (entries == :counted
       or every at in 0..walks.size - 1 { music.begins_phrase(passages, plays, starts[at]) })
@@ -38,6 +39,7 @@ pub type PiecePlan {
   pub readonly starts: List<Int>,
   pub readonly least_waits: List<Int>,
   pub readonly passages: List<Passage>,
+  pub readonly skipped: Size,
   pub readonly plays: Arrangement,
   pub readonly phrases: List<Phrase>,
   pub readonly ending: Int,
@@ -45,7 +47,7 @@ pub type PiecePlan {
   pub readonly entries: Entries,
 }
   claim @walks.size >= 1 and is_well_spaced(@walks, @starts)
-  claim is_allowed(@passages, @plays) and @ending == whole_passages(@passages, @plays)
+  claim is_allowed(@passages, @skipped, @plays) and @ending == whole_passages(@passages, @plays)
   claim 0 <= @ending <= most_passages * music.most_plays * music.most_phrases * music.longest_phrase
 
   // The phrases are just those of the repeats that were picked, and they run up to the ending.
@@ -67,7 +69,7 @@ pub type PiecePlan {
 
   // Nobody could safely enter any later, so no more of the music could be left over.
   claim every other: List<Int> {
-    if is_workable(@walks, @passages, @plays, @entries, other) {
+    if is_workable(@walks, @passages, @skipped, @plays, @entries, other) {
       every at in 0..@walks.size { other[at] <= @starts[at] }
     }
   }
@@ -126,7 +128,7 @@ pub proof fn nothing_plays_on_if_too_short(made: PiecePlan) {
       longer_is_safe(made.walks[earlier], made.walks[at], made.starts[at] - from, latest - from)
     }
 
-    prove is_workable(made.walks, made.passages, made.plays, made.entries, other)
+    prove is_workable(made.walks, made.passages, made.skipped, made.plays, made.entries, other)
     prove made.starts[at] == latest
   }
 }
@@ -146,7 +148,7 @@ pub spec fn enters_as_asked(made: PiecePlan, preferred: Entries) -> Bool {
   made.entries == preferred
     or (made.entries == :counted and every plays: Arrangement {
       every starts: List<Int> {
-        if is_workable(made.walks, made.passages, plays, :on_phrases, starts) {
+        if is_workable(made.walks, made.passages, made.skipped, plays, :on_phrases, starts) {
           starts[0] < made.lead_in
         }
       }
@@ -157,7 +159,7 @@ pub spec fn enters_as_asked(made: PiecePlan, preferred: Entries) -> Bool {
 pub spec fn takes_least_music(made: PiecePlan) -> Bool {
   every plays: Arrangement {
     every starts: List<Int> {
-      if is_workable(made.walks, made.passages, plays, made.entries, starts)
+      if is_workable(made.walks, made.passages, made.skipped, plays, made.entries, starts)
           and starts[0] >= made.lead_in {
         made.starts[0] >= made.lead_in and made.ending <= whole_passages(made.passages, plays)
       }
@@ -168,10 +170,13 @@ pub spec fn takes_least_music(made: PiecePlan) -> Bool {
 // If the music is too short, all that's allowed is played, and no safe starts would miss by less.
 pub spec fn is_short_only_if_forced(made: PiecePlan) -> Bool {
   if made.starts[0] >= made.lead_in { return true }
-  is_all_played = every at, passage in made.passages { made.plays[at] == passage.most }
+  is_all_played = every at, passage in made.passages {
+    at < made.skipped or made.plays[at] == passage.most
+  }
+
   is_all_played and every plays: Arrangement {
     every starts: List<Int> {
-      if is_workable(made.walks, made.passages, plays, :counted, starts) {
+      if is_workable(made.walks, made.passages, made.skipped, plays, :counted, starts) {
         starts[0] <= made.starts[0]
       }
     }
@@ -180,9 +185,16 @@ pub spec fn is_short_only_if_forced(made: PiecePlan) -> Bool {
 
 // Takes the shortest arrangement that has time for everyone. If there isn't one with entries on
 // phrases, people are counted in. If there's still none, it takes all the music that there is.
-pub fn plan(walks: [Walk], passages: Music, lead_in: LeadIn, preferred: Entries) -> PiecePlan {
-  require 1 <= walks.size <= most_walkers
+pub fn plan(
+  walks: [Walk],
+  passages: Music,
+  lead_in: LeadIn,
+  preferred: Entries,
+  skipped: Size = 0,
+) -> PiecePlan {
+  require 1 <= walks.size <= most_walkers and skipped < passages.size
   claim result.walks == walks and result.passages == passages and result.lead_in == lead_in
+  claim result.skipped == skipped
 
   claim enters_as_asked(result, preferred)
   claim takes_least_music(result)
@@ -190,59 +202,65 @@ pub fn plan(walks: [Walk], passages: Music, lead_in: LeadIn, preferred: Entries)
 
   party = Procession(walks)
   if preferred == :on_phrases
-      and shortest_fit(party, passages, lead_in, :on_phrases) is some(plays) {
-    return lay_out(party, passages, plays, lead_in, :on_phrases)
+      and shortest_fit(party, passages, skipped, lead_in, :on_phrases) is some(plays) {
+    return lay_out(party, passages, skipped, plays, lead_in, :on_phrases)
   }
 
-  plays = shortest_fit(party, passages, lead_in, :counted) else music.longest_arrangement(passages)
-  lay_out(party, passages, plays, lead_in, :counted)
+  plays = shortest_fit(party, passages, skipped, lead_in, :counted)
+    else music.longest_arrangement(passages, skipped)
+  lay_out(party, passages, skipped, plays, lead_in, :counted)
 }
 
 // Of two that are equally long, the one that's closer to the music as written wins.
 fn shortest_fit(
   party: Procession,
   passages: [Passage],
+  skipped: Size,
   lead_in: LeadIn,
   entries: Entries,
 ) -> Arrangement? {
   require passages.size <= most_passages
   claim if result is some(best) {
-    is_allowed(passages, best) and fits(party, passages, best, lead_in, entries)
+    is_allowed(passages, skipped, best) and fits(party, passages, skipped, best, lead_in, entries)
   }
 
   claim every plays: Arrangement {
     every starts: List<Int> {
-      if is_workable(party.walks, passages, plays, entries, starts) and starts[0] >= lead_in {
+      if is_workable(party.walks, passages, skipped, plays, entries, starts)
+          and starts[0] >= lead_in {
         result is some(best) and whole_passages(passages, best) <= whole_passages(passages, plays)
       }
     }
   }
 
-  music.arrangements(passages)
-    .filter(plays => fits(party, passages, plays, lead_in, entries))
+  music.arrangements(passages, skipped)
+    .filter(plays => fits(party, passages, skipped, plays, lead_in, entries))
     .min_by(plays => (music.running_time(passages, plays), music.change_count(plays)))
 }
 
 fn fits(
   party: Procession,
   passages: [Passage],
+  skipped: Size,
   plays: [Plays],
   lead_in: LeadIn,
   entries: Entries,
 ) -> Bool {
   require plays.size == passages.size <= most_passages
   claim every starts: List<Int> {
-    if is_workable(party.walks, passages, plays, entries, starts) and starts[0] >= lead_in {
+    if is_workable(party.walks, passages, skipped, plays, entries, starts)
+        and starts[0] >= lead_in {
       result
     }
   }
 
-  starts_for(party, passages, plays, entries)[0] >= lead_in
+  starts_for(party, passages, skipped, plays, entries)[0] >= lead_in
 }
 
 fn starts_for(
   party: Procession,
   passages: [Passage],
+  skipped: Size,
   plays: [Plays],
   entries: Entries,
 ) -> List<Int> {
@@ -252,7 +270,7 @@ fn starts_for(
   }
 
   claim every other: List<Int> {
-    if is_workable(party.walks, passages, plays, entries, other) {
+    if is_workable(party.walks, passages, skipped, plays, entries, other) {
       every at in 0..result.size { other[at] <= result[at] }
     }
   }
@@ -268,19 +286,21 @@ fn starts_for(
 fn lay_out(
   party: Procession,
   passages: [Passage],
+  skipped: Size,
   plays: [Plays],
   lead_in: LeadIn,
   entries: Entries,
 ) -> PiecePlan {
-  proved require is_allowed(passages, plays) and passages.size <= most_passages
-  proved require entries == :counted or fits(party, passages, plays, lead_in, entries)
+  proved require is_allowed(passages, skipped, plays) and passages.size <= most_passages
+  proved require entries == :counted or fits(party, passages, skipped, plays, lead_in, entries)
 
-  starts = starts_for(party, passages, plays, entries)
+  starts = starts_for(party, passages, skipped, plays, entries)
   PiecePlan {
     walks: party.walks,
     starts,
     least_waits: party.least_waits(starts),
     passages,
+    skipped,
     plays,
     phrases: music.perform(passages, plays),
     ending: music.running_time(passages, plays),

@@ -191,3 +191,27 @@ test "a plan for those ahead of someone who waits holds up when it's acted out" 
     }
   }
 }
+
+test "a skipped passage isn't played, even if the music is too short without it" {
+  planned = plan([plain, plain], piece, 30, :counted, skipped: 1)
+  expect (planned.plays, planned.starts, planned.leftover()) == ([0, 2, 1], [70, 110], 40)
+  short = plan([plain, plain], piece, 30, :counted, skipped: 2)
+  expect (short.plays, short.starts, short.leftover()) == ([0, 0, 1], [-170, -130], -200)
+}
+
+test "the rest of a piece is planned as if the skipped passages had never been marked" (
+  guests: [Guest; 3],
+  parts: [Part; 4],
+  skipped: Few,
+  lead_in: Few,
+  preferred: Entries,
+) {
+  walks = guests.map(guest => guest.walk()) + [each(plain, awaiting)]
+  passages: List<Passage> = parts.map(part => part.passage())
+  planned = plan(walks, passages, 40 * lead_in, preferred, skipped: skipped)
+  rest = plan(walks, passages[skipped..], 40 * lead_in, preferred)
+  expect planned.plays == List.filled(skipped, 0) + rest.plays
+  expect planned.phrases == rest.phrases.map(it => Phrase { ..it, passage: it.passage + skipped })
+  expect (planned.starts, planned.least_waits, planned.ending, planned.entries)
+    == (rest.starts, rest.least_waits, rest.ending, rest.entries)
+}
