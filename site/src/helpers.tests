@@ -31,6 +31,22 @@ pub fn with_chorus(music: Music? = none) -> Wedding {
   Wedding { ..examples.example(), own_music: OwnMusic { piece } }
 }
 
+// The example, with a song for the bride that's far longer than her walk.
+pub fn with_our_song(skipped: Size = 0) -> Wedding {
+  music: Music = [
+    Passage { name: "Opening", phrases: [120] },
+    Passage { name: "Verse", phrases: [320, 320] },
+    Passage { name: "Chorus", phrases: [280, 280] },
+    Passage { name: "Middle", phrases: [200] },
+    Passage { name: "Last chorus", phrases: [140, 140] },
+    Passage { name: "Outro", phrases: [180] },
+  ]
+  piece = Piece { name: "Our Song", music, skipped }
+  Wedding { ..examples.example(), own_music: OwnMusic { piece } }
+}
+
+pub fn example_without(skipped: Size) -> Wedding { Wedding { ..examples.example(), skipped } }
+
 pub fn one_phrase(length: PhraseLength) -> Music { [Passage { name: "Air", phrases: [length] }] }
 
 // As many people as there can be, and as many times through a passage.

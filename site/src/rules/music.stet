@@ -40,6 +40,13 @@ pub fn Passage.length(self) -> Int {
   @phrases.sum()
 }
 
+// Where a passage begins in the piece as written, with every passage once, as on its recording.
+pub fn written_start(passages: [Passage], at: Int) -> Int {
+  require 0 <= at <= passages.size
+
+  passages[..at].sum(passage => passage.length())
+}
+
 // An arrangement says how many times each passage is played.
 pub type Arrangement = List<Plays>
 

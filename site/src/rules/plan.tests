@@ -1,4 +1,4 @@
-import ../helpers { chorus, one_phrase, with_chorus }
+import ../helpers { chorus, example_without, one_phrase, with_chorus, with_our_song }
 import ./aisle { Aisle, Point }
 import ./examples
 import ./party { Party, Walker }
@@ -97,4 +97,24 @@ test "her piece goes to whoever walks last" {
   plan = wedding.plan()
   expect (plan.starts[6] - plan.first_notes[1], plan.ending - plan.starts[6]) == (133, 337)
   expect plan.starts[5] + plan.walks[5].settles() <= plan.last_note(0)
+}
+
+test "her song begins partway through, and nothing about the first piece changes" {
+  plans = [0, 4, 5].map(skipped => with_our_song(skipped: skipped).plan())
+  expect [0, 4, 5].map(it => with_our_song(skipped: it).pieces()[1].begin_at()) == [0, 1520, 1800]
+  expect plans.map(plan => (plan.starts[6], outline(plan)[1]))
+    == [(2680, (1070, 3050, 1560, 0)), (1160, (1070, 1530, 40, 0)), (1070, (1260, 1440, -240, 0))]
+  expect plans.all(plan => plan.pieces[0] == plans[0].pieces[0])
+}
+
+test "the time that's lost by skipping is found in repeats, as far as they're allowed" {
+  plans = [1, 2].map(skipped => example_without(skipped).plan())
+  expect plans.map(plan => plan.pieces[0].plays) == [[0, 2, 1, 2, 1], [0, 0, 1, 2, 1]]
+  expect plans.map(plan => (plan.starts[0], plan.starts[6], outline(plan)[0]))
+    == [(80, 650, (0, 1020, 30, 0)), (-63, 330, (0, 700, -113, 0))]
+}
+
+test "skipping in the first piece skips nothing in hers" {
+  plan = Wedding { ..with_chorus(), skipped: 1 }.plan()
+  expect plan.pieces.map(piece => piece.plays) == [[0, 2, 1, 2, 1], [1, 1, 1, 1]]
 }

@@ -1,4 +1,5 @@
 // What's heard when the rehearsal is played from some moment on. Times are in ticks.
+import ./music { written_start }
 import ./plan { Plan }
 
 // A stretch of one piece's recording, which begins `offset` after its first note, and is played at
@@ -13,7 +14,7 @@ pub fn splices(plan: Plan, piece: Int, from: Int) -> List<Splice> {
     if round.number != 1 { continue }
     start = plan.first_notes[piece] + round.start
     length = played.passages[round.passage].length()
-    offset = played.passages[..round.passage].sum(passage => passage.length())
+    offset = written_start(played.passages, round.passage)
     missed = max(from - start, 0)
     if missed < length {
       found.push(Splice {

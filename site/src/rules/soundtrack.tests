@@ -1,4 +1,4 @@
-import ../helpers { one_phrase, with_chorus }
+import ../helpers { one_phrase, with_chorus, with_our_song }
 import ./examples
 import ./music { Passage }
 import ./wedding { Wedding }
@@ -76,4 +76,19 @@ test "her recording isn't heard while her music is off" {
 test "the note for a short last phrase fades before the break" {
   plan = Wedding { ..with_chorus(), music: [Passage { name: "", phrases: [900, 5] }] }.plan()
   expect phrase_notes(plan, 0, 0).map(it => (it.at, it.length)) == [(0, 20), (900, 5)]
+}
+
+test "a song that begins partway through is heard from that place in its recording" {
+  plan = with_our_song(skipped: 4).plan()
+  heard = [0, 1070, 1200, 1350].map(from => {
+    sounds(plan, [1], from).1.map(it => (it.at, it.offset, it.length))
+  })
+
+  expect heard == [
+    [(1070, 1520, 280), (1350, 1800, 180)],
+    [(1070, 1520, 280), (1350, 1800, 180)],
+    [(1200, 1650, 150), (1350, 1800, 180)],
+    [(1350, 1800, 180)],
+  ]
+  expect phrase_notes(plan, 1, 0).map(it => it.at) == [1070, 1210, 1350]
 }

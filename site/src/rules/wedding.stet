@@ -1,7 +1,7 @@
 // Everything that someone enters. This is what's saved, and the plan is worked out from it.
 import json { Json }
 import ./aisle { Aisle }
-import ./music { Music, is_allowed }
+import ./music { Music, is_allowed, written_start }
 import ./party { Party }
 import ./plan { BreakLength, Plan }
 import ./planner { Entries, LeadIn }
@@ -13,12 +13,16 @@ import ./walk { Walk, feet_at, has_left_aisle, is_settled, tail_at }
 pub const least_gap = 500
 pub const most_gap = 20_000
 
-pub data Piece is Json { name: Text, music: Music, lead_in: LeadIn = 50 }
+// "Begin at" is kept as the number of passages before it, so it can't fall partway through one.
+pub data Piece is Json { name: Text, music: Music, lead_in: LeadIn = 50, skipped: Size = 0 }
+  where skipped < music.size
+
+pub fn Piece.begin_at(self) -> Int { written_start(@music, @skipped) }
 
 // It belongs to whoever walks last, and follows the first piece after a break.
 pub data OwnMusic is Json { piece: Piece, break_length: BreakLength = 50 }
 
-// `piece`, `music` and `lead_in` are those of the first piece.
+// `piece`, `music`, `lead_in` and `skipped` are those of the first piece.
 pub data Wedding is Json {
   title: Text,
   piece: Text,
@@ -30,10 +34,11 @@ pub data Wedding is Json {
   entries: Entries = :on_phrases,
   units: Units = :metric,
   own_music: OwnMusic? = none,
-}
+  skipped: Size = 0,
+} where skipped < music.size
 
 pub fn Wedding.pieces(self) -> List<Piece> {
-  first = Piece { name: @piece, music: @music, lead_in: @lead_in }
+  first = Piece { name: @piece, music: @music, lead_in: @lead_in, skipped: @skipped }
   if @own_music is some(own) { [first, own.piece] } else { [first] }
 }
 
@@ -45,7 +50,8 @@ pub fn Wedding.set_piece(edit self, at: Size, changed: Piece) {
   }
 
   if at == 0 {
-    (@piece, @music, @lead_in) = (changed.name, changed.music, changed.lead_in)
+    Piece { name, music, lead_in, skipped } = changed
+    self = Wedding { ..self, piece: name, music, lead_in, skipped }
   } else if edit @own_music is some(own) {
     own.piece = changed
   }
@@ -93,13 +99,13 @@ pub fn Wedding.plan(self) -> Plan {
     }
   }
 
-  first = planner.plan(@walks(), @music, @lead_in, @entries)
+  first = planner.plan(@walks(), @music, @lead_in, @entries, skipped: @skipped)
   made = if @own_music is some(own) {
     alone = [first.walks[first.walks.size - 1].alone()]
     Plan.joined(
       first,
       own.break_length,
-      planner.plan(alone, own.piece.music, own.piece.lead_in, :counted),
+      planner.plan(alone, own.piece.music, own.piece.lead_in, :counted, skipped: own.piece.skipped),
     )
   } else {
     Plan(first)

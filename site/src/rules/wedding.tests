@@ -228,7 +228,7 @@ test "a wedding with everything at its limit is planned, and has its cues" {
   expect summary.cautions(doubled, longest).is_empty()
 }
 
-// A file as the page saves it, with every part of the format.
+// A file as the page saved it before there was a second piece, or a "Begin at".
 const saved_file = concat([
   `{"title":"Ana & Luz","piece":"Air","aisle":{"points":[{"x":0,"y":3000},{"x":0,"y":0},`,
   `{"x":9000,"y":0}]},"party":{"walkers":[{"id":1,"name":"Bo","role":"Page","pace":60,"train":0,`,
@@ -242,7 +242,7 @@ test "a saved file opens with all that's in it" {
   // Bo takes 20 s and pauses for 2 s, and then Ana takes 24 s, which needs the theme three times.
   wedding = json.decode<Wedding>(saved_file)
   expect (wedding.plan().starts, wedding.plan().ending) == ([65, 285], 525)
-  expect json.encode(wedding).bytes == saved_file
+  expect json.encode(wedding).bytes == concat([saved_file[..saved_file.size - 1], `,"skipped":0}`])
 }
 
 const saved_with_own_music = concat([
@@ -255,11 +255,30 @@ test "a saved file opens with the last walker's own music" {
   // Bo is in place after 24.4 s, and the theme twice is 35 s. Ana's 24 s need three verses.
   wedding = json.decode<Wedding>(saved_with_own_music)
   expect (wedding.plan().starts, wedding.plan().ending) == ([106, 480], 720)
-  expect json.encode(wedding).bytes == saved_with_own_music
+  expect json.encode(wedding).bytes == saved_with_own_music.replace(
+    `},"break_length":70}}`,
+    `,"skipped":0},"break_length":70},"skipped":0}`,
+  )
+}
+
+// A file as the page saves it, with every part of the format.
+const saved_partway = saved_with_own_music
+  .replace(`"music":[`, `"music":[{"name":"Intro","phrases":[70],"fewest":1,"most":1},`)
+  .replace(`},"break_length":70}}`, `,"skipped":1},"break_length":70},"skipped":1}`)
+
+test "a saved file opens with each piece's “Begin at”, unless that leaves nothing to play" {
+  wedding = json.decode<Wedding>(saved_partway)
+  expect wedding.pieces().map(piece => piece.begin_at()) == [70, 70]
+  expect (wedding.plan().starts, wedding.plan().ending) == ([106, 480], 720)
+  expect json.encode(wedding).bytes == saved_partway
+  for before in [`20,"skipped":`, `70},"skipped":`] {
+    past_the_end = saved_partway.replace("{before}1", "{before}2")
+    expect json.try_decode<Wedding>(past_the_end.utf8_lossy()) is none
+  }
 }
 
 test "a damaged file is refused, or else has a plan, its sheets and a floor" {
-  file = each(saved_file, saved_with_own_music)
+  file = each(saved_file, saved_with_own_music, saved_partway)
   for at in 0..file.size {
     for instead in ["", "0", "9", "99999", "-"] {
       damaged = concat([file[..at], instead, file[at + 1..]])
