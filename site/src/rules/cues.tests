@@ -247,3 +247,31 @@ test "a musician and a doorkeeper who follow their sheets bring her in to her ow
   expect words.starts_with("Begin at {clock(first_note)},")
   expect sent == plan.starts[2] and sent >= break_ends and ending == sent + 300
 }
+
+test "a musician who follows the sheet begins at its first cue, and never plays what's skipped" (
+  parts: [Part; 6],
+  skipped: Few,
+  entries: planner.Entries,
+) {
+  // Six passages could have too many arrangements, so only the last three keep their marks.
+  passages = List.filled_by(6, at => {
+    marked = parts[at].passage(part_names[at])
+    if at < 3 { Passage { ..marked, fewest: marked.most } } else { marked }
+  })
+
+  wedding = Wedding { ..trio(passages), skipped, entries }
+  plan = wedding.plan()
+  sheet = for_the_musician(wedding, plan, 0)
+  (begins, ending) = play_from(sheet, passages)
+  expect ending == plan.starts[2] + 300
+
+  words = opening(wedding, plan, 0)
+  first = part_names.find_where(name => sheet[0].play.starts_with(name)) else panic("no passage")
+  place = clock(passages[..first].sum(it => it.phrases.sum()))
+  expect words.contains(" Begin {place} into the piece, at {part_names[first]}.") == (skipped > 0)
+  all_words = [words]
+    + begins.keys()
+    + sheet.map(cue => cue.then)
+    + for_the_door(wedding, plan).map(cue => cue.listen_for)
+  expect part_names[..skipped].all(name => not all_words.any(it => it.contains(name)))
+}

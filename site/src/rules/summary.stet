@@ -1,12 +1,12 @@
 // The plan in a few sentences, and whatever is wrong with it.
 import unicode
-import ./music { Passage, Phrase }
+import ./music { Passage, Phrase, written_start }
 import ./names { told_apart }
 import ./plan { Plan }
 import ./planner
 import ./scene
 import ./shapes
-import ./units { seconds }
+import ./units { clock, seconds }
 import ./vector { Segment }
 import ./wedding { Wedding }
 
@@ -95,9 +95,19 @@ pub fn sounding(wedding: Wedding, plan: Plan, now: Int) -> Text {
   if now < plan.break_ends() { "The break" } else { "Before {piece_name(wedding, 1)}" }
 }
 
+// Where the playing begins, if any passages are skipped, and then the repeats and cuts.
 pub fn arrangement(plan: Plan, piece: Int) -> Text {
+  played = plan.pieces[piece]
+  changes = repeats_and_cuts(plan, piece)
+  if played.skipped == 0 { return changes }
+  first = played.phrases.first()?.passage else return changes
+  "Begin {clock(written_start(played.passages, first))} into the piece, at {passage_name(plan, piece, first)}. {changes}"
+}
+
+fn repeats_and_cuts(plan: Plan, piece: Int) -> Text {
   var changes = List<Text>()
   for at, count in plan.pieces[piece].plays {
+    if at < plan.pieces[piece].skipped { continue }
     if count == 0 { changes.push("Leave out {passage_name(plan, piece, at)}.") }
     if count > 1 {
       changes.push("Play {passage_name(plan, piece, at)} {times(count)}.")
@@ -178,7 +188,8 @@ fn shortfall(wedding: Wedding, plan: Plan, piece: Int) -> Text {
   claim if plan.has_own_music() { result.starts_with(leftover(wedding, plan, piece)) }
 
   named = if plan.has_own_music() { "{leftover(wedding, plan, piece)} " } else { "" }
-  "{named}Even with all the music that’s allowed, {what_gives_way(wedding, plan, piece)}"
+  earlier = if plan.pieces[piece].skipped > 0 { " Or begin earlier in the piece." } else { "" }
+  "{named}Even with all the music that’s allowed, {what_gives_way(wedding, plan, piece)}{earlier}"
 }
 
 fn what_gives_way(wedding: Wedding, plan: Plan, piece: Int) -> Text {

@@ -1,7 +1,8 @@
-import ../helpers { one_phrase, with_chorus }
+import ../helpers { example_without, one_phrase, with_chorus, with_our_song }
 import ./aisle { Aisle, Point }
 import ./examples
 import ./music { Passage }
+import ./party { Walker }
 
 // The bride walks alone, and takes 30 s.
 fn with_music(passages: List<Passage>) -> Wedding {
@@ -160,4 +161,48 @@ test "what's sounding goes through both pieces and the silence between them" {
       "Air",
       "The music has ended",
     ]
+}
+
+test "the summary says where the playing begins, and lists no skipped passage as a cut" {
+  expect [0, 1, 2].map(skipped => arrangement(example_without(skipped).plan(), 0)) == [
+    "Play First theme 3 times.",
+    "Begin 0:08.0 into the piece, at First theme. Play First theme twice. Play Famous variation twice.",
+    "Begin 0:24.0 into the piece, at Bridge. Play Famous variation twice.",
+  ]
+  expect [0, 1].map(piece => arrangement(with_our_song(skipped: 4).plan(), piece)) == [
+    "Play First theme 3 times.",
+    "Begin 2:32.0 into the piece, at Last chorus. Play the music as written.",
+  ]
+}
+
+test "the playing begins later than “Begin at” if that passage is left out" {
+  var wedding = example_without(2)
+  for id in 0..6 { wedding.party.remove(id) }
+  wedding.party.update(Walker { ..wedding.party.walkers[0], pace: 60 })
+  plan = wedding.plan()
+  expect arrangement(plan, 0)
+    == "Begin 0:32.0 into the piece, at Famous variation. Leave out Bridge."
+  expect (plan.starts, plan.ending, plan.pieces[0].leftover()) == ([71], 380, 21)
+}
+
+test "a first piece that's all skipped or left out begins nowhere" {
+  var wedding = Wedding {
+    ..with_chorus(),
+    music: examples.example().music[..3],
+    lead_in: 0,
+    skipped: 2,
+  }
+
+  for id in 0..6 { wedding.party.remove(id) }
+  expect arrangement(wedding.plan(), 0) == "Leave out Bridge."
+}
+
+test "a piece that's too short suggests beginning earlier, only if it could" {
+  (song, canon) = (with_our_song(skipped: 5), example_without(2))
+  expect cautions(song, song.plan()) + cautions(canon, canon.plan()) == [
+    "Our Song is 24 s too short. Even with all the music that’s allowed, Eleanor has to enter 19 s before the music begins. Allow more repeats or quicken the pace. Or begin earlier in the piece.",
+    "Even with all the music that’s allowed, Priya has to enter 6.3 s before the music begins. Allow more repeats, quicken a pace or narrow the gap. Or begin earlier in the piece.",
+  ]
+  both = Wedding { ..song, music: one_phrase(600) }
+  expect cautions(both, both.plan()).map(it => it.contains("earlier")) == [false, true]
 }

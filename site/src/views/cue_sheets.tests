@@ -1,5 +1,7 @@
 import test_tabs { BrowserTab, css, open_tab }
-import ../helpers { enter, grand_wedding, one_phrase, open_with, with_chorus }
+import ../helpers {
+  enter, example_without, grand_wedding, one_phrase, open_with, with_chorus, with_our_song,
+}
 import ../rules/examples
 import ../rules/wedding { Wedding }
 
@@ -85,7 +87,7 @@ test "the sheets fit the width of a page" {
 
 test "each of the example's sheets fits on one page" {
   // Letter paper, which is shorter than A4, has 864 pixels between margins of an inch.
-  tab = open_with(each(examples.example(), with_chorus()))
+  tab = open_with(each(examples.example(), with_chorus(), with_our_song(skipped: 4)))
   tab.resize(680, 1000)
   tab.set_printing(true)
   expect tab.bounding_boxes(css(".sheet")).count(sheet => sheet.height <= 864.0) == 2
@@ -214,4 +216,33 @@ test "a first piece that's all left out has no cues" {
   tab = open_sheets(wedding)
   expect tab.is_visible("None of it is played.") and tab.count(css(".music-cues")) == 1
   expect door_column(tab, "Send them") == ["When the musician is ready"]
+}
+
+test "the musician is told where in her song to begin, and has cues only from there" {
+  tab = open_sheets(with_our_song(skipped: 4))
+  expect tab.texts(css(".sheet[aria-label='For the musician'] > p")).last()
+    == "Begin at 1:47.0, as the break ends, and Eleanor enters after 9 s. Begin 2:32.0 into the piece, at Last chorus. Play the music as written. Keep to the tempo, so that it lasts 0:46.0."
+  expect tab.texts(css(".music-cues td")).chunks(5).map(row => row.join(" | "))[7..] == [
+    "Last chorus | 1:47.0 | 28 s | Eleanor at 1:56.0 | Go on",
+    "Outro | 2:15.0 | 18 s |  | End at 2:33.0, as Eleanor reaches the front",
+  ]
+  expect rows(tab, ".door-cues")[6]
+    == "7. Eleanor Bride | 1:56.0 | Our Song: Last chorus, phrase 1 | 9 s after it begins | 39.3 s after Wren | Everyone is in place. Wait for that."
+}
+
+test "she enters in silence if too little of her song is left" {
+  tab = open_sheets(with_our_song(skipped: 5))
+  expect rows(tab, ".door-cues")[6]
+    .starts_with("7. Eleanor Bride | 1:47.0 | The silence before Our Song |")
+  expect tab.texts(css(".music-cues td")).chunks(5).map(row => row.join(" | "))[7..]
+    == ["Outro | 2:06.0 | 18 s |  | End at 2:24.0, as Eleanor reaches the front"]
+  expect tab.texts(css(".sheet .alert")).count(it => it.contains("begin earlier")) == 2
+}
+
+test "the sheets count from the first note that's played" {
+  tab = open_sheets(example_without(1))
+  expect rows(tab, ".music-cues")[0]
+    == "First theme (1st time) | 0:00.0 | 16 s | Priya at 0:08.0 | Repeat"
+  expect rows(tab, ".door-cues")[0]
+    .starts_with("1. Priya Bridesmaid | 0:08.0 | First theme (1st time), phrase 2 | As it begins |")
 }
