@@ -2,6 +2,7 @@
 import icons { Icon }
 import widgets/dialog
 import ../playhead
+import ../rules/beginning
 import ../rules/music { most_passages, most_phrases }
 import ../rules/soundtrack { Splice }
 import ../rules/summary
@@ -9,6 +10,7 @@ import ../rules/tapping { Taps }
 import ../rules/units { clock, seconds }
 import ../speaker
 import ../store
+import ./begin_at { set_music }
 
 type Step = ready | listening(since: MonotonicTime) | done
 
@@ -56,7 +58,10 @@ view TapDialog(piece: Int, on.close) {
 
   fn use_marks() {
     marked = @taps.music() else return
-    store.change_piece(piece, it => it.music = marked)
+    if store.pieces.get(piece)?.begin_at() is some(time) {
+      set_music(piece, marked, beginning.nearest(marked, time))
+    }
+
     on.close()
   }
 

@@ -2,6 +2,7 @@
 import icons { Icon }
 import widgets/dialog
 import widgets/toasts
+import ../rules/beginning
 import ../rules/examples
 import ../rules/music { Music, Passage, Plays, most_passages, most_phrases, most_plays }
 import ../rules/phrase_list
@@ -11,6 +12,7 @@ import ../rules/summary { times }
 import ../rules/units { seconds }
 import ../speaker
 import ../store
+import ./begin_at { set_music }
 import ./fields { AmountField, Note, TextField }
 import ./mark_by_ear { MarkByEar }
 import ./order_dialog { OrderDialog }
@@ -28,10 +30,8 @@ const comma_refusal =
 // A piece, and one of its passages.
 var open: (Int, Int)? = none
 
-fn set_passages(piece: Int, passages: List<Passage>) {
-  if Music.of(copy passages) is some(marked) {
-    return store.change_piece(piece, it => it.music = marked)
-  }
+fn set_passages(piece: Int, passages: List<Passage>, skipped: Size) {
+  if Music.of(copy passages) is some(marked) { return set_music(piece, marked, skipped) }
 
   toasts.show(
     "That’s too many ways to play it. Allow fewer repeats of another passage first.",
@@ -40,7 +40,8 @@ fn set_passages(piece: Int, passages: List<Passage>) {
 }
 
 fn add_passage(piece: Int) {
-  set_passages(piece, store.pieces[piece].music + [Passage { name: "", phrases: [80, 80] }])
+  longer = store.pieces[piece].music + [Passage { name: "", phrases: [80, 80] }]
+  set_passages(piece, longer, store.pieces[piece].skipped)
   @open = (piece, store.pieces[piece].music.size - 1)
   Window.focus("passage-name")
 }
@@ -67,7 +68,8 @@ action remove_passage(piece: Int, at: Int) {
   }
 
   @open = none
-  set_passages(piece, passages[..at] + passages[at + 1..])
+  skipped = beginning.after_removal(passages, store.pieces[piece].skipped, at)
+  set_passages(piece, passages[..at] + passages[at + 1..], skipped)
 }
 
 pub view Passages() {
@@ -134,7 +136,7 @@ view PieceEditor(piece: Int, name_label: Str, lead_in_label: Str, children: view
       <button disabled={entered.music.size == most_passages} on.click={add_passage(piece)}>
         <Icon name={icons.plus}/>"Add a passage"
       </button>
-      <Reorder piece={piece} passages={entered.music}/>
+      <Reorder piece={piece} passages={entered.music} skipped={entered.skipped}/>
     </div>
     <AmountField
       label={lead_in_label}
@@ -185,7 +187,7 @@ view PassageForm(piece: Int, at: Int, passage: Passage, is_alone: Bool) {
   fn update(changed: Passage) {
     var passages: List<Passage> = copy (store.pieces.get(piece) else return).music
     passages[at] = changed
-    set_passages(piece, passages)
+    set_passages(piece, passages, store.pieces[piece].skipped)
   }
 
   fn set_phrases(typed: Str) {
@@ -253,7 +255,7 @@ view PlaysField(label: Str, count: Plays, least: Int, on.set: Plays) {
   </label>
 }
 
-view Reorder(piece: Int, passages: List<Passage>) {
+view Reorder(piece: Int, passages: List<Passage>, skipped: Size) {
   var is_open = false
 
   <button class="ghost" disabled={passages.size == 1} on.click={@is_open = true}>
@@ -270,7 +272,7 @@ view Reorder(piece: Int, passages: List<Passage>) {
       names={names}
       on.accept={
         @open = none
-        set_passages(piece, value.map(at => passages[at]))
+        set_passages(piece, value.map(at => passages[at]), beginning.after_reorder(skipped, value))
       }
       on.close={@is_open = false}
     />
