@@ -1,5 +1,40 @@
 // Where a piece begins. That's always at a passage, so each answer here is how many are skipped.
 import ./music { Music, Passage, written_start }
+import ./units { clock, read_clock }
+
+// `next` is none in the last passage.
+pub type Refusal = not_a_time | past_the_end(ending: Int) | partway(start: Int, next: Int?)
+
+pub fn Refusal.reason(self) -> Text {
+  match self {
+    :not_a_time => "Enter a time from 0:00 on, such as 2:32 or 152."
+    :past_the_end(ending) => "The piece ends at {clock(ending)}. Enter an earlier time."
+    :partway(start, next) => {
+      choices = if next is some(later) { "{clock(start)} or {clock(later)}" } else { clock(start) }
+      "That’s partway through a passage, and only whole ones are played. Try {choices}."
+    }
+  }
+}
+
+// Music is only shortened by whole passages, so a time that's partway through one is refused.
+pub fn at_time(passages: Music, time: Int) -> Size {
+  require time >= 0
+
+  for at in 0..passages.size {
+    (start, end) = (written_start(passages, at), written_start(passages, at + 1))
+    if time == start { return at }
+    if time < end {
+      fail Refusal.partway(start, if at + 1 < passages.size { end } else { none })
+    }
+  }
+
+  fail Refusal.past_the_end(written_start(passages, passages.size))
+}
+
+pub fn read(passages: Music, typed: Str) -> Size {
+  if typed.is_blank() { return 0 }
+  at_time(passages, read_clock(typed) else fail Refusal.not_a_time)
+}
 
 // It stays with its passage. If that's the one that goes, it's the next, or else the last.
 pub fn after_removal(passages: [Passage], skipped: Size, removed: Size) -> Size {

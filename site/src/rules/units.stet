@@ -64,6 +64,18 @@ pub fn clock(ticks: Int) -> Text {
   "{sign}{whole / 60}:{(whole % 60).zero_pad(2)}.{ticks.abs() % ticks_per_second}"
 }
 
+// Reads "2:32", "2:32.0" or "152". Gives none for anything else, or a time before the first note.
+pub fn read_clock(text: Str) -> Int? {
+  (minutes, some(rest)) =
+    text.trim().cut(':') else return Unit.seconds.read(text, 0, Int.max_value())
+
+  // "2:3" could mean 2:03 or 2:30.
+  if rest.size < 2 or not rest[1].is_digit() or not rest[0].is_digit() { return none }
+  minute = 60 * ticks_per_second
+  whole = try Int.of(try minutes.parse_digits(10))?.checked_mul(minute)
+  whole.checked_add(try Unit.seconds.read(rest, 0, minute - 1))
+}
+
 expect [0, 645, 6000, -7].map(clock) == ["0:00.0", "1:04.5", "10:00.0", "−0:00.7"]
 expect [0, 30, 45, 1000].map(seconds) == ["0 s", "3 s", "4.5 s", "100 s"]
 expect (Unit.meters.show(3048), Unit.feet.show(3048)) == ("3.05 m", "10 ft")
@@ -81,4 +93,18 @@ test "a limit is accepted as it's shown" (unit: Unit, least: u8, span: u16) {
   most = Int(least) + span
   expect unit.read(unit.number(least), least, most) is not none
   expect unit.read(unit.number(most), least, most) is not none
+}
+
+test "a time is read in minutes and seconds, or in seconds alone" {
+  expect ["2:32", "2:32.0", "152", " 02:32,0 ", "152 s"].all(text => read_clock(text) == 1520)
+  expect ["0:00", "0", "0:07.5", "61:00"].map(read_clock)
+    == [some(0), some(0), some(75), some(36_600)]
+  expect [
+    "", "soon", "-3", "-0:08", "0:-8", "2:3", "2:60", "2:", ":32", "1:02:32", "NaN", "1e99",
+    "{Int.max_value()}:00", "{"9".repeat(30)}:00",
+  ].all(text => read_clock(text) is none)
+}
+
+test "a time reads back as it's shown" (ticks: u32) {
+  expect read_clock(clock(ticks)) == Int(ticks)
 }
