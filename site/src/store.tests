@@ -108,3 +108,11 @@ test "whatever field is being typed in, leaving the page saves what Enter would 
   expect left.stored(:local, "wedding") is not none
   expect left.stored(:local, "wedding") == entered.stored(:local, "wedding")
 }
+
+test "a time to begin at that's still being typed is there after a reload" {
+  tab = open_tab("/")
+  tab.click("Music")
+  tab.type("Begin at", "0:08")
+  tab.reload()
+  expect tab.has_text(css(".verdict p"), "Begin 0:08.0 into the piece")
+}

@@ -72,7 +72,7 @@ pub fn read_clock(text: Str) -> Int? {
   // "2:3" could mean 2:03 or 2:30.
   if rest.size < 2 or not rest[1].is_digit() or not rest[0].is_digit() { return none }
   minute = 60 * ticks_per_second
-  whole = try Int.of(try minutes.parse_digits(10))?.checked_mul(minute)
+  whole = try minutes.parse_digits(10)?.checked_mul(minute)
   whole.checked_add(try Unit.seconds.read(rest, 0, minute - 1))
 }
 

@@ -1,5 +1,10 @@
-import test_tabs { BrowserTab, css, open_tab, wait }
-import ../helpers { enter, example_without, hers, open_with, with_our_song }
+import json
+import test_tabs { BrowserTab, css, open_tab, role, wait }
+import ../helpers {
+  chorus_figures, enter, example_figures, example_without, figures, hers, open_with, with_chorus,
+  with_our_song,
+}
+import ../rules/examples
 import ../rules/wedding { Wedding }
 
 with test_tabs
@@ -14,6 +19,93 @@ fn open_music(saved: Wedding) -> BrowserTab {
 fn beginning(tab: BrowserTab) -> Text {
   words = tab.texts(css(".verdict p")).last() else panic("no summary")
   (words.cut_text("Begin ").1 else "").cut_text(". ").0
+}
+
+fn plays(tab: BrowserTab) -> List<Text> { tab.texts(css(".entries .badge")) }
+
+test "her song is begun at its last chorus, however the time is typed" {
+  tab = open_music(with_our_song())
+  expect tab.value(hers("Begin at")) == "0:00" and beginning(tab) == ""
+  expect figures(tab) == chorus_figures[..4] + ["1:47.0", "4:28.0", "5:05.0", "156 s"]
+  enter(tab, hers("Begin at"), each("2:32", "2:32.0", "152"))
+  expect tab.value(hers("Begin at")) == "2:32"
+  expect figures(tab) == chorus_figures[..4] + ["1:47.0", "1:56.0", "2:33.0", "4 s"]
+  expect plays(tab)
+    == ["×1", "×3", "×1", "×1", "×1", "skipped", "skipped", "skipped", "skipped", "×1", "×1"]
+  expect tab.texts(css(".entries .title"))[5] == "Opening 1 phrase, 12 s · always once"
+  expect tab.texts(css(".lane .passage"))[7..] == ["Last chorus", "Outro"]
+  expect tab.texts(css(".verdict p")) == [
+    "Canon in D has 3 s left over before the first entry, and 6.7 s after everyone is in place. Play First theme 3 times.",
+    "Our Song has 4 s left over before Eleanor enters. Begin 2:32.0 into the piece, at Last chorus. Play the music as written.",
+  ]
+}
+
+test "begun at its outro, her song is too short, and the warning suggests beginning earlier" {
+  tab = open_music(with_our_song())
+  enter(tab, hers("Begin at"), "3:00")
+  expect figures(tab)[4..] == ["2:06.0", "1:47.0", "2:24.0", "24 s"]
+  expect tab.has_text(role(:alert), "Our Song is 24 s too short.")
+  expect tab.has_text(role(:alert), "begin earlier")
+}
+
+test "the example's one piece is begun at its second passage, and then at its third" {
+  tab = open_music(examples.example())
+  enter(tab, "Begin at", "0:08")
+  expect plays(tab) == ["skipped", "×2", "×1", "×2", "×1"] and figures(tab) == example_figures
+  enter(tab, "Begin at", "0:24")
+  expect plays(tab) == ["skipped", "skipped", "×1", "×2", "×1"]
+  expect figures(tab) == ["−0:06.3", "0:33.0", "1:10.0", "11.3 s"]
+}
+
+test "a passage that's left out isn't shown as skipped, and isn't where the playing begins" {
+  var wedding = example_without(2)
+  for id in 0..6 { wedding.party.remove(id) }
+  tab = open_with(wedding)
+  tab.click("Edit Eleanor")
+  enter(tab, "Pace", "0.6")
+  tab.click("Music")
+  expect tab.value("Begin at") == "0:24"
+    and plays(tab) == ["skipped", "skipped", "left out", "×1", "×1"]
+  expect figures(tab) == ["0:07.1", "0:07.1", "0:38.0", "2.1 s"]
+  tab.click("Cue sheets")
+  expect tab.texts(css(".sheet > p"))[1]
+    .contains("Begin 0:32.0 into the piece, at Famous variation.")
+}
+
+test "a time that can't be used is refused with the reason, and the plan stays" {
+  tab = open_music(example_without(1))
+  saved = tab.stored(:local, "wedding")
+  for (typed, reason) in [
+    ("1:10", "ends at 1:10.0"), ("-3", "from 0:00 on"), ("5:00", "ends at 1:10.0"),
+    ("soon", "such as 2:32"), ("0:16", "Try 0:08.0 or 0:24.0."),
+  ] {
+    enter(tab, "Begin at", typed)
+    expect tab.has_text(role(:alert), reason) and tab.value("Begin at") == "0:08"
+    expect tab.stored(:local, "wedding") == saved and tab.is_disabled("Undo")
+  }
+
+  enter(tab, "Begin at", "8")
+  expect tab.count(role(:alert)) == 0
+}
+
+test "an empty field means the top of the piece, and Undo brings the time back for good" {
+  tab = open_music(example_without(1))
+  enter(tab, "Begin at", "")
+  expect tab.value("Begin at") == "0:00" and plays(tab) == ["×1", "×3", "×1", "×1", "×1"]
+  tab.click("Undo")
+  expect tab.value("Begin at") == "0:08"
+  tab.reload()
+  tab.click("Music")
+  expect tab.value("Begin at") == "0:08" and plays(tab)[0] == "skipped"
+}
+
+test "another tab can shorten or take away her song while its time is being typed" {
+  tab = open_music(with_our_song())
+  tab.type(hers("Begin at"), "3:00")
+  other = json.encode(each(examples.example(), with_chorus()))
+  tab.store(:local, "wedding", other)
+  tab.click("People")
+  expect tab.stored(:local, "wedding") == other and tab.is_disabled("Undo")
 }
 
 test "a change to an earlier phrase moves the time with its passage, and the page says so" {

@@ -51,3 +51,17 @@ test "neither message about a list of phrases moves the controls" {
     }
   }
 }
+
+test "no message about where to begin moves the controls" {
+  set_time_limit(120s)
+  tab = open_tab("/")
+  tab.click("Music")
+  for width in [320, 390, 460, 540, 1280] {
+    tab.resize(width, 2400)
+    before = tab.bounding_box("Edit Intro")
+    for typed in ["soon", "5:00", "0:16", "0"] {
+      enter(tab, "Begin at", typed)
+      expect tab.bounding_box("Edit Intro") == before
+    }
+  }
+}

@@ -12,7 +12,7 @@ import ../rules/summary { times }
 import ../rules/units { seconds }
 import ../speaker
 import ../store
-import ./begin_at { set_music }
+import ./begin_at { BeginAt, set_music }
 import ./fields { AmountField, Note, TextField }
 import ./mark_by_ear { MarkByEar }
 import ./order_dialog { OrderDialog }
@@ -116,11 +116,12 @@ view PieceEditor(piece: Int, name_label: Str, lead_in_label: Str, children: view
     <div class="row">
       <MarkByEar piece={piece}/><RecordingPicker piece={piece} passages={entered.music}/>
     </div>
+    <BeginAt piece={piece} entered={entered}/>
     <p class="hint">children()</p>
     <ol class="entries" tabindex="-1">
       for at, passage in entered.music key at {
         <li>
-          <Heading piece={piece} at={at} passage={passage}/>
+          <Heading piece={piece} at={at} passage={passage} is_skipped={at < entered.skipped}/>
           if @open == (piece, at) {
             <PassageForm
               piece={piece}
@@ -150,7 +151,7 @@ view PieceEditor(piece: Int, name_label: Str, lead_in_label: Str, children: view
   </div>
 }
 
-view Heading(piece: Int, at: Int, passage: Passage) {
+view Heading(piece: Int, at: Int, passage: Passage, is_skipped: Bool) {
   count = store.plan.pieces.get(piece)?.plays.get(at) else return
   name = summary.passage_name(store.plan, piece, at)
 
@@ -166,8 +167,8 @@ view Heading(piece: Int, at: Int, passage: Passage) {
         "{passage.phrases.size.with_noun("phrase", "phrases")}, {seconds(passage.length())} · {summary.allowance(passage)}"
       </small>
     </span>
-    <span class="badge" class.primary={count > 1} class.warning={count == 0}>
-      if count == 0 { "left out" } else { "×{count}" }
+    <span class="badge" class.primary={count > 1} class.warning={count == 0 and not is_skipped}>
+      if is_skipped { "skipped" } else if count == 0 { "left out" } else { "×{count}" }
     </span>
     <Icon name={icons.chevron_down}/>
   </button>

@@ -1,5 +1,7 @@
 import test_tabs { BrowserTab, css, open_tab }
-import ../helpers { chorus_figures, enter, example_order, figures, open_with, order, with_chorus }
+import ../helpers {
+  chorus_figures, enter, example_order, example_without, figures, open_with, order, with_chorus,
+}
 
 with test_tabs
 
@@ -59,4 +61,13 @@ test "her own music is in a saved file" {
   other = open_tab("/", browser: "phone")
   open_text(other, tab.downloads()[0].text())
   expect figures(other) == chorus_figures
+}
+
+test "where a piece begins is in a saved file" {
+  tab = open_with(example_without(1))
+  choose(tab, "Save to a file")
+  other = open_tab("/", browser: "phone")
+  open_text(other, tab.downloads()[0].text())
+  other.click("Music")
+  expect other.value("Begin at") == "0:08"
 }
