@@ -3,15 +3,18 @@ import ./music { Music, Passage, written_start }
 import ./units { clock, read_clock }
 
 // `next` is none in the last passage.
-pub type Refusal = not_a_time | past_the_end(ending: Int) | partway(start: Int, next: Int?)
+pub type Refusal =
+  | not_a_time
+  | past_the_end(ending: Int)
+  | partway(time: Int, start: Int, next: Int?)
 
 pub fn Refusal.reason(self) -> Text {
   match self {
     :not_a_time => "Enter a time from 0:00 on, such as 2:32 or 152."
     :past_the_end(ending) => "The piece ends at {clock(ending)}. Enter an earlier time."
-    :partway(start, next) => {
+    :partway(time, start, next) => {
       choices = if next is some(later) { "{clock(start)} or {clock(later)}" } else { clock(start) }
-      "That’s partway through a passage, and only whole ones are played. Try {choices}."
+      "{clock(time)} is partway through a passage, and only whole ones are played. Try {choices}."
     }
   }
 }
@@ -24,7 +27,7 @@ pub fn at_time(passages: Music, time: Int) -> Size {
     (start, end) = (written_start(passages, at), written_start(passages, at + 1))
     if time == start { return at }
     if time < end {
-      fail Refusal.partway(start, if at + 1 < passages.size { end } else { none })
+      fail Refusal.partway(time, start, if at + 1 < passages.size { end } else { none })
     }
   }
 

@@ -42,7 +42,7 @@ pub view BeginAt(piece: Int, entered: Piece) {
     <Note
       hint="Where a passage begins in the piece as written, such as 2:32. Those before it are skipped."
       refusal={@refusal else ""}
-      room_for={[Refusal.partway(@ending, @ending).reason()]}
+      room_for={[Refusal.partway(@ending, @ending, @ending).reason()]}
       is_refused={@refusal is not none}
     />
   </label>
