@@ -22,6 +22,11 @@ pub fn Refusal.reason(self) -> Text {
 // Music is only shortened by whole passages, so a time that's partway through one is refused.
 pub fn at_time(passages: Music, time: Int) -> Size {
   require time >= 0
+  claim if succeeds {
+    result < passages.size and written_start(passages, result) == time
+  }
+
+  claim succeeds == any at in 0..passages.size { written_start(passages, at) == time }
 
   for at in 0..passages.size {
     (start, end) = (written_start(passages, at), written_start(passages, at + 1))
@@ -42,6 +47,9 @@ pub fn read(passages: Music, typed: Str) -> Size {
 // It stays with its passage. If that's the one that goes, it's the next, or else the last.
 pub fn after_removal(passages: [Passage], skipped: Size, removed: Size) -> Size {
   require passages.size >= 2 and skipped < passages.size and removed < passages.size
+  spec remaining = passages[..removed] + passages[removed + 1..]
+  claim result < remaining.size and (skipped > 0 or result == 0)
+  claim removed == skipped or remaining[result] == passages[skipped]
 
   if removed < skipped { skipped - 1 } else { min(skipped, passages.size - 2) }
 }
@@ -49,6 +57,7 @@ pub fn after_removal(passages: [Passage], skipped: Size, removed: Size) -> Size 
 // `order` has each passage's old position. A piece that's played from the top still is.
 pub fn after_reorder(skipped: Size, order: [Int]) -> Size {
   require order.has(skipped)
+  claim if skipped == 0 { result == 0 } else { order[result] == skipped }
 
   if skipped == 0 {
     0
@@ -59,6 +68,10 @@ pub fn after_reorder(skipped: Size, order: [Int]) -> Size {
 
 // Taps seldom fall on the same tenth of a second twice. Of two that are as near, it's the later.
 pub fn nearest(passages: Music, time: Int) -> Size {
+  claim result < passages.size and every at in 0..passages.size {
+    (written_start(passages, result) - time).abs() <= (written_start(passages, at) - time).abs()
+  }
+
   List
       .filled_by(passages.size, at => at)
       .min_by(at => ((written_start(passages, at) - time).abs(), -at))

@@ -43,6 +43,7 @@ pub fn Passage.length(self) -> Int {
 // Where a passage begins in the piece as written, with every passage once, as on its recording.
 pub fn written_start(passages: [Passage], at: Int) -> Int {
   require 0 <= at <= passages.size
+  claim result == passages[..at].sum(passage => passage.phrases.sum())
 
   passages[..at].sum(passage => passage.length())
 }
@@ -70,12 +71,13 @@ pub fn arrangements(passages: [Passage], skipped: Int) -> List<Arrangement> {
   last = passages.last() else return [[]]
   earlier = passages[..passages.size - 1]
   openings = arrangements(earlier, skipped)
-  found = if earlier.size < skipped {
-    extended(openings, 0, 0)
+  (fewest, most): (Plays, Plays) = if earlier.size < skipped {
+    (0, 0)
   } else {
-    extended(openings, last.fewest, last.most)
+    (last.fewest, last.most)
   }
 
+  found = extended(openings, fewest, most)
   prove every plays: Arrangement {
     if is_allowed(passages, skipped, plays) { found.has(plays) }
   } by {
@@ -83,6 +85,8 @@ pub fn arrangements(passages: [Passage], skipped: Int) -> List<Arrangement> {
       opening: Arrangement = plays[..earlier.size]
       prove is_allowed(earlier, skipped, opening) and openings.has(opening)
       prove plays == opening + [plays[earlier.size]]
+      prove fewest <= plays[earlier.size] <= most
+      prove found.has(opening + [plays[earlier.size]])
     }
   }
 
@@ -91,6 +95,12 @@ pub fn arrangements(passages: [Passage], skipped: Int) -> List<Arrangement> {
 
 // Each opening, followed by each number of plays that the next passage allows.
 fn extended(openings: [Arrangement], fewest: Plays, most: Plays) -> List<Arrangement> {
+  claim every plays in result {
+    plays.size >= 1
+      and openings.has(plays[..plays.size - 1])
+      and fewest <= plays[plays.size - 1] <= most
+  }
+
   claim every opening in openings {
     every count in fewest..=most { result.has(opening + [count]) }
   }

@@ -54,6 +54,10 @@ pub type PiecePlan {
   claim music.written(@phrases) == music.score(@passages, @plays)
   claim music.is_unbroken(@phrases, @ending)
 
+  // Nothing from before the piece's "Begin at" is heard.
+  claim @skipped < @passages.size
+  claim every phrase in @phrases { @skipped <= phrase.passage < @passages.size }
+
   // The last walker reaches the front just as the music ends, unless they wait for the next piece.
   claim @starts[@walks.size - 1] + @walks[@walks.size - 1].share_of_piece() == @ending
 
@@ -291,10 +295,11 @@ fn lay_out(
   lead_in: LeadIn,
   entries: Entries,
 ) -> PiecePlan {
-  proved require is_allowed(passages, skipped, plays) and passages.size <= most_passages
+  proved require is_allowed(passages, skipped, plays) and skipped < passages.size <= most_passages
   proved require entries == :counted or fits(party, passages, skipped, plays, lead_in, entries)
 
   starts = starts_for(party, passages, skipped, plays, entries)
+  prove starts[starts.size - 1] - starts[0] <= Int.max_value()
   PiecePlan {
     walks: party.walks,
     starts,

@@ -8,6 +8,12 @@ pub data Splice { piece: Int, at: Int, offset: Int, length: Int }
 
 // The recording is taken to have each passage once, in the order in which they're marked.
 pub fn splices(plan: Plan, piece: Int, from: Int) -> List<Splice> {
+  // Nothing is played from before the piece's "Begin at".
+  claim every splice in result {
+    splice.piece == piece
+      and splice.offset >= written_start(plan.pieces[piece].passages, plan.pieces[piece].skipped)
+  }
+
   played = plan.pieces[piece]
   var found = List<Splice>()
   for round in played.phrases {

@@ -97,6 +97,13 @@ pub fn sounding(wedding: Wedding, plan: Plan, now: Int) -> Text {
 
 // Where the playing begins, if any passages are skipped, and then the repeats and cuts.
 pub fn arrangement(plan: Plan, piece: Int) -> Text {
+  claim if plan.pieces[piece].skipped > 0 and plan.pieces[piece].phrases.first() is some(heard) {
+    place = clock(written_start(plan.pieces[piece].passages, heard.passage))
+    result.starts_with(
+      "Begin {place} into the piece, at {passage_name(plan, piece, heard.passage)}."
+    )
+  }
+
   played = plan.pieces[piece]
   changes = repeats_and_cuts(plan, piece)
   if played.skipped == 0 { return changes }
@@ -186,6 +193,7 @@ pub fn cautions(wedding: Wedding, plan: Plan) -> List<Text> {
 fn shortfall(wedding: Wedding, plan: Plan, piece: Int) -> Text {
   // With two pieces, it begins by saying which is too short, and by how much.
   claim if plan.has_own_music() { result.starts_with(leftover(wedding, plan, piece)) }
+  claim if plan.pieces[piece].skipped > 0 { result.ends_with("begin earlier in the piece.") }
 
   named = if plan.has_own_music() { "{leftover(wedding, plan, piece)} " } else { "" }
   earlier = if plan.pieces[piece].skipped > 0 { " Or begin earlier in the piece." } else { "" }

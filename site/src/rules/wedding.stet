@@ -69,12 +69,14 @@ pub fn Wedding.plan(self) -> Plan {
   claim never panics except ["deep recursion"]
 
   claim result.pieces[0].passages == @music and result.pieces[0].lead_in == @lead_in
+  claim result.pieces[0].skipped == @skipped
   claim result.walks == @walks()
   claim if @own_music is some(own) {
     result.pieces.size == 2
       and result.break_length == own.break_length
       and result.pieces[1].passages == own.piece.music
       and result.pieces[1].lead_in == own.piece.lead_in
+      and result.pieces[1].skipped == own.piece.skipped
   } else {
     result.pieces.size == 1
   }
