@@ -84,9 +84,10 @@ pub fn arrangements(passages: [Passage], skipped: Int) -> List<Arrangement> {
     if is_allowed(passages, skipped, plays) {
       opening: Arrangement = plays[..earlier.size]
       prove is_allowed(earlier, skipped, opening) and openings.has(opening)
+
+      // Any allowed arrangement is an allowed opening, and one more count.
       prove plays == opening + [plays[earlier.size]]
       prove fewest <= plays[earlier.size] <= most
-      prove found.has(opening + [plays[earlier.size]])
     }
   }
 

@@ -299,6 +299,8 @@ fn lay_out(
   proved require entries == :counted or fits(party, passages, skipped, plays, lead_in, entries)
 
   starts = starts_for(party, passages, skipped, plays, entries)
+
+  // `least_waits` requires this, and the proof that planning never panics needs it spelled out.
   prove starts[starts.size - 1] - starts[0] <= Int.max_value()
   PiecePlan {
     walks: party.walks,
