@@ -84,11 +84,12 @@ were entered, whether or not the planner would think of them. The rules about mu
 | Going in late is safe. | If everyone waits at least their least wait and walks as entered, the order, the gap behind everyone ahead and any wait for a clear aisle are kept, however late anyone goes in. With her own music, the last walker also finds everyone in place. No wait is longer than the time between those two in the plan, and none would be safe if it were a tenth of a second shorter. | procession, planner, wedding |
 | Her own music waits for the others. | Everyone ahead is in place, with their train drawn in, by the first piece's last note. She or her piece begins just as the break that was entered ends, and neither of them sooner. | plan, procession, wedding |
 | The last walker arrives as the music ends. | At the pace that was entered, their last step down the aisle is on the last note. | wedding |
-| Music changes only by whole passages. | Each passage is played as often as its marks allow. The plan's phrases are just those plays, in full and in order, with no break from the first note to the ending. | music, planner |
+| Music changes only by whole passages. | Each passage is played as often as its marks allow, unless it's skipped. The plan's phrases are just those plays, in full and in order, with no break from the first note to the ending. | music, planner |
+| Nothing before "Begin at" is played. | No phrase of the plan is from a skipped passage, so none has a cue for the musician, and no stretch that's cut from the recording is from before that time. A time is taken just if a passage begins then, and the passages before that one are those skipped. If any are, and anything is played, the words about the repeats begin with the first passage that's played and its time, and a warning that the piece is too short suggests beginning earlier. | planner, wedding, soundtrack, beginning, summary |
 | Attendants enter as they were asked to. | If phrases were asked for, each attendant enters just as one begins, unless no allowed repeats and safe starts have time for that. Then they're counted in, and there's a warning. If phrases weren't asked for, they're counted in. | planner, wedding, summary |
 | No more music is played than is needed. | With the kind of entries that the plan uses, no shorter arrangement has safe starts that leave the lead-in. | planner |
 | Leftover seconds are accounted for. | The lead-in, the leftover and the procession add up to the piece. With those repeats and that kind of entries, nobody could safely start later in it. What plays on in the first of two pieces counts from just when the last attendant to settle is in place. With two pieces, the sentence about each names it, and has all of its seconds that are left over or missing. | planner, summary |
-| Music is called too short only if it is. | Then every passage is played as often as it may be, and no repeats and safe starts would miss by less. It has a warning, which with two pieces begins with that piece's sentence. | planner, summary |
+| Music is called too short only if it is. | Then every passage that isn't skipped is played as often as it may be, and no repeats and safe starts would miss by less. It has a warning, which with two pieces begins with that piece's sentence. | planner, summary |
 | The sheets leave nothing out. | The door has a cue for each person, in order, with their name, their start, their least wait and any wait for a clear aisle or for everyone to be in place. The musician has one for each time through each passage, with its name and its start. | cues, planner |
 | A name means one person or one passage. | No two people, and no two passages, are called the same, even in different capitals or different pieces. | names, party, summary |
 
@@ -107,7 +108,8 @@ Where the proofs stop:
   tested. Undo, another tab and opening a file replace the whole wedding, with its order.
 
 These are checked at run time, whenever one is made or read: that an aisle has no hairpin and doesn't
-meet itself, that no two people share an id, and that the party and the music are within their limits.
+meet itself, that no two people share an id, that the party and the music are within their limits, and
+that "Begin at" leaves at least one passage.
 
 These are only tested:
 
@@ -118,6 +120,9 @@ These are only tested:
   around one corner. No two people or trains come within about half the gap or 0.7 m, whichever is less.
 - The rest of the sheets' words. A test follows them as the musician and the doorkeeper would, and
   has to arrive at the plan's starts and ending.
+- That the door's sheet names no skipped passage, and that none is listed as a cut.
+- That each edit of the passages on the page keeps "Begin at" with its passage. The sums for a removal,
+  a new order and the nearest passage are proved.
 - Which of two equally long arrangements is taken.
 - The wording of the warnings, and every figure and drawing on the page.
 - Turning what's typed into millimeters and tenths of a second. "As entered" above means after that.
@@ -165,7 +170,8 @@ without a second piece. No test checks what comes out of the speakers, or where 
 - **The order** changes only in "Change the order". A new person goes just ahead of the last.
 - **The limits** are 30 people, an aisle of 200 m with ten corners, and in each piece 16 passages of
   32 phrases. A passage can be played up to six times, and a piece's marks may allow up to 5,000
-  arrangements. With all of those at their limits, a change took under half a second.
+  arrangements. With all of those at their limits, a change took about half a second.
+- **Skipped passages still count** toward a piece's limits on passages and arrangements.
 - **On the timeline,** a passage's name is shortened by whole letters, and left off if there's no room
   for one. On a phone, the names run down their bars.
 - **A figure stays on one line with its unit** in the summary, the warnings and the sheets' sentences.
@@ -173,7 +179,7 @@ without a second piece. No test checks what comes out of the speakers, or where 
 ## The code
 
 site/src/rules has no vars or views. Read it in this order: walk, spacing, procession, music, planner,
-plan, wedding. store.stet has the saved wedding, sketch.stet an aisle that's being drawn, playhead.stet
+plan, wedding, beginning. store.stet has the saved wedding, sketch.stet an aisle that's being drawn, playhead.stet
 the moment on show, and speaker.stet the sound. site/src/views draws them.
 
 It uses Stet's look, data_table, sortable, zoomable, undo, uploads, icons, dialog, toasts, tabs, menus,
