@@ -71,26 +71,31 @@ typed as "2:32", "2:32.0" or "152". It's 0:00 in the example, in older plans and
 ## The rules that it keeps
 
 These are proved for every wedding, at each tenth of a second and in millimeters along the route. The
-claims are in site/src/rules. "Safe" starts are proved to be just those that keep the order, the gap,
-any wait for a clear aisle and the last walker's wait for everyone if she has her own music, as they
-were entered, whether or not the planner would think of them. The rules about music hold for each piece.
+claims are in site/src/rules, and the rules about music hold for each piece.
+
+Start times are "safe" if they keep the order, the gap and any wait for a clear aisle, as those were
+entered. If the last walker has her own music, she also has to find everyone in place. It's proved that
+the planner asks for no more than that. A "least wait" is the time that the door's sheet gives under
+"Never sooner than", and the "lead-in" is the music that's wanted before anyone enters.
 
 | Rule | What's proved | Where |
 |-|-|-|
-| The agreed order never changes. | People start in the order of the list. Agreeing an order stores just that order, and one that's out of date loses nobody. Adding, removing or editing a person does that and leaves the others as they were, unless it would leave nobody or over 30. | party, wedding |
+| The agreed order never changes. | People start in the order of the list. Agreeing a new order gives just that order, and never loses anyone. A person can be added, removed or edited, so long as that leaves 1 to 30 people, and the others stay as they were. | party, wedding |
 | Spacing is from the end of a train. | From when they enter, everyone is at least the gap that was entered behind the end of every train ahead, until its wearer is in place with it drawn in. Nobody reaches the front while someone or their train is still on it, and each place is at least 0.8 m nearer than those already taken on its side. | wedding, procession, party |
 | Corners count. | The aisle's length is the sum of all its legs, each right to the nearest millimeter. The route that's drawn has each corner and the front that far along. | aisle, route |
 | Someone can wait for a clear aisle. | By their first step, everyone ahead has left the aisle, and so has every train. That holds them back no longer than it has to. | wedding |
-| Going in late is safe. | If everyone waits at least their least wait and walks as entered, the order, the gap behind everyone ahead and any wait for a clear aisle are kept, however late anyone goes in. With her own music, the last walker also finds everyone in place. No wait is longer than the time between those two in the plan, and none would be safe if it were a tenth of a second shorter. | procession, planner, wedding |
+| Going in late is safe. | However late anyone goes in, the starts are still safe if everyone waits their least wait and walks as entered. No least wait holds up people who are on time, and none would be safe if it were a tenth of a second shorter. | procession, planner, wedding |
 | Her own music waits for the others. | Everyone ahead is in place, with their train drawn in, by the first piece's last note. She or her piece begins just as the break that was entered ends, and neither of them sooner. | plan, procession, wedding |
 | The last walker arrives as the music ends. | At the pace that was entered, their last step down the aisle is on the last note. | wedding |
 | Music changes only by whole passages. | Each passage is played as often as its marks allow, unless it's skipped. The plan's phrases are just those plays, in full and in order, with no break from the first note to the ending. | music, planner |
-| Nothing before "Begin at" is played. | No phrase of the plan is from a skipped passage, so none has a cue for the musician, and no stretch that's cut from the recording is from before that time. A time is taken just if a passage begins then, and the passages before that one are those skipped. If any are, and anything is played, the words about the repeats begin with the first passage that's played and its time, and a warning that the piece is too short suggests beginning earlier. | planner, wedding, soundtrack, beginning, summary |
+| Nothing before "Begin at" is played. | No skipped passage is in the plan or has a cue for the musician. No stretch that's picked from a recording starts before that time, counted from what the page takes for its first note. | planner, wedding, soundtrack |
+| "Begin at" is where a passage begins. | A time is accepted if a passage begins then, and refused otherwise. The passages before that one are skipped. | beginning |
+| The page says where the playing begins. | If passages are skipped, the summary names the first passage that's played, with its time. If the piece is too short, the warning suggests beginning earlier. | summary |
 | Attendants enter as they were asked to. | If phrases were asked for, each attendant enters just as one begins, unless no allowed repeats and safe starts have time for that. Then they're counted in, and there's a warning. If phrases weren't asked for, they're counted in. | planner, wedding, summary |
-| No more music is played than is needed. | With the kind of entries that the plan uses, no shorter arrangement has safe starts that leave the lead-in. | planner |
-| Leftover seconds are accounted for. | The lead-in, the leftover and the procession add up to the piece. With those repeats and that kind of entries, nobody could safely start later in it. What plays on in the first of two pieces counts from just when the last attendant to settle is in place. With two pieces, the sentence about each names it, and has all of its seconds that are left over or missing. | planner, summary |
+| No more music is played than is needed. | No shorter choice of repeats has time for the lead-in and safe starts. If the plan has attendants enter on phrases, it's only compared with others that do. | planner |
+| Leftover seconds are accounted for. | The lead-in, the leftover and the procession add up to the piece. With those repeats and that way of entering, nobody could safely start later. With two pieces, what plays on once everyone ahead is in place is also left over, and each piece's sentence gives its own seconds. | planner, summary |
 | Music is called too short only if it is. | Then every passage that isn't skipped is played as often as it may be, and no repeats and safe starts would miss by less. It has a warning, which with two pieces begins with that piece's sentence. | planner, summary |
-| The sheets leave nothing out. | The door has a cue for each person, in order, with their name, their start, their least wait and any wait for a clear aisle or for everyone to be in place. The musician has one for each time through each passage, with its name and its start. | cues, planner |
+| The sheets leave nothing out. | The door has a cue for each person, in order, with their start, their least wait and any wait for a clear aisle or for everyone to be in place. The musician has one for each time through each passage, with its start. The rest of each cue is only tested. | cues, planner |
 | A name means one person or one passage. | No two people, and no two passages, are called the same, even in different capitals or different pieces. | names, party, summary |
 
 Where the proofs stop:
@@ -100,9 +105,12 @@ Where the proofs stop:
   for a wedding with the longest aisle, walks and music, and the most people.
 - The break is proved to be kept when people go in as planned. If they're late, the least waits only
   keep her out until everyone is in place, and the break rests on the sheets' words.
-- They measure along the route, and say nothing of the straight line between two people.
-- They don't cover how a name or a time is written, or what a view does with an answer. A passage
-  that's named like a cue, such as "Theme (2nd time)", can still be mistaken for that cue.
+- The proofs measure along the route, and say nothing of the straight line between two people.
+- Names are proved to differ. That a cue or a sentence has the right person's or passage's name is only
+  tested, and so is how a time is written and what the page shows. A passage that's named like a cue,
+  such as "Theme (2nd time)", can still be mistaken for that cue.
+- A place in a piece is found by adding up the passages in the list. Nothing checks that against the
+  real track, so "Begin 2:32.0 into the piece" is wrong once an earlier passage has been removed.
 - The compiler checks that only "Change the order" agrees a new order, and that only the example and
   the blank plan build a party from a list. That the dialog passes on the order that it shows is only
   tested. Undo, another tab and opening a file replace the whole wedding, with its order.
@@ -118,11 +126,15 @@ These are only tested:
 - The straight line between people, on random aisles with up to four corners, unless the page warns of
   a crossing. Behind someone who's under way, it's the whole gap on one leg, and no less than the chord
   around one corner. No two people or trains come within about half the gap or 0.7 m, whichever is less.
-- The rest of the sheets' words. A test follows them as the musician and the doorkeeper would, and
-  has to arrive at the plan's starts and ending.
+- The rest of the sheets' words, including what the door listens for and when it sends each person,
+  and where the musician begins, repeats, cuts and ends. A test follows them as the musician and the
+  doorkeeper would, and has to arrive at the plan's starts and ending.
+- That the rehearsal plays the right stretch of a recording, and finding the recording's first note.
+  That note can be misplaced, and then skipped music may be heard (see REVIEWS.md).
 - That the door's sheet names no skipped passage, and that none is listed as a cut.
-- That each edit of the passages on the page keeps "Begin at" with its passage. The sums for a removal,
-  a new order and the nearest passage are proved.
+- That each edit on the page keeps "Begin at" with its passage, and where it goes if that passage is
+  removed. Finding it again in a new order or after another is removed, and finding the nearest
+  passage after "Mark by ear", are proved.
 - Which of two equally long arrangements is taken.
 - The wording of the warnings, and every figure and drawing on the page.
 - Turning what's typed into millimeters and tenths of a second. "As entered" above means after that.
