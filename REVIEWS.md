@@ -60,3 +60,60 @@ I tried each of these. All but the last two are gaps that README.md names.
   second counts from the first note, so it's out by any silence at the start of the track.
 - **Recordings don't follow Undo.** Start a new plan, choose a recording and undo, and the old plan is
   back without its own recordings, and plays the new one.
+
+## 2027-01-09, second review, at 52d701a
+
+I drove the built page in Chromium by mouse, keys and touch, and looked where the first review hadn't.
+
+**Tried, with nothing wrong.** I drew, dragged and measured aisles, entered feet and odd names, and
+opened a damaged save. Sheets print properly in dark mode, from a phone's width, under a dialog or a
+toast, and in the middle of typing. With a rising tone as the recording, the audio that's produced stays
+within 0.2 s of the clock through a repeat, "Begin at", muting and a change while playing, and the break
+is silent. About 3,700 random clicks, drags and entries gave no panic, and after each run of 120, Undo
+led back to the example and a reload gave the same plan.
+
+### Bugs
+
+1. **An entry that's refused is dropped with no message, if the next click closes its form.**
+   - Input: on the example, open Maya, type "300 cm" as her Train, and click Theo without pressing Enter.
+   - Right: the page says that it wasn't used, as it does after Enter ("Enter 0 to 10 m."). README.md
+     says that a field is taken when you leave it, and the ticket that a time is "refused with the reason".
+   - Got: Theo's form opens, and no message is left anywhere, even on opening Maya again. Her train is
+     still 0.9 m, so Theo enters at 0:48.0, where a train of 3 m has him at 0:56.0.
+   - These go the same way:
+
+   | Typed | Then clicked | Got, with no message |
+   |-|-|-|
+   | "2:30" in Our Song's "Begin at" | Cue sheets | Sheets for the whole song, with Eleanor at 4:28.0 |
+   | "8 s, 8 s, 6.5 s" as Intro's phrases | First theme | The list is lost, and Intro is still one phrase of 8 s |
+   | "90 cm" as a new person's Train | Add a person | They have no train |
+
+2. **"Agree this order" can keep the old order while it shows a new one.**
+   - Input: on the example, choose "Change the order", click the handle beside Wren, and press the up
+     arrow. The list now shows Wren ahead of Theo. Click "Agree this order".
+   - Right: Wren walks before Theo, or the dialog stays open. README.md says that the dialog passes on
+     the order that it shows.
+   - Got: the dialog closes with no message, and Theo still walks before Wren. Picking her up with Space
+     does the same, and so does "Keep this order" for passages. Dragging works.
+
+3. **The names at the front can't be read if the aisle runs up the screen.** This is minor.
+   - Input: on the example, draw a straight aisle of 15 m from the bottom to the top, and scrub to the end.
+   - Right: each name can be read, as it can when the aisle runs across the screen.
+   - Got: all seven are drawn over one another on one line, and only "Eleanor" is legible. They still
+     overlap after zooming in. The numbers and colors are right.
+
+### For the owner to decide
+
+README.md names the first two, and gives the limit behind the third.
+
+- **Turning off her own music deletes her piece without asking.** Turn it off to compare, and on again,
+  and Our Song's six passages have become one unnamed one. After a reload, Undo can't bring them back.
+- **"You should see" doesn't cover a slow walker who pauses.** With Maya's pause at 30 s, Theo's cue is
+  "41.8 s after Maya" and "Maya is at the front". If she takes 11 s longer than planned, both are met as
+  she arrives, and he's at the front 25 s later, while she's still standing there.
+- **"Mark by ear" stops taking phrases without saying why.** After 31 taps in one passage, "Next phrase"
+  is disabled while the stopwatch runs on.
+- **The rehearsal cuts a recording off where the marks end.** Someone who taps "Last note" as that note
+  begins never hears the final chord.
+- **Each phrase is rounded to a tenth of a second, and that adds up.** Sixteen phrases of 3.75 s come to
+  60.8 s, and not 60 s.
