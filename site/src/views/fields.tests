@@ -1,5 +1,5 @@
-import test_tabs { css, open_tab }
-import ../helpers { enter, order }
+import test_tabs { BrowserTab, css, open_tab, wait }
+import ../helpers { enter, hers, open_with, order, starts, with_our_song }
 
 with test_tabs
 
@@ -64,4 +64,62 @@ test "no message about where to begin moves the controls" {
       expect tab.bounding_box("Edit Intro") == before
     }
   }
+}
+
+fn messages(tab: BrowserTab) -> List<Text> { tab.texts(css(".toast")) }
+
+fn type_train_and_click_theo(tab: BrowserTab, train: Str) {
+  tab.click("Edit Maya")
+  tab.type("Train", train)
+  tab.click("Edit Theo")
+  expect tab.value("Name") == "Theo"
+}
+
+test "a train that's refused as its form closes is reported, until that's dismissed" {
+  tab = open_tab("/")
+  type_train_and_click_theo(tab, "300 cm")
+  expect starts(tab)[4] == "0:48.0"
+  wait(1m)
+  report = "“300 cm” wasn’t used in “Train” for Maya. Enter 0 to 10 m."
+  expect messages(tab) == [report]
+  type_train_and_click_theo(tab, "3")
+  expect starts(tab)[4] == "0:56.0" and messages(tab) == [report]
+  tab.click("Dismiss")
+  wait(1s)
+  expect messages(tab).is_empty()
+}
+
+test "a list of phrases that's refused as another passage is opened is reported" {
+  tab = open_tab("/")
+  for control in ["Music", "Edit Intro"] { tab.click(control) }
+  tab.type("Phrase lengths", "8 s, 8 s, 6.5 s")
+  tab.click("Edit First theme")
+  expect tab.value("Name") == "First theme"
+  expect messages(tab) == [
+    "“8 s, 8 s, 6.5 s” wasn’t used in “Phrase lengths” for Intro. Enter up to 32 lengths, each from 0.5 to 600 seconds.",
+  ]
+}
+
+test "a new person's train that's refused as another is added is reported" {
+  tab = open_tab("/")
+  tab.click("Add a person")
+  tab.type("Train", "90 cm")
+  tab.click("Add a person")
+  expect order(tab)[6..] == ["Walker 7", "Walker 8", "Eleanor"]
+  expect messages(tab) == ["“90 cm” wasn’t used in “Train” for Walker 7. Enter 0 to 10 m."]
+}
+
+test "a time that's refused on the way to the cue sheets is reported, and that isn't printed" {
+  tab = open_with(with_our_song())
+  tab.click("Music")
+  tab.type(hers("Begin at"), "2:30")
+  tab.click("Cue sheets")
+  expect tab.is_visible("At the door")
+  expect messages(tab) == [
+    "“2:30” wasn’t used in “Begin at” for Our Song. 2:30.0 is partway through a passage, and only whole ones are played. Try 2:12.0 or 2:32.0.",
+  ]
+  tab.set_printing(true)
+  expect tab.is_visible("At the door") and not tab.screen().contains("2:30")
+  tab.set_printing(false)
+  expect tab.screen().contains("2:30")
 }
