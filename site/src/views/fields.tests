@@ -123,3 +123,85 @@ test "a time that's refused on the way to the cue sheets is reported, and that i
   tab.set_printing(false)
   expect tab.screen().contains("2:30")
 }
+
+// Each field that can refuse an entry, in a plan where the last walker has Our Song. A leg is here
+// twice, since its length can be refused for itself or for what it does to the aisle.
+table Refuser | screen: Str | form: Str | label: Str | whose: Str | good: Str | bad: Str
+    | reason: Str {
+  pace        | "People" | "Maya"  | "Pace"                       | "Maya"           | "0.7"  | "slow" | "0.2 to 2 m/s"
+  train       | "People" | "Maya"  | "Train"                      | "Maya"           | "3"    | "3 yd" | "0 to 10 m"
+  pause       | "People" | "Priya" | "Pause at the front"         | "Priya"          | "4"    | "-1"   | "Enter 0 to"
+  gap         | "People" | ""      | "Gap between people"         | "the procession" | "4"    | "21"   | "0.5 to 20 m"
+  begin_at    | "Music"  | ""      | "Begin at"                   | "Our Song"       | "2:32" | "9:00" | "ends at 3:18.0"
+  phrases     | "Music"  | "Verse" | "Phrase lengths"             | "Verse"          | "7, 5" | "6,5"  | "“7.5”"
+  lead_in     | "Music"  | ""      | "Music before anyone enters" | "Canon in D"     | "7"    | "soon" | "Enter 0 to"
+  her_lead_in | "Music"  | ""      | "Music before they enter"    | "Our Song"       | "7"    | "soon" | "Enter 0 to"
+  silence     | "Music"  | ""      | "Break between the pieces"   | "the music"      | "7"    | "121"  | "0 to 120 s"
+  leg         | "Aisle"  | ""      | "Door to corner 1"           | "the aisle"      | "4"    | "0.1"  | "1 to 200 m"
+  aisle       | "Aisle"  | ""      | "Door to corner 1"           | "the aisle"      | "4"    | "199"  | "up to 200 m"
+}
+
+// Returns the field.
+fn Refuser.open(self, tab: BrowserTab) -> Text {
+  tab.click(@screen)
+  if not @form.is_empty() { tab.click("Edit {@form}") }
+  if self == :begin_at { hers(@label) } else { @label }
+}
+
+// What can take a reason off the screen. Undo does if it changes the field.
+type Exit = other_editor | tab_and_other_editor | cue_sheets | undo | reload
+
+fn Exit.follow(self, tab: BrowserTab, screen: Str) {
+  if self == :tab_and_other_editor { tab.press("tab") }
+  match self {
+    :other_editor | :tab_and_other_editor =>
+      tab.click(if screen == "Music" { "People" } else { "Music" })
+    :cue_sheets => tab.click("Cue sheets")
+    :undo => tab.click("Undo")
+    :reload => tab.reload()
+  }
+}
+
+test "whatever is typed is used or reported, however its field goes" {
+  set_time_limit(120s)
+  field = each(Refuser.all)
+  tab = open_with(with_our_song())
+  for exit in Exit.all {
+    // What's used is saved with no message.
+    before = tab.stored(:local, "wedding")
+    target = field.open(tab)
+    tab.type(target, field.good)
+    tab.press("tab")
+    used = tab.stored(:local, "wedding")
+    expect used != before and messages(tab).is_empty()
+
+    tab.type(target, field.bad)
+    exit.follow(tab, field.screen)
+    wait(1m)
+    expect tab.stored(:local, "wedding") == if exit == :undo { before } else { used }
+    [report] = messages(tab) else panic("{exit.name} left {messages(tab).size} messages")
+    expect [field.whose, field.label, "“{field.bad}”", field.reason].all(it => report.contains(it))
+
+    // It's said just once.
+    tab.store(:local, "wedding", before else panic("nothing is saved"))
+    tab.reload()
+    expect messages(tab).is_empty()
+  }
+}
+
+test "a refusal that was shown on Enter, or has been mended, isn't reported again" {
+  set_time_limit(120s)
+  field = each(Refuser.all)
+  for is_mended in [false, true] {
+    tab = open_with(with_our_song())
+    target = field.open(tab)
+    tab.type(target, field.bad)
+    tab.press(if is_mended { "tab" } else { "enter" })
+    expect tab.screen().contains(field.reason)
+    if is_mended { tab.type(target, field.good) }
+    tab.click("Cue sheets")
+    wait(1m)
+    expect messages(tab).is_empty()
+    tab.close()
+  }
+}
