@@ -26,6 +26,11 @@ It opens on an example. Change that, or choose **Plan**, and then **Start a new 
 The browser keeps one plan, and **Plan** saves it to a file or opens another. A recording isn't saved.
 A field is taken on Enter, or when you leave it, leave the page or print.
 
+An entry that can't be used is refused, with the reason under its field. If you left the field without
+pressing Enter, and that reason then goes before you've entered anything else there, a message says
+whose field it was, what was typed and why it wasn't used. It stays until you dismiss it or leave the
+page, and isn't printed. If it was leaving the page that took the reason away, it's shown next time.
+
 ## When the last walker has their own music
 
 It's off in the example and in older plans. The piece belongs to whoever walks last, who's "she" here.
@@ -138,6 +143,7 @@ These are only tested:
 - Which of two equally long arrangements is taken.
 - The wording of the warnings, and every figure and drawing on the page.
 - Turning what's typed into millimeters and tenths of a second. "As entered" above means after that.
+- That what's typed is used, or refused where it can be seen.
 - Asking or warning before a recording stops lining up with its passages.
 - Saving, undo, files, dragging and tapping.
 

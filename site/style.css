@@ -106,6 +106,9 @@ h1, h2, h3 { font-family: var(--font-heading); font-weight: 600; letter-spacing:
 /* At their usual least width, the door's six columns would run off the page. */
 .door-cues td.wrap { min-width: 6rem }
 
+/* A message can quote an entry of any length. */
+.toast { overflow-wrap: anywhere }
+
 .print-bar { display: flex; align-items: end; justify-content: space-between; gap: 1rem }
 
 @media screen {

@@ -6,44 +6,44 @@ import ../rules/summary
 import ../rules/units { clock }
 import ../rules/wedding { Piece }
 import ../store
+import ./entry { EntryInput, entry }
 import ./fields { Note }
 
 // Like a measurement's field, it goes back to what it had if what's typed can't be used.
-pub view BeginAt(piece: Int, entered: Piece) {
-  var refusal: Text? = none
+pub view BeginAt(piece: Int, whose: Str, entered: Piece) {
+  live field = entry("Begin at", whose)
   live time = clock(entered.begin_at())
   live ending = written_start(entered.music, entered.music.size)
 
   task forget_refusal {
     restart on @time, entered.music
 
-    @refusal = none
+    @field.withdraw()
   }
 
   fn take_entry(typed: Str) {
     marked = (store.pieces.get(piece) else return).music
     skipped = beginning.read(marked, typed) catch refused {
-      @refusal = refused.reason()
-      return
+      return @field.refuse(typed, refused.reason())
     }
 
-    @refusal = none
+    @field.accept()
     store.change_piece(piece, it => it = Piece { ..it, skipped })
   }
 
   <label>
     "Begin at"
-    <input
+    <EntryInput
+      entry={@field}
       aria-label="Begin at"
-      aria-invalid={@refusal is not none}
-      value={@time.strip_suffix(".0") else @time}
-      on.change={take_entry(value)}
+      text={@time.strip_suffix(".0") else @time}
+      on.enter={take_entry(value)}
     />
     <Note
       hint="Where a passage begins in the piece as written, such as 2:32. Those before it are skipped."
-      refusal={@refusal else ""}
+      refusal={@field.refused?.reason else ""}
       room_for={[Refusal.partway(@ending, @ending, @ending).reason()]}
-      is_refused={@refusal is not none}
+      is_refused={@field.refused is not none}
     />
   </label>
 }

@@ -1,47 +1,54 @@
+import widgets/toasts
 import ../rules/units { Unit }
+import ./entry { EntryInput, entry }
 
 // A measurement. What's typed is taken when the person leaves the field or presses Enter. If it
-// can't be used, the field goes back to what it had, and says why.
+// can't be used, the field goes back to what it had, and says why. `objection` can give a reason to
+// refuse an amount that's within its limits, which is shown in a toast.
 pub view AmountField(
   label: Str,
+  whose: Str,
   amount: Int,
   unit: Unit,
   least: Int,
   most: Int,
   hint: Str = "",
+  objection: (fn(Int) -> Text?)? = none,
   on.set: Int,
 ) {
-  var is_refused = false
+  live field = entry(label, whose)
+  live limits = "Enter {unit.number(least)} to {unit.show(most)}."
 
   task forget_refusal {
     restart on amount, unit
 
-    @is_refused = false
+    @field.withdraw()
   }
 
   fn take_entry(typed: Str) {
-    entered = unit.read(typed, least, most)
-    @is_refused = entered is none
-    if entered is some(new_amount) { on.set(new_amount) }
+    entered = unit.read(typed, least, most) else return @field.refuse(typed, @limits)
+    if objection is some(check) and check(entered) is some(reason) {
+      toasts.show(reason, kind: :warning)
+      return @field.refuse(typed, reason)
+    }
+
+    @field.accept()
+    on.set(entered)
   }
 
   <label>
     {label}
     <span class="input">
-      <input
+      <EntryInput
+        entry={@field}
         inputmode="decimal"
         aria-label={label}
-        aria-invalid={@is_refused}
-        value={unit.number(amount)}
-        on.change={take_entry(value)}
+        text={unit.number(amount)}
+        on.enter={take_entry(value)}
       />
       <span>{unit.symbol}</span>
     </span>
-    <Note
-      hint={hint}
-      refusal="Enter {unit.number(least)} to {unit.show(most)}."
-      is_refused={@is_refused}
-    />
+    <Note hint={hint} refusal={@limits} is_refused={@field.refused?.reason == @limits}/>
   </label>
 }
 

@@ -66,7 +66,9 @@ test "no message about where to begin moves the controls" {
   }
 }
 
-fn messages(tab: BrowserTab) -> List<Text> { tab.texts(css(".toast")) }
+fn messages(tab: BrowserTab) -> List<Text> {
+  tab.texts(css(".toast")).map(words => words.replace(" ×", ""))
+}
 
 fn type_train_and_click_theo(tab: BrowserTab, train: Str) {
   tab.click("Edit Maya")
@@ -204,4 +206,12 @@ test "a refusal that was shown on Enter, or has been mended, isn't reported agai
     expect messages(tab).is_empty()
     tab.close()
   }
+}
+
+test "a report of a long entry fits a phone, so that it can be dismissed" {
+  tab = open_tab("/")
+  tab.resize(360, 640)
+  type_train_and_click_theo(tab, "8;".repeat(40))
+  button = tab.bounding_box("Dismiss")
+  expect button.x + button.width <= 360.0
 }

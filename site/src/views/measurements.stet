@@ -16,6 +16,11 @@ pub fn reshape(make_change: fn(Aisle) -> Aisle fails Fault) {
   store.change(it => it.aisle = changed)
 }
 
+fn fault_with_leg(aisle: Aisle, at: Int, length: Int) -> Text? {
+  _ = aisle.with_leg_length(at, length) catch fault { return fault.message }
+  none
+}
+
 pub view Measurements() {
   live current = store.wedding.aisle
   live unit = store.wedding.units.length()
@@ -25,10 +30,12 @@ pub view Measurements() {
     <div class="leg">
       <AmountField
         label="{@current.point_name(at)} to {@current.point_name(at + 1).lower_ascii()}"
+        whose="the aisle"
         amount={length}
         unit={@unit}
         least={shortest_leg}
         most={longest_aisle}
+        objection={fault_with_leg(@current, at, _)}
         on.set={reshape(it => it.with_leg_length(at, value))}
       />
       <button

@@ -13,6 +13,7 @@ import ../rules/units { seconds }
 import ../speaker
 import ../store
 import ./begin_at { BeginAt, set_music }
+import ./entry { EntryInput, entry }
 import ./fields { AmountField, Note, TextField }
 import ./mark_by_ear { MarkByEar }
 import ./order_dialog { OrderDialog }
@@ -21,11 +22,9 @@ import ./recording { RecordingPicker }
 // The marks describe the recording in their order, from its first note.
 const recording_warning = "If you remove or move a passage, the later passages will no longer line up with the recording. To allow a cut, set “Play at least” to “can be left out” instead."
 
-const list_refusal =
-  "Not used yet. Enter up to {most_phrases} lengths, each from 0.5 to 600 seconds."
+const list_refusal = "Enter up to {most_phrases} lengths, each from 0.5 to 600 seconds."
 
-const comma_refusal =
-  "Not used yet. In place of “7,5”, write “7.5” for one phrase, or “7, 5” for two."
+const comma_refusal = "In place of “7,5”, write “7.5” for one phrase, or “7, 5” for two."
 
 // A piece, and one of its passages.
 var open: (Int, Int)? = none
@@ -89,6 +88,7 @@ pub view Passages() {
   if store.wedding.own_music is some(own) {
     <AmountField
       label="Break between the pieces"
+      whose="the music"
       amount={own.break_length}
       unit={:seconds}
       least={0}
@@ -106,8 +106,9 @@ pub view Passages() {
 
 view PieceEditor(piece: Int, name_label: Str, lead_in_label: Str, children: view()) {
   entered = store.pieces.get(piece) else return
+  name = summary.piece_name(store.wedding, piece)
 
-  <div class="piece-editor" role="group" aria-label={summary.piece_name(store.wedding, piece)}>
+  <div class="piece-editor" role="group" aria-label={name}>
     <TextField
       label={name_label}
       text={entered.name}
@@ -116,7 +117,7 @@ view PieceEditor(piece: Int, name_label: Str, lead_in_label: Str, children: view
     <div class="row">
       <MarkByEar piece={piece}/><RecordingPicker piece={piece} passages={entered.music}/>
     </div>
-    <BeginAt piece={piece} entered={entered}/>
+    <BeginAt piece={piece} whose={name} entered={entered}/>
     <p class="hint">children()</p>
     <ol class="entries" tabindex="-1">
       for at, passage in entered.music key at {
@@ -126,6 +127,7 @@ view PieceEditor(piece: Int, name_label: Str, lead_in_label: Str, children: view
             <PassageForm
               piece={piece}
               at={at}
+              name={summary.passage_name(store.plan, piece, at)}
               passage={passage}
               is_alone={entered.music.size == 1}
             />
@@ -141,6 +143,7 @@ view PieceEditor(piece: Int, name_label: Str, lead_in_label: Str, children: view
     </div>
     <AmountField
       label={lead_in_label}
+      whose={name}
       amount={entered.lead_in}
       unit={:seconds}
       least={0}
@@ -174,15 +177,15 @@ view Heading(piece: Int, at: Int, passage: Passage, is_skipped: Bool) {
   </button>
 }
 
-view PassageForm(piece: Int, at: Int, passage: Passage, is_alone: Bool) {
+view PassageForm(piece: Int, at: Int, name: Str, passage: Passage, is_alone: Bool) {
   // A list that can't be used stays in its field to be mended, since it may be a long one.
-  var refused: Text? = none
+  live list = entry("Phrase lengths", name)
   live in_use = phrase_list.write(passage.phrases)
 
   task forget_refusal {
     restart on @in_use
 
-    @refused = none
+    @list.withdraw()
   }
 
   fn update(changed: Passage) {
@@ -192,9 +195,10 @@ view PassageForm(piece: Int, at: Int, passage: Passage, is_alone: Bool) {
   }
 
   fn set_phrases(typed: Str) {
-    entered = phrase_list.read(typed)
-    @refused = if entered is none { copy typed } else { none }
-    if entered is some(phrases) { update(Passage { ..passage, phrases }) }
+    reason = if phrase_list.has_unclear_comma(typed) { comma_refusal } else { list_refusal }
+    phrases = phrase_list.read(typed) else return @list.refuse(typed, reason)
+    @list.accept()
+    update(Passage { ..passage, phrases })
   }
 
   <div class="entry-form">
@@ -208,19 +212,17 @@ view PassageForm(piece: Int, at: Int, passage: Passage, is_alone: Bool) {
     </div>
     <label class="whole">
       "Phrase lengths"
-      <input
+      <EntryInput
+        entry={@list}
         aria-label="Phrase lengths"
-        aria-invalid={@refused is not none}
-        value={@refused else @in_use}
-        on.change={set_phrases(value)}
+        text={@list.refused?.typed else @in_use}
+        on.enter={set_phrases(value)}
       />
       <Note
         hint="In seconds, such as 8, 8, 6.5"
-        refusal={
-          if phrase_list.has_unclear_comma(@refused else "") { comma_refusal } else { list_refusal }
-        }
-        room_for={[list_refusal, comma_refusal]}
-        is_refused={@refused is not none}
+        refusal="Not used yet. {@list.refused?.reason else ""}"
+        room_for={[list_refusal, comma_refusal].map(reason => "Not used yet. {reason}")}
+        is_refused={@list.refused is not none}
       />
     </label>
     <PlaysField

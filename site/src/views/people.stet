@@ -42,6 +42,7 @@ pub view People() {
   </div>
   <AmountField
     label="Gap between people"
+    whose="the procession"
     amount={store.wedding.gap}
     unit={store.wedding.units.length()}
     least={least_gap}
@@ -105,6 +106,7 @@ view WalkerForm(at: Int, walker: Walker) {
   fn update(changed: Walker) { store.change(it => it.party.update(changed)) }
 
   their_walk = store.plan.walks.get(at) else return
+  name = store.wedding.party.name(at)
 
   <div class="entry-form">
     <TextField
@@ -116,6 +118,7 @@ view WalkerForm(at: Int, walker: Walker) {
     <TextField label="Role" text={walker.role} on.set={update(Walker { ..walker, role: value })}/>
     <AmountField
       label="Pace"
+      whose={name}
       amount={walker.pace}
       unit={@units.pace()}
       least={slowest}
@@ -125,6 +128,7 @@ view WalkerForm(at: Int, walker: Walker) {
     />
     <AmountField
       label="Train"
+      whose={name}
       amount={walker.train}
       unit={@units.length()}
       least={0}
@@ -139,6 +143,7 @@ view WalkerForm(at: Int, walker: Walker) {
     } else {
       <AmountField
         label="Pause at the front"
+        whose={name}
         amount={walker.pause}
         unit={:seconds}
         least={0}
