@@ -185,7 +185,9 @@ without a second piece. No test checks what comes out of the speakers, or where 
   Write "7.5" or "7, 5". "8,8,8" is three phrases.
 - **Unfinished drawings and taps are dropped** without asking, on Escape or a reload. A drawing is
   also dropped on going to another screen.
-- **The order** changes only in "Change the order". A new person goes just ahead of the last.
+- **The order** changes only in "Change the order". A new person goes just ahead of the last. There
+  and in "Reorder", a row that's still held when you leave it stays where it's shown, and Escape puts
+  it back. A screen reader is told its true place either way, though the list calls both "Canceled".
 - **The limits** are 30 people, an aisle of 200 m with ten corners, and in each piece 16 passages of
   32 phrases. A passage can be played up to six times, and a piece's marks may allow up to 5,000
   arrangements. With all of those at their limits, a change took about half a second.
