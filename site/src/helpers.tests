@@ -79,6 +79,13 @@ pub fn starts(tab: BrowserTab) -> List<Text> { tab.texts(css(".lane .walking")) 
 
 pub fn order(tab: BrowserTab) -> List<Text> { tab.texts(css(".names b")) }
 
+pub fn warns_of_sheet(tab: BrowserTab) -> Bool {
+  tab.texts(css("dialog")).any(words => {
+    words.contains("sheet’s place in the track may no longer be right")
+      and words.contains("Leave skipped passages in the list")
+  })
+}
+
 pub const example_figures: List<Text> = ["0:08.0", "1:05.0", "1:42.0", "3 s"]
 
 pub const chorus_figures: List<Text> = [

@@ -185,7 +185,7 @@ test "if she enters in silence, her cue counts from the end of the first piece" 
   expect [cue.time, cue.listen_for, cue.send]
     == ["1:47.0", "The silence before Bridal Chorus", "5 s after Canon in D ends"]
   expect opening(wedding, wedding.plan(), 1)
-    == "Begin at 1:54.0, 7 s after Eleanor enters. Play the music as written."
+    == "Come in at 1:54.0 on this sheet’s clock, 7 s after Eleanor enters. Play the music as written."
   expect for_the_musician(wedding, wedding.plan(), 1).map(it => [it.time, it.entering, it.then])
     == [["1:54.0", "", "End at 2:24.0, as Eleanor reaches the front"]]
   if edit wedding.own_music is some(own) { own.break_length = 0 }
@@ -196,7 +196,8 @@ test "a piece that's just as long as her walk begins as she enters" {
   wedding = with_chorus(music: one_phrase(370))
   cue = for_the_door(wedding, wedding.plan())[6]
   expect [cue.listen_for, cue.send] == ["Bridal Chorus: Air", "As it begins"]
-  expect opening(wedding, wedding.plan(), 1).starts_with("Begin at 1:47.0, as Eleanor enters.")
+  expect opening(wedding, wedding.plan(), 1)
+    .starts_with("Come in at 1:47.0 on this sheet’s clock, as Eleanor enters.")
 }
 
 test "with her own music, she waits for everyone, and not only for a clear aisle" {
@@ -244,7 +245,7 @@ test "a musician and a doorkeeper who follow their sheets bring her in to her ow
     none => first_ends
   }
 
-  expect words.starts_with("Begin at {clock(first_note)},")
+  expect words.starts_with("Come in at {clock(first_note)} on this sheet’s clock,")
   expect sent == plan.starts[2] and sent >= break_ends and ending == sent + 300
 }
 

@@ -171,7 +171,7 @@ test "the summary says where the playing begins, and lists no skipped passage as
   ]
   expect [0, 1].map(piece => arrangement(with_our_song(skipped: 4).plan(), piece)) == [
     "Play First theme 3 times.",
-    "Begin 2:32.0 into the piece, at Last chorus. Play the music as written.",
+    "Begin 2:32.0 into the piece, at Last chorus. Play the rest as written.",
   ]
 }
 

@@ -1,8 +1,8 @@
 import json
-import test_tabs { BrowserTab, css, open_tab, role, wait }
+import test_tabs { BrowserTab, css, open_tab, in_row, role, wait }
 import ../helpers {
-  chorus_figures, enter, example_figures, example_without, figures, hers, open_with, with_chorus,
-  with_our_song,
+  chorus_figures, enter, example_figures, example_without, figures, hers, open_with, warns_of_sheet,
+  with_chorus, with_our_song,
 }
 import ../rules/examples
 import ../rules/wedding { Wedding }
@@ -36,7 +36,7 @@ test "her song is begun at its last chorus, however the time is typed" {
   expect tab.texts(css(".lane .passage"))[7..] == ["Last chorus", "Outro"]
   expect tab.texts(css(".verdict p")) == [
     "Canon in D has 3 s left over before the first entry, and 6.7 s after everyone is in place. Play First theme 3 times.",
-    "Our Song has 4 s left over before Eleanor enters. Begin 2:32.0 into the piece, at Last chorus. Play the music as written.",
+    "Our Song has 4 s left over before Eleanor enters. Begin 2:32.0 into the piece, at Last chorus. Play the rest as written.",
   ]
 }
 
@@ -126,6 +126,9 @@ test "the piece still begins at a passage, whichever are removed" {
   var seen = List<Text>()
   for name in ["Opening", "Last chorus", "Outro", "Verse", "Middle"] {
     for control in ["Edit {name}", "Remove this passage"] { tab.click(control) }
+
+    // Outro and Middle are last by their turns, so they go with no question.
+    if name is not "Outro" | "Middle" { tab.click("Remove") }
     seen.push(beginning(tab))
   }
 
@@ -160,4 +163,30 @@ test "after marking by ear, the piece begins at the nearest new passage" {
   tab.click("Use these marks")
   expect beginning(tab) == "0:55.8 into the piece, at Passage 2"
   expect tab.has_text(css(".toast"), "is now 0:55.8")
+}
+
+test "while her song begins partway through, removing any passage but the last asks first" {
+  tab = open_music(with_our_song(skipped: 4))
+  for name in ["Last chorus", "Middle"] {
+    for control in ["Edit {name}", "Remove this passage"] { tab.click(control) }
+    expect tab.is_visible("Remove {name}?") and warns_of_sheet(tab)
+    tab.click("Cancel")
+    expect plays(tab).size == 11 and tab.is_disabled("Undo")
+  }
+
+  for control in ["Remove this passage", "Remove"] { tab.click(control) }
+  expect tab.value(hers("Begin at")) == "2:12" and not tab.is_visible("Edit Middle")
+  tab.click("Undo")
+  expect tab.value(hers("Begin at")) == "2:32" and tab.is_visible("Edit Middle")
+  expect tab.is_disabled("Undo")
+  for control in ["Edit Outro", "Remove this passage"] { tab.click(control) }
+  expect tab.count(css("dialog")) == 0 and not tab.is_visible("Edit Outro")
+}
+
+test "reordering is warned of only in the piece that begins partway through" {
+  tab = open_music(with_our_song(skipped: 4))
+  tab.click(hers("Reorder"))
+  expect warns_of_sheet(tab) and not tab.has_text(css("dialog"), "recording")
+  for control in ["Cancel", in_row("The piece", "Reorder")] { tab.click(control) }
+  expect tab.is_visible("Keep this order") and tab.count(css("dialog .warning")) == 0
 }

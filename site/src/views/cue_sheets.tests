@@ -183,7 +183,7 @@ test "the musician gets each piece by name, and the break between them" {
     "Begin when the door is ready, and Priya enters after 8 s. Play First theme 3 times. Keep to the tempo, so that it lasts 1:42.0.",
     "Canon in D ends at 1:42.0, and there’s a break of 5 s before Bridal Chorus. If people are late, begin the break only once everyone is in place.",
     "Bridal Chorus",
-    "Begin at 1:47.0, as the break ends, and Eleanor enters after 10 s. Play the music as written. Keep to the tempo, so that it lasts 0:47.0.",
+    "Come in at 1:47.0 on this sheet’s clock, as the break ends, and Eleanor enters after 10 s. Play the music as written. Keep to the tempo, so that it lasts 0:47.0.",
   ]
   expect tab.texts(css(".music-cues td")).chunks(5).map(row => row.join(" | "))[5..] == [
     "Famous variation | 1:04.0 | 24 s |  | Go on",
@@ -221,7 +221,7 @@ test "a first piece that's all left out has no cues" {
 test "the musician is told where in her song to begin, and has cues only from there" {
   tab = open_sheets(with_our_song(skipped: 4))
   expect tab.texts(css(".sheet[aria-label='For the musician'] > p")).last()
-    == "Begin at 1:47.0, as the break ends, and Eleanor enters after 9 s. Begin 2:32.0 into the piece, at Last chorus. Play the music as written. Keep to the tempo, so that it lasts 0:46.0."
+    == "Come in at 1:47.0 on this sheet’s clock, as the break ends, and Eleanor enters after 9 s. Begin 2:32.0 into the piece, at Last chorus. Play the rest as written. Keep to the tempo, so that it lasts 0:46.0."
   expect tab.texts(css(".music-cues td")).chunks(5).map(row => row.join(" | "))[7..] == [
     "Last chorus | 1:47.0 | 28 s | Eleanor at 1:56.0 | Go on",
     "Outro | 2:15.0 | 18 s |  | End at 2:33.0, as Eleanor reaches the front",
@@ -232,6 +232,9 @@ test "the musician is told where in her song to begin, and has cues only from th
 
 test "she enters in silence if too little of her song is left" {
   tab = open_sheets(with_our_song(skipped: 5))
+  expect (tab.texts(css(".sheet[aria-label='For the musician'] > p")).last() else "").starts_with(
+    "Come in at 2:06.0 on this sheet’s clock, 19 s after Eleanor enters."
+  )
   expect rows(tab, ".door-cues")[6]
     .starts_with("7. Eleanor Bride | 1:47.0 | The silence before Our Song |")
   expect tab.texts(css(".music-cues td")).chunks(5).map(row => row.join(" | "))[7..]

@@ -1,6 +1,6 @@
 import json
 import test_tabs { BrowserTab, becomes_true, css, in_row, open_tab, role, wait }
-import ../helpers { hers, open_with, wav, with_chorus }
+import ../helpers { hers, open_with, warns_of_sheet, wav, with_chorus, with_our_song }
 import ../rules/examples
 import ../rules/soundtrack
 import ../rules/wedding { Wedding }
@@ -215,4 +215,16 @@ test "another plan doesn't get her recording" {
   }
 
   expect tab.is_visible("Their piece") and tab.count(css(".recording")) == 0
+}
+
+test "one question covers both the recording and the sheet's place in the track" {
+  tab = open_with(with_our_song(skipped: 4))
+  tab.click("Music")
+  add_recording(tab, "Our Song", 3)
+  tab.click(hers("Reorder"))
+  expect is_warning(tab) and warns_of_sheet(tab)
+  for control in ["Cancel", "Edit Middle", "Remove this passage"] { tab.click(control) }
+  expect is_warning(tab) and warns_of_sheet(tab)
+  tab.click("Remove")
+  expect tab.count(css("dialog")) == 0 and not passage_names(tab).has("Middle")
 }
