@@ -119,6 +119,11 @@ pub fn about_the_break(wedding: Wedding, plan: Plan) -> Text {
 
 // How the musician knows when to begin a piece, and its repeats and cuts in brief.
 pub fn opening(wedding: Wedding, plan: Plan, piece: Int) -> Text {
+  // Her piece's first note is a time on the sheet's clock, which mustn't pass for a place in it.
+  claim if piece == 1 {
+    result.starts_with("Come in at {clock(plan.first_notes[1])} on this sheet’s clock, ")
+  }
+
   "{when_to_begin(wedding, plan, piece)} {summary.arrangement(plan, piece)}"
 }
 

@@ -104,6 +104,15 @@ pub fn arrangement(plan: Plan, piece: Int) -> Text {
     )
   }
 
+  // With no repeats or cuts, the words say whether that's all of the music or only the rest of it.
+  spec skipped = plan.pieces[piece].skipped
+  spec plays = plan.pieces[piece].plays
+  claim if every at in skipped..plays.size { plays[at] == 1 } {
+    result.ends_with(
+      if skipped == 0 { "Play the music as written." } else { "Play the rest as written." }
+    )
+  }
+
   played = plan.pieces[piece]
   changes = repeats_and_cuts(plan, piece)
   if played.skipped == 0 { return changes }

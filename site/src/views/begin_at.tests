@@ -190,3 +190,41 @@ test "reordering is warned of only in the piece that begins partway through" {
   for control in ["Cancel", in_row("The piece", "Reorder")] { tab.click(control) }
   expect tab.is_visible("Keep this order") and tab.count(css("dialog .warning")) == 0
 }
+
+// Where each passage really is in the track, which no edit on the page can change.
+const track: List<(Text, Text)> = [
+  ("Opening", "0:00.0"), ("Verse", "0:12.0"), ("Chorus", "1:16.0"), ("Middle", "2:12.0"),
+  ("Last chorus", "2:32.0"), ("Outro", "3:00.0"),
+]
+
+fn sheet_matches_track(tab: BrowserTab) -> Bool {
+  tab.click("Cue sheets")
+  words = tab.texts(css(".sheet > p")).last() else panic("no sheet")
+  for control in ["Back", "Undo"] { tab.click(control) }
+  not words.contains("into the piece")
+    or track.any(((name, place)) => words.contains("Begin {place} into the piece, at {name}."))
+}
+
+test "no passage is removed or moved so that the sheet misleads a DJ, without a warning" {
+  set_time_limit(120s)
+  (skipped, is_removal) = (each(0, 1, 4, 5), each(true, false))
+  tab = open_music(with_our_song(skipped: skipped))
+  for at, (name, _) in track {
+    is_last = at == track.size - 1
+    if is_removal {
+      for control in ["Edit {name}", "Remove this passage"] { tab.click(control) }
+    } else {
+      tab.click(hers("Reorder"))
+      tab.press_in("Move {name}", "space")
+      tab.press(if is_last { "up" } else { "down" })
+    }
+
+    was_warned = warns_of_sheet(tab)
+    if tab.count(css("dialog")) > 0 {
+      tab.click(if is_removal { "Remove" } else { "Keep this order" })
+    }
+
+    expect sheet_matches_track(tab) or was_warned
+    expect was_warned == (skipped > 0 and not (is_removal and is_last))
+  }
+}
