@@ -47,8 +47,9 @@ It's off in the example and in older plans. The piece belongs to whoever walks l
   those of the first piece that play on once everyone is in place. A piece that's too short is named in
   a warning, and the other's leftover never makes up for it.
 - **The least waits** also keep her out until everyone ahead is in place. They don't include the break.
-- **One clock** runs from the first piece's first note. Each piece has its own recording, its own
-  warnings about that, and its own limits on passages and arrangements.
+- **One clock** runs from the first piece's first note, and the musician is told when hers begins as
+  "Come in at 1:47.0 on this sheet’s clock". Each piece has its own recording, its own warnings about
+  that, and its own limits on passages and arrangements.
 - **Turning it off** removes her piece and the break, and Undo brings them back. Turning it on again
   starts a new piece. Her recording is kept meanwhile, and isn't played.
 - **Names.** A piece with no name is "Piece 1" or "Piece 2", and two with the same name are numbered.
@@ -67,7 +68,13 @@ typed as "2:32", "2:32.0" or "152". It's 0:00 in the example, in older plans and
   To begin there, mark that passage as two. A time at or past the end is refused too.
 - **The summary and the musician's sheet say where the playing begins,** unless it's 0:00. That's the
   first passage that's really played, so it's later than "Begin at" if the plan leaves that one out. If
-  the piece is too short, the warning also suggests beginning earlier.
+  the piece is too short, the warning also suggests beginning earlier. With no repeats or cuts, they
+  go on "Play the rest as written."
+- **The page can't know the real track.** It finds that place by adding up the passages in the list, so
+  leave skipped ones there. While "Begin at" isn't 0:00, it asks before removing any passage but the
+  last, and "Reorder" gives the same warning. With a recording, one question covers both. If you go
+  ahead, the sheet's place may be wrong, and the sheet doesn't say so. Nothing warns of a passage that
+  was removed or moved while "Begin at" was 0:00, or of lengths that don't match the track.
 - **It stays with its passage** when phrases are changed, or passages are moved or removed. If that
   passage is removed, it goes to the next, or else to the last. After "Mark by ear", which still plays
   the recording from its first note, it goes to the nearest new passage. The page says so whenever one
@@ -95,7 +102,8 @@ the planner asks for no more than that. A "least wait" is the time that the door
 | Music changes only by whole passages. | Each passage is played as often as its marks allow, unless it's skipped. The plan's phrases are just those plays, in full and in order, with no break from the first note to the ending. | music, planner |
 | Nothing before "Begin at" is played. | No skipped passage is in the plan or has a cue for the musician. No stretch that's picked from a recording starts before that time, counted from what the page takes for its first note. | planner, wedding, soundtrack |
 | "Begin at" is where a passage begins. | A time is accepted if a passage begins then, and refused otherwise. The passages before that one are skipped. | beginning |
-| The page says where the playing begins. | If passages are skipped, the summary names the first passage that's played, with its time. If the piece is too short, the warning suggests beginning earlier. | summary |
+| The page says where the playing begins. | If passages are skipped, the summary names the first passage that's played, with its time. If the piece is too short, the warning suggests beginning earlier. With no repeats or cuts, it says to play "the rest" as written if passages are skipped, and "the music" if none is. | summary |
+| A time on the clock isn't given as a place in her piece. | The words that open her piece on the musician's sheet begin "Come in at", with the time of its first note, "on this sheet’s clock". | cues |
 | Attendants enter as they were asked to. | If phrases were asked for, each attendant enters just as one begins, unless no allowed repeats and safe starts have time for that. Then they're counted in, and there's a warning. If phrases weren't asked for, they're counted in. | planner, wedding, summary |
 | No more music is played than is needed. | No shorter choice of repeats has time for the lead-in and safe starts. If the plan has attendants enter on phrases, it's only compared with others that do. | planner |
 | Leftover seconds are accounted for. | The lead-in, the leftover and the procession add up to the piece. With those repeats and that way of entering, nobody could safely start later. With two pieces, what plays on once everyone ahead is in place is also left over, and each piece's sentence gives its own seconds. | planner, summary |
@@ -115,7 +123,7 @@ Where the proofs stop:
   tested, and so is how a time is written and what the page shows. A passage that's named like a cue,
   such as "Theme (2nd time)", can still be mistaken for that cue.
 - A place in a piece is found by adding up the passages in the list. Nothing checks that against the
-  real track, so "Begin 2:32.0 into the piece" is wrong once an earlier passage has been removed.
+  real track, so "Begin 2:32.0 into the piece" can be wrong once a passage has been removed or moved.
 - The compiler checks that only "Change the order" agrees a new order, and that only the example and
   the blank plan build a party from a list. That the dialog passes on the order that it shows is only
   tested. Undo, another tab and opening a file replace the whole wedding, with its order.
@@ -144,7 +152,8 @@ These are only tested:
 - The wording of the warnings, and every figure and drawing on the page.
 - Turning what's typed into millimeters and tenths of a second. "As entered" above means after that.
 - That what's typed is used, or refused where it can be seen.
-- Asking or warning before a recording stops lining up with its passages.
+- Asking or warning before a recording, or the sheet's place in the track, stops lining up with the
+  passages.
 - Saving, undo, files, dragging and tapping.
 
 The tests cover which parts of each recording are scheduled, that none is in the break, and that they
@@ -177,9 +186,9 @@ without a second piece. No test checks what comes out of the speakers, or where 
 - **A name that's shared** by two people or two passages is numbered in their order, as in "Verse #2".
 - **The marks describe a recording in their order,** from its first note. So once a passage is removed
   or moved, the later ones no longer line up with it, and the rehearsal plays the wrong stretches. The
-  sheets aren't affected, and "can be left out" is the way to allow a cut. While a recording is in use,
-  the page asks before it removes any passage but the last, and "Reorder" gives the same warning. If
-  the passages change while it's asking, none is removed.
+  way to allow a cut is "can be left out". While a recording is in use, the page asks before it
+  removes any passage but the last, and "Reorder" gives the same warning. If the passages change while
+  it's asking, none is removed.
 - **A comma separates phrases,** though it's a decimal mark in every other field. So a list is refused
   if something between its spaces is two whole numbers joined by one comma, as in "7,5" or "6,5, 8".
   Write "7.5" or "7, 5". "8,8,8" is three phrases.

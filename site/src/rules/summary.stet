@@ -130,7 +130,12 @@ fn repeats_and_cuts(plan: Plan, piece: Int) -> Text {
     }
   }
 
-  if changes.is_empty() { "Play the music as written." } else { changes.join(" ") }
+  if not changes.is_empty() { return changes.join(" ") }
+  if plan.pieces[piece].skipped == 0 {
+    "Play the music as written."
+  } else {
+    "Play the rest as written."
+  }
 }
 
 pub fn leftover(wedding: Wedding, plan: Plan, piece: Int) -> Text {

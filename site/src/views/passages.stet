@@ -22,6 +22,9 @@ import ./recording { RecordingPicker }
 // The marks describe the recording in their order, from its first note.
 const recording_warning = "If you remove or move a passage, the later passages will no longer line up with the recording. To allow a cut, set “Play at least” to “can be left out” instead."
 
+// The sheet finds its place in the track by adding up the passages in the list.
+const sheet_warning = "This piece begins partway through. If you remove or move a passage, the sheet’s place in the track may no longer be right. Leave skipped passages in the list."
+
 const list_refusal = "Enter up to {most_phrases} lengths, each from 0.5 to 600 seconds."
 
 const comma_refusal = "In place of “7,5”, write “7.5” for one phrase, or “7, 5” for two."
@@ -45,15 +48,24 @@ fn add_passage(piece: Int) {
   Window.focus("passage-name")
 }
 
+// What removing or moving one of a piece's passages could put out of line. It's empty if nothing.
+fn warning_for(piece: Int, skipped: Size) -> Text {
+  var warnings = List<Text>()
+  if skipped > 0 { warnings.push(sheet_warning) }
+  if speaker.recordings.has(piece) { warnings.push(recording_warning) }
+  warnings.join(" ")
+}
+
 action remove_passage(piece: Int, at: Int) {
   skip if running
 
   passages = copy store.pieces[piece].music
-  if speaker.recordings.has(piece) and at < passages.size - 1 {
+  warning = warning_for(piece, store.pieces[piece].skipped)
+  if not warning.is_empty() and at < passages.size - 1 {
     question = "Remove {summary.passage_name(store.plan, piece, at)}?"
     is_agreed = await dialog.confirm(
       question,
-      detail: recording_warning,
+      detail: warning,
       accept: "Remove",
       is_destructive: true,
     )
@@ -270,7 +282,7 @@ view Reorder(piece: Int, passages: List<Passage>, skipped: Size) {
       key={names}
       title="The passages"
       hint="Drag them into the order in which they’re written."
-      warning={if speaker.recordings.has(piece) { recording_warning } else { "" }}
+      warning={warning_for(piece, skipped)}
       accept="Keep this order"
       names={names}
       on.accept={
