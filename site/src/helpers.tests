@@ -95,14 +95,23 @@ pub const chorus_figures: List<Text> = [
 pub const example_order: List<Text> = ["Priya", "Jonah", "Clara", "Maya", "Theo", "Wren", "Eleanor"]
 
 // A sound file with a second of silence, and then a buzz.
-pub fn wav(buzz_seconds: Int) -> List<u8> {
-  rate = 8000
-  samples =
-    List.filled(rate, u8(128)) + List.filled_by(rate * buzz_seconds, at => u8(100 + at % 56))
+pub fn wav(buzz_seconds: Int) -> List<u8> { wav_of([10], 10 + 10 * buzz_seconds) }
+
+// A sound file that's `length` ticks long. Each channel is silent until its own tick, and then buzzes.
+pub fn wav_of(buzzes_from: [Int], length: Int) -> List<u8> {
+  (rate, channels) = (8000, buzzes_from.size)
+  samples = List.filled_by(rate / 10 * length * channels, at => {
+    frame = at / channels
+    if frame < rate / 10 * buzzes_from[at % channels] { u8(128) } else { u8(100 + frame % 56) }
+  })
+
   var bytes = concat(["RIFF"])
   bytes.put_le32(u32(36 + samples.size))
   bytes.extend("WAVEfmt ")
-  for word in [16, 0x1_0001, rate, rate, 0x8_0001] { bytes.put_le32(u32(word)) }
+  for word in [16, 0x1_0000 * channels + 1, rate, rate * channels, 0x8_0000 + channels] {
+    bytes.put_le32(u32(word))
+  }
+
   bytes.extend("data")
   bytes.put_le32(u32(samples.size))
   bytes + samples

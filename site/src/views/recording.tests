@@ -1,6 +1,6 @@
 import json
 import test_tabs { BrowserTab, becomes_true, css, in_row, open_tab, role, wait }
-import ../helpers { hers, open_with, warns_of_sheet, wav, with_chorus, with_our_song }
+import ../helpers { hers, open_with, warns_of_sheet, wav, wav_of, with_chorus, with_our_song }
 import ../rules/examples
 import ../rules/soundtrack
 import ../rules/wedding { Wedding }
@@ -145,13 +145,13 @@ test "there's a warning for just those edits that give a passage another stretch
 fn open_with_recording_of(piece: Str) -> BrowserTab {
   tab = open_with(with_chorus())
   tab.click("Music")
-  add_recording(tab, piece, 3)
+  add_recording(tab, piece, wav(3))
   tab
 }
 
-fn add_recording(tab: BrowserTab, piece: Str, seconds: Int) {
+fn add_recording(tab: BrowserTab, piece: Str, contents: [u8]) {
   editor = ".piece-editor[aria-label='{piece}']"
-  tab.add_file("{piece}.wav", "audio/wav", wav(seconds))
+  tab.add_file("{piece}.wav", "audio/wav", contents)
   tab.type(css("{editor} input[type=file]"), "{piece}.wav")
   expect becomes_true(10s, () => tab.count(css("{editor} .recording")) == 1)
 }
@@ -189,7 +189,7 @@ test "a yes removes nothing if another tab has turned her music off meanwhile" {
 test "each piece has its own recording, and both are played" {
   set_time_limit(120s)
   tab = open_with_recording_of("Canon in D")
-  add_recording(tab, "Bridal Chorus", 2)
+  add_recording(tab, "Bridal Chorus", wav(2))
   expect tab.texts(css(".recording")).map(it => it.cut_text(" from").0) == [
     "Canon in D.wav lasts 0:03.0, and your marks cover 1:10.0",
     "Bridal Chorus.wav lasts 0:02.0, and your marks cover 0:47.0",
@@ -220,11 +220,22 @@ test "another plan doesn't get her recording" {
 test "one question covers both the recording and the sheet's place in the track" {
   tab = open_with(with_our_song(skipped: 4))
   tab.click("Music")
-  add_recording(tab, "Our Song", 3)
+  add_recording(tab, "Our Song", wav(3))
   tab.click(hers("Reorder"))
   expect is_warning(tab) and warns_of_sheet(tab)
   for control in ["Cancel", "Edit Middle", "Remove this passage"] { tab.click(control) }
   expect is_warning(tab) and warns_of_sheet(tab)
   tab.click("Remove")
   expect tab.count(css("dialog")) == 0 and not passage_names(tab).has("Middle")
+}
+
+test "her song's first note is found after a long silence, or on the right channel alone" {
+  set_time_limit(120s)
+  (buzzes_from, length, first_note) =
+    each(([130, 10], 1990, "0:01.0"), ([160, 160], 2140, "0:16.0"), ([1980, 1980], 1980, "0:00.0"))
+  tab = open_with(with_our_song(skipped: 4))
+  tab.click("Music")
+  add_recording(tab, "Our Song", wav_of(buzzes_from, length))
+  expect tab.has_text(css(".recording"), "lasts 3:18.0,")
+  expect tab.has_text(css(".recording"), "first note is {first_note} into the file")
 }
