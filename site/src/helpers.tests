@@ -97,12 +97,13 @@ pub const example_order: List<Text> = ["Priya", "Jonah", "Clara", "Maya", "Theo"
 // A sound file with a second of silence, and then a buzz.
 pub fn wav(buzz_seconds: Int) -> List<u8> { wav_of([10], 10 + 10 * buzz_seconds) }
 
-// A sound file that's `length` ticks long. Each channel is silent until its own tick, and then buzzes.
-pub fn wav_of(buzzes_from: [Int], length: Int) -> List<u8> {
+// A sound file that's `length` ticks long. Each channel rests until its own tick, and then buzzes.
+// A step from 128 is 1/128 of the loudest sound.
+pub fn wav_of(buzzes_from: [Int], length: Int, rest: u8 = 128) -> List<u8> {
   (rate, channels) = (8000, buzzes_from.size)
   samples = List.filled_by(rate / 10 * length * channels, at => {
     frame = at / channels
-    if frame < rate / 10 * buzzes_from[at % channels] { u8(128) } else { u8(100 + frame % 56) }
+    if frame < rate / 10 * buzzes_from[at % channels] { rest } else { u8(100 + frame % 56) }
   })
 
   var bytes = concat(["RIFF"])

@@ -3,6 +3,7 @@ import test_tabs { BrowserTab, becomes_true, css, in_row, open_tab, role, wait }
 import ../helpers { hers, open_with, warns_of_sheet, wav, wav_of, with_chorus, with_our_song }
 import ../rules/examples
 import ../rules/soundtrack
+import ../rules/units { clock }
 import ../rules/wedding { Wedding }
 
 with test_tabs
@@ -238,4 +239,34 @@ test "her song's first note is found after a long silence, or on the right chann
   add_recording(tab, "Our Song", wav_of(buzzes_from, length))
   expect tab.has_text(css(".recording"), "lasts 3:18.0,")
   expect tab.has_text(css(".recording"), "first note is {first_note} into the file")
+}
+
+fn expect_first_note(tab: BrowserTab, contents: [u8], first_note: Int, length: Int) {
+  add_recording(tab, "Canon in D", contents)
+  expect tab.has_text(css(".recording"), "lasts {clock(length - first_note)},")
+  expect tab.has_text(css(".recording"), "first note is {clock(first_note)} into the file")
+  tab.click("Remove the recording")
+  wait(1s)
+}
+
+test "the first note is where the earliest channel begins, whichever that is and however late" {
+  set_time_limit(120s)
+  (channels, earliest) = each((1, 0), (2, 0), (2, 1), (6, 2), (6, 5))
+  tab = open_tab("/")
+  tab.click("Music")
+  for start in [0, 7, 99, 100, 101, 149, 151, 613] {
+    // The others come in soon after it, or never do.
+    buzzes_from =
+      List.filled_by(channels, at => if at == earliest { start } else { start + 3 + 9 * at })
+    expect_first_note(tab, wav_of(buzzes_from, start + 20), start, start + 20)
+  }
+}
+
+test "sound is a hundredth of the loudest or more, either way from silence" {
+  set_time_limit(120s)
+  tab = open_tab("/")
+  tab.click("Music")
+  for (rest, first_note) in [(126, 0), (127, 20), (129, 20), (130, 0)] {
+    expect_first_note(tab, wav_of([20, 20], 50, rest: u8(rest)), first_note, 50)
+  }
 }
