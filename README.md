@@ -143,7 +143,6 @@ These are only tested:
   and where the musician begins, repeats, cuts and ends. A test follows them as the musician and the
   doorkeeper would, and has to arrive at the plan's starts and ending.
 - That the rehearsal plays the right stretch of a recording, and finding the recording's first note.
-  That note can be misplaced, and then skipped music may be heard (see REVIEWS.md).
 - That the door's sheet names no skipped passage, and that none is listed as a cut.
 - That each edit on the page keeps "Begin at" with its passage, and where it goes if that passage is
   removed. Finding it again in a new order or after another is removed, and finding the nearest
@@ -189,6 +188,10 @@ without a second piece. No test checks what comes out of the speakers, or where 
   way to allow a cut is "can be left out". While a recording is in use, the page asks before it
   removes any passage but the last, and "Reorder" gives the same warning. If the passages change while
   it's asking, none is removed.
+- **A recording's first note** is the first moment when any channel reaches a hundredth of the loudest
+  sound (−40 dB), however far in that is, or else the file's start. It's shown beside the recording. An
+  opening that's softer than that counts as silence, and a louder noise before the music counts as its
+  first note. The rehearsal is then out by that much, and skipped music may be heard.
 - **A comma separates phrases,** though it's a decimal mark in every other field. So a list is refused
   if something between its spaces is two whole numbers joined by one comma, as in "7,5" or "6,5, 8".
   Write "7.5" or "7, 5". "8,8,8" is three phrases.

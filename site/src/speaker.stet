@@ -2,8 +2,16 @@
 import browser
 import ./rules/soundtrack { Chime, Splice }
 
+// This is a share of the loudest sound that a file can hold.
+const softest_note = 0.01
+const samples_at_once = 441_000
+
 // `silence` is the seconds before its first note, and `length` is the ticks from there to its end.
 pub data Recording { name: Text, sound: AudioBuffer, silence: F64, length: Int }
+
+pub fn Recording.first_note(self) -> Int { ticks_in(@silence) }
+
+fn ticks_in(seconds: F64) -> Int { (seconds * 10.0).round().to_int_clamped() }
 
 // Each is kept under the number of its piece.
 pub var recordings = Map<Int, Recording>()
@@ -24,16 +32,28 @@ pub fn load(piece: Int, file: File) -> Bool {
   decoder = OfflineAudioContext(2, 1, 44_100)
   sound = await decoder.decode_audio_data(await file.array_buffer()) catch _ { return false }
   silence = leading_silence(sound)
-  length = ((sound.duration - silence) * 10.0).round().to_int_clamped()
+  length = ticks_in(sound.duration - silence)
   @recordings[piece] = Recording { name: Files.name(file), sound, silence, length }
   true
 }
 
+// The seconds until any channel is loud enough to be a note, or 0 if none ever is. It reads ten
+// seconds at a time, since a whole song is a lot to copy.
 fn leading_silence(sound: AudioBuffer) -> F64 {
-  opening = Float32Array((sound.sample_rate * 15.0).to_int_clamped())
-  sound.copy_from_channel(opening, 0)
-  first_sound = opening.list().find_where(sample => F64(sample).abs() > 0.01) else 0
-  F64(first_sound) / sound.sample_rate
+  for from in 0..sound.length by samples_at_once {
+    var first_sounds = List<Int>()
+    for channel in 0..sound.number_of_channels {
+      samples = Float32Array(samples_at_once)
+      sound.copy_from_channel(samples, channel, from)
+      if samples.list().find_where(sample => F64(sample).abs() > softest_note) is some(at) {
+        first_sounds.push(from + at)
+      }
+    }
+
+    if first_sounds.min() is some(first) { return F64(first) / sound.sample_rate }
+  }
+
+  0.0
 }
 
 pub fn forget_recording(piece: Int) { _ = @recordings.swap_remove(piece) }

@@ -20,7 +20,7 @@ pub view RecordingPicker(piece: Int, passages: List<Passage>) {
   if speaker.recordings.get(piece) is some(recording) {
     <p class="hint recording">
       <b>{recording.name}</b>
-      " lasts {clock(recording.length)}, and your marks cover {clock(@marked)} from its first note. Play the rehearsal to hear it with the repeats and cuts. It’s kept until you close or reload the page. "
+      " lasts {clock(recording.length)}, and your marks cover {clock(@marked)} from its first note. The first note is {clock(recording.first_note())} into the file. Play the rehearsal to hear it with the repeats and cuts. It’s kept until you close or reload the page. "
       <button class="link" on.click={speaker.forget_recording(piece)}>
         "Remove the recording"
       </button>
