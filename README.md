@@ -31,6 +31,9 @@ pressing Enter, and that reason then goes before you've entered anything else th
 whose field it was, what was typed and why it wasn't used. It stays until you dismiss it or leave the
 page, and isn't printed. If it was leaving the page that took the reason away, it's shown next time.
 
+In a field, Ctrl+Z undoes your typing while there's any. After a refusal it takes back just that entry,
+and shows the value that's in use. Otherwise it does what Undo does, and Ctrl+Shift+Z what Redo does.
+
 ## When the last walker has their own music
 
 It's off in the example and in older plans. The piece belongs to whoever walks last, who's "she" here.
@@ -153,7 +156,7 @@ These are only tested:
 - That what's typed is used, or refused where it can be seen.
 - Asking or warning before a recording, or the sheet's place in the track, stops lining up with the
   passages.
-- Saving, undo, files, dragging and tapping.
+- Saving, undo, Ctrl+Z in a field, files, dragging and tapping.
 
 The tests cover which parts of each recording are scheduled, that none is in the break, and that they
 load and play without an error. They measure that each of the example's sheets fits a page, with and
@@ -212,7 +215,8 @@ without a second piece. No test checks what comes out of the speakers, or where 
 
 site/src/rules has no vars or views. Read it in this order: walk, spacing, procession, music, planner,
 plan, wedding, beginning. store.stet has the saved wedding, sketch.stet an aisle that's being drawn, playhead.stet
-the moment on show, and speaker.stet the sound. site/src/views draws them.
+the moment on show, and speaker.stet the sound. site/src/views draws them. There, every
+field that's typed in is a text_box, and one that can refuse what's typed keeps that in an entry.
 
 It uses Stet's look, data_table, sortable, zoomable, undo, uploads, icons, dialog, toasts, tabs, menus,
 tooltips and shortcuts. It leaves these where they might have fitted:

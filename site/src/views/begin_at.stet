@@ -27,7 +27,7 @@ pub view BeginAt(piece: Int, whose: Str, entered: Piece) {
       return @field.refuse(typed, refused.reason())
     }
 
-    @field.accept()
+    @field.clear()
     store.change_piece(piece, it => it = Piece { ..it, skipped })
   }
 

@@ -1,6 +1,8 @@
 // What someone has entered in a field, if it was refused. The reason is shown under the field, but
 // the click that leaves a field can also take it away, and then the refusal is reported instead.
 import widgets/toasts
+import ../undoing
+import ./text_box { TextBox }
 
 // The reports that were due as the page was left are stored under this key, one on each line.
 const unreported = "unreported"
@@ -38,7 +40,7 @@ pub helper entry(label: Str, whose: Str) {
     @due = if @is_enter_down { none } else { words }
   }
 
-  pub fn accept() {
+  pub fn clear() {
     @refused = none
     @due = none
   }
@@ -58,13 +60,15 @@ pub helper entry(label: Str, whose: Str) {
   }
 }
 
+// Ctrl+Z takes back a refused entry by itself, since that never changed the plan.
 pub view EntryInput(entry: entry, text: Str, on.enter: Text, ...input) {
-  <input
+  <TextBox
     aria-invalid={entry.refused is not none}
-    value={text}
+    text={text}
     on.keydown={entry.press(event)}
     on.keyup={entry.release()}
-    on.change={on.enter(value)}
+    on.enter={on.enter(value)}
+    on.undo={if entry.refused is none { undoing.undo() } else { entry.clear() }}
     ...
   />
 }

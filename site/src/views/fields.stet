@@ -1,6 +1,8 @@
 import widgets/toasts
 import ../rules/units { Unit }
+import ../undoing
 import ./entry { EntryInput, entry }
+import ./text_box { TextBox }
 
 // A measurement. What's typed is taken when the person leaves the field or presses Enter. If it
 // can't be used, the field goes back to what it had, and says why. `objection` can give a reason to
@@ -32,7 +34,7 @@ pub view AmountField(
       return @field.refuse(typed, reason)
     }
 
-    @field.accept()
+    @field.clear()
     on.set(entered)
   }
 
@@ -68,5 +70,14 @@ pub view Note(hint: Str, refusal: Str, is_refused: Bool, room_for: List<Text> = 
 }
 
 pub view TextField(label: Str, text: Str, on.set: Text, ...input) {
-  <label>{label}<input maxlength="60" value={text} on.change={on.set(value.trim())} .../></label>
+  <label>
+    {label}
+    <TextBox
+      maxlength="60"
+      text={text}
+      on.enter={on.set(value.trim())}
+      on.undo={undoing.undo()}
+      ...
+    />
+  </label>
 }

@@ -209,7 +209,7 @@ view PassageForm(piece: Int, at: Int, name: Str, passage: Passage, is_alone: Boo
   fn set_phrases(typed: Str) {
     reason = if phrase_list.has_unclear_comma(typed) { comma_refusal } else { list_refusal }
     phrases = phrase_list.read(typed) else return @list.refuse(typed, reason)
-    @list.accept()
+    @list.clear()
     update(Passage { ..passage, phrases })
   }
 
