@@ -106,7 +106,7 @@ the planner asks for no more than that. A "least wait" is the time that the door
 | Nothing before "Begin at" is played. | No skipped passage is in the plan or has a cue for the musician. No stretch that's picked from a recording starts before that time, counted from what the page takes for its first note. | planner, wedding, soundtrack |
 | "Begin at" is where a passage begins. | A time is accepted if a passage begins then, and refused otherwise. The passages before that one are skipped. | beginning |
 | The page says where the playing begins. | If passages are skipped, the summary names the first passage that's played, with its time. If the piece is too short, the warning suggests beginning earlier. With no repeats or cuts, it says to play "the rest" as written if passages are skipped, and "the music" if none is. | summary |
-| A time on the clock isn't given as a place in her piece. | The words that open her piece on the musician's sheet begin "Come in at", with the time of its first note, "on this sheet’s clock". | cues |
+| Her piece's first note is given on the sheet's clock. | The words that open her piece on the musician's sheet begin "Come in at", with the time of its first note, "on this sheet’s clock". | cues |
 | Attendants enter as they were asked to. | If phrases were asked for, each attendant enters just as one begins, unless no allowed repeats and safe starts have time for that. Then they're counted in, and there's a warning. If phrases weren't asked for, they're counted in. | planner, wedding, summary |
 | No more music is played than is needed. | No shorter choice of repeats has time for the lead-in and safe starts. If the plan has attendants enter on phrases, it's only compared with others that do. | planner |
 | Leftover seconds are accounted for. | The lead-in, the leftover and the procession add up to the piece. With those repeats and that way of entering, nobody could safely start later. With two pieces, what plays on once everyone ahead is in place is also left over, and each piece's sentence gives its own seconds. | planner, summary |
@@ -192,8 +192,8 @@ without a second piece. No test checks what comes out of the speakers, or where 
   removes any passage but the last, and "Reorder" gives the same warning. If the passages change while
   it's asking, none is removed.
 - **A recording's first note** is the first moment when any channel reaches a hundredth of the loudest
-  sound (−40 dB), however far in that is, or else the file's start. It's shown beside the recording. An
-  opening that's softer than that counts as silence, and a louder noise before the music counts as its
+  sound that a file can hold (−40 dB), however far in that is, or else the file's start. It's shown
+  beside the recording. A very soft opening can count as silence, and a noise before the music as its
   first note. The rehearsal is then out by that much, and skipped music may be heard.
 - **A comma separates phrases,** though it's a decimal mark in every other field. So a list is refused
   if something between its spaces is two whole numbers joined by one comma, as in "7,5" or "6,5, 8".

@@ -131,7 +131,12 @@ fn when_to_begin(wedding: Wedding, plan: Plan, piece: Int) -> Text {
   walker = plan.first_to_enter(piece)
     else return "Begin when the door is ready. Nobody enters to this piece."
   (first, start) = (wedding.party.name(walker), plan.pieces[piece].starts[0])
-  begin = if piece == 0 { "Begin" } else { "Come in at {clock(plan.first_notes[piece])} on this sheet’s clock," }
+  begin = if piece == 0 {
+    "Begin"
+  } else {
+    "Come in at {clock(plan.first_notes[piece])} on this sheet’s clock,"
+  }
+
   if start < 0 { return "{begin} {seconds(-start)} after {first} enters." }
   if start == 0 { return "{begin} as {first} enters." }
   signal = if piece == 0 { "when the door is ready" } else { "as the break ends" }

@@ -63,12 +63,8 @@ action remove_passage(piece: Int, at: Int) {
   warning = warning_for(piece, store.pieces[piece].skipped)
   if not warning.is_empty() and at < passages.size - 1 {
     question = "Remove {summary.passage_name(store.plan, piece, at)}?"
-    is_agreed = await dialog.confirm(
-      question,
-      detail: warning,
-      accept: "Remove",
-      is_destructive: true,
-    )
+    is_agreed =
+      await dialog.confirm(question, detail: warning, accept: "Remove", is_destructive: true)
     if not is_agreed { return }
 
     // Undo or another tab may have changed the passages while the question was open.
