@@ -228,3 +228,20 @@ test "no passage is removed or moved so that the sheet misleads a DJ, without a 
     expect was_warned == (skipped > 0 and not (is_removal and is_last))
   }
 }
+
+test "a passage that's added leaves the beginning where it was" {
+  tab = open_music(with_our_song())
+  enter(tab, hers("Begin at"), "2:32")
+  tab.click(hers("Add a passage"))
+  expect tab.value(hers("Begin at")) == "2:32" and tab.count(css(".toast")) == 0
+  expect plays(tab)[5..] == ["skipped", "skipped", "skipped", "skipped", "×1", "×1", "×1"]
+  expect figures(tab)[4..] == ["1:47.0", "2:12.0", "2:49.0", "20 s"]
+}
+
+test "a time to begin at shows its tenth of a second, if it has one" {
+  tab = open_music(examples.example())
+  enter(tab, "Begin at", "0:24")
+  tab.click("Edit Intro")
+  enter(tab, "Phrase lengths", "7.5")
+  expect tab.value("Begin at") == "0:23.5"
+}

@@ -249,3 +249,24 @@ test "the sheets count from the first note that's played" {
   expect rows(tab, ".door-cues")[0]
     .starts_with("1. Priya Bridesmaid | 0:08.0 | First theme (1st time), phrase 2 | As it begins |")
 }
+
+test "what the musician does next is bold, unless it's just to go on" {
+  tab = open_tab("/")
+  for control in ["Music", "Edit First theme"] { tab.click(control) }
+  tab.type("Play at most", "twice")
+  tab.click("Cue sheets")
+  end = "End at 1:42.0, as Eleanor reaches the front"
+  expect tab.texts(css(".music-cues td:last-child"))
+    == ["Go on", "Repeat", "Cut to Famous variation", "Repeat", "Go on", end]
+  expect tab.texts(css(".music-cues td:last-child b"))
+    == ["Repeat", "Cut to Famous variation", "Repeat", end]
+}
+
+test "pieces with no names are left out of the sheets' headings, and numbered for the musician" {
+  tab = open_tab("/")
+  for control in ["Music", "The last walker has their own music"] { tab.click(control) }
+  enter(tab, "The piece", "")
+  tab.click("Cue sheets")
+  expect tab.texts(css(".sheet header p")) == ["Eleanor & Sam", "Eleanor & Sam"]
+  expect tab.texts(css(".sheet[aria-label='For the musician'] h3")) == ["Piece 1", "Piece 2"]
+}

@@ -1,5 +1,5 @@
 import test_tabs { BrowserTab, css, open_tab, wait }
-import ../helpers { enter, hers, open_with, order, starts, with_our_song }
+import ../helpers { enter, example_figures, figures, hers, open_with, order, starts, with_our_song }
 
 with test_tabs
 
@@ -214,4 +214,33 @@ test "a report of a long entry fits a phone, so that it can be dismissed" {
   type_train_and_click_theo(tab, "8;".repeat(40))
   button = tab.bounding_box("Dismiss")
   expect button.x + button.width <= 360.0
+}
+
+test "each refusal that a reload takes away is reported on the next visit, and only then" {
+  tab = open_tab("/")
+  tab.click("Edit Priya")
+  tab.type("Train", "long")
+  tab.press("tab")
+  tab.type("Pause at the front", "")
+  tab.reload()
+
+  // The newer message is listed first.
+  expect messages(tab) == [
+    "An empty entry wasn’t used in “Pause at the front” for Priya. Enter 0 to 120 s.",
+    "“long” wasn’t used in “Train” for Priya. Enter 0 to 10 m.",
+  ]
+  tab.reload()
+  expect messages(tab).is_empty() and figures(tab) == example_figures
+  expect tab.has_text(css(".subtitle"), "This is an example")
+}
+
+test "a leg's own limits are given under its field, and the whole aisle's in a message" {
+  tab = open_tab("/")
+  tab.click("Aisle")
+  enter(tab, "Corner 1 to front", "0.5")
+  expect tab.texts(css(".editor [role=alert]")) == ["Enter 1 to 200 m."]
+    and messages(tab).is_empty()
+  enter(tab, "Corner 1 to front", "199")
+  expect messages(tab) == ["An aisle can be up to 200 m (656 ft) long."]
+  expect tab.count(css(".editor [role=alert]")) == 0 and tab.value("Corner 1 to front") == "15"
 }

@@ -71,3 +71,15 @@ test "where a piece begins is in a saved file" {
   other.click("Music")
   expect other.value("Begin at") == "0:08"
 }
+
+test "a new plan keeps the units, and with no title is saved as Procession" {
+  tab = open_tab("/")
+  tab.click("Aisle")
+  tab.type("Measure in", "feet")
+  choose(tab, "Start a new plan")
+  tab.click("Replace")
+  expect tab.value("Measure in") == "imperial"
+  expect tab.texts(css(".total b")) == ["49.2 ft"]
+  choose(tab, "Save to a file")
+  expect tab.downloads().map(file => file.name) == ["Procession.json"]
+}

@@ -270,3 +270,10 @@ test "sound is a hundredth of the loudest or more, either way from silence" {
     expect_first_note(tab, wav_of([20, 20], 50, rest: u8(rest)), first_note, 50)
   }
 }
+
+test "a piece that's played from the top is warned of its recording, and not of the sheet" {
+  tab = open_with_recording()
+  for control in ["Edit Intro", "Remove this passage"] { tab.click(control) }
+  expect tab.value("Begin at") == "0:00" and is_warning(tab)
+  expect not tab.has_text(css("dialog"), "place in the track")
+}

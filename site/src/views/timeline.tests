@@ -39,3 +39,8 @@ test "a bar that's too narrow for a whole letter has no name" {
     expect tab.bounding_boxes(css(".passage .name")).count(name => name.width == 0.0) == 96
   }
 }
+
+test "the timeline is labeled at round times, with no tenths" {
+  expect open_tab("/").texts(css(".ruler > div"))
+    == ["0:00", "0:15", "0:30", "0:45", "1:00", "1:15", "1:30"]
+}
