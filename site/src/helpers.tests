@@ -2,14 +2,28 @@ import json
 import test_tabs { BrowserTab, css, in_row, open_tab }
 import ./rules/examples
 import ./rules/music { Music, Passage, PhraseLength }
-import ./rules/party { Party, Walker }
-import ./rules/wedding { OwnMusic, Piece, Wedding }
+import ./rules/party { Party, Side, Walker }
+import ./rules/walk { Pace, Pause, Train }
+import ./rules/wedding { OwnMusic, Piece, Wedding, least_gap, most_gap }
 
 // Opens the page with this wedding saved in the browser.
 pub fn open_with(saved: Wedding) -> BrowserTab {
   tab = open_tab("/")
   tab.store(:local, "wedding", json.encode(saved))
   tab.reload()
+  tab
+}
+
+// Opens the Music tab, on a first visit unless a wedding is saved.
+pub fn open_music(saved: Wedding? = none) -> BrowserTab {
+  tab = if saved is some(wedding) { open_with(wedding) } else { open_tab("/") }
+  tab.click("Music")
+  tab
+}
+
+pub fn open_aisle() -> BrowserTab {
+  tab = open_tab("/")
+  tab.click("Aisle")
   tab
 }
 
@@ -45,7 +59,27 @@ pub fn with_our_song(skipped: Size = 0) -> Wedding {
   Wedding { ..examples.example(), own_music: OwnMusic { piece } }
 }
 
-pub fn example_without(skipped: Size) -> Wedding { Wedding { ..examples.example(), skipped } }
+// The example, with "Begin at" set past its first few passages.
+pub fn example_skipping(passages: Size = 0) -> Wedding {
+  Wedding { ..examples.example(), skipped: passages }
+}
+
+// One of the weddings above, without its six attendants.
+pub fn bride_alone(take wedding: Wedding) -> Wedding {
+  for id in 0..6 { wedding.party.remove(id) }
+  wedding
+}
+
+// These are for generated weddings.
+pub type AnyGap = Int where least_gap <= it <= most_gap
+pub data Guest { pace: Pace, train: Train, pause: Pause, side: Side, waits: Bool }
+
+pub fn party_of(guests: [Guest]) -> Party {
+  Party(List.filled_by(guests.size, id => {
+    Guest { pace, train, pause, side, waits } = guests[id]
+    Walker { id, name: "", pace, train, pause, side, waits_for_clear_aisle: waits }
+  }))
+}
 
 pub fn one_phrase(length: PhraseLength) -> Music { [Passage { name: "Air", phrases: [length] }] }
 
@@ -69,6 +103,14 @@ pub fn enter(tab: BrowserTab, field: Str, text: Str) {
   tab.press_in(field, "enter")
 }
 
+// Moves a row of the open dialog down one place, with the keys.
+pub fn move_down(tab: BrowserTab, row: Int = 0) {
+  tab.focus(css("dialog li:nth-child({row + 1}) button"))
+  for key in ["space", "down", "space"] { tab.press(key) }
+}
+
+pub const own_music = "The last walker has their own music"
+
 // One of the controls that each piece has, in the last walker's.
 pub fn hers(control: Str) -> Text { in_row("Their piece", control) }
 
@@ -76,6 +118,9 @@ pub fn hers(control: Str) -> Text { in_row("Their piece", control) }
 pub fn figures(tab: BrowserTab) -> List<Text> { tab.texts(css(".verdict dd")) }
 
 pub fn starts(tab: BrowserTab) -> List<Text> { tab.texts(css(".lane .walking")) }
+
+// How often each passage is played, or why it isn't.
+pub fn plays(tab: BrowserTab) -> List<Text> { tab.texts(css(".entries .badge")) }
 
 pub fn order(tab: BrowserTab) -> List<Text> { tab.texts(css(".names b")) }
 

@@ -1,10 +1,9 @@
 import test_tabs { css, open_tab, role }
-import ./helpers { enter, example_figures, figures }
+import ./helpers { enter, example_figures, figures, open_music, own_music }
 
 with test_tabs
 
 const gap = "Gap between people"
-const own_music = "The last walker has their own music"
 
 test "a change is still there after a reload" {
   tab = open_tab("/")
@@ -110,8 +109,7 @@ test "whatever field is being typed in, leaving the page saves what Enter would 
 }
 
 test "a time to begin at that's still being typed is there after a reload" {
-  tab = open_tab("/")
-  tab.click("Music")
+  tab = open_music()
   tab.type("Begin at", "0:08")
   tab.reload()
   expect tab.has_text(css(".verdict p"), "Begin 0:08.0 into the piece")

@@ -1,4 +1,4 @@
-import ../helpers { one_phrase, with_chorus }
+import ../helpers { bride_alone, one_phrase, with_chorus }
 import ./examples
 import ./music { Passage, PhraseLength }
 import ./party { Party, Walker }
@@ -209,8 +209,7 @@ test "with her own music, she waits for everyone, and not only for a clear aisle
 }
 
 test "with nobody ahead of her, nobody enters to the first piece" {
-  var wedding = with_chorus()
-  for id in 0..6 { wedding.party.remove(id) }
+  wedding = bride_alone(with_chorus())
   expect opening(wedding, wedding.plan(), 0)
     == "Begin when the door is ready. Nobody enters to this piece. Leave out Bridge."
   expect for_the_musician(wedding, wedding.plan(), 0).all(cue => cue.entering == "")

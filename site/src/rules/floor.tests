@@ -1,24 +1,23 @@
 // These go by where people are drawn, on aisles of any shape, and measure with a tape of their own.
+import ../helpers { AnyGap, Guest, party_of }
 import ./aisle { Aisle, Point }
 import ./music { Passage }
-import ./party { Party, Side, Walker }
+import ./party { Side }
 import ./plan { Plan }
 import ./route { Route }
 import ./scene { Figure }
 import ./shapes
 import ./summary
-import ./vector { Segment, Vector }
-import ./walk { Pace, Pause, Train }
-import ./wedding { Wedding, least_gap, most_gap }
+import ./vector { Vector }
+import ./walk
+import ./wedding { Wedding }
 
 // Each leg is rounded to a millimeter, and there are up to eleven of them.
 const rounding = 6.0
 
 type Degrees = Int where -120 <= it <= 120
 type Stride = Int where 1001 <= it <= 12_000
-type AnyGap = Int where least_gap <= it <= most_gap
 data Turn { degrees: Degrees, then: Stride }
-data Guest { pace: Pace, train: Train, pause: Pause, side: Side, waits: Bool }
 
 // Follows the turns as someone would draw them, leaving out any that the page would refuse.
 fn draw_aisle(first: Stride, turns: [Turn]) -> Aisle {
@@ -37,17 +36,12 @@ fn draw_aisle(first: Stride, turns: [Turn]) -> Aisle {
 }
 
 fn wedding_on(floor: Aisle, guests: [Guest], gap: AnyGap) -> Wedding {
-  walkers = List.filled_by(guests.size, id => {
-    Guest { pace, train, pause, side, waits } = guests[id]
-    Walker { id, name: "", pace, train, pause, side, waits_for_clear_aisle: waits }
-  })
-
   // Counting people in sends each as close behind the last as the plan allows.
   Wedding {
     title: "",
     piece: "",
     aisle: floor,
-    party: Party(walkers),
+    party: party_of(guests),
     music: [Passage { name: "", phrases: [600] }],
     gap,
     entries: :counted,

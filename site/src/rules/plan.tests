@@ -1,4 +1,4 @@
-import ../helpers { chorus, example_without, one_phrase, with_chorus, with_our_song }
+import ../helpers { bride_alone, chorus, example_skipping, one_phrase, with_chorus, with_our_song }
 import ./aisle { Aisle, Point }
 import ./examples
 import ./party { Party, Walker }
@@ -75,9 +75,7 @@ test "she waits for someone slow who's further ahead" {
 }
 
 test "with nobody ahead of her, the first piece is as short as it can be" {
-  var wedding = with_chorus()
-  for id in 0..6 { wedding.party.remove(id) }
-  plan = wedding.plan()
+  plan = bride_alone(with_chorus()).plan()
   expect (plan.pieces[0].plays, plan.starts) == ([1, 1, 0, 1, 1], [770])
   expect outline(plan) == [(0, 620, 570, 0), (670, 1140, 50, 0)]
 }
@@ -108,7 +106,7 @@ test "her song begins partway through, and nothing about the first piece changes
 }
 
 test "the time that's lost by skipping is found in repeats, as far as they're allowed" {
-  plans = [1, 2].map(skipped => example_without(skipped).plan())
+  plans = [1, 2].map(skipped => example_skipping(passages: skipped).plan())
   expect plans.map(plan => plan.pieces[0].plays) == [[0, 2, 1, 2, 1], [0, 0, 1, 2, 1]]
   expect plans.map(plan => (plan.starts[0], plan.starts[6], outline(plan)[0]))
     == [(80, 650, (0, 1020, 30, 0)), (-63, 330, (0, 700, -113, 0))]

@@ -1,4 +1,4 @@
-import ../helpers { one_phrase, with_chorus }
+import ../helpers { bride_alone, one_phrase, with_chorus }
 import ./music { Passage }
 import ./planner
 
@@ -51,8 +51,7 @@ expect Span { from: -120, to: 610 }.round_times() == [-100, 0, 100, 200, 300, 40
 expect Span { from: 0, to: 9000 }.round_times().size == 8
 
 test "with nobody ahead of her, both pieces' leftovers are in her lane, and a shortfall isn't" {
-  var wedding = with_chorus()
-  for id in 0..6 { wedding.party.remove(id) }
+  var wedding = bride_alone(with_chorus())
   expect leftovers_beside(wedding.plan(), 0)
     == [Span { from: 50, to: 620 }, Span { from: 720, to: 770 }]
   wedding.music = one_phrase(30)

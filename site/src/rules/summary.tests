@@ -1,4 +1,4 @@
-import ../helpers { example_without, one_phrase, with_chorus, with_our_song }
+import ../helpers { bride_alone, example_skipping, one_phrase, with_chorus, with_our_song }
 import ./aisle { Aisle, Point }
 import ./examples
 import ./music { Passage }
@@ -125,8 +125,7 @@ test "a warning about one piece doesn't hide one about the other" {
 }
 
 test "with nobody ahead of her, the first piece is measured against its lead-in" {
-  var wedding = with_chorus()
-  for id in 0..6 { wedding.party.remove(id) }
+  var wedding = bride_alone(with_chorus())
   expect leftovers(wedding) == ["Canon in D has 57 s left over after its lead-in.", chorus_leftover]
   expect cautions(wedding, wedding.plan()).is_empty()
   wedding.music = one_phrase(30)
@@ -164,7 +163,7 @@ test "what's sounding goes through both pieces and the silence between them" {
 }
 
 test "the summary says where the playing begins, and lists no skipped passage as a cut" {
-  expect [0, 1, 2].map(skipped => arrangement(example_without(skipped).plan(), 0)) == [
+  expect [0, 1, 2].map(skipped => arrangement(example_skipping(passages: skipped).plan(), 0)) == [
     "Play First theme 3 times.",
     "Begin 0:08.0 into the piece, at First theme. Play First theme twice. Play Famous variation twice.",
     "Begin 0:24.0 into the piece, at Bridge. Play Famous variation twice.",
@@ -176,8 +175,7 @@ test "the summary says where the playing begins, and lists no skipped passage as
 }
 
 test "the playing begins later than “Begin at” if that passage is left out" {
-  var wedding = example_without(2)
-  for id in 0..6 { wedding.party.remove(id) }
+  var wedding = bride_alone(example_skipping(passages: 2))
   wedding.party.update(Walker { ..wedding.party.walkers[0], pace: 60 })
   plan = wedding.plan()
   expect arrangement(plan, 0)
@@ -186,19 +184,18 @@ test "the playing begins later than “Begin at” if that passage is left out" 
 }
 
 test "a first piece that's all skipped or left out begins nowhere" {
-  var wedding = Wedding {
-    ..with_chorus(),
+  wedding = Wedding {
+    ..bride_alone(with_chorus()),
     music: examples.example().music[..3],
     lead_in: 0,
     skipped: 2,
   }
 
-  for id in 0..6 { wedding.party.remove(id) }
   expect arrangement(wedding.plan(), 0) == "Leave out Bridge."
 }
 
 test "a piece that's too short suggests beginning earlier, only if it could" {
-  (song, canon) = (with_our_song(skipped: 5), example_without(2))
+  (song, canon) = (with_our_song(skipped: 5), example_skipping(passages: 2))
   expect cautions(song, song.plan()) + cautions(canon, canon.plan()) == [
     "Our Song is 24 s too short. Even with all the music that’s allowed, Eleanor has to enter 19 s before the music begins. Allow more repeats or quicken the pace. Or begin earlier in the piece.",
     "Even with all the music that’s allowed, Priya has to enter 6.3 s before the music begins. Allow more repeats, quicken a pace or narrow the gap. Or begin earlier in the piece.",

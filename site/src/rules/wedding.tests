@@ -1,16 +1,13 @@
+import ../helpers { AnyGap, Guest, party_of }
 import ./cues
 import ./examples { Shape }
 import ./music { Passage, PhraseLength }
-import ./party { Side, Walker }
 import ./route { Route }
 import ./scene
 import ./shapes
 import ./summary
-import ./walk { Pace, Pause, Train }
 
-data Guest { pace: Pace, train: Train, pause: Pause, side: Side, waits: Bool }
 data Part { length: PhraseLength, can_cut: Bool, can_repeat: Bool }
-type AnyGap = Int where least_gap <= it <= most_gap
 
 fn Part.passage(self) -> Passage {
   Passage {
@@ -29,13 +26,8 @@ fn Own.added_to(self, wedding: Wedding) -> Wedding {
 }
 
 fn wedding_of(shape: Shape, guests: [Guest], parts: [Part], gap: AnyGap) -> Wedding {
-  walkers = List.filled_by(guests.size, id => {
-    Guest { pace, train, pause, side, waits } = guests[id]
-    Walker { id, name: "", pace, train, pause, side, waits_for_clear_aisle: waits }
-  })
-
   music = parts.map(part => part.passage())
-  Wedding { title: "", piece: "", aisle: shape.aisle(), party: Party(walkers), music, gap }
+  Wedding { title: "", piece: "", aisle: shape.aisle(), party: party_of(guests), music, gap }
 }
 
 // This goes by where people are drawn, and so checks the route and the places as well as the times.

@@ -1,27 +1,18 @@
 import json
-import test_tabs { BrowserTab, css, open_tab, in_row, role, wait }
+import test_tabs { BrowserTab, css, in_row, role, wait }
 import ../helpers {
-  chorus_figures, enter, example_figures, example_without, figures, hers, open_with, warns_of_sheet,
-  with_chorus, with_our_song,
+  bride_alone, chorus_figures, enter, example_figures, example_skipping, figures, hers, move_down,
+  open_music, open_with, plays, warns_of_sheet, with_chorus, with_our_song,
 }
 import ../rules/examples
-import ../rules/wedding { Wedding }
 
 with test_tabs
-
-fn open_music(saved: Wedding) -> BrowserTab {
-  tab = open_with(saved)
-  tab.click("Music")
-  tab
-}
 
 // What the summary says of where the last piece begins.
 fn beginning(tab: BrowserTab) -> Text {
   words = tab.texts(css(".verdict p")).last() else panic("no summary")
   (words.cut_text("Begin ").1 else "").cut_text(". ").0
 }
-
-fn plays(tab: BrowserTab) -> List<Text> { tab.texts(css(".entries .badge")) }
 
 test "her song is begun at its last chorus, however the time is typed" {
   tab = open_music(with_our_song())
@@ -58,9 +49,7 @@ test "the example's one piece is begun at its second passage, and then at its th
 }
 
 test "a passage that's left out isn't shown as skipped, and isn't where the playing begins" {
-  var wedding = example_without(2)
-  for id in 0..6 { wedding.party.remove(id) }
-  tab = open_with(wedding)
+  tab = open_with(bride_alone(example_skipping(passages: 2)))
   tab.click("Edit Eleanor")
   enter(tab, "Pace", "0.6")
   tab.click("Music")
@@ -73,7 +62,7 @@ test "a passage that's left out isn't shown as skipped, and isn't where the play
 }
 
 test "a time that can't be used is refused with the reason, and the plan stays" {
-  tab = open_music(example_without(1))
+  tab = open_music(example_skipping(passages: 1))
   saved = tab.stored(:local, "wedding")
   for (typed, reason) in [
     ("1:10", "ends at 1:10.0"), ("-3", "from 0:00 on"), ("5:00", "ends at 1:10.0"),
@@ -89,7 +78,7 @@ test "a time that can't be used is refused with the reason, and the plan stays" 
 }
 
 test "an empty field means the top of the piece, and Undo brings the time back for good" {
-  tab = open_music(example_without(1))
+  tab = open_music(example_skipping(passages: 1))
   enter(tab, "Begin at", "")
   expect tab.value("Begin at") == "0:00" and plays(tab) == ["×1", "×3", "×1", "×1", "×1"]
   tab.click("Undo")
@@ -143,17 +132,16 @@ test "the piece still begins at a passage, whichever are removed" {
 
 test "moving the first passage down moves the beginning only if that's partway through" {
   (skipped, expected) = each((0, ""), (1, ""), (2, "0:24.0 into the piece, at Bridge"))
-  tab = open_music(example_without(skipped))
+  tab = open_music(example_skipping(passages: skipped))
   tab.click("Reorder")
-  tab.focus(css("dialog li:first-child button"))
-  for key in ["space", "down", "space"] { tab.press(key) }
+  move_down(tab)
   tab.click("Keep this order")
   expect beginning(tab) == expected
   expect tab.count(css(".toast")) == if skipped == 1 { 1 } else { 0 }
 }
 
 test "after marking by ear, the piece begins at the nearest new passage" {
-  tab = open_music(example_without(4))
+  tab = open_music(example_skipping(passages: 4))
   for control in ["Mark by ear", "Start"] { tab.click(control) }
   for (length, control) in [(55_800ms, "Next passage"), (9s, "Next passage"), (5s, "Last note")] {
     wait(length)

@@ -1,6 +1,7 @@
 import test_tabs { BrowserTab, css, open_tab }
 import ../helpers {
-  enter, example_without, grand_wedding, one_phrase, open_with, with_chorus, with_our_song,
+  bride_alone, enter, example_skipping, grand_wedding, one_phrase, open_with, own_music,
+  with_chorus, with_our_song,
 }
 import ../rules/examples
 import ../rules/wedding { Wedding }
@@ -210,9 +211,8 @@ test "both sheets have each piece's leftover, or a warning that it's too short" 
 }
 
 test "a first piece that's all left out has no cues" {
-  var wedding = Wedding { ..with_chorus(music: one_phrase(300)), lead_in: 0 }
+  var wedding = Wedding { ..bride_alone(with_chorus(music: one_phrase(300))), lead_in: 0 }
   wedding.music = [wedding.music[2]]
-  for id in 0..6 { wedding.party.remove(id) }
   tab = open_sheets(wedding)
   expect tab.is_visible("None of it is played.") and tab.count(css(".music-cues")) == 1
   expect door_column(tab, "Send them") == ["When the musician is ready"]
@@ -243,7 +243,7 @@ test "she enters in silence if too little of her song is left" {
 }
 
 test "the sheets count from the first note that's played" {
-  tab = open_sheets(example_without(1))
+  tab = open_sheets(example_skipping(passages: 1))
   expect rows(tab, ".music-cues")[0]
     == "First theme (1st time) | 0:00.0 | 16 s | Priya at 0:08.0 | Repeat"
   expect rows(tab, ".door-cues")[0]
@@ -264,7 +264,7 @@ test "what the musician does next is bold, unless it's just to go on" {
 
 test "pieces with no names are left out of the sheets' headings, and numbered for the musician" {
   tab = open_tab("/")
-  for control in ["Music", "The last walker has their own music"] { tab.click(control) }
+  for control in ["Music", own_music] { tab.click(control) }
   enter(tab, "The piece", "")
   tab.click("Cue sheets")
   expect tab.texts(css(".sheet header p")) == ["Eleanor & Sam", "Eleanor & Sam"]

@@ -1,6 +1,6 @@
 import random
-import test_tabs { BrowserTab, css, open_tab }
-import ../helpers { example_figures, example_without, figures, open_with }
+import test_tabs { BrowserTab, open_tab }
+import ../helpers { example_figures, example_skipping, figures, open_music, open_with, plays }
 
 with test_tabs
 
@@ -19,14 +19,13 @@ test "Ctrl+Z after an empty pause is refused leaves the pause as it was" {
 }
 
 test "Ctrl+Z takes back a time to begin at that Enter has taken" {
-  tab = open_with(example_without(1))
-  tab.click("Music")
+  tab = open_music(example_skipping(passages: 1))
   empty_and_enter(tab, "Begin at")
   tab.press("ctrl+z")
-  expect tab.value("Begin at") == "0:08" and tab.texts(css(".entries .badge"))[0] == "skipped"
+  expect tab.value("Begin at") == "0:08" and plays(tab)[0] == "skipped"
   tab.type("Begin at", "24")
   for key in ["enter", "ctrl+z"] { tab.press(key) }
-  expect tab.value("Begin at") == "0:08" and tab.texts(css(".entries .badge"))[1] == "×2"
+  expect tab.value("Begin at") == "0:08" and plays(tab)[1] == "×2"
 }
 
 // The plan, and the field as it shows that.
@@ -82,7 +81,7 @@ test "whatever keys come first, Ctrl+Z only ever goes back to what the field had
     ("Aisle", "Aisle", "Door to corner 1"),
   )
 
-  tab = open_with(example_without(1))
+  tab = open_with(example_skipping(passages: 1))
   for control in [screen, form, field] { tab.click(control) }
   var model = Model { taken: [version(tab, field)] }, dice = random.new(26)
   for _ in 0..90 {

@@ -1,5 +1,7 @@
 import test_tabs { BrowserTab, css, open_tab, wait }
-import ../helpers { enter, example_figures, figures, hers, open_with, order, starts, with_our_song }
+import ../helpers {
+  enter, example_figures, figures, hers, open_music, open_with, order, starts, with_our_song,
+}
 
 with test_tabs
 
@@ -54,8 +56,7 @@ test "neither message about a list of phrases moves the controls" {
 
 test "no message about where to begin moves the controls" {
   set_time_limit(120s)
-  tab = open_tab("/")
-  tab.click("Music")
+  tab = open_music()
   for width in [320, 390, 460, 540, 1280] {
     tab.resize(width, 2400)
     before = tab.bounding_box("Edit Intro")
@@ -112,8 +113,7 @@ test "a new person's train that's refused as another is added is reported" {
 }
 
 test "a time that's refused on the way to the cue sheets is reported, and that isn't printed" {
-  tab = open_with(with_our_song())
-  tab.click("Music")
+  tab = open_music(with_our_song())
   tab.type(hers("Begin at"), "2:30")
   tab.click("Cue sheets")
   expect tab.is_visible("At the door")

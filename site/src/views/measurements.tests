@@ -1,13 +1,7 @@
-import test_tabs { BrowserTab, css, open_tab }
-import ../helpers { enter, example_figures, figures }
+import test_tabs { css }
+import ../helpers { enter, example_figures, figures, open_aisle }
 
 with test_tabs
-
-fn open_aisle() -> BrowserTab {
-  tab = open_tab("/")
-  tab.click("Aisle")
-  tab
-}
 
 test "a measured leg changes the drawing and the plan" {
   // The bride's 16 m take 32 s, and she can still follow Wren, who starts at 56 s, with 8 s less

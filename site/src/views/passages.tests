@@ -1,20 +1,12 @@
 import json
-import test_tabs { BrowserTab, css, in_row, open_tab, role }
+import test_tabs { css, in_row, role }
 import ../helpers {
-  chorus_figures, enter, example_figures, figures, grand_wedding, hers, open_with, starts,
-  with_chorus,
+  chorus_figures, enter, example_figures, figures, grand_wedding, hers, move_down, open_music,
+  own_music, plays, starts, with_chorus,
 }
 import ../rules/examples
 
 with test_tabs
-
-fn open_music() -> BrowserTab {
-  tab = open_tab("/")
-  tab.click("Music")
-  tab
-}
-
-fn plays(tab: BrowserTab) -> List<Text> { tab.texts(css(".entries .badge")) }
 
 test "each passage shows what's allowed, and how often it's played" {
   tab = open_music()
@@ -81,8 +73,7 @@ test "a passage is added, named and removed" {
 test "passages are put in another order" {
   tab = open_music()
   tab.click("Reorder")
-  tab.focus(css("dialog li:first-child button"))
-  for key in ["space", "down", "space"] { tab.press(key) }
+  move_down(tab)
   tab.click("Keep this order")
   expect tab.texts(css(".entries b"))[..3] == ["First theme", "Intro", "Bridge"]
 }
@@ -139,14 +130,6 @@ test "a decimal comma in a list of phrases is refused, with the two ways to writ
   expect tab.has_text(role(:alert), "“7.5”") and tab.has_text(role(:alert), "“7, 5”")
 }
 
-const own_music = "The last walker has their own music"
-
-fn open_chorus() -> BrowserTab {
-  tab = open_with(with_chorus())
-  tab.click("Music")
-  tab
-}
-
 test "her own music is turned on, and entered as the first piece is" {
   tab = open_music()
   expect not tab.is_checked(own_music) and not tab.is_visible("Their piece")
@@ -174,7 +157,7 @@ test "her own music is turned on, and entered as the first piece is" {
 }
 
 test "the break and her lead-in move only her piece" {
-  tab = open_chorus()
+  tab = open_music(with_chorus())
   enter(tab, "Break between the pieces", "120")
   enter(tab, "Music before they enter", "12")
   expect figures(tab) == chorus_figures[..4] + ["3:42.0", "4:00.0", "4:37.0", "6 s"]
@@ -187,7 +170,7 @@ test "the break and her lead-in move only her piece" {
 }
 
 test "turning her music off gives the plan without it, and Undo brings it back for good" {
-  tab = open_chorus()
+  tab = open_music(with_chorus())
   tab.click("Edit Middle")
   tab.click(own_music)
   expect figures(tab) == example_figures and plays(tab).size == 5
@@ -199,7 +182,7 @@ test "turning her music off gives the plan without it, and Undo brings it back f
 }
 
 test "another tab can turn her music off while one of her fields is being typed in" {
-  tab = open_chorus()
+  tab = open_music(with_chorus())
   tab.click("Edit Middle")
   tab.type(each("Name", "Their piece", "Break between the pieces"), "7")
   tab.store(:local, "wedding", json.encode(examples.example()))
@@ -208,7 +191,7 @@ test "another tab can turn her music off while one of her fields is being typed 
 }
 
 test "a passage that's named like one in the other piece is numbered in both" {
-  tab = open_chorus()
+  tab = open_music(with_chorus())
   tab.click("Edit Fanfare")
   enter(tab, "Name", "Intro")
   expect tab.texts(css(".entries b")) == [
@@ -220,10 +203,9 @@ test "a passage that's named like one in the other piece is numbered in both" {
 }
 
 test "her passages are put in another order, and the first piece's stay" {
-  tab = open_chorus()
+  tab = open_music(with_chorus())
   tab.click(hers("Reorder"))
-  tab.focus(css("dialog li:first-child button"))
-  for key in ["space", "down", "space"] { tab.press(key) }
+  move_down(tab)
   tab.click("Keep this order")
   expect tab.texts(css(".entries b"))[..7]
     == ["Intro", "First theme", "Bridge", "Famous variation", "Cadence", "Verse", "Fanfare"]
@@ -231,7 +213,7 @@ test "her passages are put in another order, and the first piece's stay" {
 
 test "the limits on passages and arrangements are each piece's own" {
   // The Chorus has 6 arrangements, and each passage here multiplies that by 6. The example has 12.
-  tab = open_chorus()
+  tab = open_music(with_chorus())
   for added in 1..=4 {
     tab.click(hers("Add a passage"))
     tab.type("Play at most", "6 times")
@@ -239,8 +221,7 @@ test "the limits on passages and arrangements are each piece's own" {
   }
 
   expect tab.has_text(css(".toast"), "too many ways to play it")
-  full = open_with(with_chorus(music: grand_wedding().music))
-  full.click("Music")
+  full = open_music(with_chorus(music: grand_wedding().music))
   expect full.is_disabled(hers("Add a passage"))
     and full.is_enabled(in_row("The piece", "Add a passage"))
 }

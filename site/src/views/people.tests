@@ -1,5 +1,5 @@
 import test_tabs { BrowserTab, css, open_tab, role }
-import ../helpers { enter, example_figures, example_order, figures, order, starts }
+import ../helpers { enter, example_figures, example_order, figures, move_down, order, starts }
 
 with test_tabs
 
@@ -126,8 +126,7 @@ test "two fields that are changed one after the other are both kept" {
 
 fn move_first_down(tab: BrowserTab) {
   tab.click("Change the order")
-  tab.focus(css("dialog li:first-child button"))
-  for key in ["space", "down", "space"] { tab.press(key) }
+  move_down(tab)
 }
 
 test "the order changes only when a new one is agreed" {

@@ -1,6 +1,6 @@
 import test_tabs { BrowserTab, css, open_tab }
 import ../helpers {
-  chorus_figures, enter, example_order, example_without, figures, open_with, order, with_chorus,
+  chorus_figures, enter, example_order, example_skipping, figures, open_with, order, with_chorus,
 }
 
 with test_tabs
@@ -64,7 +64,7 @@ test "her own music is in a saved file" {
 }
 
 test "where a piece begins is in a saved file" {
-  tab = open_with(example_without(1))
+  tab = open_with(example_skipping(passages: 1))
   choose(tab, "Save to a file")
   other = open_tab("/", browser: "phone")
   open_text(other, tab.downloads()[0].text())

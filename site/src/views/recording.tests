@@ -1,6 +1,8 @@
 import json
-import test_tabs { BrowserTab, becomes_true, css, in_row, open_tab, role, wait }
-import ../helpers { hers, open_with, warns_of_sheet, wav, wav_of, with_chorus, with_our_song }
+import test_tabs { BrowserTab, becomes_true, css, in_row, role, wait }
+import ../helpers {
+  hers, move_down, open_music, own_music, warns_of_sheet, wav, wav_of, with_chorus, with_our_song,
+}
 import ../rules/examples
 import ../rules/soundtrack
 import ../rules/units { clock }
@@ -8,23 +10,28 @@ import ../rules/wedding { Wedding }
 
 with test_tabs
 
-fn choose_file(contents: [u8]) -> BrowserTab {
-  tab = open_tab("/")
-  tab.click("Music")
-  tab.add_file("canon.wav", "audio/wav", contents)
-  tab.type(css(".editor input[type=file]"), "canon.wav")
-  tab
+fn editor_of(piece: Str) -> Text { ".piece-editor[aria-label='{piece}']" }
+
+// The file is named after its piece.
+fn choose_file(tab: BrowserTab, piece: Str, contents: [u8]) {
+  tab.add_file("{piece}.wav", "audio/wav", contents)
+  tab.type(css("{editor_of(piece)} input[type=file]"), "{piece}.wav")
 }
 
-fn open_with_recording() -> BrowserTab {
-  tab = choose_file(wav(3))
-  expect becomes_true(10s, () => tab.is_visible("Remove the recording"))
+fn add_recording(tab: BrowserTab, piece: Str, contents: [u8]) {
+  choose_file(tab, piece, contents)
+  expect becomes_true(10s, () => tab.count(css("{editor_of(piece)} .recording")) == 1)
+}
+
+fn open_with_recording(saved: Wedding? = none, piece: Str = "Canon in D") -> BrowserTab {
+  tab = open_music(saved)
+  add_recording(tab, piece, wav(3))
   tab
 }
 
 fn passage_names(tab: BrowserTab) -> List<Text> { tab.texts(css(".entries b")) }
 
-fn is_warning(tab: BrowserTab) -> Bool {
+fn warns_of_recording(tab: BrowserTab) -> Bool {
   tab.texts(css("dialog")).any(words => {
     words.contains("later passages will no longer line up with the recording")
       and words.contains("“can be left out”")
@@ -36,9 +43,8 @@ const example_passages: List<Text> = [
 ]
 
 test "a recording is measured from its first note, and can be played, muted and removed" {
-  tab = choose_file(wav(3))
-  expect becomes_true(10s, () => tab.is_visible("Remove the recording"))
-  expect tab.has_text(css(".recording"), "canon.wav lasts 0:03.0, and your marks cover 1:10.0")
+  tab = open_with_recording()
+  expect tab.has_text(css(".recording"), "Canon in D.wav lasts 0:03.0, and your marks cover 1:10.0")
   tab.click("Play")
   wait(550ms)
   for control in ["Sound", "Sound", "Remove the recording", "Pause"] { tab.click(control) }
@@ -46,7 +52,8 @@ test "a recording is measured from its first note, and can be played, muted and 
 }
 
 test "a file that isn't sound is refused" {
-  tab = choose_file("not music".bytes)
+  tab = open_music()
+  choose_file(tab, "Canon in D", "not music".bytes)
   expect becomes_true(10s, () => tab.is_visible("That file couldn’t be played as sound."))
   expect tab.is_enabled("Use a recording")
 }
@@ -55,7 +62,7 @@ test "with a recording, removing the first passage asks first" {
   tab = open_with_recording()
   tab.click("Edit Intro")
   tab.click("Remove this passage")
-  expect is_warning(tab)
+  expect warns_of_recording(tab)
   tab.click("Cancel")
   expect passage_names(tab) == example_passages and tab.is_disabled("Undo")
   for control in ["Remove this passage", "Remove"] { tab.click(control) }
@@ -78,9 +85,9 @@ test "the last passage goes with no question, and so does any if there's no reco
 test "reordering is warned of only with a recording" {
   tab = open_with_recording()
   tab.click("Reorder")
-  expect is_warning(tab)
+  expect warns_of_recording(tab)
   for control in ["Cancel", "Remove the recording", "Reorder"] { tab.click(control) }
-  expect tab.is_visible("Keep this order") and not is_warning(tab)
+  expect tab.is_visible("Keep this order") and not warns_of_recording(tab)
 }
 
 test "a yes removes nothing if another tab has changed the passages meanwhile" {
@@ -115,12 +122,11 @@ fn carry_out(tab: BrowserTab, change: Edit, at: Int) -> Bool {
     :add_another => tab.click("Add a passage")
     :move_down => {
       tab.click("Reorder")
-      tab.focus(css("dialog li:nth-child({at + 1}) button"))
-      for key in ["space", "down", "space"] { tab.press(key) }
+      move_down(tab, row: at)
     }
   }
 
-  was_warned = is_warning(tab)
+  was_warned = warns_of_recording(tab)
   if tab.count(css("dialog")) > 0 {
     tab.click(if change == :remove { "Remove" } else { "Keep this order" })
   }
@@ -142,33 +148,18 @@ test "there's a warning for just those edits that give a passage another stretch
   }
 }
 
-// The example with the Chorus, and a recording for the piece that has this name.
-fn open_with_recording_of(piece: Str) -> BrowserTab {
-  tab = open_with(with_chorus())
-  tab.click("Music")
-  add_recording(tab, piece, wav(3))
-  tab
-}
-
-fn add_recording(tab: BrowserTab, piece: Str, contents: [u8]) {
-  editor = ".piece-editor[aria-label='{piece}']"
-  tab.add_file("{piece}.wav", "audio/wav", contents)
-  tab.type(css("{editor} input[type=file]"), "{piece}.wav")
-  expect becomes_true(10s, () => tab.count(css("{editor} .recording")) == 1)
-}
-
 test "the warnings about a recording go by the piece that's being changed" {
   set_time_limit(120s)
   recorded = each("Canon in D", "Bridal Chorus")
-  tab = open_with_recording_of(recorded)
+  tab = open_with_recording(with_chorus(), piece: recorded)
   for (piece, field, passage) in [
     ("Canon in D", "The piece", "Bridge"),
     ("Bridal Chorus", "Their piece", "Fanfare"),
   ] {
     tab.click(in_row(field, "Reorder"))
-    expect is_warning(tab) == (piece == recorded)
+    expect warns_of_recording(tab) == (piece == recorded)
     for control in ["Cancel", "Edit {passage}", "Remove this passage"] { tab.click(control) }
-    expect is_warning(tab) == (piece == recorded)
+    expect warns_of_recording(tab) == (piece == recorded)
     if piece == recorded {
       expect tab.is_visible("Remove {passage}?")
       tab.click("Remove")
@@ -180,7 +171,7 @@ test "the warnings about a recording go by the piece that's being changed" {
 }
 
 test "a yes removes nothing if another tab has turned her music off meanwhile" {
-  tab = open_with_recording_of("Bridal Chorus")
+  tab = open_with_recording(with_chorus(), piece: "Bridal Chorus")
   for control in ["Edit Fanfare", "Remove this passage"] { tab.click(control) }
   tab.store(:local, "wedding", json.encode(examples.example()))
   tab.click("Remove")
@@ -189,7 +180,7 @@ test "a yes removes nothing if another tab has turned her music off meanwhile" {
 
 test "each piece has its own recording, and both are played" {
   set_time_limit(120s)
-  tab = open_with_recording_of("Canon in D")
+  tab = open_with_recording(with_chorus(), piece: "Canon in D")
   add_recording(tab, "Bridal Chorus", wav(2))
   expect tab.texts(css(".recording")).map(it => it.cut_text(" from").0) == [
     "Canon in D.wav lasts 0:03.0, and your marks cover 1:10.0",
@@ -199,9 +190,7 @@ test "each piece has its own recording, and both are played" {
   wait(550ms)
 
   // Hers outlasts turning her music off, and removing the other.
-  for control in ["The last walker has their own music", "Remove the recording", "Undo", "Pause"] {
-    tab.click(control)
-  }
+  for control in [own_music, "Remove the recording", "Undo", "Pause"] { tab.click(control) }
 
   expect tab.texts(role(:timer)) == ["0:00.5"]
     and tab.texts(css(".recording b")) == ["Bridal Chorus.wav"]
@@ -210,22 +199,18 @@ test "each piece has its own recording, and both are played" {
 }
 
 test "another plan doesn't get her recording" {
-  tab = open_with_recording_of("Bridal Chorus")
-  for control in ["Plan", "Load the example", "Replace", "The last walker has their own music"] {
-    tab.click(control)
-  }
+  tab = open_with_recording(with_chorus(), piece: "Bridal Chorus")
+  for control in ["Plan", "Load the example", "Replace", own_music] { tab.click(control) }
 
   expect tab.is_visible("Their piece") and tab.count(css(".recording")) == 0
 }
 
 test "one question covers both the recording and the sheet's place in the track" {
-  tab = open_with(with_our_song(skipped: 4))
-  tab.click("Music")
-  add_recording(tab, "Our Song", wav(3))
+  tab = open_with_recording(with_our_song(skipped: 4), piece: "Our Song")
   tab.click(hers("Reorder"))
-  expect is_warning(tab) and warns_of_sheet(tab)
+  expect warns_of_recording(tab) and warns_of_sheet(tab)
   for control in ["Cancel", "Edit Middle", "Remove this passage"] { tab.click(control) }
-  expect is_warning(tab) and warns_of_sheet(tab)
+  expect warns_of_recording(tab) and warns_of_sheet(tab)
   tab.click("Remove")
   expect tab.count(css("dialog")) == 0 and not passage_names(tab).has("Middle")
 }
@@ -234,8 +219,7 @@ test "her song's first note is found after a long silence, or on the right chann
   set_time_limit(120s)
   (buzzes_from, length, first_note) =
     each(([130, 10], 1990, "0:01.0"), ([160, 160], 2140, "0:16.0"), ([1980, 1980], 1980, "0:00.0"))
-  tab = open_with(with_our_song(skipped: 4))
-  tab.click("Music")
+  tab = open_music(with_our_song(skipped: 4))
   add_recording(tab, "Our Song", wav_of(buzzes_from, length))
   expect tab.has_text(css(".recording"), "lasts 3:18.0,")
   expect tab.has_text(css(".recording"), "first note is {first_note} into the file")
@@ -252,8 +236,7 @@ fn expect_first_note(tab: BrowserTab, contents: [u8], first_note: Int, length: I
 test "the first note is where the earliest channel begins, whichever that is and however late" {
   set_time_limit(120s)
   (channels, earliest) = each((1, 0), (2, 0), (2, 1), (6, 2), (6, 5))
-  tab = open_tab("/")
-  tab.click("Music")
+  tab = open_music()
   for start in [0, 7, 99, 100, 101, 149, 151, 613] {
     // The others come in soon after it, or never do.
     buzzes_from =
@@ -264,8 +247,7 @@ test "the first note is where the earliest channel begins, whichever that is and
 
 test "sound is a hundredth of the loudest or more, either way from silence" {
   set_time_limit(120s)
-  tab = open_tab("/")
-  tab.click("Music")
+  tab = open_music()
   for (rest, first_note) in [(126, 0), (127, 20), (129, 20), (130, 0)] {
     expect_first_note(tab, wav_of([20, 20], 50, rest: u8(rest)), first_note, 50)
   }
@@ -274,6 +256,6 @@ test "sound is a hundredth of the loudest or more, either way from silence" {
 test "a piece that's played from the top is warned of its recording, and not of the sheet" {
   tab = open_with_recording()
   for control in ["Edit Intro", "Remove this passage"] { tab.click(control) }
-  expect tab.value("Begin at") == "0:00" and is_warning(tab)
+  expect tab.value("Begin at") == "0:00" and warns_of_recording(tab)
   expect not tab.has_text(css("dialog"), "place in the track")
 }

@@ -1,14 +1,9 @@
-import test_tabs { BrowserTab, css, open_tab, role }
+import test_tabs { BrowserTab, css, role }
+import ../helpers { open_aisle }
 
 with test_tabs
 
 const as_it_was = "0,3500 0,0 15000,0"
-
-fn open_aisle() -> BrowserTab {
-  tab = open_tab("/")
-  tab.click("Aisle")
-  tab
-}
 
 fn drawn(tab: BrowserTab) -> Text { tab.attribute(css(".runner"), "points") else "" }
 

@@ -1,5 +1,5 @@
 import test_tabs { css }
-import ../helpers { figures, one_phrase, open_with, with_chorus }
+import ../helpers { bride_alone, figures, one_phrase, open_with, with_chorus }
 import ../rules/wedding { Wedding }
 
 with test_tabs
@@ -27,9 +27,8 @@ test "each piece that's too short has its own warning" {
 }
 
 test "with nobody ahead of her, the first piece has no entry" {
-  var wedding = with_chorus()
-  for id in 0..6 { wedding.party.remove(id) }
-  expect figures(open_with(wedding)) == ["1:02.0", "57 s", "1:07.0", "1:17.0", "1:54.0", "5 s"]
+  tab = open_with(bride_alone(with_chorus()))
+  expect figures(tab) == ["1:02.0", "57 s", "1:07.0", "1:17.0", "1:54.0", "5 s"]
 }
 
 test "no line of the summary breaks between a figure and its unit" {
