@@ -1,15 +1,17 @@
-import json
 import test_tabs { BrowserTab, css, in_row, open_tab }
 import ./rules/examples
 import ./rules/music { Music, Passage, PhraseLength }
 import ./rules/party { Party, Side, Walker }
+import ./rules/piece { Piece }
+import ./rules/planner { LeadIn }
+import ./rules/saved_wedding
 import ./rules/walk { Pace, Pause, Train }
-import ./rules/wedding { OwnMusic, Piece, Wedding, least_gap, most_gap }
+import ./rules/wedding { OwnMusic, Wedding, least_gap, most_gap }
 
 // Opens the page with this wedding saved in the browser.
 pub fn open_with(saved: Wedding) -> BrowserTab {
   tab = open_tab("/")
-  tab.store(:local, "wedding", json.encode(saved))
+  tab.store(:local, "wedding", saved_wedding.write(saved))
   tab.reload()
   tab
 }
@@ -59,9 +61,28 @@ pub fn with_our_song(skipped: Size = 0) -> Wedding {
   Wedding { ..examples.example(), own_music: OwnMusic { piece } }
 }
 
+// The same wedding, with these parts of its first piece changed.
+pub fn with_first_piece(
+  wedding: Wedding,
+  name: Text? = none,
+  music: Music? = none,
+  lead_in: LeadIn? = none,
+  skipped: Size? = none,
+) -> Wedding {
+  before = wedding.first_piece
+  first_piece = Piece {
+    name: name else before.name,
+    music: music else before.music,
+    lead_in: lead_in else before.lead_in,
+    skipped: skipped else before.skipped,
+  }
+
+  Wedding { ..wedding, first_piece }
+}
+
 // The example, with "Begin at" set past its first few passages.
 pub fn example_skipping(passages: Size = 0) -> Wedding {
-  Wedding { ..examples.example(), skipped: passages }
+  with_first_piece(examples.example(), skipped: passages)
 }
 
 // One of the weddings above, without its six attendants.
@@ -85,15 +106,15 @@ pub fn one_phrase(length: PhraseLength) -> Music { [Passage { name: "Air", phras
 
 // As many people as there can be, and as many times through a passage.
 pub fn grand_wedding() -> Wedding {
+  music = List.filled(16, Passage { name: "", phrases: [20, 20], fewest: 6, most: 6 })
   Wedding {
-    ..examples.example(),
+    ..with_first_piece(examples.example(), music: music),
     party: Party(List.filled_by(30, id => Walker {
       id,
       name: "",
       train: 100 * id,
       side: if id % 2 == 0 { :left } else { :right },
     })),
-    music: List.filled(16, Passage { name: "", phrases: [20, 20], fewest: 6, most: 6 }),
   }
 }
 

@@ -1,8 +1,7 @@
 import test_tabs { BrowserTab, css, open_tab, role, wait }
-import ./helpers { figures, one_phrase, open_with, with_chorus }
+import ./helpers { figures, one_phrase, open_with, with_chorus, with_first_piece }
 import ./rules/examples
 import ./rules/music { Passage }
-import ./rules/wedding { Wedding }
 
 with test_tabs
 
@@ -65,7 +64,9 @@ test "the lanes show each start, and the passages as they're played" {
 
 test "the timeline begins before music that's too short" {
   // The bride takes 30 s, and there should be 5 s of music before she starts.
-  tab = open_with(Wedding { ..examples.blank(), music: [Passage { name: "Air", phrases: [255] }] })
+  tab = open_with(with_first_piece(examples.blank(), music: [
+    Passage { name: "Air", phrases: [255] },
+  ]))
   expect figures(tab) == ["−0:04.5", "−0:04.5", "0:25.5", "9.5 s"]
   expect tab.attribute(css(".lane .passage"), "style") == "left: 15%; width: 85%;"
   expect tab.attribute(css(".ending"), "style") == "left: 100%;"

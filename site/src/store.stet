@@ -2,14 +2,17 @@
 import storage
 import extra/undo
 import ./rules/examples
-import ./rules/wedding { Piece, Wedding }
+import ./rules/piece { Piece }
+import ./rules/saved_wedding { SavedWedding }
+import ./rules/wedding { Wedding }
 
 var history = undo.History<Wedding>.new(200)
 
 // Undoing past another tab's change would erase it.
-live saved = storage.slot("wedding", examples.example(), on.outside_change: @history.clear())
+live saved =
+  storage.slot("wedding", SavedWedding(examples.example()), on.outside_change: @history.clear())
 
-pub live wedding = @saved.value
+pub live wedding = @saved.value.wedding()
 pub live pieces = @wedding.pieces()
 pub live plan = @wedding.plan()
 pub live is_unreadable = @saved.is_unreadable
@@ -21,7 +24,7 @@ pub fn change(make_change: fn(edit Wedding)) {
   make_change(edit next)
   if next == @wedding { return }
   @history.record(@wedding)
-  @saved.set(next)
+  @saved.set(SavedWedding(next))
 }
 
 // A field in the last walker's piece may be left just as her music is turned off.
@@ -33,10 +36,10 @@ pub fn change_piece(piece: Int, make_change: fn(edit Piece)) {
 
 pub fn undo_change() {
   var next = copy @wedding
-  if @history.undo(edit next) { @saved.set(next) }
+  if @history.undo(edit next) { @saved.set(SavedWedding(next)) }
 }
 
 pub fn redo_change() {
   var next = copy @wedding
-  if @history.redo(edit next) { @saved.set(next) }
+  if @history.redo(edit next) { @saved.set(SavedWedding(next)) }
 }

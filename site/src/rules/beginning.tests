@@ -1,7 +1,7 @@
 import ./examples
 
 // Its passages begin at 0:00, 0:08, 0:24, 0:32 and 0:56, and it ends at 1:10.
-fn canon() -> Music { examples.example().music }
+fn canon() -> Music { examples.example().first_piece.music }
 
 fn answer(typed: Str) -> Text {
   skipped = read(canon(), typed) catch refusal { return refusal.reason() }

@@ -1,15 +1,20 @@
-import ../helpers { bride_alone, one_phrase, with_chorus }
+import ../helpers { bride_alone, one_phrase, with_chorus, with_first_piece }
 import ./examples
 import ./music { Passage, PhraseLength }
 import ./party { Party, Walker }
+import ./piece { Piece }
 import ./planner
-import ./wedding { OwnMusic, Piece }
+import ./wedding { OwnMusic }
 
 // The aisle is 15 m, and everyone takes 30 s over it. Each can follow the one before by 5 s.
 fn trio(passages: List<Passage>) -> Wedding {
   names = ["Ann", "Bo", "Cy"]
   party = Party(List.filled_by(3, id => Walker { id, name: names[id], pace: 50, pause: 0 }))
-  Wedding { ..examples.blank(), party, music: passages, lead_in: 0 }
+  Wedding {
+    ..examples.blank(),
+    party,
+    first_piece: Piece { name: "", music: passages, lead_in: 0 },
+  }
 }
 
 test "people who enter before the music are counted from each other" {
@@ -222,7 +227,12 @@ test "a musician and a doorkeeper who follow their sheets bring her in to her ow
 ) {
   passages = List.filled_by(6, at => parts[at].passage(part_names[at]))
   own = OwnMusic { piece: Piece { name: "March", music: passages[3..] }, break_length: 17 * pause }
-  wedding = Wedding { ..trio(passages[..3]), piece: "Suite", entries, own_music: own }
+  wedding = Wedding {
+    ..with_first_piece(trio(passages[..3]), name: "Suite"),
+    entries,
+    own_music: own,
+  }
+
   plan = wedding.plan()
   (_, first_ends) = play_from(for_the_musician(wedding, plan, 0), passages)
   (_, break_words) = about_the_break(wedding, plan).cut_text("a break of ")
@@ -259,7 +269,7 @@ test "a musician who follows the sheet begins at its first cue, and never plays 
     if at < 3 { Passage { ..marked, fewest: marked.most } } else { marked }
   })
 
-  wedding = Wedding { ..trio(passages), skipped, entries }
+  wedding = Wedding { ..with_first_piece(trio(passages), skipped: skipped), entries }
   plan = wedding.plan()
   sheet = for_the_musician(wedding, plan, 0)
   (begins, ending) = play_from(sheet, passages)

@@ -2,7 +2,8 @@
 import ./aisle { Aisle, Point }
 import ./music { Passage }
 import ./party { Party, Walker }
-import ./wedding { OwnMusic, Piece, Wedding }
+import ./piece { Piece }
+import ./wedding { OwnMusic, Wedding }
 
 pub table Shape | label: Str {
   straight      | "Straight"
@@ -24,7 +25,6 @@ pub fn Shape.aisle(self) -> Aisle {
 pub fn example() -> Wedding {
   Wedding {
     title: "Eleanor & Sam",
-    piece: "Canon in D",
     aisle: Shape.side_door.aisle(),
     party: Party([
       Walker { id: 0, name: "Priya", role: "Bridesmaid", pace: 65 },
@@ -35,23 +35,25 @@ pub fn example() -> Wedding {
       Walker { id: 5, name: "Wren", role: "Flower girl", pace: 55, pause: 30 },
       Walker { id: 6, name: "Eleanor", role: "Bride", pace: 50, train: 3200 },
     ]),
-    music: [
-      Passage { name: "Intro", phrases: [80] },
-      Passage { name: "First theme", phrases: [80, 80], most: 3 },
-      Passage { name: "Bridge", phrases: [80], fewest: 0 },
-      Passage { name: "Famous variation", phrases: [80, 80, 80], most: 2 },
-      Passage { name: "Cadence", phrases: [80, 60] },
-    ],
+    first_piece: Piece {
+      name: "Canon in D",
+      music: [
+        Passage { name: "Intro", phrases: [80] },
+        Passage { name: "First theme", phrases: [80, 80], most: 3 },
+        Passage { name: "Bridge", phrases: [80], fewest: 0 },
+        Passage { name: "Famous variation", phrases: [80, 80, 80], most: 2 },
+        Passage { name: "Cadence", phrases: [80, 60] },
+      ],
+    },
   }
 }
 
 pub fn blank() -> Wedding {
   Wedding {
     title: "",
-    piece: "",
     aisle: Shape.straight.aisle(),
     party: Party([Walker { id: 0, name: "", role: "Bride", pace: 50 }]),
-    music: [Passage { name: "Theme", phrases: [80, 80], most: 4 }],
+    first_piece: Piece { name: "", music: [Passage { name: "Theme", phrases: [80, 80], most: 4 }] },
   }
 }
 

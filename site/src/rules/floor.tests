@@ -3,6 +3,7 @@ import ../helpers { AnyGap, Guest, party_of }
 import ./aisle { Aisle, Point }
 import ./music { Passage }
 import ./party { Side }
+import ./piece { Piece }
 import ./plan { Plan }
 import ./route { Route }
 import ./scene { Figure }
@@ -39,10 +40,9 @@ fn wedding_on(floor: Aisle, guests: [Guest], gap: AnyGap) -> Wedding {
   // Counting people in sends each as close behind the last as the plan allows.
   Wedding {
     title: "",
-    piece: "",
     aisle: floor,
     party: party_of(guests),
-    music: [Passage { name: "", phrases: [600] }],
+    first_piece: Piece { name: "", music: [Passage { name: "", phrases: [600] }] },
     gap,
     entries: :counted,
   }

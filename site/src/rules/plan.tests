@@ -1,4 +1,6 @@
-import ../helpers { bride_alone, chorus, example_skipping, one_phrase, with_chorus, with_our_song }
+import ../helpers {
+  bride_alone, chorus, example_skipping, one_phrase, with_chorus, with_first_piece, with_our_song,
+}
 import ./aisle { Aisle, Point }
 import ./examples
 import ./party { Party, Walker }
@@ -49,7 +51,7 @@ test "she enters sooner into a piece that's too short, or before one that's shor
 }
 
 test "a first piece that's too short starts people early, and takes nothing from hers" {
-  plan = Wedding { ..with_chorus(), music: one_phrase(600) }.plan()
+  plan = with_first_piece(with_chorus(), music: one_phrase(600)).plan()
   expect (plan.starts[0], plan.starts[5] + plan.walks[5].settles()) == (-139, 600)
   expect outline(plan) == [(0, 600, -189, 0), (650, 1120, 50, 0)]
   expect plan.starts[6] == 750
@@ -57,14 +59,13 @@ test "a first piece that's too short starts people early, and takes nothing from
 
 test "she waits for someone slow who's further ahead" {
   plan = Wedding {
-    ..with_chorus(),
+    ..with_first_piece(with_chorus(), music: one_phrase(800)),
     aisle: Aisle.through([Point { x: 0, y: 0 }, Point { x: 10_000, y: 0 }]),
     party: Party([
       Walker { id: 0, name: "Ann", pace: 20, pause: 0 },
       Walker { id: 1, name: "Bo", pace: 100, pause: 0 },
       Walker { id: 2, name: "Cy", pace: 50 },
     ]),
-    music: one_phrase(800),
     gap: 500,
     entries: :counted,
   }.plan()
@@ -113,6 +114,6 @@ test "the time that's lost by skipping is found in repeats, as far as they're al
 }
 
 test "skipping in the first piece skips nothing in hers" {
-  plan = Wedding { ..with_chorus(), skipped: 1 }.plan()
+  plan = with_first_piece(with_chorus(), skipped: 1).plan()
   expect plan.pieces.map(piece => piece.plays) == [[0, 2, 1, 2, 1], [1, 1, 1, 1]]
 }

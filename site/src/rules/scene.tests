@@ -54,6 +54,6 @@ test "with nobody ahead of her, both pieces' leftovers are in her lane, and a sh
   var wedding = bride_alone(with_chorus())
   expect leftovers_beside(wedding.plan(), 0)
     == [Span { from: 50, to: 620 }, Span { from: 720, to: 770 }]
-  wedding.music = one_phrase(30)
+  wedding.first_piece.music = one_phrase(30)
   expect leftovers_beside(wedding.plan(), 0) == [Span { from: 130, to: 180 }]
 }

@@ -1,19 +1,15 @@
-import ../helpers { one_phrase, with_chorus, with_our_song }
+import ../helpers { one_phrase, with_chorus, with_first_piece, with_our_song }
 import ./examples
 import ./music { Passage }
-import ./wedding { Wedding }
 
 // The bride needs 35 s, so this is the opening, the theme twice, and the close.
 fn arranged() -> Plan {
-  Wedding {
-    ..examples.blank(),
-    music: [
-      Passage { name: "Opening", phrases: [50] },
-      Passage { name: "Theme", phrases: [60, 70], most: 2 },
-      Passage { name: "Cut", phrases: [900], fewest: 0 },
-      Passage { name: "Close", phrases: [40] },
-    ],
-  }.plan()
+  with_first_piece(examples.blank(), music: [
+    Passage { name: "Opening", phrases: [50] },
+    Passage { name: "Theme", phrases: [60, 70], most: 2 },
+    Passage { name: "Cut", phrases: [900], fewest: 0 },
+    Passage { name: "Close", phrases: [40] },
+  ]).plan()
 }
 
 test "the recording goes back for a repeat, and jumps over a cut" {
@@ -34,7 +30,7 @@ test "only the chimes that are still to come are heard" {
 }
 
 test "the recording is heard in whole passages, as often as they're played" (parts: [Passage; 3]) {
-  plan = Wedding { ..examples.blank(), music: parts.map(part => part) }.plan()
+  plan = with_first_piece(examples.blank(), music: parts.map(part => part)).plan()
   var expected = List<Splice>(), at = 0, offset = 0
   for index, part in parts {
     length = part.phrases.sum()
@@ -74,7 +70,7 @@ test "her recording isn't heard while her music is off" {
 }
 
 test "the note for a short last phrase fades before the break" {
-  plan = Wedding { ..with_chorus(), music: [Passage { name: "", phrases: [900, 5] }] }.plan()
+  plan = with_first_piece(with_chorus(), music: [Passage { name: "", phrases: [900, 5] }]).plan()
   expect phrase_notes(plan, 0, 0).map(it => (it.at, it.length)) == [(0, 20), (900, 5)]
 }
 

@@ -1,4 +1,6 @@
-import ../helpers { bride_alone, example_skipping, one_phrase, with_chorus, with_our_song }
+import ../helpers {
+  bride_alone, example_skipping, one_phrase, with_chorus, with_first_piece, with_our_song,
+}
 import ./aisle { Aisle, Point }
 import ./examples
 import ./music { Passage }
@@ -6,7 +8,7 @@ import ./party { Walker }
 
 // The bride walks alone, and takes 30 s.
 fn with_music(passages: List<Passage>) -> Wedding {
-  Wedding { ..examples.blank(), music: passages, lead_in: 50 }
+  with_first_piece(examples.blank(), music: passages, lead_in: 50)
 }
 
 test "repeats and cuts are spelled out" {
@@ -76,7 +78,7 @@ test "every number of repeats is spelled out" {
 
 test "being counted in is pointed out only to someone who asked for phrases" {
   // The only phrase begins before the lead-in is over, so nobody can wait for one.
-  asked = Wedding { ..examples.example(), music: [Passage { name: "Air", phrases: [3000] }] }
+  asked = with_first_piece(examples.example(), music: [Passage { name: "Air", phrases: [3000] }])
   chosen = Wedding { ..asked, entries: :counted }
   expect cautions(asked, asked.plan()).map(it => it.contains("so they’re counted in")) == [true]
   expect cautions(chosen, chosen.plan()).is_empty()
@@ -107,7 +109,7 @@ test "her piece is named if it's too short, whatever the first has left over" {
 }
 
 test "the first piece is named if it's too short, whatever hers has left over" {
-  wedding = Wedding { ..with_chorus(), music: one_phrase(600) }
+  wedding = with_first_piece(with_chorus(), music: one_phrase(600))
   expect leftovers(wedding) == ["Canon in D is 18.9 s too short.", chorus_leftover]
   expect cautions(wedding, wedding.plan()) == [
     "Canon in D is 18.9 s too short. Even with all the music that’s allowed, Priya has to enter 13.9 s before the music begins. Allow more repeats, quicken a pace or narrow the gap.",
@@ -116,7 +118,7 @@ test "the first piece is named if it's too short, whatever hers has left over" {
 
 test "a warning about one piece doesn't hide one about the other" {
   warnings = [600, 3000].map(length => {
-    wedding = Wedding { ..with_chorus(music: one_phrase(400)), music: one_phrase(length) }
+    wedding = with_first_piece(with_chorus(music: one_phrase(400)), music: one_phrase(length))
     cautions(wedding, wedding.plan()).map(it => copy it.first_bytes(18))
   })
 
@@ -128,7 +130,7 @@ test "with nobody ahead of her, the first piece is measured against its lead-in"
   var wedding = bride_alone(with_chorus())
   expect leftovers(wedding) == ["Canon in D has 57 s left over after its lead-in.", chorus_leftover]
   expect cautions(wedding, wedding.plan()).is_empty()
-  wedding.music = one_phrase(30)
+  wedding.first_piece.music = one_phrase(30)
   expect cautions(wedding, wedding.plan()) == [
     "Canon in D is 2 s too short. Even with all the music that’s allowed, it ends before its lead-in is over. Allow more repeats or shorten the lead-in.",
   ]
@@ -140,9 +142,9 @@ test "passages are told apart across the pieces, and so are the pieces" {
   plan = wedding.plan()
   expect [(0, 0), (0, 1), (1, 0), (1, 1)].map(((piece, at)) => passage_name(plan, piece, at))
     == ["Intro #1", "First theme", "Intro #2", "Passage 7"]
-  wedding.piece = "bridal chorus"
+  wedding.first_piece.name = "bridal chorus"
   expect [0, 1].map(it => piece_name(wedding, it)) == ["bridal chorus #1", "Bridal Chorus #2"]
-  wedding.piece = " "
+  wedding.first_piece.name = " "
   expect [0, 1].map(it => piece_name(wedding, it)) == ["Piece 1", "Bridal Chorus"]
 }
 
@@ -184,12 +186,12 @@ test "the playing begins later than “Begin at” if that passage is left out" 
 }
 
 test "a first piece that's all skipped or left out begins nowhere" {
-  wedding = Wedding {
-    ..bride_alone(with_chorus()),
-    music: examples.example().music[..3],
+  wedding = with_first_piece(
+    bride_alone(with_chorus()),
+    music: examples.example().first_piece.music[..3],
     lead_in: 0,
     skipped: 2,
-  }
+  )
 
   expect arrangement(wedding.plan(), 0) == "Leave out Bridge."
 }
@@ -200,6 +202,6 @@ test "a piece that's too short suggests beginning earlier, only if it could" {
     "Our Song is 24 s too short. Even with all the music that’s allowed, Eleanor has to enter 19 s before the music begins. Allow more repeats or quicken the pace. Or begin earlier in the piece.",
     "Even with all the music that’s allowed, Priya has to enter 6.3 s before the music begins. Allow more repeats, quicken a pace or narrow the gap. Or begin earlier in the piece.",
   ]
-  both = Wedding { ..song, music: one_phrase(600) }
+  both = with_first_piece(song, music: one_phrase(600))
   expect cautions(both, both.plan()).map(it => it.contains("earlier")) == [false, true]
 }

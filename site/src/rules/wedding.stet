@@ -1,10 +1,10 @@
-// Everything that someone enters. This is what's saved, and the plan is worked out from it.
+// Everything that someone enters. The plan is worked out from it.
 import json { Json }
 import ./aisle { Aisle }
-import ./music { Music, is_allowed, written_start }
 import ./party { Party }
+import ./piece { Piece }
 import ./plan { BreakLength, Plan }
-import ./planner { Entries, LeadIn }
+import ./planner { Entries }
 import ./procession { keeps_to, nobody_bunches }
 import ./spacing { is_safe_delay }
 import ./units { Units }
@@ -13,33 +13,22 @@ import ./walk { Walk, feet_at, has_left_aisle, is_settled, tail_at }
 pub const least_gap = 500
 pub const most_gap = 20_000
 
-// "Begin at" is kept as the number of passages before it, so it can't fall partway through one.
-pub data Piece is Json { name: Text, music: Music, lead_in: LeadIn = 50, skipped: Size = 0 }
-  where skipped < music.size
-
-pub fn Piece.begin_at(self) -> Int { written_start(@music, @skipped) }
-
 // It belongs to whoever walks last, and follows the first piece after a break.
 pub data OwnMusic is Json { piece: Piece, break_length: BreakLength = 50 }
 
-// `piece`, `music`, `lead_in` and `skipped` are those of the first piece.
-pub data Wedding is Json {
+pub data Wedding {
   title: Text,
-  piece: Text,
   aisle: Aisle,
   party: Party,
-  music: Music,
+  first_piece: Piece,
+  own_music: OwnMusic? = none,
   gap: Int where least_gap <= it <= most_gap = 2500,
-  lead_in: LeadIn = 50,
   entries: Entries = :on_phrases,
   units: Units = :metric,
-  own_music: OwnMusic? = none,
-  skipped: Size = 0,
-} where skipped < music.size
+}
 
 pub fn Wedding.pieces(self) -> List<Piece> {
-  first = Piece { name: @piece, music: @music, lead_in: @lead_in, skipped: @skipped }
-  if @own_music is some(own) { [first, own.piece] } else { [first] }
+  if @own_music is some(own) { [@first_piece, own.piece] } else { [@first_piece] }
 }
 
 pub fn Wedding.set_piece(edit self, at: Size, changed: Piece) {
@@ -49,12 +38,7 @@ pub fn Wedding.set_piece(edit self, at: Size, changed: Piece) {
     @pieces()[index] == if index == at { changed } else { piece }
   }
 
-  if at == 0 {
-    Piece { name, music, lead_in, skipped } = changed
-    self = Wedding { ..self, piece: name, music, lead_in, skipped }
-  } else if edit @own_music is some(own) {
-    own.piece = changed
-  }
+  if at == 0 { @first_piece = changed } else if edit @own_music is some(own) { own.piece = changed }
 }
 
 pub fn Wedding.walks(self) -> List<Walk> {
@@ -68,19 +52,15 @@ pub fn Wedding.plan(self) -> Plan {
   // The only recursion goes one call deeper for each passage.
   claim never panics except ["deep recursion"]
 
-  claim result.pieces[0].passages == @music and result.pieces[0].lead_in == @lead_in
-  claim result.pieces[0].skipped == @skipped
   claim result.walks == @walks()
-  claim if @own_music is some(own) {
-    result.pieces.size == 2
-      and result.break_length == own.break_length
-      and result.pieces[1].passages == own.piece.music
-      and result.pieces[1].lead_in == own.piece.lead_in
-      and result.pieces[1].skipped == own.piece.skipped
-  } else {
-    result.pieces.size == 1
+  claim result.pieces.size == @pieces().size and every at, entered in @pieces() {
+    played = result.pieces[at]
+    played.passages == entered.music
+      and played.lead_in == entered.lead_in
+      and played.skipped == entered.skipped
   }
 
+  claim if @own_music is some(own) { result.break_length == own.break_length }
   claim planner.enters_as_asked(result.pieces[0], @entries)
   claim every piece in result.pieces {
     planner.takes_least_music(piece) and planner.is_short_only_if_forced(piece)
@@ -101,14 +81,10 @@ pub fn Wedding.plan(self) -> Plan {
     }
   }
 
-  first = planner.plan(@walks(), @music, @lead_in, @entries, skipped: @skipped)
+  first = @first_piece.plan(@walks(), @entries)
   made = if @own_music is some(own) {
     alone = [first.walks[first.walks.size - 1].alone()]
-    Plan.joined(
-      first,
-      own.break_length,
-      planner.plan(alone, own.piece.music, own.piece.lead_in, :counted, skipped: own.piece.skipped),
-    )
+    Plan.joined(first, own.break_length, own.piece.plan(alone, :counted))
   } else {
     Plan(first)
   }

@@ -1,8 +1,10 @@
-import ../helpers { AnyGap, Guest, party_of }
+import ../helpers { AnyGap, Guest, party_of, with_first_piece }
 import ./cues
 import ./examples { Shape }
 import ./music { Passage, PhraseLength }
+import ./planner { LeadIn }
 import ./route { Route }
+import ./saved_wedding
 import ./scene
 import ./shapes
 import ./summary
@@ -26,8 +28,8 @@ fn Own.added_to(self, wedding: Wedding) -> Wedding {
 }
 
 fn wedding_of(shape: Shape, guests: [Guest], parts: [Part], gap: AnyGap) -> Wedding {
-  music = parts.map(part => part.passage())
-  Wedding { title: "", piece: "", aisle: shape.aisle(), party: party_of(guests), music, gap }
+  first_piece = Piece { name: "", music: parts.map(part => part.passage()) }
+  Wedding { title: "", aisle: shape.aisle(), party: party_of(guests), first_piece, gap }
 }
 
 // This goes by where people are drawn, and so checks the route and the places as well as the times.
@@ -133,7 +135,7 @@ test "a least wait allows for someone quick who's further behind" {
   wedding = Wedding {
     ..wedding_of(:straight, guests, [Part { length: 80, can_cut: false, can_repeat: false }], 500),
     aisle: Aisle.through([aisle.Point { x: 0, y: 0 }, aisle.Point { x: 10_000, y: 0 }]),
-    music: [Passage { name: "", phrases: [1200] }],
+    first_piece: Piece { name: "", music: [Passage { name: "", phrases: [1200] }] },
     entries: :counted,
   }
 
@@ -150,7 +152,7 @@ test "any wedding reads back from its file, and has a cue for each person" (
 ) {
   wedding = wedding_of(shape, guests, parts, gap)
   plan = wedding.plan()
-  expect json.try_decode<Wedding>(json.encode(wedding)) == wedding
+  expect saved_wedding.read(saved_wedding.write(wedding)) == wedding
   expect cues.for_the_door(wedding, plan).map(cue => cue.who)
     == ["Walker 1", "Walker 2", "Walker 3"]
   expect cues.for_the_musician(wedding, plan, 0).size
@@ -175,9 +177,8 @@ test "someone who waits for a clear aisle isn't held once it's clear" {
   last = Guest { ..slow, pace: 50 }
   parts = [Part { length: 798, can_cut: false, can_repeat: false }]
   wedding = Wedding {
-    ..wedding_of(:straight, [slow, quick, last], parts, 2500),
+    ..with_first_piece(wedding_of(:straight, [slow, quick, last], parts, 2500), lead_in: 50),
     entries: :counted,
-    lead_in: 50,
   }
 
   expect wedding.plan().starts == [50, 550, 578]
@@ -189,6 +190,8 @@ test "a wedding with everything at its limit is planned, and has its cues" {
   set_time_limit(120s)
   slowest = Guest { pace: 20, train: 10_000, pause: 1200, side: :left, waits: true }
   passage = Passage { name: "", phrases: List.filled(32, 6000), fewest: 6, most: 6 }
+  music = List.filled(15, passage) + [Passage { ..passage, fewest: 0 }]
+  piece = Piece { name: "", music, lead_in: 1200 }
   wedding = Wedding {
     ..wedding_of(
       :straight,
@@ -200,8 +203,7 @@ test "a wedding with everything at its limit is planned, and has its cues" {
       aisle.Point { x: 800_000, y: 1_000_000 },
       aisle.Point { x: 1_000_000, y: 1_000_000 },
     ]),
-    music: List.filled(15, passage) + [Passage { ..passage, fewest: 0 }],
-    lead_in: 1200,
+    first_piece: piece,
   }
 
   // The last passage can be spared, and the bride takes 1,000 s over the 200 m.
@@ -211,78 +213,10 @@ test "a wedding with everything at its limit is planned, and has its cues" {
   expect cues.for_the_musician(wedding, plan, 0).size == 90
   expect summary.cautions(wedding, plan).is_empty()
 
-  piece = Piece { name: "", music: wedding.music, lead_in: 1200 }
   doubled = Wedding { ..wedding, own_music: OwnMusic { piece, break_length: 1200 } }
   longest = doubled.plan()
   expect (longest.ending, longest.starts[29]) == (2 * plan.ending + 1200, longest.ending - 10_000)
   expect cues.for_the_door(doubled, longest).size == 30
   expect [0, 1].map(it => cues.for_the_musician(doubled, longest, it).size) == [90, 90]
   expect summary.cautions(doubled, longest).is_empty()
-}
-
-// A file as the page saved it before there was a second piece, or a "Begin at".
-const saved_file = concat([
-  `{"title":"Ana & Luz","piece":"Air","aisle":{"points":[{"x":0,"y":3000},{"x":0,"y":0},`,
-  `{"x":9000,"y":0}]},"party":{"walkers":[{"id":1,"name":"Bo","role":"Page","pace":60,"train":0,`,
-  `"pause":20,"side":"right","waits_for_clear_aisle":false},{"id":0,"name":"Ana","role":"Bride",`,
-  `"pace":50,"train":3200,"pause":0,"side":"left","waits_for_clear_aisle":true}]},"music":[`,
-  `{"name":"Theme","phrases":[80,95],"fewest":1,"most":4}],"gap":2500,"lead_in":50,`,
-  `"entries":"counted","units":"imperial"}`,
-])
-
-test "a saved file opens with all that's in it" {
-  // Bo takes 20 s and pauses for 2 s, and then Ana takes 24 s, which needs the theme three times.
-  wedding = json.decode<Wedding>(saved_file)
-  expect (wedding.plan().starts, wedding.plan().ending) == ([65, 285], 525)
-  expect json.encode(wedding).bytes == concat([saved_file[..saved_file.size - 1], `,"skipped":0}`])
-}
-
-const saved_with_own_music = concat([
-  saved_file[..saved_file.size - 1],
-  `,"own_music":{"piece":{"name":"March","music":[{"name":"Verse","phrases":[100],"fewest":1,`,
-  `"most":3}],"lead_in":20},"break_length":70}}`,
-])
-
-test "a saved file opens with the last walker's own music" {
-  // Bo is in place after 24.4 s, and the theme twice is 35 s. Ana's 24 s need three verses.
-  wedding = json.decode<Wedding>(saved_with_own_music)
-  expect (wedding.plan().starts, wedding.plan().ending) == ([106, 480], 720)
-  expect json.encode(wedding).bytes == saved_with_own_music.replace(
-    `},"break_length":70}}`,
-    `,"skipped":0},"break_length":70},"skipped":0}`,
-  )
-}
-
-// A file as the page saves it, with every part of the format.
-const saved_partway = saved_with_own_music
-  .replace(`"music":[`, `"music":[{"name":"Intro","phrases":[70],"fewest":1,"most":1},`)
-  .replace(`},"break_length":70}}`, `,"skipped":1},"break_length":70},"skipped":1}`)
-
-test "a saved file opens with each piece's “Begin at”, unless that leaves nothing to play" {
-  wedding = json.decode<Wedding>(saved_partway)
-  expect wedding.pieces().map(piece => piece.begin_at()) == [70, 70]
-  expect (wedding.plan().starts, wedding.plan().ending) == ([106, 480], 720)
-  expect json.encode(wedding).bytes == saved_partway
-  for before in [`20,"skipped":`, `70},"skipped":`] {
-    past_the_end = saved_partway.replace("{before}1", "{before}2")
-    expect json.try_decode<Wedding>(past_the_end.utf8_lossy()) is none
-  }
-}
-
-test "a damaged file is refused, or else has a plan, its sheets and a floor" {
-  file = each(saved_file, saved_with_own_music, saved_partway)
-  for at in 0..file.size {
-    for instead in ["", "0", "9", "99999", "-"] {
-      damaged = concat([file[..at], instead, file[at + 1..]])
-      wedding = json.try_decode<Wedding>(damaged.utf8_lossy()) else continue
-      plan = wedding.plan()
-      expect cues.for_the_door(wedding, plan).size == 2
-      expect every piece in 0..plan.pieces.size {
-        cues.for_the_musician(wedding, plan, piece).size >= 1
-      }
-
-      expect summary.cautions(wedding, plan).is_empty() == plan.pieces.all(it => it.leftover() >= 0)
-      expect shapes.frame_for(wedding, 0.0).em() > 0.0
-    }
-  }
 }

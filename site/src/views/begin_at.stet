@@ -2,9 +2,10 @@
 import widgets/toasts
 import ../rules/beginning { Refusal }
 import ../rules/music { Music, written_start }
+import ../rules/piece { Piece }
 import ../rules/summary
 import ../rules/units { clock }
-import ../rules/wedding { Piece }
+import ../rules/wedding
 import ../store
 import ./entry { EntryInput, entry }
 import ./fields { Note }

@@ -1,10 +1,10 @@
-import json
 import test_tabs { BrowserTab, css, in_row, role, wait }
 import ../helpers {
   bride_alone, chorus_figures, enter, example_figures, example_skipping, figures, hers, move_down,
   open_music, open_with, plays, warns_of_sheet, with_chorus, with_our_song,
 }
 import ../rules/examples
+import ../rules/saved_wedding
 
 with test_tabs
 
@@ -91,7 +91,7 @@ test "an empty field means the top of the piece, and Undo brings the time back f
 test "another tab can shorten or take away her song while its time is being typed" {
   tab = open_music(with_our_song())
   tab.type(hers("Begin at"), "3:00")
-  other = json.encode(each(examples.example(), with_chorus()))
+  other = saved_wedding.write(each(examples.example(), with_chorus()))
   tab.store(:local, "wedding", other)
   tab.click("People")
   expect tab.stored(:local, "wedding") == other and tab.is_disabled("Undo")

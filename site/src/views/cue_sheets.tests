@@ -1,7 +1,7 @@
 import test_tabs { BrowserTab, css, open_tab }
 import ../helpers {
   bride_alone, enter, example_skipping, grand_wedding, one_phrase, open_with, own_music,
-  with_chorus, with_our_song,
+  with_chorus, with_first_piece, with_our_song,
 }
 import ../rules/examples
 import ../rules/wedding { Wedding }
@@ -211,8 +211,8 @@ test "both sheets have each piece's leftover, or a warning that it's too short" 
 }
 
 test "a first piece that's all left out has no cues" {
-  var wedding = Wedding { ..bride_alone(with_chorus(music: one_phrase(300))), lead_in: 0 }
-  wedding.music = [wedding.music[2]]
+  var wedding = with_first_piece(bride_alone(with_chorus(music: one_phrase(300))), lead_in: 0)
+  wedding.first_piece.music = [wedding.first_piece.music[2]]
   tab = open_sheets(wedding)
   expect tab.is_visible("None of it is played.") and tab.count(css(".music-cues")) == 1
   expect door_column(tab, "Send them") == ["When the musician is ready"]

@@ -1,10 +1,10 @@
-import json
 import test_tabs { css, in_row, role }
 import ../helpers {
   chorus_figures, enter, example_figures, figures, grand_wedding, hers, move_down, open_music,
   own_music, plays, starts, with_chorus,
 }
 import ../rules/examples
+import ../rules/saved_wedding
 
 with test_tabs
 
@@ -153,7 +153,7 @@ test "her own music is turned on, and entered as the first piece is" {
 
   expect figures(tab) == chorus_figures
   expect plays(tab) == ["×1", "×3", "×1", "×1", "×1", "×1", "×1", "×1", "×1"]
-  expect tab.stored(:local, "wedding") == json.encode(with_chorus())
+  expect tab.stored(:local, "wedding") == saved_wedding.write(with_chorus())
 }
 
 test "the break and her lead-in move only her piece" {
@@ -185,7 +185,7 @@ test "another tab can turn her music off while one of her fields is being typed 
   tab = open_music(with_chorus())
   tab.click("Edit Middle")
   tab.type(each("Name", "Their piece", "Break between the pieces"), "7")
-  tab.store(:local, "wedding", json.encode(examples.example()))
+  tab.store(:local, "wedding", saved_wedding.write(examples.example()))
   tab.click("People")
   expect figures(tab) == example_figures and tab.is_disabled("Undo")
 }
@@ -221,7 +221,7 @@ test "the limits on passages and arrangements are each piece's own" {
   }
 
   expect tab.has_text(css(".toast"), "too many ways to play it")
-  full = open_music(with_chorus(music: grand_wedding().music))
+  full = open_music(with_chorus(music: grand_wedding().first_piece.music))
   expect full.is_disabled(hers("Add a passage"))
     and full.is_enabled(in_row("The piece", "Add a passage"))
 }

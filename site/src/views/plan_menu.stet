@@ -1,13 +1,13 @@
 // Starting afresh, and keeping a plan in a file, which is how a dressmaker has one for each client.
 import browser
 import icons { Icon }
-import json
 import uploads
 import widgets/dialog
 import widgets/menus
 import widgets/toasts
 import ../playhead
 import ../rules/examples
+import ../rules/saved_wedding
 import ../rules/wedding { Wedding }
 import ../speaker
 import ../store
@@ -61,9 +61,7 @@ action open_file(file: File) {
   queue if running
 
   text = if Files.size(file) <= largest_file { await Files.read_text(file) } else { none }
-  if text is some(saved) and json.try_decode<Wedding>(saved) is some(opened) {
-    return start_from(opened)
-  }
+  if text is some(saved) and saved_wedding.read(saved) is some(opened) { return start_from(opened) }
 
   toasts.show("That file isn’t a plan that was saved from this page.", kind: :error)
 }
@@ -71,5 +69,5 @@ action open_file(file: File) {
 fn save_file() {
   menus.close_popover()
   title = if store.wedding.title.is_blank() { "Procession" } else { store.wedding.title }
-  Files.download(File([json.encode(store.wedding)], "{title}.json"))
+  Files.download(File([saved_wedding.write(store.wedding)], "{title}.json"))
 }

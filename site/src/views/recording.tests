@@ -1,9 +1,10 @@
-import json
 import test_tabs { BrowserTab, becomes_true, css, in_row, role, wait }
 import ../helpers {
-  hers, move_down, open_music, own_music, warns_of_sheet, wav, wav_of, with_chorus, with_our_song,
+  hers, move_down, open_music, own_music, warns_of_sheet, wav, wav_of, with_chorus,
+  with_first_piece, with_our_song,
 }
 import ../rules/examples
+import ../rules/saved_wedding
 import ../rules/soundtrack
 import ../rules/units { clock }
 import ../rules/wedding { Wedding }
@@ -94,7 +95,11 @@ test "a yes removes nothing if another tab has changed the passages meanwhile" {
   tab = open_with_recording()
   for control in ["Edit Intro", "Remove this passage"] { tab.click(control) }
   example = examples.example()
-  tab.store(:local, "wedding", json.encode(Wedding { ..example, music: example.music[2..] }))
+  tab.store(
+    :local,
+    "wedding",
+    saved_wedding.write(with_first_piece(example, music: example.first_piece.music[2..])),
+  )
   tab.click("Remove")
   expect passage_names(tab) == example_passages[2..]
   expect tab.has_text(css(".toast"), "none was removed")
@@ -105,7 +110,7 @@ fn stretches(wedding: Wedding) -> Map<Text, Int> {
   plan = wedding.plan()
   var found = Map<Text, Int>()
   for at, splice in soundtrack.splices(plan, 0, 0) {
-    found[wedding.music[plan.pieces[0].rounds()[at].passage].name] = splice.offset
+    found[wedding.first_piece.music[plan.pieces[0].rounds()[at].passage].name] = splice.offset
   }
 
   found
@@ -141,8 +146,8 @@ test "there's a warning for just those edits that give a passage another stretch
   before = stretches(examples.example())
   for at in 0..if change == :move_down { 4 } else { 5 } {
     was_warned = carry_out(tab, change, at)
-    saved = tab.stored(:local, "wedding") else json.encode(examples.example())
-    after = stretches(json.decode<Wedding>(saved))
+    saved = tab.stored(:local, "wedding") else saved_wedding.write(examples.example())
+    after = stretches(saved_wedding.read(saved) else panic("the plan can't be read"))
     expect was_warned == after.any((name, offset) => (before.get(name) else offset) != offset)
     if tab.is_enabled("Undo") { tab.click("Undo") }
   }
@@ -173,7 +178,7 @@ test "the warnings about a recording go by the piece that's being changed" {
 test "a yes removes nothing if another tab has turned her music off meanwhile" {
   tab = open_with_recording(with_chorus(), piece: "Bridal Chorus")
   for control in ["Edit Fanfare", "Remove this passage"] { tab.click(control) }
-  tab.store(:local, "wedding", json.encode(examples.example()))
+  tab.store(:local, "wedding", saved_wedding.write(examples.example()))
   tab.click("Remove")
   expect passage_names(tab) == example_passages and tab.has_text(css(".toast"), "none was removed")
 }

@@ -1,6 +1,5 @@
 import test_tabs { css }
-import ../helpers { bride_alone, figures, one_phrase, open_with, with_chorus }
-import ../rules/wedding { Wedding }
+import ../helpers { bride_alone, figures, one_phrase, open_with, with_chorus, with_first_piece }
 
 with test_tabs
 
@@ -18,7 +17,7 @@ test "each piece has its repeats, its times and its leftover" {
 }
 
 test "each piece that's too short has its own warning" {
-  tab = open_with(Wedding { ..with_chorus(music: one_phrase(300)), music: one_phrase(600) })
+  tab = open_with(with_first_piece(with_chorus(music: one_phrase(300)), music: one_phrase(600)))
   expect figures(tab)
     == ["−0:13.9", "1:00.0", "1:00.0", "18.9 s", "1:12.0", "1:05.0", "1:42.0", "12 s"]
   expect tab.texts(css(".verdict .short dt")) == ["Too short by", "Too short by"]
