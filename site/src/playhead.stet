@@ -1,4 +1,5 @@
 // The moment of the procession that's on show, and playing it through.
+import ./rules/piece { WhichPiece }
 import ./rules/scene
 import ./rules/soundtrack
 import ./speaker
@@ -57,10 +58,10 @@ task accompany {
     @is_muted,
     @speed,
     store.plan,
-    speaker.recordings.map((piece, recording) => (piece, recording.name))
+    speaker.recordings.map((which, recording) => (which, recording.name))
 
   if not @is_playing or @is_muted { return speaker.stop() }
-  recorded: List<Int> = if @speed == 1 { speaker.recordings.keys() } else { [] }
+  recorded: List<WhichPiece> = if @speed == 1 { speaker.recordings.keys() } else { [] }
   (chimes, splices) = soundtrack.sounds(store.plan, recorded, @tick)
   speaker.play(chimes, splices, @now, speed: @speed)
 }

@@ -1,5 +1,6 @@
 // The page's sound, and the recordings that someone has chosen. A recording never leaves the tab.
 import browser
+import ./rules/piece { WhichPiece }
 import ./rules/soundtrack { Chime, Splice }
 
 // This is a share of the loudest sound that a file can hold.
@@ -13,8 +14,7 @@ pub fn Recording.first_note(self) -> Int { ticks_in(@silence) }
 
 fn ticks_in(seconds: F64) -> Int { (seconds * 10.0).round().to_int_clamped() }
 
-// Each is kept under the number of its piece.
-pub var recordings = Map<Int, Recording>()
+pub var recordings = Map<WhichPiece, Recording>()
 
 // A browser allows sound only after a click or a key press, so this is made when it's first needed.
 var audio: AudioContext? = none
@@ -28,12 +28,12 @@ fn context() -> AudioContext? {
 }
 
 // Returns false if the browser can't play the file.
-pub fn load(piece: Int, file: File) -> Bool {
+pub fn load(which: WhichPiece, file: File) -> Bool {
   decoder = OfflineAudioContext(2, 1, 44_100)
   sound = await decoder.decode_audio_data(await file.array_buffer()) catch _ { return false }
   silence = leading_silence(sound)
   length = ticks_in(sound.duration - silence)
-  @recordings[piece] = Recording { name: Files.name(file), sound, silence, length }
+  @recordings[which] = Recording { name: Files.name(file), sound, silence, length }
   true
 }
 
@@ -56,7 +56,7 @@ fn leading_silence(sound: AudioBuffer) -> F64 {
   0.0
 }
 
-pub fn forget_recording(piece: Int) { _ = @recordings.swap_remove(piece) }
+pub fn forget_recording(which: WhichPiece) { _ = @recordings.swap_remove(which) }
 
 pub fn forget_recordings() { @recordings = Map() }
 
@@ -77,7 +77,7 @@ pub fn play(chimes: [Chime], splices: [Splice], now: F64, speed: Int = 1) {
   }
 
   for splice in splices {
-    source = @recordings.get(splice.piece) else panic("only a piece with a recording is spliced")
+    source = @recordings.get(splice.which) else panic("only a piece with a recording is spliced")
     stretch = AudioBufferSourceNode(player, buffer: source.sound)
     stretch.connect(out)
     at = began + seconds_until(splice.at, now, speed)

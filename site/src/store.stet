@@ -2,7 +2,7 @@
 import storage
 import extra/undo
 import ./rules/examples
-import ./rules/piece { Piece }
+import ./rules/piece { Piece, WhichPiece }
 import ./rules/saved_wedding { SavedWedding }
 import ./rules/wedding { Wedding }
 
@@ -13,7 +13,6 @@ live saved =
   storage.slot("wedding", SavedWedding(examples.example()), on.outside_change: @history.clear())
 
 pub live wedding = @saved.value.wedding()
-pub live pieces = @wedding.pieces()
 pub live plan = @wedding.plan()
 pub live is_unreadable = @saved.is_unreadable
 pub live can_undo = @history.can_undo()
@@ -28,10 +27,10 @@ pub fn change(make_change: fn(edit Wedding)) {
 }
 
 // A field in the last walker's piece may be left just as her music is turned off.
-pub fn change_piece(piece: Int, make_change: fn(edit Piece)) {
-  var next = copy (@pieces.get(piece) else return)
+pub fn change_piece(which: WhichPiece, make_change: fn(edit Piece)) {
+  var next = copy (@wedding.piece(which) else return)
   make_change(edit next)
-  change(it => it.set_piece(piece, next))
+  change(it => it.set_piece(which, next))
 }
 
 pub fn undo_change() {

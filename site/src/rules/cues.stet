@@ -1,6 +1,7 @@
 // The words on the two cue sheets.
 import fields
 import ./music { Phrase }
+import ./piece { WhichPiece }
 import ./plan { Plan }
 import ./summary { passage_name, phrase_name, piece_name, round_name }
 import ./units { clock, seconds }
@@ -40,7 +41,7 @@ pub fn for_the_door(wedding: Wedding, plan: Plan) -> List<DoorCue> {
   // The door is told of each wait for a clear aisle. The first walker has nobody to wait for, and
   // one with her own music waits for more than that.
   claim every at in 1..result.size {
-    if wedding.party.walkers[at].waits_for_clear_aisle and plan.piece_for(at) == 0 {
+    if wedding.party.walkers[at].waits_for_clear_aisle and plan.piece_for(at) == :first {
       result[at].ahead == wait_for_clear_aisle
     }
   }
@@ -48,15 +49,15 @@ pub fn for_the_door(wedding: Wedding, plan: Plan) -> List<DoorCue> {
   claim if plan.has_own_music() { result[result.size - 1].ahead == wait_for_everyone }
 
   List.filled_by(plan.starts.size, at => {
-    piece = plan.piece_for(at)
-    phrase = music.phrase_at(plan.pieces[piece].phrases, plan.starts[at] - plan.first_notes[piece])
+    which = plan.piece_for(at)
+    phrase = music.phrase_at(plan.played(which).phrases, plan.starts[at] - plan.first_note(which))
     (who, role) = (wedding.party.name(at), wedding.party.walkers[at].role.trim())
     DoorCue {
       number: at + 1,
       time: clock(plan.starts[at]),
       who,
       role: if role == who { "" } else { role },
-      listen_for: what_is_heard(wedding, plan, piece, phrase),
+      listen_for: what_is_heard(wedding, plan, which, phrase),
       send: when_to_send(wedding, plan, at, phrase),
       least_wait: if at == 0 { "" } else { after_leader(wedding, at, plan.least_waits[at]) },
       ahead: who_is_ahead(wedding, plan, at),
@@ -64,16 +65,16 @@ pub fn for_the_door(wedding: Wedding, plan: Plan) -> List<DoorCue> {
   })
 }
 
-fn what_is_heard(wedding: Wedding, plan: Plan, piece: Int, phrase: Phrase?) -> Text {
-  heard = phrase.map(it => phrase_name(plan, piece, it))
-  if piece == 0 { return heard else "No music yet" }
-  name = piece_name(wedding, piece)
+fn what_is_heard(wedding: Wedding, plan: Plan, which: WhichPiece, phrase: Phrase?) -> Text {
+  heard = phrase.map(it => phrase_name(plan, which, it))
+  if which == :first { return heard else "No music yet" }
+  name = piece_name(wedding, which)
   heard.map(it => "{name}: {it}") else "The silence before {name}"
 }
 
 fn when_to_send(wedding: Wedding, plan: Plan, at: Int, phrase: Phrase?) -> Text {
-  piece = plan.piece_for(at)
-  start = plan.starts[at] - plan.first_notes[piece]
+  which = plan.piece_for(at)
+  start = plan.starts[at] - plan.first_note(which)
   if phrase is some(heard) {
     return if heard.start == start {
       "As it begins"
@@ -82,8 +83,8 @@ fn when_to_send(wedding: Wedding, plan: Plan, at: Int, phrase: Phrase?) -> Text 
     }
   }
 
-  if piece == 1 {
-    return after_first_piece(wedding, plan, plan.starts[at] - plan.last_note(0))
+  if which == :hers {
+    return after_first_piece(wedding, plan, plan.starts[at] - plan.last_note(:first))
   }
 
   if at == 0 { return "{seconds(-start)} before the first note" }
@@ -92,8 +93,8 @@ fn when_to_send(wedding: Wedding, plan: Plan, at: Int, phrase: Phrase?) -> Text 
 
 fn after_first_piece(wedding: Wedding, plan: Plan, ticks: Int) -> Text {
   // With nobody ahead and no lead-in, all of it may be left out, and then there's no end to hear.
-  if plan.last_note(0) == 0 { return "When the musician is ready" }
-  name = piece_name(wedding, 0)
+  if plan.last_note(:first) == 0 { return "When the musician is ready" }
+  name = piece_name(wedding, :first)
   if ticks == 0 { "As {name} ends" } else { "{seconds(ticks)} after {name} ends" }
 }
 
@@ -102,7 +103,7 @@ fn after_leader(wedding: Wedding, at: Int, ticks: Int) -> Text {
 }
 
 fn who_is_ahead(wedding: Wedding, plan: Plan, at: Int) -> Text {
-  if plan.piece_for(at) == 1 { return wait_for_everyone }
+  if plan.piece_for(at) == :hers { return wait_for_everyone }
   if at == 0 { return "The aisle is empty" }
   if wedding.party.walkers[at].waits_for_clear_aisle { return wait_for_clear_aisle }
   (name, leader) = (wedding.party.name(at - 1), plan.walks[at - 1])
@@ -113,65 +114,65 @@ fn who_is_ahead(wedding: Wedding, plan: Plan, at: Int) -> Text {
 }
 
 pub fn about_the_break(wedding: Wedding, plan: Plan) -> Text {
-  (first, own) = (piece_name(wedding, 0), piece_name(wedding, 1))
-  "{first} ends at {clock(plan.last_note(0))}, and there’s a break of {seconds(plan.break_length)} before {own}."
+  (first, own) = (piece_name(wedding, :first), piece_name(wedding, :hers))
+  "{first} ends at {clock(plan.last_note(:first))}, and there’s a break of {seconds(plan.break_length())} before {own}."
 }
 
 // How the musician knows when to begin a piece, and its repeats and cuts in brief.
-pub fn opening(wedding: Wedding, plan: Plan, piece: Int) -> Text {
+pub fn opening(wedding: Wedding, plan: Plan, which: WhichPiece) -> Text {
   // Her piece's first note is a time on the sheet's clock, which mustn't pass for a place in it.
-  claim if piece == 1 {
-    result.starts_with("Come in at {clock(plan.first_notes[1])} on this sheet’s clock, ")
+  claim if which == :hers {
+    result.starts_with("Come in at {clock(plan.first_note(:hers))} on this sheet’s clock, ")
   }
 
-  "{when_to_begin(wedding, plan, piece)} {summary.arrangement(plan, piece)}"
+  "{when_to_begin(wedding, plan, which)} {summary.arrangement(plan, which)}"
 }
 
-fn when_to_begin(wedding: Wedding, plan: Plan, piece: Int) -> Text {
-  walker = plan.first_to_enter(piece)
+fn when_to_begin(wedding: Wedding, plan: Plan, which: WhichPiece) -> Text {
+  walker = plan.first_to_enter(which)
     else return "Begin when the door is ready. Nobody enters to this piece."
-  (first, start) = (wedding.party.name(walker), plan.pieces[piece].starts[0])
-  begin = if piece == 0 {
+  (first, start) = (wedding.party.name(walker), plan.played(which).starts[0])
+  begin = if which == :first {
     "Begin"
   } else {
-    "Come in at {clock(plan.first_notes[piece])} on this sheet’s clock,"
+    "Come in at {clock(plan.first_note(which))} on this sheet’s clock,"
   }
 
   if start < 0 { return "{begin} {seconds(-start)} after {first} enters." }
   if start == 0 { return "{begin} as {first} enters." }
-  signal = if piece == 0 { "when the door is ready" } else { "as the break ends" }
+  signal = if which == :first { "when the door is ready" } else { "as the break ends" }
   "{begin} {signal}, and {first} enters after {seconds(start)}."
 }
 
 // There's a cue for each time through each passage of the piece.
-pub fn for_the_musician(wedding: Wedding, plan: Plan, piece: Int) -> List<MusicCue> {
-  claim result.size == plan.pieces[piece].rounds().size
-    and every at, round in plan.pieces[piece].rounds() {
+pub fn for_the_musician(wedding: Wedding, plan: Plan, which: WhichPiece) -> List<MusicCue> {
+  claim result.size == plan.played(which).rounds().size
+    and every at, round in plan.played(which).rounds() {
       (result[at].play, result[at].time)
-        == (round_name(plan, piece, round), clock(plan.first_notes[piece] + round.start))
+        == (round_name(plan, which, round), clock(plan.first_note(which) + round.start))
     }
 
-  rounds = plan.pieces[piece].rounds()
+  rounds = plan.played(which).rounds()
   List.filled_by(rounds.size, at => {
     round = rounds[at]
-    start = plan.first_notes[piece] + round.start
-    length = plan.pieces[piece].passages[round.passage].length()
+    start = plan.first_note(which) + round.start
+    length = plan.played(which).passages[round.passage].length()
     MusicCue {
       time: clock(start),
-      play: round_name(plan, piece, round),
+      play: round_name(plan, which, round),
       length: seconds(length),
       entering: entering(wedding, plan, start, start + length),
       then: match rounds.get(at + 1) {
-        some(next) => moving_on(plan, piece, round.passage, next.passage)
-        none => closing(wedding, plan, piece)
+        some(next) => moving_on(plan, which, round.passage, next.passage)
+        none => closing(wedding, plan, which)
       },
     }
   })
 }
 
-fn closing(wedding: Wedding, plan: Plan, piece: Int) -> Text {
-  end = "End at {clock(plan.last_note(piece))}"
-  if piece < plan.pieces.size - 1 { return "{end}, for the break" }
+fn closing(wedding: Wedding, plan: Plan, which: WhichPiece) -> Text {
+  end = "End at {clock(plan.last_note(which))}"
+  if which != plan.last_piece() { return "{end}, for the break" }
   "{end}, as {wedding.party.name(plan.starts.size - 1)} reaches the front"
 }
 
@@ -184,7 +185,7 @@ fn entering(wedding: Wedding, plan: Plan, from: Int, to: Int) -> Text {
   found.join(", ")
 }
 
-fn moving_on(plan: Plan, piece: Int, from: Int, to: Int) -> Text {
+fn moving_on(plan: Plan, which: WhichPiece, from: Int, to: Int) -> Text {
   if to == from { return "Repeat" }
-  if to == from + 1 { "Go on" } else { "Cut to {passage_name(plan, piece, to)}" }
+  if to == from + 1 { "Go on" } else { "Cut to {passage_name(plan, which, to)}" }
 }

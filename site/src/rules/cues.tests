@@ -24,7 +24,7 @@ test "people who enter before the music are counted from each other" {
     ["−0:03.0", "No music yet", "5 s after Ann"],
     ["0:02.0", "Air, phrase 1", "2 s after it begins"],
   ]
-  expect opening(wedding, wedding.plan(), 0)
+  expect opening(wedding, wedding.plan(), :first)
     == "Begin 8 s after Ann enters. Play the music as written."
 }
 
@@ -37,9 +37,10 @@ test "the musician is told of cuts at the start, in the middle and at the end" {
     Passage { name: "Hymn", phrases: [300] },
     Passage { ..spare, name: "Coda" },
   ])
-  expect opening(wedding, wedding.plan(), 0)
+  expect opening(wedding, wedding.plan(), :first)
     == "Begin as Ann enters. Leave out Intro. Leave out Spare. Leave out Coda."
-  expect for_the_musician(wedding, wedding.plan(), 0).map(cue => [cue.play, cue.entering, cue.then])
+  expect for_the_musician(wedding, wedding.plan(), :first)
+      .map(cue => [cue.play, cue.entering, cue.then])
     == [
       ["Air", "Ann at 0:00.0, Bo at 0:05.0", "Cut to Hymn"],
       ["Hymn", "Cy at 0:10.0", "End at 0:40.0, as Cy reaches the front"],
@@ -55,7 +56,7 @@ test "someone who waits for a clear aisle sees that it's clear" {
 
 test "a fifth and a sixth time through are on both sheets" {
   wedding = trio([Passage { name: "Round", phrases: [30, 20], fewest: 6, most: 6 }])
-  expect for_the_musician(wedding, wedding.plan(), 0)[3..]
+  expect for_the_musician(wedding, wedding.plan(), :first)[3..]
       .map(cue => [cue.play, cue.time, cue.then])
     == [
       ["Round (4th time)", "0:15.0", "Repeat"],
@@ -127,7 +128,7 @@ test "a musician and a doorkeeper who follow their sheets carry out the plan" (
   passages = List.filled_by(3, at => parts[at].passage(part_names[at]))
   wedding = Wedding { ..trio(passages), gap: 500 + 2900 * gap, entries }
   plan = wedding.plan()
-  (begins, ending) = play_from(for_the_musician(wedding, plan, 0), passages)
+  (begins, ending) = play_from(for_the_musician(wedding, plan, :first), passages)
 
   var sent = List<Int>()
   for at, cue in for_the_door(wedding, plan) {
@@ -169,7 +170,7 @@ test "passages that share a name are told apart on both sheets" {
     Passage { name: "Chorus", phrases: [900], fewest: 0 },
     Passage { ..verse, name: "verse ", phrases: [300] },
   ])
-  expect for_the_musician(wedding, wedding.plan(), 0).map(cue => [cue.play, cue.then])[0]
+  expect for_the_musician(wedding, wedding.plan(), :first).map(cue => [cue.play, cue.then])[0]
     == ["Verse #1", "Cut to verse #2"]
   expect for_the_door(wedding, wedding.plan()).map(cue => cue.listen_for)
     == ["Verse #1, phrase 1", "Verse #1, phrase 2", "verse #2"]
@@ -179,7 +180,8 @@ test "people who share a name, or have only a role, are told apart on both sheet
   var wedding = trio([Passage { name: "Air", phrases: [320] }])
   wedding.party.update(Walker { ..wedding.party.walkers[0], name: "", role: "Bridesmaid" })
   wedding.party.update(Walker { ..wedding.party.walkers[1], name: "", role: "Bridesmaid" })
-  expect opening(wedding, wedding.plan(), 0).starts_with("Begin 8 s after Bridesmaid #1 enters.")
+  expect opening(wedding, wedding.plan(), :first)
+    .starts_with("Begin 8 s after Bridesmaid #1 enters.")
   expect for_the_door(wedding, wedding.plan()).map(cue => cue.who)
     == ["Bridesmaid #1", "Bridesmaid #2", "Cy"]
 }
@@ -189,9 +191,9 @@ test "if she enters in silence, her cue counts from the end of the first piece" 
   cue = for_the_door(wedding, wedding.plan())[6]
   expect [cue.time, cue.listen_for, cue.send]
     == ["1:47.0", "The silence before Bridal Chorus", "5 s after Canon in D ends"]
-  expect opening(wedding, wedding.plan(), 1)
+  expect opening(wedding, wedding.plan(), :hers)
     == "Come in at 1:54.0 on this sheet’s clock, 7 s after Eleanor enters. Play the music as written."
-  expect for_the_musician(wedding, wedding.plan(), 1).map(it => [it.time, it.entering, it.then])
+  expect for_the_musician(wedding, wedding.plan(), :hers).map(it => [it.time, it.entering, it.then])
     == [["1:54.0", "", "End at 2:24.0, as Eleanor reaches the front"]]
   if edit wedding.own_music is some(own) { own.break_length = 0 }
   expect for_the_door(wedding, wedding.plan())[6].send == "As Canon in D ends"
@@ -201,7 +203,7 @@ test "a piece that's just as long as her walk begins as she enters" {
   wedding = with_chorus(music: one_phrase(370))
   cue = for_the_door(wedding, wedding.plan())[6]
   expect [cue.listen_for, cue.send] == ["Bridal Chorus: Air", "As it begins"]
-  expect opening(wedding, wedding.plan(), 1)
+  expect opening(wedding, wedding.plan(), :hers)
     .starts_with("Come in at 1:47.0 on this sheet’s clock, as Eleanor enters.")
 }
 
@@ -215,9 +217,9 @@ test "with her own music, she waits for everyone, and not only for a clear aisle
 
 test "with nobody ahead of her, nobody enters to the first piece" {
   wedding = bride_alone(with_chorus())
-  expect opening(wedding, wedding.plan(), 0)
+  expect opening(wedding, wedding.plan(), :first)
     == "Begin when the door is ready. Nobody enters to this piece. Leave out Bridge."
-  expect for_the_musician(wedding, wedding.plan(), 0).all(cue => cue.entering == "")
+  expect for_the_musician(wedding, wedding.plan(), :first).all(cue => cue.entering == "")
 }
 
 test "a musician and a doorkeeper who follow their sheets bring her in to her own piece" (
@@ -234,13 +236,13 @@ test "a musician and a doorkeeper who follow their sheets bring her in to her ow
   }
 
   plan = wedding.plan()
-  (_, first_ends) = play_from(for_the_musician(wedding, plan, 0), passages)
+  (_, first_ends) = play_from(for_the_musician(wedding, plan, :first), passages)
   (_, break_words) = about_the_break(wedding, plan).cut_text("a break of ")
   break_ends = first_ends + ticks_in(break_words else panic("no break"))
 
   cue = for_the_door(wedding, plan)[2]
   count = if cue.send.starts_with("As ") { 0 } else { ticks_in(cue.send) }
-  words = opening(wedding, plan, 1)
+  words = opening(wedding, plan, :hers)
   signal = words.cut_text(", ").1 else panic("no signal")
   first_note = if cue.send.ends_with(" Suite ends") {
     first_ends + count + ticks_in(signal)
@@ -248,7 +250,8 @@ test "a musician and a doorkeeper who follow their sheets bring her in to her ow
     break_ends
   }
 
-  (begins, ending) = play_from(for_the_musician(wedding, plan, 1), passages, first_note: first_note)
+  (begins, ending) =
+    play_from(for_the_musician(wedding, plan, :hers), passages, first_note: first_note)
   sent = count + match cue.listen_for.strip_prefix("March: ") {
     some(phrase) => begins.get(phrase) else panic("{phrase} is never heard")
     none => first_ends
@@ -271,11 +274,11 @@ test "a musician who follows the sheet begins at its first cue, and never plays 
 
   wedding = Wedding { ..with_first_piece(trio(passages), skipped: skipped), entries }
   plan = wedding.plan()
-  sheet = for_the_musician(wedding, plan, 0)
+  sheet = for_the_musician(wedding, plan, :first)
   (begins, ending) = play_from(sheet, passages)
   expect ending == plan.starts[2] + 300
 
-  words = opening(wedding, plan, 0)
+  words = opening(wedding, plan, :first)
   first = part_names.find_where(name => sheet[0].play.starts_with(name)) else panic("no passage")
   place = clock(passages[..first].sum(it => it.phrases.sum()))
   expect words.contains(" Begin {place} into the piece, at {part_names[first]}.") == (skipped > 0)

@@ -63,4 +63,4 @@ pub fn new_own_music() -> OwnMusic {
 }
 
 expect Shape.all.map(shape => shape.aisle().length()) == [15_000, 18_500, 20_162]
-expect blank().plan().pieces[0].leftover() >= 0
+expect blank().plan().first_piece.leftover() >= 0

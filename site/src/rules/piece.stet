@@ -4,6 +4,9 @@ import ./music { Music, written_start }
 import ./planner { Entries, LeadIn, PiecePlan }
 import ./walk { Walk }
 
+// Everyone enters to the first piece, unless the last walker has her own.
+pub type WhichPiece = first | hers
+
 // "Begin at" is kept as the number of passages before it, so it can't fall partway through one.
 pub data Piece is Json { name: Text, music: Music, lead_in: LeadIn = 50, skipped: Size = 0 }
   where skipped < music.size

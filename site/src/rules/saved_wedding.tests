@@ -61,11 +61,12 @@ test "a damaged file is refused, or else has a plan, its sheets and a floor" {
       wedding = read(damaged.utf8_lossy()) else continue
       plan = wedding.plan()
       expect cues.for_the_door(wedding, plan).size == 2
-      expect every piece in 0..plan.pieces.size {
-        cues.for_the_musician(wedding, plan, piece).size >= 1
+      expect every which in plan.playlist() {
+        cues.for_the_musician(wedding, plan, which).size >= 1
       }
 
-      expect summary.cautions(wedding, plan).is_empty() == plan.pieces.all(it => it.leftover() >= 0)
+      expect summary.cautions(wedding, plan).is_empty()
+        == plan.playlist().all(which => plan.played(which).leftover() >= 0)
       expect shapes.frame_for(wedding, 0.0).em() > 0.0
     }
   }

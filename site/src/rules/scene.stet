@@ -92,15 +92,19 @@ pub fn span_of(plan: Plan) -> Span {
 // in the lane of whoever makes it, and what plays on is in the last attendant's.
 pub fn leftovers_beside(plan: Plan, at: Int) -> List<Span> {
   var found = List<Span>()
-  for piece, played in plan.pieces {
-    if at == (plan.first_to_enter(piece) else 0) {
-      from = plan.first_notes[piece] + played.lead_in
+  for which in plan.playlist() {
+    played = plan.played(which)
+    if at == (plan.first_to_enter(which) else 0) {
+      from = plan.first_note(which) + played.lead_in
       found.push(Span { from, to: from + played.leftover() })
     }
   }
 
   if at == plan.walks.size - 2 {
-    found.push(Span { from: plan.last_note(0) - plan.pieces[0].plays_on(), to: plan.last_note(0) })
+    found.push(Span {
+      from: plan.last_note(:first) - plan.first_piece.plays_on(),
+      to: plan.last_note(:first),
+    })
   }
 
   found.filter(stretch => stretch.from < stretch.to)

@@ -17,21 +17,21 @@ test "repeats and cuts are spelled out" {
     Passage { name: "Coda", phrases: [400], fewest: 0 },
   ])
   plan = wedding.plan()
-  expect arrangement(plan, 0) == "Play Passage 1 twice. Leave out Coda."
-  expect leftover(wedding, plan, 0)
+  expect arrangement(plan, :first) == "Play Passage 1 twice. Leave out Coda."
+  expect leftover(wedding, plan, :first)
     == "1 s of music is left over, and is heard before the first entry."
 }
 
 test "a perfect fit has nothing to report" {
   wedding = with_music([Passage { name: "Air", phrases: [350] }])
-  expect arrangement(wedding.plan(), 0) == "Play the music as written."
-  expect leftover(wedding, wedding.plan(), 0) == "No music is left over."
+  expect arrangement(wedding.plan(), :first) == "Play the music as written."
+  expect leftover(wedding, wedding.plan(), :first) == "No music is left over."
   expect cautions(wedding, wedding.plan()).is_empty()
 }
 
 test "music that's too short says what gives way" {
   tight = with_music([Passage { name: "Air", phrases: [320] }])
-  expect leftover(tight, tight.plan(), 0) == "The music is 3 s too short."
+  expect leftover(tight, tight.plan(), :first) == "The music is 3 s too short."
   expect cautions(tight, tight.plan())[0].contains("Bride has to enter after only 2 s of it.")
   tiny = with_music([Passage { name: "Air", phrases: [255] }])
   expect cautions(tiny, tiny.plan())[0].contains("enter 4.5 s before the music begins.")
@@ -69,7 +69,7 @@ test "every number of repeats is spelled out" {
   words = [2, 3, 4, 5, 6].map(count => {
     arrangement(
       with_music([Passage { name: "Air", phrases: [350], fewest: count, most: count }]).plan(),
-      0,
+      :first,
     )
   })
 
@@ -85,7 +85,7 @@ test "being counted in is pointed out only to someone who asked for phrases" {
 }
 
 fn leftovers(wedding: Wedding) -> List<Text> {
-  [0, 1].map(it => leftover(wedding, wedding.plan(), it))
+  WhichPiece.all.map(it => leftover(wedding, wedding.plan(), it))
 }
 
 const canon_leftover =
@@ -140,12 +140,13 @@ test "passages are told apart across the pieces, and so are the pieces" {
   intro = Passage { name: "Intro", phrases: [60] }
   var wedding = with_chorus(music: some([intro, Passage { ..intro, name: "" }]))
   plan = wedding.plan()
-  expect [(0, 0), (0, 1), (1, 0), (1, 1)].map(((piece, at)) => passage_name(plan, piece, at))
+  expect WhichPiece.all.flat_map(which => [0, 1].map(at => passage_name(plan, which, at)))
     == ["Intro #1", "First theme", "Intro #2", "Passage 7"]
   wedding.first_piece.name = "bridal chorus"
-  expect [0, 1].map(it => piece_name(wedding, it)) == ["bridal chorus #1", "Bridal Chorus #2"]
+  expect WhichPiece.all.map(it => piece_name(wedding, it))
+    == ["bridal chorus #1", "Bridal Chorus #2"]
   wedding.first_piece.name = " "
-  expect [0, 1].map(it => piece_name(wedding, it)) == ["Piece 1", "Bridal Chorus"]
+  expect WhichPiece.all.map(it => piece_name(wedding, it)) == ["Piece 1", "Bridal Chorus"]
 }
 
 test "what's sounding goes through both pieces and the silence between them" {
@@ -165,12 +166,13 @@ test "what's sounding goes through both pieces and the silence between them" {
 }
 
 test "the summary says where the playing begins, and lists no skipped passage as a cut" {
-  expect [0, 1, 2].map(skipped => arrangement(example_skipping(passages: skipped).plan(), 0)) == [
-    "Play First theme 3 times.",
-    "Begin 0:08.0 into the piece, at First theme. Play First theme twice. Play Famous variation twice.",
-    "Begin 0:24.0 into the piece, at Bridge. Play Famous variation twice.",
-  ]
-  expect [0, 1].map(piece => arrangement(with_our_song(skipped: 4).plan(), piece)) == [
+  expect [0, 1, 2].map(skipped => arrangement(example_skipping(passages: skipped).plan(), :first))
+    == [
+      "Play First theme 3 times.",
+      "Begin 0:08.0 into the piece, at First theme. Play First theme twice. Play Famous variation twice.",
+      "Begin 0:24.0 into the piece, at Bridge. Play Famous variation twice.",
+    ]
+  expect WhichPiece.all.map(which => arrangement(with_our_song(skipped: 4).plan(), which)) == [
     "Play First theme 3 times.",
     "Begin 2:32.0 into the piece, at Last chorus. Play the rest as written.",
   ]
@@ -180,9 +182,9 @@ test "the playing begins later than “Begin at” if that passage is left out" 
   var wedding = bride_alone(example_skipping(passages: 2))
   wedding.party.update(Walker { ..wedding.party.walkers[0], pace: 60 })
   plan = wedding.plan()
-  expect arrangement(plan, 0)
+  expect arrangement(plan, :first)
     == "Begin 0:32.0 into the piece, at Famous variation. Leave out Bridge."
-  expect (plan.starts, plan.ending, plan.pieces[0].leftover()) == ([71], 380, 21)
+  expect (plan.starts, plan.ending, plan.first_piece.leftover()) == ([71], 380, 21)
 }
 
 test "a first piece that's all skipped or left out begins nowhere" {
@@ -193,7 +195,7 @@ test "a first piece that's all skipped or left out begins nowhere" {
     skipped: 2,
   )
 
-  expect arrangement(wedding.plan(), 0) == "Leave out Bridge."
+  expect arrangement(wedding.plan(), :first) == "Leave out Bridge."
 }
 
 test "a piece that's too short suggests beginning earlier, only if it could" {

@@ -2,7 +2,7 @@
 import json { Json }
 import ./aisle { Aisle }
 import ./party { Party }
-import ./piece { Piece }
+import ./piece { Piece, WhichPiece }
 import ./plan { BreakLength, Plan }
 import ./planner { Entries }
 import ./procession { keeps_to, nobody_bunches }
@@ -31,14 +31,24 @@ pub fn Wedding.pieces(self) -> List<Piece> {
   if @own_music is some(own) { [@first_piece, own.piece] } else { [@first_piece] }
 }
 
-pub fn Wedding.set_piece(edit self, at: Size, changed: Piece) {
-  require at < @pieces().size
-  claim @pieces().size == old @pieces().size
-  claim every index, piece in old @pieces() {
-    @pieces()[index] == if index == at { changed } else { piece }
+pub fn Wedding.piece(self, which: WhichPiece) -> read Piece? {
+  match which {
+    :first => @first_piece
+    :hers => @own_music?.piece
+  }
+}
+
+pub fn Wedding.set_piece(edit self, which: WhichPiece, changed: Piece) {
+  require @piece(which) is not none
+  claim every other: WhichPiece {
+    @piece(other) == if other == which { some(changed) } else { (old self).piece(other) }
   }
 
-  if at == 0 { @first_piece = changed } else if edit @own_music is some(own) { own.piece = changed }
+  if which == :first {
+    @first_piece = changed
+  } else if edit @own_music is some(own) {
+    own.piece = changed
+  }
 }
 
 pub fn Wedding.walks(self) -> List<Walk> {
@@ -53,18 +63,19 @@ pub fn Wedding.plan(self) -> Plan {
   claim never panics except ["deep recursion"]
 
   claim result.walks == @walks()
-  claim result.pieces.size == @pieces().size and every at, entered in @pieces() {
-    played = result.pieces[at]
-    played.passages == entered.music
-      and played.lead_in == entered.lead_in
-      and played.skipped == entered.skipped
+  claim result.own_music?.break_length == @own_music?.break_length
+  claim every which: WhichPiece {
+    if @piece(which) is some(piece) {
+      played = result.played(which)
+      played.passages == piece.music
+        and played.lead_in == piece.lead_in
+        and played.skipped == piece.skipped
+        and planner.takes_least_music(played)
+        and planner.is_short_only_if_forced(played)
+    }
   }
 
-  claim if @own_music is some(own) { result.break_length == own.break_length }
-  claim planner.enters_as_asked(result.pieces[0], @entries)
-  claim every piece in result.pieces {
-    planner.takes_least_music(piece) and planner.is_short_only_if_forced(piece)
-  }
+  claim planner.enters_as_asked(result.first_piece, @entries)
 
   // The last walker's last step down the whole of the aisle is taken on the last note.
   spec last = @party.walkers.size - 1

@@ -155,8 +155,8 @@ test "any wedding reads back from its file, and has a cue for each person" (
   expect saved_wedding.read(saved_wedding.write(wedding)) == wedding
   expect cues.for_the_door(wedding, plan).map(cue => cue.who)
     == ["Walker 1", "Walker 2", "Walker 3"]
-  expect cues.for_the_musician(wedding, plan, 0).size
-    == plan.pieces[0].plays.sum(count => Int(count))
+  expect cues.for_the_musician(wedding, plan, :first).size
+    == plan.first_piece.plays.sum(count => Int(count))
   expect shapes.frame_for(wedding, 0.0).em() > 0.0
 }
 
@@ -182,7 +182,7 @@ test "someone who waits for a clear aisle isn't held once it's clear" {
   }
 
   expect wedding.plan().starts == [50, 550, 578]
-  expect summary.leftover(wedding, wedding.plan(), 0) == "No music is left over."
+  expect summary.leftover(wedding, wedding.plan(), :first) == "No music is left over."
 }
 
 // The cues aren't proved free of panics, and the largest numbers are the likeliest to cause one.
@@ -210,13 +210,13 @@ test "a wedding with everything at its limit is planned, and has its cues" {
   plan = wedding.plan()
   expect (plan.ending, plan.starts[29]) == (15 * 6 * 32 * 6000, plan.ending - 10_000)
   expect cues.for_the_door(wedding, plan).size == 30
-  expect cues.for_the_musician(wedding, plan, 0).size == 90
+  expect cues.for_the_musician(wedding, plan, :first).size == 90
   expect summary.cautions(wedding, plan).is_empty()
 
   doubled = Wedding { ..wedding, own_music: OwnMusic { piece, break_length: 1200 } }
   longest = doubled.plan()
   expect (longest.ending, longest.starts[29]) == (2 * plan.ending + 1200, longest.ending - 10_000)
   expect cues.for_the_door(doubled, longest).size == 30
-  expect [0, 1].map(it => cues.for_the_musician(doubled, longest, it).size) == [90, 90]
+  expect WhichPiece.all.map(it => cues.for_the_musician(doubled, longest, it).size) == [90, 90]
   expect summary.cautions(doubled, longest).is_empty()
 }

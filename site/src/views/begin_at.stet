@@ -2,7 +2,7 @@
 import widgets/toasts
 import ../rules/beginning { Refusal }
 import ../rules/music { Music, written_start }
-import ../rules/piece { Piece }
+import ../rules/piece { Piece, WhichPiece }
 import ../rules/summary
 import ../rules/units { clock }
 import ../rules/wedding
@@ -11,7 +11,7 @@ import ./entry { EntryInput, entry }
 import ./fields { Note }
 
 // Like a measurement's field, it goes back to what it had if what's typed can't be used.
-pub view BeginAt(piece: Int, whose: Str, entered: Piece) {
+pub view BeginAt(which: WhichPiece, whose: Str, entered: Piece) {
   live field = entry("Begin at", whose)
   live time = clock(entered.begin_at())
   live ending = written_start(entered.music, entered.music.size)
@@ -23,13 +23,13 @@ pub view BeginAt(piece: Int, whose: Str, entered: Piece) {
   }
 
   fn take_entry(typed: Str) {
-    marked = (store.pieces.get(piece) else return).music
+    marked = (store.wedding.piece(which) else return).music
     skipped = beginning.read(marked, typed) catch refused {
       return @field.refuse(typed, refused.reason())
     }
 
     @field.clear()
-    store.change_piece(piece, it => it = Piece { ..it, skipped })
+    store.change_piece(which, it => it = Piece { ..it, skipped })
   }
 
   <label>
@@ -50,12 +50,12 @@ pub view BeginAt(piece: Int, whose: Str, entered: Piece) {
 }
 
 // Replaces a piece's passages, and says so if that gives "Begin at" another time.
-pub fn set_music(piece: Int, marked: Music, skipped: Size) {
-  before = (store.pieces.get(piece) else return).begin_at()
-  store.change_piece(piece, it => it = Piece { ..it, music: marked, skipped })
+pub fn set_music(which: WhichPiece, marked: Music, skipped: Size) {
+  before = (store.wedding.piece(which) else return).begin_at()
+  store.change_piece(which, it => it = Piece { ..it, music: marked, skipped })
   time = written_start(marked, skipped)
   if time != before {
-    name = summary.passage_name(store.plan, piece, skipped)
+    name = summary.passage_name(store.plan, which, skipped)
     toasts.show("“Begin at” is now {clock(time)}, where {name} begins.")
   }
 }

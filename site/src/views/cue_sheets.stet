@@ -1,6 +1,7 @@
 // One sheet for the person at the door, and one for the musician.
 import extra/data_table
 import ../rules/cues
+import ../rules/piece { WhichPiece }
 import ../rules/summary
 import ../rules/units { clock }
 import ../store
@@ -21,21 +22,19 @@ fn time_column(field: Str, label: Str) -> data_table.Column {
 pub view CueSheets() {
   <Sheet title="At the door"><DoorCues/></Sheet>
   <Sheet title="For the musician">
-    <MusicCues piece={0}/>
+    <MusicCues which={:first}/>
     if store.plan.has_own_music() {
       <Break>"If people are late, begin the break only once everyone is in place."</Break>
-      <MusicCues piece={1}/>
+      <MusicCues which={:hers}/>
     }
   </Sheet>
 }
 
 view Sheet(title: Str, children: view()) {
-  live heading =
-    ([store.wedding.title] + store.pieces.map(piece => piece.name)).filter(it => not it.is_blank())
-  live leftovers = List.filled_by(
-    store.plan.pieces.size,
-    piece => summary.leftover(store.wedding, store.plan, piece),
-  )
+  live titles = [store.wedding.title] + store.wedding.pieces().map(piece => piece.name)
+  live heading = @titles.filter(it => not it.is_blank())
+  live leftovers =
+    store.plan.playlist().map(which => summary.leftover(store.wedding, store.plan, which))
   live zero = if store.plan.has_own_music() { "first piece’s first note" } else { "first note" }
 
   <article class="sheet" class.two-pieces={store.plan.has_own_music()} aria-label={title}>
@@ -99,14 +98,14 @@ view ListenFor(words: Str) {
   }
 }
 
-view MusicCues(piece: Int) {
+view MusicCues(which: WhichPiece) {
   live columns = [
     column("play", "Play"), time_column("time", "From"), time_column("length", "Takes"),
     column("entering", "Entering"), column("then", "Then"),
   ]
-  live rows = cues.for_the_musician(store.wedding, store.plan, piece)
+  live rows = cues.for_the_musician(store.wedding, store.plan, which)
   live table = data_table.table(@rows, cue => cue.time, @columns, query: one_page)
-  live name = summary.piece_name(store.wedding, piece)
+  live name = summary.piece_name(store.wedding, which)
   live label = if store.plan.has_own_music() { "Cues for {@name}" } else { "Cues for the musician" }
 
   if store.plan.has_own_music() { <h3>{@name}</h3> }
@@ -115,8 +114,8 @@ view MusicCues(piece: Int) {
     return
   }
   <p>
-    <Prose words={cues.opening(store.wedding, store.plan, piece)}/>
-    " Keep to the tempo, so that it lasts {clock(store.plan.pieces[piece].ending)}."
+    <Prose words={cues.opening(store.wedding, store.plan, which)}/>
+    " Keep to the tempo, so that it lasts {clock(store.plan.played(which).ending)}."
   </p>
   <data_table.Table table={@table} label={@label} class="music-cues">
     view cell(cue, field) {

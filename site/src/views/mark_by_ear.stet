@@ -4,6 +4,7 @@ import widgets/dialog
 import ../playhead
 import ../rules/beginning
 import ../rules/music { most_passages, most_phrases }
+import ../rules/piece { WhichPiece }
 import ../rules/soundtrack { Splice }
 import ../rules/summary
 import ../rules/tapping { Taps }
@@ -14,7 +15,7 @@ import ./begin_at { set_music }
 
 type Step = ready | listening(since: MonotonicTime) | done
 
-pub view MarkByEar(piece: Int) {
+pub view MarkByEar(which: WhichPiece) {
   var is_open = false
 
   <button
@@ -27,7 +28,7 @@ pub view MarkByEar(piece: Int) {
   </button>
   if @is_open {
     <TapDialog
-      piece={piece}
+      which={which}
       on.close={
         speaker.stop()
         @is_open = false
@@ -38,15 +39,15 @@ pub view MarkByEar(piece: Int) {
 
 fn ticks_since(start: MonotonicTime) -> Int { ((Clock.monotonic() - start).ms() + 50) / 100 }
 
-view TapDialog(piece: Int, on.close) {
+view TapDialog(which: WhichPiece, on.close) {
   var step = Step.ready
   var taps = Taps()
 
   fn start() {
     @taps = Taps()
     @step = :listening(Clock.monotonic())
-    if speaker.recordings.get(piece) is some(recording) {
-      speaker.play([], [Splice { piece, at: 0, offset: 0, length: recording.length }], 0.0)
+    if speaker.recordings.get(which) is some(recording) {
+      speaker.play([], [Splice { which, at: 0, offset: 0, length: recording.length }], 0.0)
     }
   }
 
@@ -58,8 +59,8 @@ view TapDialog(piece: Int, on.close) {
 
   fn use_marks() {
     marked = @taps.music() else return
-    if store.pieces.get(piece)?.begin_at() is some(time) {
-      set_music(piece, marked, beginning.nearest(marked, time))
+    if store.wedding.piece(which)?.begin_at() is some(time) {
+      set_music(which, marked, beginning.nearest(marked, time))
     }
 
     on.close()
@@ -72,7 +73,7 @@ view TapDialog(piece: Int, on.close) {
       match @step {
         :ready => {
           <p class="hint">
-            if speaker.recordings.has(piece) {
+            if speaker.recordings.has(which) {
               "Start plays your recording. "
             } else {
               "Play the piece once through, without repeats, and press Start on its first note. "
@@ -113,7 +114,7 @@ view TapDialog(piece: Int, on.close) {
         }
       }
       if @step != :ready {
-        <Marks taps={@taps} first_number={summary.passages_before(store.plan, piece) + 1}/>
+        <Marks taps={@taps} first_number={summary.passages_before(store.plan, which) + 1}/>
       }
       <div class="row">
         if @step != :ready {

@@ -6,6 +6,7 @@ import ../rules/beginning
 import ../rules/examples
 import ../rules/music { Music, Passage, Plays, most_passages, most_phrases, most_plays }
 import ../rules/phrase_list
+import ../rules/piece { Piece, WhichPiece }
 import ../rules/plan { longest_break }
 import ../rules/planner { longest_lead_in }
 import ../rules/summary { times }
@@ -30,10 +31,14 @@ const list_refusal = "Enter up to {most_phrases} lengths, each from 0.5 to 600 s
 const comma_refusal = "In place of “7,5”, write “7.5” for one phrase, or “7, 5” for two."
 
 // A piece, and one of its passages.
-var open: (Int, Int)? = none
+var open: (WhichPiece, Int)? = none
 
-fn set_passages(piece: Int, passages: List<Passage>, skipped: Size) {
-  if Music.of(copy passages) is some(marked) { return set_music(piece, marked, skipped) }
+fn piece_of(which: WhichPiece) -> Piece {
+  store.wedding.piece(which) else panic("she has no music")
+}
+
+fn set_passages(which: WhichPiece, passages: List<Passage>, skipped: Size) {
+  if Music.of(copy passages) is some(marked) { return set_music(which, marked, skipped) }
 
   toasts.show(
     "That’s too many ways to play it. Allow fewer repeats of another passage first.",
@@ -41,46 +46,46 @@ fn set_passages(piece: Int, passages: List<Passage>, skipped: Size) {
   )
 }
 
-fn add_passage(piece: Int) {
-  longer = store.pieces[piece].music + [Passage { name: "", phrases: [80, 80] }]
-  set_passages(piece, longer, store.pieces[piece].skipped)
-  @open = (piece, store.pieces[piece].music.size - 1)
+fn add_passage(which: WhichPiece) {
+  longer = piece_of(which).music + [Passage { name: "", phrases: [80, 80] }]
+  set_passages(which, longer, piece_of(which).skipped)
+  @open = (which, piece_of(which).music.size - 1)
   Window.focus("passage-name")
 }
 
 // What removing or moving one of a piece's passages could put out of line. It's empty if nothing.
-fn warning_for(piece: Int, skipped: Size) -> Text {
+fn warning_for(which: WhichPiece, skipped: Size) -> Text {
   var warnings = List<Text>()
   if skipped > 0 { warnings.push(sheet_warning) }
-  if speaker.recordings.has(piece) { warnings.push(recording_warning) }
+  if speaker.recordings.has(which) { warnings.push(recording_warning) }
   warnings.join(" ")
 }
 
-action remove_passage(piece: Int, at: Int) {
+action remove_passage(which: WhichPiece, at: Int) {
   skip if running
 
-  passages = copy store.pieces[piece].music
-  warning = warning_for(piece, store.pieces[piece].skipped)
+  passages = copy piece_of(which).music
+  warning = warning_for(which, piece_of(which).skipped)
   if not warning.is_empty() and at < passages.size - 1 {
-    question = "Remove {summary.passage_name(store.plan, piece, at)}?"
+    question = "Remove {summary.passage_name(store.plan, which, at)}?"
     is_agreed =
       await dialog.confirm(question, detail: warning, accept: "Remove", is_destructive: true)
     if not is_agreed { return }
 
     // Undo or another tab may have changed the passages while the question was open.
-    if store.pieces.get(piece)?.music != passages {
+    if store.wedding.piece(which)?.music != passages {
       toasts.show("The passages have changed, so none was removed.", kind: :warning)
       return
     }
   }
 
   @open = none
-  skipped = beginning.after_removal(passages, store.pieces[piece].skipped, at)
-  set_passages(piece, passages[..at] + passages[at + 1..], skipped)
+  skipped = beginning.after_removal(passages, piece_of(which).skipped, at)
+  set_passages(which, passages[..at] + passages[at + 1..], skipped)
 }
 
 pub view Passages() {
-  <PieceEditor piece={0} name_label="The piece" lead_in_label="Music before anyone enters">
+  <PieceEditor which={:first} name_label="The piece" lead_in_label="Music before anyone enters">
     "Mark which passages may be repeated or left out. The plan takes the shortest version that has time for everyone."
   </PieceEditor>
   <Switch
@@ -106,36 +111,36 @@ pub view Passages() {
         changed.break_length = value
       })}
     />
-    <PieceEditor piece={1} name_label="Their piece" lead_in_label="Music before they enter">
+    <PieceEditor which={:hers} name_label="Their piece" lead_in_label="Music before they enter">
       "The plan takes the shortest version that has time for {store.wedding.party.name(store.plan.walks.size - 1)}, who reaches the front on its last note."
     </PieceEditor>
   }
 }
 
-view PieceEditor(piece: Int, name_label: Str, lead_in_label: Str, children: view()) {
-  entered = store.pieces.get(piece) else return
-  name = summary.piece_name(store.wedding, piece)
+view PieceEditor(which: WhichPiece, name_label: Str, lead_in_label: Str, children: view()) {
+  entered = store.wedding.piece(which) else return
+  name = summary.piece_name(store.wedding, which)
 
   <div class="piece-editor" role="group" aria-label={name}>
     <TextField
       label={name_label}
       text={entered.name}
-      on.set={store.change_piece(piece, it => it.name = value)}
+      on.set={store.change_piece(which, it => it.name = value)}
     />
     <div class="row">
-      <MarkByEar piece={piece}/><RecordingPicker piece={piece} passages={entered.music}/>
+      <MarkByEar which={which}/><RecordingPicker which={which} passages={entered.music}/>
     </div>
-    <BeginAt piece={piece} whose={name} entered={entered}/>
+    <BeginAt which={which} whose={name} entered={entered}/>
     <p class="hint">children()</p>
     <ol class="entries" tabindex="-1">
       for at, passage in entered.music key at {
         <li>
-          <Heading piece={piece} at={at} passage={passage} is_skipped={at < entered.skipped}/>
-          if @open == (piece, at) {
+          <Heading which={which} at={at} passage={passage} is_skipped={at < entered.skipped}/>
+          if @open == (which, at) {
             <PassageForm
-              piece={piece}
+              which={which}
               at={at}
-              name={summary.passage_name(store.plan, piece, at)}
+              name={summary.passage_name(store.plan, which, at)}
               passage={passage}
               is_alone={entered.music.size == 1}
             />
@@ -144,10 +149,10 @@ view PieceEditor(piece: Int, name_label: Str, lead_in_label: Str, children: view
       }
     </ol>
     <div class="row">
-      <button disabled={entered.music.size == most_passages} on.click={add_passage(piece)}>
+      <button disabled={entered.music.size == most_passages} on.click={add_passage(which)}>
         <Icon name={icons.plus}/>"Add a passage"
       </button>
-      <Reorder piece={piece} passages={entered.music} skipped={entered.skipped}/>
+      <Reorder which={which} passages={entered.music} skipped={entered.skipped}/>
     </div>
     <AmountField
       label={lead_in_label}
@@ -157,20 +162,22 @@ view PieceEditor(piece: Int, name_label: Str, lead_in_label: Str, children: view
       least={0}
       most={longest_lead_in}
       hint="Any leftover seconds are added to this."
-      on.set={store.change_piece(piece, it => it.lead_in = value)}
+      on.set={store.change_piece(which, it => it.lead_in = value)}
     />
   </div>
 }
 
-view Heading(piece: Int, at: Int, passage: Passage, is_skipped: Bool) {
-  count = store.plan.pieces.get(piece)?.plays.get(at) else return
-  name = summary.passage_name(store.plan, piece, at)
+view Heading(which: WhichPiece, at: Int, passage: Passage, is_skipped: Bool) {
+  if not store.plan.has(which) { return }
+
+  count = store.plan.played(which).plays.get(at) else return
+  name = summary.passage_name(store.plan, which, at)
 
   <button
     class="plain entry-heading"
     aria-label="Edit {name}"
-    aria-expanded={@open == (piece, at)}
-    on.click={@open = if @open == (piece, at) { none } else { (piece, at) }}
+    aria-expanded={@open == (which, at)}
+    on.click={@open = if @open == (which, at) { none } else { (which, at) }}
   >
     <span class="title">
       <b>{name}</b>
@@ -185,7 +192,7 @@ view Heading(piece: Int, at: Int, passage: Passage, is_skipped: Bool) {
   </button>
 }
 
-view PassageForm(piece: Int, at: Int, name: Str, passage: Passage, is_alone: Bool) {
+view PassageForm(which: WhichPiece, at: Int, name: Str, passage: Passage, is_alone: Bool) {
   // A list that can't be used stays in its field to be mended, since it may be a long one.
   live list = entry("Phrase lengths", name)
   live in_use = phrase_list.write(passage.phrases)
@@ -197,9 +204,9 @@ view PassageForm(piece: Int, at: Int, name: Str, passage: Passage, is_alone: Boo
   }
 
   fn update(changed: Passage) {
-    var passages: List<Passage> = copy (store.pieces.get(piece) else return).music
+    var passages: List<Passage> = copy (store.wedding.piece(which) else return).music
     passages[at] = changed
-    set_passages(piece, passages, store.pieces[piece].skipped)
+    set_passages(which, passages, piece_of(which).skipped)
   }
 
   fn set_phrases(typed: Str) {
@@ -246,7 +253,7 @@ view PassageForm(piece: Int, at: Int, name: Str, passage: Passage, is_alone: Boo
       on.set={update(Passage { ..passage, most: value, fewest: min(passage.fewest, value) })}
     />
     if not is_alone {
-      <button class="ghost small remove" on.click={remove_passage(piece, at)}>
+      <button class="ghost small remove" on.click={remove_passage(which, at)}>
         <Icon name={icons.trash_2}/>"Remove this passage"
       </button>
     }
@@ -266,24 +273,24 @@ view PlaysField(label: Str, count: Plays, least: Int, on.set: Plays) {
   </label>
 }
 
-view Reorder(piece: Int, passages: List<Passage>, skipped: Size) {
+view Reorder(which: WhichPiece, passages: List<Passage>, skipped: Size) {
   var is_open = false
 
   <button class="ghost" disabled={passages.size == 1} on.click={@is_open = true}>
     <Icon name={icons.arrow_up_down}/>"Reorder"
   </button>
   if @is_open {
-    names = List.filled_by(passages.size, at => summary.passage_name(store.plan, piece, at))
+    names = List.filled_by(passages.size, at => summary.passage_name(store.plan, which, at))
     <OrderDialog
       key={names}
       title="The passages"
       hint="Drag them into the order in which they’re written."
-      warning={warning_for(piece, skipped)}
+      warning={warning_for(which, skipped)}
       accept="Keep this order"
       names={names}
       on.accept={
         @open = none
-        set_passages(piece, value.map(at => passages[at]), beginning.after_reorder(skipped, value))
+        set_passages(which, value.map(at => passages[at]), beginning.after_reorder(skipped, value))
       }
       on.close={@is_open = false}
     />

@@ -3,25 +3,26 @@ import icons { Icon }
 import uploads
 import widgets/toasts
 import ../rules/music { Passage }
+import ../rules/piece { WhichPiece }
 import ../rules/units { clock }
 import ../speaker
 
-action choose(piece: Int, file: File) {
+action choose(which: WhichPiece, file: File) {
   restart if running
 
-  if not await speaker.load(piece, file) {
+  if not await speaker.load(which, file) {
     toasts.show("That file couldn’t be played as sound.", kind: :error)
   }
 }
 
-pub view RecordingPicker(piece: Int, passages: List<Passage>) {
+pub view RecordingPicker(which: WhichPiece, passages: List<Passage>) {
   live marked = passages.sum(passage => passage.length())
 
-  if speaker.recordings.get(piece) is some(recording) {
+  if speaker.recordings.get(which) is some(recording) {
     <p class="hint recording">
       <b>{recording.name}</b>
       " lasts {clock(recording.length)}, and your marks cover {clock(@marked)} from its first note. The first note is {clock(recording.first_note())} into the file. Play the rehearsal to hear it with the repeats and cuts. It’s kept until you close or reload the page. "
-      <button class="link" on.click={speaker.forget_recording(piece)}>
+      <button class="link" on.click={speaker.forget_recording(which)}>
         "Remove the recording"
       </button>
     </p>
@@ -30,7 +31,7 @@ pub view RecordingPicker(piece: Int, passages: List<Passage>) {
       accept="audio/*"
       multiple={false}
       disabled={choose.running}
-      on.files={for file in value { choose(piece, file) }}
+      on.files={for file in value { choose(which, file) }}
     >
       <Icon name={icons.file_music}/>"Use a recording"
     </uploads.FileButton>

@@ -109,8 +109,8 @@ test "a yes removes nothing if another tab has changed the passages meanwhile" {
 fn stretches(wedding: Wedding) -> Map<Text, Int> {
   plan = wedding.plan()
   var found = Map<Text, Int>()
-  for at, splice in soundtrack.splices(plan, 0, 0) {
-    found[wedding.first_piece.music[plan.pieces[0].rounds()[at].passage].name] = splice.offset
+  for at, splice in soundtrack.splices(plan, :first, 0) {
+    found[wedding.first_piece.music[plan.first_piece.rounds()[at].passage].name] = splice.offset
   }
 
   found

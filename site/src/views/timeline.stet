@@ -1,5 +1,6 @@
 // The music along the top, and a lane for each person. A slider lies over it all, for scrubbing.
 import ../playhead
+import ../rules/piece { WhichPiece }
 import ../rules/scene
 import ../rules/summary
 import ../rules/units { clock }
@@ -30,10 +31,10 @@ pub view Timeline() {
       <Ruler/>
       <MusicLane/>
       for at, _ in store.plan.walks key at { <WalkLane at={at}/> }
-      for piece, _ in store.plan.pieces key piece {
+      for which in store.plan.playlist() {
         <div
           class="ending"
-          style.left="{@span.percent(F64(store.plan.last_note(piece) - @span.from))}%"
+          style.left="{@span.percent(F64(store.plan.last_note(which) - @span.from))}%"
         ></div>
       }
       <div class="playhead" style.left="{@span.percent(playhead.now - F64(@span.from))}%"></div>
@@ -63,25 +64,27 @@ view MusicLane() {
   live plan = store.plan
 
   <div class="lane music">
-    <PieceBars piece={0}/>
+    <PieceBars which={:first}/>
     if @plan.has_own_music() {
-      <Bar class="break" from={@plan.last_note(0)} to={@plan.break_ends()}>
+      <Bar class="break" from={@plan.last_note(:first)} to={@plan.break_ends()}>
         <span class="name">"Break"</span>
       </Bar>
-      <PieceBars piece={1}/>
+      <PieceBars which={:hers}/>
     }
   </div>
 }
 
-view PieceBars(piece: Int) {
+view PieceBars(which: WhichPiece) {
   live plan = store.plan
 
-  played = @plan.pieces.get(piece) else return
-  first_note = @plan.first_notes[piece]
+  if not @plan.has(which) { return }
+
+  played = @plan.played(which)
+  first_note = @plan.first_note(which)
 
   if @plan.has_own_music() {
-    <Bar class="piece" from={first_note} to={@plan.last_note(piece)}>
-      <span class="name">{summary.piece_name(store.wedding, piece)}</span>
+    <Bar class="piece" from={first_note} to={@plan.last_note(which)}>
+      <span class="name">{summary.piece_name(store.wedding, which)}</span>
     </Bar>
   }
   for at, phrase in played.phrases key at {
@@ -91,7 +94,7 @@ view PieceBars(piece: Int) {
       <Bar class="passage" class.repeat={phrase.round > 1} from={start} to={end}>
         <span class="name">
           if phrase.round > 1 { "↻ " }
-          {summary.passage_name(@plan, piece, phrase.passage)}
+          {summary.passage_name(@plan, which, phrase.passage)}
         </span>
       </Bar>
     }

@@ -1,5 +1,6 @@
 // The answer, above everything else.
 import icons { Icon }
+import ../rules/piece { WhichPiece }
 import ../rules/planner { PiecePlan }
 import ../rules/summary
 import ../rules/units { clock, seconds }
@@ -13,7 +14,7 @@ pub view Verdict() {
   <section class="verdict" aria-label="The plan">
     <div class="words">
       <h2>"{store.wedding.party.name(@last)} reaches the front on the last note"</h2>
-      if not @plan.has_own_music() { <Words piece={0}/> }
+      if not @plan.has_own_music() { <Words which={:first}/> }
     </div>
     if @plan.has_own_music() {
       <FirstPiece/>
@@ -23,7 +24,7 @@ pub view Verdict() {
         <Time label="First entry" time={@plan.starts[0]}/>
         <Time label="Last entry" time={@plan.starts[@last]}/>
         <Time label="Music ends" time={@plan.ending}/>
-        <Leftover played={@plan.pieces[0]}/>
+        <Leftover played={@plan.first_piece}/>
       </dl>
     }
   </section>
@@ -35,12 +36,12 @@ pub view Verdict() {
 }
 
 view FirstPiece() {
-  live played = store.plan.pieces[0]
+  live played = store.plan.first_piece
 
   <div class="piece">
-    <div class="words"><Words piece={0}/></div>
+    <div class="words"><Words which={:first}/></div>
     <dl>
-      if store.plan.first_to_enter(0) is not none {
+      if store.plan.first_to_enter(:first) is not none {
         <Time label="First entry" time={@played.starts[0]}/>
         <Time label="All in place" time={@played.ending - @played.plays_on()}/>
       }
@@ -53,23 +54,23 @@ view FirstPiece() {
 view OwnPiece() {
   live plan = store.plan
 
-  played = @plan.pieces.get(1) else return
+  own = @plan.own_music else return
 
   <div class="piece">
-    <div class="words"><Words piece={1}/></div>
+    <div class="words"><Words which={:hers}/></div>
     <dl>
-      <Time label="Begins" time={@plan.first_notes[1]}/>
+      <Time label="Begins" time={own.first_note}/>
       <Time label="Last entry" time={@plan.starts[@plan.walks.size - 1]}/>
       <Time label="Ends" time={@plan.ending}/>
-      <Leftover played={played}/>
+      <Leftover played={own.played}/>
     </dl>
   </div>
 }
 
 // With two pieces the leftover comes first, since it says which piece this is.
-view Words(piece: Int) {
-  live repeats = summary.arrangement(store.plan, piece)
-  live leftover = summary.leftover(store.wedding, store.plan, piece)
+view Words(which: WhichPiece) {
+  live repeats = summary.arrangement(store.plan, which)
+  live leftover = summary.leftover(store.wedding, store.plan, which)
 
   <p role="status">
     <Prose
