@@ -1,9 +1,10 @@
 // The words on the two cue sheets.
 import fields
 import ./music { Phrase }
+import ./names { passage_name, phrase_name, piece_name, round_name }
 import ./piece { WhichPiece }
 import ./plan { Plan }
-import ./summary { passage_name, phrase_name, piece_name, round_name }
+import ./summary
 import ./units { clock, seconds }
 import ./wedding { Wedding }
 

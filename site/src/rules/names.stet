@@ -1,41 +1,79 @@
-// A cue is no use if it could mean either of two people, or of two passages.
-import unicode { name_key }
+// What the pieces, the passages and the phrases are called. People are named by their party.
+import unicode
+import ./music { Phrase }
+import ./numbering { told_apart }
+import ./piece { WhichPiece }
+import ./plan { Plan }
+import ./wedding { Wedding }
 
-// Numbers the names that are shared, as in "Verse #1" and "Verse #2". Capitals don't make a name
-// different, since nobody can hear them.
-pub fn told_apart(names: [Text]) -> List<Text> {
-  claim result.size == names.size
-  claim every later in 0..result.size {
-    every earlier in 0..later { name_key(result[earlier]) != name_key(result[later]) }
-  }
-
-  claim every at, name in names {
-    is_shared = any other in 0..names.size {
-      other != at and name_key(names[other]) == name_key(name)
-    }
-
-    is_shared or result[at] == name
-  }
-
-  keys = names.map(name => name_key(name))
-  var called = List<Text>(), taken = List<Text>()
-  for at, name in names {
-    var label = copy name
-    if keys[..at].has(keys[at]) or keys[at + 1..].has(keys[at]) {
-      // Someone may have typed "Verse #1" themselves.
-      var number = keys[..at].count(key => key == keys[at])
-      while keys.has(name_key(label)) or taken.has(name_key(label)) {
-        number += 1
-        label = "{name} #{number}"
-      }
-    }
-
-    taken.push(name_key(label))
-    called.push(label)
-  }
-
-  called
+pub fn piece_name(wedding: Wedding, which: WhichPiece) -> Text {
+  pieces = wedding.pieces()
+  called = List.filled_by(pieces.size, at => own_name(pieces[at].name, "Piece {at + 1}"))
+  told_apart(called)[Int(which)]
 }
 
-expect told_apart(["Ann", "Bo", "ann", "Ann"]) == ["Ann #1", "Bo", "ann #2", "Ann #3"]
-expect told_apart(["Air", "Air", "Air #1"]) == ["Air #2", "Air #3", "Air #1"]
+// Passages are numbered, and told apart, across both pieces.
+pub fn passage_name(plan: Plan, which: WhichPiece, at: Int) -> Text {
+  passage_names(plan)[passages_before(plan, which) + at]
+}
+
+fn passage_names(plan: Plan) -> List<Text> {
+  names =
+    plan.playlist().flat_map(which => plan.played(which).passages.map(passage => passage.name))
+  told_apart(List.filled_by(names.size, at => own_name(names[at], "Passage {at + 1}")))
+}
+
+pub fn passages_before(plan: Plan, which: WhichPiece) -> Int {
+  if which == :first { 0 } else { plan.first_piece.passages.size }
+}
+
+fn own_name(typed: Str, if_blank: Str) -> Text {
+  name = typed.trim()
+  if name.is_empty() { if_blank } else { name }
+}
+
+pub proof fn no_two_passages_are_called_alike(
+  plan: Plan,
+  which: WhichPiece,
+  at: Size,
+  other_which: WhichPiece,
+  other: Size,
+) {
+  require plan.has(which) and at < plan.played(which).passages.size
+  require plan.has(other_which) and other < plan.played(other_which).passages.size
+  require which != other_which or at != other
+  claim if passage_name(plan, which, at) returns first {
+    if passage_name(plan, other_which, other) returns second {
+      unicode.name_key(first) != unicode.name_key(second)
+    }
+  }
+}
+
+// A passage's name, and which time through it is if it's repeated.
+pub fn round_name(plan: Plan, which: WhichPiece, phrase: Phrase) -> Text {
+  name = passage_name(plan, which, phrase.passage)
+  if plan.played(which).plays[phrase.passage] == 1 { return name }
+  "{name} ({["1st", "2nd", "3rd", "4th", "5th", "6th"][phrase.round - 1]} time)"
+}
+
+pub fn phrase_name(plan: Plan, which: WhichPiece, phrase: Phrase) -> Text {
+  name = round_name(plan, which, phrase)
+  if plan.played(which).passages[phrase.passage].phrases.size == 1 {
+    name
+  } else {
+    "{name}, phrase {phrase.number}"
+  }
+}
+
+// What's heard at some moment, or which silence that's in.
+pub fn sounding(wedding: Wedding, plan: Plan, now: Int) -> Text {
+  for which in plan.playlist() {
+    if music.phrase_at(plan.played(which).phrases, now - plan.first_note(which)) is some(phrase) {
+      return phrase_name(plan, which, phrase)
+    }
+  }
+
+  if now < 0 { return "Before the music" }
+  if now >= plan.ending { return "The music has ended" }
+  if now < plan.break_ends() { "The break" } else { "Before {piece_name(wedding, :hers)}" }
+}

@@ -2,7 +2,7 @@
 import json { Json }
 import unicode
 import ./aisle { AisleLength }
-import ./names { told_apart }
+import ./numbering { told_apart }
 import ./walk { Aside, Gap, Pace, Pause, Train, Walk }
 
 pub const most_walkers = 30

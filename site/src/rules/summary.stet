@@ -1,102 +1,12 @@
 // The plan in a few sentences, and whatever is wrong with it.
-import unicode
-import ./music { Passage, Phrase, written_start }
-import ./names { told_apart }
+import ./crossings { line_is_crossed, places_block_aisle }
+import ./music { written_start }
+import ./names { passage_name, piece_name }
 import ./piece { WhichPiece }
 import ./plan { Plan }
 import ./planner
-import ./scene
-import ./shapes
-import ./units { clock, seconds }
-import ./vector { Segment }
+import ./units { clock, seconds, times }
 import ./wedding { Wedding }
-
-// Anything that's nearer than this to where people stand is in their way.
-const standing_room = 700.0
-
-pub fn piece_name(wedding: Wedding, which: WhichPiece) -> Text {
-  pieces = wedding.pieces()
-  names = List.filled_by(pieces.size, at => own_name(pieces[at].name, "Piece {at + 1}"))
-  told_apart(names)[Int(which)]
-}
-
-// Passages are numbered, and told apart, across both pieces.
-pub fn passage_name(plan: Plan, which: WhichPiece, at: Int) -> Text {
-  passage_names(plan)[passages_before(plan, which) + at]
-}
-
-fn passage_names(plan: Plan) -> List<Text> {
-  names =
-    plan.playlist().flat_map(which => plan.played(which).passages.map(passage => passage.name))
-  told_apart(List.filled_by(names.size, at => own_name(names[at], "Passage {at + 1}")))
-}
-
-pub fn passages_before(plan: Plan, which: WhichPiece) -> Int {
-  if which == :first { 0 } else { plan.first_piece.passages.size }
-}
-
-fn own_name(typed: Str, if_blank: Str) -> Text {
-  name = typed.trim()
-  if name.is_empty() { if_blank } else { name }
-}
-
-pub proof fn no_two_passages_are_called_alike(
-  plan: Plan,
-  which: WhichPiece,
-  at: Size,
-  other_which: WhichPiece,
-  other: Size,
-) {
-  require plan.has(which) and at < plan.played(which).passages.size
-  require plan.has(other_which) and other < plan.played(other_which).passages.size
-  require which != other_which or at != other
-  claim if passage_name(plan, which, at) returns first {
-    if passage_name(plan, other_which, other) returns second {
-      unicode.name_key(first) != unicode.name_key(second)
-    }
-  }
-}
-
-pub fn times(count: Int) -> Text {
-  match count {
-    1 => "once"
-    2 => "twice"
-    else => "{count} times"
-  }
-}
-
-pub fn allowance(passage: Passage) -> Text {
-  if passage.fewest == passage.most { return "always {times(passage.most)}" }
-  if passage.most == 1 { "optional" } else { "{passage.fewest} to {passage.most} times" }
-}
-
-// A passage's name, and which time through it is if it's repeated.
-pub fn round_name(plan: Plan, which: WhichPiece, phrase: Phrase) -> Text {
-  name = passage_name(plan, which, phrase.passage)
-  if plan.played(which).plays[phrase.passage] == 1 { return name }
-  "{name} ({["1st", "2nd", "3rd", "4th", "5th", "6th"][phrase.round - 1]} time)"
-}
-
-pub fn phrase_name(plan: Plan, which: WhichPiece, phrase: Phrase) -> Text {
-  name = round_name(plan, which, phrase)
-  if plan.played(which).passages[phrase.passage].phrases.size == 1 {
-    name
-  } else {
-    "{name}, phrase {phrase.number}"
-  }
-}
-
-pub fn sounding(wedding: Wedding, plan: Plan, now: Int) -> Text {
-  for which in plan.playlist() {
-    if music.phrase_at(plan.played(which).phrases, now - plan.first_note(which)) is some(phrase) {
-      return phrase_name(plan, which, phrase)
-    }
-  }
-
-  if now < 0 { return "Before the music" }
-  if now >= plan.ending { return "The music has ended" }
-  if now < plan.break_ends() { "The break" } else { "Before {piece_name(wedding, :hers)}" }
-}
 
 // Where the playing begins, if any passages are skipped, and then the repeats and cuts.
 pub fn arrangement(plan: Plan, which: WhichPiece) -> Text {
@@ -231,25 +141,4 @@ fn what_gives_way(wedding: Wedding, plan: Plan, which: WhichPiece) -> Text {
 
   if which == :hers { return "{entry}. Allow more repeats or quicken the pace." }
   "{entry}. Allow more repeats, quicken a pace or narrow the gap."
-}
-
-// Spacing is measured along the route, so it can't see a row that's laid across an earlier leg.
-fn places_block_aisle(wedding: Wedding) -> Bool {
-  legs = wedding.aisle.legs()
-  rows(wedding).any(row => legs[..legs.size - 1].any(leg => leg.clearance(row) < standing_room))
-}
-
-// Nor can it see an aisle that curls back behind the door, where people wait with their trains.
-fn line_is_crossed(wedding: Wedding, plan: Plan) -> Bool {
-  legs = wedding.aisle.legs()
-  door = legs[0].from
-  line = Segment { from: door, to: door.minus(legs[0].direction().times(scene.line_length(plan))) }
-  (legs[1..] + rows(wedding)).any(stretch => stretch.clearance(line) < standing_room)
-}
-
-// The way from the front to each attendant's place.
-fn rows(wedding: Wedding) -> List<Segment> {
-  front = wedding.aisle.last_leg().to
-  places = shapes.places(wedding)[..wedding.party.walkers.size - 1]
-  places.map(place => Segment { from: front, to: place })
 }

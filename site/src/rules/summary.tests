@@ -1,7 +1,6 @@
 import ../helpers {
   bride_alone, example_skipping, one_phrase, with_chorus, with_first_piece, with_our_song,
 }
-import ./aisle { Aisle, Point }
 import ./examples
 import ./music { Passage }
 import ./party { Walker }
@@ -35,34 +34,6 @@ test "music that's too short says what gives way" {
   expect cautions(tight, tight.plan())[0].contains("Bride has to enter after only 2 s of it.")
   tiny = with_music([Passage { name: "Air", phrases: [255] }])
   expect cautions(tiny, tiny.plan())[0].contains("enter 4.5 s before the music begins.")
-}
-
-test "a row of places across the aisle is pointed out" {
-  corners = [(0, 2000), (9000, 2000), (9000, 0), (3000, 0)]
-  doubled_back = Aisle.through(corners.map(((x, y)) => Point { x, y }))
-  expect places_block_aisle(Wedding { ..examples.example(), aisle: doubled_back })
-  expect not places_block_aisle(examples.example())
-}
-
-fn example_on(corners: [(Int, Int)]) -> Wedding {
-  Wedding { ..examples.example(), aisle: Aisle.through(corners.map(((x, y)) => Point { x, y })) }
-}
-
-test "an aisle or a row of places across the line outside the door is pointed out" {
-  // Seven people stand 0.9 m apart with 4.5 m of trains, so the line reaches 10.8 m back.
-  near = example_on([(0, 0), (2000, 0), (2000, 6000), (-11_400, 6000), (-11_400, -6000)])
-  far = example_on([(0, 0), (2000, 0), (2000, 6000), (-11_600, 6000), (-11_600, -6000)])
-  beside = example_on([(0, 0), (9000, 0), (9000, 2000), (-3000, 2000)])
-  expect scene.line_length(near.plan()) == 10_800.0
-  expect [near, far, beside].map(it => line_is_crossed(it, it.plan())) == [true, false, true]
-  expect cautions(beside, beside.plan()).any(it => it.starts_with("The line that waits outside"))
-}
-
-test "none of the stock shapes crosses anything" {
-  for shape in examples.Shape.all {
-    wedding = Wedding { ..examples.example(), aisle: shape.aisle() }
-    expect not places_block_aisle(wedding) and not line_is_crossed(wedding, wedding.plan())
-  }
 }
 
 test "every number of repeats is spelled out" {
@@ -134,35 +105,6 @@ test "with nobody ahead of her, the first piece is measured against its lead-in"
   expect cautions(wedding, wedding.plan()) == [
     "Canon in D is 2 s too short. Even with all the music that’s allowed, it ends before its lead-in is over. Allow more repeats or shorten the lead-in.",
   ]
-}
-
-test "passages are told apart across the pieces, and so are the pieces" {
-  intro = Passage { name: "Intro", phrases: [60] }
-  var wedding = with_chorus(music: some([intro, Passage { ..intro, name: "" }]))
-  plan = wedding.plan()
-  expect WhichPiece.all.flat_map(which => [0, 1].map(at => passage_name(plan, which, at)))
-    == ["Intro #1", "First theme", "Intro #2", "Passage 7"]
-  wedding.first_piece.name = "bridal chorus"
-  expect WhichPiece.all.map(it => piece_name(wedding, it))
-    == ["bridal chorus #1", "Bridal Chorus #2"]
-  wedding.first_piece.name = " "
-  expect WhichPiece.all.map(it => piece_name(wedding, it)) == ["Piece 1", "Bridal Chorus"]
-}
-
-test "what's sounding goes through both pieces and the silence between them" {
-  wedding = with_chorus(music: one_phrase(300))
-  plan = wedding.plan()
-  expect [1019, 1020, 1069, 1070, 1139, 1140, 1439, 1440].map(now => sounding(wedding, plan, now))
-    == [
-      "Cadence, phrase 2",
-      "The break",
-      "The break",
-      "Before Bridal Chorus",
-      "Before Bridal Chorus",
-      "Air",
-      "Air",
-      "The music has ended",
-    ]
 }
 
 test "the summary says where the playing begins, and lists no skipped passage as a cut" {

@@ -1,4 +1,4 @@
-// How lengths, paces and times are written, and how they're read from a field.
+// How lengths, paces, times and counts are written, and how they're read from a field.
 import ./walk { ticks_per_second }
 
 pub type Units = metric | imperial
@@ -56,6 +56,14 @@ pub fn Unit.read(self, text: Str, least: Int, most: Int) -> Int? {
 }
 
 pub fn seconds(ticks: Int) -> Text { Unit.seconds.show(ticks) }
+
+pub fn times(count: Int) -> Text {
+  match count {
+    1 => "once"
+    2 => "twice"
+    else => "{count} times"
+  }
+}
 
 // A time on the music's clock, such as 1:04.5. It's negative before the first note.
 pub fn clock(ticks: Int) -> Text {

@@ -2,8 +2,8 @@
 import widgets/toasts
 import ../rules/beginning { Refusal }
 import ../rules/music { Music, written_start }
+import ../rules/names
 import ../rules/piece { Piece, WhichPiece }
-import ../rules/summary
 import ../rules/units { clock }
 import ../rules/wedding
 import ../store
@@ -55,7 +55,7 @@ pub fn set_music(which: WhichPiece, marked: Music, skipped: Size) {
   store.change_piece(which, it => it = Piece { ..it, music: marked, skipped })
   time = written_start(marked, skipped)
   if time != before {
-    name = summary.passage_name(store.plan, which, skipped)
+    name = names.passage_name(store.plan, which, skipped)
     toasts.show("“Begin at” is now {clock(time)}, where {name} begins.")
   }
 }

@@ -1,6 +1,7 @@
 // One sheet for the person at the door, and one for the musician.
 import extra/data_table
 import ../rules/cues
+import ../rules/names
 import ../rules/piece { WhichPiece }
 import ../rules/summary
 import ../rules/units { clock }
@@ -105,7 +106,7 @@ view MusicCues(which: WhichPiece) {
   ]
   live rows = cues.for_the_musician(store.wedding, store.plan, which)
   live table = data_table.table(@rows, cue => cue.time, @columns, query: one_page)
-  live name = summary.piece_name(store.wedding, which)
+  live name = names.piece_name(store.wedding, which)
   live label = if store.plan.has_own_music() { "Cues for {@name}" } else { "Cues for the musician" }
 
   if store.plan.has_own_music() { <h3>{@name}</h3> }

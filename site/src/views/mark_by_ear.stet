@@ -4,9 +4,9 @@ import widgets/dialog
 import ../playhead
 import ../rules/beginning
 import ../rules/music { most_passages, most_phrases }
+import ../rules/names
 import ../rules/piece { WhichPiece }
 import ../rules/soundtrack { Splice }
-import ../rules/summary
 import ../rules/tapping { Taps }
 import ../rules/units { clock, seconds }
 import ../speaker
@@ -114,7 +114,7 @@ view TapDialog(which: WhichPiece, on.close) {
         }
       }
       if @step != :ready {
-        <Marks taps={@taps} first_number={summary.passages_before(store.plan, which) + 1}/>
+        <Marks taps={@taps} first_number={names.passages_before(store.plan, which) + 1}/>
       }
       <div class="row">
         if @step != :ready {

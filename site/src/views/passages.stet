@@ -5,12 +5,12 @@ import widgets/toasts
 import ../rules/beginning
 import ../rules/examples
 import ../rules/music { Music, Passage, Plays, most_passages, most_phrases, most_plays }
+import ../rules/names
 import ../rules/phrase_list
 import ../rules/piece { Piece, WhichPiece }
 import ../rules/plan { longest_break }
 import ../rules/planner { longest_lead_in }
-import ../rules/summary { times }
-import ../rules/units { seconds }
+import ../rules/units { seconds, times }
 import ../speaker
 import ../store
 import ./begin_at { BeginAt, set_music }
@@ -67,7 +67,7 @@ action remove_passage(which: WhichPiece, at: Int) {
   passages = copy piece_of(which).music
   warning = warning_for(which, piece_of(which).skipped)
   if not warning.is_empty() and at < passages.size - 1 {
-    question = "Remove {summary.passage_name(store.plan, which, at)}?"
+    question = "Remove {names.passage_name(store.plan, which, at)}?"
     is_agreed =
       await dialog.confirm(question, detail: warning, accept: "Remove", is_destructive: true)
     if not is_agreed { return }
@@ -119,7 +119,7 @@ pub view Passages() {
 
 view PieceEditor(which: WhichPiece, name_label: Str, lead_in_label: Str, children: view()) {
   entered = store.wedding.piece(which) else return
-  name = summary.piece_name(store.wedding, which)
+  name = names.piece_name(store.wedding, which)
 
   <div class="piece-editor" role="group" aria-label={name}>
     <TextField
@@ -140,7 +140,7 @@ view PieceEditor(which: WhichPiece, name_label: Str, lead_in_label: Str, childre
             <PassageForm
               which={which}
               at={at}
-              name={summary.passage_name(store.plan, which, at)}
+              name={names.passage_name(store.plan, which, at)}
               passage={passage}
               is_alone={entered.music.size == 1}
             />
@@ -171,7 +171,7 @@ view Heading(which: WhichPiece, at: Int, passage: Passage, is_skipped: Bool) {
   if not store.plan.has(which) { return }
 
   count = store.plan.played(which).plays.get(at) else return
-  name = summary.passage_name(store.plan, which, at)
+  name = names.passage_name(store.plan, which, at)
 
   <button
     class="plain entry-heading"
@@ -182,7 +182,7 @@ view Heading(which: WhichPiece, at: Int, passage: Passage, is_skipped: Bool) {
     <span class="title">
       <b>{name}</b>
       <small>
-        "{passage.phrases.size.with_noun("phrase", "phrases")}, {seconds(passage.length())} · {summary.allowance(passage)}"
+        "{passage.phrases.size.with_noun("phrase", "phrases")}, {seconds(passage.length())} · {allowance(passage)}"
       </small>
     </span>
     <span class="badge" class.primary={count > 1} class.warning={count == 0 and not is_skipped}>
@@ -190,6 +190,11 @@ view Heading(which: WhichPiece, at: Int, passage: Passage, is_skipped: Bool) {
     </span>
     <Icon name={icons.chevron_down}/>
   </button>
+}
+
+fn allowance(passage: Passage) -> Text {
+  if passage.fewest == passage.most { return "always {times(passage.most)}" }
+  if passage.most == 1 { "optional" } else { "{passage.fewest} to {passage.most} times" }
 }
 
 view PassageForm(which: WhichPiece, at: Int, name: Str, passage: Passage, is_alone: Bool) {
@@ -280,14 +285,14 @@ view Reorder(which: WhichPiece, passages: List<Passage>, skipped: Size) {
     <Icon name={icons.arrow_up_down}/>"Reorder"
   </button>
   if @is_open {
-    names = List.filled_by(passages.size, at => summary.passage_name(store.plan, which, at))
+    labels = List.filled_by(passages.size, at => names.passage_name(store.plan, which, at))
     <OrderDialog
-      key={names}
+      key={labels}
       title="The passages"
       hint="Drag them into the order in which they’re written."
       warning={warning_for(which, skipped)}
       accept="Keep this order"
-      names={names}
+      names={labels}
       on.accept={
         @open = none
         set_passages(which, value.map(at => passages[at]), beginning.after_reorder(skipped, value))

@@ -1,8 +1,8 @@
 // The music along the top, and a lane for each person. A slider lies over it all, for scrubbing.
 import ../playhead
+import ../rules/names
 import ../rules/piece { WhichPiece }
 import ../rules/scene
-import ../rules/summary
 import ../rules/units { clock }
 import ../store
 import ./colors { hue_of }
@@ -84,7 +84,7 @@ view PieceBars(which: WhichPiece) {
 
   if @plan.has_own_music() {
     <Bar class="piece" from={first_note} to={@plan.last_note(which)}>
-      <span class="name">{summary.piece_name(store.wedding, which)}</span>
+      <span class="name">{names.piece_name(store.wedding, which)}</span>
     </Bar>
   }
   for at, phrase in played.phrases key at {
@@ -94,7 +94,7 @@ view PieceBars(which: WhichPiece) {
       <Bar class="passage" class.repeat={phrase.round > 1} from={start} to={end}>
         <span class="name">
           if phrase.round > 1 { "↻ " }
-          {summary.passage_name(@plan, which, phrase.passage)}
+          {names.passage_name(@plan, which, phrase.passage)}
         </span>
       </Bar>
     }

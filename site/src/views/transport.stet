@@ -1,6 +1,6 @@
 import icons { Icon }
 import ../playhead
-import ../rules/summary
+import ../rules/names
 import ../rules/units { clock }
 import ../store
 import ./timeline { Legend }
@@ -38,7 +38,7 @@ pub view Transport() {
       <Icon name={if playhead.is_muted { icons.volume_x } else { icons.volume_2 }}/>
     </button>
     <span class="clock" role="timer">{clock(playhead.tick)}</span>
-    <span class="sounding">{summary.sounding(store.wedding, store.plan, playhead.tick)}</span>
+    <span class="sounding">{names.sounding(store.wedding, store.plan, playhead.tick)}</span>
     <Legend/>
   </div>
 }
