@@ -2,6 +2,7 @@
 import browser
 import ./rules/piece { WhichPiece }
 import ./rules/soundtrack { Chime, Splice }
+import ./rules/walk { ticks_per_second }
 
 // This is a share of the loudest sound that a file can hold.
 const softest_note = 0.01
@@ -12,7 +13,9 @@ pub data Recording { name: Text, sound: AudioBuffer, silence: F64, length: Int }
 
 pub fn Recording.first_note(self) -> Int { ticks_in(@silence) }
 
-fn ticks_in(seconds: F64) -> Int { (seconds * 10.0).round().to_int_clamped() }
+fn ticks_in(seconds: F64) -> Int { (seconds * F64(ticks_per_second)).round().to_int_clamped() }
+
+fn seconds_in(ticks: F64) -> F64 { ticks / F64(ticks_per_second) }
 
 pub var recordings = Map<WhichPiece, Recording>()
 
@@ -81,16 +84,20 @@ pub fn play(chimes: [Chime], splices: [Splice], now: F64, speed: Int = 1) {
     stretch = AudioBufferSourceNode(player, buffer: source.sound)
     stretch.connect(out)
     at = began + seconds_until(splice.at, now, speed)
-    stretch.start(at, source.silence + F64(splice.offset) / 10.0, F64(splice.length) / 10.0)
+    stretch.start(
+      at,
+      source.silence + seconds_in(F64(splice.offset)),
+      seconds_in(F64(splice.length)),
+    )
   }
 }
 
 fn seconds_until(tick: Int, now: F64, speed: Int) -> F64 {
-  max(F64(tick) - now, 0.0) / 10.0 / F64(speed)
+  seconds_in(max(F64(tick) - now, 0.0)) / F64(speed)
 }
 
 fn ring(player: AudioContext, out: GainNode, chime: Chime, at: F64) {
-  end = at + F64(chime.length) / 10.0
+  end = at + seconds_in(F64(chime.length))
   tone = OscillatorNode(player, frequency: chime.hertz, type: :triangle)
   volume = GainNode(player, gain: 0.0)
   volume.gain.set_value_at_time(0.0, at)

@@ -1,7 +1,7 @@
 // The words on the two cue sheets.
 import fields
 import ./music { Phrase }
-import ./names { passage_name, phrase_name, piece_name, round_name }
+import ./names { Heard, passage_name, phrase_name, piece_name, round_name }
 import ./piece { WhichPiece }
 import ./plan { Plan }
 import ./summary
@@ -14,7 +14,7 @@ pub data DoorCue {
   time: Text,
   who: Text,
   role: Text,
-  listen_for: Text,
+  listen_for: Heard,
   send: Text,
   least_wait: Text,
   ahead: Text,
@@ -22,7 +22,15 @@ pub data DoorCue {
 
 pub DoorCue is fields.Fields
 
-pub data MusicCue { time: Text, play: Text, length: Text, entering: Text, then: Text }
+// `goes_on` is false if `then` is a repeat, a cut or the end.
+pub data MusicCue {
+  time: Text,
+  play: Text,
+  length: Text,
+  entering: Text,
+  then: Text,
+  goes_on: Bool,
+}
 
 pub MusicCue is fields.Fields
 
@@ -66,11 +74,12 @@ pub fn for_the_door(wedding: Wedding, plan: Plan) -> List<DoorCue> {
   })
 }
 
-fn what_is_heard(wedding: Wedding, plan: Plan, which: WhichPiece, phrase: Phrase?) -> Text {
+fn what_is_heard(wedding: Wedding, plan: Plan, which: WhichPiece, phrase: Phrase?) -> Heard {
   heard = phrase.map(it => phrase_name(plan, which, it))
-  if which == :first { return heard else "No music yet" }
+  if which == :first { return heard else Heard { words: "No music yet" } }
   name = piece_name(wedding, which)
-  heard.map(it => "{name}: {it}") else "The silence before {name}"
+  named = heard else return Heard { words: "The silence before {name}" }
+  Heard { ..named, words: "{name}: {named.words}" }
 }
 
 fn when_to_send(wedding: Wedding, plan: Plan, at: Int, phrase: Phrase?) -> Text {
@@ -158,15 +167,20 @@ pub fn for_the_musician(wedding: Wedding, plan: Plan, which: WhichPiece) -> List
     round = rounds[at]
     start = plan.first_note(which) + round.start
     length = plan.played(which).passages[round.passage].length()
+    next = rounds.get(at + 1)?.passage
+    goes_on = next == round.passage + 1
     MusicCue {
       time: clock(start),
       play: round_name(plan, which, round),
       length: seconds(length),
       entering: entering(wedding, plan, start, start + length),
-      then: match rounds.get(at + 1) {
-        some(next) => moving_on(plan, which, round.passage, next.passage)
+      then: match next {
         none => closing(wedding, plan, which)
+        some(_) if goes_on => "Go on"
+        some(to) if to == round.passage => "Repeat"
+        some(to) => "Cut to {passage_name(plan, which, to)}"
       },
+      goes_on,
     }
   })
 }
@@ -184,9 +198,4 @@ fn entering(wedding: Wedding, plan: Plan, from: Int, to: Int) -> Text {
   }
 
   found.join(", ")
-}
-
-fn moving_on(plan: Plan, which: WhichPiece, from: Int, to: Int) -> Text {
-  if to == from { return "Repeat" }
-  if to == from + 1 { "Go on" } else { "Cut to {passage_name(plan, which, to)}" }
 }

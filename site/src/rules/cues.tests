@@ -19,11 +19,13 @@ fn trio(passages: List<Passage>) -> Wedding {
 
 test "people who enter before the music are counted from each other" {
   wedding = trio([Passage { name: "Air", phrases: [200, 120] }])
-  expect for_the_door(wedding, wedding.plan()).map(cue => [cue.time, cue.listen_for, cue.send]) == [
-    ["−0:08.0", "No music yet", "8 s before the first note"],
-    ["−0:03.0", "No music yet", "5 s after Ann"],
-    ["0:02.0", "Air, phrase 1", "2 s after it begins"],
-  ]
+  expect for_the_door(wedding, wedding.plan())
+      .map(cue => [cue.time, cue.listen_for.text(), cue.send])
+    == [
+      ["−0:08.0", "No music yet", "8 s before the first note"],
+      ["−0:03.0", "No music yet", "5 s after Ann"],
+      ["0:02.0", "Air, phrase 1", "2 s after it begins"],
+    ]
   expect opening(wedding, wedding.plan(), :first)
     == "Begin 8 s after Ann enters. Play the music as written."
 }
@@ -66,7 +68,7 @@ test "a fifth and a sixth time through are on both sheets" {
 
   // The music takes 150 s, so Cy sets off as the fifth time through has 5 s to go.
   long = trio([Passage { name: "Round", phrases: [150, 100], fewest: 6, most: 6 }])
-  expect for_the_door(long, long.plan()).map(cue => [cue.listen_for, cue.send]) == [
+  expect for_the_door(long, long.plan()).map(cue => [cue.listen_for.text(), cue.send]) == [
     ["Round (5th time), phrase 1", "As it begins"],
     ["Round (5th time), phrase 2", "As it begins"],
     ["Round (5th time), phrase 2", "5 s after it begins"],
@@ -134,9 +136,9 @@ test "a musician and a doorkeeper who follow their sheets carry out the plan" (
   for at, cue in for_the_door(wedding, plan) {
     sent.push(
       if cue.send == "As it begins" {
-        begins.get(cue.listen_for) else panic("{cue.listen_for} is never heard")
+        begins.get(cue.listen_for.text()) else panic("{cue.listen_for.text()} is never heard")
       } else if cue.send.ends_with(" after it begins") {
-        (begins.get(cue.listen_for) else panic("{cue.listen_for} is never heard"))
+        (begins.get(cue.listen_for.text()) else panic("{cue.listen_for.text()} is never heard"))
           + ticks_in(cue.send)
       } else if cue.send.ends_with(" before the first note") {
         -ticks_in(cue.send)
@@ -172,7 +174,7 @@ test "passages that share a name are told apart on both sheets" {
   ])
   expect for_the_musician(wedding, wedding.plan(), :first).map(cue => [cue.play, cue.then])[0]
     == ["Verse #1", "Cut to verse #2"]
-  expect for_the_door(wedding, wedding.plan()).map(cue => cue.listen_for)
+  expect for_the_door(wedding, wedding.plan()).map(cue => cue.listen_for.text())
     == ["Verse #1, phrase 1", "Verse #1, phrase 2", "verse #2"]
 }
 
@@ -189,7 +191,7 @@ test "people who share a name, or have only a role, are told apart on both sheet
 test "if she enters in silence, her cue counts from the end of the first piece" {
   var wedding = with_chorus(music: one_phrase(300))
   cue = for_the_door(wedding, wedding.plan())[6]
-  expect [cue.time, cue.listen_for, cue.send]
+  expect [cue.time, cue.listen_for.text(), cue.send]
     == ["1:47.0", "The silence before Bridal Chorus", "5 s after Canon in D ends"]
   expect opening(wedding, wedding.plan(), :hers)
     == "Come in at 1:54.0 on this sheet’s clock, 7 s after Eleanor enters. Play the music as written."
@@ -202,7 +204,7 @@ test "if she enters in silence, her cue counts from the end of the first piece" 
 test "a piece that's just as long as her walk begins as she enters" {
   wedding = with_chorus(music: one_phrase(370))
   cue = for_the_door(wedding, wedding.plan())[6]
-  expect [cue.listen_for, cue.send] == ["Bridal Chorus: Air", "As it begins"]
+  expect [cue.listen_for.text(), cue.send] == ["Bridal Chorus: Air", "As it begins"]
   expect opening(wedding, wedding.plan(), :hers)
     .starts_with("Come in at 1:47.0 on this sheet’s clock, as Eleanor enters.")
 }
@@ -252,7 +254,7 @@ test "a musician and a doorkeeper who follow their sheets bring her in to her ow
 
   (begins, ending) =
     play_from(for_the_musician(wedding, plan, :hers), passages, first_note: first_note)
-  sent = count + match cue.listen_for.strip_prefix("March: ") {
+  sent = count + match cue.listen_for.text().strip_prefix("March: ") {
     some(phrase) => begins.get(phrase) else panic("{phrase} is never heard")
     none => first_ends
   }
@@ -285,6 +287,6 @@ test "a musician who follows the sheet begins at its first cue, and never plays 
   all_words = [words]
     + begins.keys()
     + sheet.map(cue => cue.then)
-    + for_the_door(wedding, plan).map(cue => cue.listen_for)
+    + for_the_door(wedding, plan).map(cue => cue.listen_for.text())
   expect part_names[..skipped].all(name => not all_words.any(it => it.contains(name)))
 }

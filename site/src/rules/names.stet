@@ -1,4 +1,5 @@
 // What the pieces, the passages and the phrases are called. People are named by their party.
+import fields
 import unicode
 import ./music { Phrase }
 import ./numbering { told_apart }
@@ -56,12 +57,20 @@ pub fn round_name(plan: Plan, which: WhichPiece, phrase: Phrase) -> Text {
   "{name} ({["1st", "2nd", "3rd", "4th", "5th", "6th"][phrase.round - 1]} time)"
 }
 
-pub fn phrase_name(plan: Plan, which: WhichPiece, phrase: Phrase) -> Text {
+// A name for what's heard. If it ends by saying which phrase, as in "Verse, phrase 2", that's kept
+// apart from the words before it, so that a sheet can keep it on one line.
+pub data Heard { words: Text, phrase: Text = "" }
+
+pub Heard is fields.Fields
+
+pub fn Heard.text(self) -> Text { @words + @phrase }
+
+pub fn phrase_name(plan: Plan, which: WhichPiece, phrase: Phrase) -> Heard {
   name = round_name(plan, which, phrase)
   if plan.played(which).passages[phrase.passage].phrases.size == 1 {
-    name
+    Heard { words: name }
   } else {
-    "{name}, phrase {phrase.number}"
+    Heard { words: "{name}, ", phrase: "phrase {phrase.number}" }
   }
 }
 
@@ -69,7 +78,7 @@ pub fn phrase_name(plan: Plan, which: WhichPiece, phrase: Phrase) -> Text {
 pub fn sounding(wedding: Wedding, plan: Plan, now: Int) -> Text {
   for which in plan.playlist() {
     if music.phrase_at(plan.played(which).phrases, now - plan.first_note(which)) is some(phrase) {
-      return phrase_name(plan, which, phrase)
+      return phrase_name(plan, which, phrase).text()
     }
   }
 

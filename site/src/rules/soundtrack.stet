@@ -17,12 +17,11 @@ pub fn splices(plan: Plan, which: WhichPiece, from: Int) -> List<Splice> {
 
   played = plan.played(which)
   var found = List<Splice>()
-  for round in played.phrases {
+  for round in played.rounds() {
     invariant every splice in found {
       splice.which == which and splice.offset >= written_start(played.passages, played.skipped)
     }
 
-    if round.number != 1 { continue }
     start = plan.first_note(which) + round.start
     length = played.passages[round.passage].length()
     offset = written_start(played.passages, round.passage)

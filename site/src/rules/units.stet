@@ -72,6 +72,12 @@ pub fn clock(ticks: Int) -> Text {
   "{sign}{whole / 60}:{(whole % 60).zero_pad(2)}.{ticks.abs() % ticks_per_second}"
 }
 
+// The same, with no tenths if it's a whole second.
+pub fn short_clock(ticks: Int) -> Text {
+  full = clock(ticks)
+  full.strip_suffix(".0") else full
+}
+
 // Reads "2:32", "2:32.0" or "152". Gives none for anything else, or a time before the first note.
 pub fn read_clock(text: Str) -> Int? {
   (minutes, some(rest)) =
@@ -85,6 +91,7 @@ pub fn read_clock(text: Str) -> Int? {
 }
 
 expect [0, 645, 6000, -7].map(clock) == ["0:00.0", "1:04.5", "10:00.0", "−0:00.7"]
+expect [0, 645, 6000, -100].map(short_clock) == ["0:00", "1:04.5", "10:00", "−0:10"]
 expect [0, 30, 45, 1000].map(seconds) == ["0 s", "3 s", "4.5 s", "100 s"]
 expect (Unit.meters.show(3048), Unit.feet.show(3048)) == ("3.05 m", "10 ft")
 expect Unit.meters.show_roughly(3000) == "3.0 m"

@@ -4,7 +4,7 @@ import ../rules/beginning { Refusal }
 import ../rules/music { Music, written_start }
 import ../rules/names
 import ../rules/piece { Piece, WhichPiece }
-import ../rules/units { clock }
+import ../rules/units { clock, short_clock }
 import ../rules/wedding
 import ../store
 import ./entry { EntryInput, entry }
@@ -13,7 +13,7 @@ import ./fields { Note }
 // Like a measurement's field, it goes back to what it had if what's typed can't be used.
 pub view BeginAt(which: WhichPiece, whose: Str, entered: Piece) {
   live field = entry("Begin at", whose)
-  live time = clock(entered.begin_at())
+  live time = short_clock(entered.begin_at())
   live ending = written_start(entered.music, entered.music.size)
 
   task forget_refusal {
@@ -34,12 +34,7 @@ pub view BeginAt(which: WhichPiece, whose: Str, entered: Piece) {
 
   <label>
     "Begin at"
-    <EntryInput
-      entry={@field}
-      aria-label="Begin at"
-      text={@time.strip_suffix(".0") else @time}
-      on.enter={take_entry(value)}
-    />
+    <EntryInput entry={@field} aria-label="Begin at" text={@time} on.enter={take_entry(value)}/>
     <Note
       hint="Where a passage begins in the piece as written, such as 2:32. Those before it are skipped."
       refusal={@field.refused?.reason else ""}

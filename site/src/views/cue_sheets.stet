@@ -1,7 +1,7 @@
 // One sheet for the person at the door, and one for the musician.
 import extra/data_table
 import ../rules/cues
-import ../rules/names
+import ../rules/names { Heard }
 import ../rules/piece { WhichPiece }
 import ../rules/summary
 import ../rules/units { clock }
@@ -59,7 +59,7 @@ view DoorCues() {
   live columns = [
     column("who", "Who"),
     time_column("time", "Time"),
-    column("listen_for", "Listen for"),
+    column("listen_for.words", "Listen for"),
     column("send", "Send them"),
     column("least_wait", "Never sooner than"),
     column("ahead", "You should see"),
@@ -74,8 +74,8 @@ view DoorCues() {
     view cell(cue, field) {
       if field == "who" {
         <span class="who"><b>"{cue.number}. {cue.who}"</b>" "<small>{cue.role}</small></span>
-      } else if field == "listen_for" {
-        <ListenFor words={cue.listen_for}/>
+      } else if field == "listen_for.words" {
+        <ListenFor heard={cue.listen_for}/>
       } else {
         "{@table.cell_text(cue, field)}"
       }
@@ -89,13 +89,11 @@ view DoorCues() {
 }
 
 // A line never breaks between "phrase" and its number.
-view ListenFor(words: Str) {
-  (start, last_word) = words.cut_last(' ')
-
-  if start.strip_suffix(", phrase") is some(passage) and last_word is some(number) {
-    <span>"{passage}, "<span class="unbroken">"phrase {number}"</span></span>
+view ListenFor(heard: Heard) {
+  if heard.phrase.is_empty() {
+    {heard.words}
   } else {
-    {words}
+    <span>{heard.words}<span class="unbroken">{heard.phrase}</span></span>
   }
 }
 
@@ -120,7 +118,7 @@ view MusicCues(which: WhichPiece) {
   </p>
   <data_table.Table table={@table} label={@label} class="music-cues">
     view cell(cue, field) {
-      if field == "play" or (field == "then" and cue.then != "Go on") {
+      if field == "play" or (field == "then" and not cue.goes_on) {
         <b>{@table.cell_text(cue, field)}</b>
       } else {
         "{@table.cell_text(cue, field)}"

@@ -3,7 +3,7 @@ import ../playhead
 import ../rules/names
 import ../rules/piece { WhichPiece }
 import ../rules/scene
-import ../rules/units { clock }
+import ../rules/units { clock, short_clock }
 import ../store
 import ./colors { hue_of }
 
@@ -55,7 +55,7 @@ pub view Timeline() {
 view Ruler() {
   <div class="lane ruler">
     for time in playhead.span.round_times() {
-      <Bar from={time} to={time}>{clock(time).cut('.').0}</Bar>
+      <Bar from={time} to={time}>{short_clock(time)}</Bar>
     }
   </div>
 }
@@ -87,17 +87,18 @@ view PieceBars(which: WhichPiece) {
       <span class="name">{names.piece_name(store.wedding, which)}</span>
     </Bar>
   }
+  for at, round in played.rounds() key at {
+    start = first_note + round.start
+    end = start + played.passages[round.passage].length()
+    <Bar class="passage" class.repeat={round.round > 1} from={start} to={end}>
+      <span class="name">
+        if round.round > 1 { "↻ " }
+        {names.passage_name(@plan, which, round.passage)}
+      </span>
+    </Bar>
+  }
   for at, phrase in played.phrases key at {
     start = first_note + phrase.start
-    if phrase.number == 1 {
-      end = start + played.passages[phrase.passage].length()
-      <Bar class="passage" class.repeat={phrase.round > 1} from={start} to={end}>
-        <span class="name">
-          if phrase.round > 1 { "↻ " }
-          {names.passage_name(@plan, which, phrase.passage)}
-        </span>
-      </Bar>
-    }
     <Bar class="phrase" from={start} to={start}>""</Bar>
   }
 }
