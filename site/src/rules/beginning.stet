@@ -1,5 +1,5 @@
-// Where a piece begins. That's always at a passage, so each answer here is how many are skipped.
-import ./music { Music, Passage, written_start }
+// Reading "Begin at". That's always at a passage, so each answer here is how many are skipped.
+import ./music { Music, written_start }
 import ./units { clock, read_clock }
 
 // `next` is none in the last passage.
@@ -42,38 +42,4 @@ pub fn at_time(passages: Music, time: Int) -> Size {
 pub fn read(passages: Music, typed: Str) -> Size {
   if typed.is_blank() { return 0 }
   at_time(passages, read_clock(typed) else fail Refusal.not_a_time)
-}
-
-// It stays with its passage. If that's the one that goes, it's the next, or else the last.
-pub fn after_removal(passages: [Passage], skipped: Size, removed: Size) -> Size {
-  require passages.size >= 2 and skipped < passages.size and removed < passages.size
-  spec remaining = passages[..removed] + passages[removed + 1..]
-  claim result < remaining.size and (skipped > 0 or result == 0)
-  claim removed == skipped or remaining[result] == passages[skipped]
-
-  if removed < skipped { skipped - 1 } else { min(skipped, passages.size - 2) }
-}
-
-// `order` has each passage's old position. A piece that's played from the top still is.
-pub fn after_reorder(skipped: Size, order: [Int]) -> Size {
-  require order.has(skipped)
-  claim if skipped == 0 { result == 0 } else { order[result] == skipped }
-
-  if skipped == 0 {
-    0
-  } else {
-    order.find(skipped) else panic("the order has every passage")
-  }
-}
-
-// Taps seldom fall on the same tenth of a second twice. Of two that are as near, it's the later.
-pub fn nearest(passages: Music, time: Int) -> Size {
-  claim result < passages.size and every at in 0..passages.size {
-    (written_start(passages, result) - time).abs() <= (written_start(passages, at) - time).abs()
-  }
-
-  List
-      .filled_by(passages.size, at => at)
-      .min_by(at => ((written_start(passages, at) - time).abs(), -at))
-    else panic("music has a passage")
 }

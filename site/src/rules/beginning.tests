@@ -23,17 +23,3 @@ test answer {
   "-3"     => "Enter a time from 0:00 on, such as 2:32 or 152."
   "soon"   => "Enter a time from 0:00 on, such as 2:32 or 152."
 }
-
-test "the beginning stays with its passage when another is removed" {
-  expect [0, 1, 2, 3, 4].map(removed => after_removal(canon(), 2, removed)) == [1, 1, 2, 2, 2]
-  expect (after_removal(canon(), 4, 4), after_removal(canon(), 0, 0)) == (3, 0)
-}
-
-test "the beginning moves with its passage, unless it's the top of the piece" {
-  expect [0, 1, 2].map(skipped => after_reorder(skipped, [1, 2, 0])) == [0, 0, 1]
-  expect after_reorder(1, [0, 2, 1]) == 2
-}
-
-test "the nearest passage can be on either side of a time" {
-  expect [0, 39, 40, 238, 243, 5000].map(time => nearest(canon(), time)) == [0, 0, 1, 2, 2, 4]
-}

@@ -1,10 +1,7 @@
 // Where in a piece the playing begins.
-import widgets/toasts
 import ../rules/beginning { Refusal }
-import ../rules/music { Music, written_start }
-import ../rules/names
 import ../rules/piece { Piece, WhichPiece }
-import ../rules/units { clock, short_clock }
+import ../rules/units { short_clock }
 import ../rules/wedding
 import ../store
 import ./entry { EntryInput, entry }
@@ -14,7 +11,7 @@ import ./fields { Note }
 pub view BeginAt(which: WhichPiece, whose: Str, entered: Piece) {
   live field = entry("Begin at", whose)
   live time = short_clock(entered.begin_at())
-  live ending = written_start(entered.music, entered.music.size)
+  live ending = entered.written_length()
 
   task forget_refusal {
     restart on @time, entered.music
@@ -42,15 +39,4 @@ pub view BeginAt(which: WhichPiece, whose: Str, entered: Piece) {
       is_refused={@field.refused is not none}
     />
   </label>
-}
-
-// Replaces a piece's passages, and says so if that gives "Begin at" another time.
-pub fn set_music(which: WhichPiece, marked: Music, skipped: Size) {
-  before = (store.wedding.piece(which) else return).begin_at()
-  store.change_piece(which, it => it = Piece { ..it, music: marked, skipped })
-  time = written_start(marked, skipped)
-  if time != before {
-    name = names.passage_name(store.plan, which, skipped)
-    toasts.show("“Begin at” is now {clock(time)}, where {name} begins.")
-  }
 }

@@ -2,7 +2,6 @@
 import icons { Icon }
 import widgets/dialog
 import ../playhead
-import ../rules/beginning
 import ../rules/music { most_passages, most_phrases }
 import ../rules/names
 import ../rules/piece { WhichPiece }
@@ -11,7 +10,7 @@ import ../rules/tapping { Taps }
 import ../rules/units { clock, seconds }
 import ../speaker
 import ../store
-import ./begin_at { set_music }
+import ./passage_edits { edit_passages }
 
 type Step = ready | listening(since: MonotonicTime) | done
 
@@ -59,10 +58,7 @@ view TapDialog(which: WhichPiece, on.close) {
 
   fn use_marks() {
     marked = @taps.music() else return
-    if store.wedding.piece(which)?.begin_at() is some(time) {
-      set_music(which, marked, beginning.nearest(marked, time))
-    }
-
+    edit_passages(which, piece => piece.marked_afresh(marked))
     on.close()
   }
 

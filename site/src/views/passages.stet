@@ -2,7 +2,6 @@
 import icons { Icon }
 import widgets/dialog
 import widgets/toasts
-import ../rules/beginning
 import ../rules/examples
 import ../rules/music { Music, Passage, Plays, most_passages, most_phrases, most_plays }
 import ../rules/names
@@ -13,11 +12,12 @@ import ../rules/planner { longest_lead_in }
 import ../rules/units { seconds, times }
 import ../speaker
 import ../store
-import ./begin_at { BeginAt, set_music }
+import ./begin_at { BeginAt }
 import ./entry { EntryInput, entry }
 import ./fields { AmountField, Note, TextField }
 import ./mark_by_ear { MarkByEar }
 import ./order_dialog { OrderDialog }
+import ./passage_edits { edit_passages }
 import ./recording { RecordingPicker }
 
 // The marks describe the recording in their order, from its first note.
@@ -33,30 +33,16 @@ const comma_refusal = "In place of “7,5”, write “7.5” for one phrase, or
 // A piece, and one of its passages.
 var open: (WhichPiece, Int)? = none
 
-fn piece_of(which: WhichPiece) -> Piece {
-  store.wedding.piece(which) else panic("she has no music")
-}
-
-fn set_passages(which: WhichPiece, passages: List<Passage>, skipped: Size) {
-  if Music.of(copy passages) is some(marked) { return set_music(which, marked, skipped) }
-
-  toasts.show(
-    "That’s too many ways to play it. Allow fewer repeats of another passage first.",
-    kind: :warning,
-  )
-}
-
 fn add_passage(which: WhichPiece) {
-  longer = piece_of(which).music + [Passage { name: "", phrases: [80, 80] }]
-  set_passages(which, longer, piece_of(which).skipped)
-  @open = (which, piece_of(which).music.size - 1)
+  edit_passages(which, piece => piece.with_new_passage())
+  @open = store.wedding.piece(which).map(piece => (which, piece.music.size - 1))
   Window.focus("passage-name")
 }
 
 // What removing or moving one of a piece's passages could put out of line. It's empty if nothing.
-fn warning_for(which: WhichPiece, skipped: Size) -> Text {
+fn warning_for(which: WhichPiece, piece: Piece) -> Text {
   var warnings = List<Text>()
-  if skipped > 0 { warnings.push(sheet_warning) }
+  if piece.skipped > 0 { warnings.push(sheet_warning) }
   if speaker.recordings.has(which) { warnings.push(recording_warning) }
   warnings.join(" ")
 }
@@ -64,24 +50,23 @@ fn warning_for(which: WhichPiece, skipped: Size) -> Text {
 action remove_passage(which: WhichPiece, at: Int) {
   skip if running
 
-  passages = copy piece_of(which).music
-  warning = warning_for(which, piece_of(which).skipped)
-  if not warning.is_empty() and at < passages.size - 1 {
+  asked_of = copy (store.wedding.piece(which) else return)
+  warning = warning_for(which, asked_of)
+  if not warning.is_empty() and at < asked_of.music.size - 1 {
     question = "Remove {names.passage_name(store.plan, which, at)}?"
     is_agreed =
       await dialog.confirm(question, detail: warning, accept: "Remove", is_destructive: true)
     if not is_agreed { return }
 
     // Undo or another tab may have changed the passages while the question was open.
-    if store.wedding.piece(which)?.music != passages {
+    if store.wedding.piece(which)?.music != asked_of.music {
       toasts.show("The passages have changed, so none was removed.", kind: :warning)
       return
     }
   }
 
   @open = none
-  skipped = beginning.after_removal(passages, piece_of(which).skipped, at)
-  set_passages(which, passages[..at] + passages[at + 1..], skipped)
+  edit_passages(which, piece => piece.without_passage(at))
 }
 
 pub view Passages() {
@@ -128,7 +113,7 @@ view PieceEditor(which: WhichPiece, name_label: Str, lead_in_label: Str, childre
       on.set={store.change_piece(which, it => it.name = value)}
     />
     <div class="row">
-      <MarkByEar which={which}/><RecordingPicker which={which} passages={entered.music}/>
+      <MarkByEar which={which}/><RecordingPicker which={which} marked={entered.written_length()}/>
     </div>
     <BeginAt which={which} whose={name} entered={entered}/>
     <p class="hint">children()</p>
@@ -152,7 +137,7 @@ view PieceEditor(which: WhichPiece, name_label: Str, lead_in_label: Str, childre
       <button disabled={entered.music.size == most_passages} on.click={add_passage(which)}>
         <Icon name={icons.plus}/>"Add a passage"
       </button>
-      <Reorder which={which} passages={entered.music} skipped={entered.skipped}/>
+      <Reorder which={which} piece={entered}/>
     </div>
     <AmountField
       label={lead_in_label}
@@ -209,9 +194,7 @@ view PassageForm(which: WhichPiece, at: Int, name: Str, passage: Passage, is_alo
   }
 
   fn update(changed: Passage) {
-    var passages: List<Passage> = copy (store.wedding.piece(which) else return).music
-    passages[at] = changed
-    set_passages(which, passages, piece_of(which).skipped)
+    edit_passages(which, piece => piece.with_passage(at, changed))
   }
 
   fn set_phrases(typed: Str) {
@@ -278,24 +261,24 @@ view PlaysField(label: Str, count: Plays, least: Int, on.set: Plays) {
   </label>
 }
 
-view Reorder(which: WhichPiece, passages: List<Passage>, skipped: Size) {
+view Reorder(which: WhichPiece, piece: Piece) {
   var is_open = false
 
-  <button class="ghost" disabled={passages.size == 1} on.click={@is_open = true}>
+  <button class="ghost" disabled={piece.music.size == 1} on.click={@is_open = true}>
     <Icon name={icons.arrow_up_down}/>"Reorder"
   </button>
   if @is_open {
-    labels = List.filled_by(passages.size, at => names.passage_name(store.plan, which, at))
+    labels = List.filled_by(piece.music.size, at => names.passage_name(store.plan, which, at))
     <OrderDialog
       key={labels}
       title="The passages"
       hint="Drag them into the order in which they’re written."
-      warning={warning_for(which, skipped)}
+      warning={warning_for(which, piece)}
       accept="Keep this order"
       names={labels}
       on.accept={
         @open = none
-        set_passages(which, value.map(at => passages[at]), beginning.after_reorder(skipped, value))
+        edit_passages(which, it => it.reordered(value))
       }
       on.close={@is_open = false}
     />

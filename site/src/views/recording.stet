@@ -2,7 +2,6 @@
 import icons { Icon }
 import uploads
 import widgets/toasts
-import ../rules/music { Passage }
 import ../rules/piece { WhichPiece }
 import ../rules/units { clock }
 import ../speaker
@@ -15,13 +14,12 @@ action choose(which: WhichPiece, file: File) {
   }
 }
 
-pub view RecordingPicker(which: WhichPiece, passages: List<Passage>) {
-  live marked = passages.sum(passage => passage.length())
-
+// `marked` is how long the piece is, going by its marks.
+pub view RecordingPicker(which: WhichPiece, marked: Int) {
   if speaker.recordings.get(which) is some(recording) {
     <p class="hint recording">
       <b>{recording.name}</b>
-      " lasts {clock(recording.length)}, and your marks cover {clock(@marked)} from its first note. The first note is {clock(recording.first_note())} into the file. Play the rehearsal to hear it with the repeats and cuts. It’s kept until you close or reload the page. "
+      " lasts {clock(recording.length)}, and your marks cover {clock(marked)} from its first note. The first note is {clock(recording.first_note())} into the file. Play the rehearsal to hear it with the repeats and cuts. It’s kept until you close or reload the page. "
       <button class="link" on.click={speaker.forget_recording(which)}>
         "Remove the recording"
       </button>
