@@ -17,7 +17,7 @@ import ./views/fields { TextField }
 import ./views/floor { Floor }
 import ./views/masthead { Masthead }
 import ./views/measurements { Measurements }
-import ./views/passages { Passages }
+import ./views/music_tab { MusicTab }
 import ./views/people { ChangeOrder, People }
 import ./views/timeline { Timeline }
 import ./views/transport { Transport }
@@ -150,7 +150,7 @@ view Sidebar() {
     <tabs.Panel id="editors" class="editor">
       match @editor {
         :people => <People/>
-        :music => <Passages/>
+        :music => <MusicTab/>
         :aisle => <Measurements/>
       }
     </tabs.Panel>

@@ -8,13 +8,13 @@ import ./entry { EntryInput, entry }
 import ./fields { Note }
 
 // Like a measurement's field, it goes back to what it had if what's typed can't be used.
-pub view BeginAt(which: WhichPiece, whose: Str, entered: Piece) {
+pub view BeginAt(which: WhichPiece, whose: Str, piece: Piece) {
   live field = entry("Begin at", whose)
-  live time = short_clock(entered.begin_at())
-  live ending = entered.written_length()
+  live time = short_clock(piece.begin_at())
+  live ending = piece.written_length()
 
   task forget_refusal {
-    restart on @time, entered.music
+    restart on @time, piece.music
 
     @field.withdraw()
   }
