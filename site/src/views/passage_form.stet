@@ -1,16 +1,16 @@
 // The form for the passage that's open.
 import icons { Icon }
-import ../rules/music { Passage, Plays, most_phrases, most_plays }
+import ../rules/music { Passage, Phrases, Plays, most_plays }
 import ../rules/phrase_list
 import ../rules/piece { WhichPiece }
 import ../rules/units { times }
-import ./entry { EntryInput, entry }
-import ./fields { Note, TextField }
+import ./fields { CheckedField, TextField }
 import ./passage_edits { edit_passages }
+import ./refusal { Reason }
 
-const list_refusal = "Enter up to {most_phrases} lengths, each from 0.5 to 600 seconds."
-
-const comma_refusal = "In place of “7,5”, write “7.5” for one phrase, or “7, 5” for two."
+fn read_phrases(typed: Str) -> Phrases {
+  phrase_list.read(typed) catch refusal { fail Reason { words: refusal.reason() } }
+}
 
 pub view PassageForm(
   which: WhichPiece,
@@ -20,25 +20,8 @@ pub view PassageForm(
   is_alone: Bool,
   on.remove,
 ) {
-  // A list that can't be used stays in its field to be mended, since it may be a long one.
-  live list = entry("Phrase lengths", name)
-  live in_use = phrase_list.write(passage.phrases)
-
-  task forget_refusal {
-    restart on @in_use
-
-    @list.withdraw()
-  }
-
   fn update(changed: Passage) {
     edit_passages(which, piece => piece.with_passage(at, changed))
-  }
-
-  fn set_phrases(typed: Str) {
-    reason = if phrase_list.has_unclear_comma(typed) { comma_refusal } else { list_refusal }
-    phrases = phrase_list.read(typed) else return @list.refuse(typed, reason)
-    @list.clear()
-    update(Passage { ..passage, phrases })
   }
 
   <div class="entry-form">
@@ -50,21 +33,20 @@ pub view PassageForm(
         on.set={update(Passage { ..passage, name: value })}
       />
     </div>
-    <label class="whole">
-      "Phrase lengths"
-      <EntryInput
-        entry={@list}
-        aria-label="Phrase lengths"
-        text={@list.refused?.typed else @in_use}
-        on.enter={set_phrases(value)}
-      />
-      <Note
+    <div class="whole">
+      // A list that can't be used stays in its field to be mended, since it may be a long one.
+      <CheckedField
+        label="Phrase lengths"
+        whose={name}
+        in_use={passage.phrases}
+        text={phrase_list.write(passage.phrases)}
+        read={read_phrases}
+        reasons={phrase_list.Refusal.all.map(refusal => refusal.reason())}
         hint="In seconds, such as 8, 8, 6.5"
-        refusal="Not used yet. {@list.refused?.reason else ""}"
-        room_for={[list_refusal, comma_refusal].map(reason => "Not used yet. {reason}")}
-        is_refused={@list.refused is not none}
+        keeps_refused
+        on.set={update(Passage { ..passage, phrases: value })}
       />
-    </label>
+    </div>
     <PlaysField
       label="Play at least"
       count={passage.fewest}

@@ -1,8 +1,6 @@
-// What someone has entered in a field, if it was refused. The reason is shown under the field, but
+// What someone has typed in a field, if it was refused. The reason is shown under the field, but
 // the click that leaves a field can also take it away, and then the refusal is reported instead.
 import widgets/toasts
-import ../undoing
-import ./text_box { TextBox }
 
 // The reports that were due as the page was left are stored under this key, one on each line.
 const unreported = "unreported"
@@ -20,9 +18,12 @@ task report_last_visit {
   _ = Storage.set(:local, unreported, none)
 }
 
-pub data Refused { typed: Text, reason: Text }
+// A reason that's about more than its own field is shown in a toast, and not under that.
+pub data Reason { words: Text, is_toast: Bool = false }
 
-pub helper entry(label: Str, whose: Str) {
+pub data Refused { typed: Text, reason: Reason }
+
+pub helper last_refusal(label: Str, whose: Str) {
   pub var refused: Refused? = none
 
   // Only someone who pressed Enter is known to have been looking at the field.
@@ -33,10 +34,11 @@ pub helper entry(label: Str, whose: Str) {
 
   pub fn release() { @is_enter_down = false }
 
-  pub fn refuse(typed: Str, reason: Str) {
+  pub fn refuse(typed: Str, reason: Reason) {
+    if reason.is_toast { toasts.show(reason.words, kind: :warning) }
     @refused = Refused { typed, reason }
     quoted = if typed.is_blank() { "An empty entry" } else { "“{typed}”" }
-    words = "{quoted} wasn’t used in “{label}” for {whose}. {reason}"
+    words = "{quoted} wasn’t used in “{label}” for {whose}. {reason.words}"
     @due = if @is_enter_down { none } else { words }
   }
 
@@ -58,17 +60,4 @@ pub helper entry(label: Str, whose: Str) {
       if @due is some(words) { report_next_visit(words) }
     }
   }
-}
-
-// Ctrl+Z takes back a refused entry by itself, since that never changed the plan.
-pub view EntryInput(entry: entry, text: Str, on.enter: Text, ...input) {
-  <TextBox
-    aria-invalid={entry.refused is not none}
-    text={text}
-    on.keydown={entry.press(event)}
-    on.keyup={entry.release()}
-    on.enter={on.enter(value)}
-    on.undo={if entry.refused is none { undoing.undo() } else { entry.clear() }}
-    ...
-  />
 }
