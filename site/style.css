@@ -54,20 +54,20 @@ h1, h2, h3 { font-family: var(--font-heading); font-weight: 600; letter-spacing:
 .piece-editor ~ .piece-editor { padding-top: 0.9rem; border-top: 1px solid var(--border) }
 .hint { margin: 0; color: var(--muted-foreground); font-size: 0.85rem }
 
-/* A list of people or passages, where one entry at a time opens into a form. */
-.entries { margin: 0; padding: 0; border: 1px solid var(--border); border-radius: 10px; outline: 0; list-style: none }
-.entries > li { margin: 0 }
-.entries > li + li { border-top: 1px solid var(--border) }
-.entry-heading { display: flex; align-items: center; gap: 0.6rem; width: 100%; min-height: 3.1rem; padding: 0.35rem 0.65rem; text-align: left }
-.entry-heading .title { display: grid; flex: 1; min-width: 0 }
-.entry-heading .title > * { overflow: hidden; text-overflow: ellipsis; white-space: nowrap }
-.entry-heading small { color: var(--muted-foreground); font-size: 0.78rem; line-height: 1.25 }
-.entry-heading .facts { text-align: right; white-space: nowrap }
-.entry-heading svg { flex: none; color: var(--muted-foreground) }
-.entry-heading[aria-expanded="true"] svg { rotate: 180deg }
-.entry-form { display: grid; grid-template-columns: repeat(2, minmax(0, 1fr)); align-items: start; gap: 0.7rem; padding: 0.3rem 0.65rem 0.75rem }
-.entry-form .whole { grid-column: 1 / -1 }
-.entry-form .remove { grid-column: 1 / -1; justify-self: start; color: var(--destructive) }
+/* A list of people or passages, where one item at a time opens into a form. */
+.items { margin: 0; padding: 0; border: 1px solid var(--border); border-radius: 10px; outline: 0; list-style: none }
+.items > li { margin: 0 }
+.items > li + li { border-top: 1px solid var(--border) }
+.item-heading { display: flex; align-items: center; gap: 0.6rem; width: 100%; min-height: 3.1rem; padding: 0.35rem 0.65rem; text-align: left }
+.item-heading .title { display: grid; flex: 1; min-width: 0 }
+.item-heading .title > * { overflow: hidden; text-overflow: ellipsis; white-space: nowrap }
+.item-heading small { color: var(--muted-foreground); font-size: 0.78rem; line-height: 1.25 }
+.item-heading .facts { text-align: right; white-space: nowrap }
+.item-heading svg { flex: none; color: var(--muted-foreground) }
+.item-heading[aria-expanded="true"] svg { rotate: 180deg }
+.item-form { display: grid; grid-template-columns: repeat(2, minmax(0, 1fr)); align-items: start; gap: 0.7rem; padding: 0.3rem 0.65rem 0.75rem }
+.item-form .whole { grid-column: 1 / -1 }
+.item-form .remove { grid-column: 1 / -1; justify-self: start; color: var(--destructive) }
 .token { display: grid; flex: none; place-items: center; width: 1.6rem; height: 1.6rem; border-radius: 50%; background: var(--strong); color: #fff; font-size: 0.8rem; font-weight: 600 }
 
 .stage { display: flex; flex-direction: column; gap: 0.75rem; min-width: 0; padding: 1rem 1.25rem }
@@ -106,7 +106,7 @@ h1, h2, h3 { font-family: var(--font-heading); font-weight: 600; letter-spacing:
 /* At their usual least width, the door's six columns would run off the page. */
 .door-cues td.wrap { min-width: 6rem }
 
-/* A message can quote an entry of any length. */
+/* A message can quote what was typed, however long. */
 .toast { overflow-wrap: anywhere }
 
 .print-bar { display: flex; align-items: end; justify-content: space-between; gap: 1rem }

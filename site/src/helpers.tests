@@ -141,7 +141,7 @@ pub fn figures(tab: BrowserTab) -> List<Text> { tab.texts(css(".verdict dd")) }
 pub fn starts(tab: BrowserTab) -> List<Text> { tab.texts(css(".lane .walking")) }
 
 // How often each passage is played, or why it isn't.
-pub fn plays(tab: BrowserTab) -> List<Text> { tab.texts(css(".entries .badge")) }
+pub fn plays(tab: BrowserTab) -> List<Text> { tab.texts(css(".items .badge")) }
 
 pub fn order(tab: BrowserTab) -> List<Text> { tab.texts(css(".names b")) }
 

@@ -159,7 +159,7 @@ pub fn change_count(plays: [Plays]) -> Int { plays.sum(count => (Int(count) - 1)
 pub data Phrase { passage: Int, round: Int, number: Int, start: Int, length: Int }
 
 // The music written out in full: each passage in its turn, as often as it's played, and every
-// phrase of it each time. An entry has a phrase's passage, round, number and length.
+// phrase of it each time. A line has a phrase's passage, round, number and length.
 pub spec fn score(passages: [Passage], plays: [Plays]) -> [(Int, Int, Int, Int)] {
   range_list(0, passages.size).flat_map(at => rounds_of(passages[at].phrases, at, plays[at]))
 }
@@ -216,8 +216,8 @@ pub fn perform(passages: [Passage], plays: [Plays]) -> List<Phrase> {
 
 // Whether a phrase begins at this time, going by the marks alone.
 pub spec fn begins_phrase(passages: [Passage], plays: [Plays], time: Int) -> Bool {
-  entries = score(passages, plays)
-  any count in 0..entries.size { time == entries[..count].sum(entry => entry.3) }
+  lines = score(passages, plays)
+  any count in 0..lines.size { time == lines[..count].sum(line => line.3) }
 }
 
 pub fn phrase_starts(passages: [Passage], plays: [Plays]) -> List<Int> {
@@ -238,7 +238,7 @@ pub fn phrase_starts(passages: [Passage], plays: [Plays]) -> List<Int> {
   heard.map(phrase => phrase.start)
 }
 
-// The entry of the score that begins each time through each passage.
+// The line of the score that begins each time through each passage.
 pub spec fn first_phrases(passages: [Passage], plays: [Plays]) -> [(Int, Int, Int, Int)] {
   range_list(0, passages.size).flat_map(
     at => range_list(0, plays[at]).map(done => (at, done + 1, 1, Int(passages[at].phrases[0])))

@@ -23,7 +23,7 @@ test "her song is begun at its last chorus, however the time is typed" {
   expect figures(tab) == chorus_figures[..4] + ["1:47.0", "1:56.0", "2:33.0", "4 s"]
   expect plays(tab)
     == ["×1", "×3", "×1", "×1", "×1", "skipped", "skipped", "skipped", "skipped", "×1", "×1"]
-  expect tab.texts(css(".entries .title"))[5] == "Opening 1 phrase, 12 s · always once"
+  expect tab.texts(css(".items .title"))[5] == "Opening 1 phrase, 12 s · always once"
   expect tab.texts(css(".lane .passage"))[7..] == ["Last chorus", "Outro"]
   expect tab.texts(css(".verdict p")) == [
     "Canon in D has 3 s left over before the first entry, and 6.7 s after everyone is in place. Play First theme 3 times.",

@@ -13,7 +13,7 @@ test "a click that leaves a mistyped field still lands on its button" {
   expect order(tab)[0] == "Jonah"
 }
 
-test "no field moves the editor's controls, whether it refuses an entry or takes one" {
+test "no field moves the editor's controls, whether it refuses what's typed or takes it" {
   set_time_limit(120s)
   tab = open_tab("/")
   tab.resize(1280, 1400)

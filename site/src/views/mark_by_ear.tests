@@ -19,7 +19,7 @@ test "tapping along replaces the passages" {
   tab.click("Last note")
   expect tab.texts(css(".marks li")) == ["Passage 1: 8 s, 7.5 s", "Passage 2: 4 s"]
   tab.click("Use these marks")
-  expect tab.texts(css(".entries small"))
+  expect tab.texts(css(".items small"))
     == ["2 phrases, 15.5 s · always once", "1 phrase, 4 s · always once"]
   expect figures(tab)[2] == "0:19.5"
 }
@@ -48,6 +48,6 @@ test "tapping along with her piece replaces its passages, and not the first's" {
   tab.click("Last note")
   expect tab.texts(css(".marks li")) == ["Passage 6: 4 s"]
   tab.click("Use these marks")
-  expect tab.texts(css(".entries b"))[4..] == ["Cadence", "Passage 6"]
+  expect tab.texts(css(".items b"))[4..] == ["Cadence", "Passage 6"]
   expect figures(tab) == chorus_figures[..4] + ["2:20.0", "1:47.0", "2:24.0", "38 s"]
 }

@@ -29,7 +29,7 @@ test "a passage that's moved with the keys and not put down is kept where it was
   for control in ["Music", "Reorder", "Move Bridge"] { tab.click(control) }
   tab.press("up")
   tab.click("Keep this order")
-  expect tab.texts(css(".entries b"))[..3] == ["Intro", "Bridge", "First theme"]
+  expect tab.texts(css(".items b"))[..3] == ["Intro", "Bridge", "First theme"]
 }
 
 type Moving = dragged | tapped | held | dropped | put_back | after_another
@@ -76,7 +76,7 @@ test "the order that's agreed is the one on the screen, however the rows were mo
   tab.visit("/")
   tab.click(screen)
   for moving in Moving.all {
-    before = tab.texts(css(".entries b"))
+    before = tab.texts(css(".items b"))
     tab.click(opener)
     moving.carry_out(tab, before)
     wait(1s)
@@ -84,7 +84,7 @@ test "the order that's agreed is the one on the screen, however the rows were mo
     shown = before.sorted_by(name => tops.get(name) else 0)
     expect (shown == before) == (moving == :put_back)
     agreeing.carry_out(tab, button)
-    expect tab.count(css("dialog")) == 0 and tab.texts(css(".entries b")) == shown
+    expect tab.count(css("dialog")) == 0 and tab.texts(css(".items b")) == shown
     wait(1s)
   }
 }

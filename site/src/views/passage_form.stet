@@ -24,7 +24,7 @@ pub view PassageForm(
     edit_passages(which, piece => piece.with_passage(at, changed))
   }
 
-  <div class="entry-form">
+  <div class="item-form">
     <div class="whole">
       <TextField
         id="passage-name"

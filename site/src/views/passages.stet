@@ -28,7 +28,7 @@ action remove_passage(which: WhichPiece, at: Int) {
 }
 
 pub view PassageList(which: WhichPiece, piece: Piece) {
-  <ol class="entries" tabindex="-1">
+  <ol class="items" tabindex="-1">
     for at, passage in piece.music key at {
       <li>
         <Heading which={which} at={at} passage={passage} is_skipped={at < piece.skipped}/>
@@ -60,7 +60,7 @@ view Heading(which: WhichPiece, at: Int, passage: Passage, is_skipped: Bool) {
   name = names.passage_name(store.plan, which, at)
 
   <button
-    class="plain entry-heading"
+    class="plain item-heading"
     aria-label="Edit {name}"
     aria-expanded={@open == (which, at)}
     on.click={@open = if @open == (which, at) { none } else { (which, at) }}

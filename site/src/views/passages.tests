@@ -6,7 +6,7 @@ with test_tabs
 test "each passage shows what's allowed, and how often it's played" {
   tab = open_music()
   expect plays(tab) == ["×1", "×3", "×1", "×1", "×1"]
-  expect tab.texts(css(".entries small"))[..3]
+  expect tab.texts(css(".items small"))[..3]
     == ["1 phrase, 8 s · always once", "2 phrases, 16 s · 1 to 3 times", "1 phrase, 8 s · optional"]
 }
 
@@ -26,7 +26,7 @@ test "passages are put in another order" {
   tab.click("Reorder")
   move_down(tab)
   tab.click("Keep this order")
-  expect tab.texts(css(".entries b"))[..3] == ["First theme", "Intro", "Bridge"]
+  expect tab.texts(css(".items b"))[..3] == ["First theme", "Intro", "Bridge"]
 }
 
 test "too many choices are refused, with a reason" {
@@ -45,7 +45,7 @@ test "a passage that's named like one in the other piece is numbered in both" {
   tab = open_music(with_chorus())
   tab.click("Edit Fanfare")
   enter(tab, "Name", "Intro")
-  expect tab.texts(css(".entries b")) == [
+  expect tab.texts(css(".items b")) == [
     "Intro #1", "First theme", "Bridge", "Famous variation", "Cadence", "Intro #2", "Verse",
     "Middle", "Ending",
   ]
@@ -58,7 +58,7 @@ test "her passages are put in another order, and the first piece's stay" {
   tab.click(hers("Reorder"))
   move_down(tab)
   tab.click("Keep this order")
-  expect tab.texts(css(".entries b"))[..7]
+  expect tab.texts(css(".items b"))[..7]
     == ["Intro", "First theme", "Bridge", "Famous variation", "Cadence", "Verse", "Fanfare"]
 }
 

@@ -21,7 +21,7 @@ pub view People() {
   }
 
   <p class="hint">"They walk in this order. Choose someone to set their pace, train and pause."</p>
-  <ol class="entries" tabindex="-1">
+  <ol class="items" tabindex="-1">
     for at, walker in @walkers {
       <li style.--hue={hue_of(store.wedding.party, at)}>
         <Heading
@@ -81,7 +81,7 @@ view Heading(at: Int, walker: Walker, is_open: Bool, on.toggle) {
   units = store.wedding.units
 
   <button
-    class="plain entry-heading"
+    class="plain item-heading"
     aria-label="Edit {name}"
     aria-expanded={is_open}
     on.click={on.toggle()}
@@ -108,7 +108,7 @@ view WalkerForm(at: Int, walker: Walker) {
   their_walk = store.plan.walks.get(at) else return
   name = store.wedding.party.name(at)
 
-  <div class="entry-form">
+  <div class="item-form">
     <TextField
       id="walker-name"
       label="Name"

@@ -30,7 +30,7 @@ fn open_with_recording(saved: Wedding? = none, piece: Str = "Canon in D") -> Bro
   tab
 }
 
-fn passage_names(tab: BrowserTab) -> List<Text> { tab.texts(css(".entries b")) }
+fn passage_names(tab: BrowserTab) -> List<Text> { tab.texts(css(".items b")) }
 
 fn warns_of_recording(tab: BrowserTab) -> Bool {
   tab.texts(css("dialog")).any(words => {

@@ -64,8 +64,8 @@ test "a time that's refused on the way to the cue sheets is reported, and that i
   expect tab.screen().contains("2:30")
 }
 
-// Each field that can refuse an entry, in a plan where the last walker has Our Song. A leg is here
-// twice, since its length can be refused for itself or for what it does to the aisle.
+// Each field that can refuse what's typed, in a plan where the last walker has Our Song. A leg is
+// here twice, since its length can be refused for itself or for what it does to the aisle.
 table Refuser | screen: Str | form: Str | label: Str | whose: Str | good: Str | bad: Str
     | reason: Str {
   pace        | "People" | "Maya"  | "Pace"                       | "Maya"           | "0.7"  | "slow" | "0.2 to 2 m/s"
@@ -146,7 +146,7 @@ test "a refusal that was shown on Enter, or has been mended, isn't reported agai
   }
 }
 
-test "a report of a long entry fits a phone, so that it can be dismissed" {
+test "a report that quotes a long text fits a phone, so that it can be dismissed" {
   tab = open_tab("/")
   tab.resize(360, 640)
   type_train_and_click_theo(tab, "8;".repeat(40))

@@ -1,6 +1,6 @@
 // The box of every field that's typed in. The browser undoes typing by replaying it backward on
 // whatever the box holds by then, which makes up a value once the page has rewritten that. So it's
-// only left to undo what's been typed since the last entry.
+// only left to undo what's been typed since the field was last taken.
 import browser
 import widgets/shortcuts
 import ../undoing

@@ -35,7 +35,7 @@ fn version(tab: BrowserTab, field: Str) -> Version {
   Version { saved: tab.stored(:local, "wedding"), shown: tab.value(field) }
 }
 
-// What Ctrl+Z should go back through: the typing, then a refusal, and then each entry that was
+// What Ctrl+Z should go back through: the typing, then a refusal, and then each value that was
 // taken.
 data Model { taken: List<Version>, typed: List<Text> = [], is_refused: Bool = false }
 
@@ -106,7 +106,7 @@ test "Ctrl+Z never reaches a field that has been left" {
   expect tab.value("Pause at the front") == "2" and tab.is_disabled("Undo")
 }
 
-test "typing is undone and redone before the entry that it follows, and so is that entry" {
+test "typing is undone and redone before the change that it follows, and so is that change" {
   tab = open_tab("/")
   tab.click("Edit Priya")
   tab.type("Pause at the front", "3")

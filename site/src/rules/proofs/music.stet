@@ -41,7 +41,7 @@ proof fn firsts_of_rounds(lengths: [PhraseLength], passage: Int, count: Int) {
 
 proof fn starts_add_up(heard: [Phrase], ending: Int) {
   require is_unbroken(heard, ending)
-  claim every at, phrase in heard { phrase.start == written(heard)[..at].sum(entry => entry.3) }
+  claim every at, phrase in heard { phrase.start == written(heard)[..at].sum(line => line.3) }
   claim every later in 0..heard.size {
     every earlier in 0..later { heard[earlier].start <= heard[later].start }
   }
