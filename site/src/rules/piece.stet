@@ -4,7 +4,7 @@ import ./music { Music, Passage, written_start }
 import ./planner { Entries, LeadIn, PiecePlan }
 import ./walk { Walk }
 
-// Everyone enters to the first piece, unless the last walker has her own.
+// There's always a first piece, and the last walker may have her own after it.
 pub type WhichPiece = first | hers
 
 // "Begin at" is kept as the number of passages before it, so it can't fall partway through one.
@@ -26,7 +26,9 @@ pub fn Piece.plan(self, walks: [Walk], entries: Entries) -> PiecePlan {
 // It's none if that would allow too many arrangements.
 pub fn Piece.with_passage(self, at: Size, changed: Passage) -> Piece? {
   require at < @music.size
-  claim if result is some(edited) { edited.skipped == @skipped and edited.music[at] == changed }
+  claim if result is some(edited) {
+    edited.skipped == @skipped and edited.music == @music[..at] + [changed] + @music[at + 1..]
+  }
 
   var passages: List<Passage> = copy @music
   passages[at] = changed

@@ -108,6 +108,7 @@ pub fn Plan.played(self, which: WhichPiece) -> read PiecePlan {
 
 pub fn Plan.first_note(self, which: WhichPiece) -> Int {
   require @has(which)
+  claim if which == :first { result == 0 } else { result + @played(:hers).ending == @ending }
 
   if which == :hers and @own_music is some(own) { own.first_note } else { 0 }
 }

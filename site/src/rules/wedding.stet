@@ -64,6 +64,7 @@ pub fn Wedding.plan(self) -> Plan {
 
   claim result.walks == @walks()
   claim result.own_music?.break_length == @own_music?.break_length
+  claim every which: WhichPiece { result.has(which) == (@piece(which) is not none) }
   claim every which: WhichPiece {
     if @piece(which) is some(piece) {
       played = result.played(which)
