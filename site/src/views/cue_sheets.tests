@@ -1,6 +1,6 @@
 import test_tabs { BrowserTab, css, open_tab }
 import ../helpers {
-  bride_alone, enter, example_skipping, grand_wedding, one_phrase, open_with, own_music,
+  bride_alone, enter, example_skipping, figures, grand_wedding, one_phrase, open_with, own_music,
   with_chorus, with_first_piece, with_our_song,
 }
 import ../rules/examples
@@ -269,4 +269,26 @@ test "pieces with no names are left out of the sheets' headings, and numbered fo
   tab.click("Cue sheets")
   expect tab.texts(css(".sheet header p")) == ["Eleanor & Sam", "Eleanor & Sam"]
   expect tab.texts(css(".sheet[aria-label='For the musician'] h3")) == ["Piece 1", "Piece 2"]
+}
+
+test "the worked example in README.md has the page's own words and figures" {
+  tab = open_tab("/")
+  tab.click("Edit Eleanor")
+  expect tab.value("Pace") == "0.5"
+  enter(tab, "Pace", "0.4")
+  expect tab.is_visible("46.3 s to the front")
+    and figures(tab) == ["0:08.0", "1:03.7", "1:50.0", "3 s"]
+  expect tab.texts(css(".verdict p")) == [
+    "Play First theme twice. Play Famous variation twice. 3 s of music is left over, and is heard before the first entry.",
+  ]
+  tab.click("Cue sheets")
+  expect rows(tab, ".door-cues")[5..] == [
+    "6. Wren Flower girl | 0:56.0 | Famous variation (1st time), phrase 2 | As it begins | 3.4 s after Theo | Theo is 6.0 m along",
+    "7. Eleanor Bride | 1:03.7 | Famous variation (1st time), phrase 2 | 7.7 s after it begins | 4.6 s after Wren | Wren is 4.2 m along",
+  ]
+  expect tab.texts(css(".sheet > p"))[1]
+    .starts_with("Begin when the door is ready, and Priya enters after 8 s.")
+  expect rows(tab, ".music-cues").last()
+    == "Cadence | 1:36.0 | 14 s |  | End at 1:50.0, as Eleanor reaches the front"
+  expect tab.is_enabled("Print both sheets")
 }
